@@ -24,11 +24,11 @@ fn sign_in(connection: Str, steward: Str = "amina") {
   expect send(connection, "AUTH token-of-{steward}-0123") == "OK {steward}"
 }
 
-test "a path survives a power failure" {
+test "a commit survives a power failure, and an open transaction doesn't" {
   with_server(() => {
     sign_in("before")
-    expect send("before", "PATH bridge 500") == "OK"
-    expect send("before", "PATH bridge -1") == "ERR syntax expected a number"
+    expect send("before", "BEGIN\nPATH bridge 500\nCOMMIT") == "OK\nOK\nOK 1"
+    expect send("before", "BEGIN\nPATH tunnel 500") == "OK\nOK"
 
     power_loss()
     start([])
@@ -41,7 +41,7 @@ test "a path survives a power failure" {
 test "without a steward's token, the connection is closed and nothing is run" {
   with_server(() => {
     first_line = each("AUTH token-of-nobody-012", "AUTH", "", "SHOW PATH bridge")
-    reply = write_bytes("stranger", "{first_line}\nPATH bridge 500\n", 1s)
+    reply = write_bytes("stranger", "{first_line}\nBEGIN\nPATH bridge 500\nCOMMIT\n", 1s)
     expect reply.bytes() == "ERR denied\n"
     expect reply.is_closed()
 
@@ -56,7 +56,7 @@ test "a stranger can't keep a connection open, but a steward has time to think" 
     expect not write_bytes("stranger", "", 1s).is_closed()
     wait(1m)
     expect write_bytes("stranger", "", 1s).is_closed()
-    expect send("a", "PATH bridge 500") == "OK"
+    expect send("a", "BEGIN") == "OK"
   })
 }
 

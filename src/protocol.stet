@@ -2,13 +2,20 @@
 import ./refusal { Refusal }
 import ./units { Capacity, Name }
 
-pub type Request = set_path(Name, Capacity) | show_path(Name)
+pub type Request = begin | change(Edit) | resume | commit | rollback | query(Query)
+pub type Edit = set_path(Name, Capacity) | drop_path(Name)
+pub type Query = show_path(Name)
 
 pub fn parse(line: [u8]) -> Request {
   text = line.utf8() else fail Refusal.syntax("text in UTF-8")
   match text.words().list() {
-    ["PATH", name, capacity] => :set_path(parse_name(name), parse_capacity(capacity))
-    ["SHOW", "PATH", name] => :show_path(parse_name(name))
+    ["BEGIN"] => :begin
+    ["RESUME"] => :resume
+    ["COMMIT"] => :commit
+    ["ROLLBACK"] => :rollback
+    ["PATH", name, capacity] => :change(:set_path(parse_name(name), parse_capacity(capacity)))
+    ["DROP", "PATH", name] => :change(:drop_path(parse_name(name)))
+    ["SHOW", "PATH", name] => :query(:show_path(parse_name(name)))
     else => fail Refusal.syntax("a command")
   }
 }

@@ -4,6 +4,10 @@ pub type Refusal =
   | syntax(expected: Text)
   | missing(kind: Text, name: Text)
   | full(limit: Int, things: Text)
+  | no_transaction
+  | in_transaction
+  | incomplete
+  | conflict(kind: Text, name: Text)
 
 // Returns the reply: ERR, a word for programs, and then the details.
 pub fn Refusal.reply(self) -> Text {
@@ -11,5 +15,9 @@ pub fn Refusal.reply(self) -> Text {
     :syntax(expected) => "ERR syntax expected {expected}"
     :missing(kind, name) => "ERR missing {kind} {name}"
     :full(limit, things) => "ERR full the limit is {limit} {things}"
+    :no_transaction => "ERR no-transaction send BEGIN first"
+    :in_transaction => "ERR in-transaction send COMMIT or ROLLBACK first"
+    :incomplete => "ERR incomplete a line was refused, so send RESUME or ROLLBACK"
+    :conflict(kind, name) => "ERR conflict {kind} {name}"
   }
 }

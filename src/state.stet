@@ -1,11 +1,9 @@
 // The committed plan, which is all that the server saves.
 import server/saved_state
 import server/store
-import ./plan { Plan }
+import ./draft { Draft }
+import ./plan { Plan, max_paths }
 import ./refusal { Refusal }
-import ./units { Capacity, Name }
-
-const max_paths = 10_000
 
 pub type State { pub readonly plan: Plan = Plan {} }
 
@@ -17,10 +15,15 @@ pub State is saved_state.Stored {
 
 pub const database = saved_state.Database<State>.new()
 
-pub fn State.set_path(edit self, name: Name, capacity: Capacity) {
-  if not @plan.paths.has(name) and @plan.paths.size() >= max_paths {
-    fail Refusal.full(max_paths, "paths")
-  }
+pub fn State.new() -> State { State {} }
 
-  @plan.paths.put(name, capacity)
+// This is the only way to change the plan.
+pub fn State.commit(edit self, draft: Draft) {
+  // **All or nothing.** A commit that fails leaves the plan exactly as it was.
+  claim if fails { identical(self, old self) }
+
+  draft.check_no_conflict(@plan)
+  next = draft.applied_to(@plan)
+  if next.paths.size() > max_paths { fail Refusal.full(max_paths, "paths") }
+  @plan = next
 }

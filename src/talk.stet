@@ -1,13 +1,12 @@
 // Handles one connection: it signs the steward in, and then answers each line.
-import error
 import net
 import tasks
 import server/auth_throttle
 import server/config
 import server/listener
 import server/rules
-import ./protocol
-import ./refusal { Refusal }
+import ./draft { Draft }
+import ./session { Session }
 import ./state { database }
 
 const max_sign_in_size = 512
@@ -23,19 +22,13 @@ pub const options: listener.Options = listener.Options {
 pub fn handle_connection(edit connection: listener.Connection, stewards: config.Tokens) {
   steward = sign_in(edit connection, stewards) else return connection.send("ERR denied\n")
   connection.send("OK {steward}\n")
+  var session = Session()
   loop {
     connection.mark_idle()  // A shutdown doesn't wait for a connection that is between requests.
     line = connection.read_line(max_line_size)
-    reply = respond(line) catch e {
-      match e {
-        Refusal(refusal) => refusal.reply()
-        error.Error(failure) => {
-          Log.line("can't save a change by {steward}: {failure}")
-          return connection.send(
-            if failure.had_no_effect() { "ERR unsaved\n" } else { "ERR unsure\n" }
-          )
-        }
-      }
+    reply = session.respond(line, database.state().plan, draft => commit(draft, steward)) catch e {
+      Log.line("can't save a commit by {steward}: {e}")
+      return connection.send(if e.had_no_effect() { "ERR unsaved\n" } else { "ERR unsure\n" })
     }
 
     connection.send("{reply}\n")
@@ -53,17 +46,10 @@ fn sign_in(edit connection: listener.Connection, stewards: config.Tokens) -> Tex
   }
 }
 
-fn respond(line: [u8]) -> Text {
-  match protocol.parse(line) {
-    :set_path(name, capacity) => {
-      database.change(rules.no_caller(), (state, _) => state.set_path(name, capacity))
-      "OK"
-    }
-    :show_path(name) => {
-      capacity = database.state().plan.paths.get(name) else fail Refusal.missing("path", name)
-      "OK PATH {name} {capacity}"
-    }
-  }
+// Returns once the changes are safely on disk.
+fn commit(draft: Draft, steward: Str) {
+  database.change(rules.no_caller(), (state, _) => state.commit(draft))
+  Log.line("{steward} committed {draft.size()} changes")
 }
 
 pub fn send_goodbye(socket: net.Conn, reason: listener.EndReason) {

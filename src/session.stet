@@ -1,0 +1,95 @@
+// One steward's session. It reads the latest committed plan, with its own uncommitted changes on
+// top.
+import ./draft { Draft }
+import ./plan { Plan }
+import ./protocol { Edit, Query }
+import ./refusal { Refusal }
+
+pub type Session { transaction: Transaction? = none }
+
+// A client may send a whole transaction without waiting for the replies. So once one of its lines
+// is refused, the rest can't be committed until the steward says RESUME.
+type Transaction { draft: Draft = Draft(), is_incomplete: Bool = false }
+
+pub fn Session.new() -> Session { Session {} }
+
+// Returns the reply to a line. `commit` has to save the whole draft, or else fail.
+pub fn Session.respond<E>(
+  edit self,
+  line: [u8],
+  committed: Plan,
+  commit: fn(Draft) fails Refusal | E,
+) -> Text {
+  request = protocol.parse(line) catch refusal { return @refuse_line(refusal) }
+  {
+    match request {
+      :begin => @begin()
+      :change(change) => @stage(change, committed) catch refusal { @refuse_line(refusal) }
+      :resume => @resume()
+      :commit => @commit(commit)
+      :rollback => @rollback()
+      :query(query) => @answer(query, committed)
+    }
+  } catch Refusal(refusal) {
+    refusal.reply()
+  }
+}
+
+fn Session.refuse_line(edit self, refusal: Refusal) -> Text {
+  if edit @transaction is some(transaction) { transaction.is_incomplete = true }
+  refusal.reply()
+}
+
+// ## Transactions
+
+fn Session.begin(edit self) -> Text {
+  if @transaction is not none { return @refuse_line(:in_transaction) }
+  @transaction = Transaction {}
+  "OK"
+}
+
+fn Session.stage(edit self, change: Edit, committed: Plan) -> Text {
+  edit transaction = @transaction else fail Refusal.no_transaction
+  edit draft = transaction.draft
+  match change {
+    :set_path(name, capacity) => draft.set_path(committed, name, capacity)
+    :drop_path(name) => {
+      _ = draft.path(committed, name)
+      draft.set_path(committed, name, none)
+    }
+  }
+
+  "OK"
+}
+
+fn Session.resume(edit self) -> Text {
+  edit transaction = @transaction else fail Refusal.no_transaction
+  transaction.is_incomplete = false
+  "OK"
+}
+
+// If the commit is refused, the transaction stays open, so that the steward can mend it.
+fn Session.commit<E>(edit self, commit: fn(Draft) fails Refusal | E) -> Text {
+  transaction = @transaction else fail Refusal.no_transaction
+  if transaction.is_incomplete { fail Refusal.incomplete }
+  commit(transaction.draft)
+  reply = "OK {transaction.draft.size()}"
+  @transaction = none
+  reply
+}
+
+fn Session.rollback(edit self) -> Text {
+  if @transaction is none { fail Refusal.no_transaction }
+  @transaction = none
+  "OK"
+}
+
+// ## Reading
+
+fn Session.answer(self, query: Query, committed: Plan) -> Text {
+  unchanged = Draft()
+  draft = if @transaction is some(transaction) { transaction.draft } else { unchanged }
+  match query {
+    :show_path(name) => "OK PATH {name} {draft.path(committed, name)}"
+  }
+}
