@@ -1,0 +1,119 @@
+// The way that a group goes, and how long it may take. Times here are minutes since its departure.
+import ./span { Span }
+import ./units { Name }
+
+pub const max_stages = 41
+pub const max_stage_minutes = 7 * 24 * 60
+
+pub type Minutes = Int where 0 <= it <= max_stage_minutes
+
+pub type Place = out(path: Name) | stay | back(path: Name)
+pub type Heading = out | back | either
+
+// Walking a path takes at least a minute, so no group crosses one without being counted.
+pub data Stage { place: Place, fastest: Minutes, slowest: Minutes }
+  where fastest <= slowest and (place is :stay or fastest >= 1)
+
+pub data Route { stages: List<Stage> } where stages.size <= max_stages
+
+pub fn Stage.is_on(self, path: Str, heading: Heading) -> Bool {
+  match @place {
+    :out(name) => name == path and heading is not :back
+    :stay => false
+    :back(name) => name == path and heading is not :out
+  }
+}
+
+// The longest that the whole journey may take.
+pub fn Route.longest(self) -> Int { @stages.sum(stage => stage.slowest) }
+
+// A group may be at a stage from when it gets there at its fastest, until it leaves at its slowest.
+pub spec fn Route.may_be_on(self, path: Str, heading: Heading, minute: Int) -> Bool {
+  any i in 0..@stages.size { @stages[i].is_on(path, heading) and @may_be_at(i, minute) }
+}
+
+pub spec fn Route.may_be_at(self, i: Int, minute: Int) -> Bool {
+  0 <= i < @stages.size
+    and @stages[..i].sum(stage => stage.fastest) <= minute
+    and minute < @stages[..i + 1].sum(stage => stage.slowest)
+}
+
+// Returns when a group may be on the path. It can't be there twice at once, so the spans don't
+// overlap, even if it may be either still going out or already coming back.
+pub fn Route.spans_on(self, path: Str, heading: Heading) -> List<Span> {
+  claim every minute: Int {
+    result.count(span => span.has(minute)) == if @may_be_on(path, heading, minute) { 1 } else { 0 }
+  }
+
+  var spans = List<Span>(), earliest = 0, latest = 0, counted_until = 0
+  for i, stage in @stages {
+    invariant earliest == @stages[..i].sum(each => each.fastest)
+    invariant latest == @stages[..i].sum(each => each.slowest)
+    invariant earliest <= latest and counted_until <= latest
+    invariant every minute: Int {
+      spans.count(span => span.has(minute))
+        == if any j in 0..i { @stages[j].is_on(path, heading) and @may_be_at(j, minute) } {
+          1
+        } else {
+          0
+        }
+    }
+
+    invariant every minute: Int {
+      if minute >= earliest {
+        spans.count(span => span.has(minute)) == if minute < counted_until { 1 } else { 0 }
+      }
+    }
+
+    latest += stage.slowest
+    if stage.is_on(path, heading) {
+      spans.push(Span { from: max(earliest, counted_until), until: latest })
+      counted_until = latest
+    }
+
+    earliest += stage.fastest
+  }
+
+  spans
+}
+
+// Returns each path of the route once.
+pub fn Route.paths(self) -> Set<Name> {
+  claim every path: Name { result.has(path) == @uses(path) }
+
+  var paths = Set<Name>()
+  for stage in @stages {
+    if stage.place is :out(path) | :back(path) { paths.add(path) }
+  }
+
+  paths
+}
+
+pub spec fn Route.uses(self, path: Str) -> Bool {
+  any stage in @stages { stage.is_on(path, :either) }
+}
+
+// **The projection misses no real walk.** Suppose that a group really takes `seconds[i]` over each
+// stage, anywhere in its range. Then whenever it's on a path, it's counted there for that minute.
+pub proof fn real_walk_is_counted(route: Route, seconds: [Int], i: Int, now: Int, path: Str) {
+  require route.allows(seconds), 0 <= i < seconds.size
+  require route.stages[i].is_on(path, :either), seconds[..i].sum() <= now < seconds[..i + 1].sum()
+  claim route.may_be_on(path, :either, now.floor_div(60))
+
+  real_walk_is_in_range(route, seconds, i)
+  real_walk_is_in_range(route, seconds, i + 1)
+  prove route.may_be_at(i, now.floor_div(60))
+}
+
+pub spec fn Route.allows(self, seconds: [Int]) -> Bool {
+  seconds.size == @stages.size
+    and every i, stage in @stages { 60 * stage.fastest <= seconds[i] <= 60 * stage.slowest }
+}
+
+pub proof fn real_walk_is_in_range(route: Route, seconds: [Int], done: Int) {
+  require route.allows(seconds), 0 <= done <= seconds.size
+  claim 60 * route.stages[..done].sum(stage => stage.fastest) <= seconds[..done].sum()
+  claim seconds[..done].sum() <= 60 * route.stages[..done].sum(stage => stage.slowest)
+
+  if done > 0 { real_walk_is_in_range(route, seconds, done - 1) }
+}
