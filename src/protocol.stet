@@ -1,5 +1,6 @@
 // Parses a line into a request. README.md lists the commands.
 import ./refusal { Refusal }
+import ./syntax { parse_capacity, parse_name }
 import ./units { Capacity, Name }
 
 pub type Request = begin | change(Edit) | resume | commit | rollback | query(Query)
@@ -19,13 +20,3 @@ pub fn parse(line: [u8]) -> Request {
     else => fail Refusal.syntax("a command")
   }
 }
-
-fn parse_name(word: Str) -> Name {
-  Name.of(word) else fail Refusal.syntax("a name of 1 to 32 characters from a-z, 0-9 and -")
-}
-
-fn parse_capacity(word: Str) -> Capacity {
-  Capacity.of(parse_number(word)) else fail Refusal.syntax("a capacity from 0 to 10000000")
-}
-
-fn parse_number(word: Str) -> Int { word.parse_digits(10) else fail Refusal.syntax("a number") }
