@@ -1,5 +1,6 @@
 // The changes that a transaction has made, which no other session sees until they're committed.
-import ./plan { Plan, max_paths }
+import ./group { Group }
+import ./plan { Plan, max_groups, max_paths }
 import ./refusal { Refusal }
 import ./units { Capacity, Name }
 
@@ -7,17 +8,25 @@ import ./units { Capacity, Name }
 // exist.
 pub data Change<T> { was: T?, now: T? }
 
-pub type Draft { pub readonly paths: Map<Name, Change<Capacity>> = Map() }
+pub type Draft {
+  pub readonly paths: Map<Name, Change<Capacity>> = Map(),
+  pub readonly groups: Map<Name, Change<Group>> = Map(),
+}
 
 pub fn Draft.new() -> Draft { Draft {} }
 
-pub fn Draft.size(self) -> Int { @paths.size }
+pub fn Draft.size(self) -> Int { @paths.size + @groups.size }
 
 // ## Reading through the draft
 
 pub fn Draft.path(self, committed: Plan, name: Name) -> Capacity {
   found = if @paths.get(name) is some(change) { change.now } else { committed.paths.get(name) }
   found else fail Refusal.missing("path", name)
+}
+
+pub fn Draft.group(self, committed: Plan, name: Name) -> Group {
+  found = if @groups.get(name) is some(change) { change.now } else { committed.groups.get(name) }
+  found else fail Refusal.missing("group", name)
 }
 
 pub fn Draft.applied_to(self, committed: Plan) -> Plan {
@@ -30,13 +39,31 @@ pub fn Draft.applied_to(self, committed: Plan) -> Plan {
     }
   }
 
+  for name, change in @groups {
+    if change.now is some(group) { next.groups.put(name, group) } else { next.groups.remove(name) }
+  }
+
   next
+}
+
+// Returns the paths that the changes could overcrowd. Any other path can only lose people.
+pub fn Draft.paths_at_risk(self) -> Set<Name> {
+  var paths = Set.of(@paths.keys())
+  for _, change in @groups {
+    if change.now is some(group) { paths.add_all(group.route.paths()) }
+  }
+
+  paths
 }
 
 // Fails if another transaction has since changed something that this one changes.
 pub fn Draft.check_no_conflict(self, committed: Plan) {
   for name, change in @paths {
     if committed.paths.get(name) != change.was { fail Refusal.conflict("path", name) }
+  }
+
+  for name, change in @groups {
+    if committed.groups.get(name) != change.was { fail Refusal.conflict("group", name) }
   }
 }
 
@@ -50,4 +77,13 @@ pub fn Draft.set_path(edit self, committed: Plan, name: Name, capacity: Capacity
 
   edit change = @paths.get_or_insert(name, Change { was: committed.paths.get(name), now: none })
   change.now = capacity
+}
+
+pub fn Draft.set_group(edit self, committed: Plan, name: Name, take group: Group?) {
+  if not @groups.has(name) and @groups.size >= 2 * max_groups {
+    fail Refusal.full(2 * max_groups, "groups in a transaction")
+  }
+
+  edit change = @groups.get_or_insert(name, Change { was: committed.groups.get(name), now: none })
+  change.now = group
 }

@@ -1,6 +1,8 @@
 // A walking group and its one journey.
+import ./crowding { Crowd }
 import ./minute { Minute }
 import ./route { Heading, Route, real_walk_is_in_range }
+import ./span { Span }
 import ./units { GroupSize }
 
 pub const max_windows = 32
@@ -19,6 +21,13 @@ pub fn is_permitted(departure: Minute, windows: [Window], route: Route) -> Bool 
 
 pub spec fn Group.people_on(self, path: Str, heading: Heading, minute: Int) -> Int {
   if @route.may_be_on(path, heading, minute - @departure) { @size } else { 0 }
+}
+
+pub fn Group.crowds_on(self, path: Str, heading: Heading) -> List<Crowd> {
+  @route.spans_on(path, heading).map(span => Crowd {
+    span: Span { from: @departure + span.from, until: @departure + span.until },
+    people: @size,
+  })
 }
 
 // However many seconds each stage really takes within its range, the group leaves after one of its

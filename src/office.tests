@@ -16,3 +16,31 @@ pub fn Office.send(edit self, line: Str, steward: Str = "amina") -> Text {
 pub fn Office.run(edit self, lines: [Str], steward: Str = "amina") {
   for line in lines { expect @send(line, steward).cut(' ').0 == "OK" }
 }
+
+// ## A sample plan
+
+pub fn at(clock: Str) -> Text { "2027-05-16T{clock}" }
+
+// Returns the line for a group that may be away from 05:00 to 12:00.
+pub fn group_line(name: Str, size: Int, departure: Str, route: Str) -> Text {
+  "GROUP {name} {size} DEPART {at(departure)} WINDOWS {at("05:00")}/{at("12:00")} {route}"
+}
+
+// Counting from its departure, a group may be on the bridge in minutes 10..23 and 45..71.
+pub const near_route = "OUT road:10-15 bridge:5-8 STAY 30-40 BACK bridge:5-8 road:10-15"
+
+// Here it's minutes 60..88 and 95..136.
+pub const far_route = "OUT tunnel:60-80 bridge:5-8 STAY 30-40 BACK bridge:5-8 tunnel:60-80"
+
+// The bridge has room for either group, but not for both. Near is off it by 07:11, and far can't
+// reach it before 07:30.
+pub fn sample_office() -> Office {
+  var office = Office()
+  office.run(["BEGIN", "PATH road 1000", "PATH tunnel 1000", "PATH bridge 500"])
+  office.run([
+    group_line("near", 300, "06:00", near_route),
+    group_line("far", 250, "06:30", far_route),
+  ])
+  office.run(["COMMIT"])
+  office
+}

@@ -1,15 +1,23 @@
 // Parses a line into a request. README.md lists the commands.
+import ./group { Group }
 import ./refusal { Refusal }
-import ./syntax { parse_capacity, parse_name }
+import ./syntax { parse_capacity, parse_group, parse_name }
 import ./units { Capacity, Name }
 
 pub type Request = begin | change(Edit) | resume | commit | rollback | query(Query)
-pub type Edit = set_path(Name, Capacity) | drop_path(Name)
-pub type Query = show_path(Name)
+
+pub type Edit =
+  | set_path(Name, Capacity)
+  | drop_path(Name)
+  | set_group(Name, Group)
+  | drop_group(Name)
+
+pub type Query = show_path(Name) | show_group(Name)
 
 pub fn parse(line: [u8]) -> Request {
   text = line.utf8() else fail Refusal.syntax("text in UTF-8")
-  match text.words().list() {
+  words = text.words().list()
+  match words {
     ["BEGIN"] => :begin
     ["RESUME"] => :resume
     ["COMMIT"] => :commit
@@ -17,6 +25,9 @@ pub fn parse(line: [u8]) -> Request {
     ["PATH", name, capacity] => :change(:set_path(parse_name(name), parse_capacity(capacity)))
     ["DROP", "PATH", name] => :change(:drop_path(parse_name(name)))
     ["SHOW", "PATH", name] => :query(:show_path(parse_name(name)))
+    ["GROUP", name, ..] => :change(:set_group(parse_name(name), parse_group(words[2..])))
+    ["DROP", "GROUP", name] => :change(:drop_group(parse_name(name)))
+    ["SHOW", "GROUP", name] => :query(:show_group(parse_name(name)))
     else => fail Refusal.syntax("a command")
   }
 }

@@ -1,4 +1,6 @@
 // Why a request was refused.
+import ./crowding { Jam }
+import ./syntax
 
 pub type Refusal =
   | syntax(expected: Text)
@@ -9,6 +11,7 @@ pub type Refusal =
   | in_transaction
   | incomplete
   | conflict(kind: Text, name: Text)
+  | crowded(path: Text, jam: Jam, capacity: Int)
 
 // Returns the reply: ERR, a word for programs, and then the details.
 pub fn Refusal.reply(self) -> Text {
@@ -21,5 +24,6 @@ pub fn Refusal.reply(self) -> Text {
     :in_transaction => "ERR in-transaction send COMMIT or ROLLBACK first"
     :incomplete => "ERR incomplete a line was refused, so send RESUME or ROLLBACK"
     :conflict(kind, name) => "ERR conflict {kind} {name}"
+    :crowded(path, jam, capacity) => "ERR crowded {syntax.jam_text(path, jam, capacity)}"
   }
 }

@@ -4,6 +4,7 @@ import ./draft { Draft }
 import ./plan { Plan }
 import ./protocol { Edit, Query }
 import ./refusal { Refusal }
+import ./syntax
 
 pub type Session { transaction: Transaction? = none }
 
@@ -57,6 +58,14 @@ fn Session.stage(edit self, change: Edit, committed: Plan) -> Text {
       _ = draft.path(committed, name)
       draft.set_path(committed, name, none)
     }
+    :set_group(name, group) => {
+      for path in group.route.paths() { _ = draft.path(committed, path) }
+      draft.set_group(committed, name, group)
+    }
+    :drop_group(name) => {
+      _ = draft.group(committed, name)
+      draft.set_group(committed, name, none)
+    }
   }
 
   "OK"
@@ -91,5 +100,6 @@ fn Session.answer(self, query: Query, committed: Plan) -> Text {
   draft = if @transaction is some(transaction) { transaction.draft } else { unchanged }
   match query {
     :show_path(name) => "OK PATH {name} {draft.path(committed, name)}"
+    :show_group(name) => "OK GROUP {name} {syntax.group_text(draft.group(committed, name))}"
   }
 }

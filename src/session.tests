@@ -1,4 +1,4 @@
-import ./office { Office }
+import ./office { Office, at, far_route, group_line, near_route, sample_office }
 
 // ## Transactions
 
@@ -59,4 +59,55 @@ test "the number of paths is limited, in the plan and in a transaction" {
   for i in 1..20_000 { office.run(["PATH q{i} 1"]) }
   expect office.send("PATH r 1") == "ERR full the limit is 20000 paths in a transaction"
   expect office.send("PATH q0 2") == "OK"
+}
+
+// ## Groups
+
+test "a group can be shown, replaced and dropped" {
+  var office = sample_office()
+  expect office.send("SHOW GROUP far") == "OK {group_line("far", 250, "06:30", far_route)}"
+  replacement = group_line("far", 200, "06:00", near_route)
+  office.run(["BEGIN", replacement, "DROP GROUP near"])
+  expect office.send("COMMIT") == "OK 2"
+  expect office.send("SHOW GROUP far") == "OK {replacement}"
+  expect office.send("SHOW GROUP near") == "ERR missing group near"
+}
+
+test "a group's paths have to exist" {
+  var office = Office()
+  office.run(["BEGIN", "PATH road 1000"])
+  expect office.send(group_line("near", 300, "06:00", near_route)) == "ERR missing path bridge"
+}
+
+test "a path may be exactly full, and no more" {
+  var office = sample_office()
+  office.run(["BEGIN", group_line("third", 201, "06:00", near_route)])
+  expect office.send("COMMIT")
+    == "ERR crowded bridge {at("06:10")}/{at("06:23")} PEAK 501 CAPACITY 500"
+  office.run([group_line("third", 200, "06:00", near_route), "COMMIT"])
+}
+
+test "a path can't be narrowed or dropped from under a group" {
+  var office = sample_office()
+  (line, capacity) = each(("PATH bridge 299", 299), ("DROP PATH bridge", 0))
+  office.run(["BEGIN", line])
+  expect office.send("COMMIT")
+    == "ERR crowded bridge {at("06:10")}/{at("06:23")} PEAK 300 CAPACITY {capacity}"
+  expect office.send("SHOW PATH bridge", "bilal") == "OK PATH bridge 500"
+}
+
+test "two stewards can't both take the last of the room" {
+  var office = sample_office()
+  office.run(["BEGIN", group_line("a", 200, "06:00", near_route)])
+  office.run(["BEGIN", group_line("b", 200, "06:00", near_route), "COMMIT"], "bilal")
+  expect office.send("COMMIT")
+    == "ERR crowded bridge {at("06:10")}/{at("06:23")} PEAK 700 CAPACITY 500"
+}
+
+test "a group can't be committed on a path that has been dropped meanwhile" {
+  var office = Office()
+  office.run(["BEGIN", "PATH lane 9", "COMMIT", "BEGIN"])
+  office.run([group_line("a", 5, "06:00", "OUT lane:1-1 STAY 0-0 BACK lane:1-1")])
+  office.run(["BEGIN", "DROP PATH lane", "COMMIT"], "bilal")
+  expect office.send("COMMIT") == "ERR crowded lane {at("06:00")}/{at("06:02")} PEAK 5 CAPACITY 0"
 }

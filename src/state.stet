@@ -2,7 +2,7 @@
 import server/saved_state
 import server/store
 import ./draft { Draft }
-import ./plan { Plan, max_paths }
+import ./plan { Plan, max_groups, max_paths }
 import ./refusal { Refusal }
 
 pub type State { pub readonly plan: Plan = Plan {} }
@@ -25,5 +25,12 @@ pub fn State.commit(edit self, draft: Draft) {
   draft.check_no_conflict(@plan)
   next = draft.applied_to(@plan)
   if next.paths.size() > max_paths { fail Refusal.full(max_paths, "paths") }
+  if next.groups.size() > max_groups { fail Refusal.full(max_groups, "groups") }
+  for path in draft.paths_at_risk() {
+    if next.jams_on(path).first() is some(jam) {
+      fail Refusal.crowded(path, jam, next.capacity(path))
+    }
+  }
+
   @plan = next
 }

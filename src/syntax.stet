@@ -1,8 +1,10 @@
 // How names, numbers, times and groups are written in the protocol.
+import ./crowding { Jam }
 import ./group { Group, Window, is_permitted, max_windows }
 import ./minute { Minute }
 import ./refusal { Refusal }
 import ./route { Minutes, Place, Route, Stage, max_stage_minutes, max_stages }
+import ./span { Span }
 import ./units { Capacity, GroupSize, Name, max_people }
 
 pub fn parse_name(word: Str) -> Name {
@@ -17,6 +19,12 @@ pub fn parse_capacity(word: Str) -> Capacity {
 
 pub fn parse_time(word: Str) -> Minute {
   minute.parse(word) else fail Refusal.syntax("a time such as 2027-05-16T06:30")
+}
+
+pub fn span_text(span: Span) -> Text { "{minute.text(span.from)}/{minute.text(span.until)}" }
+
+pub fn jam_text(path: Str, jam: Jam, capacity: Int) -> Text {
+  "{path} {span_text(jam.span)} PEAK {jam.peak} CAPACITY {capacity}"
 }
 
 // ## Groups
