@@ -1,5 +1,6 @@
 // The changes that a transaction has made, which no other session sees until they're committed.
 import ./group { Group }
+import ./minute { Minute }
 import ./plan { Plan, max_groups, max_paths }
 import ./refusal { Refusal }
 import ./units { Capacity, Name }
@@ -86,4 +87,15 @@ pub fn Draft.set_group(edit self, committed: Plan, name: Name, take group: Group
 
   edit change = @groups.get_or_insert(name, Change { was: committed.groups.get(name), now: none })
   change.now = group
+}
+
+pub fn Draft.move(edit self, committed: Plan, name: Name, departure: Minute) {
+  moved = @group(committed, name).departing_at(departure) else fail Refusal.window
+  @set_group(committed, name, moved)
+}
+
+pub fn Draft.shift(edit self, committed: Plan, name: Name, minutes: Int) {
+  // A time beyond the calendar is outside every window.
+  shifted = @group(committed, name).departure.checked_add(minutes) else fail Refusal.window
+  @move(committed, name, Minute.of(shifted) else fail Refusal.window)
 }

@@ -19,6 +19,12 @@ pub fn is_permitted(departure: Minute, windows: [Window], route: Route) -> Bool 
   windows.any(window => window.opens <= departure and longest <= window.closes - departure)
 }
 
+// Returns the same group with another departure, if that's permitted.
+pub fn Group.departing_at(self, departure: Minute) -> Group? {
+  if not is_permitted(departure, @windows, @route) { return none }
+  Group { ..self, departure }
+}
+
 pub spec fn Group.people_on(self, path: Str, heading: Heading, minute: Int) -> Int {
   if @route.may_be_on(path, heading, minute - @departure) { @size } else { 0 }
 }

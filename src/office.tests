@@ -17,6 +17,11 @@ pub fn Office.run(edit self, lines: [Str], steward: Str = "amina") {
   for line in lines { expect @send(line, steward).cut(' ').0 == "OK" }
 }
 
+// Returns the group's departure as the steward sees it, without the date.
+pub fn Office.departure(edit self, group: Str, steward: Str = "amina") -> Text {
+  @send("SHOW GROUP {group}", steward).words().list()[5].trim_prefix(at(""))
+}
+
 // ## A sample plan
 
 pub fn at(clock: Str) -> Text { "2027-05-16T{clock}" }

@@ -1,7 +1,8 @@
 // Parses a line into a request. README.md lists the commands.
 import ./group { Group }
+import ./minute { Minute }
 import ./refusal { Refusal }
-import ./syntax { parse_capacity, parse_group, parse_name }
+import ./syntax { parse_capacity, parse_group, parse_name, parse_shift, parse_time }
 import ./units { Capacity, Name }
 
 pub type Request = begin | change(Edit) | resume | commit | rollback | query(Query)
@@ -11,6 +12,8 @@ pub type Edit =
   | drop_path(Name)
   | set_group(Name, Group)
   | drop_group(Name)
+  | move(Name, Minute)
+  | shift(Name, minutes: Int)
 
 pub type Query = show_path(Name) | show_group(Name)
 
@@ -27,6 +30,8 @@ pub fn parse(line: [u8]) -> Request {
     ["SHOW", "PATH", name] => :query(:show_path(parse_name(name)))
     ["GROUP", name, ..] => :change(:set_group(parse_name(name), parse_group(words[2..])))
     ["DROP", "GROUP", name] => :change(:drop_group(parse_name(name)))
+    ["MOVE", name, time] => :change(:move(parse_name(name), parse_time(time)))
+    ["SHIFT", name, minutes] => :change(:shift(parse_name(name), parse_shift(minutes)))
     ["SHOW", "GROUP", name] => :query(:show_group(parse_name(name)))
     else => fail Refusal.syntax("a command")
   }

@@ -66,6 +66,8 @@ fn Session.stage(edit self, change: Edit, committed: Plan) -> Text {
       _ = draft.group(committed, name)
       draft.set_group(committed, name, none)
     }
+    :move(name, departure) => draft.move(committed, name, departure)
+    :shift(name, minutes) => draft.shift(committed, name, minutes)
   }
 
   "OK"

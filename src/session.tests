@@ -111,3 +111,61 @@ test "a group can't be committed on a path that has been dropped meanwhile" {
   office.run(["BEGIN", "DROP PATH lane", "COMMIT"], "bilal")
   expect office.send("COMMIT") == "ERR crowded lane {at("06:00")}/{at("06:02")} PEAK 5 CAPACITY 0"
 }
+
+// ## Moving departures
+
+test "shifts add up, and a move sets the time" {
+  var office = sample_office()
+  office.run(["BEGIN", "SHIFT far +15", "SHIFT far -5", "MOVE near {at("05:45")}"])
+  expect office.departure("far") == "06:40"
+  expect office.departure("far", "bilal") == "06:30"
+  expect office.send("COMMIT") == "OK 2"
+  expect office.departure("far", "bilal") == "06:40"
+  expect office.departure("near", "bilal") == "05:45"
+}
+
+test "a late departure that may meet another group on its way back is refused, with the rest" {
+  var office = sample_office()
+  office.run(["BEGIN", "SHIFT far 10", "SHIFT near 30"])
+  expect office.send("COMMIT")
+    == "ERR crowded bridge {at("07:40")}/{at("07:41")} PEAK 550 CAPACITY 500"
+  expect office.departure("near", "bilal") == "06:00"
+  expect office.departure("far", "bilal") == "06:30"
+
+  // The transaction is still open, so it can be mended.
+  office.run(["SHIFT near -1", "COMMIT"])
+  expect office.departure("near", "bilal") == "06:29"
+}
+
+test "two groups can swap their times, though neither move would fit alone" {
+  var office = sample_office()
+  office.run(["BEGIN", group_line("far", 250, "08:00", near_route), "COMMIT"])
+  office.run(["BEGIN", "MOVE near {at("08:00")}"])
+  expect office.send("COMMIT").starts_with("ERR crowded bridge")
+  office.run(["MOVE far {at("06:00")}", "COMMIT"])
+}
+
+test "a move outside the windows is refused at once, and so is the rest of the rescheduling" {
+  var office = sample_office()
+  office.run(["BEGIN", "SHIFT far 10"])
+  line = each(
+    "MOVE near {at("04:59")}",
+    "MOVE near {at("10:35")}",
+    "SHIFT near -61",
+    "SHIFT near 9223372036854775807",
+    "SHIFT near -9223372036854775808",
+  )
+  expect office.send(line) == "ERR window the journey may not fit in any window"
+  expect office.departure("near") == "06:00"
+  expect office.send("COMMIT").starts_with("ERR incomplete")
+  expect office.departure("far", "bilal") == "06:30"
+}
+
+test "of two stewards who shift one group, the second is told, and neither shift is lost unseen" {
+  var office = sample_office()
+  office.run(["BEGIN", "SHIFT far 10"])
+  office.run(["BEGIN", "SHIFT far 20", "COMMIT"], "bilal")
+  expect office.send("COMMIT") == "ERR conflict group far"
+  office.run(["ROLLBACK", "BEGIN", "SHIFT far 10", "COMMIT"])
+  expect office.departure("far") == "07:00"
+}

@@ -21,6 +21,10 @@ pub fn parse_time(word: Str) -> Minute {
   minute.parse(word) else fail Refusal.syntax("a time such as 2027-05-16T06:30")
 }
 
+pub fn parse_shift(word: Str) -> Int {
+  word.to_int() else fail Refusal.syntax("a number of minutes such as +15 or -15")
+}
+
 pub fn span_text(span: Span) -> Text { "{minute.text(span.from)}/{minute.text(span.until)}" }
 
 pub fn jam_text(path: Str, jam: Jam, capacity: Int) -> Text {
