@@ -30,7 +30,19 @@ pub fn Draft.group(self, committed: Plan, name: Name) -> Group {
   found else fail Refusal.missing("group", name)
 }
 
+// Whether `after` is `before` with all of these changes, and no others.
+pub spec fn Draft.leads_to(self, before: Plan, after: Plan) -> Bool {
+  every name: Name {
+    after.paths.row(name)
+        == (if @paths.get(name) is some(change) { change.now } else { before.paths.row(name) })
+      and after.groups.row(name)
+        == (if @groups.get(name) is some(change) { change.now } else { before.groups.row(name) })
+  }
+}
+
 pub fn Draft.applied_to(self, committed: Plan) -> Plan {
+  claim @leads_to(committed, result)
+
   var next = copy committed
   for name, change in @paths {
     if change.now is some(capacity) {
@@ -49,6 +61,13 @@ pub fn Draft.applied_to(self, committed: Plan) -> Plan {
 
 // Returns the paths that the changes could overcrowd. Any other path can only lose people.
 pub fn Draft.paths_at_risk(self) -> Set<Name> {
+  claim every name, _ in @paths { result.has(name) }
+  claim every _, change in @groups {
+    every path: Name {
+      if change.now is some(group) and group.route.uses(path) { result.has(path) }
+    }
+  }
+
   var paths = Set.of(@paths.keys())
   for _, change in @groups {
     if change.now is some(group) { paths.add_all(group.route.paths()) }
@@ -57,8 +76,15 @@ pub fn Draft.paths_at_risk(self) -> Set<Name> {
   paths
 }
 
+pub spec fn Draft.is_up_to_date(self, committed: Plan) -> Bool {
+  (every name, change in @paths { committed.paths.row(name) == change.was })
+    and (every name, change in @groups { committed.groups.row(name) == change.was })
+}
+
 // Fails if another transaction has since changed something that this one changes.
 pub fn Draft.check_no_conflict(self, committed: Plan) {
+  claim succeeds == @is_up_to_date(committed)
+
   for name, change in @paths {
     if committed.paths.get(name) != change.was { fail Refusal.conflict("path", name) }
   }

@@ -1,8 +1,7 @@
 // A walking group and its one journey.
-import ./crowding { Crowd }
+import ./crowding { Crowd, people_at }
 import ./minute { Minute }
 import ./route { Heading, Route, real_walk_is_in_range }
-import ./span { Span }
 import ./units { GroupSize }
 
 pub const max_windows = 32
@@ -30,10 +29,11 @@ pub spec fn Group.people_on(self, path: Str, heading: Heading, minute: Int) -> I
 }
 
 pub fn Group.crowds_on(self, path: Str, heading: Heading) -> List<Crowd> {
-  @route.spans_on(path, heading).map(span => Crowd {
-    span: Span { from: @departure + span.from, until: @departure + span.until },
-    people: @size,
-  })
+  claim every minute: Int {
+    people_at(result, minute) == @people_on(path, heading, minute)
+  }
+
+  @route.spans_on(path, heading, @departure).map(span => Crowd { span, people: @size })
 }
 
 // However many seconds each stage really takes within its range, the group leaves after one of its

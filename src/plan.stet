@@ -1,9 +1,11 @@
 // The paths with their capacities, and the groups that walk them.
 import server/store
-import ./crowding { Crowd, Jam }
+import ./crowding { Crowd, Jam, is_jammed, people_at }
 import ./group { Group }
 import ./route { Heading }
 import ./units { Capacity, Name }
+
+part proofs/plan
 
 pub const max_paths = 10_000
 pub const max_groups = 50_000
@@ -19,6 +21,10 @@ pub data GroupIndexes { path: store.Index<Name> }
 
 pub GroupIndexes is store.Indexes<Name, Group> {
   fn add_keys(edit self, _name: Name, group: Group) {
+    claim every path: Name {
+      @path.has(path) == ((old @path).has(path) or group.route.uses(path))
+    }
+
     for path in group.route.paths() { @path.add(path) }
   }
 }
@@ -26,17 +32,74 @@ pub GroupIndexes is store.Indexes<Name, Group> {
 // A path that doesn't exist has no room, so one can't be dropped from under a group.
 pub fn Plan.capacity(self, path: Name) -> Capacity { @paths.get(path) else 0 }
 
+// **The rule.** No path may have more people on it than its capacity, at any minute.
+pub spec fn Plan.is_safe(self) -> Bool {
+  every path: Name { @is_safe_on(path) }
+}
+
+pub spec fn Plan.is_safe_on(self, path: Name) -> Bool {
+  every minute: Int {
+    @people_on(path, :either, minute) <= (@paths.row(path) else 0)
+  }
+}
+
+pub spec fn Plan.people_on(self, path: Name, heading: Heading, minute: Int) -> Int {
+  people_in(@groups.entries(), path, heading, minute)
+}
+
+pub spec fn people_in(rows: [(Name, Group)], path: Name, heading: Heading, minute: Int) -> Int {
+  rows.sum(row => row.1.people_on(path, heading, minute))
+}
+
 // Returns the people who may be on the path, with a crowd for each time that a group may be there.
 pub fn Plan.crowds_on(self, path: Name, heading: Heading) -> List<Crowd> {
+  claim every minute: Int {
+    people_at(result, minute) == @people_on(path, heading, minute)
+  }
+
+  rows = @groups_on(path)
   var crowds = List<Crowd>()
-  for group in @groups.all_with_key(it => it.path, path).values() {
+  for i, (_, group) in rows {
+    invariant every minute: Int {
+      people_at(crowds, minute) == people_in(rows[..i], path, heading, minute)
+    }
+
     crowds.append(group.crowds_on(path, heading))
+  }
+
+  prove every minute: Int {
+    people_in(rows, path, heading, minute) == @people_on(path, heading, minute)
+  } by {
+    fewer_rows_have_fewer_people(rows, @groups.entries(), path, heading, minute)
+    fewer_rows_have_fewer_people(@groups.entries(), rows, path, heading, minute)
   }
 
   crowds
 }
 
+// Returns the groups whose routes use the path.
+fn Plan.groups_on(self, path: Name) -> List<(Name, Group)> {
+  claim every j in 0..result.size {
+    every i in 0..j { result[i].0 != result[j].0 }
+  }
+
+  claim every row in result { @groups.entries().has(row) }
+  claim every row in @groups.entries() {
+    if row.1.route.uses(path) { result.has(row) }
+  }
+
+  @groups.all_with_key(it => it.path, path).to_list()
+}
+
 // Returns when the path may be over its capacity.
 pub fn Plan.jams_on(self, path: Name) -> List<Jam> {
-  crowding.jams(@crowds_on(path, :either), @capacity(path))
+  claim every minute: Int {
+    is_jammed(result, minute) == (@people_on(path, :either, minute) > @capacity(path))
+  }
+
+  claim result.is_empty() == @is_safe_on(path)
+
+  jams = crowding.jams(@crowds_on(path, :either), @capacity(path))
+  prove if jams.first() is some(jam) { is_jammed(jams, jam.span.from) }
+  jams
 }

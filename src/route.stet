@@ -1,4 +1,4 @@
-// The way that a group goes, and how long it may take. Times here are minutes since its departure.
+// The way that a group goes, and how long it may take.
 import ./span { Span }
 import ./units { Name }
 
@@ -28,31 +28,35 @@ pub fn Stage.is_on(self, path: Str, heading: Heading) -> Bool {
 pub fn Route.longest(self) -> Int { @stages.sum(stage => stage.slowest) }
 
 // A group may be at a stage from when it gets there at its fastest, until it leaves at its slowest.
-pub spec fn Route.may_be_on(self, path: Str, heading: Heading, minute: Int) -> Bool {
-  any i in 0..@stages.size { @stages[i].is_on(path, heading) and @may_be_at(i, minute) }
+// `elapsed` is the minutes since its departure.
+pub spec fn Route.may_be_on(self, path: Str, heading: Heading, elapsed: Int) -> Bool {
+  any i in 0..@stages.size { @stages[i].is_on(path, heading) and @may_be_at(i, elapsed) }
 }
 
-pub spec fn Route.may_be_at(self, i: Int, minute: Int) -> Bool {
+pub spec fn Route.may_be_at(self, i: Int, elapsed: Int) -> Bool {
   0 <= i < @stages.size
-    and @stages[..i].sum(stage => stage.fastest) <= minute
-    and minute < @stages[..i + 1].sum(stage => stage.slowest)
+    and @stages[..i].sum(stage => stage.fastest) <= elapsed
+    and elapsed < @stages[..i + 1].sum(stage => stage.slowest)
 }
 
 // Returns when a group may be on the path. It can't be there twice at once, so the spans don't
 // overlap, even if it may be either still going out or already coming back.
-pub fn Route.spans_on(self, path: Str, heading: Heading) -> List<Span> {
+pub fn Route.spans_on(self, path: Str, heading: Heading, departure: Int) -> List<Span> {
   claim every minute: Int {
-    result.count(span => span.has(minute)) == if @may_be_on(path, heading, minute) { 1 } else { 0 }
+    result.count(span => span.has(minute))
+      == if @may_be_on(path, heading, minute - departure) { 1 } else { 0 }
   }
 
-  var spans = List<Span>(), earliest = 0, latest = 0, counted_until = 0
+  var spans = List<Span>(), earliest = departure, latest = departure, counted_until = departure
   for i, stage in @stages {
-    invariant earliest == @stages[..i].sum(each => each.fastest)
-    invariant latest == @stages[..i].sum(each => each.slowest)
+    invariant earliest == departure + @stages[..i].sum(each => each.fastest)
+    invariant latest == departure + @stages[..i].sum(each => each.slowest)
     invariant earliest <= latest and counted_until <= latest
     invariant every minute: Int {
       spans.count(span => span.has(minute))
-        == if any j in 0..i { @stages[j].is_on(path, heading) and @may_be_at(j, minute) } {
+        == if any j in 0..i {
+          @stages[j].is_on(path, heading) and @may_be_at(j, minute - departure)
+        } {
           1
         } else {
           0

@@ -10,7 +10,7 @@ fn there_and_back(stay: Minutes) -> Route {
 }
 
 fn spans(route: Route, path: Str, heading: Heading) -> List<(Int, Int)> {
-  route.spans_on(path, heading).map(span => (span.from, span.until))
+  route.spans_on(path, heading, departure: 0).map(span => (span.from, span.until))
 }
 
 test "the further down the route, the less sure the time" {
