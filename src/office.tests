@@ -17,6 +17,18 @@ pub fn Office.run(edit self, lines: [Str], steward: Str = "amina") {
   for line in lines { expect @send(line, steward).cut(' ').0 == "OK" }
 }
 
+// Returns all the rows of a new cursor.
+pub fn Office.rows(edit self, subject: Str, steward: Str = "amina") -> List<Text> {
+  @run(["DECLARE rows {subject}"], steward)
+  var rows = List<Text>()
+  loop {
+    for line in @send("FETCH rows 7", steward).lines() {
+      if line == "OK 0" { return rows }
+      if not line.starts_with("OK") { rows.push(line) }
+    }
+  }
+}
+
 // Returns the group's departure as the steward sees it, without the date.
 pub fn Office.departure(edit self, group: Str, steward: Str = "amina") -> Text {
   @send("SHOW GROUP {group}", steward).words().list()[5].trim_prefix(at(""))

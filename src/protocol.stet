@@ -2,8 +2,12 @@
 import ./group { Group }
 import ./minute { Minute }
 import ./refusal { Refusal }
-import ./syntax { parse_capacity, parse_group, parse_name, parse_shift, parse_time }
+import ./syntax { parse_capacity, parse_group, parse_name, parse_number, parse_shift, parse_time }
 import ./units { Capacity, Name }
+
+const max_fetch_count = 1_000
+
+pub type FetchCount = Int where 1 <= it <= max_fetch_count
 
 pub type Request = begin | change(Edit) | resume | commit | rollback | query(Query)
 
@@ -15,7 +19,15 @@ pub type Edit =
   | move(Name, Minute)
   | shift(Name, minutes: Int)
 
-pub type Query = show_path(Name) | show_group(Name)
+pub type Query =
+  | show_path(Name)
+  | show_group(Name)
+  | declare(Name, Subject)
+  | fetch(Name, FetchCount)
+  | close(Name)
+
+// What a cursor lists.
+pub type Subject = paths | groups
 
 pub fn parse(line: [u8]) -> Request {
   text = line.utf8() else fail Refusal.syntax("text in UTF-8")
@@ -33,6 +45,21 @@ pub fn parse(line: [u8]) -> Request {
     ["MOVE", name, time] => :change(:move(parse_name(name), parse_time(time)))
     ["SHIFT", name, minutes] => :change(:shift(parse_name(name), parse_shift(minutes)))
     ["SHOW", "GROUP", name] => :query(:show_group(parse_name(name)))
+    ["DECLARE", name, ..] => :query(:declare(parse_name(name), parse_subject(words[2..])))
+    ["FETCH", name, count] => :query(:fetch(parse_name(name), parse_fetch_count(count)))
+    ["CLOSE", name] => :query(:close(parse_name(name)))
     else => fail Refusal.syntax("a command")
   }
+}
+
+fn parse_subject(words: [Str]) -> Subject {
+  match words {
+    ["PATHS"] => :paths
+    ["GROUPS"] => :groups
+    else => fail Refusal.syntax("what the cursor should list")
+  }
+}
+
+fn parse_fetch_count(word: Str) -> FetchCount {
+  FetchCount.of(parse_number(word)) else fail Refusal.syntax("a count from 1 to {max_fetch_count}")
 }

@@ -1,12 +1,16 @@
 // One steward's session. It reads the latest committed plan, with its own uncommitted changes on
 // top.
+import ./cursor { Cursor }
 import ./draft { Draft }
 import ./plan { Plan }
 import ./protocol { Edit, Query }
 import ./refusal { Refusal }
 import ./syntax
+import ./units { Name }
 
-pub type Session { transaction: Transaction? = none }
+const max_cursors = 16
+
+pub type Session { transaction: Transaction? = none, cursors: Map<Name, Cursor> = Map() }
 
 // A client may send a whole transaction without waiting for the replies. So once one of its lines
 // is refused, the rest can't be committed until the steward says RESUME.
@@ -97,11 +101,28 @@ fn Session.rollback(edit self) -> Text {
 
 // ## Reading
 
-fn Session.answer(self, query: Query, committed: Plan) -> Text {
+fn Session.answer(edit self, query: Query, committed: Plan) -> Text {
   unchanged = Draft()
   draft = if @transaction is some(transaction) { transaction.draft } else { unchanged }
   match query {
     :show_path(name) => "OK PATH {name} {draft.path(committed, name)}"
     :show_group(name) => "OK GROUP {name} {syntax.group_text(draft.group(committed, name))}"
+    :declare(name, subject) => {
+      if not @cursors.has(name) and @cursors.size >= max_cursors {
+        fail Refusal.full(max_cursors, "cursors")
+      }
+
+      @cursors[name] = Cursor(subject, draft, committed)
+      "OK"
+    }
+    :fetch(name, count) => {
+      edit cursor = @cursors.get(name) else fail Refusal.missing("cursor", name)
+      rows = cursor.fetch(count)
+      (rows + ["OK {rows.size}"]).join("\n")
+    }
+    :close(name) => {
+      _ = @cursors.swap_remove(name) else fail Refusal.missing("cursor", name)
+      "OK"
+    }
   }
 }
