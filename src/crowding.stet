@@ -18,6 +18,10 @@ pub spec fn is_jammed(jams: [Jam], minute: Int) -> Bool {
 
 // Returns the total of the crowds, as crowds that are in order and don't overlap.
 pub fn totals(crowds: [Crowd]) -> List<Crowd> {
+  claim every j in 0..result.size {
+    every i in 0..j { result[i].span.until <= result[j].span.from }
+  }
+
   claim every total in result { is_exact(total, crowds) }
   claim every minute: Int { people_at(crowds, minute) == 0 or is_covered(result, minute) }
 
@@ -25,6 +29,11 @@ pub fn totals(crowds: [Crowd]) -> List<Crowd> {
   var found = List<Crowd>(), people = 0
   for i, step in steps {
     invariant people == steps[..i].sum(each => each.people)
+    invariant every k in 0..found.size {
+      every j in 0..k { found[j].span.until <= found[k].span.from }
+    }
+
+    invariant every total in found { i > 0 and total.span.until <= steps[i - 1].minute }
     invariant every total in found { is_exact(total, crowds) }
     invariant every minute: Int {
       if i > 0 and steps[0].minute <= minute < steps[i - 1].minute { is_covered(found, minute) }

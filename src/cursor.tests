@@ -1,4 +1,4 @@
-import ./office { Office, far_route, group_line, near_route, sample_office }
+import ./office { Office, at, far_route, group_line, near_route, sample_office }
 
 test "a cursor gives its rows a few at a time, in the order of their names" {
   var office = sample_office()
@@ -38,4 +38,32 @@ test "a session's cursors are limited, but one can be declared again" {
   office.run(["DECLARE c0 GROUPS"])
   expect office.send("FETCH c0 1").starts_with("GROUP far")
   expect office.send("FETCH c0 {each(0, 1001)}") == "ERR syntax expected a count from 1 to 1000"
+}
+
+// ## Occupancy
+
+test "occupancy shows who may be going out and coming back at each minute" {
+  var office = sample_office()
+  office.run(["BEGIN", "SHIFT near 20"])
+  expect office.rows("OCCUPANCY bridge {at("07:29")}/{at("07:32")}") == [
+    "MINUTE {at("07:29")} OUT 0 BACK 300 TOTAL 300 CAPACITY 500",
+    "MINUTE {at("07:30")} OUT 250 BACK 300 TOTAL 550 CAPACITY 500",
+    "MINUTE {at("07:31")} OUT 250 BACK 0 TOTAL 250 CAPACITY 500",
+  ]
+  expect office.send("DECLARE c OCCUPANCY lane {at("07:29")}/{at("07:32")}")
+    == "ERR missing path lane"
+}
+
+test "a group that may be going either way counts once in the total" {
+  var office = sample_office()
+  office.run(["BEGIN", group_line("quick", 9, "05:00", "OUT road:1-5 STAY 0-0 BACK road:1-5")])
+  expect office.rows("OCCUPANCY road {at("05:01")}/{at("05:02")}")
+    == ["MINUTE {at("05:01")} OUT 9 BACK 9 TOTAL 9 CAPACITY 1000"]
+}
+
+test "the period may be as long as the calendar" {
+  var office = sample_office()
+  office.run(["DECLARE all OCCUPANCY road 0000-01-01T00:00/9999-12-31T23:59"])
+  expect office.send("FETCH all 1")
+    == "MINUTE 0000-01-01T00:00 OUT 0 BACK 0 TOTAL 0 CAPACITY 1000\nOK 1"
 }

@@ -1,8 +1,10 @@
 // Parses a line into a request. README.md lists the commands.
-import ./group { Group }
+import ./group { Group, Window }
 import ./minute { Minute }
 import ./refusal { Refusal }
-import ./syntax { parse_capacity, parse_group, parse_name, parse_number, parse_shift, parse_time }
+import ./syntax {
+  parse_capacity, parse_group, parse_name, parse_number, parse_shift, parse_time, parse_window,
+}
 import ./units { Capacity, Name }
 
 const max_fetch_count = 1_000
@@ -27,7 +29,7 @@ pub type Query =
   | close(Name)
 
 // What a cursor lists.
-pub type Subject = paths | groups
+pub type Subject = paths | groups | occupancy(path: Name, Window)
 
 pub fn parse(line: [u8]) -> Request {
   text = line.utf8() else fail Refusal.syntax("text in UTF-8")
@@ -56,6 +58,7 @@ fn parse_subject(words: [Str]) -> Subject {
   match words {
     ["PATHS"] => :paths
     ["GROUPS"] => :groups
+    ["OCCUPANCY", path, period] => :occupancy(parse_name(path), parse_window(period))
     else => fail Refusal.syntax("what the cursor should list")
   }
 }

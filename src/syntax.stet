@@ -55,7 +55,7 @@ fn cut_at(keyword: Str, words: [Str]) -> ([Str], [Str]) {
   (words[..at], words[at + 1..])
 }
 
-fn parse_window(word: Str) -> Window {
+pub fn parse_window(word: Str) -> Window {
   (first, some(second)) = word.cut('/') else fail Refusal.syntax("a window such as time/time")
   opens = parse_time(first)
   closes = parse_time(second)
