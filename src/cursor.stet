@@ -1,5 +1,7 @@
 // A cursor lists rows about the plan as the session saw it when the cursor was declared. It works
 // them out as they're fetched, since there may be very many.
+import ./contributors { Visitor, contributors, visitors }
+import ./crowding { Jam }
 import ./draft { Draft }
 import ./minute { Minute }
 import ./occupancy { Count, Occupancy }
@@ -8,12 +10,23 @@ import ./protocol { FetchCount, Subject }
 import ./syntax
 import ./units { Capacity, Name }
 
-pub type Cursor = paths(Listing) | groups(Listing) | occupancy(Timeline)
+pub type Cursor = paths(Listing) | groups(Listing) | occupancy(Timeline) | bottlenecks(Survey)
 
 // The place in a table, which is listed in the order of its names.
 pub type Listing { plan: Plan, last: Name? = none }
 
 pub type Timeline { occupancy: Occupancy, capacity: Capacity, next: Minute, until: Minute }
+
+// The place in a search of some paths for bottlenecks. Each list is reversed, so its next item is
+// its last.
+pub type Survey {
+  plan: Plan,
+  paths_left: List<Name>,
+  current: PathSurvey? = none,
+  contributors_left: List<Visitor> = [],
+}
+
+type PathSurvey { path: Name, visitors: List<Visitor>, jams_left: List<Jam> }
 
 pub fn Cursor.new(subject: Subject, draft: Draft, committed: Plan) -> Cursor {
   plan = draft.applied_to(committed)
@@ -26,6 +39,9 @@ pub fn Cursor.new(subject: Subject, draft: Draft, committed: Plan) -> Cursor {
       next: period.opens,
       until: period.closes,
     })
+    // The committed plan is safe, so only the paths that the draft puts at risk can have any.
+    :bottlenecks =>
+      :bottlenecks(Survey { plan, paths_left: draft.paths_at_risk().keys().sorted().reversed() })
   }
 }
 
@@ -51,6 +67,7 @@ fn Cursor.next_row(edit self) -> Text? {
       "GROUP {name} {syntax.group_text(group)}"
     }
     :occupancy(timeline) => timeline.next_row()
+    :bottlenecks(survey) => survey.next_row()
   }
 }
 
@@ -60,4 +77,21 @@ fn Timeline.next_row(edit self) -> Text? {
   @next += 1
   Count { out, back, total } = @occupancy.at(now)
   "MINUTE {minute.text(now)} OUT {out} BACK {back} TOTAL {total} CAPACITY {@capacity}"
+}
+
+// Each bottleneck has a row, which is followed by one for each group that may be in it.
+fn Survey.next_row(edit self) -> Text? {
+  if @contributors_left.pop() is some(group) { return "CONTRIBUTOR {group.name} {group.size}" }
+  loop {
+    if edit @current is some(current) and current.jams_left.pop() is some(jam) {
+      @contributors_left = contributors(current.visitors, jam.span).reversed()
+      return "BOTTLENECK {syntax.jam_text(current.path, jam, @plan.capacity(current.path))}"
+    }
+
+    path = try @paths_left.pop()
+    jams = @plan.jams_on(path)
+    if not jams.is_empty() {
+      @current = PathSurvey { path, visitors: visitors(@plan, path), jams_left: jams.reversed() }
+    }
+  }
 }

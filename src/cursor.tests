@@ -67,3 +67,39 @@ test "the period may be as long as the calendar" {
   expect office.send("FETCH all 1")
     == "MINUTE 0000-01-01T00:00 OUT 0 BACK 0 TOTAL 0 CAPACITY 1000\nOK 1"
 }
+
+// ## Bottlenecks
+
+test "each bottleneck is listed with the groups that may be in it, before anything is committed" {
+  var office = sample_office()
+  expect office.rows("BOTTLENECKS") == []
+
+  office.run(["BEGIN", "SHIFT near 25", "PATH tunnel 249"])
+  office.run([
+    group_line("small", 20, "07:24", near_route),
+    group_line("early", 20, "05:00", near_route),
+  ])
+  expect office.rows("BOTTLENECKS") == [
+    "BOTTLENECK bridge {at("07:30")}/{at("07:36")} PEAK 570 CAPACITY 500",
+    "CONTRIBUTOR far 250",
+    "CONTRIBUTOR near 300",
+    "CONTRIBUTOR small 20",
+    "BOTTLENECK tunnel {at("06:30")}/{at("07:50")} PEAK 250 CAPACITY 249",
+    "CONTRIBUTOR far 250",
+    "BOTTLENECK tunnel {at("08:10")}/{at("10:06")} PEAK 250 CAPACITY 249",
+    "CONTRIBUTOR far 250",
+  ]
+  expect office.rows("BOTTLENECKS", "bilal") == []
+}
+
+test "a bottleneck includes what another steward has committed since the transaction began" {
+  var office = sample_office()
+  office.run(["BEGIN", "SHIFT near 15"])
+  expect office.rows("BOTTLENECKS") == []
+  office.run(["BEGIN", "SHIFT far -15", "COMMIT"], "bilal")
+  expect office.rows("BOTTLENECKS") == [
+    "BOTTLENECK bridge {at("07:15")}/{at("07:26")} PEAK 550 CAPACITY 500",
+    "CONTRIBUTOR far 250",
+    "CONTRIBUTOR near 300",
+  ]
+}

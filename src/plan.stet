@@ -78,7 +78,7 @@ pub fn Plan.crowds_on(self, path: Name, heading: Heading) -> List<Crowd> {
 }
 
 // Returns the groups whose routes use the path.
-fn Plan.groups_on(self, path: Name) -> List<(Name, Group)> {
+pub fn Plan.groups_on(self, path: Name) -> List<(Name, Group)> {
   claim every j in 0..result.size {
     every i in 0..j { result[i].0 != result[j].0 }
   }

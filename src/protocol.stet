@@ -29,7 +29,7 @@ pub type Query =
   | close(Name)
 
 // What a cursor lists.
-pub type Subject = paths | groups | occupancy(path: Name, Window)
+pub type Subject = paths | groups | occupancy(path: Name, Window) | bottlenecks
 
 pub fn parse(line: [u8]) -> Request {
   text = line.utf8() else fail Refusal.syntax("text in UTF-8")
@@ -59,6 +59,7 @@ fn parse_subject(words: [Str]) -> Subject {
     ["PATHS"] => :paths
     ["GROUPS"] => :groups
     ["OCCUPANCY", path, period] => :occupancy(parse_name(path), parse_window(period))
+    ["BOTTLENECKS"] => :bottlenecks
     else => fail Refusal.syntax("what the cursor should list")
   }
 }
