@@ -1,5 +1,6 @@
 // A cursor lists rows about the plan as the session saw it when the cursor was declared. It works
 // them out as they're fetched, since there may be very many.
+import ./alternatives { Alternative, alternatives }
 import ./contributors { Visitor, contributors, visitors }
 import ./crowding { Jam }
 import ./draft { Draft }
@@ -10,7 +11,12 @@ import ./protocol { FetchCount, Subject }
 import ./syntax
 import ./units { Capacity, Name }
 
-pub type Cursor = paths(Listing) | groups(Listing) | occupancy(Timeline) | bottlenecks(Survey)
+pub type Cursor =
+  | paths(Listing)
+  | groups(Listing)
+  | occupancy(Timeline)
+  | bottlenecks(Survey)
+  | alternatives(left: List<Alternative>)
 
 // The place in a table, which is listed in the order of its names.
 pub type Listing { plan: Plan, last: Name? = none }
@@ -29,7 +35,7 @@ pub type Survey {
 type PathSurvey { path: Name, visitors: List<Visitor>, jams_left: List<Jam> }
 
 pub fn Cursor.new(subject: Subject, draft: Draft, committed: Plan) -> Cursor {
-  plan = draft.applied_to(committed)
+  var plan = draft.applied_to(committed)
   match subject {
     :paths => :paths(Listing { plan })
     :groups => :groups(Listing { plan })
@@ -42,6 +48,11 @@ pub fn Cursor.new(subject: Subject, draft: Draft, committed: Plan) -> Cursor {
     // The committed plan is safe, so only the paths that the draft puts at risk can have any.
     :bottlenecks =>
       :bottlenecks(Survey { plan, paths_left: draft.paths_at_risk().keys().sorted().reversed() })
+    :alternatives(name) => {
+      group = draft.group(committed, name)
+      plan.groups.remove(name)
+      :alternatives(alternatives(plan, group).reversed())
+    }
   }
 }
 
@@ -68,6 +79,7 @@ fn Cursor.next_row(edit self) -> Text? {
     }
     :occupancy(timeline) => timeline.next_row()
     :bottlenecks(survey) => survey.next_row()
+    :alternatives(left) => alternative_row(try left.pop())
   }
 }
 
@@ -94,4 +106,11 @@ fn Survey.next_row(edit self) -> Text? {
       @current = PathSurvey { path, visitors: visitors(@plan, path), jams_left: jams.reversed() }
     }
   }
+}
+
+fn alternative_row(alternative: Alternative) -> Text {
+  Alternative { departures, nearest, shift } = alternative
+  sign = if shift > 0 { "+" } else { "" }
+  "ALTERNATIVE {minute.text(nearest)} SHIFT {sign}{shift} "
+    + "EARLIEST {minute.text(departures.from)} LATEST {minute.text(departures.until - 1)}"
 }

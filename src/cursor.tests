@@ -103,3 +103,37 @@ test "a bottleneck includes what another steward has committed since the transac
     "CONTRIBUTOR near 300",
   ]
 }
+
+// ## Alternatives
+
+fn alternative(nearest: Str, shift: Str, earliest: Str, latest: Str) -> Text {
+  "ALTERNATIVE {at(nearest)} SHIFT {shift} EARLIEST {at(earliest)} LATEST {at(latest)}"
+}
+
+test "the times that fit are offered nearest first, and each end of each run can be committed" {
+  var office = sample_office()
+  office.run(["BEGIN", "SHIFT near 30"])
+  expect office.rows("ALTERNATIVES near") == [
+    alternative("06:19", "-11", "05:00", "06:19"),
+    alternative("08:36", "+126", "08:36", "10:34"),
+  ]
+
+  (departure, fits) =
+    each(("06:19", true), ("06:20", false), ("08:35", false), ("08:36", true), ("10:34", true))
+  office.run(["MOVE near {at(departure)}"])
+  expect (office.send("COMMIT") == "OK 1") == fits
+}
+
+test "a group isn't in its own way, and windows that overlap give one run" {
+  var office = sample_office()
+  windows = "{at("05:00")}/{at("07:00")} {at("05:30")}/{at("07:30")} {at("09:00")}/{at("09:30")}"
+  office.run(["BEGIN", "GROUP near 300 DEPART {at("05:10")} WINDOWS {windows} {near_route}"])
+  expect office.rows("ALTERNATIVES near") == [alternative("05:10", "0", "05:00", "06:04")]
+}
+
+test "a group that's too large for a path has no alternatives" {
+  var office = sample_office()
+  office.run(["BEGIN", each("PATH road 299", "DROP PATH road")])
+  expect office.rows("ALTERNATIVES near") == []
+  expect office.send("DECLARE c ALTERNATIVES nobody") == "ERR missing group nobody"
+}

@@ -29,7 +29,12 @@ pub type Query =
   | close(Name)
 
 // What a cursor lists.
-pub type Subject = paths | groups | occupancy(path: Name, Window) | bottlenecks
+pub type Subject =
+  | paths
+  | groups
+  | occupancy(path: Name, Window)
+  | bottlenecks
+  | alternatives(group: Name)
 
 pub fn parse(line: [u8]) -> Request {
   text = line.utf8() else fail Refusal.syntax("text in UTF-8")
@@ -60,6 +65,7 @@ fn parse_subject(words: [Str]) -> Subject {
     ["GROUPS"] => :groups
     ["OCCUPANCY", path, period] => :occupancy(parse_name(path), parse_window(period))
     ["BOTTLENECKS"] => :bottlenecks
+    ["ALTERNATIVES", group] => :alternatives(parse_name(group))
     else => fail Refusal.syntax("what the cursor should list")
   }
 }
