@@ -124,6 +124,17 @@ test "the times that fit are offered nearest first, and each end of each run can
   expect (office.send("COMMIT") == "OK 1") == fits
 }
 
+test "of two times that are equally near, the earlier is offered first" {
+  var office = sample_office()
+  office.run(["BEGIN", "PATH lane 1"])
+  for name in ["a", "b"] {
+    office.run([group_line(name, 1, "06:00", "OUT lane:1-1 STAY 0-0 BACK lane:1-1")])
+  }
+
+  expect office.rows("ALTERNATIVES a")
+    == [alternative("05:58", "-2", "05:00", "05:58"), alternative("06:02", "+2", "06:02", "11:58")]
+}
+
 test "a group isn't in its own way, and windows that overlap give one run" {
   var office = sample_office()
   windows = "{at("05:00")}/{at("07:00")} {at("05:30")}/{at("07:30")} {at("09:00")}/{at("09:30")}"

@@ -166,6 +166,8 @@ test "of two stewards who shift one group, the second is told, and neither shift
   office.run(["BEGIN", "SHIFT far 10"])
   office.run(["BEGIN", "SHIFT far 20", "COMMIT"], "bilal")
   expect office.send("COMMIT") == "ERR conflict group far"
+  office.run(["SHIFT far 1"])
+  expect office.send("COMMIT") == "ERR conflict group far"
   office.run(["ROLLBACK", "BEGIN", "SHIFT far 10", "COMMIT"])
   expect office.departure("far") == "07:00"
 }

@@ -1,0 +1,328 @@
+// Compares the replies to two stewards with a model that's written from the spec's words. It finds
+// where a group may be by trying every way that the group could walk, and calls none of the code.
+import ./office { Office }
+
+type Id = Int where 0 <= it < 3
+type Departure = Int where 0 <= it < 30
+type People = Int where 1 <= it <= 4
+type Slack = Int where 0 <= it <= 1
+type Steward = Int where 0 <= it <= 1
+
+const day_end = 60  // Every window has closed by then.
+
+data Leg { path: Id, longer: Slack, slack: Slack }
+
+data Party {
+  size: People,
+  departure: Departure,
+  break_at: Departure,
+  out: (Leg, Leg),
+  stay: Id,
+  back: Leg,
+}
+
+data World { capacities: Map<Int, Int> = Map(), parties: Map<Int, Party> = Map() }
+
+fn time(minute: Int) -> Text { "2027-05-16T0{minute / 60}:{(minute % 60).zero_pad(2)}" }
+
+// ## Walking
+
+// Each stage's path, heading and range of minutes.
+fn Party.stages(self) -> List<(Int?, Text, Int, Int)> {
+  [@out.0.stage("OUT"), @out.1.stage("OUT"), (none, "STAY", @stay, @stay + 2), @back.stage("BACK")]
+}
+
+fn Leg.stage(self, heading: Str) -> (Int?, Text, Int, Int) {
+  (@path, heading, 1 + @longer, 1 + @longer + @slack)
+}
+
+fn Party.windows(self) -> List<(Int, Int)> { [(0, @break_at + 12), (@break_at + 8, day_end)] }
+
+// Returns every possible walk, as the path and the heading at each minute after the departure.
+fn Party.walks(self) -> List<List<(Int?, Text)>> {
+  var walks: List<List<(Int?, Text)>> = [[]]
+  for (path, heading, fastest, slowest) in @stages() {
+    var longer = List<List<(Int?, Text)>>()
+    for walk in walks {
+      for minutes in fastest..=slowest { longer.push(walk + List.filled(minutes, (path, heading))) }
+    }
+
+    walks = longer
+  }
+
+  walks
+}
+
+fn Party.is_permitted(self, departure: Int) -> Bool {
+  walks = @walks()
+  @windows().any(
+    ((opens, closes)) => walks.all(walk => opens <= departure and departure + walk.size <= closes)
+  )
+}
+
+// The groups that may be on each path at each minute: going OUT, coming BACK, and in TOTAL.
+data Census { groups: Map<(Int, Int, Text), Set<Int>> = Map() }
+
+fn World.census(self) -> Census {
+  var census = Census {}
+  for id, party in @parties {
+    for walk in party.walks() {
+      for elapsed, (place, heading) in walk {
+        path = place else continue
+        for column in [heading, "TOTAL"] {
+          census.groups.get_or_insert((path, party.departure + elapsed, column), Set()).add(id)
+        }
+      }
+    }
+  }
+
+  census
+}
+
+fn Census.at(self, path: Int, minute: Int, column: Str = "TOTAL") -> List<Int> {
+  @groups.get((path, minute, column))?.keys() else []
+}
+
+fn World.people(self, ids: [Int]) -> Int { ids.sum(id => @parties[id].size) }
+
+fn World.capacity(self, path: Int) -> Int { @capacities.get(path) else 0 }
+
+// ## The rows that cursors should give
+
+fn Party.line(self, id: Int) -> Text {
+  windows = @windows().map(((opens, closes)) => "{time(opens)}/{time(closes)}").join(" ")
+  words = @stages().map(((path, _, fastest, slowest)) => if path is some(p) {
+    "p{p}:{fastest}-{slowest}"
+  } else {
+    "STAY {fastest}-{slowest} BACK"
+  })
+
+  "GROUP g{id} {@size} DEPART {time(@departure)} WINDOWS {windows} OUT {words.join(" ")}"
+}
+
+fn World.lines(self) -> List<Text> {
+  @capacities.map((id, capacity) => "PATH p{id} {capacity}").sorted()
+    + @parties.map((id, party) => party.line(id)).sorted()
+}
+
+fn World.occupancy(self, path: Int) -> List<Text> {
+  census = @census()
+  List.filled_by(day_end, minute => {
+    counts =
+      ["OUT", "BACK", "TOTAL"].map(column => "{column} {@people(census.at(path, minute, column))}")
+    "MINUTE {time(minute)} {counts.join(" ")} CAPACITY {@capacity(path)}"
+  })
+}
+
+// Returns the first and last of each run of minutes that pass the test.
+fn runs(passes: fn(Int) -> Bool) -> List<(Int, Int)> {
+  var found = List<(Int, Int)>()
+  for minute in 0..day_end {
+    if not passes(minute) { continue }
+    if edit found.last() is some(run) and run.1 == minute - 1 {
+      run.1 = minute
+    } else {
+      found.push((minute, minute))
+    }
+  }
+
+  found
+}
+
+fn World.bottlenecks(self) -> List<Text> {
+  census = @census()
+  var rows = List<Text>()
+  for path in 0..3 {
+    for (first, last) in runs(minute => @people(census.at(path, minute)) > @capacity(path)) {
+      var peak = 0, ids = Set<Int>()
+      for minute in first..=last {
+        peak = max(peak, @people(census.at(path, minute)))
+        ids.extend(census.at(path, minute))
+      }
+
+      rows.push(
+        "BOTTLENECK p{path} {time(first)}/{time(last + 1)} PEAK {peak} CAPACITY {@capacity(path)}"
+      )
+      for id in ids.keys().sorted() { rows.push("CONTRIBUTOR g{id} {@parties[id].size}") }
+    }
+  }
+
+  rows
+}
+
+// Moves the group to each minute of the day in turn, and looks for it in a crowd that's too large.
+fn World.alternatives(self, id: Int) -> List<Text> {
+  party = @parties[id]
+  var others = copy self
+  _ = others.parties.swap_remove(id)
+  census = others.census()
+  walks = party.walks()
+  fitting = runs(departure => {
+    party.is_permitted(departure) and walks.all(walk => every elapsed, (place, _) in walk {
+      if place is some(path) {
+        @people(census.at(path, departure + elapsed)) + party.size <= @capacity(path)
+      }
+    })
+  })
+
+  offers = fitting.map(
+    ((first, last)) => (party.departure.clamp(first, last) - party.departure, first, last)
+  )
+  offers
+    .sorted_by(offer => offer.0.abs())
+    .map(
+      ((
+        shift,
+        first,
+        last,
+      )) => "ALTERNATIVE {time(party.departure + shift)} SHIFT {if shift > 0 { "+" } else { "" }}{shift} "
+        + "EARLIEST {time(first)} LATEST {time(last)}"
+    )
+}
+
+// ## Transactions
+
+// What a steward has changed, as each row was then committed and as it is now.
+data Pending { paths: Map<Int, (Int?, Int?)> = Map(), parties: Map<Int, (Party?, Party?)> = Map() }
+
+fn Pending.over(self, committed: World) -> World {
+  var world = copy committed
+  for id, (_, now) in @paths {
+    if now is some(capacity) {
+      world.capacities[id] = capacity
+    } else {
+      _ = world.capacities.swap_remove(id)
+    }
+  }
+
+  for id, (_, now) in @parties {
+    if now is some(party) { world.parties[id] = party } else { _ = world.parties.swap_remove(id) }
+  }
+
+  world
+}
+
+fn Pending.set_path(edit self, committed: World, id: Int, capacity: Int?) -> Text {
+  @paths.get_or_insert(id, (committed.capacities.get(id), none)).1 = capacity
+  "OK"
+}
+
+fn Pending.set_party(edit self, committed: World, id: Int, party: Party?) -> Text {
+  @parties.get_or_insert(id, (committed.parties.get(id), none)).1 = party
+  "OK"
+}
+
+type Action =
+  | path(Id, People, People)
+  | drop_path(Id)
+  | group(Id, Party)
+  | drop_group(Id)
+  | move(Id, Departure)
+  | commit
+  | rollback
+
+fn Action.line(self) -> Text {
+  match self {
+    :path(id, a, b) => "PATH p{id} {a + b}"
+    :drop_path(id) => "DROP PATH p{id}"
+    :group(id, party) => party.line(id)
+    :drop_group(id) => "DROP GROUP g{id}"
+    :move(id, departure) => "MOVE g{id} {time(departure)}"
+    :commit => "COMMIT"
+    :rollback => "ROLLBACK"
+  }
+}
+
+// Returns how the reply should start.
+fn Pending.act(edit self, edit committed: World, action: Action) -> Text {
+  seen = @over(committed)
+  match action {
+    :path(id, a, b) => @set_path(committed, id, a + b)
+    :drop_path(id) => if seen.capacities.has(id) {
+      @set_path(committed, id, none)
+    } else {
+      "ERR missing path"
+    }
+    :group(id, party) => {
+      if not party.is_permitted(party.departure) { return "ERR window" }
+      if [party.out.0, party.out.1, party.back].any(leg => not seen.capacities.has(leg.path)) {
+        return "ERR missing path"
+      }
+
+      @set_party(committed, id, party)
+    }
+    :drop_group(id) => if seen.parties.has(id) {
+      @set_party(committed, id, none)
+    } else {
+      "ERR missing group"
+    }
+    :move(id, departure) => {
+      party = seen.parties.get(id) else return "ERR missing group"
+      if not party.is_permitted(departure) { return "ERR window" }
+      @set_party(committed, id, Party { ..party, departure })
+    }
+    :commit => {
+      if @paths.any((id, row) => row.0 != committed.capacities.get(id)) {
+        return "ERR conflict path"
+      }
+
+      if @parties.any((id, row) => row.0 != committed.parties.get(id)) {
+        return "ERR conflict group"
+      }
+
+      if not seen.bottlenecks().is_empty() { return "ERR crowded" }
+      committed = seen
+      self = Pending {}
+      "OK"
+    }
+    :rollback => {
+      self = Pending {}
+      "OK"
+    }
+  }
+}
+
+test "every reply to two stewards is the model's" (
+  parties: (Party, Party, Party),
+  steps: List<(Steward, Action, Bool)>,
+  looked_at: Id,
+) {
+  opening: List<Action> = [
+    :path(0, 2, 2),
+    :path(1, 2, 3),
+    :path(2, 3, 3),
+    :commit,
+    :group(0, parties.0),
+    :group(1, parties.1),
+    :group(2, parties.2),
+    :commit,
+  ]
+  var script = opening.map(action => (Steward(0), action))
+  for (who, action, commits) in steps {
+    script.push((who, action))
+    if commits { script.push((who, :commit)) }
+  }
+
+  var office = Office(), committed = World {}, pending = [Pending {}, Pending {}]
+  for who in 0..2 { office.run(["BEGIN"], "{who}") }
+  for (who, action) in script {
+    steward = "{who}"
+    expected = pending[who].act(edit committed, action)
+    expect office.send(action.line(), steward).first_bytes(expected.size) == expected
+    has_ended = expected == "OK" and action is :commit | :rollback
+    office.run([if has_ended { "BEGIN" } else { "RESUME" }], steward)
+
+    seen = pending[who].over(committed)
+    expect office.rows("PATHS", steward) + office.rows("GROUPS", steward) == seen.lines()
+    expect office.rows("PATHS", "reader") + office.rows("GROUPS", "reader") == committed.lines()
+    expect office.rows("BOTTLENECKS", steward) == seen.bottlenecks()
+    if seen.parties.has(looked_at) {
+      expect office.rows("ALTERNATIVES g{looked_at}", steward) == seen.alternatives(looked_at)
+    }
+
+    if seen.capacities.has(looked_at) {
+      expect office.rows("OCCUPANCY p{looked_at} {time(0)}/{time(day_end)}", steward)
+        == seen.occupancy(looked_at)
+    }
+  }
+}
