@@ -1,5 +1,9 @@
 // These tests run the real main on a simulated network, disk and clock.
-import server/scenarios { power_loss, start, wait, write_bytes }
+import tasks
+import server/scenarios {
+  close, power_loss, send_sigterm, set_disk_fault, start, wait, write_bytes,
+}
+import ./office { at, far_route, group_line, near_route }
 
 with scenarios
 
@@ -66,5 +70,119 @@ test "a line that's too long closes the connection" {
     reply = write_bytes("a", "{"x".repeat(9_000)}\n", 1s)
     expect reply.bytes() == "ERR too-long\n"
     expect reply.is_closed()
+  })
+}
+
+// ## Rescheduling, with races and failures
+
+// Commits the plan of `sample_office`, and leaves the connection open.
+fn commit_sample(connection: Str) {
+  sign_in(connection)
+  lines = [
+    "BEGIN\nPATH road 1000\nPATH tunnel 1000\nPATH bridge 500",
+    group_line("near", 300, "06:00", near_route),
+    group_line("far", 250, "06:30", far_route),
+    "COMMIT",
+  ]
+  expect send(connection, lines.join("\n")).ends_with("OK 5")
+}
+
+// Returns the committed departures of near and far.
+fn departures() -> List<Text> {
+  sign_in("reader")
+  found = ["near", "far"].map(
+    name => copy send("reader", "SHOW GROUP {name}").words().list()[5].trim_prefix(at(""))
+  )
+  close("reader")
+  found
+}
+
+test "whatever fails, a rescheduling is whole or absent, and whole if it was confirmed" {
+  with_server(() => {
+    commit_sample("a")
+    var reply = ""
+    simulate(() => {
+      reply = send("a", "BEGIN\nSHIFT near 60\nSHIFT far 60\nCOMMIT")
+    })
+
+    found = departures()
+    if reply.ends_with("OK 2") {
+      expect found == ["07:00", "07:30"]
+    } else if reply.ends_with("ERR unsaved") {
+      expect found == ["06:00", "06:30"]
+    } else {
+      expect found == ["06:00", "06:30"] or found == ["07:00", "07:30"]
+    }
+  })
+}
+
+test "of two moves at once that fit alone but not together, just one is committed" {
+  with_server(() => {
+    commit_sample("0")
+    sign_in("1", "bilal")
+    expect send("0", "BEGIN\nSHIFT near 15") == "OK\nOK"
+    expect send("1", "BEGIN\nSHIFT far -15") == "OK\nOK"
+    set_disk_fault(:slow(1s))  // So one commit is checked while the other is being saved.
+    var replies = List<Text>()
+    simulate(only: [], () => { replies = tasks.map_index(2, i => send("{i}", "COMMIT")) })
+
+    crowded = "ERR crowded bridge {at("07:15")}/{at("07:26")} PEAK 550 CAPACITY 500"
+    if replies[0] == "OK 1" {
+      expect replies[1] == crowded and departures() == ["06:15", "06:30"]
+    } else {
+      expect replies == [crowded, "OK 1"] and departures() == ["06:00", "06:15"]
+    }
+  })
+}
+
+test "when many stewards shift one group at once, it moves by just the shifts that were confirmed" {
+  with_server(() => {
+    commit_sample("a")
+    for i in 0..5 { sign_in("{i}") }
+    var replies = List<Text>()
+    simulate(only: [], () => {
+      replies = tasks.map_index(5, i => send("{i}", "BEGIN\nSHIFT far 1\nCOMMIT"))
+    })
+
+    confirmed = replies.count(reply => reply == "OK\nOK\nOK 1")
+    expect confirmed >= 1
+    expect replies.count(reply => reply == "OK\nOK\nERR conflict group far") == 5 - confirmed
+    expect departures() == ["06:00", "06:3{confirmed}"]
+  })
+}
+
+test "a full disk leaves every departure as it was" {
+  with_server(() => {
+    commit_sample("a")
+    set_disk_fault(:full)
+    expect send("a", "BEGIN\nSHIFT near 60\nSHIFT far 60\nCOMMIT") == "OK\nOK\nOK\nERR unsaved"
+    expect departures() == ["06:00", "06:30"]
+  })
+}
+
+test "a dropped connection or a shutdown discards an open transaction" {
+  with_server(() => {
+    commit_sample("a")
+    expect send("a", "BEGIN\nSHIFT far 60") == "OK\nOK"
+    if each(true, false) {
+      // A COMMIT whose line never ends isn't a request.
+      _ = write_bytes("a", "COMMIT", 1s)
+      close("a")
+    } else {
+      send_sigterm()
+      start([])
+    }
+
+    expect departures() == ["06:00", "06:30"]
+  })
+}
+
+test "after a restart, the saved groups still take up their room" {
+  with_server(() => {
+    commit_sample("before")
+    power_loss()
+    start([])
+    sign_in("after")
+    expect send("after", "BEGIN\nSHIFT near 30\nCOMMIT").contains("ERR crowded bridge")
   })
 }
