@@ -1,5 +1,6 @@
 // A cursor lists rows about the plan as the session saw it when the cursor was declared. It works
 // them out as they're fetched, since there may be very many.
+import tasks
 import ./alternatives { Alternative, alternatives }
 import ./contributors { Visitor, contributors, visitors }
 import ./crowding { Jam }
@@ -8,6 +9,7 @@ import ./minute { Minute }
 import ./occupancy { Count, Occupancy }
 import ./plan { Plan }
 import ./protocol { FetchCount, Subject }
+import ./refusal { Refusal }
 import ./syntax
 import ./units { Capacity, Name }
 
@@ -95,6 +97,8 @@ fn Timeline.next_row(edit self) -> Text? {
 fn Survey.next_row(edit self) -> Text? {
   if @contributors_left.pop() is some(group) { return "CONTRIBUTOR {group.name} {group.size}" }
   loop {
+    // Each turn may read every group, so let other stewards go in between.
+    if not tasks.yield_now() { fail Refusal.canceled }
     if edit @current is some(current) and current.jams_left.pop() is some(jam) {
       @contributors_left = contributors(current.visitors, jam.span).reversed()
       return "BOTTLENECK {syntax.jam_text(current.path, jam, @plan.capacity(current.path))}"

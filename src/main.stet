@@ -16,6 +16,9 @@ data Options is cli.Cli {
   data: cli.File?,      // the folder that holds the plan (data by default)
 }
 
+// One commit may replace every group, and the largest takes about 2 KB.
+const max_change_bytes = 256 << 20
+
 fn run_listener(address: net.Address, stewards: config.Tokens) {
   has_listened = listener.serve(
     address.host,
@@ -35,7 +38,7 @@ fn main() {
   options = cli.read<Options>("planner")
   stewards = config.tokens_from_env("STEWARDS")
   folder: Path = options.data?.path() else "data"
-  with saved_state.Store = database.open_in(folder, saved_state.Options {}) {
+  with saved_state.Store = database.open_in(folder, saved_state.Options { max_change_bytes }) {
     database.upkeep().run(() => run_listener(options.listen, stewards))
   }
 }

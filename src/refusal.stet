@@ -6,6 +6,7 @@ pub type Refusal =
   | syntax(expected: Text)
   | missing(kind: Text, name: Text)
   | full(limit: Int, things: Text)
+  | canceled
   | window
   | no_transaction
   | in_transaction
@@ -19,6 +20,7 @@ pub fn Refusal.reply(self) -> Text {
     :syntax(expected) => "ERR syntax expected {expected}"
     :missing(kind, name) => "ERR missing {kind} {name}"
     :full(limit, things) => "ERR full the limit is {limit} {things}"
+    :canceled => "ERR canceled the connection is being closed"
     :window => "ERR window the journey may not fit in any window"
     :no_transaction => "ERR no-transaction send BEGIN first"
     :in_transaction => "ERR in-transaction send COMMIT or ROLLBACK first"

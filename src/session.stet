@@ -1,5 +1,6 @@
 // One steward's session. It reads the latest committed plan, with its own uncommitted changes on
 // top.
+import cores
 import ./cursor { Cursor }
 import ./draft { Draft }
 import ./plan { Plan }
@@ -112,7 +113,9 @@ fn Session.answer(edit self, query: Query, committed: Plan) -> Text {
         fail Refusal.full(max_cursors, "cursors")
       }
 
-      @cursors[name] = Cursor(subject, draft, committed)
+      // In a large plan this takes a while, and other stewards are served meanwhile.
+      @cursors[name] =
+        cores.compute(() => Cursor(subject, draft, committed)) else fail Refusal.canceled
       "OK"
     }
     :fetch(name, count) => {
