@@ -16,8 +16,8 @@ data Options is cli.Cli {
   data: cli.File?,      // the folder that holds the plan (data by default)
 }
 
-// One commit may replace every group, and the largest takes about 2 KB.
-const max_change_bytes = 256 << 20
+// One commit may replace every group. The largest has a row of 2 KB, and 4 KB of index keys.
+const max_change_bytes = 1 << 30
 
 fn run_listener(address: net.Address, stewards: config.Tokens) {
   has_listened = listener.serve(

@@ -1,0 +1,103 @@
+// Runs each command on the largest plan: 10,000 paths, and 50,000 groups that each have 32 windows
+// and walk the same 40 paths. A group leaves every 130 minutes, so none meets another.
+import exec
+import time
+import ./driver { Client, expect_equal, start_server }
+
+const group_count = 50_000
+
+fn name(letter: Str, i: Int) -> Text { "{letter}{i.zero_pad(31)}" }
+
+fn at(minute: Int) -> Text {
+  time.format(Moment.from_seconds(minute * 60)).first_bytes(16)
+}
+
+fn legs(from: Int) -> Text {
+  List.filled_by(20, i => "{name("p", from + i)}:2-3").join(" ")
+}
+
+fn journey() -> Text {
+  windows = "{at(0)}/{at(9_000_000)} ".repeat(32)
+  "WINDOWS {windows}OUT {legs(0)} STAY 2-2 BACK {legs(20)}"
+}
+
+fn group_lines(letter: Str, delay: Int) -> List<Text> {
+  rest = journey()
+  List.filled_by(
+    group_count,
+    i => "GROUP {name(letter, i)} 250 DEPART {at(130 * i + delay)} {rest}",
+  )
+}
+
+// Returns the first of a cursor's first thousand rows.
+fn first_row(edit client: Client, subject: Str) -> Text {
+  client.run(["DECLARE c {subject}"])
+  rows = client.ask("FETCH c 1000").lines()
+  expect_equal(rows[rows.size - 1], "OK 1000")
+  rows[0]
+}
+
+fn fill(edit client: Client) {
+  client.run(["BEGIN"] + List.filled_by(10_000, i => "PATH {name("p", i)} 250"))
+  client.run(group_lines("f", delay: 0))
+  expect_equal(client.ask("COMMIT"), "OK 60000")
+
+  client.run(["BEGIN", "GROUP one-more 1 DEPART {at(8_000_000)} {journey()}"])
+  expect_equal(client.ask("COMMIT"), "ERR full the limit is 50000 groups")
+  client.run(["ROLLBACK"])
+}
+
+fn replace_every_group(edit client: Client) {
+  client.run(["BEGIN"] + List.filled_by(group_count, i => "DROP GROUP {name("f", i)}"))
+  client.run(group_lines("g", delay: 0))
+  expect_equal(
+    client.ask("GROUP one-more 1 DEPART {at(0)} {journey()}"),
+    "ERR full the limit is 100000 groups in a transaction",
+  )
+  client.run(["RESUME"])
+  expect_equal(client.ask("COMMIT"), "OK 100000")
+}
+
+fn shift_every_group(edit client: Client) {
+  client.run(["BEGIN"] + List.filled_by(group_count, i => "SHIFT {name("g", i)} 1"))
+  expect_equal(client.ask("COMMIT"), "OK 50000")
+}
+
+fn look_around(edit client: Client) {
+  path = name("p", 0)
+  expect_equal(first_row(edit client, "PATHS"), "PATH {path} 250")
+  expect_equal(
+    first_row(edit client, "OCCUPANCY {path} {at(1)}/{at(9_000_000)}"),
+    "MINUTE {at(1)} OUT 250 BACK 0 TOTAL 250 CAPACITY 250",
+  )
+
+  // A group may be on its last path for 42 minutes, so it has to leave that long from any other.
+  expect_equal(
+    first_row(edit client, "ALTERNATIVES {name("g", 1)}"),
+    "ALTERNATIVE {at(131)} SHIFT 0 EARLIEST {at(43)} LATEST {at(219)}",
+  )
+
+  client.run(["BEGIN", "PATH {path} 249"])
+  jam = "{path} {at(1)}/{at(4)} PEAK 250 CAPACITY 249"
+  expect_equal(first_row(edit client, "BOTTLENECKS"), "BOTTLENECK {jam}")
+  expect_equal(client.ask("COMMIT"), "ERR crowded {jam}")
+}
+
+fn main() {
+  first_server = start_server()
+  var client = Client()
+  fill(edit client)
+  replace_every_group(edit client)
+  shift_every_group(edit client)
+  look_around(edit client)
+
+  _ = exec.stop(first_server, :kill, 10s)
+  second_server = start_server()
+  var reader = Client()
+  reader.run(["DECLARE all GROUPS"])
+  for lines in group_lines("g", delay: 1).chunks(1_000) {
+    expect_equal(reader.ask("FETCH all 1000"), "{lines.join("\n")}\nOK 1000")
+  }
+
+  _ = exec.stop(second_server, :term, 15s)
+}
