@@ -26,8 +26,11 @@ pub fn Draft.path(self, committed: Plan, name: Name) -> Capacity {
 }
 
 pub fn Draft.group(self, committed: Plan, name: Name) -> Group {
-  found = if @groups.get(name) is some(change) { change.now } else { committed.groups.get(name) }
-  found else fail Refusal.missing("group", name)
+  @find_group(committed, name) else fail Refusal.missing("group", name)
+}
+
+pub fn Draft.find_group(self, committed: Plan, name: Name) -> Group? {
+  if @groups.get(name) is some(change) { change.now } else { committed.groups.get(name) }
 }
 
 // Whether `after` is `before` with all of these changes, and no others.
@@ -116,6 +119,23 @@ pub fn Draft.set_group(edit self, committed: Plan, name: Name, take group: Group
 }
 
 pub fn Draft.move(edit self, committed: Plan, name: Name, departure: Minute) {
+  // A move changes one group's departure and nothing else, and a refused one changes nothing.
+  claim if succeeds {
+    @find_group(committed, name) is some(moved)
+      and (old self).find_group(committed, name) is some(group)
+      and moved.departure == departure
+      and moved.size == group.size
+      and moved.windows == group.windows
+      and moved.route == group.route
+  }
+
+  claim every other: Name {
+    other == name or @groups.get(other) == (old @groups).get(other)
+  }
+
+  claim identical(@paths, old @paths)
+  claim if fails { identical(self, old self) }
+
   moved = @group(committed, name).departing_at(departure) else fail Refusal.window
   @set_group(committed, name, moved)
 }

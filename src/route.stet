@@ -99,14 +99,20 @@ pub spec fn Route.uses(self, path: Str) -> Bool {
 
 // **The projection misses no real walk.** Suppose that a group really takes `seconds[i]` over each
 // stage, anywhere in its range. Then whenever it's on a path, it's counted there for that minute.
-pub proof fn real_walk_is_counted(route: Route, seconds: [Int], i: Int, now: Int, path: Str) {
+pub proof fn real_walk_is_counted(route: Route, seconds: [Int], i: Int, now: Int) {
   require route.allows(seconds), 0 <= i < seconds.size
-  require route.stages[i].is_on(path, :either), seconds[..i].sum() <= now < seconds[..i + 1].sum()
-  claim route.may_be_on(path, :either, now.floor_div(60))
+  require seconds[..i].sum() <= now < seconds[..i + 1].sum()
+
+  spec minute = now.floor_div(60)
+  claim match route.stages[i].place {
+    :out(path) => route.may_be_on(path, :out, minute) and route.may_be_on(path, :either, minute)
+    :stay => true
+    :back(path) => route.may_be_on(path, :back, minute) and route.may_be_on(path, :either, minute)
+  }
 
   real_walk_is_in_range(route, seconds, i)
   real_walk_is_in_range(route, seconds, i + 1)
-  prove route.may_be_at(i, now.floor_div(60))
+  prove route.may_be_at(i, minute)
 }
 
 pub spec fn Route.allows(self, seconds: [Int]) -> Bool {
