@@ -23,3 +23,18 @@ SPEC.md is a short brief. These are the readings that were chosen, each on the c
    couldn't have seen.
 6. A time that I'm offered really fits, and a bottleneck names exactly the groups that may be in it.
 7. Only a steward can read or change the plan.
+
+## Other rules
+- A leg takes at least a minute, and a stay may take none. A group that's staying is on no path.
+- A group is on one path at a time, so its own length has to be allowed for in the ranges.
+- Nothing says that one leg's path joins the next. The stewards supply the routes.
+- A journey can't run from one window into another, even if they touch or overlap.
+- A capacity of 0 closes a path, and a path that's dropped while a group uses it counts as closed.
+- Windows are checked at each change, and capacities only at the commit, so groups can swap times.
+- A session reads the latest committed plan, even in a transaction. So an alternative isn't
+  reserved, and another steward may take the room first.
+- A cursor outlives its transaction, and declaring its name again replaces it.
+- A transaction may touch 20,000 paths and 100,000 groups. A capacity or a size is at most
+  10,000,000.
+- Any steward may change any group or path.
+- A connection is closed after 30 seconds without signing in, or 30 idle minutes.
