@@ -117,7 +117,7 @@ These take the store's tables on trust.
 - Such a walk is always within one of the group's windows.
 - A commit makes exactly the transaction's changes, or else leaves the plan as it was. It fails if
   a path or group that it changes is no longer as the transaction found it. Apart from that and
-  the plan's size, the planner only refuses a commit that would overfill a path.
+  the plan's size, its checks only refuse a plan that would overfill a path.
 - `MOVE` changes one group's departure to the time given, and nothing else.
 - The occupancy of each minute is the sum of the groups that may be there. A path's bottlenecks
   cover just the minutes when that's over its capacity, and each names just the groups that may be

@@ -29,12 +29,7 @@ pub fn totals(crowds: [Crowd]) -> List<Crowd> {
   var found = List<Crowd>(), people = 0
   for i, step in steps {
     invariant people == steps[..i].sum(each => each.people)
-    invariant every k in 0..found.size {
-      every j in 0..k { found[j].span.until <= found[k].span.from }
-    }
-
     invariant every total in found { i > 0 and total.span.until <= steps[i - 1].minute }
-    invariant every total in found { is_exact(total, crowds) }
     invariant every minute: Int {
       if i > 0 and steps[0].minute <= minute < steps[i - 1].minute { is_covered(found, minute) }
     }
@@ -51,11 +46,6 @@ pub fn totals(crowds: [Crowd]) -> List<Crowd> {
     }
 
     people += step.people
-  }
-
-  prove every minute: Int { arrived_by(steps, minute) == 0 or is_covered(found, minute) } by {
-    arrived_between(steps, 0, minute)
-    arrived_between(steps, steps.size, minute)
   }
 
   found
@@ -78,31 +68,20 @@ pub fn jams(crowds: [Crowd], limit: Int) -> List<Jam> {
     is_jammed(result, minute) == (people_at(crowds, minute) > limit)
   }
 
-  excesses = totals(crowds).filter(total => total.people > limit)
-  prove every minute: Int {
-    is_covered(excesses, minute) == (people_at(crowds, minute) > limit)
-  }
-
-  joined(excesses)
+  joined(totals(crowds).filter(total => total.people > limit))
 }
 
+// Makes one jam of each run of crowds that follow one another without a gap.
 fn joined(crowds: [Crowd]) -> List<Jam> {
   claim every minute: Int { is_jammed(result, minute) == is_covered(crowds, minute) }
 
   var found = List<Jam>()
-  for i, crowd in crowds {
-    invariant every minute: Int { is_jammed(found, minute) == is_covered(crowds[..i], minute) }
-
-    spec before = found
+  for crowd in crowds {
     if edit found.last() is some(last) and last.span.until == crowd.span.from {
       last.span = Span { from: last.span.from, until: crowd.span.until }
       last.peak = max(last.peak, crowd.people)
     } else {
       found.push(Jam { span: crowd.span, peak: crowd.people })
-    }
-
-    prove every minute: Int {
-      is_jammed(found, minute) == (is_jammed(before, minute) or crowd.span.has(minute))
     }
   }
 

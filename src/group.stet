@@ -44,5 +44,6 @@ pub proof fn real_walk_is_in_a_window(group: Group, seconds: [Int]) {
     window.opens <= group.departure and 60 * group.departure + seconds.sum() <= 60 * window.closes
   }
 
+  // The whole walk takes no longer than the route's longest.
   real_walk_is_in_range(group.route, seconds, seconds.size)
 }

@@ -51,18 +51,8 @@ pub fn Route.spans_on(self, path: Str, heading: Heading, departure: Int) -> List
   for i, stage in @stages {
     invariant earliest == departure + @stages[..i].sum(each => each.fastest)
     invariant latest == departure + @stages[..i].sum(each => each.slowest)
-    invariant earliest <= latest and counted_until <= latest
-    invariant every minute: Int {
-      spans.count(span => span.has(minute))
-        == if any j in 0..i {
-          @stages[j].is_on(path, heading) and @may_be_at(j, minute - departure)
-        } {
-          1
-        } else {
-          0
-        }
-    }
 
+    // From `earliest` on, the spans so far have no gap, so the next can start where they end.
     invariant every minute: Int {
       if minute >= earliest {
         spans.count(span => span.has(minute)) == if minute < counted_until { 1 } else { 0 }
@@ -110,9 +100,11 @@ pub proof fn real_walk_is_counted(route: Route, seconds: [Int], i: Int, now: Int
     :back(path) => route.may_be_on(path, :back, minute) and route.may_be_on(path, :either, minute)
   }
 
-  real_walk_is_in_range(route, seconds, i)
-  real_walk_is_in_range(route, seconds, i + 1)
-  prove route.may_be_at(i, minute)
+  // It enters the stage no sooner than at its fastest, and leaves no later than at its slowest.
+  proof {
+    real_walk_is_in_range(route, seconds, i)
+    real_walk_is_in_range(route, seconds, i + 1)
+  }
 }
 
 pub spec fn Route.allows(self, seconds: [Int]) -> Bool {

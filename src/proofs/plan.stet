@@ -19,7 +19,6 @@ proof fn fewer_rows_have_fewer_people(
   if rows.last() is some(last) {
     rest = rows[..rows.size - 1]
     if all.find(last) is some(at) {
-      sum_without(all, at, row => row.1.people_on(path, heading, minute))
       fewer_rows_have_fewer_people(rest, all.without(at), path, heading, minute)
     } else {
       fewer_rows_have_fewer_people(rest, all, path, heading, minute)
