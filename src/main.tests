@@ -186,3 +186,22 @@ test "after a restart, the saved groups still take up their room" {
     expect send("after", "BEGIN\nSHIFT near 30\nCOMMIT").contains("ERR crowded bridge")
   })
 }
+
+test "a cursor's view of the plan is neither changed by a later commit nor saved with it" {
+  with_server(() => {
+    commit_sample("a")
+    expect send("a", "BEGIN\nSHIFT near -30\nDECLARE all GROUPS\nDECLARE times ALTERNATIVES near")
+      == "OK\nOK\nOK\nOK"
+    sign_in("b", "bilal")
+    expect send("b", "BEGIN\nSHIFT far 60\nCOMMIT") == "OK\nOK\nOK 1"
+    expect send("a", "FETCH all 9").lines() == [
+      group_line("far", 250, "06:30", far_route),
+      group_line("near", 300, "05:30", near_route),
+      "OK 2",
+    ]
+
+    power_loss()
+    start([])
+    expect departures() == ["06:00", "07:30"]
+  })
+}
