@@ -6,8 +6,8 @@ import ./refusal { Refusal }
 import ./units { Capacity, Name }
 
 // `was` is the committed row when the transaction first changed it. A row that's none doesn't
-// exist.
-pub data Change<T> { was: T?, now: T? }
+// exist. A change is stale if the steward made it with some other row than `was` in mind.
+pub data Change<T> { was: T?, now: T?, is_stale: Bool = false }
 
 pub type Draft {
   pub readonly paths: Map<Name, Change<Capacity>> = Map(),
@@ -31,6 +31,16 @@ pub fn Draft.group(self, committed: Plan, name: Name) -> Group {
 
 pub fn Draft.find_group(self, committed: Plan, name: Name) -> Group? {
   if @groups.get(name) is some(change) { change.now } else { committed.groups.get(name) }
+}
+
+// Returns the committed row that the session's view of a path comes from. Its own change hides any
+// that was committed later.
+pub fn Draft.underlying_path(self, committed: Plan, name: Name) -> Capacity? {
+  if @paths.get(name) is some(change) { change.was } else { committed.paths.get(name) }
+}
+
+pub fn Draft.underlying_group(self, committed: Plan, name: Name) -> Group? {
+  if @groups.get(name) is some(change) { change.was } else { committed.groups.get(name) }
 }
 
 // Whether `after` is `before` with all of these changes, and no others.
@@ -80,26 +90,41 @@ pub fn Draft.paths_at_risk(self) -> Set<Name> {
 }
 
 pub spec fn Draft.is_up_to_date(self, committed: Plan) -> Bool {
-  (every name, change in @paths { committed.paths.row(name) == change.was })
-    and (every name, change in @groups { committed.groups.row(name) == change.was })
+  (every name, change in @paths {
+    not change.is_stale and committed.paths.row(name) == change.was
+  })
+    and (every name, change in @groups {
+      not change.is_stale and committed.groups.row(name) == change.was
+    })
 }
 
-// Fails if another transaction has since changed something that this one changes.
+// Fails if something that this changes has been changed since the steward saw it or changed it.
 pub fn Draft.check_no_conflict(self, committed: Plan) {
   claim succeeds == @is_up_to_date(committed)
 
   for name, change in @paths {
-    if committed.paths.get(name) != change.was { fail Refusal.conflict("path", name) }
+    if change.is_stale or committed.paths.get(name) != change.was {
+      fail Refusal.path_conflict(name)
+    }
   }
 
   for name, change in @groups {
-    if committed.groups.get(name) != change.was { fail Refusal.conflict("group", name) }
+    if change.is_stale or committed.groups.get(name) != change.was {
+      fail Refusal.group_conflict(name)
+    }
   }
 }
 
 // ## Making changes
+// In each of these, `seen` is the committed row as the steward knows it.
 
-pub fn Draft.set_path(edit self, committed: Plan, name: Name, capacity: Capacity?) {
+pub fn Draft.set_path(
+  edit self,
+  committed: Plan,
+  name: Name,
+  capacity: Capacity?,
+  seen: Capacity?,
+) {
   // There's room to drop every path and add as many new ones.
   if not @paths.has(name) and @paths.size >= 2 * max_paths {
     fail Refusal.full(2 * max_paths, "paths in a transaction")
@@ -107,18 +132,20 @@ pub fn Draft.set_path(edit self, committed: Plan, name: Name, capacity: Capacity
 
   edit change = @paths.get_or_insert(name, Change { was: committed.paths.get(name), now: none })
   change.now = capacity
+  if seen != change.was { change.is_stale = true }
 }
 
-pub fn Draft.set_group(edit self, committed: Plan, name: Name, take group: Group?) {
+pub fn Draft.set_group(edit self, committed: Plan, name: Name, take group: Group?, seen: Group?) {
   if not @groups.has(name) and @groups.size >= 2 * max_groups {
     fail Refusal.full(2 * max_groups, "groups in a transaction")
   }
 
   edit change = @groups.get_or_insert(name, Change { was: committed.groups.get(name), now: none })
   change.now = group
+  if seen != change.was { change.is_stale = true }
 }
 
-pub fn Draft.move(edit self, committed: Plan, name: Name, departure: Minute) {
+pub fn Draft.move(edit self, committed: Plan, name: Name, departure: Minute, seen: Group?) {
   // A move changes one group's departure and nothing else, and a refused one changes nothing.
   claim if succeeds {
     @find_group(committed, name) is some(moved)
@@ -137,11 +164,11 @@ pub fn Draft.move(edit self, committed: Plan, name: Name, departure: Minute) {
   claim if fails { identical(self, old self) }
 
   moved = @group(committed, name).departing_at(departure) else fail Refusal.window
-  @set_group(committed, name, moved)
+  @set_group(committed, name, moved, seen)
 }
 
-pub fn Draft.shift(edit self, committed: Plan, name: Name, minutes: Int) {
+pub fn Draft.shift(edit self, committed: Plan, name: Name, minutes: Int, seen: Group?) {
   // A time beyond the calendar is outside every window.
   shifted = @group(committed, name).departure.checked_add(minutes) else fail Refusal.window
-  @move(committed, name, Minute.of(shifted) else fail Refusal.window)
+  @move(committed, name, Minute.of(shifted) else fail Refusal.window, seen)
 }

@@ -182,8 +182,15 @@ fn World.alternatives(self, id: Int) -> List<Text> {
 
 // ## Transactions
 
-// What a steward has changed, as each row was then committed and as it is now.
-data Pending { paths: Map<Int, (Int?, Int?)> = Map(), parties: Map<Int, (Party?, Party?)> = Map() }
+data Pending {
+  // What a steward has changed, as each row was then committed and as it is now.
+  paths: Map<Int, (Int?, Int?)> = Map(),
+  parties: Map<Int, (Party?, Party?)> = Map(),
+  // The committed rows as the steward knew them at each change, which all have to be so still.
+  assumed_paths: List<(Int, Int?)> = [],
+  assumed_parties: List<(Int, Party?)> = [],
+  at_begin: World = World {},
+}
 
 fn Pending.over(self, committed: World) -> World {
   var world = copy committed
@@ -203,11 +210,13 @@ fn Pending.over(self, committed: World) -> World {
 }
 
 fn Pending.set_path(edit self, committed: World, id: Int, capacity: Int?) -> Text {
+  @assumed_paths.push((id, @at_begin.capacities.get(id)))
   @paths.get_or_insert(id, (committed.capacities.get(id), none)).1 = capacity
   "OK"
 }
 
 fn Pending.set_party(edit self, committed: World, id: Int, party: Party?) -> Text {
+  @assumed_parties.push((id, @at_begin.parties.get(id)))
   @parties.get_or_insert(id, (committed.parties.get(id), none)).1 = party
   "OK"
 }
@@ -262,21 +271,23 @@ fn Pending.act(edit self, edit committed: World, action: Action) -> Text {
       @set_party(committed, id, Party { ..party, departure })
     }
     :commit => {
-      if @paths.any((id, row) => row.0 != committed.capacities.get(id)) {
+      if @paths.any((id, row) => row.0 != committed.capacities.get(id))
+          or @assumed_paths.any(((id, row)) => row != committed.capacities.get(id)) {
         return "ERR conflict path"
       }
 
-      if @parties.any((id, row) => row.0 != committed.parties.get(id)) {
+      if @parties.any((id, row) => row.0 != committed.parties.get(id))
+          or @assumed_parties.any(((id, row)) => row != committed.parties.get(id)) {
         return "ERR conflict group"
       }
 
       if not seen.bottlenecks().is_empty() { return "ERR crowded" }
       committed = seen
-      self = Pending {}
+      self = Pending { at_begin: committed }
       "OK"
     }
     :rollback => {
-      self = Pending {}
+      self = Pending { at_begin: committed }
       "OK"
     }
   }

@@ -1,6 +1,7 @@
 // Why a request was refused.
 import ./crowding { Jam }
 import ./syntax
+import ./units { Name }
 
 pub type Refusal =
   | syntax(expected: Text)
@@ -11,7 +12,8 @@ pub type Refusal =
   | no_transaction
   | in_transaction
   | incomplete
-  | conflict(kind: Text, name: Text)
+  | path_conflict(Name)
+  | group_conflict(Name)
   | crowded(path: Text, jam: Jam, capacity: Int)
 
 // Returns the reply: ERR, a word for programs, and then the details.
@@ -25,7 +27,8 @@ pub fn Refusal.reply(self) -> Text {
     :no_transaction => "ERR no-transaction send BEGIN first"
     :in_transaction => "ERR in-transaction send COMMIT or ROLLBACK first"
     :incomplete => "ERR incomplete a line was refused, so send RESUME or ROLLBACK"
-    :conflict(kind, name) => "ERR conflict {kind} {name}"
+    :path_conflict(name) => "ERR conflict path {name}"
+    :group_conflict(name) => "ERR conflict group {name}"
     :crowded(path, jam, capacity) => "ERR crowded {syntax.jam_text(path, jam, capacity)}"
   }
 }

@@ -6,16 +6,21 @@ import ./draft { Draft }
 import ./plan { Plan }
 import ./protocol { Edit, Query }
 import ./refusal { Refusal }
+import ./seen { Seen }
 import ./syntax
 import ./units { Name }
 
 const max_cursors = 16
 
-pub type Session { transaction: Transaction? = none, cursors: Map<Name, Cursor> = Map() }
+pub type Session {
+  transaction: Transaction? = none,
+  cursors: Map<Name, Cursor> = Map(),
+  seen: Seen = Seen {},
+}
 
 // A client may send a whole transaction without waiting for the replies. So once one of its lines
 // is refused, the rest can't be committed until the steward says RESUME.
-type Transaction { draft: Draft = Draft(), is_incomplete: Bool = false }
+type Transaction { at_begin: Plan, draft: Draft = Draft(), is_incomplete: Bool = false }
 
 pub fn Session.new() -> Session { Session {} }
 
@@ -29,7 +34,7 @@ pub fn Session.respond<E>(
   request = protocol.parse(line) catch refusal { return @refuse_line(refusal) }
   {
     match request {
-      :begin => @begin()
+      :begin => @begin(committed)
       :change(change) => @stage(change, committed) catch refusal { @refuse_line(refusal) }
       :resume => @resume()
       :commit => @commit(commit)
@@ -37,6 +42,7 @@ pub fn Session.respond<E>(
       :query(query) => @answer(query, committed)
     }
   } catch Refusal(refusal) {
+    @seen.note_refusal(refusal)
     refusal.reply()
   }
 }
@@ -48,31 +54,34 @@ fn Session.refuse_line(edit self, refusal: Refusal) -> Text {
 
 // ## Transactions
 
-fn Session.begin(edit self) -> Text {
+fn Session.begin(edit self, committed: Plan) -> Text {
   if @transaction is not none { return @refuse_line(:in_transaction) }
-  @transaction = Transaction {}
+  @transaction = Transaction { at_begin: copy committed }
   "OK"
 }
 
 fn Session.stage(edit self, change: Edit, committed: Plan) -> Text {
   edit transaction = @transaction else fail Refusal.no_transaction
   edit draft = transaction.draft
+  at_begin = transaction.at_begin
   match change {
-    :set_path(name, capacity) => draft.set_path(committed, name, capacity)
+    :set_path(name, capacity) =>
+      draft.set_path(committed, name, capacity, @seen.path(name, at_begin))
     :drop_path(name) => {
       _ = draft.path(committed, name)
-      draft.set_path(committed, name, none)
+      draft.set_path(committed, name, none, @seen.path(name, at_begin))
     }
     :set_group(name, group) => {
       for path in group.route.paths() { _ = draft.path(committed, path) }
-      draft.set_group(committed, name, group)
+      draft.set_group(committed, name, group, @seen.group(name, at_begin))
     }
     :drop_group(name) => {
       _ = draft.group(committed, name)
-      draft.set_group(committed, name, none)
+      draft.set_group(committed, name, none, @seen.group(name, at_begin))
     }
-    :move(name, departure) => draft.move(committed, name, departure)
-    :shift(name, minutes) => draft.shift(committed, name, minutes)
+    :move(name, departure) => draft.move(committed, name, departure, @seen.group(name, at_begin))
+    // A shift adds to any move that was made since BEGIN, so it needs no look at the group first.
+    :shift(name, minutes) => draft.shift(committed, name, minutes, @seen.group(name, committed))
   }
 
   "OK"
@@ -89,6 +98,7 @@ fn Session.commit<E>(edit self, commit: fn(Draft) fails Refusal | E) -> Text {
   transaction = @transaction else fail Refusal.no_transaction
   if transaction.is_incomplete { fail Refusal.incomplete }
   commit(transaction.draft)
+  @seen.note_commit(transaction.draft)
   reply = "OK {transaction.draft.size()}"
   @transaction = none
   reply
@@ -106,8 +116,14 @@ fn Session.answer(edit self, query: Query, committed: Plan) -> Text {
   unchanged = Draft()
   draft = if @transaction is some(transaction) { transaction.draft } else { unchanged }
   match query {
-    :show_path(name) => "OK PATH {name} {draft.path(committed, name)}"
-    :show_group(name) => "OK GROUP {name} {syntax.group_text(draft.group(committed, name))}"
+    :show_path(name) => {
+      @seen.paths[name] = draft.underlying_path(committed, name)
+      "OK PATH {name} {draft.path(committed, name)}"
+    }
+    :show_group(name) => {
+      @seen.groups[name] = draft.underlying_group(committed, name)
+      "OK GROUP {name} {syntax.group_text(draft.group(committed, name))}"
+    }
     :declare(name, subject) => {
       if not @cursors.has(name) and @cursors.size >= max_cursors {
         fail Refusal.full(max_cursors, "cursors")

@@ -27,7 +27,7 @@ pub fn handle_connection(edit connection: listener.Connection, stewards: config.
     connection.mark_idle()  // A shutdown doesn't wait for a connection that is between requests.
     line = connection.read_line(max_line_size)
 
-    // allow(lost-edit): the plans in a session are its cursors' snapshots, which are never saved.
+    // allow(lost-edit): the plans in a session are snapshots, which are never saved.
     reply = session.respond(line, database.state().plan, draft => commit(draft, steward)) catch e {
       Log.line("can't save a commit by {steward}: {e}")
       return connection.send(if e.had_no_effect() { "ERR unsaved\n" } else { "ERR unsure\n" })

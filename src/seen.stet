@@ -1,0 +1,36 @@
+// The committed paths and groups, as one steward last saw them. A change that's made from an older
+// row than the committed one could undo someone else's, so it mustn't be committed.
+import ./draft { Draft }
+import ./group { Group }
+import ./plan { Plan }
+import ./refusal { Refusal }
+import ./units { Capacity, Name }
+
+// A row that's none was seen not to exist.
+pub data Seen { paths: Map<Name, Capacity?> = Map(), groups: Map<Name, Group?> = Map() }
+
+// A steward who hasn't seen the path is taken to know it as it is in `otherwise`.
+pub fn Seen.path(self, name: Name, otherwise: Plan) -> Capacity? {
+  if @paths.get(name) is some(row) { row } else { otherwise.paths.get(name) }
+}
+
+pub fn Seen.group(self, name: Name, otherwise: Plan) -> Group? {
+  if @groups.get(name) is some(row) { row } else { otherwise.groups.get(name) }
+}
+
+// A steward's own commit doesn't put them out of date.
+pub fn Seen.note_commit(edit self, draft: Draft) {
+  for name, change in draft.paths {
+    if @paths.has(name) { @paths[name] = change.now }
+  }
+
+  for name, change in draft.groups {
+    if @groups.has(name) { @groups[name] = change.now }
+  }
+}
+
+// A steward who has been told of a conflict can start again, without meeting the same one.
+pub fn Seen.note_refusal(edit self, refusal: Refusal) {
+  if refusal is :path_conflict(name) { _ = @paths.swap_remove(name) }
+  if refusal is :group_conflict(name) { _ = @groups.swap_remove(name) }
+}
