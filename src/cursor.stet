@@ -6,11 +6,11 @@ import ./contributors { Visitor, contributors, visitors }
 import ./crowding { Jam }
 import ./draft { Draft }
 import ./minute { Minute }
-import ./occupancy { Count, Occupancy }
+import ./occupancy { Occupancy }
 import ./plan { Plan }
 import ./protocol { FetchCount, Subject }
 import ./refusal { Refusal }
-import ./syntax
+import ./row { Row }
 import ./units { Capacity, Name }
 
 pub type Cursor =
@@ -59,49 +59,48 @@ pub fn Cursor.new(subject: Subject, draft: Draft, committed: Plan) -> Cursor {
 }
 
 // Returns the next rows. There are fewer than `count` only at the end.
-pub fn Cursor.fetch(edit self, count: FetchCount) -> List<Text> {
-  var rows = List<Text>()
+pub fn Cursor.fetch(edit self, count: FetchCount) -> List<Row> {
+  var rows = List<Row>()
   while rows.size < count { rows.push(@next_row() else break) }
   rows
 }
 
-fn Cursor.next_row(edit self) -> Text? {
+fn Cursor.next_row(edit self) -> Row? {
   match edit self {
     :paths(listing) => {
       [(name, capacity)] =
         listing.plan.paths.all().after(listing.last).limit(1).to_list() else return none
       listing.last = name
-      "PATH {name} {capacity}"
+      :path(name, capacity)
     }
     :groups(listing) => {
       [(name, group)] =
         listing.plan.groups.all().after(listing.last).limit(1).to_list() else return none
       listing.last = name
-      "GROUP {name} {syntax.group_text(group)}"
+      :group(name, group)
     }
     :occupancy(timeline) => timeline.next_row()
     :bottlenecks(survey) => survey.next_row()
-    :alternatives(left) => alternative_row(try left.pop())
+    :alternatives(left) => :alternative(try left.pop())
   }
 }
 
-fn Timeline.next_row(edit self) -> Text? {
+fn Timeline.next_row(edit self) -> Row? {
   now = @next
   if now >= @until { return none }
   @next += 1
-  Count { out, back, total } = @occupancy.at(now)
-  "MINUTE {minute.text(now)} OUT {out} BACK {back} TOTAL {total} CAPACITY {@capacity}"
+  :minute(now, @occupancy.at(now), @capacity)
 }
 
 // Each bottleneck has a row, which is followed by one for each group that may be in it.
-fn Survey.next_row(edit self) -> Text? {
-  if @contributors_left.pop() is some(group) { return "CONTRIBUTOR {group.name} {group.size}" }
+fn Survey.next_row(edit self) -> Row? {
+  if @contributors_left.pop() is some(group) { return :contributor(group.name, group.size) }
   loop {
     // Each turn may read every group, so let other stewards go in between.
     if not tasks.yield_now() { fail Refusal.canceled }
     if edit @current is some(current) and current.jams_left.pop() is some(jam) {
       @contributors_left = contributors(current.visitors, jam.span).reversed()
-      return "BOTTLENECK {syntax.jam_text(current.path, jam, @plan.capacity(current.path))}"
+      return :bottleneck(current.path, jam, @plan.capacity(current.path))
     }
 
     path = try @paths_left.pop()
@@ -110,11 +109,4 @@ fn Survey.next_row(edit self) -> Text? {
       @current = PathSurvey { path, visitors: visitors(@plan, path), jams_left: jams.reversed() }
     }
   }
-}
-
-fn alternative_row(alternative: Alternative) -> Text {
-  Alternative { departures, nearest, shift } = alternative
-  sign = if shift > 0 { "+" } else { "" }
-  "ALTERNATIVE {minute.text(nearest)} SHIFT {sign}{shift} "
-    + "EARLIEST {minute.text(departures.from)} LATEST {minute.text(departures.until - 1)}"
 }

@@ -137,7 +137,7 @@ fn Session.answer(edit self, query: Query, committed: Plan) -> Text {
     :fetch(name, count) => {
       edit cursor = @cursors.get(name) else fail Refusal.missing("cursor", name)
       rows = cursor.fetch(count)
-      (rows + ["OK {rows.size}"]).join("\n")
+      (rows.map(row => row.line()) + ["OK {rows.size}"]).join("\n")
     }
     :close(name) => {
       _ = @cursors.swap_remove(name) else fail Refusal.missing("cursor", name)
