@@ -21,7 +21,7 @@ pub type Cursor =
   | alternatives(left: List<Alternative>)
 
 // The place in a table, which is listed in the order of its names.
-pub type Listing { plan: Plan, last: Name? = none }
+pub type Listing { plan: Plan, underlying: Plan, last: Name? = none }
 
 pub type Timeline { occupancy: Occupancy, capacity: Capacity, next: Minute, until: Minute }
 
@@ -39,8 +39,8 @@ type PathSurvey { path: Name, visitors: List<Visitor>, jams_left: List<Jam> }
 pub fn Cursor.new(subject: Subject, draft: Draft, committed: Plan) -> Cursor {
   var plan = draft.applied_to(committed)
   match subject {
-    :paths => :paths(Listing { plan })
-    :groups => :groups(Listing { plan })
+    :paths => :paths(Listing { plan, underlying: draft.underlying(committed) })
+    :groups => :groups(Listing { plan, underlying: draft.underlying(committed) })
     :occupancy(path, period) => :occupancy(Timeline {
       capacity: draft.path(committed, path),
       occupancy: Occupancy(plan, path),
@@ -71,13 +71,13 @@ fn Cursor.next_row(edit self) -> Row? {
       [(name, capacity)] =
         listing.plan.paths.all().after(listing.last).limit(1).to_list() else return none
       listing.last = name
-      :path(name, capacity)
+      :path(name, capacity, listing.underlying.paths.get(name))
     }
     :groups(listing) => {
       [(name, group)] =
         listing.plan.groups.all().after(listing.last).limit(1).to_list() else return none
       listing.last = name
-      :group(name, group)
+      :group(name, group, listing.underlying.groups.get(name))
     }
     :occupancy(timeline) => timeline.next_row()
     :bottlenecks(survey) => survey.next_row()

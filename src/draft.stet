@@ -43,6 +43,19 @@ pub fn Draft.underlying_group(self, committed: Plan, name: Name) -> Group? {
   if @groups.get(name) is some(change) { change.was } else { committed.groups.get(name) }
 }
 
+pub fn Draft.underlying(self, committed: Plan) -> Plan {
+  var plan = copy committed
+  for name, change in @paths {
+    if plan.paths.get(name) != change.was { plan.set_path(name, change.was) }
+  }
+
+  for name, change in @groups {
+    if plan.groups.get(name) != change.was { plan.set_group(name, change.was) }
+  }
+
+  plan
+}
+
 // Whether `after` is `before` with all of these changes, and no others.
 pub spec fn Draft.leads_to(self, before: Plan, after: Plan) -> Bool {
   every name: Name {
@@ -57,18 +70,8 @@ pub fn Draft.applied_to(self, committed: Plan) -> Plan {
   claim @leads_to(committed, result)
 
   var next = copy committed
-  for name, change in @paths {
-    if change.now is some(capacity) {
-      next.paths.put(name, capacity)
-    } else {
-      next.paths.remove(name)
-    }
-  }
-
-  for name, change in @groups {
-    if change.now is some(group) { next.groups.put(name, group) } else { next.groups.remove(name) }
-  }
-
+  for name, change in @paths { next.set_path(name, change.now) }
+  for name, change in @groups { next.set_group(name, change.now) }
   next
 }
 

@@ -190,6 +190,9 @@ data Pending {
   assumed_paths: List<(Int, Int?)> = [],
   assumed_parties: List<(Int, Party?)> = [],
   at_begin: World = World {},
+  // The committed rows behind those that the steward has been shown.
+  shown_paths: Map<Int, Int?> = Map(),
+  shown_parties: Map<Int, Party?> = Map(),
 }
 
 fn Pending.over(self, committed: World) -> World {
@@ -210,15 +213,62 @@ fn Pending.over(self, committed: World) -> World {
 }
 
 fn Pending.set_path(edit self, committed: World, id: Int, capacity: Int?) -> Text {
-  @assumed_paths.push((id, @at_begin.capacities.get(id)))
+  @assumed_paths.push(
+    (id, if @shown_paths.has(id) { @shown_paths[id] } else { @at_begin.capacities.get(id) })
+  )
   @paths.get_or_insert(id, (committed.capacities.get(id), none)).1 = capacity
   "OK"
 }
 
 fn Pending.set_party(edit self, committed: World, id: Int, party: Party?) -> Text {
-  @assumed_parties.push((id, @at_begin.parties.get(id)))
+  @assumed_parties.push(
+    (id, if @shown_parties.has(id) { @shown_parties[id] } else { @at_begin.parties.get(id) })
+  )
   @parties.get_or_insert(id, (committed.parties.get(id), none)).1 = party
   "OK"
+}
+
+fn Pending.see_path(edit self, committed: World, id: Int) {
+  @shown_paths[id] = if @paths.has(id) { @paths[id].0 } else { committed.capacities.get(id) }
+}
+
+fn Pending.see_party(edit self, committed: World, id: Int) {
+  @shown_parties[id] = if @parties.has(id) { @parties[id].0 } else { committed.parties.get(id) }
+}
+
+fn Pending.begin_again(edit self, committed: World) -> Text {
+  self = Pending { at_begin: committed, shown_paths: @shown_paths, shown_parties: @shown_parties }
+  "OK"
+}
+
+fn Pending.commit(edit self, edit committed: World) -> Text {
+  for id, (was, _) in @paths {
+    row = committed.capacities.get(id)
+    if was != row or @assumed_paths.any(each => each.0 == id and each.1 != row) {
+      _ = @shown_paths.swap_remove(id)
+      return "ERR conflict path p{id}"
+    }
+  }
+
+  for id, (was, _) in @parties {
+    row = committed.parties.get(id)
+    if was != row or @assumed_parties.any(each => each.0 == id and each.1 != row) {
+      _ = @shown_parties.swap_remove(id)
+      return "ERR conflict group g{id}"
+    }
+  }
+
+  if not @over(committed).bottlenecks().is_empty() { return "ERR crowded" }
+  committed = @over(committed)
+  for id, (_, now) in @paths {
+    if @shown_paths.has(id) { @shown_paths[id] = now }
+  }
+
+  for id, (_, now) in @parties {
+    if @shown_parties.has(id) { @shown_parties[id] = now }
+  }
+
+  @begin_again(committed)
 }
 
 type Action =
@@ -270,26 +320,8 @@ fn Pending.act(edit self, edit committed: World, action: Action) -> Text {
       if not party.is_permitted(departure) { return "ERR window" }
       @set_party(committed, id, Party { ..party, departure })
     }
-    :commit => {
-      if @paths.any((id, row) => row.0 != committed.capacities.get(id))
-          or @assumed_paths.any(((id, row)) => row != committed.capacities.get(id)) {
-        return "ERR conflict path"
-      }
-
-      if @parties.any((id, row) => row.0 != committed.parties.get(id))
-          or @assumed_parties.any(((id, row)) => row != committed.parties.get(id)) {
-        return "ERR conflict group"
-      }
-
-      if not seen.bottlenecks().is_empty() { return "ERR crowded" }
-      committed = seen
-      self = Pending { at_begin: committed }
-      "OK"
-    }
-    :rollback => {
-      self = Pending { at_begin: committed }
-      "OK"
-    }
+    :commit => @commit(edit committed)
+    :rollback => @begin_again(committed)
   }
 }
 
@@ -325,6 +357,8 @@ test "every reply to two stewards is the model's" (
 
     seen = pending[who].over(committed)
     expect office.rows("PATHS", steward) + office.rows("GROUPS", steward) == seen.lines()
+    for id, _ in seen.capacities { pending[who].see_path(committed, id) }
+    for id, _ in seen.parties { pending[who].see_party(committed, id) }
     expect office.rows("PATHS", "reader") + office.rows("GROUPS", "reader") == committed.lines()
     expect office.rows("BOTTLENECKS", steward) == seen.bottlenecks()
     if seen.parties.has(looked_at) {

@@ -14,7 +14,9 @@ pub fn Office.send(edit self, line: Str, steward: Str = "amina") -> Text {
 
 // Sends lines that all have to be accepted.
 pub fn Office.run(edit self, lines: [Str], steward: Str = "amina") {
-  for line in lines { expect @send(line, steward).cut(' ').0 == "OK" }
+  for line in lines {
+    expect @send(line, steward).lines().last() is some(status) and status.cut(' ').0 == "OK"
+  }
 }
 
 // Returns all the rows of a new cursor.

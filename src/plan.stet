@@ -29,6 +29,14 @@ pub GroupIndexes is store.Indexes<Name, Group> {
   }
 }
 
+pub fn Plan.set_path(edit self, name: Name, row: Capacity?) {
+  if row is some(capacity) { @paths.put(name, capacity) } else { @paths.remove(name) }
+}
+
+pub fn Plan.set_group(edit self, name: Name, row: Group?) {
+  if row is some(group) { @groups.put(name, group) } else { @groups.remove(name) }
+}
+
 // A path that doesn't exist has no room, so one can't be dropped from under a group.
 pub fn Plan.capacity(self, path: Name) -> Capacity { @paths.get(path) else 0 }
 

@@ -7,9 +7,10 @@ import ./occupancy { Count }
 import ./syntax
 import ./units { Capacity, GroupSize, Name }
 
+// `underlying` is the committed row, which differs if the session has changed it.
 pub type Row =
-  | path(Name, Capacity)
-  | group(Name, Group)
+  | path(Name, Capacity, underlying: Capacity?)
+  | group(Name, Group, underlying: Group?)
   | minute(Minute, Count, Capacity)
   | bottleneck(path: Name, Jam, Capacity)
   | contributor(Name, GroupSize)
@@ -17,8 +18,8 @@ pub type Row =
 
 pub fn Row.line(self) -> Text {
   match self {
-    :path(name, capacity) => "PATH {name} {capacity}"
-    :group(name, group) => "GROUP {name} {syntax.group_text(group)}"
+    :path(name, capacity, _) => "PATH {name} {capacity}"
+    :group(name, group, _) => "GROUP {name} {syntax.group_text(group)}"
     :minute(now, Count { out, back, total }, capacity) =>
       "MINUTE {minute.text(now)} OUT {out} BACK {back} TOTAL {total} CAPACITY {capacity}"
     :bottleneck(path, jam, capacity) => "BOTTLENECK {syntax.jam_text(path, jam, capacity)}"

@@ -4,6 +4,7 @@ import ./draft { Draft }
 import ./group { Group }
 import ./plan { Plan }
 import ./refusal { Refusal }
+import ./row { Row }
 import ./units { Capacity, Name }
 
 // A row that's none was seen not to exist.
@@ -16,6 +17,16 @@ pub fn Seen.path(self, name: Name, otherwise: Plan) -> Capacity? {
 
 pub fn Seen.group(self, name: Name, otherwise: Plan) -> Group? {
   if @groups.get(name) is some(row) { row } else { otherwise.groups.get(name) }
+}
+
+pub fn Seen.note_row(edit self, row: Row) {
+  if row is :path(name, _, underlying) { @paths[name] = underlying }
+  if row is :group(name, _, underlying) { @groups[name] = underlying }
+}
+
+// Alternatives are worked out from the group but don't show it, so an earlier look still counts.
+pub fn Seen.note_alternatives(edit self, name: Name, underlying: Group?) {
+  if not @groups.has(name) { @groups[name] = underlying }
 }
 
 // A steward's own commit doesn't put them out of date.

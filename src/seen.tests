@@ -1,3 +1,4 @@
+import ./minute
 import ./office { Office, at, far_route, group_line, near_route, sample_office }
 
 fn Office.delay_far(edit self) { @run(["BEGIN", "SHIFT far +60", "COMMIT"], "bilal") }
@@ -95,4 +96,95 @@ test "neither one's own commits nor a change to what was only read is a conflict
     if i == 0 { office.delay_far() }
     expect office.send("COMMIT") == "OK 2"
   }
+}
+
+// ## Cursors
+
+test "a cursor's row is as old as the cursor, whenever it's fetched" {
+  var office = sample_office()
+  (before, after) = each(
+    ("DECLARE c GROUPS;FETCH c 9", "BEGIN"),
+    ("DECLARE c GROUPS", "BEGIN;FETCH c 9"),
+    ("DECLARE c GROUPS", "BEGIN;SHIFT far 5;FETCH c 9"),
+    ("BEGIN;SHIFT far 5", "DECLARE c GROUPS;ROLLBACK;BEGIN;FETCH c 9"),
+    ("SHOW GROUP far", "BEGIN;DECLARE unfetched GROUPS"),
+  )
+  office.run(before.split(';').list())
+  office.delay_far()
+  office.run(after.split(';').list())
+  office.run([resized_far()])
+  expect office.send("COMMIT") == "ERR conflict group far"
+}
+
+test "a listed capacity can't be overwritten once it has changed, until it's listed again" {
+  var office = sample_office()
+  _ = office.rows("PATHS")
+  office.run(["BEGIN", "PATH road 600", "COMMIT"], "bilal")
+  lists_again = each(false, true)
+  if lists_again { _ = office.rows("PATHS") }
+  office.run(["BEGIN", "PATH road 1100"])
+  expect office.send("COMMIT") == if lists_again { "OK 1" } else { "ERR conflict path road" }
+}
+
+test "an alternative that was offered before another steward's move can't undo that move" {
+  var office = sample_office()
+  _ = office.rows("ALTERNATIVES far")
+  office.delay_far()
+  for reply in ["ERR conflict group far", "OK 1"] {
+    _ = office.rows("ALTERNATIVES far")
+    office.run(["BEGIN", "MOVE far {at("06:35")}"])
+    expect office.send("COMMIT") == reply
+    _ = office.send("ROLLBACK")
+  }
+}
+
+// ## No lost updates
+
+type Steward = Int where 0 <= it < 3
+type Step = show | declare | fetch | begin | grow | delay | commit | rollback
+
+// Each steward sends back the line that they last read, with one more person or a minute later.
+test "however stewards read and write one group, every confirmed change is in it" (
+  turns: List<(Steward, List<Step>)>,
+) {
+  var office = sample_office(), grown = 0, delayed = 0
+  var lines = List<Text?>.filled(3, none), sent = List<Step?>.filled(3, none)
+  for (who, steps) in turns {
+    for step in steps {
+      // A steward who has sent a change reads nothing more until it's settled.
+      if sent[who] is not none and step is not :commit | :rollback { continue }
+      steward = "{who}"
+      match step {
+        :show => lines[who] = office.send("SHOW GROUP far", steward).trim_prefix("OK ")
+        :declare => office.run(["DECLARE c GROUPS"], steward)
+        :fetch => {
+          row = office.send("FETCH c 1", steward)
+          if row.starts_with("GROUP far") { lines[who] = row }
+        }
+        :begin => _ = office.send("BEGIN", steward)
+        :grow | :delay => {
+          words = (lines[who] else continue).words().list()
+          size = words[2].to_int() else panic("a size")
+          departure = minute.parse(words[4]) else panic("a time")
+          (more, later) = if step is :grow { (1, 0) } else { (0, 1) }
+          clock = minute.text(departure + later).trim_prefix(at(""))
+          _ = office.send("BEGIN", steward)
+          office.run(["RESUME", group_line("far", size + more, clock, far_route)], steward)
+          (lines[who], sent[who]) = (none, step)
+        }
+        :commit | :rollback => {
+          if step is :commit and office.send("COMMIT", steward) == "OK 1" {
+            if sent[who] == :grow { grown += 1 } else { delayed += 1 }
+          }
+
+          _ = office.send("ROLLBACK", steward)
+          sent[who] = none
+        }
+      }
+    }
+  }
+
+  far = office.state.plan.groups.get("far") else panic("far is never dropped")
+  expect far.size == 250 + grown
+  expect minute.text(far.departure - delayed) == at("06:30")
 }

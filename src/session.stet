@@ -132,11 +132,16 @@ fn Session.answer(edit self, query: Query, committed: Plan) -> Text {
       // In a large plan this takes a while, and other stewards are served meanwhile.
       @cursors[name] =
         cores.compute(() => Cursor(subject, draft, committed)) else fail Refusal.canceled
+      if subject is :alternatives(group) {
+        @seen.note_alternatives(group, draft.underlying_group(committed, group))
+      }
+
       "OK"
     }
     :fetch(name, count) => {
       edit cursor = @cursors.get(name) else fail Refusal.missing("cursor", name)
       rows = cursor.fetch(count)
+      for row in rows { @seen.note_row(row) }
       (rows.map(row => row.line()) + ["OK {rows.size}"]).join("\n")
     }
     :close(name) => {
