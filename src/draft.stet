@@ -44,6 +44,11 @@ pub fn Draft.underlying_group(self, committed: Plan, name: Name) -> Group? {
 }
 
 pub fn Draft.underlying(self, committed: Plan) -> Plan {
+  claim every name: Name { result.paths.row(name) == @underlying_path(committed, name) }
+  claim every name: Name {
+    result.groups.row(name) == @underlying_group(committed, name)
+  }
+
   var plan = copy committed
   for name, change in @paths {
     if plan.paths.get(name) != change.was { plan.set_path(name, change.was) }
@@ -121,6 +126,89 @@ pub fn Draft.check_no_conflict(self, committed: Plan) {
 // ## Making changes
 // In each of these, `seen` is the committed row as the steward knows it.
 
+// Whether this is `before` with one path changed to `now`. `was` is the committed row at the first
+// change, and is kept after that. A change that's stale stays so.
+pub spec fn Draft.sets_path(
+  self,
+  before: Draft,
+  committed: Plan,
+  name: Name,
+  now: Capacity?,
+  seen: Capacity?,
+) -> Bool {
+  earlier = before.paths.get(name)
+  @paths.get(name) is some(change)
+    and change.now == now
+    and change.was == (if earlier is some(first) { first.was } else { committed.paths.row(name) })
+    and change.is_stale == (seen != change.was or earlier?.is_stale == true)
+    and (every other: Name {
+      other == name or @paths.get(other) == before.paths.get(other)
+    })
+    and identical(@groups, before.groups)
+}
+
+pub spec fn Draft.sets_group(
+  self,
+  before: Draft,
+  committed: Plan,
+  name: Name,
+  now: Group?,
+  seen: Group?,
+) -> Bool {
+  earlier = before.groups.get(name)
+  @groups.get(name) is some(change)
+    and change.now == now
+    and change.was == (if earlier is some(first) { first.was } else { committed.groups.row(name) })
+    and change.is_stale == (seen != change.was or earlier?.is_stale == true)
+    and (every other: Name {
+      other == name or @groups.get(other) == before.groups.get(other)
+    })
+    and identical(@paths, before.paths)
+}
+
+// Whether this is `before` with one group's departure changed, and nothing else.
+pub spec fn Draft.moves(
+  self,
+  before: Draft,
+  committed: Plan,
+  name: Name,
+  departure: Int,
+  seen: Group?,
+) -> Bool {
+  before.find_group(committed, name) is some(group)
+    and @groups.get(name)?.now is some(moved)
+    and moved.departure == departure
+    and moved.size == group.size
+    and moved.windows == group.windows
+    and moved.route == group.route
+    and @sets_group(before, committed, name, moved, seen)
+}
+
+pub spec fn Draft.shifts(
+  self,
+  before: Draft,
+  committed: Plan,
+  name: Name,
+  minutes: Int,
+  seen: Group?,
+) -> Bool {
+  before.find_group(committed, name) is some(group)
+    and @moves(before, committed, name, group.departure + minutes, seen)
+}
+
+pub spec fn Draft.has_room_for_group(self, name: Name) -> Bool {
+  @groups.has(name) or @groups.size < 100_000
+}
+
+// Whether the group exists, its journey would fit in a window, and the transaction isn't full.
+pub spec fn Draft.may_move(self, committed: Plan, name: Name, departure: Int) -> Bool {
+  @has_room_for_group(name)
+    and @find_group(committed, name) is some(group)
+    and any window in group.windows {
+      window.opens <= departure and departure + group.route.longest() <= window.closes
+    }
+}
+
 pub fn Draft.set_path(
   edit self,
   committed: Plan,
@@ -128,6 +216,10 @@ pub fn Draft.set_path(
   capacity: Capacity?,
   seen: Capacity?,
 ) {
+  claim succeeds == ((old @paths).has(name) or (old @paths).size < 20_000)
+  claim if succeeds { @sets_path(old self, committed, name, capacity, seen) }
+  claim if fails { identical(self, old self) }
+
   // There's room to drop every path and add as many new ones.
   if not @paths.has(name) and @paths.size >= 2 * max_paths {
     fail Refusal.full(2 * max_paths, "paths in a transaction")
@@ -139,6 +231,10 @@ pub fn Draft.set_path(
 }
 
 pub fn Draft.set_group(edit self, committed: Plan, name: Name, take group: Group?, seen: Group?) {
+  claim succeeds == (old self).has_room_for_group(name)
+  claim if succeeds { @sets_group(old self, committed, name, old group, seen) }
+  claim if fails { identical(self, old self) }
+
   if not @groups.has(name) and @groups.size >= 2 * max_groups {
     fail Refusal.full(2 * max_groups, "groups in a transaction")
   }
@@ -149,21 +245,8 @@ pub fn Draft.set_group(edit self, committed: Plan, name: Name, take group: Group
 }
 
 pub fn Draft.move(edit self, committed: Plan, name: Name, departure: Minute, seen: Group?) {
-  // A move changes one group's departure and nothing else, and a refused one changes nothing.
-  claim if succeeds {
-    @find_group(committed, name) is some(moved)
-      and (old self).find_group(committed, name) is some(group)
-      and moved.departure == departure
-      and moved.size == group.size
-      and moved.windows == group.windows
-      and moved.route == group.route
-  }
-
-  claim every other: Name {
-    other == name or @groups.get(other) == (old @groups).get(other)
-  }
-
-  claim identical(@paths, old @paths)
+  claim succeeds == (old self).may_move(committed, name, departure)
+  claim if succeeds { @moves(old self, committed, name, departure, seen) }
   claim if fails { identical(self, old self) }
 
   moved = @group(committed, name).departing_at(departure) else fail Refusal.window
@@ -171,6 +254,12 @@ pub fn Draft.move(edit self, committed: Plan, name: Name, departure: Minute, see
 }
 
 pub fn Draft.shift(edit self, committed: Plan, name: Name, minutes: Int, seen: Group?) {
+  claim succeeds
+    == ((old self).find_group(committed, name) is some(group)
+      and (old self).may_move(committed, name, group.departure + minutes))
+  claim if succeeds { @shifts(old self, committed, name, minutes, seen) }
+  claim if fails { identical(self, old self) }
+
   // A time beyond the calendar is outside every window.
   shifted = @group(committed, name).departure.checked_add(minutes) else fail Refusal.window
   @move(committed, name, Minute.of(shifted) else fail Refusal.window, seen)
