@@ -11,6 +11,16 @@ import server/saved_state
 import ./state { database }
 import ./talk
 
+// There's no other way to save a change than the one that `talk.respond` has claims about.
+claim never uses saved_state.Store except [
+  talk.commit,
+  saved_state.Database.state,
+  saved_state.Database.open_in,
+  saved_state.Database.attend,
+]
+
+claim never uses talk.commit except [talk.respond]
+
 data Options is cli.Cli {
   listen: net.Address,  // where stewards connect
   data: cli.File?,      // the folder that holds the plan (data by default)

@@ -18,6 +18,8 @@ pub type Refusal =
 
 // Returns the reply: ERR, a word for programs, and then the details.
 pub fn Refusal.reply(self) -> Text {
+  claim result.starts_with("ERR ")
+
   match self {
     :syntax(expected) => "ERR syntax expected {expected}"
     :missing(kind, name) => "ERR missing {kind} {name}"

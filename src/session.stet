@@ -24,6 +24,13 @@ type Transaction { at_begin: Plan, draft: Draft = Draft(), is_incomplete: Bool =
 
 pub fn Session.new() -> Session { Session {} }
 
+pub spec fn Session.draft(self) -> Draft? { @transaction?.draft }
+
+// Whether a transaction is open, and no line of it has been refused since BEGIN or RESUME.
+pub spec fn Session.may_commit(self) -> Bool {
+  @transaction is some(transaction) and not transaction.is_incomplete
+}
+
 // Returns the reply to a line. `commit` has to save the whole draft, or else fail.
 pub fn Session.respond<E>(
   edit self,
@@ -31,6 +38,31 @@ pub fn Session.respond<E>(
   committed: Plan,
   commit: fn(Draft) fails Refusal | E,
 ) -> Text {
+  // **What each line does to the transaction.**
+  claim if protocol.parse(line) fails _ { @is_held_back(old self) }
+  claim if succeeds and protocol.parse(line) returns request {
+    match request {
+      :begin => if (old self).draft() is none {
+        @has_just_begun(committed)
+      } else {
+        @is_held_back(old self)
+      }
+      :change(change) => if result == "OK" {
+        @has_staged(old self, change, committed)
+      } else {
+        @is_held_back(old self)
+      }
+      :resume => identical(@draft(), (old self).draft()) and @may_commit() == (@draft() is not none)
+      :commit => @draft() is none or identical(@transaction, old @transaction)
+      :rollback => @draft() is none
+      :query(_) => identical(@transaction, old @transaction)
+    }
+  }
+
+  claim if @transaction is some(after) and (old @transaction) is some(before) {
+    identical(after.at_begin, before.at_begin)
+  }
+
   request = protocol.parse(line) catch refusal { return @refuse_line(refusal) }
   {
     match request {
@@ -47,6 +79,10 @@ pub fn Session.respond<E>(
   }
 }
 
+spec fn Session.is_held_back(self, earlier: Session) -> Bool {
+  identical(@draft(), earlier.draft()) and not @may_commit()
+}
+
 fn Session.refuse_line(edit self, refusal: Refusal) -> Text {
   if edit @transaction is some(transaction) { transaction.is_incomplete = true }
   refusal.reply()
@@ -54,13 +90,41 @@ fn Session.refuse_line(edit self, refusal: Refusal) -> Text {
 
 // ## Transactions
 
+spec fn Session.has_just_begun(self, committed: Plan) -> Bool {
+  @transaction is some(transaction)
+    and identical(transaction.at_begin, committed)
+    and transaction.draft.size() == 0
+    and not transaction.is_incomplete
+}
+
 fn Session.begin(edit self, committed: Plan) -> Text {
   if @transaction is not none { return @refuse_line(:in_transaction) }
   @transaction = Transaction { at_begin: copy committed }
   "OK"
 }
 
+// Whether the transaction is that of `earlier`, with this one change more.
+spec fn Session.has_staged(self, earlier: Session, change: Edit, committed: Plan) -> Bool {
+  Transaction { at_begin, draft: before, .. } = earlier.transaction else return false
+  draft = @draft() else return false
+  seen = earlier.seen
+  @may_commit() == earlier.may_commit() and match change {
+    :set_path(name, now) => draft.sets_path(before, committed, name, now, seen.path(name, at_begin))
+    :drop_path(name) => draft.sets_path(before, committed, name, none, seen.path(name, at_begin))
+    :set_group(name, now) =>
+      draft.sets_group(before, committed, name, now, seen.group(name, at_begin))
+    :drop_group(name) => draft.sets_group(before, committed, name, none, seen.group(name, at_begin))
+    :move(name, departure) =>
+      draft.moves(before, committed, name, departure, seen.group(name, at_begin))
+    :shift(name, minutes) =>
+      draft.shifts(before, committed, name, minutes, seen.group(name, committed))
+  }
+}
+
 fn Session.stage(edit self, change: Edit, committed: Plan) -> Text {
+  claim if succeeds { result == "OK" and @has_staged(old self, change, committed) }
+  claim if fails { identical(self, old self) }
+
   edit transaction = @transaction else fail Refusal.no_transaction
   edit draft = transaction.draft
   at_begin = transaction.at_begin

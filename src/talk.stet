@@ -6,8 +6,9 @@ import server/config
 import server/listener
 import server/rules
 import ./draft { Draft }
+import ./protocol
 import ./session { Session }
-import ./state { database }
+import ./state { State, database }
 
 const max_sign_in_size = 512
 const sign_in_timeout = 30s
@@ -28,7 +29,7 @@ pub fn handle_connection(edit connection: listener.Connection, stewards: config.
     line = connection.read_line(max_line_size)
 
     // allow(lost-edit): the plans in a session are snapshots, which are never saved.
-    reply = session.respond(line, database.state().plan, draft => commit(draft, steward)) catch e {
+    reply = respond(edit session, line, steward) catch e {
       Log.line("can't save a commit by {steward}: {e}")
       return connection.send(if e.had_no_effect() { "ERR unsaved\n" } else { "ERR unsure\n" })
     }
@@ -48,8 +49,32 @@ fn sign_in(edit connection: listener.Connection, stewards: config.Tokens) -> Tex
   }
 }
 
+fn respond(edit session: Session, line: [u8], steward: Str) -> Text {
+  // **Only COMMIT saves anything,** and only the whole of a transaction that's open and complete.
+  spec is_due = protocol.parse(line) returns :commit and (old session).may_commit()
+  claim before commit(draft, _) {
+    is_due and (old session).draft() is some(own) and identical(draft, own)
+  }
+
+  claim commit.calls.size == if is_due { 1 } else { 0 }
+
+  // COMMIT is confirmed, and ends the transaction, just when it was saved.
+  claim if succeeds and protocol.parse(line) returns :commit {
+    if commit returned _ {
+      result.starts_with("OK ") and session.draft() is none
+    } else {
+      result.starts_with("ERR ") and identical(session.draft(), (old session).draft())
+    }
+  }
+
+  session.respond(line, database.state().plan, draft => commit(draft, steward))
+}
+
 // Returns once the changes are safely on disk.
 fn commit(draft: Draft, steward: Str) {
+  claim before State.commit(_, changes) { identical(changes, draft) }
+  claim if succeeds { State.commit returned _ }
+
   database.change(rules.no_caller(), (state, _) => state.commit(draft))
   Log.line("{steward} committed {draft.size()} changes")
 }
