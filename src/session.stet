@@ -7,8 +7,11 @@ import ./plan { Plan }
 import ./protocol { Edit, Query }
 import ./refusal { Refusal }
 import ./seen { Seen }
+import ./state { State }
 import ./syntax
 import ./units { Name }
+
+part proofs/session
 
 const max_cursors = 16
 
@@ -63,6 +66,17 @@ pub fn Session.respond<E>(
     identical(after.at_begin, before.at_begin)
   }
 
+  // Only a query or a commit changes what the steward has seen.
+  claim if protocol.parse(line) returns request {
+    match request {
+      :query(query) => @has_noted(old self, query, committed)
+      :commit => true
+      :begin | :change(_) | :resume | :rollback => identical(@seen, old @seen)
+    }
+  } else {
+    identical(@seen, old @seen)
+  }
+
   request = protocol.parse(line) catch refusal { return @refuse_line(refusal) }
   {
     match request {
@@ -74,7 +88,6 @@ pub fn Session.respond<E>(
       :query(query) => @answer(query, committed)
     }
   } catch Refusal(refusal) {
-    @seen.note_refusal(refusal)
     refusal.reply()
   }
 }
@@ -124,6 +137,7 @@ spec fn Session.has_staged(self, earlier: Session, change: Edit, committed: Plan
 fn Session.stage(edit self, change: Edit, committed: Plan) -> Text {
   claim if succeeds { result == "OK" and @has_staged(old self, change, committed) }
   claim if fails { identical(self, old self) }
+  claim identical(@seen, old @seen)
 
   edit transaction = @transaction else fail Refusal.no_transaction
   edit draft = transaction.draft
@@ -161,7 +175,11 @@ fn Session.resume(edit self) -> Text {
 fn Session.commit<E>(edit self, commit: fn(Draft) fails Refusal | E) -> Text {
   transaction = @transaction else fail Refusal.no_transaction
   if transaction.is_incomplete { fail Refusal.incomplete }
-  commit(transaction.draft)
+  commit(transaction.draft) catch Refusal(refusal) {
+    @seen.note_refusal(refusal)
+    fail refusal
+  }
+
   @seen.note_commit(transaction.draft)
   reply = "OK {transaction.draft.size()}"
   @transaction = none
@@ -176,7 +194,28 @@ fn Session.rollback(edit self) -> Text {
 
 // ## Reading
 
+// Whether a SHOW's row is remembered, and what had been seen of the others still is. This says
+// nothing of a FETCH.
+spec fn Session.has_noted(self, earlier: Session, query: Query, committed: Plan) -> Bool {
+  draft = earlier.draft() else Draft()
+  query is :fetch(_, _) or every name: Name {
+    (if query == :show_path(name) {
+      @seen.paths.get(name) is some(row) and row == draft.underlying_path(committed, name)
+    } else {
+      not earlier.seen.paths.has(name) or @seen.paths.get(name) == earlier.seen.paths.get(name)
+    })
+      and (if query == :show_group(name) {
+        @seen.groups.get(name) is some(row) and row == draft.underlying_group(committed, name)
+      } else {
+        not earlier.seen.groups.has(name) or @seen.groups.get(name) == earlier.seen.groups.get(name)
+      })
+  }
+}
+
 fn Session.answer(edit self, query: Query, committed: Plan) -> Text {
+  claim identical(@transaction, old @transaction)
+  claim @has_noted(old self, query, committed)
+
   unchanged = Draft()
   draft = if @transaction is some(transaction) { transaction.draft } else { unchanged }
   match query {

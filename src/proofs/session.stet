@@ -1,0 +1,73 @@
+part of session
+
+// A line, and the committed plan when it arrived, which other stewards may have changed in any way.
+pub data Turn { line: List<u8>, committed: Plan }
+
+fn Session.take_turn(edit self, turn: Turn) {
+  _ = @respond(turn.line, turn.committed, _ => {})
+}
+
+// Whether the line could show the steward that row again, or tell them of a conflict.
+spec fn Turn.may_inform(self, show: Query) -> Bool {
+  protocol.parse(@line) returns request
+    and (request == :query(show) or request is :commit | :query(:fetch(_, _)))
+}
+
+// **No change is undone unseen.** A steward is shown a group, and then sends any lines that don't
+// bring them up to date on it. If their commit changes that group, it was still as they saw it.
+pub fn shown_group_is_not_lost(
+  edit session: Session,
+  name: Name,
+  look: Turn,
+  later: [Turn],
+  edit state: State,
+) {
+  proved require protocol.parse(look.line) returns request and request == :query(:show_group(name))
+  proved require session.draft()?.groups.has(name) != true
+  proved require every turn in later { not turn.may_inform(:show_group(name)) }
+  claim if state.plan.groups.row(name) != (old state).plan.groups.row(name) {
+    (old state).plan.groups.row(name) == look.committed.groups.row(name)
+  }
+
+  spec shown = look.committed.groups.row(name)
+  session.take_turn(look)
+  for turn in later {
+    invariant session.seen.groups.get(name) is some(row) and row == shown
+    invariant if session.draft()?.groups.get(name) is some(change) {
+      change.is_stale or change.was == shown
+    }
+
+    session.take_turn(turn)
+  }
+
+  if session.transaction is some(transaction) { state.commit(transaction.draft) }
+}
+
+// The same goes for a path.
+pub fn shown_path_is_not_lost(
+  edit session: Session,
+  name: Name,
+  look: Turn,
+  later: [Turn],
+  edit state: State,
+) {
+  proved require protocol.parse(look.line) returns request and request == :query(:show_path(name))
+  proved require session.draft()?.paths.has(name) != true
+  proved require every turn in later { not turn.may_inform(:show_path(name)) }
+  claim if state.plan.paths.row(name) != (old state).plan.paths.row(name) {
+    (old state).plan.paths.row(name) == look.committed.paths.row(name)
+  }
+
+  spec shown = look.committed.paths.row(name)
+  session.take_turn(look)
+  for turn in later {
+    invariant session.seen.paths.get(name) is some(row) and row == shown
+    invariant if session.draft()?.paths.get(name) is some(change) {
+      change.is_stale or change.was == shown
+    }
+
+    session.take_turn(turn)
+  }
+
+  if session.transaction is some(transaction) { state.commit(transaction.draft) }
+}
