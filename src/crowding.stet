@@ -61,22 +61,55 @@ pub spec fn is_covered(crowds: [Crowd], minute: Int) -> Bool {
   any crowd in crowds { crowd.span.has(minute) }
 }
 
-// Returns the jams in order.
+// Whether the jam's peak is the most people that there are at any minute of it.
+pub spec fn has_peak(jam: Jam, crowds: [Crowd]) -> Bool {
+  (every minute: Int {
+    if jam.span.has(minute) { people_at(crowds, minute) <= jam.peak }
+  })
+    and any minute: Int {
+      jam.span.has(minute) and people_at(crowds, minute) == jam.peak
+    }
+}
+
+// Whether the jams are in order, with a gap between each two.
+pub spec fn are_apart(jams: [Jam]) -> Bool {
+  every j in 0..jams.size {
+    every i in 0..j { jams[i].span.until < jams[j].span.from }
+  }
+}
+
 pub fn jams(crowds: [Crowd], limit: Int) -> List<Jam> {
   require limit >= 0
   claim every minute: Int {
     is_jammed(result, minute) == (people_at(crowds, minute) > limit)
   }
 
-  joined(totals(crowds).filter(total => total.people > limit))
+  claim are_apart(result)
+  claim every jam in result { has_peak(jam, crowds) }
+
+  joined(totals(crowds).filter(total => total.people > limit), proof_only(crowds))
 }
 
 // Makes one jam of each run of crowds that follow one another without a gap.
-fn joined(crowds: [Crowd]) -> List<Jam> {
+// They're some of the totals of `all`.
+fn joined(crowds: [Crowd], all: ProofOnly<List<Crowd>>) -> List<Jam> {
+  proved require every j in 0..crowds.size {
+    every i in 0..j { crowds[i].span.until <= crowds[j].span.from }
+  }
+
+  proved require every crowd in crowds { is_exact(crowd, all) }
+  claim are_apart(result)
+  claim every jam in result { has_peak(jam, all) }
   claim every minute: Int { is_jammed(result, minute) == is_covered(crowds, minute) }
 
   var found = List<Jam>()
-  for crowd in crowds {
+  for i, crowd in crowds {
+    invariant are_apart(found)
+    invariant every jam in found { i > 0 and jam.span.until <= crowds[i - 1].span.until }
+    invariant every jam in found { has_peak(jam, all) }
+    invariant every minute: Int { is_jammed(found, minute) == is_covered(crowds[..i], minute) }
+
+    prove crowd.span.has(crowd.span.from) and people_at(all, crowd.span.from) == crowd.people
     if edit found.last() is some(last) and last.span.until == crowd.span.from {
       last.span = Span { from: last.span.from, until: crowd.span.until }
       last.peak = max(last.peak, crowd.people)

@@ -99,6 +99,22 @@ pub fn Plan.groups_on(self, path: Name) -> List<(Name, Group)> {
   @groups.all_with_key(it => it.path, path).to_list()
 }
 
+// Whether the jam is a longest period in which the path is over its capacity, and its peak is the
+// most people that may be there at one time.
+pub spec fn Plan.is_bottleneck(self, path: Name, jam: Jam) -> Bool {
+  (every minute: Int {
+    people = @people_on(path, :either, minute)
+    if jam.span.has(minute) {
+      @capacity(path) < people <= jam.peak
+    } else if minute == jam.span.from - 1 or minute == jam.span.until {
+      people <= @capacity(path)
+    }
+  })
+    and any minute: Int {
+      jam.span.has(minute) and @people_on(path, :either, minute) == jam.peak
+    }
+}
+
 // Returns when the path may be over its capacity.
 pub fn Plan.jams_on(self, path: Name) -> List<Jam> {
   claim every minute: Int {
@@ -106,6 +122,8 @@ pub fn Plan.jams_on(self, path: Name) -> List<Jam> {
   }
 
   claim result.is_empty() == @is_safe_on(path)
+  claim crowding.are_apart(result)
+  claim every jam in result { @is_bottleneck(path, jam) }
 
   jams = crowding.jams(@crowds_on(path, :either), @capacity(path))
   prove if jams.first() is some(jam) { is_jammed(jams, jam.span.from) }

@@ -14,7 +14,7 @@ pub type Refusal =
   | incomplete
   | path_conflict(Name)
   | group_conflict(Name)
-  | crowded(path: Text, jam: Jam, capacity: Int)
+  | crowded(path: Name, jam: Jam, capacity: Int)
 
 // Returns the reply: ERR, a word for programs, and then the details.
 pub fn Refusal.reply(self) -> Text {

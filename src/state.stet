@@ -31,13 +31,19 @@ pub fn State.commit(edit self, draft: Draft) {
   claim if succeeds { draft.leads_to(old @plan, @plan) }
   claim if fails { identical(self, old self) }
 
-  // It never overwrites a change that was committed after the draft's own was made.
+  // It never overwrites a change that was committed after the steward saw that row, or changed it.
   claim if succeeds { draft.is_up_to_date(old @plan) }
 
   // It keeps the plan safe, and refuses a draft only if it's out of date, too large or unsafe.
   claim if (old @plan).is_safe() { @plan.is_safe() }
   claim if draft.is_up_to_date(old @plan) and is_acceptable(draft.applied_to(old @plan)) {
     succeeds
+  }
+
+  // The bottleneck that it's refused for is a real one.
+  claim if fails :crowded(path, jam, capacity) {
+    refused = draft.applied_to(old @plan)
+    refused.is_bottleneck(path, jam) and capacity == refused.capacity(path)
   }
 
   draft.check_no_conflict(@plan)
