@@ -1,9 +1,7 @@
 // A cursor lists rows about the plan as the session saw it when the cursor was declared. It works
 // them out as they're fetched, since there may be very many.
-import tasks
 import ./alternatives { Alternative, alternatives }
-import ./contributors { Visitor, contributors, visitors }
-import ./crowding { Jam }
+import ./contributors { Visitor }
 import ./draft { Draft }
 import ./minute { Minute }
 import ./occupancy { Occupancy }
@@ -11,30 +9,20 @@ import ./plan { Plan }
 import ./protocol { FetchCount, Subject }
 import ./refusal { Refusal }
 import ./row { Row }
+import ./survey { Survey }
 import ./units { Capacity, Name }
 
 pub type Cursor =
   | paths(Listing)
   | groups(Listing)
   | occupancy(Timeline)
-  | bottlenecks(Survey)
+  | bottlenecks(Survey, contributors_left: List<Visitor>)
   | alternatives(left: List<Alternative>)
 
 // The place in a table, which is listed in the order of its names.
 pub type Listing { plan: Plan, underlying: Plan, last: Name? = none }
 
 pub type Timeline { occupancy: Occupancy, capacity: Capacity, next: Minute, until: Minute }
-
-// The place in a search of some paths for bottlenecks. Each list is reversed, so its next item is
-// its last.
-pub type Survey {
-  plan: Plan,
-  paths_left: List<Name>,
-  current: PathSurvey? = none,
-  contributors_left: List<Visitor> = [],
-}
-
-type PathSurvey { path: Name, visitors: List<Visitor>, jams_left: List<Jam> }
 
 pub fn Cursor.new(subject: Subject, draft: Draft, committed: Plan) -> Cursor {
   var plan = draft.applied_to(committed)
@@ -48,8 +36,7 @@ pub fn Cursor.new(subject: Subject, draft: Draft, committed: Plan) -> Cursor {
       until: period.closes,
     })
     // The committed plan is safe, so only the paths that the draft puts at risk can have any.
-    :bottlenecks =>
-      :bottlenecks(Survey { plan, paths_left: draft.paths_at_risk().keys().sorted().reversed() })
+    :bottlenecks => :bottlenecks(Survey(plan, draft.paths_at_risk()), [])
     :alternatives(name) => {
       group = draft.group(committed, name)
       plan.groups.remove(name)
@@ -80,7 +67,13 @@ fn Cursor.next_row(edit self) -> Row? {
       :group(name, group, listing.underlying.groups.get(name))
     }
     :occupancy(timeline) => timeline.next_row()
-    :bottlenecks(survey) => survey.next_row()
+    // Each bottleneck has a row, which is followed by one for each group that may be in it.
+    :bottlenecks(survey, contributors_left) => {
+      if contributors_left.pop() is some(group) { return :contributor(group.name, group.size) }
+      next = try survey.next()
+      contributors_left = next.contributors.reversed()
+      :bottleneck(next.path, next.jam, next.capacity)
+    }
     :alternatives(left) => :alternative(try left.pop())
   }
 }
@@ -90,23 +83,4 @@ fn Timeline.next_row(edit self) -> Row? {
   if now >= @until { return none }
   @next += 1
   :minute(now, @occupancy.at(now), @capacity)
-}
-
-// Each bottleneck has a row, which is followed by one for each group that may be in it.
-fn Survey.next_row(edit self) -> Row? {
-  if @contributors_left.pop() is some(group) { return :contributor(group.name, group.size) }
-  loop {
-    // Each turn may read every group, so let other stewards go in between.
-    if not tasks.yield_now() { fail Refusal.canceled }
-    if edit @current is some(current) and current.jams_left.pop() is some(jam) {
-      @contributors_left = contributors(current.visitors, jam.span).reversed()
-      return :bottleneck(current.path, jam, @plan.capacity(current.path))
-    }
-
-    path = try @paths_left.pop()
-    jams = @plan.jams_on(path)
-    if not jams.is_empty() {
-      @current = PathSurvey { path, visitors: visitors(@plan, path), jams_left: jams.reversed() }
-    }
-  }
 }

@@ -51,6 +51,10 @@ pub spec fn Plan.is_safe_on(self, path: Name) -> Bool {
   }
 }
 
+pub spec fn Plan.is_overfull(self, path: Name, minute: Int) -> Bool {
+  @people_on(path, :either, minute) > (@paths.row(path) else 0)
+}
+
 pub spec fn Plan.people_on(self, path: Name, heading: Heading, minute: Int) -> Int {
   people_in(@groups.entries(), path, heading, minute)
 }
