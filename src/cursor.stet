@@ -5,28 +5,40 @@ import ./contributors { Visitor }
 import ./draft { Draft }
 import ./minute { Minute }
 import ./occupancy { Occupancy }
-import ./plan { Plan }
+import ./plan { Plan, stays_safe }
 import ./protocol { FetchCount, Subject }
-import ./refusal { Refusal }
 import ./row { Row }
-import ./survey { Survey }
+import ./survey { Bottleneck, Survey, is_reported }
 import ./units { Capacity, Name }
 
-pub type Cursor =
+pub type Cursor {
+  source: Source,
+  pub readonly question: ProofOnly<Question>,
+  pub readonly given: ProofOnly<List<Row>> = proof_only([]),  // every row so far
+}
+  claim @source.has_given(@given, @question)
+
+// What was declared. `plan` is the committed one with the session's changes.
+pub data Question { subject: Subject, plan: Plan, committed: Plan }
+
+type Source =
   | paths(Listing)
   | groups(Listing)
   | occupancy(Timeline)
-  | bottlenecks(Survey, contributors_left: List<Visitor>)
+  | bottlenecks(Report)
   | alternatives(left: List<Alternative>)
 
-// The place in a table, which is listed in the order of its names.
-pub type Listing { plan: Plan, underlying: Plan, last: Name? = none }
-
-pub type Timeline { occupancy: Occupancy, capacity: Capacity, next: Minute, until: Minute }
-
 pub fn Cursor.new(subject: Subject, draft: Draft, committed: Plan) -> Cursor {
+  claim if succeeds {
+    result.question.subject == subject
+      and identical(result.question.committed, committed)
+      and draft.leads_to(committed, result.question.plan)
+      and result.given.is_empty()
+  }
+
   var plan = draft.applied_to(committed)
-  match subject {
+  spec question = Question { subject, plan, committed }
+  source: Source = match subject {
     :paths => :paths(Listing { plan, underlying: draft.underlying(committed) })
     :groups => :groups(Listing { plan, underlying: draft.underlying(committed) })
     :occupancy(path, period) => :occupancy(Timeline {
@@ -35,52 +47,162 @@ pub fn Cursor.new(subject: Subject, draft: Draft, committed: Plan) -> Cursor {
       next: period.opens,
       until: period.closes,
     })
-    // The committed plan is safe, so only the paths that the draft puts at risk can have any.
-    :bottlenecks => :bottlenecks(Survey(plan, draft.paths_at_risk()), [])
+    :bottlenecks => {
+      at_risk = draft.paths_at_risk()
+
+      // The committed plan is safe, so only the paths that the draft puts at risk can have any.
+      prove every path: Name {
+        if committed.is_safe() and not at_risk.has(path) { plan.is_safe_on(path) }
+      } by {
+        stays_safe(committed, plan, path)
+      }
+
+      :bottlenecks(Report { survey: Survey(plan, at_risk) })
+    }
     :alternatives(name) => {
       group = draft.group(committed, name)
       plan.groups.remove(name)
       :alternatives(alternatives(plan, group).reversed())
     }
   }
+
+  Cursor { source, question: proof_only(question) }
 }
 
 // Returns the next rows. There are fewer than `count` only at the end.
 pub fn Cursor.fetch(edit self, count: FetchCount) -> List<Row> {
+  claim identical(@question, old @question)
+  claim if succeeds { @given == old @given + result and result.size <= count }
+  claim if succeeds and result.size < count { @source.has_given_all(@given, @question) }
+
   var rows = List<Row>()
-  while rows.size < count { rows.push(@next_row() else break) }
+  while rows.size < count {
+    invariant @given == old @given + rows
+
+    rows.push(@next_row() else break)
+  }
+
   rows
 }
 
 fn Cursor.next_row(edit self) -> Row? {
-  match edit self {
-    :paths(listing) => {
-      [(name, capacity)] =
-        listing.plan.paths.all().after(listing.last).limit(1).to_list() else return none
-      listing.last = name
-      :path(name, capacity, listing.underlying.paths.get(name))
+  claim identical(@question, old @question)
+  claim if succeeds {
+    if result is some(row) {
+      @given == old @given + [row]
+    } else {
+      @given == old @given and @source.has_given_all(@given, @question)
     }
-    :groups(listing) => {
-      [(name, group)] =
-        listing.plan.groups.all().after(listing.last).limit(1).to_list() else return none
-      listing.last = name
-      :group(name, group, listing.underlying.groups.get(name))
-    }
+  }
+
+  row = try match edit @source {
+    :paths(listing) => listing.next_path()
+    :groups(listing) => listing.next_group()
     :occupancy(timeline) => timeline.next_row()
-    // Each bottleneck has a row, which is followed by one for each group that may be in it.
-    :bottlenecks(survey, contributors_left) => {
-      if contributors_left.pop() is some(group) { return :contributor(group.name, group.size) }
-      next = try survey.next()
-      contributors_left = next.contributors.reversed()
-      :bottleneck(next.path, next.jam, next.capacity)
-    }
-    :alternatives(left) => :alternative(try left.pop())
+    :bottlenecks(report) => report.next_row(@given)
+    :alternatives(left) => left.pop().map(each => Row.alternative(each))
+  }
+
+  @given = proof_only(@given + [row])
+  row
+}
+
+// **Every row that's given is right.**
+spec fn Source.has_given(self, rows: [Row], question: Question) -> Bool {
+  match question.subject {
+    :paths => self is :paths(_)
+    :groups => self is :groups(_)
+    :occupancy(_, _) => self is :occupancy(_)
+    :bottlenecks =>
+      self is :bottlenecks(report) and report.is_about(question) and report.has_given(rows)
+    :alternatives(_) => self is :alternatives(_)
   }
 }
+
+// **By the end, no row has been left out.**
+spec fn Source.has_given_all(self, rows: [Row], question: Question) -> Bool {
+  match question.subject {
+    :paths | :groups | :occupancy(_, _) | :alternatives(_) => true
+    :bottlenecks => self is :bottlenecks(report)
+      and rows == bottleneck_rows(report.survey.found)
+      and are_all_bottlenecks(report.survey.found, question)
+  }
+}
+
+// ## Paths and groups
+
+// The place in a table, which is listed in the order of its names.
+type Listing { plan: Plan, underlying: Plan, last: Name? = none }
+
+fn Listing.next_path(edit self) -> Row? {
+  [(name, capacity)] = @plan.paths.all().after(@last).limit(1).to_list() else return none
+  @last = name
+  :path(name, capacity, @underlying.paths.get(name))
+}
+
+fn Listing.next_group(edit self) -> Row? {
+  [(name, group)] = @plan.groups.all().after(@last).limit(1).to_list() else return none
+  @last = name
+  :group(name, group, @underlying.groups.get(name))
+}
+
+// ## Occupancy
+
+type Timeline { occupancy: Occupancy, capacity: Capacity, next: Minute, until: Minute }
 
 fn Timeline.next_row(edit self) -> Row? {
   now = @next
   if now >= @until { return none }
   @next += 1
   :minute(now, @occupancy.at(now), @capacity)
+}
+
+// ## Bottlenecks
+
+// `contributors_left` is reversed, so its next item is its last.
+type Report { survey: Survey, contributors_left: List<Visitor> = [] }
+
+fn Report.next_row(edit self, given: ProofOnly<List<Row>>) -> Row? {
+  proved require @has_given(given)
+  claim identical(@survey.plan, old @survey.plan) and identical(@survey.paths, old @survey.paths)
+  claim if succeeds and result is some(row) { @has_given(given + [row]) } else { @has_given(given) }
+  claim if succeeds and result is none { @contributors_left.is_empty() and @survey.is_complete() }
+
+  if @contributors_left.pop() is some(group) { return :contributor(group.name, group.size) }
+  next = try @survey.next()
+  @contributors_left = next.contributors.reversed()
+  :bottleneck(next.path, next.jam, next.capacity)
+}
+
+spec fn Report.is_about(self, question: Question) -> Bool {
+  identical(@survey.plan, question.plan) and every path: Name {
+    if question.committed.is_safe() { @survey.paths.has(path) or question.plan.is_safe_on(path) }
+  }
+}
+
+spec fn Report.has_given(self, rows: [Row]) -> Bool {
+  rows + contributor_rows(@contributors_left.reversed()) == bottleneck_rows(@survey.found)
+}
+
+// Each bottleneck has a row, which is followed by one for each group that may be in it.
+spec fn bottleneck_rows(found: [Bottleneck]) -> [Row] {
+  found.flat_map(
+    each => [Row.bottleneck(each.path, each.jam, each.capacity)]
+      + contributor_rows(each.contributors)
+  )
+}
+
+spec fn contributor_rows(groups: [Visitor]) -> [Row] {
+  groups.map(group => Row.contributor(group.name, group.size))
+}
+
+// Whether each is exact, and they cover every minute at which any path is over its capacity.
+spec fn are_all_bottlenecks(found: [Bottleneck], question: Question) -> Bool {
+  (every each in found { each.is_exact(question.plan) }) and every path: Name {
+    every minute: Int {
+      if question.committed.is_safe() and question.plan.is_overfull(path, minute) {
+        is_reported(found, path, minute)
+      }
+    }
+  }
 }

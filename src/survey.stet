@@ -50,6 +50,14 @@ pub fn Survey.new(take plan: Plan, paths: Set<Name>) -> Survey {
   Survey { plan, paths_left: paths.keys().sorted().reversed(), paths: proof_only(paths) }
 }
 
+pub spec fn Survey.is_complete(self) -> Bool {
+  every path: Name {
+    every minute: Int {
+      if @paths.has(path) and @plan.is_overfull(path, minute) { is_reported(@found, path, minute) }
+    }
+  }
+}
+
 pub fn Survey.next(edit self) -> Bottleneck? {
   claim identical(@plan, old @plan) and identical(@paths, old @paths)
   claim if succeeds and result is some(next) {
@@ -58,15 +66,7 @@ pub fn Survey.next(edit self) -> Bottleneck? {
     @found == old @found
   }
 
-  claim if succeeds and result is none {
-    every path: Name {
-      every minute: Int {
-        if @paths.has(path) and @plan.is_overfull(path, minute) {
-          is_reported(@found, path, minute)
-        }
-      }
-    }
-  }
+  claim if succeeds and result is none { @is_complete() }
 
   loop {
     // Each turn may read every group, so let other stewards go in between.
