@@ -2,12 +2,16 @@
 import ./crowding { Crowd, Jam, is_jammed, jams, people_at }
 import ./group { Group, is_permitted }
 import ./minute { Minute }
-import ./plan { Plan }
+import ./plan { Plan, others_are_alike }
 import ./span { Span }
 import ./units { Name }
 
 // A run of departures that all fit, and the one of them that's nearest to the group's own.
 pub data Alternative { departures: Span, nearest: Int, shift: Int }
+
+pub spec fn Alternative.is_counted_from(self, departure: Int) -> Bool {
+  @departures.has(@nearest) and @nearest == departure + @shift
+}
 
 // Whether the group could leave then, and be in no bottleneck with the others.
 pub spec fn fits(others: Plan, group: Group, departure: Minute) -> Bool {
@@ -23,16 +27,55 @@ pub spec fn has_room(others: Plan, group: Group, path: Name, departure: Minute) 
   }
 }
 
+// The same, for a group that's in the plan.
+pub spec fn fits_in(plan: Plan, name: Name, departure: Minute) -> Bool {
+  plan.groups.row(name) is some(group)
+    and is_permitted(departure, group.windows, group.route)
+    and every path: Name {
+      every minute: Int {
+        if group.route.may_be_on(path, :either, minute - departure) {
+          plan.others_on(name, path, minute) + group.size <= (plan.paths.row(path) else 0)
+        }
+      }
+    }
+}
+
+// Returns the alternatives of a group that's in the plan, and isn't in its own way.
+pub fn alternatives_in(plan: Plan, name: Name, group: Group) -> List<Alternative> {
+  proved require plan.groups.row(name) == group
+  claim every departure: Minute {
+    (any each in result { each.departures.has(departure) }) == fits_in(plan, name, departure)
+  }
+
+  claim every each in result { each.is_counted_from(group.departure) }
+
+  var others = copy plan
+
+  // allow(lost-edit): the copy is only for looking at.
+  others.groups.remove(name)
+  prove every path: Name {
+    every minute: Int {
+      others.people_on(path, :either, minute) == plan.others_on(name, path, minute)
+    }
+  } by {
+    others_are_alike(others, plan, name, path, minute)
+  }
+
+  prove every departure: Minute {
+    fits(others, group, departure) == fits_in(plan, name, departure)
+  }
+
+  alternatives(others, group)
+}
+
 // Returns the alternatives, nearest first. `others` is the plan without the group.
-pub fn alternatives(others: Plan, group: Group) -> List<Alternative> {
+fn alternatives(others: Plan, group: Group) -> List<Alternative> {
   // **A time is offered if it fits, and only then.**
   claim every departure: Minute {
     (any each in result { each.departures.has(departure) }) == fits(others, group, departure)
   }
 
-  claim every each in result {
-    each.departures.has(each.nearest) and each.nearest == group.departure + each.shift
-  }
+  claim every each in result { each.is_counted_from(group.departure) }
 
   free_departures(others, group)
     .map(departures => {

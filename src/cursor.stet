@@ -1,15 +1,19 @@
 // A cursor lists rows about the plan as the session saw it when the cursor was declared. It works
 // them out as they're fetched, since there may be very many.
-import ./alternatives { Alternative, alternatives }
-import ./contributors { Visitor }
+import ./alternatives { Alternative, alternatives_in, fits_in }
+import ./contributors { Visitor, may_be_in }
+import ./crowding { Jam }
 import ./draft { Draft }
+import ./group { Group }
 import ./minute { Minute }
 import ./occupancy { Occupancy }
-import ./plan { Plan, stays_safe }
+import ./plan { Plan, others_are_alike, stays_safe }
 import ./protocol { FetchCount, Subject }
 import ./row { Row }
 import ./survey { Bottleneck, Survey, is_reported }
 import ./units { Capacity, Name }
+
+part proofs/cursor
 
 pub type Cursor {
   source: Source,
@@ -26,7 +30,7 @@ type Source =
   | groups(Listing)
   | occupancy(Timeline)
   | bottlenecks(Report)
-  | alternatives(left: List<Alternative>)
+  | alternatives(Offers)
 
 pub fn Cursor.new(subject: Subject, draft: Draft, committed: Plan) -> Cursor {
   claim if succeeds {
@@ -36,7 +40,7 @@ pub fn Cursor.new(subject: Subject, draft: Draft, committed: Plan) -> Cursor {
       and result.given.is_empty()
   }
 
-  var plan = draft.applied_to(committed)
+  plan = draft.applied_to(committed)
   spec question = Question { subject, plan, committed }
   source: Source = match subject {
     :paths => :paths(Listing { plan, underlying: draft.underlying(committed) })
@@ -59,11 +63,8 @@ pub fn Cursor.new(subject: Subject, draft: Draft, committed: Plan) -> Cursor {
 
       :bottlenecks(Report { survey: Survey(plan, at_risk) })
     }
-    :alternatives(name) => {
-      group = draft.group(committed, name)
-      plan.groups.remove(name)
-      :alternatives(alternatives(plan, group).reversed())
-    }
+    :alternatives(name) =>
+      :alternatives(Offers { all: alternatives_in(plan, name, draft.group(committed, name)) })
   }
 
   Cursor { source, question: proof_only(question) }
@@ -100,7 +101,7 @@ fn Cursor.next_row(edit self) -> Row? {
     :groups(listing) => listing.next_group()
     :occupancy(timeline) => timeline.next_row()
     :bottlenecks(report) => report.next_row(@given)
-    :alternatives(left) => left.pop().map(each => Row.alternative(each))
+    :alternatives(offers) => offers.next_row()
   }
 
   @given = proof_only(@given + [row])
@@ -115,14 +116,19 @@ spec fn Source.has_given(self, rows: [Row], question: Question) -> Bool {
     :occupancy(_, _) => self is :occupancy(_)
     :bottlenecks =>
       self is :bottlenecks(report) and report.is_about(question) and report.has_given(rows)
-    :alternatives(_) => self is :alternatives(_)
+    :alternatives(name) => self is :alternatives(offers)
+      and offers.are_for(question.plan, name)
+      and offers.has_given(rows)
   }
 }
 
 // **By the end, no row has been left out.**
 spec fn Source.has_given_all(self, rows: [Row], question: Question) -> Bool {
   match question.subject {
-    :paths | :groups | :occupancy(_, _) | :alternatives(_) => true
+    :paths | :groups | :occupancy(_, _) => true
+    :alternatives(name) => every departure: Minute {
+      is_offered(rows, departure) == fits_in(question.plan, name, departure)
+    }
     :bottlenecks => self is :bottlenecks(report)
       and rows == bottleneck_rows(report.survey.found)
       and are_all_bottlenecks(report.survey.found, question)
@@ -204,5 +210,35 @@ spec fn are_all_bottlenecks(found: [Bottleneck], question: Question) -> Bool {
         is_reported(found, path, minute)
       }
     }
+  }
+}
+
+// ## Alternatives
+
+type Offers { all: List<Alternative>, next: Size = 0 }
+
+fn Offers.next_row(edit self) -> Row? {
+  offer = try @all.get(@next)
+  @next += 1
+  :alternative(offer)
+}
+
+spec fn Offers.are_for(self, plan: Plan, name: Name) -> Bool {
+  plan.groups.row(name) is some(group)
+    and (every offer in @all { offer.is_counted_from(group.departure) })
+    and every departure: Minute {
+      (any offer in @all { offer.departures.has(departure) }) == fits_in(plan, name, departure)
+    }
+}
+
+spec fn Offers.has_given(self, rows: [Row]) -> Bool {
+  rows.size == @next
+    and @next <= @all.size
+    and every i, row in rows { row == :alternative(@all[i]) }
+}
+
+pub spec fn is_offered(rows: [Row], departure: Minute) -> Bool {
+  any row in rows {
+    row is :alternative(offer) and offer.departures.has(departure)
   }
 }

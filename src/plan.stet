@@ -59,6 +59,12 @@ pub spec fn Plan.people_on(self, path: Name, heading: Heading, minute: Int) -> I
   people_in(@groups.entries(), path, heading, minute)
 }
 
+// The people who may be on the path, apart from those in one group.
+pub spec fn Plan.others_on(self, name: Name, path: Name, minute: Int) -> Int {
+  own = if @groups.row(name) is some(group) { group.people_on(path, :either, minute) } else { 0 }
+  @people_on(path, :either, minute) - own
+}
+
 pub spec fn people_in(rows: [(Name, Group)], path: Name, heading: Heading, minute: Int) -> Int {
   rows.sum(row => row.1.people_on(path, heading, minute))
 }

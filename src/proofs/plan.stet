@@ -49,3 +49,38 @@ pub proof fn stays_safe(before: Plan, after: Plan, path: Name) {
     )
   }
 }
+
+// If two plans differ only in one group, the others put as many people on the path in each.
+pub proof fn others_are_alike(a: Plan, b: Plan, name: Name, path: Name, minute: Int) {
+  require every other: Name { other == name or a.groups.row(other) == b.groups.row(other) }
+  claim a.others_on(name, path, minute) == b.others_on(name, path, minute)
+
+  has_no_more_others(a, b, name, path, minute)
+  has_no_more_others(b, a, name, path, minute)
+}
+
+proof fn has_no_more_others(a: Plan, b: Plan, name: Name, path: Name, minute: Int) {
+  require every other: Name { other == name or a.groups.row(other) == b.groups.row(other) }
+  claim a.others_on(name, path, minute) <= b.others_on(name, path, minute)
+
+  others_add_up(a, name, path, minute)
+  others_add_up(b, name, path, minute)
+  fewer_rows_have_fewer_people(a.rows_except(name), b.rows_except(name), path, :either, minute)
+}
+
+spec fn Plan.rows_except(self, name: Name) -> [(Name, Group)] {
+  claim every j in 0..result.size {
+    every i in 0..j { result[i].0 != result[j].0 }
+  }
+
+  claim every row in result { row.0 != name and @groups.entries().has(row) }
+  claim every row in @groups.entries() { row.0 == name or result.has(row) }
+
+  rows = @groups.entries()
+  if rows.find_where(row => row.0 == name) is some(at) { rows.without(at) } else { rows }
+}
+
+proof fn others_add_up(plan: Plan, name: Name, path: Name, minute: Int) {
+  claim people_in(plan.rows_except(name), path, :either, minute)
+    == plan.others_on(name, path, minute)
+}
