@@ -32,13 +32,15 @@ type Source =
   | bottlenecks(Report)
   | alternatives(Offers)
 
+pub spec fn Cursor.is_new(self, subject: Subject, draft: Draft, committed: Plan) -> Bool {
+  @question.subject == subject
+    and identical(@question.committed, committed)
+    and draft.leads_to(committed, @question.plan)
+    and @given.is_empty()
+}
+
 pub fn Cursor.new(subject: Subject, draft: Draft, committed: Plan) -> Cursor {
-  claim if succeeds {
-    result.question.subject == subject
-      and identical(result.question.committed, committed)
-      and draft.leads_to(committed, result.question.plan)
-      and result.given.is_empty()
-  }
+  claim if succeeds { result.is_new(subject, draft, committed) }
 
   plan = draft.applied_to(committed)
   spec question = Question { subject, plan, committed }
@@ -70,11 +72,16 @@ pub fn Cursor.new(subject: Subject, draft: Draft, committed: Plan) -> Cursor {
   Cursor { source, question: proof_only(question) }
 }
 
+pub spec fn Cursor.has_fetched(self, before: Cursor, rows: [Row], count: Int) -> Bool {
+  identical(@question, before.question)
+    and @given == before.given + rows
+    and rows.size <= count
+    and (rows.size == count or @source.has_given_all(@given, @question))
+}
+
 // Returns the next rows. There are fewer than `count` only at the end.
 pub fn Cursor.fetch(edit self, count: FetchCount) -> List<Row> {
-  claim identical(@question, old @question)
-  claim if succeeds { @given == old @given + result and result.size <= count }
-  claim if succeeds and result.size < count { @source.has_given_all(@given, @question) }
+  claim if succeeds { @has_fetched(old self, result, count) }
 
   var rows = List<Row>()
   while rows.size < count {
@@ -96,6 +103,12 @@ fn Cursor.next_row(edit self) -> Row? {
     }
   }
 
+  proof {
+    if @source is :occupancy(timeline) and @question.subject is :occupancy(path, _) {
+      occupancy.is_exact(timeline.occupancy, @question.plan, path, timeline.next)
+    }
+  }
+
   row = try match edit @source {
     :paths(listing) => listing.next_path()
     :groups(listing) => listing.next_group()
@@ -108,12 +121,17 @@ fn Cursor.next_row(edit self) -> Row? {
   row
 }
 
-// **Every row that's given is right.**
+// **Every row that's given is right.** The rows of PATHS and GROUPS are only tested.
 spec fn Source.has_given(self, rows: [Row], question: Question) -> Bool {
   match question.subject {
     :paths => self is :paths(_)
     :groups => self is :groups(_)
-    :occupancy(_, _) => self is :occupancy(_)
+    :occupancy(path, period) => self is :occupancy(timeline)
+      and timeline.is_about(question.plan, path)
+      and timeline.next == period.opens + rows.size
+      and timeline.next <= timeline.until
+      and timeline.until == period.closes
+      and every i, row in rows { shows_minute(row, question.plan, path, period.opens + i) }
     :bottlenecks =>
       self is :bottlenecks(report) and report.is_about(question) and report.has_given(rows)
     :alternatives(name) => self is :alternatives(offers)
@@ -125,7 +143,8 @@ spec fn Source.has_given(self, rows: [Row], question: Question) -> Bool {
 // **By the end, no row has been left out.**
 spec fn Source.has_given_all(self, rows: [Row], question: Question) -> Bool {
   match question.subject {
-    :paths | :groups | :occupancy(_, _) => true
+    :paths | :groups => true
+    :occupancy(_, period) => rows.size == period.closes - period.opens
     :alternatives(name) => every departure: Minute {
       is_offered(rows, departure) == fits_in(question.plan, name, departure)
     }
@@ -161,6 +180,17 @@ fn Timeline.next_row(edit self) -> Row? {
   if now >= @until { return none }
   @next += 1
   :minute(now, @occupancy.at(now), @capacity)
+}
+
+spec fn Timeline.is_about(self, plan: Plan, path: Name) -> Bool {
+  @occupancy.is_of(plan, path) and plan.paths.row(path) == @capacity
+}
+
+spec fn shows_minute(row: Row, plan: Plan, path: Name, minute: Int) -> Bool {
+  row is :minute(at, count, capacity)
+    and at == minute
+    and count.is_exact(plan, path, minute)
+    and plan.paths.row(path) == capacity
 }
 
 // ## Bottlenecks

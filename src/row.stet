@@ -16,7 +16,12 @@ pub type Row =
   | contributor(Name, GroupSize)
   | alternative(Alternative)
 
-pub fn Row.line(self) -> Text {
+// Returns the reply to a FETCH.
+pub fn page(rows: [Row]) -> Text {
+  (rows.map(row => row.line()) + ["OK {rows.size}"]).join("\n")
+}
+
+fn Row.line(self) -> Text {
   match self {
     :path(name, capacity, _) => "PATH {name} {capacity}"
     :group(name, group, _) => "GROUP {name} {syntax.group_text(group)}"

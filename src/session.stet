@@ -6,6 +6,7 @@ import ./draft { Draft }
 import ./plan { Plan }
 import ./protocol { Edit, Query }
 import ./refusal { Refusal }
+import ./row { page }
 import ./seen { Seen }
 import ./state { State }
 import ./syntax
@@ -216,6 +217,22 @@ fn Session.answer(edit self, query: Query, committed: Plan) -> Text {
   claim identical(@transaction, old @transaction)
   claim @has_noted(old self, query, committed)
 
+  // A new cursor is about the committed plan, with this session's own changes. A proof can't
+  // follow it out of `cores.compute`, so keeping it under its name is only tested.
+  claim before Cursor.new(subject, draft, plan) {
+    query is :declare(_, asked)
+      and subject == asked
+      and identical(draft, (old self).draft() else Draft())
+      and identical(plan, committed)
+  }
+
+  // A FETCH replies with the rows that the named cursor goes on to give.
+  claim if succeeds and query is :fetch(name, count) {
+    (old @cursors).get(name) is some(before)
+      and @cursors.get(name) is some(after)
+      and any page(rows) returned text { result == text and after.has_fetched(before, rows, count) }
+  }
+
   unchanged = Draft()
   draft = if @transaction is some(transaction) { transaction.draft } else { unchanged }
   match query {
@@ -245,7 +262,7 @@ fn Session.answer(edit self, query: Query, committed: Plan) -> Text {
       edit cursor = @cursors.get(name) else fail Refusal.missing("cursor", name)
       rows = cursor.fetch(count)
       for row in rows { @seen.note_row(row) }
-      (rows.map(row => row.line()) + ["OK {rows.size}"]).join("\n")
+      page(rows)
     }
     :close(name) => {
       _ = @cursors.swap_remove(name) else fail Refusal.missing("cursor", name)
