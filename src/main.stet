@@ -11,7 +11,8 @@ import server/saved_state
 import ./state { database }
 import ./talk
 
-// There's no other way to save a change than the one that `talk.respond` has claims about.
+// The only way to the plan is the one that talk.stet has claims about. `attend` is the store's
+// upkeep.
 claim never uses saved_state.Store except [
   talk.commit,
   saved_state.Database.state,
@@ -19,7 +20,14 @@ claim never uses saved_state.Store except [
   saved_state.Database.attend,
 ]
 
+claim never uses saved_state.Database.state except [
+  talk.respond,
+  saved_state.Database.open_in,
+  saved_state.Database.attend,
+]
+
 claim never uses talk.commit except [talk.respond]
+claim never uses talk.respond except [talk.handle_connection]
 
 data Options is cli.Cli {
   listen: net.Address,  // where stewards connect

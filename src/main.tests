@@ -44,7 +44,16 @@ test "a commit survives a power failure, and an open transaction doesn't" {
 
 test "without a steward's token, the connection is closed and nothing is run" {
   with_server(() => {
-    first_line = each("AUTH token-of-nobody-012", "AUTH", "", "SHOW PATH bridge")
+    first_line = each(
+      "AUTH token-of-nobody-012",
+      "AUTH token-of-amina-012",
+      "AUTH token-of-amina-01234",
+      "AUTH amina",
+      "AUTH amina:token-of-amina-0123",
+      "AUTH",
+      "",
+      "SHOW PATH bridge",
+    )
     reply = write_bytes("stranger", "{first_line}\nBEGIN\nPATH bridge 500\nCOMMIT\n", 1s)
     expect reply.bytes() == "ERR denied\n"
     expect reply.is_closed()

@@ -5,6 +5,7 @@ import server/auth_throttle
 import server/config
 import server/listener
 import server/rules
+import server/saved_state
 import ./draft { Draft }
 import ./protocol
 import ./session { Session }
@@ -21,6 +22,15 @@ pub const options: listener.Options = listener.Options {
 }
 
 pub fn handle_connection(edit connection: listener.Connection, stewards: config.Tokens) {
+  // **Only a steward can read or change the plan.**
+  claim before respond(_, _, steward) {
+    any auth_throttle.verify_token_text(_, _, tokens) returned :valid(name) {
+      name == steward and identical(tokens, stewards)
+    }
+  }
+
+  claim never uses saved_state.Store except [respond]
+
   steward = sign_in(edit connection, stewards) else return connection.send("ERR denied\n")
   connection.send("OK {steward}\n")
   var session = Session()
@@ -65,6 +75,11 @@ fn respond(edit session: Session, line: [u8], steward: Str) -> Text {
     } else {
       result.starts_with("ERR ") and identical(session.draft(), (old session).draft())
     }
+  }
+
+  // The session reads the plan that's committed, and no other.
+  claim before Session.respond(_, _, plan, _) {
+    any saved_state.Database<State>.state(_) returned state { identical(plan, state.plan) }
   }
 
   session.respond(line, database.state().plan, draft => commit(draft, steward))
