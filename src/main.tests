@@ -160,6 +160,58 @@ test "when many stewards shift one group at once, it moves by just the shifts th
   })
 }
 
+test "a group that's resized while a move of it is being saved keeps every confirmed change" {
+  with_server(() => {
+    commit_sample("0")
+    sign_in("1", "bilal")
+    set_disk_fault(:slow(1s))  // So the group can be shown between a commit and its confirmation.
+    head_start = each(0s, 500ms, 5s)
+    var moved = "", resized = ""
+    simulate(only: [], () => {
+      (moved, resized) = tasks.all(
+        () => send("0", "BEGIN\nSHIFT far +60\nCOMMIT"),
+        () => {
+          _ = tasks.sleep(head_start)
+          shown = send("1", "BEGIN\nSHOW GROUP far")
+          send("1", "{shown.trim_prefix("OK\nOK ").replace("far 250", "far 240")}\nCOMMIT")
+        },
+      )
+    })
+
+    (size, departure) = match (moved[..], resized[..]) {
+      ("OK\nOK\nOK 1", "OK\nOK 1") => (240, "07:30")
+      ("OK\nOK\nOK 1", "OK\nERR conflict group far") => (250, "07:30")
+      ("OK\nOK\nERR conflict group far", "OK\nOK 1") => (240, "06:30")
+      else => panic("the replies were {moved} and {resized}")
+    }
+
+    expect send("0", "SHOW GROUP far") == "OK {group_line("far", size, departure, far_route)}"
+  })
+}
+
+test "no reply to a steward depends on another's open transaction" {
+  with_server(() => {
+    commit_sample("a")
+    subjects = [
+      "PATHS",
+      "GROUPS",
+      "BOTTLENECKS",
+      "ALTERNATIVES near",
+      "OCCUPANCY bridge {at("05:00")}/{at("12:00")}",
+    ]
+    probe = ["BEGIN", "SHOW PATH lane", "SHOW GROUP far", "SHIFT near 30", "SHIFT far 1"]
+      + subjects.map(subject => "DECLARE c {subject}\nFETCH c 1000")
+      + ["FETCH hers 1", "COMMIT", "DROP PATH lane"]
+    for connection in ["before", "during"] { sign_in(connection, "bilal") }
+    replies = send("before", probe.join("\n"))
+    expect replies.ends_with("PEAK 550 CAPACITY 500\nERR missing path lane")
+
+    expect send("a", "BEGIN\nPATH lane 5\nPATH bridge 9\nSHIFT far 60\nDECLARE hers GROUPS\nCOMMIT")
+      .starts_with("OK\nOK\nOK\nOK\nOK\nERR crowded")
+    expect send("during", probe.join("\n")) == replies
+  })
+}
+
 test "a full disk leaves every departure as it was" {
   with_server(() => {
     commit_sample("a")

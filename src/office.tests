@@ -6,7 +6,7 @@ pub type Office { pub state: State = State(), sessions: Map<Text, Session> = Map
 
 pub fn Office.new() -> Office { Office {} }
 
-pub fn Office.send(edit self, line: Str, steward: Str = "amina") -> Text {
+pub fn Office.send(edit self, line: [u8], steward: Str = "amina") -> Text {
   committed = copy @state.plan
   edit session = @sessions.get_or_insert(steward, Session())
   session.respond(line, committed, draft => @state.commit(draft))

@@ -126,6 +126,15 @@ test "a listed capacity can't be overwritten once it has changed, until it's lis
   expect office.send("COMMIT") == if lists_again { "OK 1" } else { "ERR conflict path road" }
 }
 
+test "listing one's own capacity isn't being shown the change that it hides" {
+  var office = sample_office()
+  office.run(["BEGIN", "PATH road 1100"])
+  office.run(["BEGIN", "PATH road 600", "COMMIT"], "bilal")
+  expect office.rows("PATHS").has("PATH road 1100")
+  office.run(["ROLLBACK", "BEGIN", "PATH road 1100"])
+  expect office.send("COMMIT") == "ERR conflict path road"
+}
+
 test "an alternative that was offered before another steward's move can't undo that move" {
   var office = sample_office()
   _ = office.rows("ALTERNATIVES far")

@@ -171,3 +171,44 @@ test "of two stewards who shift one group, the second is told, and neither shift
   office.run(["ROLLBACK", "BEGIN", "SHIFT far 10", "COMMIT"])
   expect office.departure("far") == "07:00"
 }
+
+// ## Odd input
+
+test "a group can be planned at either end of the calendar" {
+  var office = Office()
+  (day, outwards) = each(("0000-01-01", -1), ("9999-12-31", 1_440))
+  group = "2 DEPART {day}T00:00 WINDOWS {day}T00:00/{day}T23:59 OUT p:1-1 STAY 0-0 BACK p:1-1438"
+  office.run(["BEGIN", "PATH p 2", "GROUP a {group}", "COMMIT", "BEGIN"])
+  expect office.rows("ALTERNATIVES a")
+    == ["ALTERNATIVE {day}T00:00 SHIFT 0 EARLIEST {day}T00:00 LATEST {day}T00:00"]
+  office.run(["GROUP b {group}"])
+  expect office.rows("ALTERNATIVES a") == []
+  expect office.send("COMMIT") == "ERR crowded p {day}T00:00/{day}T23:59 PEAK 4 CAPACITY 2"
+  expect office.send("SHIFT a {outwards}") == "ERR window the journey may not fit in any window"
+}
+
+test "a change with one byte damaged is accepted, or else holds back the whole transaction" {
+  var office = sample_office()
+  line = each(
+    "PATH road 900",
+    "SHIFT far +10",
+    "MOVE far {at("06:40")}",
+    "DROP GROUP far",
+    group_line("far", 240, "06:30", far_route),
+  )
+  for i in 0..line.size {
+    for byte in [u8(0), ' ', '+', '-', '9', '/', ':', 'T', 255] {
+      var damaged = copy line.bytes
+      damaged[i] = byte
+      office.run(["BEGIN", "SHIFT near -5"])
+      if office.send(damaged) != "OK" {
+        expect office.send("COMMIT").starts_with("ERR incomplete")
+        expect office.send("SHOW GROUP far") == "OK {group_line("far", 250, "06:30", far_route)}"
+      }
+
+      office.run(["ROLLBACK"])
+    }
+  }
+
+  expect office.departure("near", "bilal") == "06:00"
+}

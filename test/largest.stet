@@ -83,6 +83,16 @@ fn look_around(edit client: Client) {
   expect_equal(client.ask("COMMIT"), "ERR crowded {jam}")
 }
 
+// The reader has listed every group, and sends the last back after it has been dropped.
+fn send_back_stale_row(edit reader: Client) {
+  last = name("g", group_count - 1)
+  var mover = Client()
+  mover.run(["BEGIN", "DROP GROUP {last}"])
+  expect_equal(mover.ask("COMMIT"), "OK 1")
+  reader.run(["BEGIN", "GROUP {last} 250 DEPART {at(130 * (group_count - 1) + 1)} {journey()}"])
+  expect_equal(reader.ask("COMMIT"), "ERR conflict group {last}")
+}
+
 fn main() {
   first_server = start_server()
   var client = Client()
@@ -99,5 +109,6 @@ fn main() {
     expect_equal(reader.ask("FETCH all 1000"), "{lines.join("\n")}\nOK 1000")
   }
 
+  send_back_stale_row(edit reader)
   _ = exec.stop(second_server, :term, 15s)
 }
