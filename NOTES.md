@@ -11,6 +11,10 @@ SPEC.md is a short brief. These are the readings that were chosen, each on the c
   with both directions counted together.
 - **May a group that has already left be moved?** Yes. The server plans, and doesn't know where
   anyone really is, so it never looks at the clock.
+- **Which changes "couldn't I have seen" (rule 5)?** Any that were committed after the row that this
+  connection last gave me, however long ago, or after `BEGIN` if it gave me none. A line that's
+  copied from another connection or a file still replaces whatever was there at `BEGIN`. To catch
+  that too, `GROUP` and `PATH` lines would have to carry a version.
 
 ## Rules that must always hold
 1. No path ever has more people on it than its capacity, however fast or slowly each group walks
@@ -33,6 +37,13 @@ SPEC.md is a short brief. These are the readings that were chosen, each on the c
 - Windows are checked at each change, and capacities only at the commit, so groups can swap times.
 - A session reads the latest committed plan, even in a transaction. So an alternative isn't
   reserved, and another steward may take the room first.
+- Declaring `ALTERNATIVES` counts as seeing the group, unless the session had already seen it. The
+  rows of `OCCUPANCY` and `BOTTLENECKS` don't count.
+- A fetched row is as old as its cursor, and a row that I've changed is as old as my first change.
+- Once a `conflict` has named a path or group, the session forgets having seen it, so the next
+  transaction may overwrite it.
+- Rows are compared by value, so one that was changed and changed back isn't a conflict, unless I
+  saw or changed it in between. Nor is a change to a row that I only read.
 - A cursor outlives its transaction, and declaring its name again replaces it.
 - A transaction may touch 20,000 paths and 100,000 groups. A capacity or a size is at most
   10,000,000.

@@ -98,39 +98,76 @@ The word after `ERR` says what went wrong.
 | `syntax`, `missing`, `full` | The line is malformed, names something that doesn't exist, or passes a limit. |
 | `window` | The journey may not fit in any of the group's windows. |
 | `crowded` | The commit would overfill a path. This gives one bottleneck. |
-| `conflict` | Since you changed that path or group, someone else has committed a change to it. Roll back, and start again. |
+| `conflict` | Since you saw or changed that path or group, a change to it has been committed. Roll back, look again, and start over. |
 | `no-transaction`, `in-transaction`, `incomplete` | The request needs `BEGIN`, the end of the transaction, or `RESUME` first. |
 | `denied`, `busy`, `too-long`, `canceled` | The connection is closed, because of a wrong token, a full server, a line over 8 KB or a shutdown. |
 | `unsaved`, `unsure` | The commit wasn't saved, or may not have been, as when the disk fails. The connection is closed. |
 
+A session remembers each path and group as you last saw it, from `SHOW` or a fetched row of `PATHS`
+or `GROUPS`, even before `BEGIN`. Changing one that's no longer so is a `conflict` at the commit. If
+you haven't looked at it, it's compared with the plan at `BEGIN`, except that a `SHIFT` simply adds
+to the latest departure.
+
 A plan may have 10,000 paths and 50,000 groups. A group may have 32 windows and 40 legs, and a leg
 or a stay may take a week. A session may have 16 cursors. With 50,000 groups that walk 8 legs each,
 the server needs about 200 MB, and moving one takes under 0.1 s. With every limit reached, that's
-about 1.3 GB and 1.5 s.
+about 1.3 GB and 1.5 s. A session that has listed 50,000 groups with a window each holds at least
+5 MB more until it closes. A cursor or an open transaction keeps the rows that have since been
+replaced.
 
 ## What's proved
-These take the store's tables on trust.
+The proofs begin once a line has been parsed, and end before a reply is put into words. They take
+the store and the library's token check on trust, and say nothing of a request that panics.
+
+**The plan**
 - No committed plan has more people on a path than its capacity, at any minute. That counts each
   group once and in full, wherever it may be.
 - The count misses no real walk. However many seconds a group takes over each leg and its stay,
   within their ranges, it's counted on the path that it's really on.
-- Such a walk is always within one of the group's windows.
+- Such a walk is always within one of the group's windows. This rests on a check that runs
+  whenever a group is made, that its slowest journey fits in one.
+- A connection can't read or change the plan until its token has been accepted.
+
+**Transactions**
+- `BEGIN` starts with no changes. An accepted change alters just the path or group that it names.
+  It records the committed row at the first change, keeps that through later ones, and notes if
+  the session remembers another. A refused change alters nothing.
+- `MOVE` sets a departure to the time given, and `SHIFT` adds the minutes given. Neither changes
+  anything else.
+- Only `COMMIT` saves anything, and only if a transaction is open, and no change, `BEGIN` or
+  malformed line has been refused in it since the last `RESUME`. `ROLLBACK` leaves none open.
+  `COMMIT` answers `OK` just when the store has accepted it, and a refused one stays open.
 - A commit makes exactly the transaction's changes, or else leaves the plan as it was. It fails if
-  a path or group that it changes is no longer as the transaction found it. Apart from that and
-  the plan's size, its checks only refuse a plan that would overfill a path.
-- `MOVE` changes one group's departure to the time given, and nothing else.
-- The occupancy of each minute is the sum of the groups that may be there. A path's bottlenecks
-  cover just the minutes when that's over its capacity, and each names just the groups that may be
-  in it.
-- A departure is among a group's alternatives exactly when it's permitted and has room beside the
-  other groups.
+  a path or group that it changes is no longer as the transaction found it, or as the session
+  remembered it. Apart from that and the plan's size, its checks only refuse a plan that would
+  overfill a path, and then they name a real bottleneck.
+- If `SHOW` gives you a committed path or group, your next commit only changes it if it's still as
+  it was shown. That holds whatever others commit, and whatever you send in between other than
+  a `FETCH` or the same `SHOW`.
+
+**Cursors**
+- `DECLARE` makes a cursor on the committed plan with the session's own changes. What follows is
+  true of the rows that `FETCH` gives, however many are asked for at a time.
+- `OCCUPANCY` gives each minute of the period in order, with the path's capacity and the sums of
+  the groups that may be there.
+- `BOTTLENECKS` covers every minute at which any path is over its capacity. Each row is a longest
+  such period, with its true peak and capacity, and is followed by just the groups that may be in
+  it, with their sizes.
+- `ALTERNATIVES` offers a departure exactly when it's permitted and has room beside the other
+  groups. If nothing has changed since, and the transaction isn't full, the group can be moved to
+  it, and is then in no bottleneck of the session's plan.
 
 ## What's only tested
-- Reading requests, recording them in a transaction, and writing replies. For cursors, that covers
-  which plan and paths they look at, the order of their rows, and a bottleneck's peak. Two stewards'
-  random requests are compared with a model that tries every walk, which also shows that no group
-  is counted where it can't be.
-- That uncommitted changes are private, and that stewards who commit at once take turns.
+- Parsing requests and writing replies, and that valid requests are accepted. Two stewards' random
+  requests are compared with a model that tries every walk, which also shows that no group is
+  counted where it can't be.
+- That a cursor is kept under its name between requests. The rows of `PATHS` and `GROUPS`. The
+  order of bottlenecks, contributors and alternatives, that none comes twice, and that an
+  alternative begins with its run's nearest time.
+- That a session remembers what cursors showed it, and what it still remembers after a `COMMIT`.
+  Three stewards' random reads and edits of one group lose no confirmed change.
+- That no reply depends on another steward's open transaction, and that stewards who commit at once
+  take turns.
 - That a confirmed commit survives a crash or a power failure, and that neither those nor a full
   disk leave half of one.
-- That only a steward's token gets in.
+- That only a steward's token is accepted.
