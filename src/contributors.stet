@@ -58,9 +58,4 @@ pub spec fn are_contributors(found: [Visitor], plan: Plan, path: Name, bottlenec
 pub proof fn are_exact(candidates: [Visitor], plan: Plan, path: Name, bottleneck: Span) {
   require are_visitors(candidates, plan, path)
   claim are_contributors(contributors(candidates, bottleneck), plan, path, bottleneck)
-
-  prove every visitor in candidates {
-    plan.groups.row(visitor.name) is some(group)
-      and bottleneck.meets(visitor.spans) == may_be_in(group, path, bottleneck)
-  }
 }

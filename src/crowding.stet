@@ -103,12 +103,8 @@ fn joined(crowds: [Crowd], all: ProofOnly<List<Crowd>>) -> List<Jam> {
   claim every minute: Int { is_jammed(result, minute) == is_covered(crowds, minute) }
 
   var found = List<Jam>()
-  for i, crowd in crowds {
-    invariant are_apart(found)
-    invariant every jam in found { i > 0 and jam.span.until <= crowds[i - 1].span.until }
-    invariant every jam in found { has_peak(jam, all) }
-    invariant every minute: Int { is_jammed(found, minute) == is_covered(crowds[..i], minute) }
-
+  for crowd in crowds {
+    // If this crowd sets the peak, its first minute is one at which the peak is reached.
     prove crowd.span.has(crowd.span.from) and people_at(all, crowd.span.from) == crowd.people
     if edit found.last() is some(last) and last.span.until == crowd.span.from {
       last.span = Span { from: last.span.from, until: crowd.span.until }

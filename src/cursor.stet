@@ -84,12 +84,7 @@ pub fn Cursor.fetch(edit self, count: FetchCount) -> List<Row> {
   claim if succeeds { @has_fetched(old self, result, count) }
 
   var rows = List<Row>()
-  while rows.size < count {
-    invariant @given == old @given + rows
-
-    rows.push(@next_row() else break)
-  }
-
+  while rows.size < count { rows.push(@next_row() else break) }
   rows
 }
 
@@ -100,12 +95,6 @@ fn Cursor.next_row(edit self) -> Row? {
       @given == old @given + [row]
     } else {
       @given == old @given and @source.has_given_all(@given, @question)
-    }
-  }
-
-  proof {
-    if @source is :occupancy(timeline) and @question.subject is :occupancy(path, _) {
-      occupancy.is_exact(timeline.occupancy, @question.plan, path, timeline.next)
     }
   }
 

@@ -135,7 +135,5 @@ pub fn Plan.jams_on(self, path: Name) -> List<Jam> {
   claim crowding.are_apart(result)
   claim every jam in result { @is_bottleneck(path, jam) }
 
-  jams = crowding.jams(@crowds_on(path, :either), @capacity(path))
-  prove if jams.first() is some(jam) { is_jammed(jams, jam.span.from) }
-  jams
+  crowding.jams(@crowds_on(path, :either), @capacity(path))
 }

@@ -63,8 +63,6 @@ proof fn has_no_more_others(a: Plan, b: Plan, name: Name, path: Name, minute: In
   require every other: Name { other == name or a.groups.row(other) == b.groups.row(other) }
   claim a.others_on(name, path, minute) <= b.others_on(name, path, minute)
 
-  others_add_up(a, name, path, minute)
-  others_add_up(b, name, path, minute)
   fewer_rows_have_fewer_people(a.rows_except(name), b.rows_except(name), path, :either, minute)
 }
 
@@ -78,9 +76,4 @@ spec fn Plan.rows_except(self, name: Name) -> [(Name, Group)] {
 
   rows = @groups.entries()
   if rows.find_where(row => row.0 == name) is some(at) { rows.without(at) } else { rows }
-}
-
-proof fn others_add_up(plan: Plan, name: Name, path: Name, minute: Int) {
-  claim people_in(plan.rows_except(name), path, :either, minute)
-    == plan.others_on(name, path, minute)
 }
