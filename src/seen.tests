@@ -88,6 +88,27 @@ test "being shown one's own change isn't being shown the move that it hides" {
   expect office.send("COMMIT") == "ERR conflict group far"
 }
 
+test "looking at a change that was stale from the start doesn't let it undo a move" {
+  var office = sample_office()
+  office.run(each("SHOW GROUP far;BEGIN", "BEGIN").split(';').list())
+  office.delay_far()
+  office.run([resized_far()])
+  office.run(each("SHOW GROUP far", "DECLARE c GROUPS;FETCH c 9").split(';').list())
+  office.run(["ROLLBACK", "BEGIN", resized_far()])
+  expect office.send("COMMIT") == "ERR conflict group far"
+  expect office.departure("far", "bilal") == "07:30"
+}
+
+test "looking at a capacity that was stale from the start doesn't let it widen a narrowed path" {
+  var office = sample_office()
+  office.run(["SHOW PATH road"])
+  office.run(["BEGIN", "PATH road 600", "COMMIT"], "bilal")
+  office.run(["BEGIN", "PATH road 1100"])
+  office.run(each("SHOW PATH road", "DECLARE c PATHS;FETCH c 9").split(';').list())
+  office.run(["ROLLBACK", "BEGIN", "PATH road 1050"])
+  expect office.send("COMMIT") == "ERR conflict path road"
+}
+
 test "neither one's own commits nor a change to what was only read is a conflict" {
   var office = sample_office()
   office.run(["SHOW GROUP far", "SHOW GROUP near", "SHOW PATH road"])
