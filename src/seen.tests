@@ -218,3 +218,56 @@ test "however stewards read and write one group, every confirmed change is in it
   expect far.size == 250 + grown
   expect minute.text(far.departure - delayed) == at("06:30")
 }
+
+type Act = rival | show | declare | fetch | write | commit | restart
+
+// Every version of the row has a number of its own, as its capacity or its size.
+test "a commit only replaces a version of a row that its steward knew of" (
+  is_path: Bool,
+  rounds: List<[Act; 8]>,
+) {
+  var office = sample_office(), version = 1, latest = 1, at_begin = 1
+  var known = Set<Int>(), has_looked = false
+  kind = if is_path { "PATH" } else { "GROUP" }
+  office.run(["BEGIN", "PATH wide 10000000", version_line(is_path, 1), "COMMIT"], "rival")
+  office.run(["BEGIN"])
+  for act in rounds.flat_map(round => copy round[..]) {
+    version += 1
+    match act {
+      :rival => {
+        office.run(["BEGIN", version_line(is_path, version), "COMMIT"], "rival")
+        latest = version
+      }
+      :show | :fetch => {
+        reply = office.send(if act is :show { "SHOW {kind} a" } else { "FETCH c 1" })
+        [_, "a", number, ..] = reply.trim_prefix("OK ").words().list() else continue
+        known.add(number.to_int() else panic("a version"))
+        has_looked = true
+      }
+      :declare => office.run(["DECLARE c {kind}S"])
+      :write => {
+        office.run([version_line(is_path, version)])
+        known.add(version)
+        if not has_looked { known.add(at_begin) }
+      }
+      :commit | :restart => {
+        reply = if act is :commit { office.send("COMMIT") } else { "" }
+        if reply == "OK 1" {
+          expect known.has(latest)
+          plan = office.state.plan
+          latest = plan.paths.get("a") else plan.groups.get("a")?.size else panic("a version")
+        }
+
+        if reply.starts_with("ERR conflict") { has_looked = false }
+        _ = office.send("ROLLBACK")
+        office.run(["BEGIN"])
+        at_begin = latest
+      }
+    }
+  }
+}
+
+fn version_line(is_path: Bool, version: Int) -> Text {
+  if is_path { return "PATH a {version}" }
+  group_line("a", version, "06:00", "OUT wide:1-1 STAY 0-0 BACK wide:1-1")
+}

@@ -14,7 +14,8 @@ spec fn Turn.may_inform(self, show: Query) -> Bool {
 }
 
 // **No change is undone unseen.** A steward is shown a group, and then sends any lines that don't
-// bring them up to date on it. If their commit changes that group, it was still as they saw it.
+// bring them up to date on it. If their commit changes that group, it was still as they saw it. If
+// they were shown a change of their own, then that was made from the row that they replaced.
 pub fn shown_group_is_not_lost(
   edit session: Session,
   name: Name,
@@ -23,10 +24,12 @@ pub fn shown_group_is_not_lost(
   edit state: State,
 ) {
   proved require protocol.parse(look.line) returns request and request == :query(:show_group(name))
-  proved require session.draft()?.groups.has(name) != true
   proved require every turn in later { not turn.may_inform(:show_group(name)) }
   claim if state.plan.groups.row(name) != (old state).plan.groups.row(name) {
     (old state).plan.groups.row(name) == look.committed.groups.row(name)
+      and if (old session).draft()?.groups.get(name) is some(own) {
+        not own.is_stale and own.was == look.committed.groups.row(name)
+      }
   }
 
   spec shown = look.committed.groups.row(name)
@@ -52,10 +55,12 @@ pub fn shown_path_is_not_lost(
   edit state: State,
 ) {
   proved require protocol.parse(look.line) returns request and request == :query(:show_path(name))
-  proved require session.draft()?.paths.has(name) != true
   proved require every turn in later { not turn.may_inform(:show_path(name)) }
   claim if state.plan.paths.row(name) != (old state).plan.paths.row(name) {
     (old state).plan.paths.row(name) == look.committed.paths.row(name)
+      and if (old session).draft()?.paths.get(name) is some(own) {
+        not own.is_stale and own.was == look.committed.paths.row(name)
+      }
   }
 
   spec shown = look.committed.paths.row(name)
