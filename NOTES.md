@@ -39,7 +39,8 @@ SPEC.md is a short brief. These are the readings that were chosen, each on the c
   reserved, and another steward may take the room first.
 - Declaring `ALTERNATIVES` counts as seeing the group, unless the session had already seen it. The
   rows of `OCCUPANCY` and `BOTTLENECKS` don't count.
-- A fetched row is as old as its cursor, and a row that I've changed is as old as my first change.
+- A fetched row is as old as its cursor, even if all that has happened since is my own commit.
+- Being shown my own change counts as seeing the committed row only if the change was made from it.
 - Once a `conflict` has named a path or group, the session forgets having seen it, so the next
   transaction may overwrite it.
 - Rows are compared by value, so one that was changed and changed back isn't a conflict, unless I

@@ -3,7 +3,7 @@
 import ./alternatives { Alternative, alternatives_in, fits_in }
 import ./contributors { Visitor, may_be_in }
 import ./crowding { Jam }
-import ./draft { Draft }
+import ./draft { Basis, Draft }
 import ./group { Group }
 import ./minute { Minute }
 import ./occupancy { Occupancy }
@@ -26,8 +26,8 @@ pub type Cursor {
 pub data Question { subject: Subject, plan: Plan, committed: Plan }
 
 type Source =
-  | paths(Listing)
-  | groups(Listing)
+  | paths(Listing<Capacity>)
+  | groups(Listing<Group>)
   | occupancy(Timeline)
   | bottlenecks(Report)
   | alternatives(Offers)
@@ -45,8 +45,14 @@ pub fn Cursor.new(subject: Subject, draft: Draft, committed: Plan) -> Cursor {
   plan = draft.applied_to(committed)
   spec question = Question { subject, plan, committed }
   source: Source = match subject {
-    :paths => :paths(Listing { plan, underlying: draft.underlying(committed) })
-    :groups => :groups(Listing { plan, underlying: draft.underlying(committed) })
+    :paths => :paths(Listing {
+      plan,
+      changed: Map.of(draft.paths.keys(), name => (name, draft.path_basis(committed, name))),
+    })
+    :groups => :groups(Listing {
+      plan,
+      changed: Map.of(draft.groups.keys(), name => (name, draft.group_basis(committed, name))),
+    })
     :occupancy(path, period) => :occupancy(Timeline {
       capacity: draft.path(committed, path),
       occupancy: Occupancy(plan, path),
@@ -99,8 +105,8 @@ fn Cursor.next_row(edit self) -> Row? {
   }
 
   row = try match edit @source {
-    :paths(listing) => listing.next_path()
-    :groups(listing) => listing.next_group()
+    :paths(listing) => next_path(edit listing)
+    :groups(listing) => next_group(edit listing)
     :occupancy(timeline) => timeline.next_row()
     :bottlenecks(report) => report.next_row(@given)
     :alternatives(offers) => offers.next_row()
@@ -145,19 +151,22 @@ spec fn Source.has_given_all(self, rows: [Row], question: Question) -> Bool {
 
 // ## Paths and groups
 
-// The place in a table, which is listed in the order of its names.
-type Listing { plan: Plan, underlying: Plan, last: Name? = none }
+// The place in a table, which is listed in the order of its names. `changed` has the basis of each
+// row that the session has changed, and any other row is the committed one.
+type Listing<T> { plan: Plan, changed: Map<Name, Basis<T>>, last: Name? = none }
 
-fn Listing.next_path(edit self) -> Row? {
-  [(name, capacity)] = @plan.paths.all().after(@last).limit(1).to_list() else return none
-  @last = name
-  :path(name, capacity, @underlying.paths.get(name))
+fn next_path(edit listing: Listing<Capacity>) -> Row? {
+  [(name, capacity)] =
+    listing.plan.paths.all().after(listing.last).limit(1).to_list() else return none
+  listing.last = name
+  :path(name, capacity, listing.changed.get(name) else :row(capacity))
 }
 
-fn Listing.next_group(edit self) -> Row? {
-  [(name, group)] = @plan.groups.all().after(@last).limit(1).to_list() else return none
-  @last = name
-  :group(name, group, @underlying.groups.get(name))
+fn next_group(edit listing: Listing<Group>) -> Row? {
+  [(name, group)] =
+    listing.plan.groups.all().after(listing.last).limit(1).to_list() else return none
+  listing.last = name
+  :group(name, group, listing.changed.get(name) else :row(group))
 }
 
 // ## Occupancy

@@ -5,9 +5,11 @@ import ./plan { Plan, max_groups, max_paths }
 import ./refusal { Refusal }
 import ./units { Capacity, Name }
 
-// `was` is the committed row when the transaction first changed it. A row that's none doesn't
-// exist. A change is stale if the steward made it with some other row than `was` in mind.
-pub data Change<T> { was: T?, now: T?, is_stale: Bool = false }
+// The committed row that something was made from. A row that's none doesn't exist. It's stale if
+// that was already out of date, and then no committed row matches it.
+pub type Basis<T> = row(T?) | stale
+
+pub data Change<T> { basis: Basis<T>, now: T? }
 
 pub type Draft {
   pub readonly paths: Map<Name, Change<Capacity>> = Map(),
@@ -33,32 +35,16 @@ pub fn Draft.find_group(self, committed: Plan, name: Name) -> Group? {
   if @groups.get(name) is some(change) { change.now } else { committed.groups.get(name) }
 }
 
-// Returns the committed row that the session's view of a path comes from. Its own change hides any
-// that was committed later.
-pub fn Draft.underlying_path(self, committed: Plan, name: Name) -> Capacity? {
-  if @paths.get(name) is some(change) { change.was } else { committed.paths.get(name) }
+// Returns what the session's view of a path comes from. Its own change hides the committed row, so
+// that only counts if the change was made from it.
+pub fn Draft.path_basis(self, committed: Plan, name: Name) -> Basis<Capacity> {
+  current: Basis<Capacity> = :row(committed.paths.get(name))
+  if @paths.get(name) is some(change) and change.basis != current { :stale } else { current }
 }
 
-pub fn Draft.underlying_group(self, committed: Plan, name: Name) -> Group? {
-  if @groups.get(name) is some(change) { change.was } else { committed.groups.get(name) }
-}
-
-pub fn Draft.underlying(self, committed: Plan) -> Plan {
-  claim every name: Name { result.paths.row(name) == @underlying_path(committed, name) }
-  claim every name: Name {
-    result.groups.row(name) == @underlying_group(committed, name)
-  }
-
-  var plan = copy committed
-  for name, change in @paths {
-    if plan.paths.get(name) != change.was { plan.set_path(name, change.was) }
-  }
-
-  for name, change in @groups {
-    if plan.groups.get(name) != change.was { plan.set_group(name, change.was) }
-  }
-
-  plan
+pub fn Draft.group_basis(self, committed: Plan, name: Name) -> Basis<Group> {
+  current: Basis<Group> = :row(committed.groups.get(name))
+  if @groups.get(name) is some(change) and change.basis != current { :stale } else { current }
 }
 
 // Whether `after` is `before` with all of these changes, and no others.
@@ -98,12 +84,8 @@ pub fn Draft.paths_at_risk(self) -> Set<Name> {
 }
 
 pub spec fn Draft.is_up_to_date(self, committed: Plan) -> Bool {
-  (every name, change in @paths {
-    not change.is_stale and committed.paths.row(name) == change.was
-  })
-    and (every name, change in @groups {
-      not change.is_stale and committed.groups.row(name) == change.was
-    })
+  (every name, change in @paths { change.basis == :row(committed.paths.row(name)) })
+    and (every name, change in @groups { change.basis == :row(committed.groups.row(name)) })
 }
 
 // Fails if something that this changes has been changed since the steward saw it or changed it.
@@ -111,36 +93,31 @@ pub fn Draft.check_no_conflict(self, committed: Plan) {
   claim succeeds == @is_up_to_date(committed)
 
   for name, change in @paths {
-    if change.is_stale or committed.paths.get(name) != change.was {
-      fail Refusal.path_conflict(name)
-    }
+    if change.basis != :row(committed.paths.get(name)) { fail Refusal.path_conflict(name) }
   }
 
   for name, change in @groups {
-    if change.is_stale or committed.groups.get(name) != change.was {
-      fail Refusal.group_conflict(name)
-    }
+    if change.basis != :row(committed.groups.get(name)) { fail Refusal.group_conflict(name) }
   }
 }
 
 // ## Making changes
 // In each of these, `seen` is the committed row as the steward knows it.
 
-// Whether this is `before` with one path changed to `now`. `was` is the committed row at the first
-// change, and is kept after that. A change that's stale stays so.
+// Whether this is `before` with one path changed to `now`. Its basis is the committed row at the
+// first change, until the steward makes one with any other row in mind. Then it's stale for good.
 pub spec fn Draft.sets_path(
   self,
   before: Draft,
   committed: Plan,
   name: Name,
   now: Capacity?,
-  seen: Capacity?,
+  seen: Basis<Capacity>,
 ) -> Bool {
-  earlier = before.paths.get(name)
+  basis = before.paths.get(name)?.basis else :row(committed.paths.row(name))
   @paths.get(name) is some(change)
     and change.now == now
-    and change.was == (if earlier is some(first) { first.was } else { committed.paths.row(name) })
-    and change.is_stale == (seen != change.was or earlier?.is_stale == true)
+    and change.basis == (if seen == basis { basis } else { :stale })
     and (every other: Name {
       other == name or @paths.get(other) == before.paths.get(other)
     })
@@ -153,13 +130,12 @@ pub spec fn Draft.sets_group(
   committed: Plan,
   name: Name,
   now: Group?,
-  seen: Group?,
+  seen: Basis<Group>,
 ) -> Bool {
-  earlier = before.groups.get(name)
+  basis = before.groups.get(name)?.basis else :row(committed.groups.row(name))
   @groups.get(name) is some(change)
     and change.now == now
-    and change.was == (if earlier is some(first) { first.was } else { committed.groups.row(name) })
-    and change.is_stale == (seen != change.was or earlier?.is_stale == true)
+    and change.basis == (if seen == basis { basis } else { :stale })
     and (every other: Name {
       other == name or @groups.get(other) == before.groups.get(other)
     })
@@ -173,7 +149,7 @@ pub spec fn Draft.moves(
   committed: Plan,
   name: Name,
   departure: Int,
-  seen: Group?,
+  seen: Basis<Group>,
 ) -> Bool {
   before.find_group(committed, name) is some(group)
     and @groups.get(name)?.now is some(moved)
@@ -190,7 +166,7 @@ pub spec fn Draft.shifts(
   committed: Plan,
   name: Name,
   minutes: Int,
-  seen: Group?,
+  seen: Basis<Group>,
 ) -> Bool {
   before.find_group(committed, name) is some(group)
     and @moves(before, committed, name, group.departure + minutes, seen)
@@ -214,7 +190,7 @@ pub fn Draft.set_path(
   committed: Plan,
   name: Name,
   capacity: Capacity?,
-  seen: Capacity?,
+  seen: Basis<Capacity>,
 ) {
   claim succeeds == ((old @paths).has(name) or (old @paths).size < 20_000)
   claim if succeeds { @sets_path(old self, committed, name, capacity, seen) }
@@ -225,12 +201,19 @@ pub fn Draft.set_path(
     fail Refusal.full(2 * max_paths, "paths in a transaction")
   }
 
-  edit change = @paths.get_or_insert(name, Change { was: committed.paths.get(name), now: none })
+  edit change =
+    @paths.get_or_insert(name, Change { basis: :row(committed.paths.get(name)), now: none })
   change.now = capacity
-  if seen != change.was { change.is_stale = true }
+  if seen != change.basis { change.basis = :stale }
 }
 
-pub fn Draft.set_group(edit self, committed: Plan, name: Name, take group: Group?, seen: Group?) {
+pub fn Draft.set_group(
+  edit self,
+  committed: Plan,
+  name: Name,
+  take group: Group?,
+  seen: Basis<Group>,
+) {
   claim succeeds == (old self).has_room_for_group(name)
   claim if succeeds { @sets_group(old self, committed, name, old group, seen) }
   claim if fails { identical(self, old self) }
@@ -239,12 +222,13 @@ pub fn Draft.set_group(edit self, committed: Plan, name: Name, take group: Group
     fail Refusal.full(2 * max_groups, "groups in a transaction")
   }
 
-  edit change = @groups.get_or_insert(name, Change { was: committed.groups.get(name), now: none })
+  edit change =
+    @groups.get_or_insert(name, Change { basis: :row(committed.groups.get(name)), now: none })
   change.now = group
-  if seen != change.was { change.is_stale = true }
+  if seen != change.basis { change.basis = :stale }
 }
 
-pub fn Draft.move(edit self, committed: Plan, name: Name, departure: Minute, seen: Group?) {
+pub fn Draft.move(edit self, committed: Plan, name: Name, departure: Minute, seen: Basis<Group>) {
   claim succeeds == (old self).may_move(committed, name, departure)
   claim if succeeds { @moves(old self, committed, name, departure, seen) }
   claim if fails { identical(self, old self) }
@@ -253,7 +237,7 @@ pub fn Draft.move(edit self, committed: Plan, name: Name, departure: Minute, see
   @set_group(committed, name, moved, seen)
 }
 
-pub fn Draft.shift(edit self, committed: Plan, name: Name, minutes: Int, seen: Group?) {
+pub fn Draft.shift(edit self, committed: Plan, name: Name, minutes: Int, seen: Basis<Group>) {
   claim succeeds
     == ((old self).find_group(committed, name) is some(group)
       and (old self).may_move(committed, name, group.departure + minutes))

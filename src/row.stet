@@ -1,16 +1,16 @@
 // What a cursor gives, and how it's written.
 import ./alternatives { Alternative }
 import ./crowding { Jam }
+import ./draft { Basis }
 import ./group { Group }
 import ./minute { Minute }
 import ./occupancy { Count }
 import ./syntax
 import ./units { Capacity, GroupSize, Name }
 
-// `underlying` is the committed row, which differs if the session has changed it.
 pub type Row =
-  | path(Name, Capacity, underlying: Capacity?)
-  | group(Name, Group, underlying: Group?)
+  | path(Name, Capacity, Basis<Capacity>)
+  | group(Name, Group, Basis<Group>)
   | minute(Minute, Count, Capacity)
   | bottleneck(path: Name, Jam, Capacity)
   | contributor(Name, GroupSize)

@@ -1,42 +1,41 @@
 // The committed paths and groups, as one steward last saw them. A change that's made from an older
 // row than the committed one could undo someone else's, so it mustn't be committed.
-import ./draft { Draft }
+import ./draft { Basis, Draft }
 import ./group { Group }
 import ./plan { Plan }
 import ./refusal { Refusal }
 import ./row { Row }
 import ./units { Capacity, Name }
 
-// A row that's none was seen not to exist.
-pub data Seen { paths: Map<Name, Capacity?> = Map(), groups: Map<Name, Group?> = Map() }
+pub data Seen { paths: Map<Name, Basis<Capacity>> = Map(), groups: Map<Name, Basis<Group>> = Map() }
 
 // A steward who hasn't seen the path is taken to know it as it is in `otherwise`.
-pub fn Seen.path(self, name: Name, otherwise: Plan) -> Capacity? {
-  if @paths.get(name) is some(row) { row } else { otherwise.paths.get(name) }
+pub fn Seen.path(self, name: Name, otherwise: Plan) -> Basis<Capacity> {
+  @paths.get(name) else :row(otherwise.paths.get(name))
 }
 
-pub fn Seen.group(self, name: Name, otherwise: Plan) -> Group? {
-  if @groups.get(name) is some(row) { row } else { otherwise.groups.get(name) }
+pub fn Seen.group(self, name: Name, otherwise: Plan) -> Basis<Group> {
+  @groups.get(name) else :row(otherwise.groups.get(name))
 }
 
 pub fn Seen.note_row(edit self, row: Row) {
-  if row is :path(name, _, underlying) { @paths[name] = underlying }
-  if row is :group(name, _, underlying) { @groups[name] = underlying }
+  if row is :path(name, _, basis) { @paths[name] = basis }
+  if row is :group(name, _, basis) { @groups[name] = basis }
 }
 
 // Alternatives are worked out from the group but don't show it, so an earlier look still counts.
-pub fn Seen.note_alternatives(edit self, name: Name, underlying: Group?) {
-  if not @groups.has(name) { @groups[name] = underlying }
+pub fn Seen.note_alternatives(edit self, name: Name, basis: Basis<Group>) {
+  if not @groups.has(name) { @groups[name] = basis }
 }
 
 // A steward's own commit doesn't put them out of date.
 pub fn Seen.note_commit(edit self, draft: Draft) {
   for name, change in draft.paths {
-    if @paths.has(name) { @paths[name] = change.now }
+    if @paths.has(name) { @paths[name] = :row(change.now) }
   }
 
   for name, change in draft.groups {
-    if @groups.has(name) { @groups[name] = change.now }
+    if @groups.has(name) { @groups[name] = :row(change.now) }
   }
 }
 

@@ -201,12 +201,12 @@ spec fn Session.has_noted(self, earlier: Session, query: Query, committed: Plan)
   draft = earlier.draft() else Draft()
   query is :fetch(_, _) or every name: Name {
     (if query == :show_path(name) {
-      @seen.paths.get(name) is some(row) and row == draft.underlying_path(committed, name)
+      @seen.paths.get(name) == draft.path_basis(committed, name)
     } else {
       not earlier.seen.paths.has(name) or @seen.paths.get(name) == earlier.seen.paths.get(name)
     })
       and (if query == :show_group(name) {
-        @seen.groups.get(name) is some(row) and row == draft.underlying_group(committed, name)
+        @seen.groups.get(name) == draft.group_basis(committed, name)
       } else {
         not earlier.seen.groups.has(name) or @seen.groups.get(name) == earlier.seen.groups.get(name)
       })
@@ -237,11 +237,11 @@ fn Session.answer(edit self, query: Query, committed: Plan) -> Text {
   draft = if @transaction is some(transaction) { transaction.draft } else { unchanged }
   match query {
     :show_path(name) => {
-      @seen.paths[name] = draft.underlying_path(committed, name)
+      @seen.paths[name] = draft.path_basis(committed, name)
       "OK PATH {name} {draft.path(committed, name)}"
     }
     :show_group(name) => {
-      @seen.groups[name] = draft.underlying_group(committed, name)
+      @seen.groups[name] = draft.group_basis(committed, name)
       "OK GROUP {name} {syntax.group_text(draft.group(committed, name))}"
     }
     :declare(name, subject) => {
@@ -253,7 +253,7 @@ fn Session.answer(edit self, query: Query, committed: Plan) -> Text {
       @cursors[name] =
         cores.compute(() => Cursor(subject, draft, committed)) else fail Refusal.canceled
       if subject is :alternatives(group) {
-        @seen.note_alternatives(group, draft.underlying_group(committed, group))
+        @seen.note_alternatives(group, draft.group_basis(committed, group))
       }
 
       "OK"

@@ -8,7 +8,7 @@ pub fn move_to_offer(
   cursor: Cursor,
   name: Name,
   departure: Minute,
-  seen: Group?,
+  seen: Basis<Group>,
 ) -> Plan {
   proved require cursor.question.subject == :alternatives(name)
   proved require draft.leads_to(committed, cursor.question.plan)

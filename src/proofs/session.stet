@@ -25,19 +25,17 @@ pub fn shown_group_is_not_lost(
 ) {
   proved require protocol.parse(look.line) returns request and request == :query(:show_group(name))
   proved require every turn in later { not turn.may_inform(:show_group(name)) }
+  spec own = (old session).draft()?.groups.get(name)
+  spec shown = own?.basis else :row(look.committed.groups.row(name))
   claim if state.plan.groups.row(name) != (old state).plan.groups.row(name) {
-    (old state).plan.groups.row(name) == look.committed.groups.row(name)
-      and if (old session).draft()?.groups.get(name) is some(own) {
-        not own.is_stale and own.was == look.committed.groups.row(name)
-      }
+    shown == :row((old state).plan.groups.row(name))
   }
 
-  spec shown = look.committed.groups.row(name)
   session.take_turn(look)
   for turn in later {
-    invariant session.seen.groups.get(name) is some(row) and row == shown
+    invariant session.seen.groups.get(name) is some(seen) and (seen is :stale or seen == shown)
     invariant if session.draft()?.groups.get(name) is some(change) {
-      change.is_stale or change.was == shown
+      change.basis is :stale or change.basis == shown
     }
 
     session.take_turn(turn)
@@ -56,19 +54,17 @@ pub fn shown_path_is_not_lost(
 ) {
   proved require protocol.parse(look.line) returns request and request == :query(:show_path(name))
   proved require every turn in later { not turn.may_inform(:show_path(name)) }
+  spec own = (old session).draft()?.paths.get(name)
+  spec shown = own?.basis else :row(look.committed.paths.row(name))
   claim if state.plan.paths.row(name) != (old state).plan.paths.row(name) {
-    (old state).plan.paths.row(name) == look.committed.paths.row(name)
-      and if (old session).draft()?.paths.get(name) is some(own) {
-        not own.is_stale and own.was == look.committed.paths.row(name)
-      }
+    shown == :row((old state).plan.paths.row(name))
   }
 
-  spec shown = look.committed.paths.row(name)
   session.take_turn(look)
   for turn in later {
-    invariant session.seen.paths.get(name) is some(row) and row == shown
+    invariant session.seen.paths.get(name) is some(seen) and (seen is :stale or seen == shown)
     invariant if session.draft()?.paths.get(name) is some(change) {
-      change.is_stale or change.was == shown
+      change.basis is :stale or change.basis == shown
     }
 
     session.take_turn(turn)
