@@ -168,6 +168,15 @@ test "an alternative that was offered before another steward's move can't undo t
   }
 }
 
+test "asking for alternatives doesn't let an old line undo a new size, which they don't show" {
+  var office = sample_office()
+  office.run(["BEGIN"])
+  office.run(["BEGIN", group_line("far", 400, "06:30", far_route), "COMMIT"], "bilal")
+  _ = office.rows("ALTERNATIVES far")
+  office.run([group_line("far", 250, "06:35", far_route)])
+  expect office.send("COMMIT") == "ERR conflict group far"
+}
+
 // ## No lost updates
 
 type Steward = Int where 0 <= it < 3
