@@ -12,6 +12,8 @@ pub fn Office.send(edit self, line: [u8], steward: Str = "amina") -> Text {
   session.respond(line, committed, draft => @state.commit(draft))
 }
 
+pub fn Office.disconnect(edit self, steward: Str = "amina") { _ = @sessions.swap_remove(steward) }
+
 // Sends lines that all have to be accepted.
 pub fn Office.run(edit self, lines: [Str], steward: Str = "amina") {
   for line in lines {

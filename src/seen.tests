@@ -228,12 +228,12 @@ test "however stewards read and write one group, every confirmed change is in it
   expect minute.text(far.departure - delayed) == at("06:30")
 }
 
-type Act = rival | show | declare | fetch | write | commit | restart
+type Act = rival | show | declare | fetch | browse | write | commit | restart | reconnect
 
 // Every version of the row has a number of its own, as its capacity or its size.
 test "a commit only replaces a version of a row that its steward knew of" (
   is_path: Bool,
-  rounds: List<[Act; 8]>,
+  rounds: List<[Act; 32]>,
 ) {
   var office = sample_office(), version = 1, latest = 1, at_begin = 1
   var known = Set<Int>(), has_looked = false
@@ -254,12 +254,16 @@ test "a commit only replaces a version of a row that its steward knew of" (
         has_looked = true
       }
       :declare => office.run(["DECLARE c {kind}S"])
+      :browse => {
+        subject = if is_path { "OCCUPANCY a {at("06:00")}/{at("06:01")}" } else { "ALTERNATIVES a" }
+        office.run(["DECLARE d {subject}", "DECLARE e BOTTLENECKS", "FETCH d 9", "FETCH e 9"])
+      }
       :write => {
         office.run([version_line(is_path, version)])
         known.add(version)
         if not has_looked { known.add(at_begin) }
       }
-      :commit | :restart => {
+      :commit | :restart | :reconnect => {
         reply = if act is :commit { office.send("COMMIT") } else { "" }
         if reply == "OK 1" {
           expect known.has(latest)
@@ -268,6 +272,11 @@ test "a commit only replaces a version of a row that its steward knew of" (
         }
 
         if reply.starts_with("ERR conflict") { has_looked = false }
+        if act is :reconnect {
+          office.disconnect()
+          (known, has_looked) = (Set(), false)
+        }
+
         _ = office.send("ROLLBACK")
         office.run(["BEGIN"])
         at_begin = latest

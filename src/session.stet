@@ -195,20 +195,23 @@ fn Session.rollback(edit self) -> Text {
 
 // ## Reading
 
-// Whether a SHOW's row is remembered, and what had been seen of the others still is. This says
-// nothing of a FETCH.
+// Whether a SHOW's row is remembered, and the steward is taken to know the others just as before.
+// This says nothing of a FETCH.
 spec fn Session.has_noted(self, earlier: Session, query: Query, committed: Plan) -> Bool {
   draft = earlier.draft() else Draft()
+  unseen = earlier.transaction?.at_begin else committed
   query is :fetch(_, _) or every name: Name {
     (if query == :show_path(name) {
       @seen.paths.get(name) == draft.path_basis(committed, name)
     } else {
-      not earlier.seen.paths.has(name) or @seen.paths.get(name) == earlier.seen.paths.get(name)
+      @seen.path(name, unseen) == earlier.seen.path(name, unseen)
+        and if earlier.seen.paths.has(name) { @seen.paths.has(name) }
     })
       and (if query == :show_group(name) {
         @seen.groups.get(name) == draft.group_basis(committed, name)
       } else {
-        not earlier.seen.groups.has(name) or @seen.groups.get(name) == earlier.seen.groups.get(name)
+        @seen.group(name, unseen) == earlier.seen.group(name, unseen)
+          and if earlier.seen.groups.has(name) { @seen.groups.has(name) }
       })
   }
 }
