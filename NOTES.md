@@ -37,8 +37,8 @@ SPEC.md is a short brief. These are the readings that were chosen, each on the c
 - Windows are checked at each change, and capacities only at the commit, so groups can swap times.
 - A session reads the latest committed plan, even in a transaction. So an alternative isn't
   reserved, and another steward may take the room first.
-- Declaring `ALTERNATIVES` counts as seeing the group, unless the session had already seen it. The
-  rows of `OCCUPANCY` and `BOTTLENECKS` don't count.
+- Declaring `ALTERNATIVES` for a group that I haven't seen counts as seeing it as it was at `BEGIN`,
+  or as it is now if no transaction is open. `OCCUPANCY` and `BOTTLENECKS` don't count as a look.
 - A fetched row is as old as its cursor, even if all that has happened since is my own commit.
 - Being shown my own change counts as seeing the committed row only if the change was made from it.
 - Once a `conflict` has named a path or group, the session forgets having seen it, so the next

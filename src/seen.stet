@@ -23,9 +23,10 @@ pub fn Seen.note_row(edit self, row: Row) {
   if row is :group(name, _, basis) { @groups[name] = basis }
 }
 
-// Alternatives are worked out from the group but don't show it, so an earlier look still counts.
-pub fn Seen.note_alternatives(edit self, name: Name, basis: Basis<Group>) {
-  if not @groups.has(name) { @groups[name] = basis }
+// Alternatives are worked out from the group, so any later change to it is a conflict. But they
+// don't show it, so they excuse no earlier one.
+pub fn Seen.note_alternatives(edit self, name: Name, otherwise: Plan) {
+  @groups[name] = @group(name, otherwise)
 }
 
 // A steward's own commit doesn't put them out of date.

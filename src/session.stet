@@ -256,7 +256,7 @@ fn Session.answer(edit self, query: Query, committed: Plan) -> Text {
       @cursors[name] =
         cores.compute(() => Cursor(subject, draft, committed)) else fail Refusal.canceled
       if subject is :alternatives(group) {
-        @seen.note_alternatives(group, draft.group_basis(committed, group))
+        @seen.note_alternatives(group, @transaction?.at_begin else committed)
       }
 
       "OK"
