@@ -79,6 +79,21 @@ test "a steward who has been shown the move, or told of it, may overwrite it" {
   expect office.departure("far", "bilal") == "06:30"
 }
 
+test "being told of one change doesn't let an old line undo the next" {
+  var office = sample_office()
+  (row, line, first, next) = each(
+    ("GROUP far", resized_far(), "SHIFT far 1", "SHIFT far 60"),
+    ("PATH road", "PATH road 1100", "PATH road 999", "PATH road 600"),
+  )
+  office.run(["SHOW {row}"])
+  for change in [first, next] {
+    office.run(["BEGIN", change, "COMMIT"], "bilal")
+    office.run(["BEGIN", line])
+    expect office.send("COMMIT") == "ERR conflict {row.lower_ascii()}"
+    office.run(["ROLLBACK"])
+  }
+}
+
 test "being shown one's own change isn't being shown the move that it hides" {
   var office = sample_office()
   office.run(["BEGIN", resized_far()])
