@@ -18,6 +18,14 @@ pub fn Seen.group(self, name: Name, otherwise: Plan) -> Basis<Group> {
   @groups.get(name) else :row(otherwise.groups.get(name))
 }
 
+// A row that's forgotten could be overwritten, however it has changed.
+pub spec fn Seen.has_forgotten_nothing(self, earlier: Seen) -> Bool {
+  every name: Name {
+    (@paths.has(name) or not earlier.paths.has(name))
+      and (@groups.has(name) or not earlier.groups.has(name))
+  }
+}
+
 pub fn Seen.note_row(edit self, row: Row) {
   if row is :path(name, _, basis) { @paths[name] = basis }
   if row is :group(name, _, basis) { @groups[name] = basis }

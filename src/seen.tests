@@ -286,7 +286,7 @@ test "a commit only replaces a version of a row that its steward knew of" (
           latest = plan.paths.get("a") else plan.groups.get("a")?.size else panic("a version")
         }
 
-        if reply.starts_with("ERR conflict") { has_looked = false }
+        if reply.starts_with("ERR conflict") { known.add(latest) }
         if act is :reconnect {
           office.disconnect()
           (known, has_looked) = (Set(), false)

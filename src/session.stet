@@ -78,6 +78,8 @@ pub fn Session.respond<E>(
     identical(@seen, old @seen)
   }
 
+  claim @seen.has_forgotten_nothing(old @seen)
+
   request = protocol.parse(line) catch refusal { return @refuse_line(refusal) }
   {
     match request {
@@ -205,13 +207,11 @@ spec fn Session.has_noted(self, earlier: Session, query: Query, committed: Plan)
       @seen.paths.get(name) == draft.path_basis(committed, name)
     } else {
       @seen.path(name, unseen) == earlier.seen.path(name, unseen)
-        and if earlier.seen.paths.has(name) { @seen.paths.has(name) }
     })
       and (if query == :show_group(name) {
         @seen.groups.get(name) == draft.group_basis(committed, name)
       } else {
         @seen.group(name, unseen) == earlier.seen.group(name, unseen)
-          and if earlier.seen.groups.has(name) { @seen.groups.has(name) }
       })
   }
 }
@@ -219,6 +219,7 @@ spec fn Session.has_noted(self, earlier: Session, query: Query, committed: Plan)
 fn Session.answer(edit self, query: Query, committed: Plan) -> Text {
   claim identical(@transaction, old @transaction)
   claim @has_noted(old self, query, committed)
+  claim @seen.has_forgotten_nothing(old @seen)
 
   // A new cursor is about the committed plan, with this session's own changes. A proof can't
   // follow it out of `cores.compute`, so keeping it under its name is only tested.
