@@ -41,8 +41,8 @@ SPEC.md is a short brief. These are the readings that were chosen, each on the c
   or as it is now if no transaction is open. `OCCUPANCY` and `BOTTLENECKS` don't count as a look.
 - A fetched row is as old as its cursor, even if all that has happened since is my own commit.
 - Being shown my own change counts as seeing the committed row only if the change was made from it.
-- Once a `conflict` has named a path or group, the session forgets having seen it, so the next
-  transaction may overwrite it.
+- Once a `conflict` has named a path or group, the next transaction may overwrite it as it was then.
+  If I had seen it, a later change is another conflict.
 - Rows are compared by value, so one that was changed and changed back isn't a conflict, unless I
   saw or changed it in between. Nor is a change to a row that I only read.
 - A cursor outlives its transaction, and declaring its name again replaces it.

@@ -48,8 +48,12 @@ pub fn Seen.note_commit(edit self, draft: Draft) {
   }
 }
 
-// A steward who has been told of a conflict can start again, without meeting the same one.
-pub fn Seen.note_refusal(edit self, refusal: Refusal) {
-  if refusal is :path_conflict(name) { _ = @paths.swap_remove(name) }
-  if refusal is :group_conflict(name) { _ = @groups.swap_remove(name) }
+// A steward who has been told of a conflict can start again, without meeting the same one. A later
+// change is another conflict.
+pub fn Seen.note_refusal(edit self, refusal: Refusal, committed: Plan) {
+  match refusal {
+    :path_conflict(name) if @paths.has(name) => @paths[name] = :row(committed.paths.get(name))
+    :group_conflict(name) if @groups.has(name) => @groups[name] = :row(committed.groups.get(name))
+    else => {}
+  }
 }

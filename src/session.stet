@@ -86,7 +86,7 @@ pub fn Session.respond<E>(
       :begin => @begin(committed)
       :change(change) => @stage(change, committed) catch refusal { @refuse_line(refusal) }
       :resume => @resume()
-      :commit => @commit(commit)
+      :commit => @commit(committed, commit)
       :rollback => @rollback()
       :query(query) => @answer(query, committed)
     }
@@ -175,11 +175,11 @@ fn Session.resume(edit self) -> Text {
 }
 
 // If the commit is refused, the transaction stays open, so that the steward can mend it.
-fn Session.commit<E>(edit self, commit: fn(Draft) fails Refusal | E) -> Text {
+fn Session.commit<E>(edit self, committed: Plan, commit: fn(Draft) fails Refusal | E) -> Text {
   transaction = @transaction else fail Refusal.no_transaction
   if transaction.is_incomplete { fail Refusal.incomplete }
   commit(transaction.draft) catch Refusal(refusal) {
-    @seen.note_refusal(refusal)
+    @seen.note_refusal(refusal, committed)
     fail refusal
   }
 
