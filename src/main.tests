@@ -1,7 +1,7 @@
 // These tests run the real main on a simulated network, disk and clock.
 import tasks
 import server/scenarios {
-  close, power_loss, send_sigterm, set_disk_fault, start, wait, write_bytes,
+  close, power_loss, send_sigterm, set_disk_fault, start, wait, write_bytes, write_bytes_until,
 }
 import ./office { at, far_route, group_line, near_route }
 
@@ -122,6 +122,17 @@ test "whatever fails, a rescheduling is whole or absent, and whole if it was con
     } else {
       expect found == ["06:00", "06:30"] or found == ["07:00", "07:30"]
     }
+  })
+}
+
+test "a commit is confirmed once it's saved, though more requests are waiting" {
+  with_server(() => {
+    commit_sample("a")
+    set_disk_fault(:slow(1s))
+    lines = "BEGIN\nSHIFT far 1\nCOMMIT\n".repeat(9)
+    replies = write_bytes_until("a", lines, 3_500ms, _ => false).bytes().utf8_lossy()
+    expect departures() == ["06:00", "06:33"]
+    expect replies == "OK\nOK\nOK 1\n".repeat(3)
   })
 }
 
