@@ -21,7 +21,19 @@ fn with_server(scenario: fn()) {
 
 // Sends lines on the named connection, which stays open. Returns the replies, if there were any.
 fn send(connection: Str, lines: Str) -> Text {
-  write_bytes(connection, "{lines}\n", 10s).bytes().utf8_lossy().trim_end()
+  count = lines.lines().size
+  replies = write_bytes_until(
+    connection,
+    "{lines}\n",
+    10s,
+    so_far => count_replies(so_far.bytes()) == count,
+  )
+  replies.bytes().utf8_lossy().trim_end()
+}
+
+fn count_replies(received: [u8]) -> Int {
+  (whole_lines, some(_)) = received.cut_last('\n') else return 0
+  whole_lines.split('\n').list().count(line => line.starts_with("OK") or line.starts_with("ERR"))
 }
 
 fn sign_in(connection: Str, steward: Str = "amina") {
@@ -132,7 +144,7 @@ test "a commit is confirmed once it's saved, though more requests are waiting" {
     lines = "BEGIN\nSHIFT far 1\nCOMMIT\n".repeat(9)
     replies = write_bytes_until("a", lines, 3_500ms, _ => false).bytes().utf8_lossy()
     expect departures() == ["06:00", "06:33"]
-    expect replies == "OK\nOK\nOK 1\n".repeat(3)
+    expect replies == "OK\nOK\nOK 1\n".repeat(3) + "OK\nOK\n"
   })
 }
 

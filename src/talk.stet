@@ -45,6 +45,7 @@ pub fn handle_connection(edit connection: listener.Connection, stewards: config.
     }
 
     connection.send("{reply}\n")
+    connection.flush()  // The next request may already be here, and may be slow.
   }
 }
 
