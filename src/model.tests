@@ -190,9 +190,10 @@ data Pending {
   assumed_paths: List<(Int, Int?)> = [],
   assumed_parties: List<(Int, Party?)> = [],
   at_begin: World = World {},
-  // The committed rows behind those that the steward has been shown.
-  shown_paths: Map<Int, Int?> = Map(),
-  shown_parties: Map<Int, Party?> = Map(),
+  // The committed rows behind each that the steward was last shown. Their own change has all that
+  // it assumed.
+  shown_paths: Map<Int, List<Int?>> = Map(),
+  shown_parties: Map<Int, List<Party?>> = Map(),
 }
 
 fn Pending.over(self, committed: World) -> World {
@@ -213,27 +214,29 @@ fn Pending.over(self, committed: World) -> World {
 }
 
 fn Pending.set_path(edit self, committed: World, id: Int, capacity: Int?) -> Text {
-  @assumed_paths.push(
-    (id, if @shown_paths.has(id) { @shown_paths[id] } else { @at_begin.capacities.get(id) })
-  )
+  known: List<Int?> = @shown_paths.get(id) else [@at_begin.capacities.get(id)]
+  for row in known { @assumed_paths.push_unique((id, row)) }
   @paths.get_or_insert(id, (committed.capacities.get(id), none)).1 = capacity
   "OK"
 }
 
 fn Pending.set_party(edit self, committed: World, id: Int, party: Party?) -> Text {
-  @assumed_parties.push(
-    (id, if @shown_parties.has(id) { @shown_parties[id] } else { @at_begin.parties.get(id) })
-  )
+  known: List<Party?> = @shown_parties.get(id) else [@at_begin.parties.get(id)]
+  for row in known { @assumed_parties.push_unique((id, row)) }
   @parties.get_or_insert(id, (committed.parties.get(id), none)).1 = party
   "OK"
 }
 
 fn Pending.see_path(edit self, committed: World, id: Int) {
-  @shown_paths[id] = if @paths.has(id) { @paths[id].0 } else { committed.capacities.get(id) }
+  @shown_paths[id] = @assumed_paths.filter(each => each.0 == id).map(each => each.1)
+  @shown_paths[id].push(committed.capacities.get(id))
+  if @paths.has(id) { @shown_paths[id].push(@paths[id].0) }
 }
 
 fn Pending.see_party(edit self, committed: World, id: Int) {
-  @shown_parties[id] = if @parties.has(id) { @parties[id].0 } else { committed.parties.get(id) }
+  @shown_parties[id] = @assumed_parties.filter(each => each.0 == id).map(each => each.1)
+  @shown_parties[id].push(committed.parties.get(id))
+  if @parties.has(id) { @shown_parties[id].push(@parties[id].0) }
 }
 
 fn Pending.begin_again(edit self, committed: World) -> Text {
@@ -245,7 +248,7 @@ fn Pending.commit(edit self, edit committed: World) -> Text {
   for id, (was, _) in @paths {
     row = committed.capacities.get(id)
     if was != row or @assumed_paths.any(each => each.0 == id and each.1 != row) {
-      _ = @shown_paths.swap_remove(id)
+      if @shown_paths.has(id) { @shown_paths[id] = [row] }
       return "ERR conflict path p{id}"
     }
   }
@@ -253,7 +256,7 @@ fn Pending.commit(edit self, edit committed: World) -> Text {
   for id, (was, _) in @parties {
     row = committed.parties.get(id)
     if was != row or @assumed_parties.any(each => each.0 == id and each.1 != row) {
-      _ = @shown_parties.swap_remove(id)
+      if @shown_parties.has(id) { @shown_parties[id] = [row] }
       return "ERR conflict group g{id}"
     }
   }
@@ -261,11 +264,11 @@ fn Pending.commit(edit self, edit committed: World) -> Text {
   if not @over(committed).bottlenecks().is_empty() { return "ERR crowded" }
   committed = @over(committed)
   for id, (_, now) in @paths {
-    if @shown_paths.has(id) { @shown_paths[id] = now }
+    if @shown_paths.has(id) { @shown_paths[id] = [now] }
   }
 
   for id, (_, now) in @parties {
-    if @shown_parties.has(id) { @shown_parties[id] = now }
+    if @shown_parties.has(id) { @shown_parties[id] = [now] }
   }
 
   @begin_again(committed)
