@@ -108,14 +108,14 @@ fn commit_sample(connection: Str) {
   expect send(connection, lines.join("\n")).ends_with("OK 5")
 }
 
-// Returns the committed departures of near and far.
+// Returns the committed departures of near and far. They come from one cursor, since a commit could
+// be saved between two SHOWs.
 fn departures() -> List<Text> {
   sign_in("reader")
-  found = ["near", "far"].map(
-    name => copy send("reader", "SHOW GROUP {name}").words().list()[5].trim_prefix(at(""))
-  )
+  lines = send("reader", "DECLARE all GROUPS\nFETCH all 2").lines()
   close("reader")
-  found
+  ["OK", far, near, "OK 2"] = lines else panic("there aren't two groups")
+  [near, far].map(line => copy line.words().list()[4].trim_prefix(at("")))
 }
 
 test "whatever fails, a rescheduling is whole or absent, and whole if it was confirmed" {

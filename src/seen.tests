@@ -223,7 +223,11 @@ test "however stewards read and write one group, every confirmed change is in it
           (more, later) = if step is :grow { (1, 0) } else { (0, 1) }
           clock = minute.text(departure + later).trim_prefix(at(""))
           _ = office.send("BEGIN", steward)
-          office.run(["RESUME", group_line("far", size + more, clock, far_route)], steward)
+          office.run(["RESUME"], steward)
+          reply = office.send(group_line("far", size + more, clock, far_route), steward)
+          fits = departure + later <= (minute.parse(at("08:24")) else panic("a time"))
+          expect reply
+            == if fits { "OK" } else { "ERR window the journey may not fit in any window" }
           (lines[who], sent[who]) = (none, step)
         }
         :commit | :rollback => {
