@@ -134,6 +134,22 @@ test "neither one's own commits nor a change to what was only read is a conflict
   }
 }
 
+test "a session that has seen too many names can read no more, but can still commit" {
+  set_time_limit(120s)
+  var office = sample_office()
+  office.run(["BEGIN", "SHIFT far 5", "DECLARE c GROUPS"])
+  for i in 0..250_000 {
+    expect office.send("SHOW GROUP g{i}") == "ERR missing group g{i}"
+  }
+
+  for line in ["SHOW GROUP far", "SHOW PATH road", "FETCH c 9", "DECLARE d ALTERNATIVES far"] {
+    expect office.send(line) == "ERR full the limit is 250000 names seen by a session"
+  }
+
+  office.run(["CLOSE c", "SHIFT far 5", "COMMIT"])
+  expect office.departure("far", "bilal") == "06:40"
+}
+
 // ## Cursors
 
 test "a cursor's row is as old as the cursor, whenever it's fetched" {
