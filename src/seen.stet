@@ -9,6 +9,8 @@ import ./units { Capacity, Name }
 
 pub data Seen { paths: Map<Name, Basis<Capacity>> = Map(), groups: Map<Name, Basis<Group>> = Map() }
 
+pub fn Seen.size(self) -> Int { @paths.size + @groups.size }
+
 // A steward who hasn't seen the path is taken to know it as it is in `otherwise`.
 pub fn Seen.path(self, name: Name, otherwise: Plan) -> Basis<Capacity> {
   @paths.get(name) else :row(otherwise.paths.get(name))

@@ -21,6 +21,7 @@ pub type Session {
   cursors: Map<Name, Cursor> = Map(),
   seen: Seen = Seen {},
 }
+  claim @seen.size() <= 251_000  // One FETCH may pass the limit.
 
 // A client may send a whole transaction without waiting for the replies. So once one of its lines
 // is refused, the rest can't be committed until the steward says RESUME.
