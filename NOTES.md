@@ -48,5 +48,7 @@ SPEC.md is a short brief. These are the readings that were chosen, each on the c
 - A cursor outlives its transaction, and declaring its name again replaces it.
 - A transaction may touch 20,000 paths and 100,000 groups. A capacity or a size is at most
   10,000,000.
+- A session that has seen 250,000 different names, existing or not, gets `full` for every `SHOW`,
+  `DECLARE` and `FETCH`. It can still finish its transaction, and then has to reconnect.
 - Any steward may change any group or path.
 - A connection is closed after 30 seconds without signing in, or 30 idle minutes.

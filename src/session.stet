@@ -15,6 +15,7 @@ import ./units { Name }
 part proofs/session
 
 const max_cursors = 16
+const max_seen = 250_000  // four of the largest plans, with no name in common
 
 pub type Session {
   transaction: Transaction? = none,
@@ -198,9 +199,12 @@ fn Session.rollback(edit self) -> Text {
 
 // ## Reading
 
+fn Session.has_seen_too_much(self) -> Bool { @seen.size() >= max_seen }
+
 // Whether a SHOW's row is remembered, and the steward is taken to know the others just as before.
 // This says nothing of a FETCH.
 spec fn Session.has_noted(self, earlier: Session, query: Query, committed: Plan) -> Bool {
+  if earlier.has_seen_too_much() { return identical(@seen, earlier.seen) }
   draft = earlier.draft() else Draft()
   unseen = earlier.transaction?.at_begin else committed
   query is :fetch(_, _) or every name: Name {
@@ -220,6 +224,7 @@ spec fn Session.has_noted(self, earlier: Session, query: Query, committed: Plan)
 fn Session.answer(edit self, query: Query, committed: Plan) -> Text {
   claim identical(@transaction, old @transaction)
   claim @has_noted(old self, query, committed)
+  claim if (old self).has_seen_too_much() and query is not :close(_) { fails }
   claim @seen.has_forgotten_nothing(old @seen)
 
   // A new cursor is about the committed plan, with this session's own changes. A proof can't
@@ -236,6 +241,10 @@ fn Session.answer(edit self, query: Query, committed: Plan) -> Text {
     (old @cursors).get(name) is some(before)
       and @cursors.get(name) is some(after)
       and any page(rows) returned text { result == text and after.has_fetched(before, rows, count) }
+  }
+
+  if @has_seen_too_much() and query is not :close(_) {
+    fail Refusal.full(max_seen, "names seen by a session")
   }
 
   unchanged = Draft()
