@@ -1,7 +1,8 @@
 // These tests run the real main on a simulated network, disk and clock.
 import tasks
 import server/scenarios {
-  close, power_loss, send_sigterm, set_disk_fault, start, wait, write_bytes, write_bytes_until,
+  close, kill, power_loss, send_sigterm, set_disk_fault, start, wait, write_bytes,
+  write_bytes_until,
 }
 import ./office { at, far_route, group_line, near_route }
 
@@ -241,6 +242,42 @@ test "a full disk leaves every departure as it was" {
     set_disk_fault(:full)
     expect send("a", "BEGIN\nSHIFT near 60\nSHIFT far 60\nCOMMIT") == "OK\nOK\nOK\nERR unsaved"
     expect departures() == ["06:00", "06:30"]
+
+    // Nor is any of it saved with the next commit, once there's room.
+    set_disk_fault(:ok)
+    wait(10s)
+    sign_in("b")
+    expect send("b", "BEGIN\nSHIFT far 1\nCOMMIT") == "OK\nOK\nOK 1"
+    power_loss()
+    start([])
+    expect departures() == ["06:00", "06:31"]
+  })
+}
+
+test "a commit whose sync fails isn't called unsaved, and is whole or absent after a restart" {
+  with_server(() => {
+    commit_sample("a")
+    set_disk_fault(:error)
+    expect send("a", "BEGIN\nSHIFT near 60\nSHIFT far 60\nCOMMIT") == "OK\nOK\nOK\nERR unsure"
+    kill()
+    set_disk_fault(:ok)
+    start([])
+    found = departures()
+    expect found == ["06:00", "06:30"] or found == ["07:00", "07:30"]
+  })
+}
+
+test "a shutdown waits for a commit that's being saved, and confirms it" {
+  with_server(() => {
+    commit_sample("a")
+    expect send("a", "BEGIN\nSHIFT far 60") == "OK\nOK"
+    set_disk_fault(:slow(3s))
+    expect write_bytes("a", "COMMIT\n", 1s).bytes() == ""
+    send_sigterm()
+    expect write_bytes("a", "", 1s).bytes() == "OK 1\n"
+    set_disk_fault(:ok)
+    start([])
+    expect departures() == ["06:00", "07:30"]
   })
 }
 
