@@ -178,6 +178,33 @@ fn Session.resume(edit self) -> Text {
 
 // If the commit is refused, the transaction stays open, so that the steward can mend it.
 fn Session.commit<E>(edit self, committed: Plan, commit: fn(Draft) fails Refusal | E) -> Text {
+  // It only brings the steward up to date on their own changes, or on the row that a conflict
+  // names.
+  claim every name: Name {
+    if @seen.paths.get(name) != (old @seen).paths.get(name) {
+      if succeeds {
+        (old self).draft()?.paths.get(name) is some(own) and @seen.paths.get(name) == :row(own.now)
+      } else {
+        fails Refusal(:path_conflict(named))
+          and named == name
+          and @seen.paths.get(name) == :row(committed.paths.row(name))
+      }
+    }
+  }
+
+  claim every name: Name {
+    if @seen.groups.get(name) != (old @seen).groups.get(name) {
+      if succeeds {
+        (old self).draft()?.groups.get(name) is some(own)
+          and @seen.groups.get(name) == :row(own.now)
+      } else {
+        fails Refusal(:group_conflict(named))
+          and named == name
+          and @seen.groups.get(name) == :row(committed.groups.row(name))
+      }
+    }
+  }
+
   transaction = @transaction else fail Refusal.no_transaction
   if transaction.is_incomplete { fail Refusal.incomplete }
   commit(transaction.draft) catch Refusal(refusal) {

@@ -89,7 +89,9 @@ fn respond(edit session: Session, line: [u8], steward: Str) -> Text {
 // Returns once the changes are safely on disk.
 fn commit(draft: Draft, steward: Str) {
   claim before State.commit(_, changes) { identical(changes, draft) }
-  claim if succeeds { State.commit returned _ }
+  claim if succeeds {
+    State.commit returned _ and saved_state.Database.change returned _
+  }
 
   database.change(rules.no_caller(), (state, _) => state.commit(draft))
   Log.line("{steward} committed {draft.size()} changes")
