@@ -61,6 +61,7 @@ pub fn alternatives_in(plan: Plan, name: Name, group: Group) -> List<Alternative
     others_are_alike(others, plan, name, path, minute)
   }
 
+  // So what fits beside the others is just what fits in the plan.
   prove every departure: Minute {
     fits(others, group, departure) == fits_in(plan, name, departure)
   }
