@@ -12,9 +12,20 @@ SPEC.md is a short brief. These are the readings that were chosen, each on the c
 - **May a group that has already left be moved?** Yes. The server plans, and doesn't know where
   anyone really is, so it never looks at the clock.
 - **Which changes "couldn't I have seen" (rule 5)?** Any that were committed after the row that this
-  connection last gave me, however long ago, or after `BEGIN` if it gave me none. A line that's
-  copied from another connection or a file still replaces whatever was there at `BEGIN`. To catch
-  that too, `GROUP` and `PATH` lines would have to carry a version.
+  connection last gave me, however long ago, or after `BEGIN` if it gave me none.
+
+These are still to be decided, and what's built isn't the cautious choice.
+
+- **Should replacing a row need a look at it first?** Today a line replaces whatever was there at
+  `BEGIN` if this connection never gave me that row. That goes for a line from a file or another
+  connection, one that I committed myself earlier, a name that was absent from a listing, and a
+  capacity read from `OCCUPANCY`. Needing a look would catch them all, but a script that reloads a
+  file would then have to list the plan first. Or lines could carry a version.
+- **Should a retry after a `conflict` need a new look?** Today it doesn't, so a client that rolls
+  back and resends its lines by itself undoes the change that it was told of.
+- **Should each steward have a share of the memory?** Today only a session's names, cursors and
+  changes are counted. One steward with many connections, or with several cursors over a large
+  transaction, can use it all up, and it may be another's connection that's then reset.
 
 ## Rules that must always hold
 1. No path ever has more people on it than its capacity, however fast or slowly each group walks
@@ -51,4 +62,5 @@ SPEC.md is a short brief. These are the readings that were chosen, each on the c
 - A session that has seen 250,000 different names, existing or not, gets `full` for every `SHOW`,
   `DECLARE` and `FETCH`. It can still finish its transaction, and then has to reconnect.
 - Any steward may change any group or path.
-- A connection is closed after 30 seconds without signing in, or 30 idle minutes.
+- A connection is closed after 30 seconds without signing in, 30 seconds over one line, or 30 idle
+  minutes.

@@ -7,8 +7,9 @@ a transaction, which is committed only if no path can go over its capacity at an
     stet build
     STEWARDS=amina:a-long-random-token tmp/main --listen 127.0.0.1:7000 --data data
 
-`STEWARDS` is a list of `name:token` pairs, separated by commas. The plan is saved in the `--data`
-folder. There's no TLS, so use a trusted network or a tunnel.
+`STEWARDS` is a list of `name:token` pairs, separated by commas. A token has to fit in a line of 512
+bytes, and have no spaces. The plan is saved in the `--data` folder. There's no TLS, so use a trusted
+network or a tunnel.
 
 ## An example
 Connect with any client that sends lines, such as `nc 127.0.0.1 7000`. Here `>` marks what you
@@ -63,7 +64,8 @@ another gets there.
 
 ## The protocol
 A request is one line, and the first has to be `AUTH token`. A reply ends with a line that begins
-with `OK` or `ERR`. You may send several requests without waiting for the replies.
+with `OK` or `ERR`. You may send several requests without waiting for the replies. But the server
+stops reading while its replies are backed up, and after a minute of that it closes the connection.
 
 A *name* is 1 to 32 characters from `a-z`, `0-9` and `-`. A *time* is local, as in
 `2027-05-16T06:30`. A *period* is `time/time`, and leaves out its end. A *range* is the fewest and
@@ -106,7 +108,8 @@ The word after `ERR` says what went wrong.
 A session remembers each path and group as you last saw it, from `SHOW` or a fetched row of `PATHS`
 or `GROUPS`, even before `BEGIN`. Changing one that's no longer so is a `conflict` at the commit. If
 you haven't looked at it, it's compared with the plan at `BEGIN`, except that a `SHIFT` simply adds
-to the latest departure.
+to the latest departure. Inside a transaction, your own change hides the committed row, so roll back
+before you look again.
 
 A plan may have 10,000 paths and 50,000 groups. A group may have 32 windows and 40 legs, and a leg
 or a stay may take a week. A session may have 16 cursors. With 50,000 groups that walk 8 legs each,
@@ -114,6 +117,11 @@ the server needs about 200 MB, and moving one takes under 0.1 s. With every limi
 about 1.3 GB and 1.5 s. A session that has listed 50,000 groups with a window each holds at least
 5 MB more until it closes. A cursor or an open transaction keeps the rows that have since been
 replaced.
+
+Bulk work is slower. Committing 50,000 new groups, each with 40 legs scattered over 10,000 paths,
+takes about 20 s, and replacing them all about 50 s. Other commits wait meanwhile, but reads don't.
+Each cursor in such a transaction takes at least 14 s and 350 MB. Each bottleneck that's listed costs
+a pass over its path's groups, so 100,000 of them among 50,000 groups take 10 s.
 
 ## What's proved
 The proofs begin once a line has been parsed, and end before a reply is put into words. They take
@@ -139,11 +147,15 @@ the store and the library's token check on trust, and say nothing of a request t
   `COMMIT` answers `OK` just when the store has accepted it, and a refused one stays open.
 - A commit makes exactly the transaction's changes, or else leaves the plan as it was. It fails if
   a path or group that it changes is no longer as the transaction found it, or as the session
-  remembered it. Apart from that and the plan's size, its checks only refuse a plan that would
-  overfill a path, and then they name a real bottleneck.
-- If `SHOW` gives you a committed path or group, your next commit only changes it if it's still as
-  it was shown. That holds whatever others commit, and whatever you send in between other than
-  a `FETCH` or the same `SHOW`.
+  remembered it, and a conflict names such a one. It also fails if the plan would be too large.
+  Otherwise its checks only refuse a plan that would overfill a path, and name a real bottleneck.
+- If `SHOW` gives you a path or group, the next `COMMIT` that you send only changes it if it's still
+  as it was shown. If you were shown your own change, it has to be as that change found it. That
+  holds whatever others commit, and whatever you send in between other than a `FETCH` or the same
+  `SHOW`.
+- A session never forgets that it has seen a path or group, and remembers at most 251,000. A
+  `DECLARE` doesn't excuse a change that you haven't seen. A `COMMIT` only brings you up to date on
+  your own changes, or on the one that its conflict names.
 
 **Cursors**
 - `DECLARE` makes a cursor on the committed plan with the session's own changes. What follows is
@@ -164,10 +176,11 @@ the store and the library's token check on trust, and say nothing of a request t
 - That a cursor is kept under its name between requests. The rows of `PATHS` and `GROUPS`. The
   order of bottlenecks, contributors and alternatives, that none comes twice, and that an
   alternative begins with its run's nearest time.
-- That a session remembers what cursors showed it, and what it still remembers after a `COMMIT`.
-  Three stewards' random reads and edits of one group lose no confirmed change.
+- That a session remembers what cursors showed it, and that a row which it hasn't seen is compared
+  with the plan at `BEGIN`. Three stewards' random reads and edits of one group lose no confirmed
+  change, and no random order of requests replaces a row that its steward didn't know of.
 - That no reply depends on another steward's open transaction, and that stewards who commit at once
   take turns.
 - That a confirmed commit survives a crash or a power failure, and that neither those nor a full
-  disk leave half of one.
+  disk leave half of one. That `unsaved` is true, and that no reply waits for a later request.
 - That only a steward's token is accepted.
