@@ -95,6 +95,36 @@ test "a line that's too long closes the connection" {
   })
 }
 
+// ## Tokens
+
+// Runs the scenario once the server is either listening or has exited.
+fn with_stewards(stewards: Str, scenario: fn(scenarios.HostProcess)) {
+  scenarios.run(main, autostart: false, settings: ["STEWARDS={stewards}"], () => {
+    server = scenarios.start_command("--listen 127.0.0.1:8090")
+    _ = server.wait_for_exit(5s)
+    scenario(server)
+  })
+}
+
+fn expect_token_refused(server: scenarios.HostProcess) {
+  expect server.exit_code() == 2
+  expect server.stdout() == ""
+  expect server.stderr()
+    == "error: STEWARDS: the token of amina has to be 1 to 507 bytes of UTF-8, "
+      + "with no spaces, tabs or line breaks\n"
+}
+
+test "the server doesn't start with a token that could never sign in" {
+  token = each("a long random token", "a".repeat(508), "é".repeat(254), "a".repeat(20_000))
+  with_stewards("amina:{token}", expect_token_refused)
+}
+
+test "the longest token can sign in" {
+  token = "a".repeat(507)
+  ending = each("", "\r")
+  with_stewards("amina:{token}", _ => { expect send("a", "AUTH {token}{ending}") == "OK amina" })
+}
+
 // ## Rescheduling, with races and failures
 
 // Commits the plan of `sample_office`, and leaves the connection open.
