@@ -1,4 +1,5 @@
 // These tests run the real main on a simulated network, disk and clock.
+import json
 import tasks
 import server/scenarios {
   close, kill, power_loss, send_sigterm, set_disk_fault, start, wait, write_bytes,
@@ -123,6 +124,39 @@ test "the longest token can sign in" {
   token = "a".repeat(507)
   ending = each("", "\r")
   with_stewards("amina:{token}", _ => { expect send("a", "AUTH {token}{ending}") == "OK amina" })
+}
+
+table Piece      | text: Str {
+  letter         | "a"
+  accented       | "é"
+  colon          | ":"
+  no_break_space | "\u{a0}"
+  space          | " "
+  tab            | "\t"
+  line_end       | "\r"
+}
+
+test "whatever the token, its steward can sign in, or else the server says why it won't start" (
+  pieces: [Piece?; 4],
+  is_long: Bool,
+  is_json: Bool,
+) {
+  var token = if is_long { "a".repeat(505) } else { "" }
+  for piece in pieces { token.add(piece?.text else "") }
+  stewards = if is_json {
+    "\{\"token-of-bilal-0123\": \"bilal\", {json.encode(token)}: \"amina\"}"
+  } else {
+    "bilal:token-of-bilal-0123,amina:{token}"
+  }
+
+  with_stewards(stewards, server => {
+    if 1 <= token.size <= 507
+        and not pieces.any(piece => piece is some(:space | :tab | :line_end)) {
+      expect send("a", "AUTH {token}") == "OK amina"
+    } else {
+      expect_token_refused(server)
+    }
+  })
 }
 
 // ## Rescheduling, with races and failures
