@@ -7,9 +7,10 @@ a transaction, which is committed only if no path can go over its capacity at an
     stet build
     STEWARDS=amina:a-long-random-token tmp/main --listen 127.0.0.1:7000 --data data
 
-`STEWARDS` is a list of `name:token` pairs, separated by commas. A token has to fit in a line of 512
-bytes, and have no spaces. The plan is saved in the `--data` folder. There's no TLS, so use a trusted
-network or a tunnel.
+`STEWARDS` is a list of `name:token` pairs, separated by commas. A token has to be 1 to 507 bytes
+of UTF-8, with no spaces, tabs or line breaks. Otherwise the server says whose it is, and exits with
+code 2. The plan is saved in the `--data` folder. There's no TLS, so use a trusted network or a
+tunnel.
 
 ## An example
 Connect with any client that sends lines, such as `nc 127.0.0.1 7000`. Here `>` marks what you

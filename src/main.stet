@@ -10,6 +10,7 @@ import server/listener
 import server/saved_state
 import ./state { database }
 import ./talk
+import ./tokens
 
 // The only way to the plan is the one that talk.stet has claims about. `attend` is the store's
 // upkeep.
@@ -54,7 +55,7 @@ fn run_listener(address: net.Address, stewards: config.Tokens) {
 fn main() {
   system.private_file_modes()
   options = cli.read<Options>("planner")
-  stewards = config.tokens_from_env("STEWARDS")
+  stewards = tokens.from_env()
   folder: Path = options.data?.path() else "data"
   with saved_state.Store = database.open_in(folder, saved_state.Options { max_change_bytes }) {
     database.upkeep().run(() => run_listener(options.listen, stewards))

@@ -120,6 +120,15 @@ test "the server doesn't start with a token that could never sign in" {
   with_stewards("amina:{token}", expect_token_refused)
 }
 
+test "the message about a malformed list of stewards doesn't give a token away" {
+  stewards =
+    each(`'{"secret": "amina"}'`, `{secret: amina}`, `{"secret": "amina",}`, "amina secret")
+  with_stewards(stewards, server => {
+    expect server.exit_code() == 2
+    expect not server.stderr().contains("secret")
+  })
+}
+
 test "the longest token can sign in" {
   token = "a".repeat(507)
   ending = each("", "\r")

@@ -10,8 +10,8 @@ import ./draft { Draft }
 import ./protocol
 import ./session { Session }
 import ./state { State, database }
+import ./tokens { max_sign_in_size, token_in }
 
-const max_sign_in_size = 512
 const sign_in_timeout = 30s
 const max_line_size = 8_192
 
@@ -53,7 +53,7 @@ pub fn handle_connection(edit connection: listener.Connection, stewards: config.
 fn sign_in(edit connection: listener.Connection, stewards: config.Tokens) -> Text? {
   connection.mark_idle()
   line = tasks.limit_waits(sign_in_timeout, () => connection.read_line(max_sign_in_size))
-  ["AUTH", token] = (try line.utf8()).words().list() else return none
+  token = try token_in(line)
   match auth_throttle.verify_token_text(connection.socket, token, stewards) {
     :valid(name) => name
     :invalid | :try_later => none
