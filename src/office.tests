@@ -21,6 +21,15 @@ pub fn Office.run(edit self, lines: [Str], steward: Str = "amina") {
   }
 }
 
+// Sends the lines as a transaction, which is rolled back if it's refused. Returns COMMIT's reply.
+pub fn Office.attempt(edit self, lines: [Text], steward: Str = "amina") -> Text {
+  @run(["BEGIN"], steward)
+  for line in lines { _ = @send(line, steward) }
+  reply = @send("COMMIT", steward)
+  if reply.starts_with("ERR") { @run(["ROLLBACK"], steward) }
+  reply
+}
+
 // Returns all the rows of a new cursor.
 pub fn Office.rows(edit self, subject: Str, steward: Str = "amina") -> List<Text> {
   @run(["DECLARE rows {subject}"], steward)
@@ -63,5 +72,17 @@ pub fn sample_office() -> Office {
     group_line("far", 250, "06:30", far_route),
   ])
   office.run(["COMMIT"])
+  office
+}
+
+// ## A plan with one path
+
+pub fn short_trip(name: Str, size: Int, departure: Str = "06:00") -> Text {
+  group_line(name, size, departure, "OUT p:5-8 STAY 10-20 BACK p:5-8")
+}
+
+pub fn one_path_office() -> Office {
+  var office = Office()
+  office.run(["BEGIN", "PATH p 1000", "COMMIT"])
   office
 }
