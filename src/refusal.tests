@@ -11,3 +11,48 @@ test "one conflict names every group that has moved since the listing, up to 100
   expect office.attempt(shifts)
     == "ERR conflict group {names.first_items(100).join(" group ")}{ending}"
 }
+
+// The order of these depends on how dashes, digits and lengths compare.
+const odd_names: List<Text> = ["a", "a-", "a0", "aa", "-", "10", "9", "z"]
+
+type OddName = Int where 0 <= it < 8
+type Changer = me | rival | both
+
+test "a conflict names just the rows that both stewards changed, as the listings order them" (
+  changes: List<(Bool, OddName, Changer)>,
+  has_many: Bool,
+) {
+  var changers = Map<(Text, Text), Changer>()
+  for (is_path, i, who) in changes {
+    changers[(if is_path { "PATH" } else { "GROUP" }, odd_names[i])] = who
+  }
+
+  for i in 0..(if has_many { 98 } else { 0 }) { changers[("PATH", "m{i}")] = :both }
+
+  var office = one_path_office()
+  _ = office.attempt(changers.map((row, _) => row_line(row, 1)))
+  listing = office.rows("PATHS", "bilal") + office.rows("GROUPS", "bilal")
+  for steward in ["amina", "bilal"] { office.run(["BEGIN"], steward) }
+  for row, who in changers {
+    if who is not :rival { office.run([row_line(row, 2)]) }
+    if who is not :me { office.run([row_line(row, 3)], "bilal") }
+  }
+
+  office.run(["COMMIT"], "bilal")
+  var lost = List<Text>()
+  for line in listing {
+    [kind, name, ..] = line.words().list() else panic("a row")
+    if changers.get((kind, name)) == :both { lost.push("{kind.lower_ascii()} {name}") }
+  }
+
+  expect office.send("COMMIT") == match lost.size {
+    0 => "OK {changers.count((_, who) => who is :me)}"
+    1..=100 => "ERR conflict {lost.join(" ")}"
+    else => "ERR conflict {lost[..100].join(" ")} MORE {lost.size - 100}"
+  }
+}
+
+fn row_line(row: (Text, Text), number: Int) -> Text {
+  (kind, name) = row
+  if kind == "PATH" { "PATH {name} {number}" } else { short_trip(name, number) }
+}
