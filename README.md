@@ -101,7 +101,7 @@ The word after `ERR` says what went wrong.
 | `syntax`, `missing`, `full` | The line is malformed, names something that doesn't exist, or passes a limit. |
 | `window` | The journey may not fit in any of the group's windows. |
 | `crowded` | The commit would overfill a path. This gives one bottleneck. |
-| `conflict` | Since you saw or changed that path or group, a change to it has been committed. Roll back, look again, and start over. |
+| `conflict` | You aren't up to date on the paths and groups that it names. Roll back, look at them, and start over. |
 | `no-transaction`, `in-transaction`, `incomplete` | The request needs `BEGIN`, the end of the transaction, or `RESUME` first. |
 | `denied`, `busy`, `too-long`, `canceled` | The connection is closed, because of a wrong token, a full server, a line over 8 KB or a shutdown. |
 | `unsaved`, `unsure` | The commit wasn't saved, or may not have been, as when the disk fails. The connection is closed. |
@@ -111,6 +111,9 @@ or `GROUPS`, even before `BEGIN`. Changing one that's no longer so is a `conflic
 you haven't looked at it, it's compared with the plan at `BEGIN`, except that a `SHIFT` simply adds
 to the latest departure. Inside a transaction, your own change hides the committed row, so roll back
 before you look again.
+
+A conflict names every such row, paths and then groups, each in the order of their listing, as in
+`ERR conflict path p group a group b`. After 100, it ends with `MORE` and the number of the others.
 
 A plan may have 10,000 paths and 50,000 groups. A group may have 32 windows and 40 legs, and a leg
 or a stay may take a week. A session may have 16 cursors. With 50,000 groups that walk 8 legs each,

@@ -2,7 +2,7 @@
 import ./group { Group }
 import ./minute { Minute }
 import ./plan { Plan, max_groups, max_paths }
-import ./refusal { Refusal }
+import ./refusal { Conflicts, Refusal }
 import ./units { Capacity, Name }
 
 // The committed row that something was made from. A row that's none doesn't exist. It's stale if
@@ -10,6 +10,10 @@ import ./units { Capacity, Name }
 pub type Basis<T> = row(T?) | stale
 
 pub data Change<T> { basis: Basis<T>, now: T? }
+
+pub fn Change.is_up_to_date<T: Equal + Copy>(self, committed: T?) -> Bool {
+  @basis == :row(committed)
+}
 
 pub type Draft {
   pub readonly paths: Map<Name, Change<Capacity>> = Map(),
@@ -84,21 +88,56 @@ pub fn Draft.paths_at_risk(self) -> Set<Name> {
 }
 
 pub spec fn Draft.is_up_to_date(self, committed: Plan) -> Bool {
-  (every name, change in @paths { change.basis == :row(committed.paths.row(name)) })
-    and (every name, change in @groups { change.basis == :row(committed.groups.row(name)) })
+  (every name, change in @paths { change.is_up_to_date(committed.paths.row(name)) })
+    and (every name, change in @groups { change.is_up_to_date(committed.groups.row(name)) })
+}
+
+// Whether these are all the rows that aren't up to date, and no others.
+pub spec fn Draft.has_conflicts(self, committed: Plan, conflicts: Conflicts) -> Bool {
+  every name: Name {
+    conflicts.paths.has(name)
+        == (@paths.get(name) is some(change)
+          and not change.is_up_to_date(committed.paths.row(name)))
+      and conflicts.groups.has(name)
+        == (@groups.get(name) is some(change)
+          and not change.is_up_to_date(committed.groups.row(name)))
+  }
 }
 
 // Fails if something that this changes has been changed since the steward saw it or changed it.
 pub fn Draft.check_no_conflict(self, committed: Plan) {
   claim succeeds == @is_up_to_date(committed)
-
-  for name, change in @paths {
-    if change.basis != :row(committed.paths.get(name)) { fail Refusal.path_conflict(name) }
+  claim if fails {
+    fails :conflict(conflicts) and @has_conflicts(committed, conflicts)
   }
 
-  for name, change in @groups {
-    if change.basis != :row(committed.groups.get(name)) { fail Refusal.group_conflict(name) }
+  paths = out_of_date(@paths, name => committed.paths.get(name))
+  groups = out_of_date(@groups, name => committed.groups.get(name))
+  if paths.size + groups.size > 0 { fail Refusal.conflict(Conflicts { paths, groups }) }
+}
+
+fn out_of_date<T: Equal + Copy>(
+  changes: Map<Name, Change<T>>,
+  committed: fn(Name) -> T?,
+) -> List<Name> {
+  claim every name: Name {
+    result.has(name)
+      == (changes.get(name) is some(change) and not change.is_up_to_date(committed(name)))
   }
+
+  var names = List<Name>()
+  for name, change in changes {
+    invariant every other: Name {
+      names.has(other)
+        == (not _rest.has(other)
+          and changes.get(other) is some(each)
+          and not each.is_up_to_date(committed(other)))
+    }
+
+    if not change.is_up_to_date(committed(name)) { names.push(name) }
+  }
+
+  names.sorted()
 }
 
 // ## Making changes

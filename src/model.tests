@@ -245,11 +245,12 @@ fn Pending.begin_again(edit self, committed: World) -> Text {
 }
 
 fn Pending.commit(edit self, edit committed: World) -> Text {
+  var paths = List<Text>(), groups = List<Text>()
   for id, (was, _) in @paths {
     row = committed.capacities.get(id)
     if was != row or @assumed_paths.any(each => each.0 == id and each.1 != row) {
       if @shown_paths.has(id) { @shown_paths[id] = [row] }
-      return "ERR conflict path p{id}"
+      paths.push("path p{id}")
     }
   }
 
@@ -257,10 +258,12 @@ fn Pending.commit(edit self, edit committed: World) -> Text {
     row = committed.parties.get(id)
     if was != row or @assumed_parties.any(each => each.0 == id and each.1 != row) {
       if @shown_parties.has(id) { @shown_parties[id] = [row] }
-      return "ERR conflict group g{id}"
+      groups.push("group g{id}")
     }
   }
 
+  conflicts = paths.sorted() + groups.sorted()
+  if not conflicts.is_empty() { return "ERR conflict {conflicts.join(" ")}" }
   if not @over(committed).bottlenecks().is_empty() { return "ERR crowded" }
   committed = @over(committed)
   for id, (_, now) in @paths {
@@ -354,7 +357,9 @@ test "every reply to two stewards is the model's" (
   for (who, action) in script {
     steward = "{who}"
     expected = pending[who].act(edit committed, action)
-    expect office.send(action.line(), steward).first_bytes(expected.size) == expected
+    reply = office.send(action.line(), steward)
+    expect reply.first_bytes(expected.size) == expected
+    if reply.starts_with("ERR conflict") { expect reply == expected }
     has_ended = expected == "OK" and action is :commit | :rollback
     office.run([if has_ended { "BEGIN" } else { "RESUME" }], steward)
 

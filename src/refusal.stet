@@ -3,6 +3,11 @@ import ./crowding { Jam }
 import ./syntax
 import ./units { Name }
 
+const max_named_conflicts = 100
+
+// All the rows that are in conflict, in the order of their listings.
+pub data Conflicts { paths: List<Name>, groups: List<Name> }
+
 pub type Refusal =
   | syntax(expected: Text)
   | missing(kind: Text, name: Text)
@@ -12,8 +17,7 @@ pub type Refusal =
   | no_transaction
   | in_transaction
   | incomplete
-  | path_conflict(Name)
-  | group_conflict(Name)
+  | conflict(Conflicts)
   | crowded(path: Name, jam: Jam, capacity: Int)
 
 // Returns the reply: ERR, a word for programs, and then the details.
@@ -29,8 +33,17 @@ pub fn Refusal.reply(self) -> Text {
     :no_transaction => "ERR no-transaction send BEGIN first"
     :in_transaction => "ERR in-transaction send COMMIT or ROLLBACK first"
     :incomplete => "ERR incomplete a line was refused, so send RESUME or ROLLBACK"
-    :path_conflict(name) => "ERR conflict path {name}"
-    :group_conflict(name) => "ERR conflict group {name}"
+    :conflict(conflicts) => "ERR conflict {conflicts.text()}"
     :crowded(path, jam, capacity) => "ERR crowded {syntax.jam_text(path, jam, capacity)}"
+  }
+}
+
+fn Conflicts.text(self) -> Text {
+  rows = @paths.map(name => "path {name}") + @groups.map(name => "group {name}")
+  named = rows.first_items(max_named_conflicts).join(" ")
+  if rows.size > max_named_conflicts {
+    "{named} MORE {rows.size - max_named_conflicts}"
+  } else {
+    named
   }
 }

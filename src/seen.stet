@@ -53,9 +53,12 @@ pub fn Seen.note_commit(edit self, draft: Draft) {
 // A steward who has been told of a conflict can start again, without meeting the same one. A later
 // change is another conflict.
 pub fn Seen.note_refusal(edit self, refusal: Refusal, committed: Plan) {
-  match refusal {
-    :path_conflict(name) if @paths.has(name) => @paths[name] = :row(committed.paths.get(name))
-    :group_conflict(name) if @groups.has(name) => @groups[name] = :row(committed.groups.get(name))
-    else => {}
+  :conflict(conflicts) = refusal else return
+  for name in conflicts.paths {
+    if @paths.has(name) { @paths[name] = :row(committed.paths.get(name)) }
+  }
+
+  for name in conflicts.groups {
+    if @groups.has(name) { @groups[name] = :row(committed.groups.get(name)) }
   }
 }

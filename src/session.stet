@@ -178,15 +178,14 @@ fn Session.resume(edit self) -> Text {
 
 // If the commit is refused, the transaction stays open, so that the steward can mend it.
 fn Session.commit<E>(edit self, committed: Plan, commit: fn(Draft) fails Refusal | E) -> Text {
-  // It only brings the steward up to date on their own changes, or on the row that a conflict
-  // names.
+  // It only brings the steward up to date on their own changes, or on the rows in conflict.
   claim every name: Name {
     if @seen.paths.get(name) != (old @seen).paths.get(name) {
       if succeeds {
         (old self).draft()?.paths.get(name) is some(own) and @seen.paths.get(name) == :row(own.now)
       } else {
-        fails Refusal(:path_conflict(named))
-          and named == name
+        fails Refusal(:conflict(conflicts))
+          and conflicts.paths.has(name)
           and @seen.paths.get(name) == :row(committed.paths.row(name))
       }
     }
@@ -198,8 +197,8 @@ fn Session.commit<E>(edit self, committed: Plan, commit: fn(Draft) fails Refusal
         (old self).draft()?.groups.get(name) is some(own)
           and @seen.groups.get(name) == :row(own.now)
       } else {
-        fails Refusal(:group_conflict(named))
-          and named == name
+        fails Refusal(:conflict(conflicts))
+          and conflicts.groups.has(name)
           and @seen.groups.get(name) == :row(committed.groups.row(name))
       }
     }

@@ -45,14 +45,7 @@ pub fn State.commit(edit self, draft: Draft) {
   }
 
   // The conflict or the bottleneck that it's refused for is a real one.
-  claim if fails :path_conflict(name) {
-    draft.paths.get(name) is some(change) and change.basis != :row(@plan.paths.row(name))
-  }
-
-  claim if fails :group_conflict(name) {
-    draft.groups.get(name) is some(change) and change.basis != :row(@plan.groups.row(name))
-  }
-
+  claim if fails :conflict(conflicts) { draft.has_conflicts(@plan, conflicts) }
   claim if fails :crowded(path, jam, capacity) {
     refused = draft.applied_to(old @plan)
     refused.is_bottleneck(path, jam) and capacity == refused.capacity(path)
