@@ -150,6 +150,79 @@ test "a session that has seen too many names can read no more, but can still com
   expect office.departure("far", "bilal") == "06:40"
 }
 
+// ## After a conflict
+
+test "sending a refused transaction again doesn't undo the move that it was refused for" {
+  var office = sample_office()
+  office.run([each("SHOW GROUP far", "SHOW GROUP near"), "BEGIN", resized_far()])
+  office.delay_far()
+  expect office.send("COMMIT") == "ERR conflict group far"
+  office.run(["ROLLBACK"])
+  line = each(
+    resized_far(),
+    group_line("far", 250, "07:30", far_route),
+    "MOVE far {at("06:35")}",
+    "SHIFT far 5",
+    "DROP GROUP far",
+  )
+  for _ in 0..2 { expect office.attempt([line]) == "ERR conflict group far" }
+
+  expect office.departure("far") == "07:30"
+  expect office.attempt([line]) == "OK 1"
+}
+
+test "a refused COMMIT stays refused, though the move has been taken back" {
+  var office = sample_office()
+  office.run(["BEGIN", "SHIFT far 5"])
+  for minutes in [60, -60] {
+    office.run(["BEGIN", "SHIFT far {minutes}", "COMMIT"], "bilal")
+    expect office.send("COMMIT") == "ERR conflict group far"
+  }
+}
+
+test "after a conflict, only a new look at the committed row will do" {
+  var office = sample_office()
+  office.run(["BEGIN", "SHIFT far 5"])
+  office.delay_far()
+  office.run(["DECLARE old GROUPS"])
+  expect office.send("COMMIT") == "ERR conflict group far"
+  (between, is_look) = each(
+    ("SHOW GROUP far;ROLLBACK", false),
+    ("DECLARE c GROUPS;ROLLBACK;FETCH c 9", false),
+    ("ROLLBACK;FETCH old 9", false),
+    ("ROLLBACK;DECLARE c ALTERNATIVES far;FETCH c 9", false),
+    ("ROLLBACK;BEGIN;{resized_far()};SHOW GROUP far;ROLLBACK", false),
+    ("ROLLBACK;DECLARE old GROUPS;FETCH old 9", true),
+    ("ROLLBACK;SHOW GROUP far;FETCH old 9", true),
+  )
+  office.run(between.split(';').list())
+  expect office.attempt(["SHIFT far 5"]) == if is_look { "OK 1" } else { "ERR conflict group far" }
+}
+
+test "being shown that a group is missing is a look, and a listing without it isn't" {
+  var office = sample_office()
+  office.run(["SHOW GROUP far"])
+  office.run(["BEGIN", "DROP GROUP far", "COMMIT"], "bilal")
+  for _ in 0..2 {
+    expect office.attempt([resized_far()]) == "ERR conflict group far"
+    _ = office.rows("GROUPS")
+  }
+
+  expect office.send("SHOW GROUP far") == "ERR missing group far"
+  expect office.attempt([resized_far()]) == "OK 1"
+}
+
+test "a row that a conflict only counted needs a look too" {
+  var office = Office()
+  lines = List.filled_by(101, i => "PATH p{100 + i} 1")
+  office.run(["BEGIN"])
+  for line in lines { office.run([line]) }
+  expect office.attempt(lines, "bilal") == "OK 101"
+  expect office.send("COMMIT").ends_with("path p199 MORE 1")
+  office.run(["ROLLBACK"])
+  expect office.attempt(["PATH p200 2"]) == "ERR conflict path p200"
+}
+
 // ## Cursors
 
 test "a cursor's row is as old as the cursor, whenever it's fetched" {
