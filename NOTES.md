@@ -21,8 +21,6 @@ These are still to be decided, and what's built isn't the cautious choice.
   connection, one that I committed myself earlier, a name that was absent from a listing, and a
   capacity read from `OCCUPANCY`. Needing a look would catch them all, but a script that reloads a
   file would then have to list the plan first. Or lines could carry a version.
-- **Should a retry after a `conflict` need a new look?** Today it doesn't, so a client that rolls
-  back and resends its lines by itself undoes the change that it was told of.
 - **Should each steward have a share of the memory?** Today only a session's names, cursors and
   changes are counted. One steward with many connections, or with several cursors over a large
   transaction, can use it all up, and it may be another's connection that's then reset.
@@ -38,6 +36,8 @@ These are still to be decided, and what's built isn't the cautious choice.
    couldn't have seen.
 6. A time that I'm offered really fits, and a bottleneck names exactly the groups that may be in it.
 7. Only a steward can read or change the plan.
+8. A conflict leaves the plan alone, and names only rows that are in conflict.
+9. Sending a refused transaction again, with no look in between, never gets it past a conflict.
 
 ## Other rules
 - A leg takes at least a minute, and a stay may take none. A group that's staying is on no path.
@@ -51,9 +51,10 @@ These are still to be decided, and what's built isn't the cautious choice.
 - Declaring `ALTERNATIVES` for a group that I haven't seen counts as seeing it as it was at `BEGIN`,
   or as it is now if no transaction is open. `OCCUPANCY` and `BOTTLENECKS` don't count as a look.
 - A fetched row is as old as its cursor, even if all that has happened since is my own commit.
-- Being shown my own change counts as seeing the committed row only if the change was made from it.
-- Once a `conflict` has named a path or group, the next transaction may overwrite it as it was then.
-  If I had seen it, a later change is another conflict.
+- Being shown my own `MOVE` or `SHIFT` is a look at the committed group, unless that change is
+  already in conflict, or follows a `GROUP` line of mine.
+- After a conflict, a fetched row is only a fresh look if its cursor was declared after the last
+  conflict that the row was in. A row's absence from a listing isn't a look.
 - Rows are compared by value, so one that was changed and changed back isn't a conflict, unless I
   saw or changed it in between. Nor is a change to a row that I only read.
 - A cursor outlives its transaction, and declaring its name again replaces it.

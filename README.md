@@ -114,6 +114,8 @@ before you look again.
 
 A conflict names every such row, paths and then groups, each in the order of their listing, as in
 `ERR conflict path p group a group b`. After 100, it ends with `MORE` and the number of the others.
+Named or not, any change to one of them is then a conflict again, until you've looked at it afresh.
+Being shown that it's `missing` counts.
 
 A plan may have 10,000 paths and 50,000 groups. A group may have 32 windows and 40 legs, and a leg
 or a stay may take a week. A session may have 16 cursors. With 50,000 groups that walk 8 legs each,

@@ -3,7 +3,7 @@
 import ./alternatives { Alternative, alternatives_in, fits_in }
 import ./contributors { Visitor, may_be_in }
 import ./crowding { Jam }
-import ./draft { Basis, Draft }
+import ./draft { Basis, Draft, Sight }
 import ./group { Group }
 import ./minute { Minute }
 import ./occupancy { Occupancy }
@@ -47,11 +47,11 @@ pub fn Cursor.new(subject: Subject, draft: Draft, committed: Plan) -> Cursor {
   source: Source = match subject {
     :paths => :paths(Listing {
       plan,
-      changed: Map.of(draft.paths.keys(), name => (name, draft.path_basis(committed, name))),
+      changed: Map.of(draft.paths.keys(), name => (name, draft.path_sight(committed, name))),
     })
     :groups => :groups(Listing {
       plan,
-      changed: Map.of(draft.groups.keys(), name => (name, draft.group_basis(committed, name))),
+      changed: Map.of(draft.groups.keys(), name => (name, draft.group_sight(committed, name))),
     })
     :occupancy(path, period) => :occupancy(Timeline {
       capacity: draft.path(committed, path),
@@ -151,22 +151,22 @@ spec fn Source.has_given_all(self, rows: [Row], question: Question) -> Bool {
 
 // ## Paths and groups
 
-// The place in a table, which is listed in the order of its names. `changed` has the basis of each
+// The place in a table, which is listed in the order of its names. `changed` has the sight of each
 // row that the session has changed, and any other row is the committed one.
-type Listing<T> { plan: Plan, changed: Map<Name, Basis<T>>, last: Name? = none }
+type Listing<T> { plan: Plan, changed: Map<Name, Sight<T>>, last: Name? = none }
 
 fn next_path(edit listing: Listing<Capacity>) -> Row? {
   [(name, capacity)] =
     listing.plan.paths.all().after(listing.last).limit(1).to_list() else return none
   listing.last = name
-  :path(name, capacity, listing.changed.get(name) else :row(capacity))
+  :path(name, capacity, listing.changed.get(name) else :look(capacity))
 }
 
 fn next_group(edit listing: Listing<Group>) -> Row? {
   [(name, group)] =
     listing.plan.groups.all().after(listing.last).limit(1).to_list() else return none
   listing.last = name
-  :group(name, group, listing.changed.get(name) else :row(group))
+  :group(name, group, listing.changed.get(name) else :look(group))
 }
 
 // ## Occupancy

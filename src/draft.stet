@@ -9,7 +9,14 @@ import ./units { Capacity, Name }
 // that was already out of date, and then no committed row matches it.
 pub type Basis<T> = row(T?) | stale
 
-pub data Change<T> { basis: Basis<T>, now: T? }
+// What being shown a row tells a steward of the committed one, which their own change may hide.
+pub type Sight<T> = look(T?) | hidden(Basis<T>)
+
+pub data Change<T> {
+  basis: Basis<T>,
+  now: T?,
+  has_line: Bool = false,  // whether a PATH or GROUP line went into it
+}
 
 pub fn Change.is_up_to_date<T: Equal + Copy>(self, committed: T?) -> Bool {
   @basis == :row(committed)
@@ -39,16 +46,19 @@ pub fn Draft.find_group(self, committed: Plan, name: Name) -> Group? {
   if @groups.get(name) is some(change) { change.now } else { committed.groups.get(name) }
 }
 
-// Returns what the session's view of a path comes from. Its own change hides the committed row, so
-// that only counts if the change was made from it.
-pub fn Draft.path_basis(self, committed: Plan, name: Name) -> Basis<Capacity> {
-  current: Basis<Capacity> = :row(committed.paths.get(name))
-  if @paths.get(name) is some(change) and change.basis != current { :stale } else { current }
+pub fn Draft.path_sight(self, committed: Plan, name: Name) -> Sight<Capacity> {
+  sight_through(@paths.get(name), committed.paths.get(name))
 }
 
-pub fn Draft.group_basis(self, committed: Plan, name: Name) -> Basis<Group> {
-  current: Basis<Group> = :row(committed.groups.get(name))
-  if @groups.get(name) is some(change) and change.basis != current { :stale } else { current }
+pub fn Draft.group_sight(self, committed: Plan, name: Name) -> Sight<Group> {
+  sight_through(@groups.get(name), committed.groups.get(name))
+}
+
+// The committed row only shows through a MOVE or SHIFT that's up to date.
+fn sight_through<T: Equal + Copy>(own: Change<T>?, committed: T?) -> Sight<T> {
+  change = own else return :look(committed)
+  if change.basis != :row(committed) { return :hidden(:stale) }
+  if change.has_line or change.now is none { :hidden(change.basis) } else { :look(committed) }
 }
 
 // Whether `after` is `before` with all of these changes, and no others.
@@ -140,8 +150,34 @@ fn out_of_date<T: Equal + Copy>(
   names.sorted()
 }
 
+// Whether this is `before`, except that some changes may have become stale.
+pub spec fn Draft.has_changes_of(self, before: Draft) -> Bool {
+  every name: Name {
+    (@paths.get(name) == before.paths.get(name)
+        or @paths.get(name) == before.paths.get(name)?.as_stale())
+      and (@groups.get(name) == before.groups.get(name)
+        or @groups.get(name) == before.groups.get(name)?.as_stale())
+  }
+}
+
+spec fn Change.as_stale<T: Copy>(self) -> Change<T> { Change { ..self, basis: :stale } }
+
+// A change that was in conflict stays so, even if the other steward takes theirs back.
+pub fn Draft.note_conflicts(edit self, conflicts: Conflicts) {
+  for name in conflicts.paths {
+    if edit @paths.get(name) is some(change) { change.basis = :stale }
+  }
+
+  for name in conflicts.groups {
+    if edit @groups.get(name) is some(change) { change.basis = :stale }
+  }
+}
+
 // ## Making changes
 // In each of these, `seen` is the committed row as the steward knows it.
+
+// What kind of request changes a group: a GROUP line, or else a MOVE, SHIFT or DROP.
+pub type Via = line | other
 
 // Whether this is `before` with one path changed to `now`. Its basis is the committed row at the
 // first change, until the steward makes one with any other row in mind. Then it's stale for good.
@@ -157,6 +193,7 @@ pub spec fn Draft.sets_path(
   @paths.get(name) is some(change)
     and change.now == now
     and change.basis == (if seen == basis { basis } else { :stale })
+    and change.has_line == (now is not none or before.paths.get(name)?.has_line == true)
     and (every other: Name {
       other == name or @paths.get(other) == before.paths.get(other)
     })
@@ -170,11 +207,13 @@ pub spec fn Draft.sets_group(
   name: Name,
   now: Group?,
   seen: Basis<Group>,
+  via: Via,
 ) -> Bool {
   basis = before.groups.get(name)?.basis else :row(committed.groups.row(name))
   @groups.get(name) is some(change)
     and change.now == now
     and change.basis == (if seen == basis { basis } else { :stale })
+    and change.has_line == (via is :line or before.groups.get(name)?.has_line == true)
     and (every other: Name {
       other == name or @groups.get(other) == before.groups.get(other)
     })
@@ -196,7 +235,7 @@ pub spec fn Draft.moves(
     and moved.size == group.size
     and moved.windows == group.windows
     and moved.route == group.route
-    and @sets_group(before, committed, name, moved, seen)
+    and @sets_group(before, committed, name, moved, seen, :other)
 }
 
 pub spec fn Draft.shifts(
@@ -243,6 +282,7 @@ pub fn Draft.set_path(
   edit change =
     @paths.get_or_insert(name, Change { basis: :row(committed.paths.get(name)), now: none })
   change.now = capacity
+  if capacity is not none { change.has_line = true }
   if seen != change.basis { change.basis = :stale }
 }
 
@@ -252,9 +292,10 @@ pub fn Draft.set_group(
   name: Name,
   take group: Group?,
   seen: Basis<Group>,
+  via: Via,
 ) {
   claim succeeds == (old self).has_room_for_group(name)
-  claim if succeeds { @sets_group(old self, committed, name, old group, seen) }
+  claim if succeeds { @sets_group(old self, committed, name, old group, seen, via) }
   claim if fails { identical(self, old self) }
 
   if not @groups.has(name) and @groups.size >= 2 * max_groups {
@@ -264,6 +305,7 @@ pub fn Draft.set_group(
   edit change =
     @groups.get_or_insert(name, Change { basis: :row(committed.groups.get(name)), now: none })
   change.now = group
+  if via is :line { change.has_line = true }
   if seen != change.basis { change.basis = :stale }
 }
 
@@ -273,7 +315,7 @@ pub fn Draft.move(edit self, committed: Plan, name: Name, departure: Minute, see
   claim if fails { identical(self, old self) }
 
   moved = @group(committed, name).departing_at(departure) else fail Refusal.window
-  @set_group(committed, name, moved, seen)
+  @set_group(committed, name, moved, seen, :other)
 }
 
 pub fn Draft.shift(edit self, committed: Plan, name: Name, minutes: Int, seen: Basis<Group>) {

@@ -194,6 +194,9 @@ data Pending {
   // it assumed.
   shown_paths: Map<Int, List<Int?>> = Map(),
   shown_parties: Map<Int, List<Party?>> = Map(),
+  // The rows that were in a conflict, and haven't been looked at since.
+  warned_paths: Set<Int> = Set(),
+  warned_parties: Set<Int> = Set(),
 }
 
 fn Pending.over(self, committed: World) -> World {
@@ -230,17 +233,33 @@ fn Pending.set_party(edit self, committed: World, id: Int, party: Party?) -> Tex
 fn Pending.see_path(edit self, committed: World, id: Int) {
   @shown_paths[id] = @assumed_paths.filter(each => each.0 == id).map(each => each.1)
   @shown_paths[id].push(committed.capacities.get(id))
-  if @paths.has(id) { @shown_paths[id].push(@paths[id].0) }
+  if @paths.has(id) {
+    @shown_paths[id].push(@paths[id].0)
+  } else {
+    _ = @warned_paths.swap_remove(id)
+  }
 }
 
 fn Pending.see_party(edit self, committed: World, id: Int) {
   @shown_parties[id] = @assumed_parties.filter(each => each.0 == id).map(each => each.1)
   @shown_parties[id].push(committed.parties.get(id))
-  if @parties.has(id) { @shown_parties[id].push(@parties[id].0) }
+  if @parties.has(id) {
+    @shown_parties[id].push(@parties[id].0)
+  } else {
+    _ = @warned_parties.swap_remove(id)
+  }
 }
 
 fn Pending.begin_again(edit self, committed: World) -> Text {
-  self = Pending { at_begin: committed, shown_paths: @shown_paths, shown_parties: @shown_parties }
+  self = Pending {
+    ..self,
+    paths: Map(),
+    parties: Map(),
+    assumed_paths: [],
+    assumed_parties: [],
+    at_begin: committed,
+  }
+
   "OK"
 }
 
@@ -248,16 +267,20 @@ fn Pending.commit(edit self, edit committed: World) -> Text {
   var paths = List<Text>(), groups = List<Text>()
   for id, (was, _) in @paths {
     row = committed.capacities.get(id)
-    if was != row or @assumed_paths.any(each => each.0 == id and each.1 != row) {
-      if @shown_paths.has(id) { @shown_paths[id] = [row] }
+    if was != row
+        or @warned_paths.has(id)
+        or @assumed_paths.any(each => each.0 == id and each.1 != row) {
+      @warned_paths.add(id)
       paths.push("path p{id}")
     }
   }
 
   for id, (was, _) in @parties {
     row = committed.parties.get(id)
-    if was != row or @assumed_parties.any(each => each.0 == id and each.1 != row) {
-      if @shown_parties.has(id) { @shown_parties[id] = [row] }
+    if was != row
+        or @warned_parties.has(id)
+        or @assumed_parties.any(each => each.0 == id and each.1 != row) {
+      @warned_parties.add(id)
       groups.push("group g{id}")
     }
   }

@@ -1,7 +1,7 @@
 // What a cursor gives, and how it's written.
 import ./alternatives { Alternative }
 import ./crowding { Jam }
-import ./draft { Basis }
+import ./draft { Sight }
 import ./group { Group }
 import ./minute { Minute }
 import ./occupancy { Count }
@@ -9,8 +9,8 @@ import ./syntax
 import ./units { Capacity, GroupSize, Name }
 
 pub type Row =
-  | path(Name, Capacity, Basis<Capacity>)
-  | group(Name, Group, Basis<Group>)
+  | path(Name, Capacity, Sight<Capacity>)
+  | group(Name, Group, Sight<Group>)
   | minute(Minute, Count, Capacity)
   | bottleneck(path: Name, Jam, Capacity)
   | contributor(Name, GroupSize)

@@ -1,23 +1,28 @@
 // The committed paths and groups, as one steward last saw them. A change that's made from an older
 // row than the committed one could undo someone else's, so it mustn't be committed.
-import ./draft { Basis, Draft }
+import ./draft { Basis, Draft, Sight }
 import ./group { Group }
+import ./memory { Memory, after_sight, basis_of }
 import ./plan { Plan }
-import ./refusal { Refusal }
+import ./refusal { Conflicts }
 import ./row { Row }
 import ./units { Capacity, Name }
 
-pub data Seen { paths: Map<Name, Basis<Capacity>> = Map(), groups: Map<Name, Basis<Group>> = Map() }
+pub data Seen {
+  paths: Map<Name, Memory<Capacity>> = Map(),
+  groups: Map<Name, Memory<Group>> = Map(),
+  conflict_count: Int = 0,  // This tells whether a cursor is older than a conflict.
+}
 
 pub fn Seen.size(self) -> Int { @paths.size + @groups.size }
 
 // A steward who hasn't seen the path is taken to know it as it is in `otherwise`.
 pub fn Seen.path(self, name: Name, otherwise: Plan) -> Basis<Capacity> {
-  @paths.get(name) else :row(otherwise.paths.get(name))
+  basis_of(@paths.get(name), otherwise.paths.get(name))
 }
 
 pub fn Seen.group(self, name: Name, otherwise: Plan) -> Basis<Group> {
-  @groups.get(name) else :row(otherwise.groups.get(name))
+  basis_of(@groups.get(name), otherwise.groups.get(name))
 }
 
 // A row that's forgotten could be overwritten, however it has changed.
@@ -28,37 +33,38 @@ pub spec fn Seen.has_forgotten_nothing(self, earlier: Seen) -> Bool {
   }
 }
 
-pub fn Seen.note_row(edit self, row: Row) {
-  if row is :path(name, _, basis) { @paths[name] = basis }
-  if row is :group(name, _, basis) { @groups[name] = basis }
+pub fn Seen.note_path(edit self, name: Name, sight: Sight<Capacity>, conflict_count: Int) {
+  @paths[name] = after_sight(@paths.get(name), sight, conflict_count)
+}
+
+pub fn Seen.note_group(edit self, name: Name, sight: Sight<Group>, conflict_count: Int) {
+  @groups[name] = after_sight(@groups.get(name), sight, conflict_count)
+}
+
+pub fn Seen.note_row(edit self, row: Row, conflict_count: Int) {
+  if row is :path(name, _, sight) { @note_path(name, sight, conflict_count) }
+  if row is :group(name, _, sight) { @note_group(name, sight, conflict_count) }
 }
 
 // Alternatives are worked out from the group, so any later change to it is a conflict. But they
 // don't show it, so they excuse no earlier one.
 pub fn Seen.note_alternatives(edit self, name: Name, otherwise: Plan) {
-  @groups[name] = @group(name, otherwise)
+  @note_group(name, :hidden(@group(name, otherwise)), @conflict_count)
 }
 
 // A steward's own commit doesn't put them out of date.
 pub fn Seen.note_commit(edit self, draft: Draft) {
   for name, change in draft.paths {
-    if @paths.has(name) { @paths[name] = :row(change.now) }
+    if @paths.has(name) { @paths[name] = :known(:row(change.now)) }
   }
 
   for name, change in draft.groups {
-    if @groups.has(name) { @groups[name] = :row(change.now) }
+    if @groups.has(name) { @groups[name] = :known(:row(change.now)) }
   }
 }
 
-// A steward who has been told of a conflict can start again, without meeting the same one. A later
-// change is another conflict.
-pub fn Seen.note_refusal(edit self, refusal: Refusal, committed: Plan) {
-  :conflict(conflicts) = refusal else return
-  for name in conflicts.paths {
-    if @paths.has(name) { @paths[name] = :row(committed.paths.get(name)) }
-  }
-
-  for name in conflicts.groups {
-    if @groups.has(name) { @groups[name] = :row(committed.groups.get(name)) }
-  }
+pub fn Seen.note_conflicts(edit self, conflicts: Conflicts) {
+  @conflict_count += 1
+  for name in conflicts.paths { @paths[name] = :warned(@conflict_count) }
+  for name in conflicts.groups { @groups[name] = :warned(@conflict_count) }
 }

@@ -36,7 +36,7 @@ test "a capacity that was shown before it changed can't be overwritten" {
   office.run(["BEGIN", "PATH road 600", "COMMIT"], "bilal")
   office.run(["BEGIN", each("PATH road 1100", "DROP PATH road")])
   expect office.send("COMMIT") == "ERR conflict path road"
-  office.run(["ROLLBACK", "BEGIN", "PATH road 700", "COMMIT"])
+  office.run(["ROLLBACK", "SHOW PATH road", "BEGIN", "PATH road 700", "COMMIT"])
 }
 
 test "a name that was shown to be free can't be taken from a steward who has used it since" {
@@ -63,7 +63,7 @@ test "without a look, a move made since BEGIN can be added to, but not overwritt
   expect office.departure("far", "bilal") == departure
 }
 
-test "a steward who has been shown the move, or told of it, may overwrite it" {
+test "a steward who has been shown the move, before a conflict or after it, may overwrite it" {
   var office = sample_office()
   office.run(["BEGIN", "SHOW GROUP far"])
   office.delay_far()
@@ -72,7 +72,7 @@ test "a steward who has been shown the move, or told of it, may overwrite it" {
   } else {
     office.run([resized_far()])
     expect office.send("COMMIT") == "ERR conflict group far"
-    office.run(["ROLLBACK", "BEGIN"])
+    office.run(["ROLLBACK", "SHOW GROUP far", "BEGIN"])
   }
 
   office.run([resized_far(), "COMMIT"])
@@ -182,9 +182,9 @@ test "a refused COMMIT stays refused, though the move has been taken back" {
 
 test "after a conflict, only a new look at the committed row will do" {
   var office = sample_office()
-  office.run(["BEGIN", "SHIFT far 5"])
+  office.run(["SHOW GROUP far"])
   office.delay_far()
-  office.run(["DECLARE old GROUPS"])
+  office.run(["DECLARE old GROUPS", "BEGIN", "SHIFT far 5"])
   expect office.send("COMMIT") == "ERR conflict group far"
   (between, is_look) = each(
     ("SHOW GROUP far;ROLLBACK", false),
@@ -269,6 +269,7 @@ test "an alternative that was offered before another steward's move can't undo t
     office.run(["BEGIN", "MOVE far {at("06:35")}"])
     expect office.send("COMMIT") == reply
     _ = office.send("ROLLBACK")
+    office.run(["SHOW GROUP far"])
   }
 }
 
@@ -379,7 +380,6 @@ test "a commit only replaces a version of a row that its steward knew of" (
           latest = plan.paths.get("a") else plan.groups.get("a")?.size else panic("a version")
         }
 
-        if reply.starts_with("ERR conflict") { known.add(latest) }
         if act is :reconnect {
           office.disconnect()
           (known, has_looked) = (Set(), false)

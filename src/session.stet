@@ -3,6 +3,7 @@
 import cores
 import ./cursor { Cursor }
 import ./draft { Draft }
+import ./memory { after_sight }
 import ./plan { Plan }
 import ./protocol { Edit, Query }
 import ./refusal { Refusal }
@@ -19,7 +20,7 @@ const max_seen = 250_000  // four of the largest plans, with no name in common
 
 pub type Session {
   transaction: Transaction? = none,
-  cursors: Map<Name, Cursor> = Map(),
+  cursors: Map<Name, OpenCursor> = Map(),
   seen: Seen = Seen {},
 }
   claim @seen.size() <= 251_000  // One FETCH may pass the limit.
@@ -28,6 +29,9 @@ pub type Session {
 // is refused, the rest can't be committed until the steward says RESUME.
 type Transaction { at_begin: Plan, draft: Draft = Draft(), is_incomplete: Bool = false }
 
+// `conflict_count` is the session's when the cursor was declared.
+type OpenCursor { cursor: Cursor, conflict_count: Int }
+
 pub fn Session.new() -> Session { Session {} }
 
 pub spec fn Session.draft(self) -> Draft? { @transaction?.draft }
@@ -35,6 +39,12 @@ pub spec fn Session.draft(self) -> Draft? { @transaction?.draft }
 // Whether a transaction is open, and no line of it has been refused since BEGIN or RESUME.
 pub spec fn Session.may_commit(self) -> Bool {
   @transaction is some(transaction) and not transaction.is_incomplete
+}
+
+// Whether the transaction is as it was, except that a conflict may have made some changes stale.
+pub spec fn Session.has_transaction_of(self, earlier: Session) -> Bool {
+  before = earlier.draft() else return @draft() is none
+  @draft() is some(draft) and draft.has_changes_of(before) and @may_commit() == earlier.may_commit()
 }
 
 // Returns the reply to a line. `commit` has to save the whole draft, or else fail.
@@ -59,7 +69,7 @@ pub fn Session.respond<E>(
         @is_held_back(old self)
       }
       :resume => identical(@draft(), (old self).draft()) and @may_commit() == (@draft() is not none)
-      :commit => @draft() is none or identical(@transaction, old @transaction)
+      :commit => @draft() is none or @has_transaction_of(old self)
       :rollback => @draft() is none
       :query(_) => identical(@transaction, old @transaction)
     }
@@ -88,7 +98,7 @@ pub fn Session.respond<E>(
       :begin => @begin(committed)
       :change(change) => @stage(change, committed) catch refusal { @refuse_line(refusal) }
       :resume => @resume()
-      :commit => @commit(committed, commit)
+      :commit => @commit(commit)
       :rollback => @rollback()
       :query(query) => @answer(query, committed)
     }
@@ -130,8 +140,9 @@ spec fn Session.has_staged(self, earlier: Session, change: Edit, committed: Plan
     :set_path(name, now) => draft.sets_path(before, committed, name, now, seen.path(name, at_begin))
     :drop_path(name) => draft.sets_path(before, committed, name, none, seen.path(name, at_begin))
     :set_group(name, now) =>
-      draft.sets_group(before, committed, name, now, seen.group(name, at_begin))
-    :drop_group(name) => draft.sets_group(before, committed, name, none, seen.group(name, at_begin))
+      draft.sets_group(before, committed, name, now, seen.group(name, at_begin), :line)
+    :drop_group(name) =>
+      draft.sets_group(before, committed, name, none, seen.group(name, at_begin), :other)
     :move(name, departure) =>
       draft.moves(before, committed, name, departure, seen.group(name, at_begin))
     :shift(name, minutes) =>
@@ -156,11 +167,11 @@ fn Session.stage(edit self, change: Edit, committed: Plan) -> Text {
     }
     :set_group(name, group) => {
       for path in group.route.paths() { _ = draft.path(committed, path) }
-      draft.set_group(committed, name, group, @seen.group(name, at_begin))
+      draft.set_group(committed, name, group, @seen.group(name, at_begin), :line)
     }
     :drop_group(name) => {
       _ = draft.group(committed, name)
-      draft.set_group(committed, name, none, @seen.group(name, at_begin))
+      draft.set_group(committed, name, none, @seen.group(name, at_begin), :other)
     }
     :move(name, departure) => draft.move(committed, name, departure, @seen.group(name, at_begin))
     // A shift adds to any move that was made since BEGIN, so it needs no look at the group first.
@@ -177,16 +188,18 @@ fn Session.resume(edit self) -> Text {
 }
 
 // If the commit is refused, the transaction stays open, so that the steward can mend it.
-fn Session.commit<E>(edit self, committed: Plan, commit: fn(Draft) fails Refusal | E) -> Text {
-  // It only brings the steward up to date on their own changes, or on the rows in conflict.
+fn Session.commit<E>(edit self, commit: fn(Draft) fails Refusal | E) -> Text {
+  // It only brings the steward up to date on their own changes, or warns them of the rows in
+  // conflict.
   claim every name: Name {
     if @seen.paths.get(name) != (old @seen).paths.get(name) {
       if succeeds {
-        (old self).draft()?.paths.get(name) is some(own) and @seen.paths.get(name) == :row(own.now)
+        (old self).draft()?.paths.get(name) is some(own)
+          and @seen.paths.get(name) == :known(:row(own.now))
       } else {
         fails Refusal(:conflict(conflicts))
           and conflicts.paths.has(name)
-          and @seen.paths.get(name) == :row(committed.paths.row(name))
+          and @seen.paths.get(name) == :warned(@seen.conflict_count)
       }
     }
   }
@@ -195,19 +208,23 @@ fn Session.commit<E>(edit self, committed: Plan, commit: fn(Draft) fails Refusal
     if @seen.groups.get(name) != (old @seen).groups.get(name) {
       if succeeds {
         (old self).draft()?.groups.get(name) is some(own)
-          and @seen.groups.get(name) == :row(own.now)
+          and @seen.groups.get(name) == :known(:row(own.now))
       } else {
         fails Refusal(:conflict(conflicts))
           and conflicts.groups.has(name)
-          and @seen.groups.get(name) == :row(committed.groups.row(name))
+          and @seen.groups.get(name) == :warned(@seen.conflict_count)
       }
     }
   }
 
-  transaction = @transaction else fail Refusal.no_transaction
+  edit transaction = @transaction else fail Refusal.no_transaction
   if transaction.is_incomplete { fail Refusal.incomplete }
   commit(transaction.draft) catch Refusal(refusal) {
-    @seen.note_refusal(refusal, committed)
+    if refusal is :conflict(conflicts) {
+      transaction.draft.note_conflicts(conflicts)
+      @seen.note_conflicts(conflicts)
+    }
+
     fail refusal
   }
 
@@ -235,12 +252,20 @@ spec fn Session.has_noted(self, earlier: Session, query: Query, committed: Plan)
   unseen = earlier.transaction?.at_begin else committed
   query is :fetch(_, _) or every name: Name {
     (if query == :show_path(name) {
-      @seen.paths.get(name) == draft.path_basis(committed, name)
+      @seen.paths.get(name) == after_sight(
+        earlier.seen.paths.get(name),
+        draft.path_sight(committed, name),
+        @seen.conflict_count,
+      )
     } else {
       @seen.path(name, unseen) == earlier.seen.path(name, unseen)
     })
       and (if query == :show_group(name) {
-        @seen.groups.get(name) == draft.group_basis(committed, name)
+        @seen.groups.get(name) == after_sight(
+          earlier.seen.groups.get(name),
+          draft.group_sight(committed, name),
+          @seen.conflict_count,
+        )
       } else {
         @seen.group(name, unseen) == earlier.seen.group(name, unseen)
       })
@@ -266,7 +291,9 @@ fn Session.answer(edit self, query: Query, committed: Plan) -> Text {
   claim if succeeds and query is :fetch(name, count) {
     (old @cursors).get(name) is some(before)
       and @cursors.get(name) is some(after)
-      and any page(rows) returned text { result == text and after.has_fetched(before, rows, count) }
+      and any page(rows) returned text {
+        result == text and after.cursor.has_fetched(before.cursor, rows, count)
+      }
   }
 
   if @has_seen_too_much() and query is not :close(_) {
@@ -277,11 +304,11 @@ fn Session.answer(edit self, query: Query, committed: Plan) -> Text {
   draft = if @transaction is some(transaction) { transaction.draft } else { unchanged }
   match query {
     :show_path(name) => {
-      @seen.paths[name] = draft.path_basis(committed, name)
+      @seen.note_path(name, draft.path_sight(committed, name), @seen.conflict_count)
       "OK PATH {name} {draft.path(committed, name)}"
     }
     :show_group(name) => {
-      @seen.groups[name] = draft.group_basis(committed, name)
+      @seen.note_group(name, draft.group_sight(committed, name), @seen.conflict_count)
       "OK GROUP {name} {syntax.group_text(draft.group(committed, name))}"
     }
     :declare(name, subject) => {
@@ -290,8 +317,8 @@ fn Session.answer(edit self, query: Query, committed: Plan) -> Text {
       }
 
       // In a large plan this takes a while, and other stewards are served meanwhile.
-      @cursors[name] =
-        cores.compute(() => Cursor(subject, draft, committed)) else fail Refusal.canceled
+      cursor = cores.compute(() => Cursor(subject, draft, committed)) else fail Refusal.canceled
+      @cursors[name] = OpenCursor { cursor, conflict_count: @seen.conflict_count }
       if subject is :alternatives(group) {
         @seen.note_alternatives(group, @transaction?.at_begin else committed)
       }
@@ -299,9 +326,9 @@ fn Session.answer(edit self, query: Query, committed: Plan) -> Text {
       "OK"
     }
     :fetch(name, count) => {
-      edit cursor = @cursors.get(name) else fail Refusal.missing("cursor", name)
-      rows = cursor.fetch(count)
-      for row in rows { @seen.note_row(row) }
+      edit open = @cursors.get(name) else fail Refusal.missing("cursor", name)
+      rows = open.cursor.fetch(count)
+      for row in rows { @seen.note_row(row, open.conflict_count) }
       page(rows)
     }
     :close(name) => {

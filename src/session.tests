@@ -168,7 +168,7 @@ test "of two stewards who shift one group, the second is told, and neither shift
   expect office.send("COMMIT") == "ERR conflict group far"
   office.run(["SHIFT far 1"])
   expect office.send("COMMIT") == "ERR conflict group far"
-  office.run(["ROLLBACK", "BEGIN", "SHIFT far 10", "COMMIT"])
+  office.run(["ROLLBACK", "SHOW GROUP far", "BEGIN", "SHIFT far 10", "COMMIT"])
   expect office.departure("far") == "07:00"
 }
 

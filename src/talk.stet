@@ -74,7 +74,7 @@ fn respond(edit session: Session, line: [u8], steward: Str) -> Text {
     if commit returned _ {
       result.starts_with("OK ") and session.draft() is none
     } else {
-      result.starts_with("ERR ") and identical(session.draft(), (old session).draft())
+      result.starts_with("ERR ") and session.has_transaction_of(old session)
     }
   }
 

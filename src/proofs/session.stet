@@ -34,7 +34,8 @@ pub fn shown_group_is_not_lost(
 
   session.take_turn(look)
   for turn in later {
-    invariant session.seen.groups.get(name) is some(seen) and (seen is :stale or seen == shown)
+    invariant session.seen.groups.get(name) is some(seen)
+      and (seen is :warned(_) | :known(:stale) or seen == :known(shown))
     invariant if session.draft()?.groups.get(name) is some(change) {
       change.basis is :stale or change.basis == shown
     }
@@ -64,7 +65,8 @@ pub fn shown_path_is_not_lost(
 
   session.take_turn(look)
   for turn in later {
-    invariant session.seen.paths.get(name) is some(seen) and (seen is :stale or seen == shown)
+    invariant session.seen.paths.get(name) is some(seen)
+      and (seen is :warned(_) | :known(:stale) or seen == :known(shown))
     invariant if session.draft()?.paths.get(name) is some(change) {
       change.basis is :stale or change.basis == shown
     }
