@@ -1,5 +1,7 @@
 import ./minute
-import ./office { Office, at, far_route, group_line, near_route, sample_office }
+import ./office {
+  Office, at, far_route, group_line, near_route, one_path_office, sample_office, short_trip,
+}
 
 fn Office.delay_far(edit self) { @run(["BEGIN", "SHIFT far +60", "COMMIT"], "bilal") }
 
@@ -148,6 +150,82 @@ test "a session that has seen too many names can read no more, but can still com
 
   office.run(["CLOSE c", "SHIFT far 5", "COMMIT"])
   expect office.departure("far", "bilal") == "06:40"
+}
+
+// ## Replacing a group
+
+test "a new group can't replace one of the same name that was added after the listing" {
+  var office = one_path_office()
+  expect office.rows("GROUPS") == []
+  expect office.attempt([short_trip("b", 300)], "bilal") == "OK 1"
+  expect office.attempt([short_trip("b", 20)]) == "ERR conflict group b"
+  expect office.rows("GROUPS") == [short_trip("b", 300)]
+}
+
+test "committing a line is a look, so a later change by another steward is a conflict" {
+  var office = sample_office()
+  expect office.attempt([resized_far(), "SHIFT far 1"]) == "OK 1"
+  expect office.attempt(["PATH road 600", "SHIFT far 60"], "bilal") == "OK 2"
+  expect office.attempt(["PATH road 1100", each(resized_far(), "SHIFT far 5")])
+    == "ERR conflict path road group far"
+}
+
+test "committing a MOVE or a SHIFT isn't a look, and doesn't spoil one" {
+  var office = sample_office()
+  (steward, reply) = each(("amina", "OK 1"), ("bilal", "ERR conflict group far"))
+  expect office.attempt([each("SHIFT far 5", "MOVE far {at("06:35")}")], steward) == "OK 1"
+  expect office.attempt([resized_far()], steward) == reply
+}
+
+test "a file can be reloaded, and only the GROUP lines that differ need a look" {
+  var office = sample_office()
+  file = [
+    "PATH road 900",
+    "DROP GROUP near",
+    group_line("near", 300, "06:00", near_route),
+    resized_far(),
+  ]
+  expect office.attempt(file, "bilal") == "ERR conflict group far"
+  office.run(["SHOW GROUP far"], "bilal")
+  expect office.attempt(file, "bilal") == "OK 3"
+}
+
+test "a GROUP line with no look before it has to leave the group exactly as it is" {
+  var office = sample_office()
+  same = group_line("far", 250, "06:30", far_route)
+  (lines, is_accepted) = each(
+    ("{same};SHIFT far 5", false),
+    ("{same};DROP GROUP far", false),
+    ("{same};SHOW GROUP far;{resized_far()}", false),
+    ("{same};DECLARE c GROUPS;ROLLBACK;BEGIN;FETCH c 9;{resized_far()}", false),
+    ("DROP GROUP far;SHOW GROUP far;ROLLBACK;BEGIN;{resized_far()}", false),
+    ("DECLARE c GROUPS;{same};FETCH c 9;{resized_far()}", false),
+    ("DECLARE c ALTERNATIVES far;SHIFT far 5;COMMIT;BEGIN;{resized_far()}", false),
+    ("{resized_far()};{same};SHIFT far 5;SHIFT far -5", true),
+    ("{same};COMMIT;BEGIN;{resized_far()}", true),
+    ("SHIFT far 5;SHOW GROUP far;{resized_far()}", true),
+    ("SHOW GROUP far;{same};SHOW GROUP far;{resized_far()}", true),
+  )
+  expect office.attempt(lines.split(';').map(line => copy line), "bilal")
+    == if is_accepted { "OK 1" } else { "ERR conflict group far" }
+}
+
+test "one's own shift doesn't bring an old cursor's row up to date" {
+  var office = sample_office()
+  office.disconnect()
+  office.run(["DECLARE c GROUPS"])
+  office.delay_far()
+  expect office.attempt(["SHIFT far 5", "FETCH c 9"]) == "OK 1"
+  expect office.attempt([resized_far()]) == "ERR conflict group far"
+}
+
+test "a row that one has committed but never been shown still has to be as it was at BEGIN" {
+  var office = sample_office()
+  office.delay_far()
+  office.run(["BEGIN"])
+  expect office.attempt(["SHIFT far -60"], "bilal") == "OK 1"
+  office.run([resized_far()])
+  expect office.send("COMMIT") == "ERR conflict group far"
 }
 
 // ## After a conflict
