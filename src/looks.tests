@@ -1,5 +1,6 @@
 // A steward sends any requests about one path or group, which a rival changes meanwhile. It has few
 // values, so it's often changed back, or sent again as it is.
+import ./group { Group }
 import ./office { Office, at, one_path_office, short_trip }
 
 type Act =
@@ -78,4 +79,37 @@ test "after a conflict, every change is one until the steward has looked afresh"
   // Whatever has happened, one look is enough.
   for act in [Act.rollback, :show, :small] { _ = office.play(kind, act) }
   expect office.send("COMMIT") == "OK 1"
+}
+
+test "a GROUP line only changes a group that its steward has seen as it is" (
+  rounds: List<[Act; 32]>,
+) {
+  var office = one_path_office(), is_hidden = false
+  var known: Group? = none, in_cursor: Group? = none, known_at_lines = List<Group?>()
+  office.run(["BEGIN"])
+  for act in rounds.flat_map(round => copy round[..]) {
+    before = office.state.plan.groups.get("a")
+    reply = office.play("GROUP", act)
+    after = office.state.plan.groups.get("a")
+    match act {
+      :show if not is_hidden => known = before
+      :declare => in_cursor = if is_hidden { none } else { before }
+      :fetch if reply.starts_with("GROUP a") => known = in_cursor else known
+      :small | :large | :drop if reply == "OK" => {
+        is_hidden = true
+        if act is not :drop { known_at_lines.push(known) }
+      }
+      :commit | :rollback | :reconnect if not reply.starts_with("ERR conflict") => {
+        if before is not none and after != before {
+          expect known_at_lines.all(row => row == before)
+        }
+
+        if act is :commit and (known == before or not known_at_lines.is_empty()) { known = after }
+        if act is :reconnect { known = none }
+        (is_hidden, known_at_lines) = (false, [])
+      }
+      :commit => expect after == before
+      else => {}
+    }
+  }
 }
