@@ -11,16 +11,9 @@ SPEC.md is a short brief. These are the readings that were chosen, each on the c
   with both directions counted together.
 - **May a group that has already left be moved?** Yes. The server plans, and doesn't know where
   anyone really is, so it never looks at the clock.
-- **Which changes "couldn't I have seen" (rule 5)?** Any that were committed after the row that this
-  connection last gave me, however long ago, or after `BEGIN` if it gave me none.
 
 These are still to be decided, and what's built isn't the cautious choice.
 
-- **Should replacing a row need a look at it first?** Today a line replaces whatever was there at
-  `BEGIN` if this connection never gave me that row. That goes for a line from a file or another
-  connection, one that I committed myself earlier, a name that was absent from a listing, and a
-  capacity read from `OCCUPANCY`. Needing a look would catch them all, but a script that reloads a
-  file would then have to list the plan first. Or lines could carry a version.
 - **Should each steward have a share of the memory?** Today only a session's names, cursors and
   changes are counted. One steward with many connections, or with several cursors over a large
   transaction, can use it all up, and it may be another's connection that's then reset.
@@ -38,6 +31,8 @@ These are still to be decided, and what's built isn't the cautious choice.
 7. Only a steward can read or change the plan.
 8. A conflict leaves the plan alone, and names only rows that are in conflict.
 9. Sending a refused transaction again, with no look in between, never gets it past a conflict.
+10. My `GROUP` line never changes a committed group unless I've seen it as it now is, my own changes
+    aside.
 
 ## Other rules
 - A leg takes at least a minute, and a stay may take none. A group that's staying is on no path.
@@ -48,8 +43,11 @@ These are still to be decided, and what's built isn't the cautious choice.
 - Windows are checked at each change, and capacities only at the commit, so groups can swap times.
 - A session reads the latest committed plan, even in a transaction. So an alternative isn't
   reserved, and another steward may take the room first.
-- Declaring `ALTERNATIVES` for a group that I haven't seen counts as seeing it as it was at `BEGIN`,
-  or as it is now if no transaction is open. `OCCUPANCY` and `BOTTLENECKS` don't count as a look.
+- Declaring `ALTERNATIVES` for a group that I haven't been shown isn't a look, but my changes to it
+  are then compared with the group as it was at `BEGIN`, or at the `DECLARE` if no transaction was
+  open. Being shown my own line or `DROP` does the same with the row that it was made from.
+- A row that I've committed a line for, but never been shown, also has to be as it was at `BEGIN`,
+  except for a `SHIFT`.
 - A fetched row is as old as its cursor, even if all that has happened since is my own commit.
 - Being shown my own `MOVE` or `SHIFT` is a look at the committed group, unless that change is
   already in conflict, or follows a `GROUP` line of mine.

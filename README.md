@@ -106,11 +106,18 @@ The word after `ERR` says what went wrong.
 | `denied`, `busy`, `too-long`, `canceled` | The connection is closed, because of a wrong token, a full server, a line over 8 KB or a shutdown. |
 | `unsaved`, `unsure` | The commit wasn't saved, or may not have been, as when the disk fails. The connection is closed. |
 
-A session remembers each path and group as you last saw it, from `SHOW` or a fetched row of `PATHS`
-or `GROUPS`, even before `BEGIN`. Changing one that's no longer so is a `conflict` at the commit. If
-you haven't looked at it, it's compared with the plan at `BEGIN`, except that a `SHIFT` simply adds
-to the latest departure. Inside a transaction, your own change hides the committed row, so roll back
-before you look again.
+You *look* at a path or group by `SHOW`, by fetching its row of `PATHS` or `GROUPS`, or by
+committing a `PATH` or `GROUP` line for it. A fetched row is as old as its cursor. The other cursors
+aren't looks, and nor is committing a `MOVE`, `SHIFT` or `DROP`. Inside a transaction, your own
+change can hide the committed row, so roll back before you look again.
+
+A session remembers each row as you last saw it, with your own commits since, even before `BEGIN`.
+Changing one that's no longer so is a `conflict` at the commit. If you haven't looked at it, it's
+compared with the plan at `BEGIN`, except that a `SHIFT` simply adds to the latest departure.
+
+A `GROUP` line for a committed group needs a look before it, even after your own `DROP` of it.
+Without one, the commit is a `conflict` unless it leaves the group exactly as it is. So a file can
+be reloaded, and only the lines that differ need a look.
 
 A conflict names every such row, paths and then groups, each in the order of their listing, as in
 `ERR conflict path p group a group b`. After 100, it ends with `MORE` and the number of the others.

@@ -16,10 +16,12 @@ pub data Change<T> {
   basis: Basis<T>,
   now: T?,
   has_line: Bool = false,  // whether a PATH or GROUP line went into it
+  is_blind: Bool = false,  // whether a GROUP line did before the steward had looked at the group
 }
 
+// A blind change may only add a group, or leave one as it is.
 pub fn Change.is_up_to_date<T: Equal + Copy>(self, committed: T?) -> Bool {
-  @basis == :row(committed)
+  @basis == :row(committed) and (not @is_blind or committed is none or @now == committed)
 }
 
 pub type Draft {
@@ -114,7 +116,7 @@ pub spec fn Draft.has_conflicts(self, committed: Plan, conflicts: Conflicts) -> 
   }
 }
 
-// Fails if something that this changes has been changed since the steward saw it or changed it.
+// Fails if the steward isn't up to date on something that this changes.
 pub fn Draft.check_no_conflict(self, committed: Plan) {
   claim succeeds == @is_up_to_date(committed)
   claim if fails {
@@ -176,8 +178,8 @@ pub fn Draft.note_conflicts(edit self, conflicts: Conflicts) {
 // ## Making changes
 // In each of these, `seen` is the committed row as the steward knows it.
 
-// What kind of request changes a group: a GROUP line, or else a MOVE, SHIFT or DROP.
-pub type Via = line | other
+// What changes a group: a GROUP line after a look, one without, or else a MOVE, SHIFT or DROP.
+pub type Via = line | blind_line | other
 
 // Whether this is `before` with one path changed to `now`. Its basis is the committed row at the
 // first change, until the steward makes one with any other row in mind. Then it's stale for good.
@@ -213,7 +215,8 @@ pub spec fn Draft.sets_group(
   @groups.get(name) is some(change)
     and change.now == now
     and change.basis == (if seen == basis { basis } else { :stale })
-    and change.has_line == (via is :line or before.groups.get(name)?.has_line == true)
+    and change.has_line == (via is not :other or before.groups.get(name)?.has_line == true)
+    and change.is_blind == (via is :blind_line or before.groups.get(name)?.is_blind == true)
     and (every other: Name {
       other == name or @groups.get(other) == before.groups.get(other)
     })
@@ -305,7 +308,8 @@ pub fn Draft.set_group(
   edit change =
     @groups.get_or_insert(name, Change { basis: :row(committed.groups.get(name)), now: none })
   change.now = group
-  if via is :line { change.has_line = true }
+  if via is :line | :blind_line { change.has_line = true }
+  if via is :blind_line { change.is_blind = true }
   if seen != change.basis { change.basis = :stale }
 }
 

@@ -190,6 +190,10 @@ data Pending {
   assumed_paths: List<(Int, Int?)> = [],
   assumed_parties: List<(Int, Party?)> = [],
   at_begin: World = World {},
+  // The rows that the transaction has a line for, and the groups with no look before such a line.
+  path_lines: Set<Int> = Set(),
+  party_lines: Set<Int> = Set(),
+  unseen_parties: Set<Int> = Set(),
   // The committed rows behind each that the steward was last shown. Their own change has all that
   // it assumed.
   shown_paths: Map<Int, List<Int?>> = Map(),
@@ -197,6 +201,9 @@ data Pending {
   // The rows that were in a conflict, and haven't been looked at since.
   warned_paths: Set<Int> = Set(),
   warned_parties: Set<Int> = Set(),
+  // Each row at the steward's last look.
+  looked_paths: Map<Int, Int?> = Map(),
+  looked_parties: Map<Int, Party?> = Map(),
 }
 
 fn Pending.over(self, committed: World) -> World {
@@ -219,6 +226,7 @@ fn Pending.over(self, committed: World) -> World {
 fn Pending.set_path(edit self, committed: World, id: Int, capacity: Int?) -> Text {
   known: List<Int?> = @shown_paths.get(id) else [@at_begin.capacities.get(id)]
   for row in known { @assumed_paths.push_unique((id, row)) }
+  if @looked_paths.has(id) { @assumed_paths.push_unique((id, @looked_paths[id])) }
   @paths.get_or_insert(id, (committed.capacities.get(id), none)).1 = capacity
   "OK"
 }
@@ -226,6 +234,7 @@ fn Pending.set_path(edit self, committed: World, id: Int, capacity: Int?) -> Tex
 fn Pending.set_party(edit self, committed: World, id: Int, party: Party?) -> Text {
   known: List<Party?> = @shown_parties.get(id) else [@at_begin.parties.get(id)]
   for row in known { @assumed_parties.push_unique((id, row)) }
+  if @looked_parties.has(id) { @assumed_parties.push_unique((id, @looked_parties[id])) }
   @parties.get_or_insert(id, (committed.parties.get(id), none)).1 = party
   "OK"
 }
@@ -237,6 +246,7 @@ fn Pending.see_path(edit self, committed: World, id: Int) {
     @shown_paths[id].push(@paths[id].0)
   } else {
     _ = @warned_paths.swap_remove(id)
+    @looked_paths[id] = committed.capacities.get(id)
   }
 }
 
@@ -248,6 +258,11 @@ fn Pending.see_party(edit self, committed: World, id: Int) {
   } else {
     _ = @warned_parties.swap_remove(id)
   }
+
+  row = committed.parties.get(id)
+  if not @party_lines.has(id) and @shown_parties[id].all(each => each == row) {
+    @looked_parties[id] = row
+  }
 }
 
 fn Pending.begin_again(edit self, committed: World) -> Text {
@@ -258,6 +273,9 @@ fn Pending.begin_again(edit self, committed: World) -> Text {
     assumed_paths: [],
     assumed_parties: [],
     at_begin: committed,
+    path_lines: Set(),
+    party_lines: Set(),
+    unseen_parties: Set(),
   }
 
   "OK"
@@ -277,7 +295,9 @@ fn Pending.commit(edit self, edit committed: World) -> Text {
 
   for id, (was, _) in @parties {
     row = committed.parties.get(id)
+    replaces_unseen = @unseen_parties.has(id) and row is not none and @parties[id].1 != row
     if was != row
+        or replaces_unseen
         or @warned_parties.has(id)
         or @assumed_parties.any(each => each.0 == id and each.1 != row) {
       @warned_parties.add(id)
@@ -291,10 +311,12 @@ fn Pending.commit(edit self, edit committed: World) -> Text {
   committed = @over(committed)
   for id, (_, now) in @paths {
     if @shown_paths.has(id) { @shown_paths[id] = [now] }
+    if @looked_paths.has(id) or @path_lines.has(id) { @looked_paths[id] = now }
   }
 
   for id, (_, now) in @parties {
     if @shown_parties.has(id) { @shown_parties[id] = [now] }
+    if @looked_parties.has(id) or @party_lines.has(id) { @looked_parties[id] = now }
   }
 
   @begin_again(committed)
@@ -325,7 +347,10 @@ fn Action.line(self) -> Text {
 fn Pending.act(edit self, edit committed: World, action: Action) -> Text {
   seen = @over(committed)
   match action {
-    :path(id, a, b) => @set_path(committed, id, a + b)
+    :path(id, a, b) => {
+      @path_lines.add(id)
+      @set_path(committed, id, a + b)
+    }
     :drop_path(id) => if seen.capacities.has(id) {
       @set_path(committed, id, none)
     } else {
@@ -337,6 +362,8 @@ fn Pending.act(edit self, edit committed: World, action: Action) -> Text {
         return "ERR missing path"
       }
 
+      @party_lines.add(id)
+      if not @looked_parties.has(id) { @unseen_parties.add(id) }
       @set_party(committed, id, party)
     }
     :drop_group(id) => if seen.parties.has(id) {

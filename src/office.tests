@@ -72,6 +72,7 @@ pub fn sample_office() -> Office {
     group_line("far", 250, "06:30", far_route),
   ])
   office.run(["COMMIT"])
+  office.disconnect()  // So nobody has looked at anything.
   office
 }
 

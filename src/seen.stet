@@ -1,8 +1,8 @@
 // The committed paths and groups, as one steward last saw them. A change that's made from an older
 // row than the committed one could undo someone else's, so it mustn't be committed.
-import ./draft { Basis, Draft, Sight }
+import ./draft { Basis, Draft, Sight, Via }
 import ./group { Group }
-import ./memory { Memory, after_sight, basis_of }
+import ./memory { Memory }
 import ./plan { Plan }
 import ./refusal { Conflicts }
 import ./row { Row }
@@ -16,13 +16,22 @@ pub data Seen {
 
 pub fn Seen.size(self) -> Int { @paths.size + @groups.size }
 
+pub fn Seen.of_path(self, name: Name) -> Memory<Capacity> { @paths.get(name) else Memory {} }
+
+pub fn Seen.of_group(self, name: Name) -> Memory<Group> { @groups.get(name) else Memory {} }
+
 // A steward who hasn't seen the path is taken to know it as it is in `otherwise`.
 pub fn Seen.path(self, name: Name, otherwise: Plan) -> Basis<Capacity> {
-  basis_of(@paths.get(name), otherwise.paths.get(name))
+  @of_path(name).basis(otherwise.paths.get(name))
 }
 
 pub fn Seen.group(self, name: Name, otherwise: Plan) -> Basis<Group> {
-  basis_of(@groups.get(name), otherwise.groups.get(name))
+  @of_group(name).basis(otherwise.groups.get(name))
+}
+
+// Returns what kind of line a GROUP line for this group would be.
+pub fn Seen.group_line(self, name: Name) -> Via {
+  if @of_group(name).look is :saw(_) { :line } else { :blind_line }
 }
 
 // A row that's forgotten could be overwritten, however it has changed.
@@ -34,11 +43,11 @@ pub spec fn Seen.has_forgotten_nothing(self, earlier: Seen) -> Bool {
 }
 
 pub fn Seen.note_path(edit self, name: Name, sight: Sight<Capacity>, conflict_count: Int) {
-  @paths[name] = after_sight(@paths.get(name), sight, conflict_count)
+  @paths[name] = @of_path(name).after_sight(sight, conflict_count)
 }
 
 pub fn Seen.note_group(edit self, name: Name, sight: Sight<Group>, conflict_count: Int) {
-  @groups[name] = after_sight(@groups.get(name), sight, conflict_count)
+  @groups[name] = @of_group(name).after_sight(sight, conflict_count)
 }
 
 pub fn Seen.note_row(edit self, row: Row, conflict_count: Int) {
@@ -52,19 +61,18 @@ pub fn Seen.note_alternatives(edit self, name: Name, otherwise: Plan) {
   @note_group(name, :hidden(@group(name, otherwise)), @conflict_count)
 }
 
-// A steward's own commit doesn't put them out of date.
 pub fn Seen.note_commit(edit self, draft: Draft) {
   for name, change in draft.paths {
-    if @paths.has(name) { @paths[name] = :known(:row(change.now)) }
+    if change.has_line or @paths.has(name) { @paths[name] = @of_path(name).after_commit(change) }
   }
 
   for name, change in draft.groups {
-    if @groups.has(name) { @groups[name] = :known(:row(change.now)) }
+    if change.has_line or @groups.has(name) { @groups[name] = @of_group(name).after_commit(change) }
   }
 }
 
 pub fn Seen.note_conflicts(edit self, conflicts: Conflicts) {
   @conflict_count += 1
-  for name in conflicts.paths { @paths[name] = :warned(@conflict_count) }
-  for name in conflicts.groups { @groups[name] = :warned(@conflict_count) }
+  for name in conflicts.paths { @paths[name] = Memory { look: :due(@conflict_count) } }
+  for name in conflicts.groups { @groups[name] = Memory { look: :due(@conflict_count) } }
 }

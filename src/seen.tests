@@ -5,8 +5,13 @@ import ./office {
 
 fn Office.delay_far(edit self) { @run(["BEGIN", "SHIFT far +60", "COMMIT"], "bilal") }
 
-// The line that far was made with, with only its size changed.
+// The line that far was made with.
+fn far_line() -> Text { group_line("far", 250, "06:30", far_route) }
+
 fn resized_far() -> Text { group_line("far", 240, "06:30", far_route) }
+
+// Either would undo a delay. The MOVE needs no look, so it's only refused for being out of date.
+fn overwrite_far() -> Text { each(resized_far(), "MOVE far {at("06:35")}") }
 
 test "a line that was shown before another steward's move can't undo that move" {
   var office = sample_office()
@@ -28,7 +33,7 @@ test "what a steward was shown is remembered from one transaction to the next" {
   )
   office.run(earlier.split(';').list())
   office.delay_far()
-  office.run(["BEGIN", resized_far()])
+  office.run(["BEGIN", overwrite_far()])
   expect office.send("COMMIT") == "ERR conflict group far"
 }
 
@@ -98,10 +103,11 @@ test "being told of one change doesn't let an old line undo the next" {
 
 test "being shown one's own change isn't being shown the move that it hides" {
   var office = sample_office()
-  office.run(["BEGIN", resized_far()])
+  (line, departure) = each((resized_far(), "06:30"), ("MOVE far {at("06:35")}", "06:35"))
+  office.run(["BEGIN", line])
   office.delay_far()
-  expect office.departure("far") == "06:30"
-  office.run(["ROLLBACK", "BEGIN", resized_far()])
+  expect office.departure("far") == departure
+  office.run(["ROLLBACK", "BEGIN", overwrite_far()])
   expect office.send("COMMIT") == "ERR conflict group far"
 }
 
@@ -109,9 +115,9 @@ test "looking at a change that was stale from the start doesn't let it undo a mo
   var office = sample_office()
   office.run(each("SHOW GROUP far;BEGIN", "BEGIN").split(';').list())
   office.delay_far()
-  office.run([resized_far()])
+  office.run([overwrite_far()])
   office.run(each("SHOW GROUP far", "DECLARE c GROUPS;FETCH c 9").split(';').list())
-  office.run(["ROLLBACK", "BEGIN", resized_far()])
+  office.run(["ROLLBACK", "BEGIN", overwrite_far()])
   expect office.send("COMMIT") == "ERR conflict group far"
   expect office.departure("far", "bilal") == "07:30"
 }
@@ -164,7 +170,7 @@ test "a new group can't replace one of the same name that was added after the li
 
 test "committing a line is a look, so a later change by another steward is a conflict" {
   var office = sample_office()
-  expect office.attempt([resized_far(), "SHIFT far 1"]) == "OK 1"
+  expect office.attempt([far_line(), "PATH road 900"]) == "OK 2"
   expect office.attempt(["PATH road 600", "SHIFT far 60"], "bilal") == "OK 2"
   expect office.attempt(["PATH road 1100", each(resized_far(), "SHIFT far 5")])
     == "ERR conflict path road group far"
@@ -172,6 +178,7 @@ test "committing a line is a look, so a later change by another steward is a con
 
 test "committing a MOVE or a SHIFT isn't a look, and doesn't spoil one" {
   var office = sample_office()
+  expect office.attempt([far_line()]) == "OK 1"
   (steward, reply) = each(("amina", "OK 1"), ("bilal", "ERR conflict group far"))
   expect office.attempt([each("SHIFT far 5", "MOVE far {at("06:35")}")], steward) == "OK 1"
   expect office.attempt([resized_far()], steward) == reply
@@ -185,14 +192,14 @@ test "a file can be reloaded, and only the GROUP lines that differ need a look" 
     group_line("near", 300, "06:00", near_route),
     resized_far(),
   ]
-  expect office.attempt(file, "bilal") == "ERR conflict group far"
-  office.run(["SHOW GROUP far"], "bilal")
-  expect office.attempt(file, "bilal") == "OK 3"
+  expect office.attempt(file) == "ERR conflict group far"
+  office.run(["SHOW GROUP far"])
+  expect office.attempt(file) == "OK 3"
 }
 
 test "a GROUP line with no look before it has to leave the group exactly as it is" {
   var office = sample_office()
-  same = group_line("far", 250, "06:30", far_route)
+  same = far_line()
   (lines, is_accepted) = each(
     ("{same};SHIFT far 5", false),
     ("{same};DROP GROUP far", false),
@@ -206,13 +213,12 @@ test "a GROUP line with no look before it has to leave the group exactly as it i
     ("SHIFT far 5;SHOW GROUP far;{resized_far()}", true),
     ("SHOW GROUP far;{same};SHOW GROUP far;{resized_far()}", true),
   )
-  expect office.attempt(lines.split(';').map(line => copy line), "bilal")
+  expect office.attempt(lines.split(';').map(line => copy line))
     == if is_accepted { "OK 1" } else { "ERR conflict group far" }
 }
 
 test "one's own shift doesn't bring an old cursor's row up to date" {
   var office = sample_office()
-  office.disconnect()
   office.run(["DECLARE c GROUPS"])
   office.delay_far()
   expect office.attempt(["SHIFT far 5", "FETCH c 9"]) == "OK 1"
@@ -221,6 +227,7 @@ test "one's own shift doesn't bring an old cursor's row up to date" {
 
 test "a row that one has committed but never been shown still has to be as it was at BEGIN" {
   var office = sample_office()
+  expect office.attempt([far_line()]) == "OK 1"
   office.delay_far()
   office.run(["BEGIN"])
   expect office.attempt(["SHIFT far -60"], "bilal") == "OK 1"
@@ -315,7 +322,7 @@ test "a cursor's row is as old as the cursor, whenever it's fetched" {
   office.run(before.split(';').list())
   office.delay_far()
   office.run(after.split(';').list())
-  office.run([resized_far()])
+  office.run([overwrite_far()])
   expect office.send("COMMIT") == "ERR conflict group far"
 }
 
@@ -354,9 +361,12 @@ test "an alternative that was offered before another steward's move can't undo t
 test "asking for alternatives doesn't let an old line undo a new size, which they don't show" {
   var office = sample_office()
   office.run(["BEGIN"])
-  office.run(["BEGIN", group_line("far", 400, "06:30", far_route), "COMMIT"], "bilal")
+  office.run(
+    ["SHOW GROUP far", "BEGIN", group_line("far", 400, "06:30", far_route), "COMMIT"],
+    "bilal",
+  )
   _ = office.rows("ALTERNATIVES far")
-  office.run([group_line("far", 250, "06:35", far_route)])
+  office.run([each(group_line("far", 250, "06:35", far_route), "MOVE far {at("06:35")}")])
   expect office.send("COMMIT") == "ERR conflict group far"
 }
 
@@ -431,7 +441,7 @@ test "a commit only replaces a version of a row that its steward knew of" (
     version += 1
     match act {
       :rival => {
-        office.run(["BEGIN", version_line(is_path, version), "COMMIT"], "rival")
+        office.run(["SHOW {kind} a", "BEGIN", version_line(is_path, version), "COMMIT"], "rival")
         latest = version
       }
       :show | :fetch => {
@@ -448,12 +458,13 @@ test "a commit only replaces a version of a row that its steward knew of" (
       :write => {
         office.run([version_line(is_path, version)])
         known.add(version)
-        if not has_looked { known.add(at_begin) }
+        if is_path and not has_looked { known.add(at_begin) }
       }
       :commit | :restart | :reconnect => {
         reply = if act is :commit { office.send("COMMIT") } else { "" }
         if reply == "OK 1" {
           expect known.has(latest)
+          has_looked = true
           plan = office.state.plan
           latest = plan.paths.get("a") else plan.groups.get("a")?.size else panic("a version")
         }

@@ -3,7 +3,6 @@
 import cores
 import ./cursor { Cursor }
 import ./draft { Draft }
-import ./memory { after_sight }
 import ./plan { Plan }
 import ./protocol { Edit, Query }
 import ./refusal { Refusal }
@@ -139,8 +138,14 @@ spec fn Session.has_staged(self, earlier: Session, change: Edit, committed: Plan
   @may_commit() == earlier.may_commit() and match change {
     :set_path(name, now) => draft.sets_path(before, committed, name, now, seen.path(name, at_begin))
     :drop_path(name) => draft.sets_path(before, committed, name, none, seen.path(name, at_begin))
-    :set_group(name, now) =>
-      draft.sets_group(before, committed, name, now, seen.group(name, at_begin), :line)
+    :set_group(name, now) => draft.sets_group(
+      before,
+      committed,
+      name,
+      now,
+      seen.group(name, at_begin),
+      seen.group_line(name),
+    )
     :drop_group(name) =>
       draft.sets_group(before, committed, name, none, seen.group(name, at_begin), :other)
     :move(name, departure) =>
@@ -167,7 +172,7 @@ fn Session.stage(edit self, change: Edit, committed: Plan) -> Text {
     }
     :set_group(name, group) => {
       for path in group.route.paths() { _ = draft.path(committed, path) }
-      draft.set_group(committed, name, group, @seen.group(name, at_begin), :line)
+      draft.set_group(committed, name, group, @seen.group(name, at_begin), @seen.group_line(name))
     }
     :drop_group(name) => {
       _ = draft.group(committed, name)
@@ -195,11 +200,11 @@ fn Session.commit<E>(edit self, commit: fn(Draft) fails Refusal | E) -> Text {
     if @seen.paths.get(name) != (old @seen).paths.get(name) {
       if succeeds {
         (old self).draft()?.paths.get(name) is some(own)
-          and @seen.paths.get(name) == :known(:row(own.now))
+          and @seen.paths.get(name) == (old @seen).of_path(name).after_commit(own)
       } else {
         fails Refusal(:conflict(conflicts))
           and conflicts.paths.has(name)
-          and @seen.paths.get(name) == :warned(@seen.conflict_count)
+          and @seen.of_path(name).look == :due(@seen.conflict_count)
       }
     }
   }
@@ -208,11 +213,11 @@ fn Session.commit<E>(edit self, commit: fn(Draft) fails Refusal | E) -> Text {
     if @seen.groups.get(name) != (old @seen).groups.get(name) {
       if succeeds {
         (old self).draft()?.groups.get(name) is some(own)
-          and @seen.groups.get(name) == :known(:row(own.now))
+          and @seen.groups.get(name) == (old @seen).of_group(name).after_commit(own)
       } else {
         fails Refusal(:conflict(conflicts))
           and conflicts.groups.has(name)
-          and @seen.groups.get(name) == :warned(@seen.conflict_count)
+          and @seen.of_group(name).look == :due(@seen.conflict_count)
       }
     }
   }
@@ -252,20 +257,14 @@ spec fn Session.has_noted(self, earlier: Session, query: Query, committed: Plan)
   unseen = earlier.transaction?.at_begin else committed
   query is :fetch(_, _) or every name: Name {
     (if query == :show_path(name) {
-      @seen.paths.get(name) == after_sight(
-        earlier.seen.paths.get(name),
-        draft.path_sight(committed, name),
-        @seen.conflict_count,
-      )
+      @seen.paths.get(name) == earlier.seen.of_path(name)
+        .after_sight(draft.path_sight(committed, name), @seen.conflict_count)
     } else {
       @seen.path(name, unseen) == earlier.seen.path(name, unseen)
     })
       and (if query == :show_group(name) {
-        @seen.groups.get(name) == after_sight(
-          earlier.seen.groups.get(name),
-          draft.group_sight(committed, name),
-          @seen.conflict_count,
-        )
+        @seen.groups.get(name) == earlier.seen.of_group(name)
+          .after_sight(draft.group_sight(committed, name), @seen.conflict_count)
       } else {
         @seen.group(name, unseen) == earlier.seen.group(name, unseen)
       })

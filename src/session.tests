@@ -139,7 +139,7 @@ test "a late departure that may meet another group on its way back is refused, w
 
 test "two groups can swap their times, though neither move would fit alone" {
   var office = sample_office()
-  office.run(["BEGIN", group_line("far", 250, "08:00", near_route), "COMMIT"])
+  office.run(["SHOW GROUP far", "BEGIN", group_line("far", 250, "08:00", near_route), "COMMIT"])
   office.run(["BEGIN", "MOVE near {at("08:00")}"])
   expect office.send("COMMIT").starts_with("ERR crowded bridge")
   office.run(["MOVE far {at("06:00")}", "COMMIT"])
