@@ -58,8 +58,9 @@ These are still to be decided, and what's built isn't the cautious choice.
 - A cursor outlives its transaction, and declaring its name again replaces it.
 - A transaction may touch 20,000 paths and 100,000 groups. A capacity or a size is at most
   10,000,000.
-- A session that has seen 250,000 different names, existing or not, gets `full` for every `SHOW`,
-  `DECLARE` and `FETCH`. It can still finish its transaction, and then has to reconnect.
+- A session that remembers 250,000 different names, existing or not, gets `full` for every `SHOW`,
+  `DECLARE`, `FETCH` and `BEGIN`. Those in its committed lines and its conflicts count. It can still
+  finish its transaction, and then has to reconnect.
 - Any steward may change any group or path.
 - A connection is closed after 30 seconds without signing in, 30 seconds over one line, or 30 idle
   minutes.

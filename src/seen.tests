@@ -156,6 +156,21 @@ test "a session that has seen too many names can read no more, but can still com
 
   office.run(["CLOSE c", "SHIFT far 5", "COMMIT"])
   expect office.departure("far", "bilal") == "06:40"
+  expect office.send("BEGIN") == "ERR full the limit is 250000 names seen by a session"
+}
+
+test "the names in a commit's lines or in a conflict count toward a session's limit" {
+  set_time_limit(120s)
+  var office = sample_office()
+  for i in 0..249_999 { _ = office.send("SHOW GROUP g{i}") }
+  expect office.attempt(["SHIFT near -5"]) == "OK 1"
+  office.run(["BEGIN", "PATH lane 1", "SHIFT far 5"])
+  has_conflict = each(false, true)
+  if has_conflict { office.delay_far() }
+  expect office.send("COMMIT") == if has_conflict { "ERR conflict group far" } else { "OK 2" }
+  expect office.send("BEGIN") == "ERR full the limit is 250000 names seen by a session"
+  expect office.send("COMMIT")
+    .starts_with(if has_conflict { "ERR incomplete" } else { "ERR no-transaction" })
 }
 
 // ## Replacing a group

@@ -16,13 +16,15 @@ part proofs/session
 
 const max_cursors = 16
 const max_seen = 250_000  // four of the largest plans, with no name in common
+const too_many_names = Refusal.full(max_seen, "names seen by a session")
 
 pub type Session {
   transaction: Transaction? = none,
   cursors: Map<Name, OpenCursor> = Map(),
   seen: Seen = Seen {},
 }
-  claim @seen.size() <= 251_000  // One FETCH may pass the limit.
+  // One FETCH may pass the limit, and so may the transaction that's open by then.
+  claim @seen.size() <= 251_000 + 120_000
 
 // A client may send a whole transaction without waiting for the replies. So once one of its lines
 // is refused, the rest can't be committed until the steward says RESUME.
@@ -57,7 +59,7 @@ pub fn Session.respond<E>(
   claim if protocol.parse(line) fails _ { @is_held_back(old self) }
   claim if succeeds and protocol.parse(line) returns request {
     match request {
-      :begin => if (old self).draft() is none {
+      :begin => if (old self).draft() is none and (old @seen).size() < 250_000 {
         @has_just_begun(committed)
       } else {
         @is_held_back(old self)
@@ -125,6 +127,7 @@ spec fn Session.has_just_begun(self, committed: Plan) -> Bool {
 }
 
 fn Session.begin(edit self, committed: Plan) -> Text {
+  if @has_seen_too_much() { return @refuse_line(too_many_names) }
   if @transaction is not none { return @refuse_line(:in_transaction) }
   @transaction = Transaction { at_begin: copy committed }
   "OK"
@@ -295,9 +298,7 @@ fn Session.answer(edit self, query: Query, committed: Plan) -> Text {
       }
   }
 
-  if @has_seen_too_much() and query is not :close(_) {
-    fail Refusal.full(max_seen, "names seen by a session")
-  }
+  if @has_seen_too_much() and query is not :close(_) { fail too_many_names }
 
   unchanged = Draft()
   draft = if @transaction is some(transaction) { transaction.draft } else { unchanged }
