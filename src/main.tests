@@ -5,7 +5,7 @@ import server/scenarios {
   close, kill, power_loss, send_sigterm, set_disk_fault, start, wait, write_bytes,
   write_bytes_until,
 }
-import ./office { at, far_route, group_line, near_route }
+import ./office { at, far_route, group_line, near_route, short_trip }
 
 with scenarios
 
@@ -397,5 +397,109 @@ test "a cursor's view of the plan is neither changed by a later commit nor saved
     power_loss()
     start([])
     expect departures() == ["06:00", "07:30"]
+  })
+}
+
+// ## Looks and conflicts
+
+// Sends the lines as a transaction, which is rolled back if it's refused. Returns COMMIT's reply.
+fn attempt(connection: Str, lines: Str) -> Text {
+  replies = send(connection, "BEGIN\n{lines}\nCOMMIT").lines()
+  reply = replies[replies.size - 1]
+  if reply.starts_with("ERR") { expect send(connection, "ROLLBACK") == "OK" }
+  reply
+}
+
+fn attempt_on_new_connection(lines: Str) -> Text {
+  sign_in("new")
+  reply = attempt("new", lines)
+  close("new")
+  reply
+}
+
+fn expect_group(name: Str, size: Int, departure: Str) {
+  expect send("reader", "SHOW GROUP {name}") == "OK {short_trip(name, size, departure)}"
+}
+
+test "no steward loses a group or a move that they haven't seen" {
+  with_server(() => {
+    for steward in ["amina", "bilal"] { sign_in(steward, steward) }
+    for connection in ["reader", "mover", "loader"] { sign_in(connection) }
+    expect attempt("amina", "PATH p 1000") == "OK 1"
+
+    // A committed line is a look, which another steward's shift puts out of date.
+    for size in [10, 11] { expect attempt("amina", short_trip("a", size)) == "OK 1" }
+    expect attempt("bilal", "SHIFT a +60") == "OK 1"
+    expect attempt("amina", short_trip("a", 12)) == "ERR conflict group a"
+    expect_group("a", 11, "07:00")
+
+    // Trying again needs a look.
+    expect attempt("amina", short_trip("a", 12)) == "ERR conflict group a"
+    expect send("amina", "DECLARE c ALTERNATIVES a") == "OK"
+    expect attempt("amina", "SHIFT a +5") == "ERR conflict group a"
+    _ = send("amina", "SHOW GROUP a")
+    for steward in ["amina", "bilal"] { expect attempt(steward, "SHIFT a +5") == "OK 1" }
+    expect_group("a", 11, "07:10")
+
+    // A group is added after the listing.
+    expect send("amina", "DECLARE c GROUPS\nFETCH c 1000").ends_with("OK 1")
+    expect attempt("bilal", short_trip("b", 300)) == "OK 1"
+    small = short_trip("b", 20)
+    expect attempt("amina", small) == "ERR conflict group b"
+    expect_group("b", 300, "06:00")
+
+    // Lines come from a file.
+    expect attempt_on_new_connection(short_trip("b", 300)) == "OK 1"
+    for lines in [
+      "{small}\nSHOW GROUP b",
+      "DROP GROUP b\n{small}",
+      "DECLARE c ALTERNATIVES b\n{small}",
+    ] {
+      expect attempt_on_new_connection(lines) == "ERR conflict group b"
+    }
+
+    expect attempt_on_new_connection("PATH p 900\nMOVE b {at("06:30")}") == "OK 2"
+
+    // Each row in a conflict needs its own look.
+    moves = "PATH p 800\nMOVE b {at("08:00")}\nMOVE a {at("08:00")}"
+    _ = send("mover", "BEGIN\n{moves}")
+    expect attempt_on_new_connection("PATH p 950\nSHIFT a +1\nSHIFT b +1") == "OK 3"
+    expect send("mover", "COMMIT") == "ERR conflict path p group a group b"
+    _ = send("mover", "ROLLBACK\nSHOW GROUP a")
+    expect attempt("mover", moves) == "ERR conflict path p group b"
+    _ = send("mover", "SHOW PATH p\nSHOW GROUP b")
+    expect attempt("mover", moves) == "OK 3"
+
+    // There are more than one reply names.
+    names = List.filled_by(150, i => "g{100 + i}")
+    expect attempt("bilal", names.map(name => short_trip(name, 1)).join("\n")) == "OK 150"
+    doubled = names.map(name => short_trip(name, 2)).join("\n")
+    expect attempt("loader", doubled) == "ERR conflict group {names[..100].join(" group ")} MORE 50"
+    _ = send("loader", names[..100].map(name => "SHOW GROUP {name}").join("\n"))
+    expect attempt("loader", doubled) == "ERR conflict group {names[100..].join(" group ")}"
+    _ = send("loader", "DECLARE c GROUPS\nFETCH c 1000")
+    expect attempt("loader", doubled) == "OK 150"
+  })
+}
+
+test "when many stewards add a group of one name at once, and try again, just one is confirmed" {
+  with_server(() => {
+    expect attempt_on_new_connection("PATH p 1000") == "OK 1"
+    for i in 0..4 { sign_in("{i}") }
+    set_disk_fault(:slow(1s))  // So a conflict can be with a commit that no session can read yet.
+    var replies = List<Text>()
+    simulate(only: [], () => {
+      replies = tasks.map_index(4, i => {
+        _ = tasks.sleep(700ms * i)
+        line = short_trip("a", 10 + i)
+        first = attempt("{i}", line)
+        if first == "OK 1" { first } else { attempt("{i}", line) }
+      })
+    })
+
+    expect replies.count(reply => reply == "ERR conflict group a") == 3
+    winner = replies.find("OK 1") else panic("no group was confirmed")
+    sign_in("reader")
+    expect_group("a", 10 + winner, "06:00")
   })
 }

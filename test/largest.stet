@@ -93,6 +93,16 @@ fn send_back_stale_row(edit reader: Client) {
   expect_equal(reader.ask("COMMIT"), "ERR conflict group {last}")
 }
 
+// A new connection sends every group as it was before the shift. The last has been dropped.
+fn reload_old_file() {
+  var loader = Client()
+  named = List.filled_by(100, i => "group {name("g", i)}").join(" ")
+  loader.run(["BEGIN"] + group_lines("g", delay: 0))
+  for _ in 0..2 {
+    expect_equal(loader.ask("COMMIT"), "ERR conflict {named} MORE {group_count - 101}")
+  }
+}
+
 fn main() {
   first_server = start_server()
   var client = Client()
@@ -110,5 +120,6 @@ fn main() {
   }
 
   send_back_stale_row(edit reader)
+  reload_old_file()
   _ = exec.stop(second_server, :term, 15s)
 }
