@@ -28,6 +28,7 @@ pub type Draft {
   pub readonly paths: Map<Name, Change<Capacity>> = Map(),
   pub readonly groups: Map<Name, Change<Group>> = Map(),
 }
+  claim @paths.size <= 20_000 and @groups.size <= 100_000
 
 pub fn Draft.new() -> Draft { Draft {} }
 
@@ -166,13 +167,19 @@ spec fn Change.as_stale<T: Copy>(self) -> Change<T> { Change { ..self, basis: :s
 
 // A change that was in conflict stays so, even if the other steward takes theirs back.
 pub fn Draft.note_conflicts(edit self, conflicts: Conflicts) {
-  for name in conflicts.paths {
-    if edit @paths.get(name) is some(change) { change.basis = :stale }
+  make_stale(edit @paths, conflicts.paths)
+  make_stale(edit @groups, conflicts.groups)
+}
+
+fn make_stale<T: Equal + Copy>(edit changes: Map<Name, Change<T>>, names: [Name]) {
+  claim every name in names { changes.has(name) }
+  claim changes.size == (old changes).size
+  claim every name: Name {
+    before = (old changes).get(name)
+    changes.get(name) == if names.has(name) { before?.as_stale() } else { before }
   }
 
-  for name in conflicts.groups {
-    if edit @groups.get(name) is some(change) { change.basis = :stale }
-  }
+  for name in names { changes[name].basis = :stale }
 }
 
 // ## Making changes

@@ -22,6 +22,11 @@ pub fn Memory.basis<T: Equal + Copy>(self, otherwise: T?) -> Basis<T> {
   }
 }
 
+pub spec fn Memory.knows_same_as<T: Equal + Copy>(self, earlier: Memory<T>, otherwise: T?) -> Bool {
+  @look == earlier.look
+    and (@given == earlier.given or (earlier.given is none and @given == :row(otherwise)))
+}
+
 // The sight dates from when the session had met `conflict_count` conflicts.
 pub fn Memory.after_sight<T: Copy>(self, sight: Sight<T>, conflict_count: Int) -> Memory<T> {
   match sight {
@@ -32,10 +37,12 @@ pub fn Memory.after_sight<T: Copy>(self, sight: Sight<T>, conflict_count: Int) -
 }
 
 // Committing a line is a look. Any other change only keeps the look that it was made from.
-pub fn Memory.after_commit<T: Equal + Copy>(self, change: Change<T>) -> Memory<T> {
-  has_looked = change.has_line or (@look is :saw(row) and change.basis == :row(row))
-  Memory {
-    look: if has_looked { :saw(change.now) } else { :not_yet },
-    given: if @given is none { none } else { :row(change.now) },
+pub fn after_commit<T: Equal + Copy>(memory: Memory<T>?, own: Change<T>?) -> Memory<T>? {
+  change = own else return memory
+  given: Basis<T>? = if memory?.given is none { none } else { :row(change.now) }
+  if change.has_line or (memory?.look is some(:saw(row)) and change.basis == :row(row)) {
+    return Memory { look: :saw(change.now), given }
   }
+
+  if memory is none { none } else { Memory { given } }
 }

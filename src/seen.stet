@@ -1,12 +1,14 @@
 // The committed paths and groups, as one steward last saw them. A change that's made from an older
 // row than the committed one could undo someone else's, so it mustn't be committed.
-import ./draft { Basis, Draft, Sight, Via }
+import ./draft { Basis, Change, Draft, Sight, Via }
 import ./group { Group }
-import ./memory { Memory }
+import ./memory { Memory, after_commit }
 import ./plan { Plan }
 import ./refusal { Conflicts }
 import ./row { Row }
 import ./units { Capacity, Name }
+
+part proofs/seen
 
 pub data Seen {
   paths: Map<Name, Memory<Capacity>> = Map(),
@@ -58,21 +60,52 @@ pub fn Seen.note_row(edit self, row: Row, conflict_count: Int) {
 // Alternatives are worked out from the group, so any later change to it is a conflict. But they
 // don't show it, so they excuse no earlier one.
 pub fn Seen.note_alternatives(edit self, name: Name, otherwise: Plan) {
-  @note_group(name, :hidden(@group(name, otherwise)), @conflict_count)
+  edit noted = @groups.get_or_insert(name, Memory {})
+  if noted.given is none { noted.given = :row(otherwise.groups.get(name)) }
 }
 
 pub fn Seen.note_commit(edit self, draft: Draft) {
-  for name, change in draft.paths {
-    if change.has_line or @paths.has(name) { @paths[name] = @of_path(name).after_commit(change) }
+  note_changes(edit @paths, draft.paths)
+  note_changes(edit @groups, draft.groups)
+}
+
+fn note_changes<T: Equal + Copy + Owned>(
+  edit memories: Map<Name, Memory<T>>,
+  changes: Map<Name, Change<T>>,
+) {
+  claim every name: Name {
+    memories.get(name) == after_commit((old memories).get(name), changes.get(name))
   }
 
-  for name, change in draft.groups {
-    if change.has_line or @groups.has(name) { @groups[name] = @of_group(name).after_commit(change) }
+  for name, change in changes {
+    invariant every other: Name {
+      before = (old memories).get(other)
+      memories.get(other)
+        == if _rest.has(other) { before } else { after_commit(before, changes.get(other)) }
+    }
+
+    if after_commit(memories.get(name), change) is some(noted) { memories[name] = noted }
   }
 }
 
 pub fn Seen.note_conflicts(edit self, conflicts: Conflicts) {
   @conflict_count += 1
-  for name in conflicts.paths { @paths[name] = Memory { look: :due(@conflict_count) } }
-  for name in conflicts.groups { @groups[name] = Memory { look: :due(@conflict_count) } }
+  demand_looks(edit @paths, conflicts.paths, @conflict_count)
+  demand_looks(edit @groups, conflicts.groups, @conflict_count)
+}
+
+fn demand_looks<T: Equal + Copy>(
+  edit memories: Map<Name, Memory<T>>,
+  names: [Name],
+  conflict_number: Int,
+) {
+  claim every name: Name {
+    if names.has(name) {
+      memories.get(name)?.look == :due(conflict_number)
+    } else {
+      memories.get(name) == (old memories).get(name)
+    }
+  }
+
+  for name in names { memories[name] = Memory { look: :due(conflict_number) } }
 }

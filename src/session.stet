@@ -3,11 +3,12 @@
 import cores
 import ./cursor { Cursor }
 import ./draft { Draft }
+import ./memory { after_commit }
 import ./plan { Plan }
 import ./protocol { Edit, Query }
 import ./refusal { Refusal }
 import ./row { page }
-import ./seen { Seen }
+import ./seen { Seen, no_more_outside }
 import ./state { State }
 import ./syntax
 import ./units { Name }
@@ -25,6 +26,7 @@ pub type Session {
 }
   // One FETCH may pass the limit, and so may the transaction that's open by then.
   claim @seen.size() <= 251_000 + 120_000
+  claim if @transaction is some(transaction) { @seen.size_outside(transaction.draft) <= 251_000 }
 
 // A client may send a whole transaction without waiting for the replies. So once one of its lines
 // is refused, the rest can't be committed until the steward says RESUME.
@@ -165,6 +167,7 @@ fn Session.stage(edit self, change: Edit, committed: Plan) -> Text {
 
   edit transaction = @transaction else fail Refusal.no_transaction
   edit draft = transaction.draft
+  spec before = draft
   at_begin = transaction.at_begin
   match change {
     :set_path(name, capacity) =>
@@ -186,6 +189,7 @@ fn Session.stage(edit self, change: Edit, committed: Plan) -> Text {
     :shift(name, minutes) => draft.shift(committed, name, minutes, @seen.group(name, committed))
   }
 
+  proof no_more_outside(@seen, draft, @seen, before)
   "OK"
 }
 
@@ -203,7 +207,7 @@ fn Session.commit<E>(edit self, commit: fn(Draft) fails Refusal | E) -> Text {
     if @seen.paths.get(name) != (old @seen).paths.get(name) {
       if succeeds {
         (old self).draft()?.paths.get(name) is some(own)
-          and @seen.paths.get(name) == (old @seen).of_path(name).after_commit(own)
+          and @seen.paths.get(name) == after_commit((old @seen).paths.get(name), own)
       } else {
         fails Refusal(:conflict(conflicts))
           and conflicts.paths.has(name)
@@ -216,7 +220,7 @@ fn Session.commit<E>(edit self, commit: fn(Draft) fails Refusal | E) -> Text {
     if @seen.groups.get(name) != (old @seen).groups.get(name) {
       if succeeds {
         (old self).draft()?.groups.get(name) is some(own)
-          and @seen.groups.get(name) == (old @seen).of_group(name).after_commit(own)
+          and @seen.groups.get(name) == after_commit((old @seen).groups.get(name), own)
       } else {
         fails Refusal(:conflict(conflicts))
           and conflicts.groups.has(name)
@@ -227,16 +231,19 @@ fn Session.commit<E>(edit self, commit: fn(Draft) fails Refusal | E) -> Text {
 
   edit transaction = @transaction else fail Refusal.no_transaction
   if transaction.is_incomplete { fail Refusal.incomplete }
+  spec before = transaction.draft
   commit(transaction.draft) catch Refusal(refusal) {
     if refusal is :conflict(conflicts) {
       transaction.draft.note_conflicts(conflicts)
       @seen.note_conflicts(conflicts)
+      proof no_more_outside(@seen, transaction.draft, old @seen, before)
     }
 
     fail refusal
   }
 
   @seen.note_commit(transaction.draft)
+  proof no_more_outside(@seen, before, old @seen, before)
   reply = "OK {transaction.draft.size()}"
   @transaction = none
   reply
@@ -263,13 +270,13 @@ spec fn Session.has_noted(self, earlier: Session, query: Query, committed: Plan)
       @seen.paths.get(name) == earlier.seen.of_path(name)
         .after_sight(draft.path_sight(committed, name), @seen.conflict_count)
     } else {
-      @seen.path(name, unseen) == earlier.seen.path(name, unseen)
+      @seen.of_path(name).knows_same_as(earlier.seen.of_path(name), unseen.paths.row(name))
     })
       and (if query == :show_group(name) {
         @seen.groups.get(name) == earlier.seen.of_group(name)
           .after_sight(draft.group_sight(committed, name), @seen.conflict_count)
       } else {
-        @seen.group(name, unseen) == earlier.seen.group(name, unseen)
+        @seen.of_group(name).knows_same_as(earlier.seen.of_group(name), unseen.groups.row(name))
       })
   }
 }
