@@ -20,7 +20,7 @@ pub data Change<T> {
 }
 
 // A blind change may only add a group, or leave one as it is.
-pub fn Change.is_up_to_date<T: Equal + Copy>(self, committed: T?) -> Bool {
+pub spec fn Change.is_up_to_date<T: Equal + Copy>(self, committed: T?) -> Bool {
   @basis == :row(committed) and (not @is_blind or committed is none or @now == committed)
 }
 
@@ -147,7 +147,9 @@ fn out_of_date<T: Equal + Copy>(
           and not each.is_up_to_date(committed(other)))
     }
 
-    if not change.is_up_to_date(committed(name)) { names.push(name) }
+    row = committed(name)
+    replaces_unseen = change.is_blind and row is not none and change.now != row
+    if change.basis != :row(row) or replaces_unseen { names.push(name) }
   }
 
   names.sorted()

@@ -5,7 +5,7 @@ import ./cursor { Cursor }
 import ./draft { Draft }
 import ./memory { after_commit }
 import ./plan { Plan }
-import ./protocol { Edit, Query }
+import ./protocol { Edit, Query, Request }
 import ./refusal { Refusal }
 import ./row { page }
 import ./seen { Seen, no_more_outside }
@@ -13,7 +13,7 @@ import ./state { State }
 import ./syntax
 import ./units { Name }
 
-part proofs/session
+part proofs/session, proofs/looks
 
 const max_cursors = 16
 const max_seen = 250_000  // four of the largest plans, with no name in common
@@ -227,6 +227,12 @@ fn Session.commit<E>(edit self, commit: fn(Draft) fails Refusal | E) -> Text {
           and @seen.of_group(name).look == :due(@seen.conflict_count)
       }
     }
+  }
+
+  // Every row in conflict then needs a look, whether or not the reply names it.
+  claim if fails Refusal(:conflict(conflicts)) {
+    (every name in conflicts.paths { @owes_look_at_path(name) })
+      and (every name in conflicts.groups { @owes_look_at_group(name) })
   }
 
   edit transaction = @transaction else fail Refusal.no_transaction

@@ -33,6 +33,7 @@ pub fn State.commit(edit self, draft: Draft) {
 
   // It never overwrites a change that was committed after the steward saw that row, or changed it.
   claim if succeeds { draft.is_up_to_date(old @plan) }
+  claim if not draft.is_up_to_date(old @plan) { fails :conflict(_) }
 
   // It keeps the plan safe, and refuses a draft only if it's out of date, too large or unsafe.
   claim if (old @plan).is_safe() { @plan.is_safe() }
