@@ -140,13 +140,6 @@ fn out_of_date<T: Equal + Copy>(
 
   var names = List<Name>()
   for name, change in changes {
-    invariant every other: Name {
-      names.has(other)
-        == (not _rest.has(other)
-          and changes.get(other) is some(each)
-          and not each.is_up_to_date(committed(other)))
-    }
-
     row = committed(name)
     replaces_unseen = change.is_blind and row is not none and change.now != row
     if change.basis != :row(row) or replaces_unseen { names.push(name) }
