@@ -1,22 +1,11 @@
 # Notes
 
 ## Open questions
-SPEC.md is a short brief. These are the readings that were chosen, each on the cautious side.
-
-- **Does a window limit the departure, or the whole journey?** The whole journey. A group has to
-  be back before the window closes, even at its slowest.
-- **Is the return a second departure?** No. A group has one departure, from its camp. It walks
-  out, stays for a stated range of minutes and walks back, so a delay on the way out carries over.
-- **Is a capacity a number of people, or a flow?** The number of people on the path at one time,
-  with both directions counted together.
-- **May a group that has already left be moved?** Yes. The server plans, and doesn't know where
-  anyone really is, so it never looks at the clock.
-
-These are still to be decided, and what's built isn't the cautious choice.
-
-- **Should each steward have a share of the memory?** Today only a session's names, cursors and
-  changes are counted. One steward with many connections, or with several cursors over a large
-  transaction, can use it all up, and it may be another's connection that's then reset.
+- **Is being shown my own `MOVE` or `SHIFT` a look?** Only my own line or `DROP` is said not to be.
+  So it's taken as one, unless that change is already in conflict, or follows a `GROUP` line of
+  mine. But a `MOVE` hides the committed departure.
+- **Is a row from a cursor that's older than a conflict a fresh look?** It's taken not to be, even
+  if the row is still so. After each conflict, declare the cursor again.
 
 ## Rules that must always hold
 1. No path ever has more people on it than its capacity, however fast or slowly each group walks
@@ -35,6 +24,11 @@ These are still to be decided, and what's built isn't the cautious choice.
     aside.
 
 ## Other rules
+- A window limits the whole journey. A group has to be back before it closes, even at its slowest.
+- The return isn't a second departure. A group walks out, stays for a stated range of minutes and
+  walks back, so a delay on the way out carries over.
+- A capacity is the number of people on the path at one time, with both directions counted together.
+- A group that has already left may be moved, since the server never looks at the clock.
 - A leg takes at least a minute, and a stay may take none. A group that's staying is on no path.
 - A group is on one path at a time, so its own length has to be allowed for in the ranges.
 - Nothing says that one leg's path joins the next. The stewards supply the routes.
@@ -49,12 +43,10 @@ These are still to be decided, and what's built isn't the cautious choice.
 - A row that I've committed a line for, but never been shown, also has to be as it was at `BEGIN`,
   except for a `SHIFT`.
 - A fetched row is as old as its cursor, even if all that has happened since is my own commit.
-- Being shown my own `MOVE` or `SHIFT` is a look at the committed group, unless that change is
-  already in conflict, or follows a `GROUP` line of mine.
-- After a conflict, a fetched row is only a fresh look if its cursor was declared after the last
-  conflict that the row was in. A row's absence from a listing isn't a look.
-- Rows are compared by value, so one that was changed and changed back isn't a conflict, unless I
-  saw or changed it in between. Nor is a change to a row that I only read.
+- A row's absence from a listing isn't a look at it.
+- Lines carry no version. Rows are compared by value, so one that was changed and changed back isn't
+  a conflict, unless I saw it, changed it or had a conflict over it in between. Nor is a change to a
+  row that I only read.
 - A cursor outlives its transaction, and declaring its name again replaces it.
 - A transaction may touch 20,000 paths and 100,000 groups. A capacity or a size is at most
   10,000,000.

@@ -127,9 +127,10 @@ Being shown that it's `missing` counts.
 A plan may have 10,000 paths and 50,000 groups. A group may have 32 windows and 40 legs, and a leg
 or a stay may take a week. A session may have 16 cursors. With 50,000 groups that walk 8 legs each,
 the server needs about 200 MB, and moving one takes under 0.1 s. With every limit reached, that's
-about 1.3 GB and 1.5 s. A session that has listed 50,000 groups with a window each holds at least
-5 MB more until it closes. A cursor or an open transaction keeps the rows that have since been
-replaced.
+about 1.3 GB and 1.5 s. A session that has listed 50,000 groups with a window each holds about
+12 MB more until it closes, and it remembers the lines that it commits too. A cursor or an open
+transaction keeps the rows that have since been replaced. Stewards are trusted, and have no shares
+of the memory. So one of them can use it all, and it may be another's connection that's then reset.
 
 Bulk work is slower. Committing 50,000 new groups, each with 40 legs scattered over 10,000 paths,
 takes about 20 s, and replacing them all about 50 s. Other commits wait meanwhile, but reads don't.
@@ -157,18 +158,26 @@ the store and the library's token check on trust, and say nothing of a request t
   anything else.
 - Only `COMMIT` saves anything, and only if a transaction is open, and no change, `BEGIN` or
   malformed line has been refused in it since the last `RESUME`. `ROLLBACK` leaves none open.
-  `COMMIT` answers `OK` just when the store has accepted it, and a refused one stays open.
+  `COMMIT` answers `OK` just when the store has accepted it, and a refused one stays open,
+  with the same changes.
 - A commit makes exactly the transaction's changes, or else leaves the plan as it was. It fails if
   a path or group that it changes is no longer as the transaction found it, or as the session
-  remembered it, and a conflict names such a one. It also fails if the plan would be too large.
-  Otherwise its checks only refuse a plan that would overfill a path, and name a real bottleneck.
+  remembered it, or needed a look first. The conflict is then over exactly those rows. It also fails
+  if the plan would be too large. Otherwise its checks only refuse a plan that would overfill a
+  path, and name a real bottleneck.
+- Once your `GROUP` line is accepted, the transaction's next `COMMIT` only changes that committed
+  group if it's as the session's last look before the line had it. Apart from `FETCH`, a session
+  only records such a look from a `SHOW` that your own line or `DROP` didn't hide, or from what
+  you've just committed, by a line or on top of your last look.
+- After a conflict, no commit of yours that changes one of its rows is saved until you've sent a
+  `SHOW` of that row or a `FETCH`, whatever else you send and whatever others commit.
 - If `SHOW` gives you a path or group, the next `COMMIT` that you send only changes it if it's still
   as it was shown. If you were shown your own change, it has to be as that change found it. That
   holds whatever others commit, and whatever you send in between other than a `FETCH` or the same
   `SHOW`.
-- A session never forgets that it has seen a path or group, and remembers at most 251,000. A
+- A session never forgets that it has seen a path or group, and remembers at most 371,000. A
   `DECLARE` doesn't excuse a change that you haven't seen. A `COMMIT` only brings you up to date on
-  your own changes, or on the one that its conflict names.
+  your own changes.
 
 **Cursors**
 - `DECLARE` makes a cursor on the committed plan with the session's own changes. What follows is
@@ -192,8 +201,11 @@ the store and the library's token check on trust, and say nothing of a request t
 - That a session remembers what cursors showed it, and that a row which it hasn't seen is compared
   with the plan at `BEGIN`. Three stewards' random reads and edits of one group lose no confirmed
   change, and no random order of requests replaces a row that its steward didn't know of.
+- Which fetched rows count as a look, which `SHOW`s end a conflict, and that one fresh look is
+  enough. The order of a conflict's names, and its `MORE`.
 - That no reply depends on another steward's open transaction, and that stewards who commit at once
   take turns.
 - That a confirmed commit survives a crash or a power failure, and that neither those nor a full
   disk leave half of one. That `unsaved` is true, and that no reply waits for a later request.
-- That only a steward's token is accepted.
+- That only a steward's token is accepted, and that one which can't sign in stops the server from
+  starting.
