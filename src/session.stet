@@ -201,6 +201,12 @@ fn Session.resume(edit self) -> Text {
 
 // If the commit is refused, the transaction stays open, so that the steward can mend it.
 fn Session.commit<E>(edit self, commit: fn(Draft) fails Refusal | E) -> Text {
+  claim if @transaction is some(after) {
+    (old @transaction) is some(earlier)
+      and identical(after.at_begin, earlier.at_begin)
+      and @has_transaction_of(old self)
+  }
+
   // It only brings the steward up to date on their own changes, or warns them of the rows in
   // conflict.
   claim every name: Name {
