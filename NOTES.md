@@ -1,11 +1,10 @@
 # Notes
 
 ## Open questions
-- **Is being shown my own `MOVE` or `SHIFT` a look?** Only my own line or `DROP` is said not to be.
-  So it's taken as one, unless that change is already in conflict, or follows a `GROUP` line of
-  mine. But a `MOVE` hides the committed departure.
-- **Is a row from a cursor that's older than a conflict a fresh look?** It's taken not to be, even
-  if the row is still so. After each conflict, declare the cursor again.
+- **Does being shown my own change still tie me to the row that it was made from?** It isn't a look,
+  so it excuses nothing. But it's taken to tie me, as my own line or `DROP` always has. So if I roll
+  back, and another steward then changes that row, even my `SHIFT` of it needs a look. A row of
+  `CHANGES` doesn't tie me.
 
 ## Rules that must always hold
 1. No path ever has more people on it than its capacity, however fast or slowly each group walks
@@ -21,14 +20,24 @@
 8. A conflict leaves the plan alone, and names only rows that are in conflict.
 9. Sending a refused transaction again, with no look in between, never gets it past a conflict.
 10. My `GROUP` line never changes a committed group unless I've seen it as it now is, my own changes
-    aside.
+    aside. Being shown my own uncommitted change, of any kind, isn't seeing it.
+11. A replan that succeeds leaves my plan with no bottleneck, and changes only departures. One
+    that's refused changes no group.
+12. A replan never moves a held group, and moves none to before the `FROM` time.
+13. No group that a replan moved had a fitting departure nearer its old one, with the others where
+    they end up.
 
 ## Other rules
 - A window limits the whole journey. A group has to be back before it closes, even at its slowest.
 - The return isn't a second departure. A group walks out, stays for a stated range of minutes and
   walks back, so a delay on the way out carries over.
 - A capacity is the number of people on the path at one time, with both directions counted together.
-- A group that has already left may be moved, since the server never looks at the clock.
+- A group that has already left may be moved, since the server never looks at the clock. Only its
+  `FROM` time tells a replan which groups have left.
+- A replan works on the plan that was committed when it began. What others commit while it runs is
+  met at my `COMMIT`, as a conflict or a bottleneck.
+- If several kept groups don't exist, `missing` names the first after `KEEP`. One that I've dropped
+  doesn't exist.
 - A leg takes at least a minute, and a stay may take none. A group that's staying is on no path.
 - A group is on one path at a time, so its own length has to be allowed for in the ranges.
 - Nothing says that one leg's path joins the next. The stewards supply the routes.
@@ -39,7 +48,10 @@
   reserved, and another steward may take the room first.
 - Declaring `ALTERNATIVES` for a group that I haven't been shown isn't a look, but my changes to it
   are then compared with the group as it was at `BEGIN`, or at the `DECLARE` if no transaction was
-  open. Being shown my own line or `DROP` does the same with the row that it was made from.
+  open.
+- Once `SHOW`, `PATHS` or `GROUPS` has shown me my own change, my later changes to that row are
+  compared with the row that it was made from. If I've never looked at it, it also has to be as it
+  was at `BEGIN`, except for a `SHIFT`.
 - A row that I've committed a line for, but never been shown, also has to be as it was at `BEGIN`,
   except for a `SHIFT`.
 - A fetched row is as old as its cursor, even if all that has happened since is my own commit.
