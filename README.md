@@ -109,7 +109,7 @@ The word after `ERR` says what went wrong.
 You *look* at a path or group by `SHOW`, by fetching its row of `PATHS` or `GROUPS`, or by
 committing a `PATH` or `GROUP` line for it. A fetched row is as old as its cursor. The other cursors
 aren't looks, and nor is committing a `MOVE`, `SHIFT` or `DROP`. Inside a transaction, your own
-change can hide the committed row, so roll back before you look again.
+change of any kind hides the committed row, so roll back before you look again.
 
 A session remembers each row as you last saw it, with your own commits since, even before `BEGIN`.
 Changing one that's no longer so is a `conflict` at the commit. If you haven't looked at it, it's
@@ -167,7 +167,7 @@ the store and the library's token check on trust, and say nothing of a request t
   path, and name a real bottleneck.
 - Once your `GROUP` line is accepted, the transaction's next `COMMIT` only changes that committed
   group if it's as the session's last look before the line had it. Apart from `FETCH`, a session
-  only records such a look from a `SHOW` that your own line or `DROP` didn't hide, or from what
+  only records such a look from a `SHOW` that no change of your own hid, or from what
   you've just committed, by a line or on top of your last look.
 - After a conflict, no commit of yours that changes one of its rows is saved until you've sent a
   `SHOW` of that row or a `FETCH`, whatever else you send and whatever others commit.

@@ -57,11 +57,10 @@ pub fn Draft.group_sight(self, committed: Plan, name: Name) -> Sight<Group> {
   sight_through(@groups.get(name), committed.groups.get(name))
 }
 
-// The committed row only shows through a MOVE or SHIFT that's up to date.
+// The steward's own change, of any kind, hides the committed row.
 fn sight_through<T: Equal + Copy>(own: Change<T>?, committed: T?) -> Sight<T> {
   change = own else return :look(committed)
-  if change.basis != :row(committed) { return :hidden(:stale) }
-  if change.has_line or change.now is none { :hidden(change.basis) } else { :look(committed) }
+  :hidden(if change.basis == :row(committed) { change.basis } else { :stale })
 }
 
 // Whether `after` is `before` with all of these changes, and no others.

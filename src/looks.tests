@@ -63,7 +63,7 @@ test "after a conflict, every change is one until the steward has looked afresh"
       :fetch if is_cursor_fresh and reply.starts_with("{kind} a") => needs_look = false
       :small | :large | :move | :shift | :drop if reply == "OK" => {
         if needs_look { must_conflict = true }
-        if needs_look or act is not :move | :shift { is_hidden = true }
+        is_hidden = true
       }
       :commit if reply == "ERR conflict {kind.lower_ascii()} a" =>
         (needs_look, must_conflict, is_hidden, is_cursor_fresh) = (true, true, true, false)
@@ -95,9 +95,9 @@ test "a GROUP line only changes a group that its steward has seen as it is" (
       :show if not is_hidden => known = before
       :declare => in_cursor = if is_hidden { none } else { before }
       :fetch if reply.starts_with("GROUP a") => known = in_cursor else known
-      :small | :large | :drop if reply == "OK" => {
+      :small | :large | :move | :shift | :drop if reply == "OK" => {
         is_hidden = true
-        if act is not :drop { known_at_lines.push(known) }
+        if act is :small | :large { known_at_lines.push(known) }
       }
       :commit | :rollback | :reconnect if not reply.starts_with("ERR conflict") => {
         if before is not none and after != before {

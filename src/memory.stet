@@ -3,7 +3,8 @@ import ./draft { Basis, Change, Sight }
 
 pub data Memory<T> {
   look: Look<T> = :not_yet,
-  given: Basis<T>? = none,  // the row behind the last reply about it, even if that wasn't a look
+  given: Basis<T>? = none,   // the row behind the last reply about it, even if that wasn't a look
+  was_hidden: Bool = false,  // whether that reply only showed the steward's own change
 }
 
 pub type Look<T> =
@@ -12,11 +13,11 @@ pub type Look<T> =
   | due(conflict_number: Int)  // It was in that conflict, and hasn't been looked at since.
 
 // Returns the row that a change is taken to be made from. A steward who has been given nothing is
-// taken to know `otherwise`.
+// taken to know `otherwise`. Being shown their own SHIFT of a newer row doesn't excuse that.
 pub fn Memory.basis<T: Equal + Copy>(self, otherwise: T?) -> Basis<T> {
   given = @given else :row(otherwise)
   match @look {
-    :not_yet => given
+    :not_yet => if @was_hidden and given != :row(otherwise) { :stale } else { given }
     :saw(row) => if given == :row(row) { given } else { :stale }
     :due(_) => :stale
   }
@@ -24,6 +25,7 @@ pub fn Memory.basis<T: Equal + Copy>(self, otherwise: T?) -> Basis<T> {
 
 pub spec fn Memory.knows_same_as<T: Equal + Copy>(self, earlier: Memory<T>, otherwise: T?) -> Bool {
   @look == earlier.look
+    and @was_hidden == earlier.was_hidden
     and (@given == earlier.given or (earlier.given is none and @given == :row(otherwise)))
 }
 
@@ -32,7 +34,7 @@ pub fn Memory.after_sight<T: Copy>(self, sight: Sight<T>, conflict_count: Int) -
   match sight {
     :look(_) if @look is :due(number) and conflict_count < number => self
     :look(row) => Memory { look: :saw(row), given: :row(row) }
-    :hidden(basis) => Memory { look: @look, given: basis }
+    :hidden(basis) => Memory { look: @look, given: basis, was_hidden: true }
   }
 }
 

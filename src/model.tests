@@ -226,7 +226,8 @@ fn Pending.over(self, committed: World) -> World {
 fn Pending.set_path(edit self, committed: World, id: Int, capacity: Int?) -> Text {
   known: List<Int?> = @shown_paths.get(id) else [@at_begin.capacities.get(id)]
   for row in known { @assumed_paths.push_unique((id, row)) }
-  if @looked_paths.has(id) { @assumed_paths.push_unique((id, @looked_paths[id])) }
+  looked = if @looked_paths.has(id) { @looked_paths[id] } else { @at_begin.capacities.get(id) }
+  @assumed_paths.push_unique((id, looked))
   @paths.get_or_insert(id, (committed.capacities.get(id), none)).1 = capacity
   "OK"
 }
@@ -234,7 +235,8 @@ fn Pending.set_path(edit self, committed: World, id: Int, capacity: Int?) -> Tex
 fn Pending.set_party(edit self, committed: World, id: Int, party: Party?) -> Text {
   known: List<Party?> = @shown_parties.get(id) else [@at_begin.parties.get(id)]
   for row in known { @assumed_parties.push_unique((id, row)) }
-  if @looked_parties.has(id) { @assumed_parties.push_unique((id, @looked_parties[id])) }
+  looked = if @looked_parties.has(id) { @looked_parties[id] } else { @at_begin.parties.get(id) }
+  @assumed_parties.push_unique((id, looked))
   @parties.get_or_insert(id, (committed.parties.get(id), none)).1 = party
   "OK"
 }
@@ -257,11 +259,7 @@ fn Pending.see_party(edit self, committed: World, id: Int) {
     @shown_parties[id].push(@parties[id].0)
   } else {
     _ = @warned_parties.swap_remove(id)
-  }
-
-  row = committed.parties.get(id)
-  if not @party_lines.has(id) and @shown_parties[id].all(each => each == row) {
-    @looked_parties[id] = row
+    @looked_parties[id] = committed.parties.get(id)
   }
 }
 

@@ -111,6 +111,31 @@ test "being shown one's own change isn't being shown the move that it hides" {
   expect office.send("COMMIT") == "ERR conflict group far"
 }
 
+fn show_far() -> Text { each("SHOW GROUP far", "DECLARE c GROUPS;FETCH c 9") }
+
+test "being shown one's own MOVE or SHIFT doesn't let a line undo the move that it hid" {
+  var office = sample_office()
+  office.delay_far()
+  office.run(["BEGIN", each("MOVE far {at("08:00")}", "SHIFT far 5", "SHIFT far 0")])
+  office.run(show_far().split(';').list())
+  office.run(["ROLLBACK"])
+  expect office.attempt([far_line()]) == "ERR conflict group far"
+}
+
+test "after being shown one's own SHIFT, a move made since BEGIN can still only be added to" {
+  var office = sample_office()
+  office.run(["BEGIN"])
+  office.delay_far()
+  (next, reply) = each(
+    ("MOVE far {at("06:35")}", "ERR conflict group far"),
+    ("DROP GROUP far", "ERR conflict group far"),
+    ("SHIFT far 5", "OK 1"),
+    ("ROLLBACK;BEGIN;MOVE far {at("06:35")}", "OK 1"),
+  )
+  office.run("SHIFT far 5;{show_far()};{next}".split(';').list())
+  expect office.send("COMMIT") == reply
+}
+
 test "looking at a change that was stale from the start doesn't let it undo a move" {
   var office = sample_office()
   office.run(each("SHOW GROUP far;BEGIN", "BEGIN").split(';').list())
@@ -223,9 +248,9 @@ test "a GROUP line with no look before it has to leave the group exactly as it i
     ("DROP GROUP far;SHOW GROUP far;ROLLBACK;BEGIN;{resized_far()}", false),
     ("DECLARE c GROUPS;{same};FETCH c 9;{resized_far()}", false),
     ("DECLARE c ALTERNATIVES far;SHIFT far 5;COMMIT;BEGIN;{resized_far()}", false),
+    ("SHIFT far 5;SHOW GROUP far;{resized_far()}", false),
     ("{resized_far()};{same};SHIFT far 5;SHIFT far -5", true),
     ("{same};COMMIT;BEGIN;{resized_far()}", true),
-    ("SHIFT far 5;SHOW GROUP far;{resized_far()}", true),
     ("SHOW GROUP far;{same};SHOW GROUP far;{resized_far()}", true),
   )
   expect office.attempt(lines.split(';').map(line => copy line))

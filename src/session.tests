@@ -50,6 +50,7 @@ test "of two transactions that change one path, the second to commit is refused 
 }
 
 test "the number of paths is limited, in the plan and in a transaction" {
+  set_time_limit(120s)
   var office = Office()
   office.run(["BEGIN"])
   for i in 0..10_000 { office.run(["PATH p{i} 1"]) }

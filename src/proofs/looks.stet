@@ -50,8 +50,7 @@ pub fn look_is_real(edit session: Session, name: Name, turn: Turn, edit state: S
       and earlier != :saw(row)
       and not turn.is_fetch() {
     if turn.asks(:query(:show_group(name))) {
-      row == turn.committed.groups.row(name)
-        and not (own is some(change) and (change.has_line or change.now is none))
+      row == turn.committed.groups.row(name) and own is none
     } else {
       turn.asks(:commit)
         and row == state.plan.groups.row(name)
