@@ -93,6 +93,7 @@ the most minutes, as in `5-8`, and a *leg* is `path:range`.
 | `OCCUPANCY path period` | For each minute, the people who may be on the path. A group that may be going either way is in both `OUT` and `BACK`, but once in `TOTAL`. |
 | `BOTTLENECKS` | Each period in which a path may be over its capacity, and then each group that may be there. |
 | `ALTERNATIVES group` | Each run of departures that would put the group in no bottleneck, if the others stay as they are. Each row begins with the run's nearest time, and the nearest run is first. |
+| `CHANGES` | How your plan differs from the committed one: paths and then groups, each in the order of their listing. A group that differs only in its departure is `MOVED name FROM time TO time SHIFT +40`. Any other difference is the `PATH`, `GROUP` or `DROP` request that would make it. |
 
 The word after `ERR` says what went wrong.
 
@@ -195,9 +196,9 @@ the store and the library's token check on trust, and say nothing of a request t
 - Parsing requests and writing replies, and that valid requests are accepted. Two stewards' random
   requests are compared with a model that tries every walk, which also shows that no group is
   counted where it can't be.
-- That a cursor is kept under its name between requests. The rows of `PATHS` and `GROUPS`. The
-  order of bottlenecks, contributors and alternatives, that none comes twice, and that an
-  alternative begins with its run's nearest time.
+- That a cursor is kept under its name between requests. The rows of `PATHS`, `GROUPS` and
+  `CHANGES`. The order of bottlenecks, contributors and alternatives, that none comes twice, and
+  that an alternative begins with its run's nearest time.
 - That a session remembers what cursors showed it, and that a row which it hasn't seen is compared
   with the plan at `BEGIN`. Three stewards' random reads and edits of one group lose no confirmed
   change, and no random order of requests replaces a row that its steward didn't know of.

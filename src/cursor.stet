@@ -3,6 +3,7 @@
 import ./alternatives { Alternative, alternatives_in, fits_in }
 import ./contributors { Visitor, may_be_in }
 import ./crowding { Jam }
+import ./difference { Difference, differences }
 import ./draft { Basis, Draft, Sight }
 import ./group { Group }
 import ./minute { Minute }
@@ -31,6 +32,7 @@ type Source =
   | occupancy(Timeline)
   | bottlenecks(Report)
   | alternatives(Offers)
+  | changes(left: List<Difference>)  // reversed, so its next item is its last
 
 pub spec fn Cursor.is_new(self, subject: Subject, draft: Draft, committed: Plan) -> Bool {
   @question.subject == subject
@@ -73,6 +75,7 @@ pub fn Cursor.new(subject: Subject, draft: Draft, committed: Plan) -> Cursor {
     }
     :alternatives(name) =>
       :alternatives(Offers { all: alternatives_in(plan, name, draft.group(committed, name)) })
+    :changes => :changes(differences(draft, committed).reversed())
   }
 
   Cursor { source, question: proof_only(question) }
@@ -110,17 +113,19 @@ fn Cursor.next_row(edit self) -> Row? {
     :occupancy(timeline) => timeline.next_row()
     :bottlenecks(report) => report.next_row(@given)
     :alternatives(offers) => offers.next_row()
+    :changes(left) => left.pop().map(next => Row.difference(next))
   }
 
   @given = proof_only(@given + [row])
   row
 }
 
-// **Every row that's given is right.** The rows of PATHS and GROUPS are only tested.
+// **Every row that's given is right.** The rows of PATHS, GROUPS and CHANGES are only tested.
 spec fn Source.has_given(self, rows: [Row], question: Question) -> Bool {
   match question.subject {
     :paths => self is :paths(_)
     :groups => self is :groups(_)
+    :changes => self is :changes(_)
     :occupancy(path, period) => self is :occupancy(timeline)
       and timeline.is_about(question.plan, path)
       and timeline.next == period.opens + rows.size
@@ -138,7 +143,7 @@ spec fn Source.has_given(self, rows: [Row], question: Question) -> Bool {
 // **By the end, no row has been left out.**
 spec fn Source.has_given_all(self, rows: [Row], question: Question) -> Bool {
   match question.subject {
-    :paths | :groups => true
+    :paths | :groups | :changes => true
     :occupancy(_, period) => rows.size == period.closes - period.opens
     :alternatives(name) => every departure: Minute {
       is_offered(rows, departure) == fits_in(question.plan, name, departure)

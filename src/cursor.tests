@@ -148,3 +148,42 @@ test "a group that's too large for a path has no alternatives" {
   expect office.rows("ALTERNATIVES near") == []
   expect office.send("DECLARE c ALTERNATIVES nobody") == "ERR missing group nobody"
 }
+
+// ## Changes
+
+test "the changes are the requests that would make them, but a new departure is a move" {
+  var office = sample_office()
+  expect office.rows("CHANGES") == []
+
+  added = group_line("added", 5, "08:00", near_route)
+  resized = group_line("near", 299, "06:05", near_route)
+  office.run(["BEGIN", resized, group_line("far", 250, "06:00", far_route), added])
+  office.run(["DROP PATH tunnel", "PATH lane 5", "PATH bridge 400"])
+  expect office.rows("CHANGES") == [
+    "PATH bridge 400",
+    "PATH lane 5",
+    "DROP PATH tunnel",
+    added,
+    "MOVED far FROM {at("06:30")} TO {at("06:00")} SHIFT -30",
+    resized,
+  ]
+  expect office.rows("CHANGES", "bilal") == []
+}
+
+test "a row that's as committed isn't a change, however it came to be so" {
+  var office = sample_office()
+  office.run(["BEGIN", "SHIFT far 5", "SHIFT far -5", "PATH lane 5", "DROP PATH lane"])
+  office.run([group_line("added", 5, "08:00", near_route), "DROP GROUP added"])
+  office.run(["PATH road 900", "DROP GROUP near"])
+  expect office.attempt(["PATH road 900", "DROP GROUP near"], "bilal") == "OK 2"
+  expect office.rows("CHANGES") == []
+}
+
+test "the changes are counted from the plan that was committed at the DECLARE" {
+  var office = sample_office()
+  office.run(["BEGIN", "SHIFT far 30"])
+  expect office.attempt(["SHIFT far 10"], "bilal") == "OK 1"
+  office.run(["DECLARE c CHANGES", "ROLLBACK"])
+  expect office.attempt(["SHIFT far 10"], "bilal") == "OK 1"
+  expect office.send("FETCH c 9") == "MOVED far FROM {at("06:40")} TO {at("07:00")} SHIFT +20\nOK 1"
+}

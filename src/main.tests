@@ -293,6 +293,7 @@ test "no reply to a steward depends on another's open transaction" {
       "PATHS",
       "GROUPS",
       "BOTTLENECKS",
+      "CHANGES",
       "ALTERNATIVES near",
       "OCCUPANCY bridge {at("05:00")}/{at("12:00")}",
     ]

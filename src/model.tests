@@ -180,6 +180,29 @@ fn World.alternatives(self, id: Int) -> List<Text> {
     )
 }
 
+fn World.changes(self, committed: World) -> List<Text> {
+  var rows = List<Text>()
+  for id in 0..3 {
+    if @capacities.get(id) == committed.capacities.get(id) { continue }
+    rows.push(if @capacities.has(id) { "PATH p{id} {@capacity(id)}" } else { "DROP PATH p{id}" })
+  }
+
+  for id in Set.of(@parties.keys() + committed.parties.keys()).keys().sorted() {
+    match (committed.parties.get(id), @parties.get(id)) {
+      (some(was), some(now)) if Party { ..was, departure: now.departure } == now => {
+        shift = now.departure - was.departure
+        times = "FROM {time(was.departure)} TO {time(now.departure)}"
+        if shift > 0 { rows.push("MOVED g{id} {times} SHIFT +{shift}") }
+        if shift < 0 { rows.push("MOVED g{id} {times} SHIFT {shift}") }
+      }
+      (_, some(now)) => rows.push(now.line(id))
+      (_, none) => rows.push("DROP GROUP g{id}")
+    }
+  }
+
+  rows
+}
+
 // ## Transactions
 
 data Pending {
@@ -417,6 +440,7 @@ test "every reply to two stewards is the model's" (
     for id, _ in seen.parties { pending[who].see_party(committed, id) }
     expect office.rows("PATHS", "reader") + office.rows("GROUPS", "reader") == committed.lines()
     expect office.rows("BOTTLENECKS", steward) == seen.bottlenecks()
+    expect office.rows("CHANGES", steward) == seen.changes(committed)
     if seen.parties.has(looked_at) {
       expect office.rows("ALTERNATIVES g{looked_at}", steward) == seen.alternatives(looked_at)
     }

@@ -35,6 +35,7 @@ pub type Subject =
   | occupancy(path: Name, Window)
   | bottlenecks
   | alternatives(group: Name)
+  | changes
 
 pub fn parse(line: [u8]) -> Request {
   text = line.utf8() else fail Refusal.syntax("text in UTF-8")
@@ -66,6 +67,7 @@ fn parse_subject(words: [Str]) -> Subject {
     ["OCCUPANCY", path, period] => :occupancy(parse_name(path), parse_window(period))
     ["BOTTLENECKS"] => :bottlenecks
     ["ALTERNATIVES", group] => :alternatives(parse_name(group))
+    ["CHANGES"] => :changes
     else => fail Refusal.syntax("what the cursor should list")
   }
 }

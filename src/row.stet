@@ -1,6 +1,7 @@
 // What a cursor gives, and how it's written.
 import ./alternatives { Alternative }
 import ./crowding { Jam }
+import ./difference { Difference }
 import ./draft { Sight }
 import ./group { Group }
 import ./minute { Minute }
@@ -15,6 +16,7 @@ pub type Row =
   | bottleneck(path: Name, Jam, Capacity)
   | contributor(Name, GroupSize)
   | alternative(Alternative)
+  | difference(Difference)
 
 // Returns the reply to a FETCH.
 pub fn page(rows: [Row]) -> Text {
@@ -23,16 +25,23 @@ pub fn page(rows: [Row]) -> Text {
 
 fn Row.line(self) -> Text {
   match self {
-    :path(name, capacity, _) => "PATH {name} {capacity}"
-    :group(name, group, _) => "GROUP {name} {syntax.group_text(group)}"
+    :path(name, capacity, _) | :difference(:set_path(name, capacity)) => "PATH {name} {capacity}"
+    :group(name, group, _) | :difference(:set_group(name, group)) =>
+      "GROUP {name} {syntax.group_text(group)}"
     :minute(now, Count { out, back, total }, capacity) =>
       "MINUTE {minute.text(now)} OUT {out} BACK {back} TOTAL {total} CAPACITY {capacity}"
     :bottleneck(path, jam, capacity) => "BOTTLENECK {syntax.jam_text(path, jam, capacity)}"
     :contributor(name, size) => "CONTRIBUTOR {name} {size}"
-    :alternative(Alternative { departures, nearest, shift }) => {
-      sign = if shift > 0 { "+" } else { "" }
-      "ALTERNATIVE {minute.text(nearest)} SHIFT {sign}{shift} "
+    :alternative(Alternative { departures, nearest, shift }) =>
+      "ALTERNATIVE {minute.text(nearest)} SHIFT {signed(shift)} "
         + "EARLIEST {minute.text(departures.from)} LATEST {minute.text(departures.until - 1)}"
-    }
+    :difference(:drop_path(name)) => "DROP PATH {name}"
+    :difference(:drop_group(name)) => "DROP GROUP {name}"
+    :difference(:moved(name, was, now)) =>
+      "MOVED {name} FROM {minute.text(was)} TO {minute.text(now)} SHIFT {signed(now - was)}"
   }
+}
+
+fn signed(minutes: Int) -> Text {
+  if minutes > 0 { "+{minutes}" } else { "{minutes}" }
 }

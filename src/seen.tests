@@ -385,6 +385,19 @@ test "listing one's own capacity isn't being shown the change that it hides" {
   expect office.send("COMMIT") == "ERR conflict path road"
 }
 
+test "a row of CHANGES isn't a look, so it neither allows a line nor hinders a later shift" {
+  var office = sample_office()
+  office.run(["BEGIN", each("SHIFT far 5", resized_far())])
+  expect office.rows("CHANGES").size == 1
+  office.run(["ROLLBACK"])
+  if each(true, false) {
+    expect office.attempt([resized_far()]) == "ERR conflict group far"
+  } else {
+    office.delay_far()
+    expect office.attempt(["SHIFT far 5"]) == "OK 1"
+  }
+}
+
 test "an alternative that was offered before another steward's move can't undo that move" {
   var office = sample_office()
   _ = office.rows("ALTERNATIVES far")
