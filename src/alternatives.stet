@@ -86,7 +86,7 @@ fn alternatives(others: Plan, group: Group) -> List<Alternative> {
     .sorted_by(each => (each.shift.abs(), each.shift))
 }
 
-spec fn covers(spans: [Span], minute: Int) -> Bool {
+pub spec fn covers(spans: [Span], minute: Int) -> Bool {
   any span in spans { span.has(minute) }
 }
 
@@ -108,7 +108,7 @@ fn free_departures(others: Plan, group: Group) -> List<Span> {
   free
 }
 
-fn permitted_departures(group: Group) -> List<Span> {
+pub fn permitted_departures(group: Group) -> List<Span> {
   claim every departure: Minute {
     covers(result, departure) == is_permitted(departure, group.windows, group.route)
   }
