@@ -79,6 +79,7 @@ the most minutes, as in `5-8`, and a *leg* is `path:range`.
 | `GROUP name size DEPART time WINDOWS period… OUT leg… STAY range BACK leg…` | Adds or replaces a group. Its whole journey has to fit in one window. |
 | `DROP PATH name`, `DROP GROUP name` | Removes one. |
 | `MOVE group time`, `SHIFT group minutes` | Changes a departure. The minutes may be negative. |
+| `REPLAN FROM time [SPREAD] [KEEP group…]` | Moves departures until no bottleneck is left, as described below. |
 | `COMMIT` | Saves all of the changes or none, and says how many paths and groups that was. If it's refused, the transaction stays open. |
 | `ROLLBACK` | Discards the changes, as closing the connection does. |
 | `RESUME` | After a change or a malformed line was refused, allows the rest to be committed. |
@@ -101,12 +102,34 @@ The word after `ERR` says what went wrong.
 |-|-|
 | `syntax`, `missing`, `full` | The line is malformed, names something that doesn't exist, or passes a limit. |
 | `window` | The journey may not fit in any of the group's windows. |
-| `crowded` | The commit would overfill a path. This gives one bottleneck. |
+| `crowded` | The commit would overfill a path, or a replan's held groups do. This gives one bottleneck. |
+| `stuck` | A replan found no departure for the groups that it names. |
 | `conflict` | You aren't up to date on the paths and groups that it names. Roll back, look at them, and start over. |
 | `no-transaction`, `in-transaction`, `incomplete` | The request needs `BEGIN`, the end of the transaction, or `RESUME` first. |
 | `denied`, `busy`, `too-long`, `canceled` | The connection is closed, because of a wrong token, a full server, a line over 8 KB or a shutdown. |
 | `unsaved`, `unsure` | The commit wasn't saved, or may not have been, as when the disk fails. The connection is closed. |
 
+### Replanning
+`REPLAN` is a change within a transaction, and works on the latest committed plan with your own
+changes. A group is *held* if it departs before the `FROM` time, or is named after `KEEP`. Held
+groups are placed first, where they are. The others are taken in order of departure, and then of
+name. A departure *fits* if the group's windows permit it, it isn't before the `FROM` time, and
+every path has room for the group beside those placed so far.
+
+1. Each in turn is placed at its own departure, if that fits.
+2. Each of the rest in turn is placed at the fitting departure nearest its own, the earlier on a tie.
+
+`SPREAD` skips step 1, so that many groups move a little rather than a few by hours. A reply such as
+`OK 3 WORST 40` says how many groups moved, and the longest move in minutes. Each move counts as a
+`SHIFT` of yours, and `CHANGES` lists them. A replan isn't a look.
+
+A refused replan changes nothing, and gets the first of these that applies:
+- `missing`, if a kept group doesn't exist.
+- `crowded`, with the first bottleneck that a plan of just the held groups would list.
+- `stuck`, naming each group that has no departure that fits, as a conflict names its rows.
+- `full`, if the moves would pass the transaction's limit.
+
+### Looks and conflicts
 You *look* at a path or group by `SHOW`, by fetching its row of `PATHS` or `GROUPS`, or by
 committing a `PATH` or `GROUP` line for it. A fetched row is as old as its cursor. The other cursors
 aren't looks, and nor is committing a `MOVE`, `SHIFT` or `DROP`. Inside a transaction, your own
@@ -125,6 +148,7 @@ A conflict names every such row, paths and then groups, each in the order of the
 Named or not, any change to one of them is then a conflict again, until you've looked at it afresh.
 Being shown that it's `missing` counts.
 
+### Limits
 A plan may have 10,000 paths and 50,000 groups. A group may have 32 windows and 40 legs, and a leg
 or a stay may take a week. A session may have 16 cursors. With 50,000 groups that walk 8 legs each,
 the server needs about 200 MB, and moving one takes under 0.1 s. With every limit reached, that's

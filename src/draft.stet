@@ -49,6 +49,27 @@ pub fn Draft.find_group(self, committed: Plan, name: Name) -> Group? {
   if @groups.get(name) is some(change) { change.now } else { committed.groups.get(name) }
 }
 
+// These two are much quicker than `applied_to` for a large draft, since they build no index.
+pub fn Draft.all_paths(self, committed: Plan) -> Map<Name, Capacity> {
+  overlaid(committed.paths.all().to_list(), @paths)
+}
+
+pub fn Draft.all_groups(self, committed: Plan) -> Map<Name, Group> {
+  overlaid(committed.groups.all().to_list(), @groups)
+}
+
+fn overlaid<T: Copy>(
+  take committed: List<(Name, T)>,
+  changes: Map<Name, Change<T>>,
+) -> Map<Name, T> {
+  var rows = Map.of_pairs(committed)
+  for name, change in changes {
+    if change.now is some(row) { rows[name] = row } else { _ = rows.swap_remove(name) }
+  }
+
+  rows
+}
+
 pub fn Draft.path_sight(self, committed: Plan, name: Name) -> Sight<Capacity> {
   sight_through(@paths.get(name), committed.paths.get(name))
 }

@@ -87,3 +87,21 @@ pub fn one_path_office() -> Office {
   office.run(["BEGIN", "PATH p 1000", "COMMIT"])
   office
 }
+
+// ## A plan whose groups follow one another along a narrow path
+
+// The group fills p for ten minutes.
+pub fn queue_line(name: Str, departure: Str) -> Text {
+  group_line(name, 100, departure, "OUT p:8-10 STAY 0-0 BACK q:10-10")
+}
+
+pub fn queue_plan() -> List<Text> {
+  groups = [("a", "06:00"), ("b", "06:10"), ("c", "06:20"), ("d", "06:30")]
+  ["PATH p 100", "PATH q 1000"] + groups.map(((name, departure)) => queue_line(name, departure))
+}
+
+pub fn queue_office() -> Office {
+  var office = Office()
+  expect office.attempt(queue_plan(), "loader") == "OK 6"
+  office
+}

@@ -2,6 +2,7 @@
 import ./group { Group, Window }
 import ./minute { Minute }
 import ./refusal { Refusal }
+import ./replan { Terms }
 import ./syntax {
   parse_capacity, parse_group, parse_name, parse_number, parse_shift, parse_time, parse_window,
 }
@@ -11,7 +12,7 @@ const max_fetch_count = 1_000
 
 pub type FetchCount = Int where 1 <= it <= max_fetch_count
 
-pub type Request = begin | change(Edit) | resume | commit | rollback | query(Query)
+pub type Request = begin | change(Edit) | replan(Terms) | resume | commit | rollback | query(Query)
 
 pub type Edit =
   | set_path(Name, Capacity)
@@ -52,11 +53,25 @@ pub fn parse(line: [u8]) -> Request {
     ["DROP", "GROUP", name] => :change(:drop_group(parse_name(name)))
     ["MOVE", name, time] => :change(:move(parse_name(name), parse_time(time)))
     ["SHIFT", name, minutes] => :change(:shift(parse_name(name), parse_shift(minutes)))
+    ["REPLAN", ..] => :replan(parse_terms(words[1..]))
     ["SHOW", "GROUP", name] => :query(:show_group(parse_name(name)))
     ["DECLARE", name, ..] => :query(:declare(parse_name(name), parse_subject(words[2..])))
     ["FETCH", name, count] => :query(:fetch(parse_name(name), parse_fetch_count(count)))
     ["CLOSE", name] => :query(:close(parse_name(name)))
     else => fail Refusal.syntax("a command")
+  }
+}
+
+fn parse_terms(words: [Str]) -> Terms {
+  form = "FROM time [SPREAD] [KEEP group...]"
+  ["FROM", time, ..] = words else fail Refusal.syntax(form)
+  earliest = parse_time(time)
+  spreads = words[2..] is ["SPREAD", ..]
+  rest = words[if spreads { 3 } else { 2 }..]
+  match rest {
+    [] => Terms { earliest, spreads, kept: [] }
+    ["KEEP", _, ..] => Terms { earliest, spreads, kept: rest[1..].map(parse_name) }
+    else => fail Refusal.syntax(form)
   }
 }
 

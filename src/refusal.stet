@@ -3,7 +3,7 @@ import ./crowding { Jam }
 import ./syntax
 import ./units { Name }
 
-const max_named_conflicts = 100
+const max_named_rows = 100
 
 // All the rows that are in conflict, in the order of their listings.
 pub data Conflicts { paths: List<Name>, groups: List<Name> }
@@ -19,6 +19,7 @@ pub type Refusal =
   | incomplete
   | conflict(Conflicts)
   | crowded(path: Name, jam: Jam, capacity: Int)
+  | stuck(groups: List<Name>)
 
 // Returns the reply: ERR, a word for programs, and then the details.
 pub fn Refusal.reply(self) -> Text {
@@ -33,17 +34,14 @@ pub fn Refusal.reply(self) -> Text {
     :no_transaction => "ERR no-transaction send BEGIN first"
     :in_transaction => "ERR in-transaction send COMMIT or ROLLBACK first"
     :incomplete => "ERR incomplete a line was refused, so send RESUME or ROLLBACK"
-    :conflict(conflicts) => "ERR conflict {conflicts.text()}"
+    :conflict(conflicts) => "ERR conflict {row_names(conflicts.paths, conflicts.groups)}"
     :crowded(path, jam, capacity) => "ERR crowded {syntax.jam_text(path, jam, capacity)}"
+    :stuck(groups) => "ERR stuck {row_names([], groups)}"
   }
 }
 
-fn Conflicts.text(self) -> Text {
-  rows = @paths.map(name => "path {name}") + @groups.map(name => "group {name}")
-  named = rows.first_items(max_named_conflicts).join(" ")
-  if rows.size > max_named_conflicts {
-    "{named} MORE {rows.size - max_named_conflicts}"
-  } else {
-    named
-  }
+fn row_names(paths: [Name], groups: [Name]) -> Text {
+  rows = paths.map(name => "path {name}") + groups.map(name => "group {name}")
+  named = rows.first_items(max_named_rows).join(" ")
+  if rows.size > max_named_rows { "{named} MORE {rows.size - max_named_rows}" } else { named }
 }

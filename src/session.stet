@@ -7,6 +7,7 @@ import ./memory { after_commit }
 import ./plan { Plan }
 import ./protocol { Edit, Query, Request }
 import ./refusal { Refusal }
+import ./replan { Outcome, Terms, replanned }
 import ./row { page }
 import ./seen { Seen, no_more_outside }
 import ./state { State }
@@ -71,6 +72,7 @@ pub fn Session.respond<E>(
       } else {
         @is_held_back(old self)
       }
+      :replan(_) => result.starts_with("OK ") or @is_held_back(old self)
       :resume => identical(@draft(), (old self).draft()) and @may_commit() == (@draft() is not none)
       :commit => @draft() is none or @has_transaction_of(old self)
       :rollback => @draft() is none
@@ -87,7 +89,7 @@ pub fn Session.respond<E>(
     match request {
       :query(query) => @has_noted(old self, query, committed)
       :commit => true
-      :begin | :change(_) | :resume | :rollback => identical(@seen, old @seen)
+      :begin | :change(_) | :replan(_) | :resume | :rollback => identical(@seen, old @seen)
     }
   } else {
     identical(@seen, old @seen)
@@ -100,6 +102,7 @@ pub fn Session.respond<E>(
     match request {
       :begin => @begin(committed)
       :change(change) => @stage(change, committed) catch refusal { @refuse_line(refusal) }
+      :replan(terms) => @replan(terms, committed) catch refusal { @refuse_line(refusal) }
       :resume => @resume()
       :commit => @commit(commit)
       :rollback => @rollback()
@@ -191,6 +194,13 @@ fn Session.stage(edit self, change: Edit, committed: Plan) -> Text {
 
   proof no_more_outside(@seen, draft, @seen, before)
   "OK"
+}
+
+fn Session.replan(edit self, terms: Terms, committed: Plan) -> Text {
+  edit transaction = @transaction else fail Refusal.no_transaction
+  Outcome { draft, moved, worst } = replanned(transaction.draft, committed, @seen, terms)
+  transaction.draft = draft
+  "OK {moved} WORST {worst}"
 }
 
 fn Session.resume(edit self) -> Text {

@@ -1,0 +1,84 @@
+import ./office { Office, at, queue_line, queue_office }
+
+fn Office.replan(edit self, terms: Str) -> Text { @send("REPLAN FROM {at(terms)}") }
+
+test "one group moves far, or with SPREAD many move a little" {
+  var office = queue_office()
+  office.run(["BEGIN", queue_line("x", "06:00")])
+  (terms, reply, departures) = each(
+    ("06:00", "OK 1 WORST 40", "06:00 06:10 06:20 06:30 06:40"),
+    ("06:00 KEEP x x", "OK 1 WORST 40", "06:40 06:10 06:20 06:30 06:00"),
+    ("05:51 KEEP x", "OK 1 WORST 40", "06:40 06:10 06:20 06:30 06:00"),
+    ("05:50 KEEP x", "OK 1 WORST 10", "05:50 06:10 06:20 06:30 06:00"),
+    ("06:00 SPREAD", "OK 4 WORST 10", "06:00 06:20 06:30 06:40 06:10"),
+    ("06:00 SPREAD KEEP x c", "OK 3 WORST 20", "06:10 06:30 06:20 06:40 06:00"),
+  )
+  expect office.replan(terms) == reply
+  expect ["a", "b", "c", "d", "x"].map(name => office.departure(name)).join(" ") == departures
+  expect office.replan(terms) == "OK 0 WORST 0"
+  office.run(["COMMIT"])
+}
+
+test "a replan gets the first refusal that applies, changes no group, and then needs RESUME" {
+  var office = queue_office()
+  office.run([
+    "BEGIN",
+    queue_line("x", "06:00").replace("12:00", "06:20"),
+    queue_line("y", "06:00"),
+  ])
+  office.run(["DROP GROUP d"])
+  before = office.rows("CHANGES")
+  (terms, reply) = each(
+    ("06:01 KEEP x nobody d", "ERR missing group nobody"),
+    ("06:01 KEEP d", "ERR missing group d"),
+    ("06:01", "ERR crowded p {at("06:00")}/{at("06:10")} PEAK 300 CAPACITY 100"),
+    ("06:00 KEEP y a", "ERR crowded p {at("06:00")}/{at("06:10")} PEAK 200 CAPACITY 100"),
+    ("06:00", "ERR stuck group x"),
+  )
+  expect office.replan(terms) == reply
+  expect office.rows("CHANGES") == before
+  expect office.send("COMMIT").starts_with("ERR incomplete")
+}
+
+test "a dropped path has no room, for a held group or any other" {
+  var office = queue_office()
+  office.run(["BEGIN", "DROP PATH q"])
+  expect office.replan("06:00") == "ERR stuck group a group b group c group d"
+  expect office.replan("06:01") == "ERR crowded q {at("06:08")}/{at("06:20")} PEAK 100 CAPACITY 0"
+}
+
+test "the stuck groups are named in the order of their listing, up to 100" {
+  var office = queue_office()
+  (count, ending) = each((100, ""), (101, " MORE 1"))
+  names = List.filled_by(count, i => "g{100 + i}")
+  office.run(["BEGIN"])
+  for i, name in names {
+    office.run([queue_line(name, "09:00").replace(" 100 ", " 101 "), "SHIFT {name} -{i}"])
+  }
+
+  expect office.replan("06:00") == "ERR stuck group {names[..100].join(" group ")}{ending}"
+}
+
+test "a malformed replan is refused" {
+  var office = queue_office()
+  office.run(["BEGIN"])
+  terms = each("6:00", "06:00 a", "06:00 SPREAD KEEP", "06:00 KEEP a SPREAD", "06:00 SPREAD SPREAD")
+  expect office.replan(terms).starts_with("ERR syntax")
+}
+
+test "a replan works on an empty plan, and at either end of the calendar" {
+  var office = Office()
+  first = "0000-01-01T00:00"
+  office.run(["BEGIN"])
+  expect office.send("REPLAN FROM {first}") == "OK 0 WORST 0"
+
+  (departure, moved) = each((first, "0000-01-15T00:00"), ("9999-12-17T23:59", "9999-12-03T23:59"))
+  rest = "WINDOWS {first}/9999-12-31T23:59 OUT p:1-10080 STAY 0-0 BACK p:1-10080"
+  office.run(["PATH p 10000000"])
+  for name in ["a", "b"] {
+    office.run(["GROUP {name} 10000000 DEPART {departure} {rest}"])
+  }
+
+  expect office.send("REPLAN FROM {first}") == "OK 1 WORST 20160"
+  expect office.send("SHOW GROUP b") == "OK GROUP b 10000000 DEPART {moved} {rest}"
+}
