@@ -4,6 +4,7 @@ import ./office { Office }
 
 type Id = Int where 0 <= it < 3
 type Departure = Int where 0 <= it < 30
+type Time = Int where 0 <= it < day_end
 type People = Int where 1 <= it <= 4
 type Slack = Int where 0 <= it <= 1
 type Steward = Int where 0 <= it <= 1
@@ -14,12 +15,15 @@ data Leg { path: Id, longer: Slack, slack: Slack }
 
 data Party {
   size: People,
-  departure: Departure,
+  departure: Time,
   break_at: Departure,
   out: (Leg, Leg),
   stay: Id,
   back: Leg,
 }
+
+// Drawn groups leave in the first half of the day, so that they often meet.
+fn Party.leaving_early(self) -> Party { Party { ..self, departure: @departure % 30 } }
 
 data World { capacities: Map<Int, Int> = Map(), parties: Map<Int, Party> = Map() }
 
@@ -151,20 +155,23 @@ fn World.bottlenecks(self) -> List<Text> {
 }
 
 // Moves the group to each minute of the day in turn, and looks for it in a crowd that's too large.
-fn World.alternatives(self, id: Int) -> List<Text> {
-  party = @parties[id]
+fn World.fitting_runs(self, id: Int, party: Party) -> List<(Int, Int)> {
   var others = copy self
   _ = others.parties.swap_remove(id)
   census = others.census()
   walks = party.walks()
-  fitting = runs(departure => {
+  runs(departure => {
     party.is_permitted(departure) and walks.all(walk => every elapsed, (place, _) in walk {
       if place is some(path) {
         @people(census.at(path, departure + elapsed)) + party.size <= @capacity(path)
       }
     })
   })
+}
 
+fn World.alternatives(self, id: Int) -> List<Text> {
+  party = @parties[id]
+  fitting = @fitting_runs(id, party)
   offers = fitting.map(
     ((first, last)) => (party.departure.clamp(first, last) - party.departure, first, last)
   )
@@ -201,6 +208,82 @@ fn World.changes(self, committed: World) -> List<Text> {
   }
 
   rows
+}
+
+// ## Replanning
+
+data Replan { earliest: Departure, spreads: Bool, kept: Id? }
+
+fn Replan.line(self) -> Text {
+  keep = if @kept is some(id) { " KEEP g{id}" } else { "" }
+  "REPLAN FROM {time(@earliest)}{if @spreads { " SPREAD" } else { "" }}{keep}"
+}
+
+fn Replan.holds(self, id: Int, party: Party) -> Bool {
+  party.departure < @earliest or (@kept is some(kept) and kept == id)
+}
+
+fn World.fitting(self, id: Int, party: Party, earliest: Int) -> List<Int> {
+  @fitting_runs(id, party)
+    .flat_map(((first, last)) => List.filled_by(last - first + 1, i => first + i))
+    .filter(departure => departure >= earliest)
+}
+
+// Returns the reply, and the plan after it.
+fn World.replanned(self, replan: Replan) -> (Text, World) {
+  if replan.kept is some(id) and not @parties.has(id) { return ("ERR missing group g{id}", self) }
+  var placed = copy self
+  placed.parties.retain((id, party) => replan.holds(id, party))
+  if placed.bottlenecks().first() is some(row) {
+    return (row.replace("BOTTLENECK", "ERR crowded"), self)
+  }
+
+  in_turn = @parties.keys().sorted_by(id => (@parties[id].departure, "g{id}"))
+  for step in (if replan.spreads { 2 } else { 1 })..=2 {
+    for id in in_turn.filter(each => not placed.parties.has(each)) {
+      party = @parties[id]
+      fitting = placed.fitting(id, party, replan.earliest)
+      departure = fitting.min_by(each => ((each - party.departure).abs(), each)) else continue
+      if step == 2 or departure == party.departure {
+        placed.parties[id] = Party { ..party, departure }
+      }
+    }
+  }
+
+  stuck = in_turn.filter(id => not placed.parties.has(id)).map(id => "group g{id}").sorted()
+  if not stuck.is_empty() { return ("ERR stuck {stuck.join(" ")}", self) }
+  moves = @parties.map((id, party) => (placed.parties[id].departure - party.departure).abs())
+  ("OK {moves.count(minutes => minutes > 0)} WORST {moves.max() else 0}", placed)
+}
+
+test "a replan is the model's, holds what it should, and moves no group further than it must" (
+  widths: [People; 3],
+  parties: List<Party>,
+  replans: [Replan; 3],
+) {
+  var before = World {}
+  for id, width in widths { before.capacities[id] = 2 * width + 1 }
+  for id, party in parties.first_items(12).map(each => each.leaving_early()) {
+    if party.is_permitted(party.departure) { before.parties[id] = party }
+  }
+
+  for replan in replans {
+    var office = Office()
+    office.run(["BEGIN"])
+    for line in before.lines() { office.run([line]) }
+    (reply, after) = before.replanned(replan)
+    expect office.send(replan.line()) == reply
+    expect office.rows("PATHS") + office.rows("GROUPS") == after.lines()
+    expect reply.starts_with("ERR") or after.bottlenecks().is_empty()
+    for id, party in before.parties {
+      departure = after.parties[id].departure
+      if departure == party.departure { continue }
+      expect not replan.holds(id, party) and departure >= replan.earliest
+      for other in after.fitting(id, party, replan.earliest) {
+        expect (other - party.departure).abs() >= (departure - party.departure).abs()
+      }
+    }
+  }
 }
 
 // ## Transactions
@@ -255,10 +338,11 @@ fn Pending.set_path(edit self, committed: World, id: Int, capacity: Int?) -> Tex
   "OK"
 }
 
-fn Pending.set_party(edit self, committed: World, id: Int, party: Party?) -> Text {
-  known: List<Party?> = @shown_parties.get(id) else [@at_begin.parties.get(id)]
+// A steward who hasn't looked at the group is taken to know it as it is in `unseen`.
+fn Pending.set_party(edit self, committed: World, id: Int, party: Party?, unseen: World) -> Text {
+  known: List<Party?> = @shown_parties.get(id) else [unseen.parties.get(id)]
   for row in known { @assumed_parties.push_unique((id, row)) }
-  looked = if @looked_parties.has(id) { @looked_parties[id] } else { @at_begin.parties.get(id) }
+  looked = if @looked_parties.has(id) { @looked_parties[id] } else { unseen.parties.get(id) }
   @assumed_parties.push_unique((id, looked))
   @parties.get_or_insert(id, (committed.parties.get(id), none)).1 = party
   "OK"
@@ -349,6 +433,7 @@ type Action =
   | group(Id, Party)
   | drop_group(Id)
   | move(Id, Departure)
+  | replan(Replan)
   | commit
   | rollback
 
@@ -359,6 +444,7 @@ fn Action.line(self) -> Text {
     :group(id, party) => party.line(id)
     :drop_group(id) => "DROP GROUP g{id}"
     :move(id, departure) => "MOVE g{id} {time(departure)}"
+    :replan(replan) => replan.line()
     :commit => "COMMIT"
     :rollback => "ROLLBACK"
   }
@@ -385,17 +471,26 @@ fn Pending.act(edit self, edit committed: World, action: Action) -> Text {
 
       @party_lines.add(id)
       if not @looked_parties.has(id) { @unseen_parties.add(id) }
-      @set_party(committed, id, party)
+      @set_party(committed, id, party, @at_begin)
     }
     :drop_group(id) => if seen.parties.has(id) {
-      @set_party(committed, id, none)
+      @set_party(committed, id, none, @at_begin)
     } else {
       "ERR missing group"
     }
     :move(id, departure) => {
       party = seen.parties.get(id) else return "ERR missing group"
       if not party.is_permitted(departure) { return "ERR window" }
-      @set_party(committed, id, Party { ..party, departure })
+      @set_party(committed, id, Party { ..party, departure }, @at_begin)
+    }
+    :replan(replan) => {
+      (reply, after) = seen.replanned(replan)
+      for id, party in after.parties {
+        // Each move is a SHIFT, which adds to the latest departure.
+        if party != seen.parties[id] { _ = @set_party(committed, id, party, unseen: committed) }
+      }
+
+      reply
     }
     :commit => @commit(edit committed)
     :rollback => @begin_again(committed)
@@ -423,6 +518,10 @@ test "every reply to two stewards is the model's" (
     if commits { script.push((who, :commit)) }
   }
 
+  for edit step in script {
+    if edit step.1 is :group(_, party) { party = party.leaving_early() }
+  }
+
   var office = Office(), committed = World {}, pending = [Pending {}, Pending {}]
   for who in 0..2 { office.run(["BEGIN"], "{who}") }
   for (who, action) in script {
@@ -430,7 +529,7 @@ test "every reply to two stewards is the model's" (
     expected = pending[who].act(edit committed, action)
     reply = office.send(action.line(), steward)
     expect reply.first_bytes(expected.size) == expected
-    if reply.starts_with("ERR conflict") { expect reply == expected }
+    if reply.starts_with("ERR conflict") or action is :replan(_) { expect reply == expected }
     has_ended = expected == "OK" and action is :commit | :rollback
     office.run([if has_ended { "BEGIN" } else { "RESUME" }], steward)
 
