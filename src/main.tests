@@ -5,7 +5,7 @@ import server/scenarios {
   close, kill, power_loss, send_sigterm, set_disk_fault, start, wait, write_bytes,
   write_bytes_until,
 }
-import ./office { at, far_route, group_line, near_route, short_trip }
+import ./office { at, far_route, group_line, near_route, queue_line, queue_plan, short_trip }
 
 with scenarios
 
@@ -502,5 +502,138 @@ test "when many stewards add a group of one name at once, and try again, just on
     winner = replies.find("OK 1") else panic("no group was confirmed")
     sign_in("reader")
     expect_group("a", 10 + winner, "06:00")
+  })
+}
+
+// ## Replanning
+
+fn with_queue(scenario: fn()) {
+  with_server(() => {
+    for steward in ["amina", "bilal"] { sign_in(steward, steward) }
+    expect attempt("amina", queue_plan().join("\n")) == "OK 6"
+    scenario()
+  })
+}
+
+// Rolls back any open transaction, and begins another with these lines.
+fn start_over(lines: [Text], connection: Str = "amina") {
+  _ = send(connection, "ROLLBACK")
+  expect send(connection, "BEGIN") == "OK"
+  for line in lines { expect send(connection, line) == "OK" }
+}
+
+fn replan(terms: Str, connection: Str = "amina") -> Text {
+  send(connection, "REPLAN FROM {at(terms)}")
+}
+
+fn expect_rows(subject: Str, rows: [Text]) {
+  expect send("amina", "DECLARE c {subject}") == "OK"
+  expect send("amina", "FETCH c 9") == (rows + ["OK {rows.size}"]).join("\n")
+}
+
+fn moved_a(departure: Str, shift: Str) -> Text {
+  "MOVED a FROM {at("06:00")} TO {at(departure)} SHIFT {shift}"
+}
+
+test "a replan moves the groups that don't fit, and only its steward sees that" {
+  with_queue(() => {
+    start_over([])
+    expect replan("05:00 SPREAD") == "OK 0 WORST 0"
+    expect_rows("CHANGES", [])
+
+    x = queue_line("x", "06:00")
+    start_over([x])
+    expect replan("06:00") == "OK 1 WORST 40"
+    expect_rows("CHANGES", [queue_line("x", "06:40")])
+    expect_rows("BOTTLENECKS", [])
+    expect replan("06:00") == "OK 0 WORST 0"
+
+    start_over([x])
+    expect replan("06:00 KEEP x") == "OK 1 WORST 40"
+    expect_rows("CHANGES", [moved_a("06:40", "+40"), x])
+    expect send("bilal", "SHOW GROUP a") == "OK {queue_line("a", "06:00")}"
+
+    start_over([x])
+    expect replan("05:00 KEEP x") == "OK 1 WORST 10"
+    expect_rows("CHANGES", [moved_a("05:50", "-10"), x])
+
+    start_over([queue_line("y", "08:00"), queue_line("x", "08:00")])
+    expect replan("05:00") == "OK 1 WORST 10"
+    expect_rows("CHANGES", [queue_line("x", "08:00"), queue_line("y", "07:50")])
+  })
+}
+
+test "a refused replan says why, and can be mended" {
+  with_queue(() => {
+    expect replan("06:00") == "ERR no-transaction send BEGIN first"
+    start_over([queue_line("x", "06:00")])
+    expect replan("06:01") == "ERR crowded p {at("06:00")}/{at("06:10")} PEAK 200 CAPACITY 100"
+    expect send("amina", "COMMIT").starts_with("ERR incomplete")
+    expect replan("06:01 KEEP nobody") == "ERR missing group nobody"
+    expect send("amina", "REPLAN").starts_with("ERR syntax")
+    expect replan("06:00 KEEP").starts_with("ERR syntax")
+
+    x = queue_line("x", "06:00").replace("05:00", "06:00").replace("12:00", "06:20")
+    start_over([x, queue_line("y", "06:00")])
+    expect replan("06:00") == "ERR stuck group x"
+    expect send("amina", "SHOW GROUP y\nRESUME") == "OK {queue_line("y", "06:00")}\nOK"
+    expect replan("06:00 KEEP x") == "OK 2 WORST 50"
+    expect_rows("CHANGES", [moved_a("06:40", "+40"), x, queue_line("y", "06:50")])
+
+    start_over(["PATH p 99"])
+    expect replan("06:00") == "ERR stuck group a group b group c group d"
+  })
+}
+
+test "CHANGES lists just what differs from the committed plan" {
+  with_queue(() => {
+    a = queue_line("a", "05:30")
+    start_over(["PATH q 900", "PATH p 100", "DROP GROUP c", "SHIFT b +5", "SHIFT b -5", a])
+    expect_rows("CHANGES", ["PATH q 900", moved_a("05:30", "-30"), "DROP GROUP c"])
+  })
+}
+
+test "a replan's moves are in conflict just as shifts would be, and survive a restart" {
+  with_queue(() => {
+    expect attempt("bilal", "SHIFT d +5") == "OK 1"
+    sign_in("fresh")
+    for (connection, reply) in [("amina", "ERR conflict group d"), ("fresh", "OK 5")] {
+      start_over([queue_line("x", "06:00")], connection)
+      expect replan("06:00 SPREAD KEEP x", connection) == "OK 4 WORST 10"
+      expect send(connection, "DECLARE c CHANGES\nFETCH c 9").ends_with("OK 5")
+      expect send(connection, "COMMIT") == reply
+    }
+
+    power_loss()
+    start([])
+    sign_in("reader")
+    for i, name in ["x", "a", "b", "c", "d"] {
+      expect send("reader", "SHOW GROUP {name}") == "OK {queue_line(name, "06:{i}0")}"
+    }
+
+    // Being shown one's own change isn't a look.
+    for change in ["MOVE d {at("09:00")}", "SHIFT d +5"] {
+      lines = "{change}\nSHOW GROUP d\nROLLBACK\nBEGIN\n{queue_line("d", "10:00")}"
+      expect attempt_on_new_connection(lines) == "ERR conflict group d"
+    }
+  })
+}
+
+test "of two replans at once that take the same room, one is committed and the other replans again" {
+  with_queue(() => {
+    stewards = ["amina", "bilal"]
+    for steward in stewards { start_over([queue_line(steward, "06:00")], steward) }
+    set_disk_fault(:slow(1s))
+    var replies = List<Text>()
+    simulate(only: [], () => {
+      expect tasks.map(stewards, who => replan("06:00", who)) == ["OK 1 WORST 40", "OK 1 WORST 40"]
+      replies = tasks.map(stewards, who => send(who, "COMMIT"))
+    })
+
+    crowded = "ERR crowded p {at("06:40")}/{at("06:50")} PEAK 200 CAPACITY 100"
+    expect replies.sorted() == [crowded, "OK 1"]
+    (loser, winner) = if replies[0] == crowded { ("amina", "bilal") } else { ("bilal", "amina") }
+    expect replan("06:00 KEEP {winner}", loser) == "OK 1 WORST 10"
+    expect send(loser, "COMMIT") == "OK 1"
   })
 }
