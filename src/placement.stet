@@ -61,5 +61,7 @@ fn Placement.search(self, group: Group) -> Search? {
     }
   }
 
+  // A long visit is slow to test. In this order, that isn't repeated for each small skip.
+  needs.sort_by(need => need.visit.until - need.visit.from)
   Search { permitted: permitted_departures(group), needs }
 }

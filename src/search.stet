@@ -33,21 +33,32 @@ pub fn Search.accepts(self, departure: Int) -> Bool { @skip_forward(departure) =
 
 // Returns `start` if it fits, and otherwise the next departure that's worth trying.
 fn Search.skip_forward(self, start: Int) -> Int? {
-  open = @permitted.filter(span => start < span.until)
-  var departure = max(start, (try open.min_by(span => span.from)).from)
-  for need in @needs {
-    departure = need.load.next_clear(need.visit, need.limit, departure)
+  if not @is_permitted(start) {
+    return @permitted.filter(span => start < span.from).min_by(span => span.from)?.from
   }
 
-  departure
+  for need in @needs {
+    next = need.load.next_clear(need.visit, need.limit, start)
+    if next != start { return next }
+  }
+
+  start
 }
 
 fn Search.skip_back(self, start: Int) -> Int? {
-  open = @permitted.filter(span => span.from <= start)
-  var departure = min(start, (try open.max_by(span => span.until)).until - 1)
-  for need in @needs {
-    departure = need.load.previous_clear(need.visit, need.limit, departure)
+  if not @is_permitted(start) {
+    earlier = @permitted.filter(span => span.until <= start)
+    return (try earlier.max_by(span => span.until)).until - 1
   }
 
-  departure
+  for need in @needs {
+    next = need.load.previous_clear(need.visit, need.limit, start)
+    if next != start { return next }
+  }
+
+  start
+}
+
+fn Search.is_permitted(self, departure: Int) -> Bool {
+  @permitted.any(span => span.from <= departure < span.until)
 }

@@ -1,16 +1,11 @@
 // Runs each command on the largest plan: 10,000 paths, and 50,000 groups that each have 32 windows
 // and walk the same 40 paths. A group leaves every 130 minutes, so none meets another.
 import exec
-import time
-import ./driver { Client, expect_equal, start_server }
+import ./driver { Client, at, expect_equal, start_server }
 
 const group_count = 50_000
 
 fn name(letter: Str, i: Int) -> Text { "{letter}{i.zero_pad(31)}" }
-
-fn at(minute: Int) -> Text {
-  time.format(Moment.from_seconds(minute * 60)).first_bytes(16)
-}
 
 fn legs(from: Int) -> Text {
   List.filled_by(20, i => "{name("p", from + i)}:2-3").join(" ")
@@ -60,7 +55,21 @@ fn replace_every_group(edit client: Client) {
 
 fn shift_every_group(edit client: Client) {
   client.run(["BEGIN"] + List.filled_by(group_count, i => "SHIFT {name("g", i)} 1"))
+  expect_equal(
+    first_row(edit client, "CHANGES"),
+    "MOVED {name("g", 0)} FROM {at(0)} TO {at(1)} SHIFT +1",
+  )
   expect_equal(client.ask("COMMIT"), "OK 50000")
+}
+
+// The first group is delayed until it's a minute too close to the second.
+fn replan(edit client: Client) {
+  client.run(["BEGIN", "SHIFT {name("g", 0)} 89"])
+  expect_equal(client.ask("REPLAN FROM {at(0)}"), "OK 1 WORST 1")
+  client.run(["PATH {name("p", 39)} 249"])
+  named = List.filled_by(100, i => "group {name("g", i)}").join(" ")
+  expect_equal(client.ask("REPLAN FROM {at(0)}"), "ERR stuck {named} MORE {group_count - 100}")
+  client.run(["ROLLBACK"])
 }
 
 fn look_around(edit client: Client) {
@@ -109,6 +118,7 @@ fn main() {
   fill(edit client)
   replace_every_group(edit client)
   shift_every_group(edit client)
+  replan(edit client)
   look_around(edit client)
 
   _ = exec.stop(first_server, :kill, 10s)
