@@ -24,6 +24,11 @@ pub fn Group.departing_at(self, departure: Minute) -> Group? {
   Group { ..self, departure }
 }
 
+// Whether the two differ in nothing but their departures.
+pub spec fn Group.is_like(self, other: Group) -> Bool {
+  @size == other.size and @windows == other.windows and @route == other.route
+}
+
 pub spec fn Group.people_on(self, path: Str, heading: Heading, minute: Int) -> Int {
   if @route.may_be_on(path, heading, minute - @departure) { @size } else { 0 }
 }

@@ -14,7 +14,7 @@ test "a load finds the same room as counting the crowds at each minute does" (
   })
 
   var load = Load()
-  for crowd in crowds { load.add(crowd) }
+  load.add_all(crowds)
 
   clear = List.filled_by(80, i => i - 40).filter(departure => every elapsed in 0..length {
     count_at(crowds, departure + arrival + elapsed) <= limit

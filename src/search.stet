@@ -1,5 +1,6 @@
 // Finds one group's nearest departure that fits. It works outward from the group's own, and skips
 // each stretch that's ruled out, so it doesn't have to list all of the alternatives.
+import ./alternatives { covers }
 import ./load { Load }
 import ./span { Span }
 
@@ -8,13 +9,39 @@ pub data Need { load: read Load, visit: Span, limit: Int }
 
 pub data Search { permitted: List<Span>, needs: List<Need> }
 
+pub spec fn are_met(needs: [Need], departure: Int) -> Bool {
+  every need in needs { need.load.is_clear(need.visit, need.limit, departure) }
+}
+
+pub spec fn Search.fits(self, departure: Int) -> Bool {
+  covers(@permitted, departure) and are_met(@needs, departure)
+}
+
+// Whether `a` is nearer to `own` than `b` is, or is the earlier of the two on a tie.
+pub spec fn is_better(a: Int, b: Int, own: Int) -> Bool {
+  (a - own).abs() < (b - own).abs() or ((a - own).abs() == (b - own).abs() and a < b)
+}
+
 // Returns the departure that fits, isn't before `earliest` and is nearest to `own`, or the earlier
 // of two.
 pub fn Search.nearest(self, own: Int, earliest: Int) -> Int? {
   require earliest <= own
+  claim if result is some(found) { found >= earliest and @fits(found) }
+  claim every other: Int {
+    if other >= earliest and @fits(other) {
+      result is some(found) and not is_better(other, found, own)
+    }
+  }
 
   var early = own - 1, late = own, has_early = true, has_late = true
   loop {
+    invariant early < own <= late
+    invariant every other: Int {
+      if @fits(other) {
+        (has_early and other <= early) or (has_late and other >= late)
+      }
+    }
+
     if has_early and early >= earliest and (not has_late or own - early <= late - own) {
       next = @skip_back(early)
       if next == early { return early }
@@ -29,10 +56,19 @@ pub fn Search.nearest(self, own: Int, earliest: Int) -> Int? {
   }
 }
 
-pub fn Search.accepts(self, departure: Int) -> Bool { @skip_forward(departure) == departure }
+pub fn Search.accepts(self, departure: Int) -> Bool {
+  claim result == @fits(departure)
+
+  @skip_forward(departure) == departure
+}
 
 // Returns `start` if it fits, and otherwise the next departure that's worth trying.
 fn Search.skip_forward(self, start: Int) -> Int? {
+  claim if result is some(next) { next > start or (next == start and @fits(start)) }
+  claim every other: Int {
+    if other >= start and @fits(other) { result is some(next) and next <= other }
+  }
+
   if not @is_permitted(start) {
     return @permitted.filter(span => start < span.from).min_by(span => span.from)?.from
   }
@@ -46,6 +82,11 @@ fn Search.skip_forward(self, start: Int) -> Int? {
 }
 
 fn Search.skip_back(self, start: Int) -> Int? {
+  claim if result is some(next) { next < start or (next == start and @fits(start)) }
+  claim every other: Int {
+    if other <= start and @fits(other) { result is some(next) and next >= other }
+  }
+
   if not @is_permitted(start) {
     earlier = @permitted.filter(span => span.until <= start)
     return (try earlier.max_by(span => span.until)).until - 1

@@ -2,7 +2,7 @@ part of plan
 
 // Rows that each come once, and are among `all` if they have anyone on the path, have no more
 // people on it than `all` has.
-proof fn fewer_rows_have_fewer_people(
+pub proof fn fewer_rows_have_fewer_people(
   rows: [(Name, Group)],
   all: [(Name, Group)],
   path: Name,
