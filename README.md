@@ -162,6 +162,10 @@ takes about 20 s, and replacing them all about 50 s. Other commits wait meanwhil
 Each cursor in such a transaction takes at least 14 s and 350 MB. Each bottleneck that's listed costs
 a pass over its path's groups, so 100,000 of them among 50,000 groups take 10 s.
 
+Replanning one day of 50,000 groups takes about 1 s if they walk 8 legs each, and 5 s with 40. Other
+stewards are served meanwhile. Moves cost more in a longer plan: 10,000 of them take about 40 s if
+those groups are spread over twelve years on the same 40 paths.
+
 ## What's proved
 The proofs begin once a line has been parsed, and end before a reply is put into words. They take
 the store and the library's token check on trust, and say nothing of a request that panics.
@@ -176,9 +180,9 @@ the store and the library's token check on trust, and say nothing of a request t
 - A connection can't read or change the plan until its token has been accepted.
 
 **Transactions**
-- `BEGIN` starts with no changes. An accepted change alters just the path or group that it names.
-  It records the committed row at the first change, keeps that through later ones, and notes if
-  the session remembers another. A refused change alters nothing.
+- `BEGIN` starts with no changes. An accepted change, other than a replan, alters just the path or
+  group that it names. It records the committed row at the first change, keeps that through later
+  ones, and notes if the session remembers another. A refused change alters nothing.
 - `MOVE` sets a departure to the time given, and `SHIFT` adds the minutes given. Neither changes
   anything else.
 - Only `COMMIT` saves anything, and only if a transaction is open, and no change, `BEGIN` or
@@ -204,6 +208,16 @@ the store and the library's token check on trust, and say nothing of a request t
   `DECLARE` doesn't excuse a change that you haven't seen. A `COMMIT` only brings you up to date on
   your own changes.
 
+**Replanning**
+
+Here your plan is the one that was committed when the replan began, with your own changes.
+- A replan that succeeds leaves your plan with no bottleneck, and changes only departures. One
+  that's refused changes nothing, and needs `RESUME`.
+- It never moves a held group, and moves none to before the `FROM` time.
+- No group that it moved had a fitting departure nearer its old one, or as near and earlier, with
+  the others where they end up.
+- Each move is recorded as a `SHIFT` would be, and no other row is touched. It isn't a look.
+
 **Cursors**
 - `DECLARE` makes a cursor on the committed plan with the session's own changes. What follows is
   true of the rows that `FETCH` gives, however many are asked for at a time.
@@ -223,7 +237,10 @@ the store and the library's token check on trust, and say nothing of a request t
 - That a cursor is kept under its name between requests. The rows of `PATHS`, `GROUPS` and
   `CHANGES`. The order of bottlenecks, contributors and alternatives, that none comes twice, and
   that an alternative begins with its run's nearest time.
-- That a session remembers what cursors showed it, and that a row which it hasn't seen is compared
+- The order in which a replan places groups, and so which of them move, and what `SPREAD` does. The
+  two numbers in its reply. That it's only refused when it should be, and with the right reason.
+  Random replans are compared with the model. That other stewards are served meanwhile.
+ showed it, and that a row which it hasn't seen is compared
   with the plan at `BEGIN`. Three stewards' random reads and edits of one group lose no confirmed
   change, and no random order of requests replaces a row that its steward didn't know of.
 - Which fetched rows count as a look, which `SHOW`s end a conflict, and that one fresh look is

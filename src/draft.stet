@@ -51,18 +51,29 @@ pub fn Draft.find_group(self, committed: Plan, name: Name) -> Group? {
 
 // These two are much quicker than `applied_to` for a large draft, since they build no index.
 pub fn Draft.all_paths(self, committed: Plan) -> Map<Name, Capacity> {
-  overlaid(committed.paths.all().to_list(), @paths)
+  claim every name: Name {
+    result.get(name)
+      == if @paths.get(name) is some(change) { change.now } else { committed.paths.row(name) }
+  }
+
+  overlaid(Map.of_pairs(committed.paths.all().to_list()), @paths)
 }
 
 pub fn Draft.all_groups(self, committed: Plan) -> Map<Name, Group> {
-  overlaid(committed.groups.all().to_list(), @groups)
+  claim every name: Name { result.get(name) == @find_group(committed, name) }
+
+  overlaid(Map.of_pairs(committed.groups.all().to_list()), @groups)
 }
 
-fn overlaid<T: Copy>(
-  take committed: List<(Name, T)>,
+fn overlaid<T: Equal + Copy>(
+  take rows: Map<Name, T>,
   changes: Map<Name, Change<T>>,
 ) -> Map<Name, T> {
-  var rows = Map.of_pairs(committed)
+  claim every name: Name {
+    result.get(name)
+      == if changes.get(name) is some(change) { change.now } else { (old rows).get(name) }
+  }
+
   for name, change in changes {
     if change.now is some(row) { rows[name] = row } else { _ = rows.swap_remove(name) }
   }

@@ -1,11 +1,13 @@
 // Moves departures until no bottleneck is left.
 import tasks
+import ./alternatives { fits_in }
 import ./draft { Draft }
 import ./group { Group }
 import ./minute { Minute }
-import ./placement { Placement }
+import ./placement { Placement, plan_is_alike }
 import ./plan { Plan }
 import ./refusal { Refusal }
+import ./search { is_better }
 import ./seen { Seen }
 import ./units { Capacity, Name }
 
@@ -15,16 +17,96 @@ pub data Terms { earliest: Minute, spreads: Bool, kept: List<Name> }
 // The draft with the moves, how many there were, and the longest in minutes.
 pub data Outcome { draft: Draft, moved: Int = 0, worst: Int = 0 }
 
+spec fn Terms.holds(self, name: Name, group: Group) -> Bool {
+  group.departure < @earliest or @kept.has(name)
+}
+
+// **What a replan does.** `after` is the plan that it makes of the one with the draft's changes.
+spec fn is_replanned(after: Plan, draft: Draft, committed: Plan, terms: Terms) -> Bool {
+  after.is_safe() and every name: Name {
+    match (draft.find_group(committed, name), after.groups.row(name)) {
+      (some(was), some(now)) => now == was
+        or (may_become(was, now, name, terms) and every other: Minute {
+          if other >= terms.earliest and is_better(other, now.departure, was.departure) {
+            not fits_in(after, name, other)
+          }
+        })
+      (was, now) => was is none and now is none
+    }
+  }
+}
+
+spec fn may_become(was: Group, now: Group, name: Name, terms: Terms) -> Bool {
+  now.is_like(was) and not terms.holds(name, was) and now.departure >= terms.earliest
+}
+
+// The same, for the draft that it leaves.
+pub spec fn replans(next: Draft, draft: Draft, committed: Plan, terms: Terms) -> Bool {
+  opaque
+  every after: Plan {
+    if next.leads_to(committed, after) { is_replanned(after, draft, committed, terms) }
+  }
+}
+
+// Whether each change that's new in `next` is recorded as a SHIFT's would be.
+pub spec fn only_shifts(next: Draft, draft: Draft, committed: Plan, seen: Seen) -> Bool {
+  identical(next.paths, draft.paths) and every name: Name {
+    before = draft.groups.get(name)
+    basis = before?.basis else :row(committed.groups.row(name))
+    next.groups.get(name) == before
+      or (next.groups.get(name) is some(change)
+        and change.now != draft.find_group(committed, name)
+        and change.basis == (if seen.group(name, committed) == basis { basis } else { :stale })
+        and change.has_line == (before?.has_line == true)
+        and change.is_blind == (before?.is_blind == true))
+  }
+}
+
 pub fn replanned(draft: Draft, committed: Plan, seen: Seen, terms: Terms) -> Outcome {
+  claim if succeeds { replans(result.draft, draft, committed, terms) }
+  claim if succeeds { only_shifts(result.draft, draft, committed, seen) }
+
   for name in terms.kept { _ = draft.group(committed, name) }
   groups = draft.all_groups(committed)
   placement = place_all(groups, draft.all_paths(committed), terms)
+  outcome = shifted_to(placement.groups, draft, committed, seen)
+  prove every after: Plan {
+    if outcome.draft.leads_to(committed, after) { is_replanned(after, draft, committed, terms) }
+  } by {
+    plan_is_alike(placement, after)
+  }
+
+  outcome
+}
+
+// Shifts each group to where it has been placed.
+fn shifted_to(placed: Map<Name, Group>, draft: Draft, committed: Plan, seen: Seen) -> Outcome {
+  proved require every name, now in placed {
+    draft.find_group(committed, name) is some(was) and now.is_like(was)
+  }
+
+  claim if succeeds { only_shifts(result.draft, draft, committed, seen) }
+  claim if succeeds {
+    every name: Name {
+      result.draft.find_group(committed, name)
+        == (placed.get(name) else draft.find_group(committed, name))
+    }
+  }
 
   var outcome = Outcome { draft }
-  for name, placed in placement.groups {
-    minutes = placed.departure - groups[name].departure
-    if minutes == 0 { continue }
+  for name, now in placed {
+    invariant only_shifts(outcome.draft, draft, committed, seen)
+    invariant every each: Name {
+      if placed.has(each) and not _rest.has(each) {
+        outcome.draft.find_group(committed, each) == placed.get(each)
+      } else {
+        outcome.draft.groups.get(each) == draft.groups.get(each)
+      }
+    }
+
     serve_others()
+    minutes = now.departure - draft.group(committed, name).departure
+    if minutes == 0 { continue }
     outcome.draft.shift(committed, name, minutes, seen.group(name, committed))
     outcome.moved += 1
     outcome.worst = max(outcome.worst, minutes.abs())
@@ -33,31 +115,97 @@ pub fn replanned(draft: Draft, committed: Plan, seen: Seen, terms: Terms) -> Out
   outcome
 }
 
+// ## Placing the groups
+
+// Whether the groups that have been placed so far keep the rules of `is_replanned`.
+spec fn keeps_terms(placement: Placement, groups: Map<Name, Group>, terms: Terms) -> Bool {
+  placement.is_safe() and every name: Name {
+    if placement.groups.get(name) is some(now) {
+      groups.get(name) is some(was)
+        and (now == was
+          or (may_become(was, now, name, terms) and every other: Minute {
+            if other >= terms.earliest and is_better(other, now.departure, was.departure) {
+              not placement.could_move(name, other)
+            }
+          }))
+    }
+  }
+}
+
+// Whether each group has been placed, or else is one of `rest`.
+spec fn accounts_for(placement: Placement, rest: [Name], groups: Map<Name, Group>) -> Bool {
+  every name: Name {
+    not groups.has(name) or placement.groups.has(name) or rest.has(name)
+  }
+}
+
 fn place_all(groups: Map<Name, Group>, capacities: Map<Name, Capacity>, terms: Terms) -> Placement {
-  kept = Set.of(terms.kept)
-  var placement = Placement(capacities), waiting = List<Name>()
-  for name in by_departure(groups) {
-    serve_others()
-    group = groups[name]
-    is_held = group.departure < terms.earliest or kept.has(name)
-    if is_held { placement.add(name, group) } else { waiting.push(name) }
+  claim if succeeds {
+    keeps_terms(result, groups, terms) and accounts_for(result, [], groups)
   }
 
+  claim if succeeds { identical(result.capacities, capacities) }
+
+  var placement = Placement(capacities)
+  var waiting = place_held(edit placement, groups, terms)
   placement.check_not_crowded()
   if not terms.spreads { waiting = place_unmoved(edit placement, groups, waiting) }
-  stuck = place_nearest(edit placement, groups, waiting, terms.earliest)
+  stuck = place_nearest(edit placement, groups, waiting, terms)
   if not stuck.is_empty() { fail Refusal.stuck(stuck.sorted()) }
   placement
 }
 
-fn by_departure(groups: Map<Name, Group>) -> List<Name> {
-  groups.keys().sorted().sorted_by(name => groups[name].departure)
+spec fn has_moved_none(placement: Placement, groups: Map<Name, Group>) -> Bool {
+  every name: Name {
+    not placement.groups.has(name) or placement.groups.get(name) == groups.get(name)
+  }
+}
+
+// Places the held groups. Returns the others in order of departure, and then of name.
+fn place_held(edit placement: Placement, groups: Map<Name, Group>, terms: Terms) -> List<Name> {
+  proved require has_moved_none(placement, groups)
+  claim identical(placement.capacities, (old placement).capacities)
+  claim if succeeds {
+    has_moved_none(placement, groups) and accounts_for(placement, result, groups)
+  }
+
+  claim if succeeds {
+    every name in result {
+      groups.get(name) is some(group) and not terms.holds(name, group)
+    }
+  }
+
+  kept = Set.of(terms.kept)
+  names = groups.keys().sorted().sorted_by(name => groups[name].departure)
+  var rest = List<Name>()
+  for i, name in names {
+    invariant has_moved_none(placement, groups)
+      and accounts_for(placement, rest + names[i..], groups)
+
+    serve_others()
+    group = groups[name]
+    is_held = group.departure < terms.earliest or kept.has(name)
+    if is_held { placement.add(name, group) } else { rest.push(name) }
+  }
+
+  rest
 }
 
 // Places each in turn at its own departure, if that fits. Returns the rest.
 fn place_unmoved(edit placement: Placement, groups: Map<Name, Group>, names: [Name]) -> List<Name> {
+  proved require placement.is_safe() and has_moved_none(placement, groups)
+  proved require accounts_for(placement, names, groups)
+  claim identical(placement.capacities, (old placement).capacities)
+  claim placement.is_safe() and has_moved_none(placement, groups)
+  claim if succeeds {
+    accounts_for(placement, result, groups) and every name in result { names.has(name) }
+  }
+
   var rest = List<Name>()
-  for name in names {
+  for i, name in names {
+    invariant placement.is_safe() and has_moved_none(placement, groups)
+    invariant accounts_for(placement, rest + names[i..], groups)
+
     serve_others()
     group = groups[name]
     if placement.has_room_for(group) { placement.add(name, group) } else { rest.push(name) }
@@ -71,12 +219,25 @@ fn place_nearest(
   edit placement: Placement,
   groups: Map<Name, Group>,
   names: [Name],
-  earliest: Minute,
+  terms: Terms,
 ) -> List<Name> {
+  proved require keeps_terms(placement, groups, terms) and accounts_for(placement, names, groups)
+  proved require every name in names {
+    groups.get(name) is some(group) and not terms.holds(name, group)
+  }
+
+  claim identical(placement.capacities, (old placement).capacities)
+  claim if succeeds {
+    keeps_terms(placement, groups, terms) and accounts_for(placement, result, groups)
+  }
+
   var stuck = List<Name>()
-  for name in names {
+  for i, name in names {
+    invariant keeps_terms(placement, groups, terms)
+    invariant accounts_for(placement, stuck + names[i..], groups)
+
     serve_others()
-    if placement.nearest_fit(groups[name], earliest) is some(group) {
+    if placement.nearest_fit(groups[name], terms.earliest) is some(group) {
       placement.add(name, group)
     } else {
       stuck.push(name)

@@ -7,7 +7,7 @@ import ./memory { after_commit }
 import ./plan { Plan }
 import ./protocol { Edit, Query, Request }
 import ./refusal { Refusal }
-import ./replan { Outcome, Terms, replanned }
+import ./replan { Outcome, Terms, only_shifts, replanned, replans }
 import ./row { page }
 import ./seen { Seen, no_more_outside }
 import ./state { State }
@@ -72,7 +72,11 @@ pub fn Session.respond<E>(
       } else {
         @is_held_back(old self)
       }
-      :replan(_) => result.starts_with("OK ") or @is_held_back(old self)
+      :replan(terms) => if result.starts_with("OK ") {
+        @has_replanned(old self, terms, committed)
+      } else {
+        @is_held_back(old self)
+      }
       :resume => identical(@draft(), (old self).draft()) and @may_commit() == (@draft() is not none)
       :commit => @draft() is none or @has_transaction_of(old self)
       :rollback => @draft() is none
@@ -196,9 +200,28 @@ fn Session.stage(edit self, change: Edit, committed: Plan) -> Text {
   "OK"
 }
 
+spec fn Session.has_replanned(self, earlier: Session, terms: Terms, committed: Plan) -> Bool {
+  before = earlier.draft() else return false
+  draft = @draft() else return false
+  @may_commit() == earlier.may_commit()
+    and replans(draft, before, committed, terms)
+    and only_shifts(draft, before, committed, earlier.seen)
+}
+
 fn Session.replan(edit self, terms: Terms, committed: Plan) -> Text {
+  claim if succeeds {
+    result.starts_with("OK ") and @has_replanned(old self, terms, committed)
+  }
+
+  claim if fails { identical(self, old self) }
+  claim identical(@seen, old @seen)
+  claim if @transaction is some(after) {
+    (old @transaction) is some(earlier) and identical(after.at_begin, earlier.at_begin)
+  }
+
   edit transaction = @transaction else fail Refusal.no_transaction
   Outcome { draft, moved, worst } = replanned(transaction.draft, committed, @seen, terms)
+  proof no_more_outside(@seen, draft, @seen, transaction.draft)
   transaction.draft = draft
   "OK {moved} WORST {worst}"
 }
