@@ -64,8 +64,6 @@ fn Load.add(edit self, crowd: Crowd) {
   end = @split_at(crowd.span.until)
   spec split = @totals
   for i in first..end {
-    invariant @totals.size == split.size
-      and every j, total in @totals { total.span == split[j].span }
     invariant every minute: Int {
       is_done = crowd.span.from <= minute < split[i].span.from
       people_at(@totals, minute)
@@ -99,9 +97,6 @@ pub fn Load.next_clear(self, visit: Span, limit: Int, start: Int) -> Int {
   first = @find(start + visit.from)
   for i in first..@totals.size {
     invariant departure >= start
-    invariant departure == start
-      or (i > first and departure + visit.from <= @totals[i - 1].span.until)
-    invariant every skipped in start..departure { not @is_clear(visit, limit, skipped) }
     invariant every minute: Int {
       if i > first and departure + visit.from <= minute < @totals[i - 1].span.until {
         @at(minute) <= limit
@@ -126,8 +121,6 @@ pub fn Load.previous_clear(self, visit: Span, limit: Int, start: Int) -> Int {
   end = @find(start + visit.until - 1) + 1
   for i in reverse 0..end {
     invariant departure <= start
-    invariant departure == start or (i < end and departure + visit.until >= @totals[i].span.from)
-    invariant every skipped in departure + 1..=start { not @is_clear(visit, limit, skipped) }
     invariant every minute: Int {
       if i < end and @totals[i].span.from <= minute < departure + visit.until {
         @at(minute) <= limit
@@ -151,12 +144,6 @@ proof fn total_decides(load: Load, i: Int, visit: Span, limit: Int) {
   claim is_exact(total, load.totals)
   claim every departure in total.span.from - visit.until + 1..total.span.until - visit.from {
     total.people <= limit or not load.is_clear(visit, limit, departure)
-  }
-
-  prove every minute: Int {
-    if total.span.has(minute) { load.at(minute) == total.people }
-  } by {
-    prove people_at(load.totals.without(i), minute) == 0
   }
 
   prove every departure in total.span.from - visit.until + 1..total.span.until - visit.from {

@@ -3,7 +3,7 @@ import ./alternatives { fits_in, permitted_departures }
 import ./group { Group, is_permitted }
 import ./load { Load }
 import ./minute { Minute }
-import ./plan { Plan, fewer_rows_have_fewer_people, people_in }
+import ./plan { Plan, fewer_rows_have_fewer_people }
 import ./refusal { Refusal }
 import ./search { Need, Search, are_met, is_better }
 import ./units { Capacity, Name }

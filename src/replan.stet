@@ -233,6 +233,7 @@ fn place_nearest(
 
   var stuck = List<Name>()
   for i, name in names {
+    // Later groups only take room, so none of them can open a nearer departure for an earlier one.
     invariant keeps_terms(placement, groups, terms)
     invariant accounts_for(placement, stuck + names[i..], groups)
 

@@ -36,7 +36,6 @@ proof fn has_same_people(groups: Map<Name, Group>, plan: Plan, path: Name, minut
   claim plan.people_on(path, :either, minute) == people_of(groups, path, minute)
 
   rows = groups.entry_list().map(entry => (entry.key, entry.value))
-  prove people_in(rows, path, :either, minute) == people_of(groups, path, minute)
   fewer_rows_have_fewer_people(rows, plan.groups.entries(), path, :either, minute)
   fewer_rows_have_fewer_people(plan.groups.entries(), rows, path, :either, minute)
 }
