@@ -240,7 +240,7 @@ Here your plan is the one that was committed when the replan began, with your ow
 - The order in which a replan places groups, and so which of them move, and what `SPREAD` does. The
   two numbers in its reply. That it's only refused when it should be, and with the right reason.
   Random replans are compared with the model. That other stewards are served meanwhile.
- showed it, and that a row which it hasn't seen is compared
+- That a session remembers what cursors showed it, and that a row which it hasn't seen is compared
   with the plan at `BEGIN`. Three stewards' random reads and edits of one group lose no confirmed
   change, and no random order of requests replaces a row that its steward didn't know of.
 - Which fetched rows count as a look, which `SHOW`s end a conflict, and that one fresh look is
