@@ -1,7 +1,7 @@
 // Runs each command on the largest plan: 10,000 paths, and 50,000 groups that each have 32 windows
 // and walk the same 40 paths. A group leaves every 130 minutes, so none meets another.
 import exec
-import ../test/driver { Client, at, expect_equal, start_server }
+import ./driver { Client, at, expect_equal, start_server }
 
 const group_count = 50_000
 
