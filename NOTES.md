@@ -1,10 +1,10 @@
 # Notes
 
 ## Open questions
-- **Does being shown my own change still tie me to the row that it was made from?** It isn't a look,
-  so it excuses nothing. But it's taken to tie me, as my own line or `DROP` always has. So if I roll
-  back, and another steward then changes that row, even my `SHIFT` of it needs a look. A row of
-  `CHANGES` doesn't tie me.
+- **What should a `SLOW` do if a slowed journey would no longer fit in any of its group's windows?**
+  The ticket doesn't say. Slowing that group would break rule 3, and skipping or moving it would
+  break rule 14 or 15. So the whole request is refused, as in `ERR window group a group b`. Move
+  those groups or widen their windows, and send it again.
 
 ## Rules that must always hold
 1. No path ever has more people on it than its capacity, however fast or slowly each group walks
@@ -26,6 +26,9 @@
 12. A replan never moves a held group, and moves none to before the `FROM` time.
 13. No group that a replan moved had a fitting departure nearer its old one, with the others where
     they end up.
+14. A `SLOW` that's accepted adds exactly its minutes to the slowest time of every leg on its path,
+    in every group that departs at or after its time.
+15. It changes nothing else in the plan, and one that's refused changes nothing.
 
 ## Other rules
 - A window limits the whole journey. A group has to be back before it closes, even at its slowest.
@@ -36,6 +39,9 @@
   `FROM` time tells a replan which groups have left.
 - A replan works on the plan that was committed when it began. What others commit while it runs is
   met at my `COMMIT`, as a conflict or a bottleneck.
+- A `SLOW` also works on the plan that was committed when it began. A group that anyone then adds,
+  or moves to after its time, isn't slowed, and isn't a conflict for that reason.
+- A `SLOW` only reads its path. It's neither a look at the path nor a change to it.
 - If several kept groups don't exist, `missing` names the first after `KEEP`. One that I've dropped
   doesn't exist.
 - A leg takes at least a minute, and a stay may take none. A group that's staying is on no path.
@@ -50,8 +56,8 @@
   are then compared with the group as it was at `BEGIN`, or at the `DECLARE` if no transaction was
   open.
 - Once `SHOW`, `PATHS` or `GROUPS` has shown me my own change, my later changes to that row are
-  compared with the row that it was made from. If I've never looked at it, it also has to be as it
-  was at `BEGIN`, except for a `SHIFT`.
+  compared with the row that it was made from, even after a rollback. If I've never looked at it, it
+  also has to be as it was at `BEGIN`, except for a `SHIFT`. A row of `CHANGES` doesn't tie me.
 - A row that I've committed a line for, but never been shown, also has to be as it was at `BEGIN`,
   except for a `SHIFT`.
 - A fetched row is as old as its cursor, even if all that has happened since is my own commit.
