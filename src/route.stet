@@ -4,8 +4,10 @@ import ./units { Name }
 
 pub const max_stages = 41
 pub const max_stage_minutes = 7 * 24 * 60
+pub const max_extra_minutes = 600
 
 pub type Minutes = Int where 0 <= it <= max_stage_minutes
+pub type ExtraMinutes = Int where 1 <= it <= max_extra_minutes
 
 pub type Place = out(path: Name) | stay | back(path: Name)
 pub type Heading = out | back | either
@@ -26,6 +28,16 @@ pub fn Stage.is_on(self, path: Str, heading: Heading) -> Bool {
 
 // The longest that the whole journey may take.
 pub fn Route.longest(self) -> Int { @stages.sum(stage => stage.slowest) }
+
+// Adds the minutes to the slowest time of each leg on the path, unless one would pass its limit.
+pub fn Route.slowed(self, path: Str, minutes: ExtraMinutes) -> Route? {
+  var stages = copy @stages
+  for edit stage in stages {
+    if stage.is_on(path, :either) { stage.slowest = try Minutes.of(stage.slowest + minutes) }
+  }
+
+  Route { stages }
+}
 
 // A group may be at a stage from when it gets there at its fastest, until it leaves at its slowest.
 // `elapsed` is the minutes since its departure.

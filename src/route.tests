@@ -28,3 +28,16 @@ test "a group that may be going either way counts once" {
   expect spans(route, "bridge", :back) == [(15, 31)]
   expect spans(route, "bridge", :either) == [(10, 23), (23, 31)]
 }
+
+test "on a slowed route, a group may arrive as early as before, and leave later" {
+  route = there_and_back(stay: 30).slowed("bridge", 5) else panic("no leg is near its limit")
+  expect spans(route, "tunnel", :either) == [(0, 15)]
+  expect spans(route, "bridge", :either) == [(10, 28), (45, 71)]
+}
+
+test "a leg can be slowed until it takes a week" {
+  route = Route { stages: [Stage { place: :back("road"), fastest: 1, slowest: 10_075 }] }
+  expect route.slowed("road", 5)?.longest() == 10_080
+  expect route.slowed("road", 6) is none
+  expect route.slowed("bridge", 6) == route
+}
