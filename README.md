@@ -80,6 +80,7 @@ the most minutes, as in `5-8`, and a *leg* is `path:range`.
 | `DROP PATH name`, `DROP GROUP name` | Removes one. |
 | `MOVE group time`, `SHIFT group minutes` | Changes a departure. The minutes may be negative. |
 | `REPLAN FROM time [SPREAD] [KEEP group…]` | Moves departures until no bottleneck is left, as described below. |
+| `SLOW path minutes FROM time` | Allows 1 to 600 more minutes on a path, as described below. |
 | `COMMIT` | Saves all of the changes or none, and says how many paths and groups that was. If it's refused, the transaction stays open. |
 | `ROLLBACK` | Discards the changes, as closing the connection does. |
 | `RESUME` | After a change or a malformed line was refused, allows the rest to be committed. |
@@ -101,7 +102,7 @@ The word after `ERR` says what went wrong.
 | Word | Meaning |
 |-|-|
 | `syntax`, `missing`, `full` | The line is malformed, names something that doesn't exist, or passes a limit. |
-| `window` | The journey may not fit in any of the group's windows. |
+| `window` | The journey may not fit in any of the group's windows. A `SLOW` names the groups. |
 | `crowded` | The commit would overfill a path, or a replan's held groups do. This gives one bottleneck. |
 | `stuck` | A replan found no departure for the groups that it names. |
 | `conflict` | You aren't up to date on the paths and groups that it names. Roll back, look at them, and start over. |
@@ -128,6 +129,22 @@ A refused replan changes nothing, and gets the first of these that applies:
 - `crowded`, with the first bottleneck that a plan of just the held groups would list.
 - `stuck`, naming each group that has no departure that fits, as a conflict names its rows.
 - `full`, if the moves would pass the transaction's limit.
+
+### Slow walking
+`SLOW` is a change within a transaction, and works on the latest committed plan with your own
+changes. In each group that departs at or after the `FROM` time, it adds the minutes to the slowest
+time of every leg on the path, out or back. So 5 makes `p:8-10` into `p:8-15`, and sending it again
+adds again. Groups that are added later aren't affected.
+
+A reply such as `OK 3` says how many groups it slowed. Each counts as a `SHIFT` of yours for looks
+and conflicts, and `CHANGES` lists its `GROUP` line. Clear any bottlenecks before you commit, by
+hand or by `REPLAN`.
+
+A refused `SLOW` changes nothing, and gets the first of these that applies:
+- `missing`, if the path doesn't exist, or you've dropped it.
+- `full`, if a leg could then take over a week, or the groups would pass the transaction's limit.
+- `window`, naming each group whose journey would no longer fit in any of its windows, as a conflict
+  names its rows. Move those groups or widen their windows first.
 
 ### Looks and conflicts
 You *look* at a path or group by `SHOW`, by fetching its row of `PATHS` or `GROUPS`, or by

@@ -24,6 +24,12 @@ pub fn Group.departing_at(self, departure: Minute) -> Group? {
   Group { ..self, departure }
 }
 
+// Returns the same group with another route, if that's permitted.
+pub fn Group.walking(self, take route: Route) -> Group? {
+  if not is_permitted(@departure, @windows, route) { return none }
+  Group { ..self, route: Frozen.of(route) }
+}
+
 // Whether the two differ in nothing but their departures.
 pub spec fn Group.is_like(self, other: Group) -> Bool {
   @size == other.size and @windows == other.windows and @route == other.route

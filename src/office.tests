@@ -56,6 +56,10 @@ pub fn group_line(name: Str, size: Int, departure: Str, route: Str) -> Text {
   "GROUP {name} {size} DEPART {at(departure)} WINDOWS {at("05:00")}/{at("12:00")} {route}"
 }
 
+pub fn slow_line(path_and_minutes: Str, earliest: Str) -> Text {
+  "SLOW {path_and_minutes} FROM {at(earliest)}"
+}
+
 // Counting from its departure, a group may be on the bridge in minutes 10..23 and 45..71.
 pub const near_route = "OUT road:10-15 bridge:5-8 STAY 30-40 BACK bridge:5-8 road:10-15"
 

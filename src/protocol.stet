@@ -3,6 +3,8 @@ import ./group { Group, Window }
 import ./minute { Minute }
 import ./refusal { Refusal }
 import ./replan { Terms }
+import ./route { ExtraMinutes, max_extra_minutes }
+import ./slowing { Slowing }
 import ./syntax {
   parse_capacity, parse_group, parse_name, parse_number, parse_shift, parse_time, parse_window,
 }
@@ -12,7 +14,15 @@ const max_fetch_count = 1_000
 
 pub type FetchCount = Int where 1 <= it <= max_fetch_count
 
-pub type Request = begin | change(Edit) | replan(Terms) | resume | commit | rollback | query(Query)
+pub type Request =
+  | begin
+  | change(Edit)
+  | replan(Terms)
+  | slow(Slowing)
+  | resume
+  | commit
+  | rollback
+  | query(Query)
 
 pub type Edit =
   | set_path(Name, Capacity)
@@ -54,6 +64,7 @@ pub fn parse(line: [u8]) -> Request {
     ["MOVE", name, time] => :change(:move(parse_name(name), parse_time(time)))
     ["SHIFT", name, minutes] => :change(:shift(parse_name(name), parse_shift(minutes)))
     ["REPLAN", ..] => :replan(parse_terms(words[1..]))
+    ["SLOW", ..] => :slow(parse_slowing(words[1..]))
     ["SHOW", "GROUP", name] => :query(:show_group(parse_name(name)))
     ["DECLARE", name, ..] => :query(:declare(parse_name(name), parse_subject(words[2..])))
     ["FETCH", name, count] => :query(:fetch(parse_name(name), parse_fetch_count(count)))
@@ -73,6 +84,14 @@ fn parse_terms(words: [Str]) -> Terms {
     ["KEEP", _, ..] => Terms { earliest, spreads, kept: rest[1..].map(parse_name) }
     else => fail Refusal.syntax(form)
   }
+}
+
+fn parse_slowing(words: [Str]) -> Slowing {
+  [name, number, "FROM", time] = words else fail Refusal.syntax("path minutes FROM time")
+  path = parse_name(name)
+  minutes = ExtraMinutes.of(parse_number(number))
+    else fail Refusal.syntax("minutes from 1 to {max_extra_minutes}")
+  Slowing { path, minutes, earliest: parse_time(time) }
 }
 
 fn parse_subject(words: [Str]) -> Subject {

@@ -14,6 +14,7 @@ pub type Refusal =
   | full(limit: Int, things: Text)
   | canceled
   | window
+  | late(groups: List<Name>)
   | no_transaction
   | in_transaction
   | incomplete
@@ -31,6 +32,7 @@ pub fn Refusal.reply(self) -> Text {
     :full(limit, things) => "ERR full the limit is {limit} {things}"
     :canceled => "ERR canceled the connection is being closed"
     :window => "ERR window the journey may not fit in any window"
+    :late(groups) => "ERR window {row_names([], groups)}"
     :no_transaction => "ERR no-transaction send BEGIN first"
     :in_transaction => "ERR in-transaction send COMMIT or ROLLBACK first"
     :incomplete => "ERR incomplete a line was refused, so send RESUME or ROLLBACK"

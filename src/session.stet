@@ -10,6 +10,7 @@ import ./refusal { Refusal }
 import ./replan { Outcome, Terms, only_shifts, replanned, replans }
 import ./row { page }
 import ./seen { Seen, no_more_outside }
+import ./slowing { Slowing, slowed }
 import ./state { State }
 import ./syntax
 import ./units { Name }
@@ -77,6 +78,7 @@ pub fn Session.respond<E>(
       } else {
         @is_held_back(old self)
       }
+      :slow(_) => result.starts_with("OK ") or @is_held_back(old self)
       :resume => identical(@draft(), (old self).draft()) and @may_commit() == (@draft() is not none)
       :commit => @draft() is none or @has_transaction_of(old self)
       :rollback => @draft() is none
@@ -93,7 +95,8 @@ pub fn Session.respond<E>(
     match request {
       :query(query) => @has_noted(old self, query, committed)
       :commit => true
-      :begin | :change(_) | :replan(_) | :resume | :rollback => identical(@seen, old @seen)
+      :begin | :change(_) | :replan(_) | :slow(_) | :resume | :rollback =>
+        identical(@seen, old @seen)
     }
   } else {
     identical(@seen, old @seen)
@@ -107,6 +110,7 @@ pub fn Session.respond<E>(
       :begin => @begin(committed)
       :change(change) => @stage(change, committed) catch refusal { @refuse_line(refusal) }
       :replan(terms) => @replan(terms, committed) catch refusal { @refuse_line(refusal) }
+      :slow(slowing) => @slow(slowing, committed) catch refusal { @refuse_line(refusal) }
       :resume => @resume()
       :commit => @commit(commit)
       :rollback => @rollback()
@@ -224,6 +228,13 @@ fn Session.replan(edit self, terms: Terms, committed: Plan) -> Text {
   proof no_more_outside(@seen, draft, @seen, transaction.draft)
   transaction.draft = draft
   "OK {moved} WORST {worst}"
+}
+
+fn Session.slow(edit self, slowing: Slowing, committed: Plan) -> Text {
+  edit transaction = @transaction else fail Refusal.no_transaction
+  (draft, count) = slowed(transaction.draft, committed, @seen, slowing)
+  transaction.draft = draft
+  "OK {count}"
 }
 
 fn Session.resume(edit self) -> Text {
