@@ -5,7 +5,9 @@ import server/scenarios {
   close, kill, power_loss, send_sigterm, set_disk_fault, start, wait, write_bytes,
   write_bytes_until,
 }
-import ./office { at, far_route, group_line, near_route, queue_line, queue_plan, short_trip }
+import ./office {
+  at, far_route, group_line, near_route, queue_line, queue_plan, short_trip, slow_line,
+}
 
 with scenarios
 
@@ -635,5 +637,96 @@ test "of two replans at once that take the same room, one is committed and the o
     (loser, winner) = if replies[0] == crowded { ("amina", "bilal") } else { ("bilal", "amina") }
     expect replan("06:00 KEEP {winner}", loser) == "OK 1 WORST 10"
     expect send(loser, "COMMIT") == "OK 1"
+  })
+}
+
+// ## Slow walking
+
+fn slow(path_and_minutes: Str, earliest: Str, connection: Str = "amina") -> Text {
+  send(connection, slow_line(path_and_minutes, earliest))
+}
+
+// Returns a group of the queue, with these slowest times on its two paths.
+fn slowed_line(name: Str, departure: Str, p: Int = 10, q: Int = 10) -> Text {
+  group_line(name, 100, departure, "OUT p:8-{p} STAY 0-0 BACK q:10-{q}")
+}
+
+fn expect_shown(connection: Str, lines: [Text]) {
+  for line in lines {
+    expect send(connection, "SHOW GROUP {line.words().list()[1]}") == "OK {line}"
+  }
+}
+
+test "each SLOW adds again, and only its steward sees that" {
+  with_queue(() => {
+    start_over([])
+    expect slow("q 5", "06:10") == "OK 3"
+    b = slowed_line("b", "06:10", q: 15)
+    expect_rows("CHANGES", [b, slowed_line("c", "06:20", q: 15), slowed_line("d", "06:30", q: 15)])
+    sign_in("reader")
+    expect_shown("reader", [queue_line("b", "06:10")])
+
+    expect slow("q 5", "06:11") == "OK 2"
+    expect_shown("amina", [queue_line("a", "06:00"), b])
+    expect_shown("amina", [slowed_line("c", "06:20", q: 20), slowed_line("d", "06:30", q: 20)])
+  })
+}
+
+test "a replan clears a SLOW's bottlenecks, and slowed groups are in conflict as shifts would be" {
+  with_queue(() => {
+    start_over([])
+    expect slow("p 5", "06:10") == "OK 3"
+    jam = "p {at("06:20")}/{at("06:25")} PEAK 200 CAPACITY 100"
+    expect_rows("BOTTLENECKS", [
+      "BOTTLENECK {jam}",
+      "CONTRIBUTOR b 100",
+      "CONTRIBUTOR c 100",
+      "BOTTLENECK p {at("06:30")}/{at("06:35")} PEAK 200 CAPACITY 100",
+      "CONTRIBUTOR c 100",
+      "CONTRIBUTOR d 100",
+    ])
+    expect send("amina", "COMMIT") == "ERR crowded {jam}"
+    expect replan("06:10 SPREAD") == "OK 2 WORST 10"
+    expect send("amina", "COMMIT") == "OK 3"
+
+    power_loss()
+    start([])
+    sign_in("rival", "bilal")
+    b = slowed_line("b", "06:10", p: 15)
+    expect_shown("rival", [queue_line("a", "06:00"), b])
+    expect_shown("rival", [slowed_line("c", "06:25", p: 15), slowed_line("d", "06:40", p: 15)])
+
+    // It builds on a move that was made since BEGIN, and committing it isn't a look.
+    sign_in("first")
+    start_over([], "first")
+    expect attempt("rival", "SHIFT d +20") == "OK 1"
+    expect slow("q 5", "06:50", "first") == "OK 1"
+    expect send("first", "COMMIT") == "OK 1"
+    expect_shown("rival", [slowed_line("d", "07:00", p: 15, q: 15)])
+    expect attempt("first", queue_line("d", "09:00")) == "ERR conflict group d"
+
+    // It doesn't undo a move that's made after it.
+    sign_in("second")
+    start_over([], "second")
+    expect slow("q 1", "05:00", "second") == "OK 4"
+    expect attempt("rival", "SHIFT a -5") == "OK 1"
+    expect send("second", "COMMIT") == "ERR conflict group a"
+    expect_shown("rival", [queue_line("a", "05:55"), b])
+  })
+}
+
+test "when many stewards slow one path at once, each group gains just the confirmed minutes" {
+  with_queue(() => {
+    for i in 0..4 { sign_in("{i}") }
+    var replies = List<Text>()
+    simulate(only: [], () => {
+      replies = tasks.map_index(4, i => attempt("{i}", slow_line("q 1", "06:20")))
+    })
+
+    confirmed = replies.count(reply => reply == "OK 2")
+    expect confirmed >= 1
+    expect replies.count(reply => reply == "ERR conflict group c group d") == 4 - confirmed
+    q = 10 + confirmed
+    expect_shown("amina", [slowed_line("c", "06:20", q: q), slowed_line("d", "06:30", q: q)])
   })
 }
