@@ -7,11 +7,12 @@ type Departure = Int where 0 <= it < 30
 type Time = Int where 0 <= it < day_end
 type People = Int where 1 <= it <= 4
 type Slack = Int where 0 <= it <= 1
+type Extra = Int where 1 <= it <= 3
 type Steward = Int where 0 <= it <= 1
 
 const day_end = 60  // Every window has closed by then.
 
-data Leg { path: Id, longer: Slack, slack: Slack }
+data Leg { path: Id, longer: Slack, slack: Time }
 
 data Party {
   size: People,
@@ -22,8 +23,15 @@ data Party {
   back: Leg,
 }
 
-// Drawn groups leave in the first half of the day, so that they often meet.
-fn Party.leaving_early(self) -> Party { Party { ..self, departure: @departure % 30 } }
+fn Party.with_legs(self, change: fn(Leg) -> Leg) -> Party {
+  Party { ..self, out: (change(@out.0), change(@out.1)), back: change(@back) }
+}
+
+// Drawn groups leave in the first half of the day, so that they often meet. Until a leg is slowed,
+// it has at most a minute of slack, so that there are few walks to try.
+fn Party.narrowed(self) -> Party {
+  Party { ..self, departure: @departure % 30 }.with_legs(leg => Leg { ..leg, slack: leg.slack % 2 })
+}
 
 data World { capacities: Map<Int, Int> = Map(), parties: Map<Int, Party> = Map() }
 
@@ -263,7 +271,7 @@ test "a replan is the model's, holds what it should, and moves no group further 
 ) {
   var before = World {}
   for id, width in widths { before.capacities[id] = 2 * width + 1 }
-  for id, party in parties.first_items(12).map(each => each.leaving_early()) {
+  for id, party in parties.first_items(12).map(each => each.narrowed()) {
     if party.is_permitted(party.departure) { before.parties[id] = party }
   }
 
@@ -284,6 +292,29 @@ test "a replan is the model's, holds what it should, and moves no group further 
       }
     }
   }
+}
+
+// ## Slow walking
+
+// Returns the reply, and the plan after it.
+fn World.slowed(self, path: Int, minutes: Int, earliest: Int) -> (Text, World) {
+  if not @capacities.has(path) { return ("ERR missing path p{path}", self) }
+  var after = copy self
+  for id, party in @parties {
+    if party.departure < earliest { continue }
+    after.parties[id] = party.with_legs(leg => if leg.path == path {
+      Leg { ..leg, slack: leg.slack + minutes }
+    } else {
+      leg
+    })
+  }
+
+  late = after.parties.filter((_, party) => not party.is_permitted(party.departure)).keys()
+  if not late.is_empty() {
+    return ("ERR window {late.map(id => "group g{id}").sorted().join(" ")}", self)
+  }
+
+  ("OK {@parties.count((id, party) => after.parties[id] != party)}", after)
 }
 
 // ## Transactions
@@ -346,6 +377,14 @@ fn Pending.set_party(edit self, committed: World, id: Int, party: Party?, unseen
   @assumed_parties.push_unique((id, looked))
   @parties.get_or_insert(id, (committed.parties.get(id), none)).1 = party
   "OK"
+}
+
+// Each group that differs counts as a SHIFT, which builds on the latest committed row.
+fn Pending.shift_to(edit self, committed: World, after: World) {
+  before = @over(committed)
+  for id, party in after.parties {
+    if party != before.parties[id] { _ = @set_party(committed, id, party, unseen: committed) }
+  }
 }
 
 fn Pending.see_path(edit self, committed: World, id: Int) {
@@ -434,6 +473,7 @@ type Action =
   | drop_group(Id)
   | move(Id, Departure)
   | replan(Replan)
+  | slow(Id, Extra, Departure)
   | commit
   | rollback
 
@@ -445,6 +485,7 @@ fn Action.line(self) -> Text {
     :drop_group(id) => "DROP GROUP g{id}"
     :move(id, departure) => "MOVE g{id} {time(departure)}"
     :replan(replan) => replan.line()
+    :slow(path, minutes, earliest) => "SLOW p{path} {minutes} FROM {time(earliest)}"
     :commit => "COMMIT"
     :rollback => "ROLLBACK"
   }
@@ -485,11 +526,12 @@ fn Pending.act(edit self, edit committed: World, action: Action) -> Text {
     }
     :replan(replan) => {
       (reply, after) = seen.replanned(replan)
-      for id, party in after.parties {
-        // Each move is a SHIFT, which adds to the latest departure.
-        if party != seen.parties[id] { _ = @set_party(committed, id, party, unseen: committed) }
-      }
-
+      @shift_to(committed, after)
+      reply
+    }
+    :slow(path, minutes, earliest) => {
+      (reply, after) = seen.slowed(path, minutes, earliest)
+      @shift_to(committed, after)
       reply
     }
     :commit => @commit(edit committed)
@@ -519,7 +561,7 @@ test "every reply to two stewards is the model's" (
   }
 
   for edit step in script {
-    if edit step.1 is :group(_, party) { party = party.leaving_early() }
+    if edit step.1 is :group(_, party) { party = party.narrowed() }
   }
 
   var office = Office(), committed = World {}, pending = [Pending {}, Pending {}]
@@ -529,7 +571,10 @@ test "every reply to two stewards is the model's" (
     expected = pending[who].act(edit committed, action)
     reply = office.send(action.line(), steward)
     expect reply.first_bytes(expected.size) == expected
-    if reply.starts_with("ERR conflict") or action is :replan(_) { expect reply == expected }
+    if reply.starts_with("ERR conflict") or action is :replan(_) | :slow(_, _, _) {
+      expect reply == expected
+    }
+
     has_ended = expected == "OK" and action is :commit | :rollback
     office.run([if has_ended { "BEGIN" } else { "RESUME" }], steward)
 
