@@ -183,6 +183,9 @@ Replanning one day of 50,000 groups takes about 1 s if they walk 8 legs each, an
 stewards are served meanwhile. Moves cost more in a longer plan: 10,000 of them take about 40 s if
 those groups are spread over twelve years on the same 40 paths.
 
+A `SLOW` among 50,000 groups with 40 legs each takes from 0.1 s, if it slows none, to under 1 s and
+about 200 MB if it slows them all. Other stewards are served meanwhile.
+
 ## What's proved
 The proofs begin once a line has been parsed, and end before a reply is put into words. They take
 the store and the library's token check on trust, and say nothing of a request that panics.

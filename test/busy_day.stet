@@ -43,6 +43,21 @@ fn pass_the_limit(edit client: Client) {
   client.run(["ROLLBACK"])
 }
 
+// 10,400 committed groups use the gates. With 89,601 others in the transaction, the last is one too
+// many, and that's the reason given, though one of the others would also miss its window.
+fn slow_past_the_limit(edit client: Client) {
+  late = group_line("late", 1, 1_000, "OUT inner:1-1 STAY 0-0 BACK p0:1-1")
+  slow = "SLOW inner 600 FROM {at(0)}"
+  client.run(["BEGIN", late] + List.filled_by(89_600, bystander))
+  expect_equal(client.ask(slow), "ERR full the limit is 100000 groups in a transaction")
+  client.run(List.filled_by(89_600, i => "DROP GROUP b{i}") + ["DECLARE c CHANGES"])
+  expect_equal(client.ask("FETCH c 9"), "{late}\nOK 1")
+
+  client.run(["ROLLBACK", "BEGIN"] + List.filled_by(89_600, bystander))
+  expect_equal(client.ask(slow), "OK 10400")
+  client.run(["ROLLBACK"])
+}
+
 fn replan_beside_another_steward(edit client: Client) {
   client.run(narrow_gates)
   began = Clock.monotonic()
@@ -71,6 +86,7 @@ fn main() {
   var client = Client()
   fill(edit client)
   pass_the_limit(edit client)
+  slow_past_the_limit(edit client)
   replan_beside_another_steward(edit client)
   _ = exec.stop(server, :term, 15s)
 }

@@ -72,6 +72,18 @@ fn replan(edit client: Client) {
   client.run(["ROLLBACK"])
 }
 
+fn slow_every_group(edit client: Client) {
+  client.run(["BEGIN"])
+  path = name("p", 39)
+  for _ in 0..2 {
+    expect_equal(client.ask("SLOW {path} 600 FROM {at(0)}"), "OK 50000")
+  }
+
+  rest = journey().replace("{path}:2-3", "{path}:2-1203")
+  expect_equal(first_row(edit client, "CHANGES"), "GROUP {name("g", 0)} 250 DEPART {at(1)} {rest}")
+  client.run(["ROLLBACK"])
+}
+
 fn look_around(edit client: Client) {
   path = name("p", 0)
   expect_equal(first_row(edit client, "PATHS"), "PATH {path} 250")
@@ -119,6 +131,7 @@ fn main() {
   replace_every_group(edit client)
   shift_every_group(edit client)
   replan(edit client)
+  slow_every_group(edit client)
   look_around(edit client)
 
   _ = exec.stop(first_server, :kill, 10s)
