@@ -200,9 +200,9 @@ the store and the library's token check on trust, and say nothing of a request t
 - A connection can't read or change the plan until its token has been accepted.
 
 **Transactions**
-- `BEGIN` starts with no changes. An accepted change, other than a replan, alters just the path or
-  group that it names. It records the committed row at the first change, keeps that through later
-  ones, and notes if the session remembers another. A refused change alters nothing.
+- `BEGIN` starts with no changes. An accepted change, other than a replan or a `SLOW`, alters just
+  the path or group that it names. It records the committed row at the first change, keeps that
+  through later ones, and notes if the session remembers another. A refused change alters nothing.
 - `MOVE` sets a departure to the time given, and `SHIFT` adds the minutes given. Neither changes
   anything else.
 - Only `COMMIT` saves anything, and only if a transaction is open, and no change, `BEGIN` or
@@ -238,6 +238,14 @@ Here your plan is the one that was committed when the replan began, with your ow
   the others where they end up.
 - Each move is recorded as a `SHIFT` would be, and no other row is touched. It isn't a look.
 
+**Slow walking**
+
+Here too, your plan is the one that was committed when the request began, with your own changes.
+- A `SLOW` that's accepted adds exactly its minutes to the slowest time of every leg on its path, in
+  every group of your plan that departs at or after its time.
+- It changes nothing else in your plan. One that's refused changes nothing, and needs `RESUME`.
+- Each slowed group is recorded as a `SHIFT` would be, and no other row is touched. It isn't a look.
+
 **Cursors**
 - `DECLARE` makes a cursor on the committed plan with the session's own changes. What follows is
   true of the rows that `FETCH` gives, however many are asked for at a time.
@@ -260,6 +268,8 @@ Here your plan is the one that was committed when the replan began, with your ow
 - The order in which a replan places groups, and so which of them move, and what `SPREAD` does. The
   two numbers in its reply. That it's only refused when it should be, and with the right reason.
   Random replans are compared with the model. That other stewards are served meanwhile.
+- The number in a `SLOW`'s reply. That it's only refused when it should be, and with the right
+  reason and names. Random ones are compared with the model.
 - That a session remembers what cursors showed it, and that a row which it hasn't seen is compared
   with the plan at `BEGIN`. Three stewards' random reads and edits of one group lose no confirmed
   change, and no random order of requests replaces a row that its steward didn't know of.

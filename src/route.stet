@@ -29,8 +29,19 @@ pub fn Stage.is_on(self, path: Str, heading: Heading) -> Bool {
 // The longest that the whole journey may take.
 pub fn Route.longest(self) -> Int { @stages.sum(stage => stage.slowest) }
 
-// Adds the minutes to the slowest time of each leg on the path, unless one would pass its limit.
-pub fn Route.slowed(self, path: Str, minutes: ExtraMinutes) -> Route? {
+// Whether this is `before`, with the minutes added to the slowest time of each leg on the path.
+pub spec fn Route.is_slowed(self, before: Route, path: Name, minutes: Int) -> Bool {
+  @stages.size == before.stages.size and every i, was in before.stages {
+    added = if was.place == :out(path) or was.place == :back(path) { minutes } else { 0 }
+    now = @stages[i]
+    now.place == was.place and now.fastest == was.fastest and now.slowest == was.slowest + added
+  }
+}
+
+// Returns none if a leg would pass its limit.
+pub fn Route.slowed(self, path: Name, minutes: ExtraMinutes) -> Route? {
+  claim if result is some(route) { route.is_slowed(self, path, minutes) }
+
   var stages = copy @stages
   for edit stage in stages {
     if stage.is_on(path, :either) { stage.slowest = try Minutes.of(stage.slowest + minutes) }

@@ -10,7 +10,7 @@ import ./refusal { Refusal }
 import ./replan { Outcome, Terms, only_shifts, replanned, replans }
 import ./row { page }
 import ./seen { Seen, no_more_outside }
-import ./slowing { Slowing, slowed }
+import ./slowing { Slowing, slowed, slows }
 import ./state { State }
 import ./syntax
 import ./units { Name }
@@ -78,7 +78,11 @@ pub fn Session.respond<E>(
       } else {
         @is_held_back(old self)
       }
-      :slow(_) => result.starts_with("OK ") or @is_held_back(old self)
+      :slow(slowing) => if result.starts_with("OK ") {
+        @has_slowed(old self, slowing, committed)
+      } else {
+        @is_held_back(old self)
+      }
       :resume => identical(@draft(), (old self).draft()) and @may_commit() == (@draft() is not none)
       :commit => @draft() is none or @has_transaction_of(old self)
       :rollback => @draft() is none
@@ -230,9 +234,28 @@ fn Session.replan(edit self, terms: Terms, committed: Plan) -> Text {
   "OK {moved} WORST {worst}"
 }
 
+spec fn Session.has_slowed(self, earlier: Session, slowing: Slowing, committed: Plan) -> Bool {
+  before = earlier.draft() else return false
+  draft = @draft() else return false
+  @may_commit() == earlier.may_commit()
+    and slows(draft, before, committed, slowing)
+    and only_shifts(draft, before, committed, earlier.seen)
+}
+
 fn Session.slow(edit self, slowing: Slowing, committed: Plan) -> Text {
+  claim if succeeds {
+    result.starts_with("OK ") and @has_slowed(old self, slowing, committed)
+  }
+
+  claim if fails { identical(self, old self) }
+  claim identical(@seen, old @seen)
+  claim if @transaction is some(after) {
+    (old @transaction) is some(earlier) and identical(after.at_begin, earlier.at_begin)
+  }
+
   edit transaction = @transaction else fail Refusal.no_transaction
   (draft, count) = slowed(transaction.draft, committed, @seen, slowing)
+  proof no_more_outside(@seen, draft, @seen, transaction.draft)
   transaction.draft = draft
   "OK {count}"
 }

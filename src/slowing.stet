@@ -5,6 +5,7 @@ import ./group { Group }
 import ./minute { Minute }
 import ./plan { Plan }
 import ./refusal { Refusal }
+import ./replan { only_shifts }
 import ./route { ExtraMinutes, max_stage_minutes }
 import ./seen { Seen }
 import ./units { Name }
@@ -16,11 +17,42 @@ fn Slowing.affects(self, group: Group) -> Bool {
   group.departure >= @earliest and group.route.stages.any(stage => stage.is_on(@path, :either))
 }
 
+// **What a SLOW does.** `next` is the draft that it leaves.
+pub spec fn slows(next: Draft, draft: Draft, committed: Plan, slowing: Slowing) -> Bool {
+  opaque
+  identical(next.paths, draft.paths) and every name: Name {
+    slowing.turns(draft.find_group(committed, name), next.find_group(committed, name))
+  }
+}
+
+spec fn Slowing.turns(self, before: Group?, after: Group?) -> Bool {
+  match (before, after) {
+    (some(was), some(now)) if was.departure >= @earliest => now.size == was.size
+      and now.departure == was.departure
+      and now.windows == was.windows
+      and now.route.is_slowed(was.route, @path, @minutes)
+    else => after == before
+  }
+}
+
 // Returns the draft with the slowed groups, and how many there were.
 pub fn slowed(draft: Draft, committed: Plan, seen: Seen, slowing: Slowing) -> (Draft, Int) {
+  claim if succeeds { slows(result.0, draft, committed, slowing) }
+  claim if succeeds { only_shifts(result.0, draft, committed, seen) }
+
   _ = draft.path(committed, slowing.path)
   var next = copy draft, count = 0, late = List<Name>()
-  for name, was in draft.all_groups(committed) {
+  groups = draft.all_groups(committed)
+  for name, was in groups {
+    invariant if late.is_empty() { only_shifts(next, draft, committed, seen) }
+    invariant every each: Name {
+      if groups.has(each) and not _rest.has(each) {
+        not late.is_empty() or slowing.turns(groups.get(each), next.find_group(committed, each))
+      } else {
+        next.groups.get(each) == draft.groups.get(each)
+      }
+    }
+
     // A large plan takes a while, so other stewards go in between its groups.
     if not tasks.yield_now() { fail Refusal.canceled }
     if not slowing.affects(was) { continue }
