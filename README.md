@@ -188,7 +188,8 @@ about 200 MB if it slows them all. Other stewards are served meanwhile.
 
 ## What's proved
 The proofs begin once a line has been parsed, and end before a reply is put into words. They take
-the store and the library's token check on trust, and say nothing of a request that panics.
+the store and the library's token check on trust, and say nothing of a request that panics. They
+mostly say what an accepted request does. That a valid one is accepted is only tested.
 
 **The plan**
 - No committed plan has more people on a path than its capacity, at any minute. That counts each
@@ -200,33 +201,36 @@ the store and the library's token check on trust, and say nothing of a request t
 - A connection can't read or change the plan until its token has been accepted.
 
 **Transactions**
-- `BEGIN` starts with no changes. An accepted change, other than a replan or a `SLOW`, alters just
-  the path or group that it names. It records the committed row at the first change, keeps that
-  through later ones, and notes if the session remembers another. A refused change alters nothing.
-- `MOVE` sets a departure to the time given, and `SHIFT` adds the minutes given. Neither changes
-  anything else.
-- Only `COMMIT` saves anything, and only if a transaction is open, and no change, `BEGIN` or
-  malformed line has been refused in it since the last `RESUME`. `ROLLBACK` leaves none open.
-  `COMMIT` answers `OK` just when the store has accepted it, and a refused one stays open,
-  with the same changes.
-- A commit makes exactly the transaction's changes, or else leaves the plan as it was. It fails if
-  a path or group that it changes is no longer as the transaction found it, or as the session
-  remembered it, or needed a look first. The conflict is then over exactly those rows. It also fails
-  if the plan would be too large. Otherwise its checks only refuse a plan that would overfill a
-  path, and name a real bottleneck.
-- Once your `GROUP` line is accepted, the transaction's next `COMMIT` only changes that committed
-  group if it's as the session's last look before the line had it. Apart from `FETCH`, a session
-  only records such a look from a `SHOW` that no change of your own hid, or from what
-  you've just committed, by a line or on top of your last look.
-- After a conflict, no commit of yours that changes one of its rows is saved until you've sent a
-  `SHOW` of that row or a `FETCH`, whatever else you send and whatever others commit.
-- If `SHOW` gives you a path or group, the next `COMMIT` that you send only changes it if it's still
-  as it was shown. If you were shown your own change, it has to be as that change found it. That
-  holds whatever others commit, and whatever you send in between other than a `FETCH` or the same
-  `SHOW`.
-- A session never forgets that it has seen a path or group, and remembers at most 371,000. A
-  `DECLARE` doesn't excuse a change that you haven't seen. A `COMMIT` only brings you up to date on
-  your own changes.
+- `BEGIN` starts with no changes, and `ROLLBACK` discards them. A refused change alters nothing.
+- `PATH`, `GROUP` and `DROP` change just what they name. `MOVE` sets one departure to the time
+  given, `SHIFT` adds the minutes given, and neither changes anything else.
+- Only `COMMIT` saves anything. Once a change, a `BEGIN` or a malformed line has been refused in a
+  transaction, it can't be saved until you send `RESUME`.
+- A commit makes exactly your changes, or else leaves the plan as it was. `OK` means that the store
+  has accepted it. After a refusal, the transaction is still open, with the same changes. That
+  leaves out `unsaved`, `unsure` and a lost connection.
+- The planner refuses to save a transaction just when it has a conflict, or would make the plan too
+  large or overfill a path. The bottleneck that it names is a real one.
+
+**Looks and conflicts**
+
+Here "you" are one connection. A new one knows nothing of your earlier looks or conflicts. Two jobs
+that all of these rules rely on are only tested: that `SHOW` prints the right row, and that `FETCH`
+counts just the right rows as looks.
+- A commit is a conflict if a row that it changes differs from when you first changed it, or from
+  how you remembered it at any of your changes, or if the change needed a look first. The conflict
+  is over exactly those rows.
+- Your `GROUP` line only changes a committed group if that's still as it was at your last look
+  before the line, with your own commits since. A `PATH` line needs no such look.
+- Being shown your own change isn't a look at a group. Nor is anything but a `SHOW`, a `FETCH` or
+  committing its line.
+- After a conflict, you can't commit a change to one of its rows until you've looked again,
+  whatever others commit. Which `SHOW`s of that row count is only tested.
+- Once `SHOW` has given you a row, your next `COMMIT` only changes it if it's still as you last saw
+  it. If you were shown your own change, the row has to be as that change found it.
+- A `DECLARE` doesn't excuse a change that you haven't seen, and a `COMMIT` only brings you up to
+  date on your own changes.
+- A connection never forgets the name of a row that it has seen, and remembers at most 371,000.
 
 **Replanning**
 
@@ -236,19 +240,25 @@ Here your plan is the one that was committed when the replan began, with your ow
 - It never moves a held group, and moves none to before the `FROM` time.
 - No group that it moved had a fitting departure nearer its old one, or as near and earlier, with
   the others where they end up.
-- Each move is recorded as a `SHIFT` would be, and no other row is touched. It isn't a look.
+- For conflicts, each move counts as a `SHIFT` of yours, and no other row counts. A replan isn't a
+  look.
 
 **Slow walking**
 
 Here too, your plan is the one that was committed when the request began, with your own changes.
+A group that anyone adds or moves past its time afterward isn't slowed, even if that's before your
+`COMMIT`, or by your own replan.
 - A `SLOW` that's accepted adds exactly its minutes to the slowest time of every leg on its path, in
   every group of your plan that departs at or after its time.
 - It changes nothing else in your plan. One that's refused changes nothing, and needs `RESUME`.
-- Each slowed group is recorded as a `SHIFT` would be, and no other row is touched. It isn't a look.
+- For conflicts, each slowed group counts as a `SHIFT` of yours, and no other row counts. A `SLOW`
+  isn't a look.
 
 **Cursors**
-- `DECLARE` makes a cursor on the committed plan with the session's own changes. What follows is
-  true of the rows that `FETCH` gives, however many are asked for at a time.
+
+Here your plan is the one that was committed at the `DECLARE`, with your own changes. These rules
+are about a cursor that's fetched to its end, however many rows are asked for at a time. That a
+name leads to the cursor last declared under it is only tested.
 - `OCCUPANCY` gives each minute of the period in order, with the path's capacity and the sums of
   the groups that may be there.
 - `BOTTLENECKS` covers every minute at which any path is over its capacity. Each row is a longest
@@ -256,13 +266,13 @@ Here too, your plan is the one that was committed when the request began, with y
   it, with their sizes.
 - `ALTERNATIVES` offers a departure exactly when it's permitted and has room beside the other
   groups. If nothing has changed since, and the transaction isn't full, the group can be moved to
-  it, and is then in no bottleneck of the session's plan.
+  it, and is then in no bottleneck of your plan.
 
 ## What's only tested
 - Parsing requests and writing replies, and that valid requests are accepted. Two stewards' random
   requests are compared with a model that tries every walk, which also shows that no group is
   counted where it can't be.
-- That a cursor is kept under its name between requests. The rows of `PATHS`, `GROUPS` and
+- That a cursor is kept under its name between requests. The rows of `SHOW`, `PATHS`, `GROUPS` and
   `CHANGES`. The order of bottlenecks, contributors and alternatives, that none comes twice, and
   that an alternative begins with its run's nearest time.
 - The order in which a replan places groups, and so which of them move, and what `SPREAD` does. The
