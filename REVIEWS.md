@@ -50,3 +50,67 @@ each with the window 05:00/12:00 and `OUT p:8-10 STAY 0-0 BACK q:10-10`.
    After a clean stop, it refused to start. And when the data folder was swapped for a copy between
    two commits under 10 ms apart, the second got `OK` but was saved only in the old folder. With
    more time between them, it got `unsaved`.
+
+## 2027-01-08, at d5bbde1 (where the review above didn't look)
+**One bug: a replan of a crowded month takes minutes.** I found no wrong answer and no lost data.
+
+### Bug: a replan takes minutes where seconds would do
+**Input.** Commit paths p0 to p19, each with a capacity of 11,000, and 50,000 groups. For i from 0,
+and rounding down, group i is:
+
+- named `g` and i in five digits, with `20 + (37 * i) % 231` people;
+- to depart `i * 42900 / 50000` minutes after 2027-05-16T00:00, with the one window
+  `2027-05-16T00:00/2027-06-15T00:00`;
+- routed `OUT` over the 20 paths from `p(i % 20)` on, wrapping round, and `BACK` over them in
+  reverse. Every leg is `5-6`, and it has `STAY 30-40`.
+
+Then send `BEGIN`, narrow every path to 10,700, and send `REPLAN FROM 2027-05-16T00:00 SPREAD`.
+
+**The right answer** is `ERR stuck`, for 11,888 groups, within seconds. The plan is inside every
+limit. A short C program that follows README.md's steps, with a count for each path and minute,
+finds that number in 11 s. The ticket's minute is only for a one-day plan, but the slowest replan
+that README.md warns of is 40 s, for twelve years.
+
+**The program** gave that number after 211 s, on an idle machine. These are slow too, from the same
+plan and without `SPREAD`. They were timed beside other runs, and each ends in `stuck`.
+
+| Change before the `REPLAN` | The server | The C program |
+|-|-|-|
+| `SLOW p0 10 FROM 2027-05-16T00:00` | 145 s | not run |
+| Every path narrowed to 9,000 | 109 s | 7 s |
+| Every path narrowed to 5,000 | 335 s | 16 s |
+| Only the first 10 paths of each route, out and back, and every capacity 1,500 | 84 s | 12 s |
+
+One that succeeds can be as slow, though the plan is less likely. Take `PATH p 100`, `PATH q 100`
+and 50,000 groups of 100, all at one minute, with an eight-year window and
+`OUT p:5-8 q:5-8 STAY 30-40 BACK q:5-8 p:5-8`. That took 496 s, and 10,000 such groups took 17 s.
+No one-day replan that I tried took over 5 s.
+
+### What else I tried
+All of it was on the built server, over TCP, and all of it was right.
+- Four stewards' interleaved requests, with 160,000 commits, old cursors, `SLOW`, `REPLAN` and
+  reconnects. Every conflict that README.md calls for was named, and one fresh look always cleared it.
+- Commits that couldn't be written, because of a limit on file size, with other stewards' commits,
+  cursors and transactions open. Nobody saw the unsaved changes, and later commits were saved.
+- Using up 64 to 200 MB of memory. Only connections were lost, and a restart had the same plan.
+- 40 `kill -9`s while the journal was being rewritten. No confirmed commit was lost.
+- The timeouts, in real time: signing in, a dripped line, 30 idle minutes and backed-up replies.
+- A commit, reads and new connections beside a 52 s commit. 1,500 commits at once. A client that
+  closes its sending side, CR LF, a shutdown during a replan, and 22 odd `STEWARDS` settings.
+
+I didn't try a disk that's really full, backups or data from an older build.
+
+### More gaps for the owner to decide
+The small plan is the one in the review above.
+
+1. **A replan can't be stopped.** After its steward hung up on a slow one, it still used a whole
+   core a minute later. While one ran, another steward's 20,000 `SHIFT`s took 7 s instead of 0.2 s.
+2. **`SPREAD` can say `stuck` where a plain replan succeeds.** In the bug's input, a plain replan
+   gives `OK 405 WORST 654` in 2 s. In the small plan, give d the window 06:30/06:50 and add x like
+   a. `REPLAN FROM 06:00 SPREAD` gives `ERR stuck group d`, and without `SPREAD` it's
+   `OK 1 WORST 40`. That follows the ticket, but a steward may take `stuck` to mean no plan exists.
+3. **A long `KEEP` loses the transaction.** It has to fit in one 8 KB line. With 250 names of 32
+   characters, or 1,200 like `g10000`, the reply is `ERR too-long` and the connection is closed.
+4. **A token with a `"` stops the server without saying whose it is.** `amina:long"random-token-1`
+   meets README.md's rule, but exits with code 2. The message does say to use a JSON form, which
+   README.md doesn't mention.
