@@ -730,3 +730,56 @@ test "when many stewards slow one path at once, each group gains just the confir
     expect_shown("amina", [slowed_line("c", "06:20", q: q), slowed_line("d", "06:30", q: q)])
   })
 }
+
+// ## Groups that a SLOW missed
+
+// Amina's replan moves two new groups into the slow hours, until she slows them after it.
+fn replan_into_slow_hours() {
+  additions = [queue_line("x", "06:00"), queue_line("y", "06:00")]
+  start_over([])
+  expect slow("p 5", "06:30") == "OK 1"
+  for line in additions { expect send("amina", line) == "OK" }
+  expect replan("06:00") == "OK 2 WORST 55"
+  expect send("amina", "COMMIT") == "ERR unslowed group x group y"
+  sign_in("reader")
+  expect_shown("reader", [queue_line("d", "06:30")])
+  expect send("amina", "MOVE x {at("05:00")}\nCOMMIT") == "OK\nERR unslowed group y"
+
+  start_over(additions)
+  expect replan("06:00") == "OK 2 WORST 50"
+  expect slow("p 5", "06:30") == "OK 3"
+  expect replan("06:30 SPREAD") == "OK 2 WORST 10"
+  expect send("amina", "COMMIT") == "OK 3"
+  for (name, departure) in [("d", "06:30"), ("x", "06:45"), ("y", "07:00")] {
+    expect_shown("reader", [slowed_line(name, departure, p: 15)])
+  }
+}
+
+fn move_into_slow_hours() {
+  // Another steward's move counts, until the SLOW's transaction ends.
+  sign_in("first")
+  start_over([], "first")
+  expect slow("q 5", "08:00", "first") == "OK 0"
+  expect attempt("bilal", "MOVE a {at("08:00")}") == "OK 1"
+  expect send("first", "COMMIT") == "ERR unslowed group a"
+  start_over([], "first")
+  expect slow("q 5", "08:00", "first") == "OK 1"
+  expect send("first", "COMMIT") == "OK 1"
+  expect attempt("bilal", "MOVE b {at("09:00")}") == "OK 1"
+  expect_shown("reader", [slowed_line("a", "08:00", q: 15), queue_line("b", "09:00")])
+
+  // It comes before `crowded`, and after `conflict`.
+  sign_in("second")
+  start_over([], "second")
+  expect slow("q 1", "09:00", "second") == "OK 1"
+  expect send("second", "MOVE c {at("09:00")}\nCOMMIT") == "OK\nERR unslowed group c"
+  expect attempt("bilal", "SHIFT b +5") == "OK 1"
+  expect send("second", "COMMIT") == "ERR conflict group b"
+}
+
+test "no plan is confirmed that forgets the heat" {
+  with_queue(() => {
+    replan_into_slow_hours()
+    move_into_slow_hours()
+  })
+}
