@@ -331,6 +331,8 @@ data Pending {
   path_lines: Set<Int> = Set(),
   party_lines: Set<Int> = Set(),
   unseen_parties: Set<Int> = Set(),
+  // The path and the time of each SLOW that was accepted, and the groups that it slowed.
+  slowings: List<(Int, Int, List<Int>)> = [],
   // The committed rows behind each that the steward was last shown. Their own change has all that
   // it assumed.
   shown_paths: Map<Int, List<Int?>> = Map(),
@@ -420,6 +422,7 @@ fn Pending.begin_again(edit self, committed: World) -> Text {
     path_lines: Set(),
     party_lines: Set(),
     unseen_parties: Set(),
+    slowings: [],
   }
 
   "OK"
@@ -451,6 +454,17 @@ fn Pending.commit(edit self, edit committed: World) -> Text {
 
   conflicts = paths.sorted() + groups.sorted()
   if not conflicts.is_empty() { return "ERR conflict {conflicts.join(" ")}" }
+  missed = @over(committed).parties.filter(
+    (id, party) => @slowings.any(
+      ((path, earliest, ids)) => party.departure >= earliest
+        and party.stages().any(stage => stage.0 == path)
+        and not ids.has(id)
+    )
+  )
+  if not missed.is_empty() {
+    return "ERR unslowed {missed.map((id, _) => "group g{id}").sorted().join(" ")}"
+  }
+
   if not @over(committed).bottlenecks().is_empty() { return "ERR crowded" }
   committed = @over(committed)
   for id, (_, now) in @paths {
@@ -531,6 +545,8 @@ fn Pending.act(edit self, edit committed: World, action: Action) -> Text {
     }
     :slow(path, minutes, earliest) => {
       (reply, after) = seen.slowed(path, minutes, earliest)
+      ids = seen.parties.filter((id, party) => after.parties[id] != party).keys()
+      if reply.starts_with("OK") { @slowings.push((path, earliest, ids)) }
       @shift_to(committed, after)
       reply
     }
@@ -571,7 +587,9 @@ test "every reply to two stewards is the model's" (
     expected = pending[who].act(edit committed, action)
     reply = office.send(action.line(), steward)
     expect reply.first_bytes(expected.size) == expected
-    if reply.starts_with("ERR conflict") or action is :replan(_) | :slow(_, _, _) {
+    if reply.starts_with("ERR conflict")
+        or reply.starts_with("ERR unslowed")
+        or action is :replan(_) | :slow(_, _, _) {
       expect reply == expected
     }
 

@@ -119,3 +119,78 @@ fn commit_replies(steps: [Step], change: Str) -> List<Text> {
 test "a slowed group is in conflict just when a shifted one would be" (steps: [Step; 20]) {
   expect commit_replies(steps, slow_line("q 1", "06:30")) == commit_replies(steps, "SHIFT d +1")
 }
+
+// ## Groups that a SLOW missed
+
+type Slot = Int where 0 <= it < 6
+type Way = p | q
+
+type Deed =
+  | slow(Way, Slot)
+  | add(is_mine: Bool, Way, Slot)
+  | move(is_mine: Bool, group: Slot, Slot)
+  | drop(is_mine: Bool, group: Slot)
+  | replan(Slot)
+  | commit
+
+fn clock(slot: Slot) -> Text { "06:{slot}0" }
+
+// The nth SLOW adds 2^n minutes, so a leg's slack shows which of them have slowed it.
+data Allowance { way: Way, slot: Slot, minutes: Int }
+
+fn Allowance.is_forgotten_in(self, line: Str) -> Bool {
+  words = line.words().list()
+  leg = words.first_where(word => word.starts_with("{@way.name}:")) else return false
+  slowest = leg.cut('-').1?.to_int() else panic("a range")
+  words[4] >= at(clock(@slot)) and (slowest - 10) / @minutes % 2 == 0
+}
+
+test "a commit is refused just for the groups that would walk a slowed path at their old pace" (
+  deeds: [Deed; 24],
+) {
+  var office = Office(), allowances = List<Allowance>(), minutes = 1, added = 0
+  expect office.attempt(["PATH p 1", "PATH q 99", "PATH home 99"]) == "OK 3"
+  office.run(["BEGIN"])
+  for deed in deeds {
+    (is_mine, line) = match deed {
+      :slow(way, slot) => (true, slow_line("{way.name} {minutes}", clock(slot)))
+      :add(mine, way, slot) => {
+        added += 1
+        route = "OUT {way.name}:10-10 STAY 0-0 BACK home:1-1"
+        (mine, group_line("g{added - 1}", 1, clock(slot), route))
+      }
+      :move(mine, group, slot) => (mine, "MOVE g{group} {at(clock(slot))}")
+      :drop(mine, group) => (mine, "DROP GROUP g{group}")
+      :replan(slot) => (true, "REPLAN FROM {at(clock(slot))}")
+      :commit => (true, "COMMIT")
+    }
+
+    if not is_mine {
+      _ = office.attempt([line], "bilal")
+      office.disconnect("bilal")
+      continue
+    }
+
+    forgotten = office.rows("GROUPS")
+      .filter(row => allowances.any(allowance => allowance.is_forgotten_in(row)))
+      .map(row => "group {row.words().list()[1]}")
+    reply = office.send(line)
+    if deed is :slow(way, slot) and reply.starts_with("OK") {
+      allowances.push(Allowance { way, slot, minutes })
+      minutes *= 2
+    }
+
+    if deed is :commit {
+      if reply.starts_with("ERR conflict") {
+        office.run(["ROLLBACK"])
+      } else if forgotten.is_empty() {
+        expect reply.starts_with("OK") or reply.starts_with("ERR crowded")
+      } else {
+        expect reply == "ERR unslowed {forgotten.join(" ")}"
+      }
+    }
+
+    if office.send("BEGIN") == "OK" { allowances.clear() }
+    office.run(["RESUME"])
+  }
+}
