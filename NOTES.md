@@ -1,10 +1,9 @@
 # Notes
 
 ## Open questions
-- **What should a `SLOW` do if a slowed journey would no longer fit in any of its group's windows?**
-  The ticket doesn't say. Slowing that group would break rule 3, and skipping or moving it would
-  break rule 14 or 15. So the whole request is refused, as in `ERR window group a group b`. Move
-  those groups or widen their windows, and send it again.
+- **Should a `GROUP` line that puts a slowed group back to its old pace be refused?** The ticket
+  defines a missed group by its name, so such a line, later in the `SLOW`'s own transaction, is
+  committed as it's written. Rule 16 is read in the same way.
 
 ## Rules that must always hold
 1. No path ever has more people on it than its capacity, however fast or slowly each group walks
@@ -19,6 +18,7 @@
 7. Only a steward can read or change the plan.
 8. A conflict leaves the plan alone, and names only rows that are in conflict.
 9. Sending a refused transaction again, with no look in between, never gets it past a conflict.
+   That's about one connection, since a new one knows nothing of my earlier conflicts.
 10. My `GROUP` line never changes a committed group unless I've seen it as it now is, my own changes
     aside. Being shown my own uncommitted change, of any kind, isn't seeing it.
 11. A replan that succeeds leaves my plan with no bottleneck, and changes only departures. One
@@ -29,6 +29,8 @@
 14. A `SLOW` that's accepted adds exactly its minutes to the slowest time of every leg on its path,
     in every group that departs at or after its time.
 15. It changes nothing else in the plan, and one that's refused changes nothing.
+16. When my transaction is committed, each `SLOW` in it has slowed every group that then uses its
+    path and departs at or after its time.
 
 ## Other rules
 - A window limits the whole journey. A group has to be back before it closes, even at its slowest.
@@ -40,7 +42,7 @@
 - A replan works on the plan that was committed when it began. What others commit while it runs is
   met at my `COMMIT`, as a conflict or a bottleneck.
 - A `SLOW` also works on the plan that was committed when it began. A group that anyone then adds,
-  or moves to after its time, isn't slowed, and isn't a conflict for that reason.
+  or moves to after its time, isn't slowed. My `COMMIT` then calls it `unslowed`, not a conflict.
 - A `SLOW` only reads its path. It's neither a look at the path nor a change to it.
 - If several kept groups don't exist, `missing` names the first after `KEEP`. One that I've dropped
   doesn't exist.

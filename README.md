@@ -104,6 +104,7 @@ The word after `ERR` says what went wrong.
 | `syntax`, `missing`, `full` | The line is malformed, names something that doesn't exist, or passes a limit. |
 | `window` | The journey may not fit in any of the group's windows. A `SLOW` names the groups. |
 | `crowded` | The commit would overfill a path, or a replan's held groups do. This gives one bottleneck. |
+| `unslowed` | The commit would have groups, which it names, that one of its `SLOW`s missed. |
 | `stuck` | A replan found no departure for the groups that it names. |
 | `conflict` | You aren't up to date on the paths and groups that it names. Roll back, look at them, and start over. |
 | `no-transaction`, `in-transaction`, `incomplete` | The request needs `BEGIN`, the end of the transaction, or `RESUME` first. |
@@ -134,7 +135,7 @@ A refused replan changes nothing, and gets the first of these that applies:
 `SLOW` is a change within a transaction, and works on the latest committed plan with your own
 changes. In each group that departs at or after the `FROM` time, it adds the minutes to the slowest
 time of every leg on the path, out or back. So 5 makes `p:8-10` into `p:8-15`, and sending it again
-adds again. Groups that are added later aren't affected.
+adds again.
 
 A reply such as `OK 3` says how many groups it slowed. Each counts as a `SHIFT` of yours for looks
 and conflicts, and `CHANGES` lists its `GROUP` line. Clear any bottlenecks before you commit, by
@@ -145,6 +146,22 @@ A refused `SLOW` changes nothing, and gets the first of these that applies:
 - `full`, if a leg could then take over a week, or the groups would pass the transaction's limit.
 - `window`, naming each group whose journey would no longer fit in any of its windows, as a conflict
   names its rows. Move those groups or widen their windows first.
+
+A `SLOW` has *missed* a group if the plan that your `COMMIT` would make has it on that path,
+departing at or after that time, and that `SLOW` didn't slow a group of its name. It doesn't matter
+who added or moved it, or how. Each `SLOW` is judged alone, even one that slowed none, so a second
+doesn't make up for the first. The commit is then refused, as in `ERR unslowed group x group y`,
+naming each group once, as a conflict does. That comes after `conflict`, and before `full` and
+`crowded`. The transaction stays open, and needs no look or `RESUME`. Move those groups to before
+the time, or roll back and use the order that works:
+
+1. Make your other changes, and `REPLAN`.
+2. `SLOW`.
+3. `REPLAN` from the `SLOW`'s time, which holds the groups that leave before it.
+
+A `SLOW` is forgotten when its transaction ends. A group that a later commit adds, or moves into
+those hours, keeps its own pace, and nobody is told. And a `GROUP` line for a slowed group replaces
+its slowed legs, even in the same transaction.
 
 ### Looks and conflicts
 You *look* at a path or group by `SHOW`, by fetching its row of `PATHS` or `GROUPS`, or by
@@ -209,8 +226,9 @@ mostly say what an accepted request does. That a valid one is accepted is only t
 - A commit makes exactly your changes, or else leaves the plan as it was. `OK` means that the store
   has accepted it. After a refusal, the transaction is still open, with the same changes. That
   leaves out `unsaved`, `unsure` and a lost connection.
-- The planner refuses to save a transaction just when it has a conflict, or would make the plan too
-  large or overfill a path. The bottleneck that it names is a real one.
+- The planner refuses to save a transaction just when it has a conflict, has a `SLOW` that missed a
+  group, or would make the plan too large or overfill a path. The bottleneck that it names is a real
+  one.
 
 **Looks and conflicts**
 
@@ -246,8 +264,6 @@ Here your plan is the one that was committed when the replan began, with your ow
 **Slow walking**
 
 Here too, your plan is the one that was committed when the request began, with your own changes.
-A group that anyone adds or moves past its time afterward isn't slowed, even if that's before your
-`COMMIT`, or by your own replan.
 - A `SLOW` that's accepted adds exactly its minutes to the slowest time of every leg on its path, in
   every group of your plan that departs at or after its time.
 - It changes nothing else in your plan. One that's refused changes nothing, and needs `RESUME`.

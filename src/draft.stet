@@ -3,6 +3,7 @@ import ./group { Group }
 import ./minute { Minute }
 import ./plan { Plan, max_groups, max_paths }
 import ./refusal { Conflicts, Refusal }
+import ./slowdown { Slowdown, missed_in }
 import ./units { Capacity, Name }
 
 // The committed row that something was made from. A row that's none doesn't exist. It's stale if
@@ -27,6 +28,7 @@ pub spec fn Change.is_up_to_date<T: Equal + Copy>(self, committed: T?) -> Bool {
 pub type Draft {
   pub readonly paths: Map<Name, Change<Capacity>> = Map(),
   pub readonly groups: Map<Name, Change<Group>> = Map(),
+  pub readonly slowdowns: List<Slowdown> = [],  // one for each SLOW that was accepted
 }
   claim @paths.size <= 20_000 and @groups.size <= 100_000
 
@@ -177,6 +179,16 @@ fn out_of_date<T: Equal + Copy>(
   }
 
   names.sorted()
+}
+
+// Whether the group is one that a SLOW should have slowed, in the plan that's to be committed.
+pub spec fn Draft.misses(self, plan: Plan, name: Name) -> Bool {
+  any slowdown in @slowdowns { slowdown.misses(plan, name) }
+}
+
+pub fn Draft.check_none_missed(self, plan: Plan) {
+  missed = missed_in(plan, @slowdowns)
+  if not missed.is_empty() { fail Refusal.unslowed(missed) }
 }
 
 // Whether this is `before`, except that some changes may have become stale.
@@ -345,6 +357,8 @@ pub fn Draft.set_group(
   if via is :blind_line { change.is_blind = true }
   if seen != change.basis { change.basis = :stale }
 }
+
+pub fn Draft.note_slowdown(edit self, take slowdown: Slowdown) { @slowdowns.push(slowdown) }
 
 pub fn Draft.move(edit self, committed: Plan, name: Name, departure: Minute, seen: Basis<Group>) {
   claim succeeds == (old self).may_move(committed, name, departure)

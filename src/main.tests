@@ -777,6 +777,27 @@ fn move_into_slow_hours() {
   expect send("second", "COMMIT") == "ERR conflict group b"
 }
 
+test "a SLOW is only confirmed if it's committed before a move into its hours" {
+  with_queue(() => {
+    start_over([])
+    expect slow("q 5", "06:30") == "OK 1"
+    start_over(["MOVE a {at("08:00")}"], "bilal")
+    set_disk_fault(:slow(1s))  // So one commit is checked while the other is being saved.
+    (first, second, reply) =
+      each(("amina", "bilal", "OK 1"), ("bilal", "amina", "ERR unslowed group a"))
+    simulate(only: [], () => {
+      replies = tasks.all(
+        () => send(first, "COMMIT"),
+        () => {
+          _ = tasks.sleep(500ms)
+          send(second, "COMMIT")
+        },
+      )
+      expect replies == ("OK 1", reply)
+    })
+  })
+}
+
 test "no plan is confirmed that forgets the heat" {
   with_queue(() => {
     replan_into_slow_hours()

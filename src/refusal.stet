@@ -19,6 +19,7 @@ pub type Refusal =
   | in_transaction
   | incomplete
   | conflict(Conflicts)
+  | unslowed(groups: List<Name>)
   | crowded(path: Name, jam: Jam, capacity: Int)
   | stuck(groups: List<Name>)
 
@@ -37,6 +38,7 @@ pub fn Refusal.reply(self) -> Text {
     :in_transaction => "ERR in-transaction send COMMIT or ROLLBACK first"
     :incomplete => "ERR incomplete a line was refused, so send RESUME or ROLLBACK"
     :conflict(conflicts) => "ERR conflict {row_names(conflicts.paths, conflicts.groups)}"
+    :unslowed(groups) => "ERR unslowed {row_names([], groups)}"
     :crowded(path, jam, capacity) => "ERR crowded {syntax.jam_text(path, jam, capacity)}"
     :stuck(groups) => "ERR stuck {row_names([], groups)}"
   }

@@ -8,6 +8,7 @@ import ./refusal { Refusal }
 import ./replan { only_shifts }
 import ./route { ExtraMinutes, max_stage_minutes }
 import ./seen { Seen }
+import ./slowdown { Slowdown }
 import ./units { Name }
 
 // `earliest` is what follows FROM.
@@ -41,7 +42,7 @@ pub fn slowed(draft: Draft, committed: Plan, seen: Seen, slowing: Slowing) -> (D
   claim if succeeds { only_shifts(result.0, draft, committed, seen) }
 
   _ = draft.path(committed, slowing.path)
-  var next = copy draft, count = 0, late = List<Name>()
+  var next = copy draft, names = Set<Name>(), late = List<Name>()
   groups = draft.all_groups(committed)
   for name, was in groups {
     invariant if late.is_empty() { only_shifts(next, draft, committed, seen) }
@@ -63,9 +64,16 @@ pub fn slowed(draft: Draft, committed: Plan, seen: Seen, slowing: Slowing) -> (D
     // A late group still takes room in the transaction, since `full` comes before `window`.
     if now is none { late.push(name) }
     next.set_group(committed, name, now else was, seen.group(name, committed), :other)
-    count += 1
+    names.add(name)
   }
 
   if not late.is_empty() { fail Refusal.late(late.sorted()) }
+  count = names.size
+  next.note_slowdown(Slowdown {
+    path: slowing.path,
+    earliest: slowing.earliest,
+    slowed: Frozen.of(names),
+  })
+
   (next, count)
 }

@@ -122,6 +122,49 @@ test "a slowed group is in conflict just when a shifted one would be" (steps: [S
 
 // ## Groups that a SLOW missed
 
+test "each SLOW is judged alone, and a group that several missed is named once" {
+  var office = queue_office()
+  office.run(["BEGIN", slow_line("p 1", "09:00"), slow_line("q 1", "08:00")])
+  office.run(["MOVE b {at("09:00")}", "MOVE a {at("08:00")}", "MOVE c {at("07:45")}"])
+  expect office.send(slow_line("q 1", "08:00")) == "OK 2"
+  expect office.send("COMMIT") == "ERR unslowed group a group b"
+
+  // It needs no look and no RESUME.
+  office.run(["DROP GROUP b", "SHIFT a -1"])
+  expect office.send("COMMIT") == "OK 3"
+}
+
+test "a SLOW goes by names, so a group that it slowed may be given another line" {
+  var office = queue_office()
+  office.run(["SHOW GROUP d", "BEGIN", slow_line("p 5", "06:30"), queue_line("d", "07:00")])
+  expect office.send("COMMIT") == "OK 1"
+}
+
+test "a SLOW that was refused or rolled back misses no group" {
+  var office = queue_office()
+  office.run(["BEGIN"])
+  if each(true, false) {
+    expect office.send(slow_line("p 600", "06:30")) == "ERR window group d"
+    office.run(["RESUME"])
+  } else {
+    office.run([slow_line("p 5", "06:30"), "ROLLBACK", "BEGIN"])
+  }
+
+  office.run(["MOVE a {at("08:00")}"])
+  expect office.send("COMMIT") == "OK 1"
+}
+
+test "missed groups come before a plan that's too large, and up to 100 are named" {
+  var office = queue_office()
+  names = List.filled_by(101, i => "g{100 + i}")
+  office.run(["BEGIN", slow_line("q 1", "09:00")])
+  for name in names.reversed() { office.run([queue_line(name, "09:00")]) }
+  for i in 0..9_999 { office.run(["PATH p{i} 1"]) }
+  expect office.send("COMMIT") == "ERR unslowed group {names[..100].join(" group ")} MORE 1"
+  for name in names { office.run(["SHIFT {name} -1"]) }
+  expect office.send("COMMIT") == "ERR full the limit is 10000 paths"
+}
+
 type Slot = Int where 0 <= it < 6
 type Way = p | q
 

@@ -35,9 +35,10 @@ pub fn State.commit(edit self, draft: Draft) {
   claim if succeeds { draft.is_up_to_date(old @plan) }
   claim if not draft.is_up_to_date(old @plan) { fails :conflict(_) }
 
-  // It keeps the plan safe, and refuses a draft only if it's out of date, too large or unsafe.
+  // It keeps the plan safe, and refuses a draft only if it's out of date, too large or unsafe, or
+  // a SLOW has missed a group.
   claim if (old @plan).is_safe() { @plan.is_safe() }
-  claim if draft.is_up_to_date(old @plan) and is_acceptable(draft.applied_to(old @plan)) {
+  claim if draft.is_up_to_date(old @plan) and is_acceptable(draft.applied_to(old @plan), draft) {
     succeeds
   }
 
@@ -54,6 +55,7 @@ pub fn State.commit(edit self, draft: Draft) {
 
   draft.check_no_conflict(@plan)
   next = draft.applied_to(@plan)
+  draft.check_none_missed(next)
   if next.paths.size() > max_paths { fail Refusal.full(max_paths, "paths") }
   if next.groups.size() > max_groups { fail Refusal.full(max_groups, "groups") }
   at_risk = draft.paths_at_risk()
@@ -72,6 +74,9 @@ pub fn State.commit(edit self, draft: Draft) {
   @plan = next
 }
 
-spec fn is_acceptable(plan: Plan) -> Bool {
-  plan.is_safe() and plan.paths.size() <= max_paths and plan.groups.size() <= max_groups
+spec fn is_acceptable(plan: Plan, draft: Draft) -> Bool {
+  plan.is_safe()
+    and plan.paths.size() <= max_paths
+    and plan.groups.size() <= max_groups
+    and every name: Name { not draft.misses(plan, name) }
 }
