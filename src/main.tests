@@ -731,7 +731,7 @@ test "when many stewards slow one path at once, each group gains just the confir
   })
 }
 
-// ## Groups that a SLOW missed
+// ## Plans that forget something
 
 // Amina's replan moves two new groups into the slow hours, until she slows them after it.
 fn replan_into_slow_hours() {
@@ -798,9 +798,25 @@ test "a SLOW is only confirmed if it's committed before a move into its hours" {
   })
 }
 
-test "no plan is confirmed that forgets the heat" {
+fn reload_old_capacities() {
+  expect send("bilal", "SHOW PATH q") == "OK PATH q 1000"
+  expect attempt("bilal", "PATH q 200") == "OK 1"
+  for (lines, reply) in [
+    ("PATH q 1000", "ERR conflict path q"),
+    ("DROP PATH q\nPATH q 1000", "ERR conflict path q"),
+    ("PATH q 1000\nSHOW PATH q", "ERR conflict path q"),
+    ("PATH q 200\nPATH r 50", "OK 2"),
+    ("PATH r 40", "ERR conflict path r"),
+    ("SHOW PATH q\nPATH q 1000", "OK 1"),
+  ] {
+    expect attempt_on_new_connection(lines) == reply
+  }
+}
+
+test "no plan is confirmed that forgets the heat or a narrowed path" {
   with_queue(() => {
     replan_into_slow_hours()
     move_into_slow_hours()
+    reload_old_capacities()
   })
 }
