@@ -81,20 +81,30 @@ test "after a conflict, every change is one until the steward has looked afresh"
   expect office.send("COMMIT") == "OK 1"
 }
 
-test "a GROUP line only changes a group that its steward has seen as it is" (
+type Version = path(Int) | group(Group)
+
+// Returns the committed row, of whichever kind it is.
+fn Office.version(self) -> Version? {
+  if @state.plan.paths.get("a") is some(capacity) { return :path(capacity) }
+  :group(try @state.plan.groups.get("a"))
+}
+
+test "a line only changes a path or group that its steward has seen as it is" (
+  is_path: Bool,
   rounds: List<[Act; 32]>,
 ) {
+  kind = if is_path { "PATH" } else { "GROUP" }
   var office = one_path_office(), is_hidden = false
-  var known: Group? = none, in_cursor: Group? = none, known_at_lines = List<Group?>()
+  var known: Version? = none, in_cursor: Version? = none, known_at_lines = List<Version?>()
   office.run(["BEGIN"])
   for act in rounds.flat_map(round => copy round[..]) {
-    before = office.state.plan.groups.get("a")
-    reply = office.play("GROUP", act)
-    after = office.state.plan.groups.get("a")
+    before = office.version()
+    reply = office.play(kind, act)
+    after = office.version()
     match act {
       :show if not is_hidden => known = before
       :declare => in_cursor = if is_hidden { none } else { before }
-      :fetch if reply.starts_with("GROUP a") => known = in_cursor else known
+      :fetch if reply.starts_with("{kind} a") => known = in_cursor else known
       :small | :large | :move | :shift | :drop if reply == "OK" => {
         is_hidden = true
         if act is :small | :large { known_at_lines.push(known) }

@@ -327,9 +327,10 @@ data Pending {
   assumed_paths: List<(Int, Int?)> = [],
   assumed_parties: List<(Int, Party?)> = [],
   at_begin: World = World {},
-  // The rows that the transaction has a line for, and the groups with no look before such a line.
+  // The rows that the transaction has a line for, and those with no look before such a line.
   path_lines: Set<Int> = Set(),
   party_lines: Set<Int> = Set(),
+  unseen_paths: Set<Int> = Set(),
   unseen_parties: Set<Int> = Set(),
   // The path and the time of each SLOW that was accepted, and the groups that it slowed.
   slowings: List<(Int, Int, List<Int>)> = [],
@@ -421,6 +422,7 @@ fn Pending.begin_again(edit self, committed: World) -> Text {
     at_begin: committed,
     path_lines: Set(),
     party_lines: Set(),
+    unseen_paths: Set(),
     unseen_parties: Set(),
     slowings: [],
   }
@@ -432,7 +434,9 @@ fn Pending.commit(edit self, edit committed: World) -> Text {
   var paths = List<Text>(), groups = List<Text>()
   for id, (was, _) in @paths {
     row = committed.capacities.get(id)
+    replaces_unseen = @unseen_paths.has(id) and row is not none and @paths[id].1 != row
     if was != row
+        or replaces_unseen
         or @warned_paths.has(id)
         or @assumed_paths.any(each => each.0 == id and each.1 != row) {
       @warned_paths.add(id)
@@ -511,6 +515,7 @@ fn Pending.act(edit self, edit committed: World, action: Action) -> Text {
   match action {
     :path(id, a, b) => {
       @path_lines.add(id)
+      if not @looked_paths.has(id) { @unseen_paths.add(id) }
       @set_path(committed, id, a + b)
     }
     :drop_path(id) => if seen.capacities.has(id) {

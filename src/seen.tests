@@ -485,8 +485,7 @@ test "a commit only replaces a version of a row that its steward knew of" (
   is_path: Bool,
   rounds: List<[Act; 32]>,
 ) {
-  var office = sample_office(), version = 1, latest = 1, at_begin = 1
-  var known = Set<Int>(), has_looked = false
+  var office = sample_office(), version = 1, latest = 1, known = Set<Int>()
   kind = if is_path { "PATH" } else { "GROUP" }
   office.run(["BEGIN", "PATH wide 10000000", version_line(is_path, 1), "COMMIT"], "rival")
   office.run(["BEGIN"])
@@ -501,7 +500,6 @@ test "a commit only replaces a version of a row that its steward knew of" (
         reply = office.send(if act is :show { "SHOW {kind} a" } else { "FETCH c 1" })
         [_, "a", number, ..] = reply.trim_prefix("OK ").words().list() else continue
         known.add(number.to_int() else panic("a version"))
-        has_looked = true
       }
       :declare => office.run(["DECLARE c {kind}S"])
       :browse => {
@@ -511,25 +509,22 @@ test "a commit only replaces a version of a row that its steward knew of" (
       :write => {
         office.run([version_line(is_path, version)])
         known.add(version)
-        if is_path and not has_looked { known.add(at_begin) }
       }
       :commit | :restart | :reconnect => {
         reply = if act is :commit { office.send("COMMIT") } else { "" }
         if reply == "OK 1" {
           expect known.has(latest)
-          has_looked = true
           plan = office.state.plan
           latest = plan.paths.get("a") else plan.groups.get("a")?.size else panic("a version")
         }
 
         if act is :reconnect {
           office.disconnect()
-          (known, has_looked) = (Set(), false)
+          known = Set()
         }
 
         _ = office.send("ROLLBACK")
         office.run(["BEGIN"])
-        at_begin = latest
       }
     }
   }
