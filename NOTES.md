@@ -19,8 +19,8 @@
 8. A conflict leaves the plan alone, and names only rows that are in conflict.
 9. Sending a refused transaction again, with no look in between, never gets it past a conflict.
    That's about one connection, since a new one knows nothing of my earlier conflicts.
-10. My `GROUP` line never changes a committed group unless I've seen it as it now is, my own changes
-    aside. Being shown my own uncommitted change, of any kind, isn't seeing it.
+10. My `PATH` or `GROUP` line never changes a committed path or group unless I've seen it as it now
+    is, my own changes aside. Being shown my own uncommitted change, of any kind, isn't seeing it.
 11. A replan that succeeds leaves my plan with no bottleneck, and changes only departures. One
     that's refused changes no group.
 12. A replan never moves a held group, and moves none to before the `FROM` time.

@@ -173,9 +173,10 @@ A session remembers each row as you last saw it, with your own commits since, ev
 Changing one that's no longer so is a `conflict` at the commit. If you haven't looked at it, it's
 compared with the plan at `BEGIN`, except that a `SHIFT` simply adds to the latest departure.
 
-A `GROUP` line for a committed group needs a look before it, even after your own `DROP` of it.
-Without one, the commit is a `conflict` unless it leaves the group exactly as it is. So a file can
-be reloaded, and only the lines that differ need a look.
+A `PATH` or `GROUP` line for a committed row needs a look before it, even after your own `DROP` of
+it. Without one, the commit is a `conflict` unless it leaves the row exactly as it is. So a file can
+be reloaded, and only the lines that differ need a look. A new row needs none, so an old line can
+still bring back a path or group that was dropped.
 
 A conflict names every such row, paths and then groups, each in the order of their listing, as in
 `ERR conflict path p group a group b`. After 100, it ends with `MORE` and the number of the others.
@@ -239,7 +240,7 @@ counts just the right rows as looks.
   how you remembered it at any of your changes, or if the change needed a look first. The conflict
   is over exactly those rows.
 - Your `GROUP` line only changes a committed group if that's still as it was at your last look
-  before the line, with your own commits since. A `PATH` line needs no such look.
+  before the line, with your own commits since.
 - Being shown your own change isn't a look at a group. Nor is anything but a `SHOW`, a `FETCH` or
   committing its line.
 - After a conflict, you can't commit a change to one of its rows until you've looked again,

@@ -175,7 +175,7 @@ test "a row that's as committed isn't a change, however it came to be so" {
   office.run(["BEGIN", "SHIFT far 5", "SHIFT far -5", "PATH lane 5", "DROP PATH lane"])
   office.run([group_line("added", 5, "08:00", near_route), "DROP GROUP added"])
   office.run(["PATH road 900", "DROP GROUP near"])
-  expect office.attempt(["PATH road 900", "DROP GROUP near"], "bilal") == "OK 2"
+  expect office.attempt(["SHOW PATH road", "PATH road 900", "DROP GROUP near"], "bilal") == "OK 2"
   expect office.rows("CHANGES") == []
 }
 

@@ -17,10 +17,10 @@ pub data Change<T> {
   basis: Basis<T>,
   now: T?,
   has_line: Bool = false,  // whether a PATH or GROUP line went into it
-  is_blind: Bool = false,  // whether a GROUP line did before the steward had looked at the group
+  is_blind: Bool = false,  // whether one did before the steward had looked at the row
 }
 
-// A blind change may only add a group, or leave one as it is.
+// A blind change may only add a row, or leave one as it is.
 pub spec fn Change.is_up_to_date<T: Equal + Copy>(self, committed: T?) -> Bool {
   @basis == :row(committed) and (not @is_blind or committed is none or @now == committed)
 }
@@ -223,7 +223,7 @@ fn make_stale<T: Equal + Copy>(edit changes: Map<Name, Change<T>>, names: [Name]
 // ## Making changes
 // In each of these, `seen` is the committed row as the steward knows it.
 
-// What changes a group: a GROUP line after a look, one without, or else a MOVE, SHIFT or DROP.
+// What changes a row: its line after a look, its line without one, or else any other request.
 pub type Via = line | blind_line | other
 
 // Whether this is `before` with one path changed to `now`. Its basis is the committed row at the
@@ -235,12 +235,14 @@ pub spec fn Draft.sets_path(
   name: Name,
   now: Capacity?,
   seen: Basis<Capacity>,
+  via: Via,
 ) -> Bool {
   basis = before.paths.get(name)?.basis else :row(committed.paths.row(name))
   @paths.get(name) is some(change)
     and change.now == now
     and change.basis == (if seen == basis { basis } else { :stale })
-    and change.has_line == (now is not none or before.paths.get(name)?.has_line == true)
+    and change.has_line == (via is not :other or before.paths.get(name)?.has_line == true)
+    and change.is_blind == (via is :blind_line or before.paths.get(name)?.is_blind == true)
     and (every other: Name {
       other == name or @paths.get(other) == before.paths.get(other)
     })
@@ -317,9 +319,10 @@ pub fn Draft.set_path(
   name: Name,
   capacity: Capacity?,
   seen: Basis<Capacity>,
+  via: Via,
 ) {
   claim succeeds == ((old @paths).has(name) or (old @paths).size < 20_000)
-  claim if succeeds { @sets_path(old self, committed, name, capacity, seen) }
+  claim if succeeds { @sets_path(old self, committed, name, capacity, seen, via) }
   claim if fails { identical(self, old self) }
 
   // There's room to drop every path and add as many new ones.
@@ -329,9 +332,7 @@ pub fn Draft.set_path(
 
   edit change =
     @paths.get_or_insert(name, Change { basis: :row(committed.paths.get(name)), now: none })
-  change.now = capacity
-  if capacity is not none { change.has_line = true }
-  if seen != change.basis { change.basis = :stale }
+  change.update(capacity, seen, via)
 }
 
 pub fn Draft.set_group(
@@ -352,10 +353,14 @@ pub fn Draft.set_group(
 
   edit change =
     @groups.get_or_insert(name, Change { basis: :row(committed.groups.get(name)), now: none })
-  change.now = group
-  if via is :line | :blind_line { change.has_line = true }
-  if via is :blind_line { change.is_blind = true }
-  if seen != change.basis { change.basis = :stale }
+  change.update(group, seen, via)
+}
+
+fn Change.update<T: Equal + Copy>(edit self, take now: T?, seen: Basis<T>, via: Via) {
+  @now = now
+  if via is :line | :blind_line { @has_line = true }
+  if via is :blind_line { @is_blind = true }
+  if seen != @basis { @basis = :stale }
 }
 
 pub fn Draft.note_slowdown(edit self, take slowdown: Slowdown) { @slowdowns.push(slowdown) }

@@ -461,12 +461,12 @@ test "no steward loses a group or a move that they haven't seen" {
       expect attempt_on_new_connection(lines) == "ERR conflict group b"
     }
 
-    expect attempt_on_new_connection("PATH p 900\nMOVE b {at("06:30")}") == "OK 2"
+    expect attempt_on_new_connection("SHOW PATH p\nPATH p 900\nMOVE b {at("06:30")}") == "OK 2"
 
     // Each row in a conflict needs its own look.
     moves = "PATH p 800\nMOVE b {at("08:00")}\nMOVE a {at("08:00")}"
-    _ = send("mover", "BEGIN\n{moves}")
-    expect attempt_on_new_connection("PATH p 950\nSHIFT a +1\nSHIFT b +1") == "OK 3"
+    _ = send("mover", "SHOW PATH p\nBEGIN\n{moves}")
+    expect attempt_on_new_connection("SHOW PATH p\nPATH p 950\nSHIFT a +1\nSHIFT b +1") == "OK 3"
     expect send("mover", "COMMIT") == "ERR conflict path p group a group b"
     _ = send("mover", "ROLLBACK\nSHOW GROUP a")
     expect attempt("mover", moves) == "ERR conflict path p group b"

@@ -1,5 +1,5 @@
 // What a session remembers of one path or group, and how that changes.
-import ./draft { Basis, Change, Sight }
+import ./draft { Basis, Change, Sight, Via }
 
 pub data Memory<T> {
   look: Look<T> = :not_yet,
@@ -21,6 +21,11 @@ pub fn Memory.basis<T: Equal + Copy>(self, otherwise: T?) -> Basis<T> {
     :saw(row) => if given == :row(row) { given } else { :stale }
     :due(_) => :stale
   }
+}
+
+// Returns what kind of line a PATH or GROUP line for this row would be.
+pub fn Memory.line<T>(self) -> Via {
+  if @look is :saw(_) { :line } else { :blind_line }
 }
 
 pub spec fn Memory.knows_same_as<T: Equal + Copy>(self, earlier: Memory<T>, otherwise: T?) -> Bool {

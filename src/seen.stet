@@ -31,10 +31,9 @@ pub fn Seen.group(self, name: Name, otherwise: Plan) -> Basis<Group> {
   @of_group(name).basis(otherwise.groups.get(name))
 }
 
-// Returns what kind of line a GROUP line for this group would be.
-pub fn Seen.group_line(self, name: Name) -> Via {
-  if @of_group(name).look is :saw(_) { :line } else { :blind_line }
-}
+pub fn Seen.path_line(self, name: Name) -> Via { @of_path(name).line() }
+
+pub fn Seen.group_line(self, name: Name) -> Via { @of_group(name).line() }
 
 // A row that's forgotten could be overwritten, however it has changed.
 pub spec fn Seen.has_forgotten_nothing(self, earlier: Seen) -> Bool {

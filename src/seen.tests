@@ -40,7 +40,7 @@ test "what a steward was shown is remembered from one transaction to the next" {
 test "a capacity that was shown before it changed can't be overwritten" {
   var office = sample_office()
   office.run(["SHOW PATH road"])
-  office.run(["BEGIN", "PATH road 600", "COMMIT"], "bilal")
+  office.run(["SHOW PATH road", "BEGIN", "PATH road 600", "COMMIT"], "bilal")
   office.run(["BEGIN", each("PATH road 1100", "DROP PATH road")])
   expect office.send("COMMIT") == "ERR conflict path road"
   office.run(["ROLLBACK", "SHOW PATH road", "BEGIN", "PATH road 700", "COMMIT"])
@@ -94,7 +94,7 @@ test "being told of one change doesn't let an old line undo the next" {
   )
   office.run(["SHOW {row}"])
   for change in [first, next] {
-    office.run(["BEGIN", change, "COMMIT"], "bilal")
+    office.run(["SHOW {row}", "BEGIN", change, "COMMIT"], "bilal")
     office.run(["BEGIN", line])
     expect office.send("COMMIT") == "ERR conflict {row.lower_ascii()}"
     office.run(["ROLLBACK"])
@@ -150,7 +150,7 @@ test "looking at a change that was stale from the start doesn't let it undo a mo
 test "looking at a capacity that was stale from the start doesn't let it widen a narrowed path" {
   var office = sample_office()
   office.run(["SHOW PATH road"])
-  office.run(["BEGIN", "PATH road 600", "COMMIT"], "bilal")
+  office.run(["SHOW PATH road", "BEGIN", "PATH road 600", "COMMIT"], "bilal")
   office.run(["BEGIN", "PATH road 1100"])
   office.run(each("SHOW PATH road", "DECLARE c PATHS;FETCH c 9").split(';').list())
   office.run(["ROLLBACK", "BEGIN", "PATH road 1050"])
@@ -198,7 +198,7 @@ test "the names in a commit's lines or in a conflict count toward a session's li
     .starts_with(if has_conflict { "ERR incomplete" } else { "ERR no-transaction" })
 }
 
-// ## Replacing a group
+// ## Replacing a path or group
 
 test "a new group can't replace one of the same name that was added after the listing" {
   var office = one_path_office()
@@ -210,8 +210,9 @@ test "a new group can't replace one of the same name that was added after the li
 
 test "committing a line is a look, so a later change by another steward is a conflict" {
   var office = sample_office()
-  expect office.attempt([far_line(), "PATH road 900"]) == "OK 2"
-  expect office.attempt(["PATH road 600", "SHIFT far 60"], "bilal") == "OK 2"
+  expect office.attempt([far_line(), "PATH road 1000"]) == "OK 2"
+  expect office.attempt(["PATH road 900"]) == "OK 1"
+  expect office.attempt(["SHOW PATH road", "PATH road 600", "SHIFT far 60"], "bilal") == "OK 2"
   expect office.attempt(["PATH road 1100", each(resized_far(), "SHIFT far 5")])
     == "ERR conflict path road group far"
 }
@@ -224,17 +225,42 @@ test "committing a MOVE or a SHIFT isn't a look, and doesn't spoil one" {
   expect office.attempt([resized_far()], steward) == reply
 }
 
-test "a file can be reloaded, and only the GROUP lines that differ need a look" {
+test "a file can be reloaded, and only the lines that differ need a look" {
   var office = sample_office()
   file = [
     "PATH road 900",
+    "DROP PATH bridge",
+    "PATH bridge 500",
     "DROP GROUP near",
     group_line("near", 300, "06:00", near_route),
     resized_far(),
   ]
-  expect office.attempt(file) == "ERR conflict group far"
-  office.run(["SHOW GROUP far"])
-  expect office.attempt(file) == "OK 3"
+  expect office.attempt(file) == "ERR conflict path road group far"
+  office.run(["SHOW PATH road", "SHOW GROUP far"])
+  expect office.attempt(file) == "OK 4"
+}
+
+test "a PATH line with no look before it has to leave the path exactly as it is" {
+  var office = sample_office()
+  expect office.attempt(["PATH lane 5"], "bilal") == "OK 1"
+  (lines, is_accepted) = each(
+    ("PATH lane 4", false),
+    ("PATH lane 5;DROP PATH lane", false),
+    ("DECLARE c PATHS;PATH lane 5;FETCH c 9;PATH lane 6", false),
+    ("DECLARE c OCCUPANCY lane {at("06:00")}/{at("06:01")};FETCH c 9;PATH lane 6", false),
+    ("SLOW lane 5 FROM {at("06:00")};PATH lane 6", false),
+    ("PATH lane 6;PATH lane 5", true),
+    ("DROP PATH lane", true),
+    ("DECLARE c PATHS;FETCH c 9;PATH lane 6", true),
+  )
+  expect office.attempt(lines.split(';').map(line => copy line))
+    == if is_accepted { "OK 1" } else { "ERR conflict path lane" }
+}
+
+test "an old line needs no look to bring back a row that was dropped" {
+  var office = sample_office()
+  expect office.attempt(["DROP GROUP far", "DROP PATH tunnel"], "bilal") == "OK 2"
+  expect office.attempt(["PATH tunnel 1000", far_line()]) == "OK 2"
 }
 
 test "a GROUP line with no look before it has to leave the group exactly as it is" {
@@ -345,7 +371,7 @@ test "a row that a conflict only counted needs a look too" {
   expect office.attempt(lines, "bilal") == "OK 101"
   expect office.send("COMMIT").ends_with("path p199 MORE 1")
   office.run(["ROLLBACK"])
-  expect office.attempt(["PATH p200 2"]) == "ERR conflict path p200"
+  expect office.attempt([each("PATH p200 2", "PATH p200 1")]) == "ERR conflict path p200"
 }
 
 // ## Cursors
@@ -369,7 +395,7 @@ test "a cursor's row is as old as the cursor, whenever it's fetched" {
 test "a listed capacity can't be overwritten once it has changed, until it's listed again" {
   var office = sample_office()
   _ = office.rows("PATHS")
-  office.run(["BEGIN", "PATH road 600", "COMMIT"], "bilal")
+  office.run(["SHOW PATH road", "BEGIN", "PATH road 600", "COMMIT"], "bilal")
   lists_again = each(false, true)
   if lists_again { _ = office.rows("PATHS") }
   office.run(["BEGIN", "PATH road 1100"])
@@ -378,8 +404,8 @@ test "a listed capacity can't be overwritten once it has changed, until it's lis
 
 test "listing one's own capacity isn't being shown the change that it hides" {
   var office = sample_office()
-  office.run(["BEGIN", "PATH road 1100"])
-  office.run(["BEGIN", "PATH road 600", "COMMIT"], "bilal")
+  office.run(["SHOW PATH road", "BEGIN", "PATH road 1100"])
+  office.run(["SHOW PATH road", "BEGIN", "PATH road 600", "COMMIT"], "bilal")
   expect office.rows("PATHS").has("PATH road 1100")
   office.run(["ROLLBACK", "BEGIN", "PATH road 1100"])
   expect office.send("COMMIT") == "ERR conflict path road"

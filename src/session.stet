@@ -156,8 +156,10 @@ spec fn Session.has_staged(self, earlier: Session, change: Edit, committed: Plan
   draft = @draft() else return false
   seen = earlier.seen
   @may_commit() == earlier.may_commit() and match change {
-    :set_path(name, now) => draft.sets_path(before, committed, name, now, seen.path(name, at_begin))
-    :drop_path(name) => draft.sets_path(before, committed, name, none, seen.path(name, at_begin))
+    :set_path(name, now) =>
+      draft.sets_path(before, committed, name, now, seen.path(name, at_begin), seen.path_line(name))
+    :drop_path(name) =>
+      draft.sets_path(before, committed, name, none, seen.path(name, at_begin), :other)
     :set_group(name, now) => draft.sets_group(
       before,
       committed,
@@ -186,10 +188,10 @@ fn Session.stage(edit self, change: Edit, committed: Plan) -> Text {
   at_begin = transaction.at_begin
   match change {
     :set_path(name, capacity) =>
-      draft.set_path(committed, name, capacity, @seen.path(name, at_begin))
+      draft.set_path(committed, name, capacity, @seen.path(name, at_begin), @seen.path_line(name))
     :drop_path(name) => {
       _ = draft.path(committed, name)
-      draft.set_path(committed, name, none, @seen.path(name, at_begin))
+      draft.set_path(committed, name, none, @seen.path(name, at_begin), :other)
     }
     :set_group(name, group) => {
       for path in group.route.paths() { _ = draft.path(committed, path) }

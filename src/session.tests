@@ -91,7 +91,7 @@ test "a path may be exactly full, and no more" {
 test "a path can't be narrowed or dropped from under a group" {
   var office = sample_office()
   (line, capacity) = each(("PATH bridge 299", 299), ("DROP PATH bridge", 0))
-  office.run(["BEGIN", line])
+  office.run(["SHOW PATH bridge", "BEGIN", line])
   expect office.send("COMMIT")
     == "ERR crowded bridge {at("06:10")}/{at("06:23")} PEAK 300 CAPACITY {capacity}"
   expect office.send("SHOW PATH bridge", "bilal") == "OK PATH bridge 500"
