@@ -1,0 +1,48 @@
+// A month of 50,000 groups on 20 paths, and replans of it that are timed.
+import tasks
+import ./driver { Client, at, expect_equal }
+
+pub const group_count = 50_000
+const first_minute = 30_173_760  // 2027-05-16T00:00
+
+pub fn start() -> Text { at(first_minute) }
+
+pub fn name(i: Int) -> Text { "g{i.zero_pad(5)}" }
+
+pub fn paths(capacity: Int) -> List<Text> { List.filled_by(20, i => "PATH p{i} {capacity}") }
+
+// The group comes back over the legs in reverse.
+pub fn group_line(i: Int, size: Int, legs: [Text]) -> Text {
+  departure = at(first_minute + i * 42_900 / group_count)
+  "GROUP {name(i)} {size} DEPART {departure} WINDOWS {start()}/{at(first_minute + 43_200)} "
+    + "OUT {legs.join(" ")} STAY 30-40 BACK {legs.reversed().join(" ")}"
+}
+
+// Returns the replan's reply, and rolls it back. Another steward shifts 20,000 groups meanwhile.
+pub fn replan(edit client: Client, terms: Str) -> Text {
+  began = Clock.monotonic()
+  (reply, _) = tasks.all(() => client.ask("REPLAN FROM {start()} {terms}"), () => {
+    _ = tasks.sleep(20ms)
+    var other = Client()
+    other.run(["BEGIN"])
+    for first in 0..20_000 by 100 {
+      asked = Clock.monotonic()
+      other.run(List.filled_by(100, i => "SHIFT {name(first + i)} 0"))
+      if Clock.monotonic() - asked > 2s { panic("the other steward had to wait") }
+    }
+  })
+
+  took = Clock.monotonic() - began
+  if took > 1m { panic("the replan took {took}") }
+  client.run(["ROLLBACK"])
+  reply
+}
+
+// The reply has to name 100 groups, from `first` to `last`.
+pub fn expect_stuck(reply: Str, first: Int, last: Int, more: Int) {
+  words = reply.words().list()
+  expect_equal(
+    "{words.first_items(4).join(" ")} ... {words.last_items(4).join(" ")}",
+    "ERR stuck group {name(first)} ... group {name(last)} MORE {more}",
+  )
+}
