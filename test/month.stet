@@ -21,16 +21,19 @@ pub fn group_line(i: Int, size: Int, legs: [Text]) -> Text {
 // Returns the replan's reply, and rolls it back. Another steward shifts 20,000 groups meanwhile.
 pub fn replan(edit client: Client, terms: Str) -> Text {
   began = Clock.monotonic()
-  (reply, _) = tasks.all(() => client.ask("REPLAN FROM {start()} {terms}"), () => {
-    _ = tasks.sleep(20ms)
-    var other = Client()
-    other.run(["BEGIN"])
-    for first in 0..20_000 by 100 {
-      asked = Clock.monotonic()
-      other.run(List.filled_by(100, i => "SHIFT {name(first + i)} 0"))
-      if Clock.monotonic() - asked > 2s { panic("the other steward had to wait") }
-    }
-  })
+  (reply, _) = tasks.all(
+    () => client.ask("REPLAN FROM {start()} {terms}"),
+    () => {
+      _ = tasks.sleep(20ms)
+      var other = Client()
+      other.run(["BEGIN"])
+      for first in 0..20_000 by 100 {
+        asked = Clock.monotonic()
+        other.run(List.filled_by(100, i => "SHIFT {name(first + i)} 0"))
+        if Clock.monotonic() - asked > 2s { panic("the other steward had to wait") }
+      }
+    },
+  )
 
   took = Clock.monotonic() - began
   if took > 1m { panic("the replan took {took}") }
