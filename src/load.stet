@@ -14,6 +14,11 @@ pub type Load { totals: List<Crowd> }
     }
   }
 
+// The position of the last total that a search found, less the minute that it looked for. On a busy
+// path nearly every minute has a total of its own, so that says about where the next will be. It
+// only affects the speed.
+pub type Bookmark = Int?
+
 pub spec fn Load.at(self, minute: Int) -> Int { people_at(@totals, minute) }
 
 // Whether a visit, which is counted from the departure, meets at most `limit` people.
@@ -36,6 +41,36 @@ fn Load.find(self, minute: Int) -> Int {
   claim 0 <= result < @totals.size and @totals[result].span.has(minute)
 
   @totals.partition_point(total => total.span.until <= minute)
+}
+
+// The same, but it reads few totals if the bookmark is close. A month's don't fit in the cache.
+fn Load.find_near(self, minute: Int, edit mark: Bookmark) -> Int {
+  require minute < Int.max_value()
+  claim 0 <= result < @totals.size and @totals[result].span.has(minute)
+
+  at = if mark is some(offset) { @find_from(minute + offset, minute) } else { @find(minute) }
+  mark = at - minute
+  at
+}
+
+// Looks outward from any position, in steps that double.
+fn Load.find_from(self, guess: Int, minute: Int) -> Int {
+  require minute < Int.max_value()
+  claim 0 <= result < @totals.size and @totals[result].span.has(minute)
+
+  last = @totals.size - 1
+  var low = guess.clamp(0, last), high = low, step = 1
+  while minute < @totals[low].span.from {
+    (low, high) = (max(low - step, 0), low - 1)
+    step *= 2
+  }
+
+  while @totals[high].span.until <= minute {
+    (low, high) = (high + 1, min(high + step, last))
+    step *= 2
+  }
+
+  low + @totals[low..high].partition_point(total => total.span.until <= minute)
 }
 
 // Makes a total begin at the minute, and returns its position.
@@ -89,12 +124,12 @@ pub fn Load.jams(self, limit: Int) -> List<Jam> {
 }
 
 // Returns the first departure from `start` on at which the visit is clear.
-pub fn Load.next_clear(self, visit: Span, limit: Int, start: Int) -> Int {
+pub fn Load.next_clear(self, visit: Span, limit: Int, start: Int, edit mark: Bookmark) -> Int {
   claim result > start or (result == start and @is_clear(visit, limit, start))
   claim every skipped in start..result { not @is_clear(visit, limit, skipped) }
 
   var departure = start
-  first = @find(start + visit.from)
+  first = @find_near(start + visit.from, edit mark)
   for i in first..@totals.size {
     invariant departure >= start
     invariant every minute: Int {
@@ -113,12 +148,12 @@ pub fn Load.next_clear(self, visit: Span, limit: Int, start: Int) -> Int {
 }
 
 // The same, but going back from `start`.
-pub fn Load.previous_clear(self, visit: Span, limit: Int, start: Int) -> Int {
+pub fn Load.previous_clear(self, visit: Span, limit: Int, start: Int, edit mark: Bookmark) -> Int {
   claim result < start or (result == start and @is_clear(visit, limit, start))
   claim every skipped in result + 1..=start { not @is_clear(visit, limit, skipped) }
 
   var departure = start
-  end = @find(start + visit.until - 1) + 1
+  end = @find_near(start + visit.until - 1, edit mark) + 1
   for i in reverse 0..end {
     invariant departure <= start
     invariant every minute: Int {

@@ -7,6 +7,7 @@ test "a load finds the same room as counting the crowds at each minute does" (
   length: Amount,
   limit: Amount,
   start: Time,
+  offset: i8?,
 ) {
   crowds = added.map(((from, minutes, people)) => Crowd {
     span: Span { from, until: from + minutes },
@@ -21,8 +22,10 @@ test "a load finds the same room as counting the crowds at each minute does" (
   })
 
   visit = Span { from: arrival, until: arrival + length }
-  expect load.next_clear(visit, limit, start) == clear.first_where(each => each >= start)
-  expect load.previous_clear(visit, limit, start) == clear.last_where(each => each <= start)
+  var mark: Bookmark = offset.map(number => Int(number))
+  expect load.next_clear(visit, limit, start, edit mark) == clear.first_where(each => each >= start)
+  expect load.previous_clear(visit, limit, start, edit mark)
+    == clear.last_where(each => each <= start)
   expect load.jams(limit) == crowding.jams(crowds, limit)
 }
 

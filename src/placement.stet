@@ -137,7 +137,8 @@ pub fn Placement.check_not_crowded(self) {
 pub fn Placement.has_room_for(self, group: Group) -> Bool {
   claim result == @fits(group, group.departure)
 
-  @search(group) is some(search) and search.accepts(group.departure)
+  var search = @search(group) else return false
+  search.accepts(group.departure)
 }
 
 // Returns the group at the departure that fits and is nearest to its own, or the earlier of two.

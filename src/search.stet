@@ -1,11 +1,11 @@
 // Finds one group's nearest departure that fits. It works outward from the group's own, and skips
 // each stretch that's ruled out, so it doesn't have to list all of the alternatives.
 import ./alternatives { covers }
-import ./load { Load }
+import ./load { Bookmark, Load }
 import ./span { Span }
 
 // A visit to a path, counted from the departure, on which the group may meet `limit` other people.
-pub data Need { load: read Load, visit: Span, limit: Int }
+pub data Need { load: read Load, visit: Span, limit: Int, bookmark: Bookmark = none }
 
 pub data Search { permitted: List<Span>, needs: List<Need> }
 
@@ -33,6 +33,8 @@ pub fn Search.nearest(self, own: Int, earliest: Int) -> Int? {
     }
   }
 
+  // Each direction has its own place in the loads, and its own needs that are hard to meet.
+  var before = copy self, after = copy self
   var early = own - 1, late = own, has_early = true, has_late = true
   loop {
     invariant early < own <= late
@@ -43,11 +45,11 @@ pub fn Search.nearest(self, own: Int, earliest: Int) -> Int? {
     }
 
     if has_early and early >= earliest and (not has_late or own - early <= late - own) {
-      next = @skip_back(early)
+      next = before.skip_back(early)
       if next == early { return early }
       if next is some(departure) { early = departure } else { has_early = false }
     } else if has_late {
-      next = @skip_forward(late)
+      next = after.skip_forward(late)
       if next == late { return late }
       if next is some(departure) { late = departure } else { has_late = false }
     } else {
@@ -56,14 +58,14 @@ pub fn Search.nearest(self, own: Int, earliest: Int) -> Int? {
   }
 }
 
-pub fn Search.accepts(self, departure: Int) -> Bool {
+pub fn Search.accepts(edit self, departure: Int) -> Bool {
   claim result == @fits(departure)
 
   @skip_forward(departure) == departure
 }
 
 // Returns `start` if it fits, and otherwise the next departure that's worth trying.
-fn Search.skip_forward(self, start: Int) -> Int? {
+fn Search.skip_forward(edit self, start: Int) -> Int? {
   claim if result is some(next) { next > start or (next == start and @fits(start)) }
   claim every other: Int {
     if other >= start and @fits(other) { result is some(next) and next <= other }
@@ -73,15 +75,19 @@ fn Search.skip_forward(self, start: Int) -> Int? {
     return @permitted.filter(span => start < span.from).min_by(span => span.from)?.from
   }
 
-  for need in @needs {
-    next = need.load.next_clear(need.visit, need.limit, start)
-    if next != start { return next }
+  for i in 0..@needs.size {
+    edit need = @needs[i]
+    next = need.load.next_clear(need.visit, need.limit, start, edit need.bookmark)
+    if next != start {
+      @put_first(i)
+      return next
+    }
   }
 
   start
 }
 
-fn Search.skip_back(self, start: Int) -> Int? {
+fn Search.skip_back(edit self, start: Int) -> Int? {
   claim if result is some(next) { next < start or (next == start and @fits(start)) }
   claim every other: Int {
     if other <= start and @fits(other) { result is some(next) and next >= other }
@@ -92,13 +98,20 @@ fn Search.skip_back(self, start: Int) -> Int? {
     return (try earlier.max_by(span => span.until)).until - 1
   }
 
-  for need in @needs {
-    next = need.load.previous_clear(need.visit, need.limit, start)
-    if next != start { return next }
+  for i in 0..@needs.size {
+    edit need = @needs[i]
+    next = need.load.previous_clear(need.visit, need.limit, start, edit need.bookmark)
+    if next != start {
+      @put_first(i)
+      return next
+    }
   }
 
   start
 }
+
+// The need that ruled out one departure is the likeliest to rule out the next.
+fn Search.put_first(edit self, i: Int) { @needs[..i + 1].rotate_right(1) }
 
 fn Search.is_permitted(self, departure: Int) -> Bool {
   @permitted.any(span => span.from <= departure < span.until)
