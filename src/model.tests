@@ -294,6 +294,26 @@ test "a replan is the model's, holds what it should, and moves no group further 
   }
 }
 
+test "a replan of groups that share a route is the model's, though many of them are stuck" (
+  widths: [People; 3],
+  first: Party,
+  others: [(People, Departure, Slack, Slack); 16],
+  replan: Replan,
+) {
+  var before = World {}
+  for id, width in widths { before.capacities[id] = width + 1 }
+  for id, (size, departure, later, longer) in others {
+    party = Party { ..first.narrowed(), size, departure, break_at: 20 * later, stay: longer }
+    if party.is_permitted(departure) { before.parties[id] = party }
+  }
+
+  var office = Office()
+  office.run(["BEGIN"])
+  for line in before.lines() { office.run([line]) }
+  from_the_start = Replan { ..replan, earliest: 0 }
+  expect office.send(from_the_start.line()) == before.replanned(from_the_start).0
+}
+
 // ## Slow walking
 
 // Returns the reply, and the plan after it.

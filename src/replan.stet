@@ -2,14 +2,15 @@
 import tasks
 import ./alternatives { fits_in }
 import ./draft { Draft }
-import ./group { Group }
+import ./group { Group, Window }
 import ./minute { Minute }
 import ./placement { Placement, plan_is_alike }
 import ./plan { Plan }
 import ./refusal { Refusal }
+import ./route { Route }
 import ./search { is_better }
 import ./seen { Seen }
-import ./units { Capacity, Name }
+import ./units { Capacity, GroupSize, Name }
 
 // What follows FROM, whether there's a SPREAD, and what follows KEEP.
 pub data Terms { earliest: Minute, spreads: Bool, kept: List<Name> }
@@ -214,6 +215,9 @@ fn place_unmoved(edit placement: Placement, groups: Map<Name, Group>, names: [Na
   rest
 }
 
+// Apart from a group's size, this is all that decides which departures fit it.
+data Journey { route: Frozen<Route>, windows: List<Window> }
+
 // Places each in turn at the nearest departure that fits. Returns those that have none.
 fn place_nearest(
   edit placement: Placement,
@@ -231,16 +235,23 @@ fn place_nearest(
     keeps_terms(placement, groups, terms) and accounts_for(placement, result, groups)
   }
 
-  var stuck = List<Name>()
+  // Ruling out every departure is slow. But room is only ever taken, so once a group is stuck, so
+  // is any later one with its journey that's no smaller.
+  var stuck = List<Name>(), least_stuck = Map<Journey, GroupSize>()
   for i, name in names {
     // Later groups only take room, so none of them can open a nearer departure for an earlier one.
     invariant keeps_terms(placement, groups, terms)
     invariant accounts_for(placement, stuck + names[i..], groups)
 
     serve_others()
-    if placement.nearest_fit(groups[name], terms.earliest) is some(group) {
-      placement.add(name, group)
+    group = groups[name]
+    journey = Journey { route: group.route, windows: group.windows }
+    if least_stuck.get(journey) is some(size) and size <= group.size {
+      stuck.push(name)
+    } else if placement.nearest_fit(group, terms.earliest) is some(placed) {
+      placement.add(name, placed)
     } else {
+      least_stuck[journey] = group.size
       stuck.push(name)
     }
   }
