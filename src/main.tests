@@ -813,10 +813,25 @@ fn reload_old_capacities() {
   }
 }
 
-test "no plan is confirmed that forgets the heat or a narrowed path" {
+fn keep_a_million() {
+  shift = "SHIFT a +5"
+  sign_in("keeper")
+  start_over([shift], "keeper")
+  expect replan("05:00 KEEP{" a".repeat(1_000_000)}", "keeper") == "OK 0 WORST 0"
+  expect send("keeper", "COMMIT") == "OK 1"
+
+  sign_in("hoarder")
+  start_over([shift], "hoarder")
+  reply = write_bytes("hoarder", "REPLAN FROM {at("05:00")} KEEP{" a".repeat(1_100_000)}\n", 1s)
+  expect reply.bytes() == "ERR too-long\n" and reply.is_closed()
+  expect_shown("reader", [slowed_line("a", "08:05", q: 15)])
+}
+
+test "no plan is confirmed that forgets the heat or a narrowed path, and a long KEEP is read" {
   with_queue(() => {
     replan_into_slow_hours()
     move_into_slow_hours()
     reload_old_capacities()
+    keep_a_million()
   })
 }

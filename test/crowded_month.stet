@@ -24,5 +24,9 @@ fn main() {
   client.run(["BEGIN"])
   expect_equal(client.ask("SLOW p0 10 FROM {month.start()}"), "OK 50000")
   expect_stuck(replan(edit client, ""), first: 337, last: 1_672, more: 14_319)
+
+  client.run(["BEGIN"])
+  everyone = List.filled_by(group_count, month.name).join(" ")
+  expect_equal(replan(edit client, "KEEP {everyone}"), "OK 0 WORST 0")
   _ = exec.stop(server, :term, 15s)
 }
