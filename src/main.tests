@@ -8,6 +8,7 @@ import server/scenarios {
 import ./office {
   at, far_route, group_line, near_route, queue_line, queue_plan, short_trip, slow_line,
 }
+import ./plan { max_groups }
 
 with scenarios
 
@@ -86,6 +87,27 @@ test "a stranger can't keep a connection open, but a steward has time to think" 
     wait(1m)
     expect write_bytes("stranger", "", 1s).is_closed()
     expect send("a", "BEGIN") == "OK"
+  })
+}
+
+// A new request that lists things belongs here too.
+test "the longest request of each kind that the plan's limits allow is answered" {
+  name = "n".repeat(32)
+  windows = " {at("05:00")}/9999-12-31T23:59".repeat(32)
+  legs = " {name}:10080-10080".repeat(20)
+  with_server(() => {
+    sign_in("a")
+    for line in [
+      "BEGIN",
+      "PATH {name} 10000000",
+      "GROUP {name} 10000000 DEPART {at("06:00")} WINDOWS{windows} OUT{legs} STAY 10080-10080 BACK{legs}",
+      "SLOW {name} 600 FROM {at("07:00")}",
+      "REPLAN FROM {at("05:00")} SPREAD KEEP{" {name}".repeat(max_groups)}",
+      "DECLARE {name} OCCUPANCY {name} {at("05:00")}/{at("06:00")}",
+      "COMMIT",
+    ] {
+      expect send("a", line).starts_with("OK")
+    }
   })
 }
 
