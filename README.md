@@ -108,7 +108,7 @@ The word after `ERR` says what went wrong.
 | `stuck` | A replan found no departure for the groups that it names. |
 | `conflict` | You aren't up to date on the paths and groups that it names. Roll back, look at them, and start over. |
 | `no-transaction`, `in-transaction`, `incomplete` | The request needs `BEGIN`, the end of the transaction, or `RESUME` first. |
-| `denied`, `busy`, `too-long`, `canceled` | The connection is closed, because of a wrong token, a full server, a line over 8 KB or a shutdown. |
+| `denied`, `busy`, `too-long`, `canceled` | The connection is closed, because of a wrong token, a full server, a line that's too long or a shutdown. |
 | `unsaved`, `unsure` | The commit wasn't saved, or may not have been, as when the disk fails. The connection is closed. |
 
 ### Replanning
@@ -185,7 +185,10 @@ Being shown that it's `missing` counts.
 
 ### Limits
 A plan may have 10,000 paths and 50,000 groups. A group may have 32 windows and 40 legs, and a leg
-or a stay may take a week. A session may have 16 cursors. With 50,000 groups that walk 8 legs each,
+or a stay may take a week. A line may be 512 bytes before you've signed in, and then 2 MB (2,097,152
+bytes), so `KEEP` can name every group. A session may have 16 cursors.
+
+With 50,000 groups that walk 8 legs each,
 the server needs about 200 MB, and moving one takes under 0.1 s. With every limit reached, that's
 about 1.3 GB and 1.5 s. A session that has listed 50,000 groups with a window each holds about
 12 MB more until it closes, and it remembers the lines that it commits too. A cursor or an open

@@ -114,9 +114,24 @@ test "the longest request of each kind that the plan's limits allow is answered"
 test "a line that's too long closes the connection" {
   with_server(() => {
     sign_in("a")
-    reply = write_bytes("a", "{"x".repeat(9_000)}\n", 1s)
+    ending = each("\n", "\r\n")
+    expect write_bytes("a", "{"BEGIN".pad_end(2_097_152)}{ending}", 1s).bytes() == "OK\n"
+    reply = write_bytes("a", "{"x".repeat(2_097_153)}{ending}", 1s)
     expect reply.bytes() == "ERR too-long\n"
     expect reply.is_closed()
+  })
+}
+
+test "the limits on signing in and on a group's windows and legs are still the tighter ones" {
+  with_server(() => {
+    stranger = write_bytes("stranger", "{"AUTH token-of-amina-0123".pad_end(513)}\n", 1s)
+    expect stranger.bytes() == "ERR too-long\n" and stranger.is_closed()
+
+    sign_in("a")
+    line = short_trip("a", 1)
+    windows = "{at("05:00")}/{at("12:00")} ".repeat(1_000)
+    expect send("a", line.replace("OUT", "{windows}OUT")) == "ERR full the limit is 32 windows"
+    expect send("a", line + " p:1-1".repeat(5_000)) == "ERR full the limit is 40 legs"
   })
 }
 

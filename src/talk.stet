@@ -13,7 +13,7 @@ import ./state { State, database }
 import ./tokens { max_sign_in_size, token_in }
 
 const sign_in_timeout = 30s
-const max_line_size = 8_192
+const max_line_size = 2 << 20  // enough for a KEEP of every group in the largest plan
 
 pub const options: listener.Options = listener.Options {
   idle_timeout: 30m,

@@ -66,6 +66,8 @@ fn shift_every_group(edit client: Client) {
 fn replan(edit client: Client) {
   client.run(["BEGIN", "SHIFT {name("g", 0)} 89"])
   expect_equal(client.ask("REPLAN FROM {at(0)}"), "OK 1 WORST 1")
+  everyone = List.filled_by(group_count, i => name("g", i)).join(" ")
+  expect_equal(client.ask("REPLAN FROM {at(0)} KEEP {everyone}"), "OK 0 WORST 0")
   client.run(["PATH {name("p", 39)} 249"])
   named = List.filled_by(100, i => "group {name("g", i)}").join(" ")
   expect_equal(client.ask("REPLAN FROM {at(0)}"), "ERR stuck {named} MORE {group_count - 100}")
@@ -81,6 +83,13 @@ fn slow_every_group(edit client: Client) {
 
   rest = journey().replace("{path}:2-3", "{path}:2-1203")
   expect_equal(first_row(edit client, "CHANGES"), "GROUP {name("g", 0)} 250 DEPART {at(1)} {rest}")
+
+  // A SLOW that slows none misses every group that's then moved past its time.
+  client.run(["ROLLBACK", "BEGIN"])
+  expect_equal(client.ask("SLOW {path} 1 FROM {at(8_000_000)}"), "OK 0")
+  client.run(List.filled_by(group_count, i => "MOVE {name("g", i)} {at(8_000_000)}"))
+  named = List.filled_by(100, i => "group {name("g", i)}").join(" ")
+  expect_equal(client.ask("COMMIT"), "ERR unslowed {named} MORE {group_count - 100}")
   client.run(["ROLLBACK"])
 }
 
