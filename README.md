@@ -242,9 +242,9 @@ counts just the right rows as looks.
 - A commit is a conflict if a row that it changes differs from when you first changed it, or from
   how you remembered it at any of your changes, or if the change needed a look first. The conflict
   is over exactly those rows.
-- Your `GROUP` line only changes a committed group if that's still as it was at your last look
-  before the line, with your own commits since.
-- Being shown your own change isn't a look at a group. Nor is anything but a `SHOW`, a `FETCH` or
+- Your `PATH` or `GROUP` line only changes a committed row if that's still as it was at your last
+  look before the line, with your own commits since.
+- Being shown your own change isn't a look at a row. Nor is anything but a `SHOW`, a `FETCH` or
   committing its line.
 - After a conflict, you can't commit a change to one of its rows until you've looked again,
   whatever others commit. Which `SHOW`s of that row count is only tested.
@@ -273,6 +273,10 @@ Here too, your plan is the one that was committed when the request began, with y
 - It changes nothing else in your plan. One that's refused changes nothing, and needs `RESUME`.
 - For conflicts, each slowed group counts as a `SHIFT` of yours, and no other row counts. A `SLOW`
   isn't a look.
+- When your transaction is committed, each `SLOW` in it has slowed every group that then uses its
+  path and departs at or after its time, whoever has added or moved groups since. That goes by name,
+  so it says nothing of the legs in a `GROUP` line that you sent after the `SLOW`.
+- A commit that's refused as `unslowed` is refused over exactly the groups that were missed.
 
 **Cursors**
 
@@ -299,7 +303,8 @@ name leads to the cursor last declared under it is only tested.
   two numbers in its reply. That it's only refused when it should be, and with the right reason.
   Random replans are compared with the model. That other stewards are served meanwhile.
 - The number in a `SLOW`'s reply. That it's only refused when it should be, and with the right
-  reason and names. Random ones are compared with the model.
+  reason and names. Random ones are compared with the model. That `unslowed` comes before `full` and
+  `crowded`, and the order of its names.
 - That a session remembers what cursors showed it, and that a row which it hasn't seen is compared
   with the plan at `BEGIN`. Three stewards' random reads and edits of one group lose no confirmed
   change, and no random order of requests replaces a row that its steward didn't know of.

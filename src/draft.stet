@@ -187,13 +187,18 @@ pub spec fn Draft.misses(self, plan: Plan, name: Name) -> Bool {
 }
 
 pub fn Draft.check_none_missed(self, plan: Plan) {
+  claim succeeds == every name: Name { not @misses(plan, name) }
+  claim if fails {
+    fails :unslowed(names) and every name: Name { names.has(name) == @misses(plan, name) }
+  }
+
   missed = missed_in(plan, @slowdowns)
   if not missed.is_empty() { fail Refusal.unslowed(missed) }
 }
 
 // Whether this is `before`, except that some changes may have become stale.
 pub spec fn Draft.has_changes_of(self, before: Draft) -> Bool {
-  every name: Name {
+  identical(@slowdowns, before.slowdowns) and every name: Name {
     (@paths.get(name) == before.paths.get(name)
         or @paths.get(name) == before.paths.get(name)?.as_stale())
       and (@groups.get(name) == before.groups.get(name)
@@ -247,6 +252,7 @@ pub spec fn Draft.sets_path(
       other == name or @paths.get(other) == before.paths.get(other)
     })
     and identical(@groups, before.groups)
+    and identical(@slowdowns, before.slowdowns)
 }
 
 pub spec fn Draft.sets_group(
@@ -268,6 +274,7 @@ pub spec fn Draft.sets_group(
       other == name or @groups.get(other) == before.groups.get(other)
     })
     and identical(@paths, before.paths)
+    and identical(@slowdowns, before.slowdowns)
 }
 
 // Whether this is `before` with one group's departure changed, and nothing else.

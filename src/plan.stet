@@ -101,7 +101,7 @@ pub fn Plan.groups_on(self, path: Name) -> List<(Name, Group)> {
     every i in 0..j { result[i].0 != result[j].0 }
   }
 
-  claim every row in result { @groups.entries().has(row) }
+  claim every row in result { @groups.entries().has(row) and row.1.route.uses(path) }
   claim every row in @groups.entries() {
     if row.1.route.uses(path) { result.has(row) }
   }

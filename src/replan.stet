@@ -66,6 +66,7 @@ pub spec fn only_shifts(next: Draft, draft: Draft, committed: Plan, seen: Seen) 
 pub fn replanned(draft: Draft, committed: Plan, seen: Seen, terms: Terms) -> Outcome {
   claim if succeeds { replans(result.draft, draft, committed, terms) }
   claim if succeeds { only_shifts(result.draft, draft, committed, seen) }
+  claim if succeeds { identical(result.draft.slowdowns, draft.slowdowns) }
 
   for name in terms.kept { _ = draft.group(committed, name) }
   groups = draft.all_groups(committed)
@@ -87,6 +88,7 @@ fn shifted_to(placed: Map<Name, Group>, draft: Draft, committed: Plan, seen: See
   }
 
   claim if succeeds { only_shifts(result.draft, draft, committed, seen) }
+  claim if succeeds { identical(result.draft.slowdowns, draft.slowdowns) }
   claim if succeeds {
     every name: Name {
       result.draft.find_group(committed, name)

@@ -39,6 +39,10 @@ pub fn Search.nearest(self, own: Int, earliest: Int) -> Int? {
   loop {
     invariant early < own <= late
     invariant every other: Int {
+      before.fits(other) == @fits(other) and after.fits(other) == @fits(other)
+    }
+
+    invariant every other: Int {
       if @fits(other) {
         (has_early and other <= early) or (has_late and other >= late)
       }
@@ -59,13 +63,14 @@ pub fn Search.nearest(self, own: Int, earliest: Int) -> Int? {
 }
 
 pub fn Search.accepts(edit self, departure: Int) -> Bool {
-  claim result == @fits(departure)
+  claim result == (old self).fits(departure)
 
   @skip_forward(departure) == departure
 }
 
 // Returns `start` if it fits, and otherwise the next departure that's worth trying.
 fn Search.skip_forward(edit self, start: Int) -> Int? {
+  claim every other: Int { @fits(other) == (old self).fits(other) }
   claim if result is some(next) { next > start or (next == start and @fits(start)) }
   claim every other: Int {
     if other >= start and @fits(other) { result is some(next) and next <= other }
@@ -88,6 +93,7 @@ fn Search.skip_forward(edit self, start: Int) -> Int? {
 }
 
 fn Search.skip_back(edit self, start: Int) -> Int? {
+  claim every other: Int { @fits(other) == (old self).fits(other) }
   claim if result is some(next) { next < start or (next == start and @fits(start)) }
   claim every other: Int {
     if other <= start and @fits(other) { result is some(next) and next >= other }
@@ -111,7 +117,11 @@ fn Search.skip_back(edit self, start: Int) -> Int? {
 }
 
 // The need that ruled out one departure is the likeliest to rule out the next.
-fn Search.put_first(edit self, i: Int) { @needs[..i + 1].rotate_right(1) }
+fn Search.put_first(edit self, i: Int) {
+  claim every other: Int { @fits(other) == (old self).fits(other) }
+
+  @needs[..i + 1].rotate_right(1)
+}
 
 fn Search.is_permitted(self, departure: Int) -> Bool {
   @permitted.any(span => span.from <= departure < span.until)

@@ -10,7 +10,7 @@ import ./refusal { Refusal }
 import ./replan { Outcome, Terms, only_shifts, replanned, replans }
 import ./row { page }
 import ./seen { Seen, no_more_outside }
-import ./slowing { Slowing, slowed, slows }
+import ./slowing { Slowing, notes, slowed, slows }
 import ./state { State }
 import ./syntax
 import ./units { Name }
@@ -215,6 +215,7 @@ spec fn Session.has_replanned(self, earlier: Session, terms: Terms, committed: P
   draft = @draft() else return false
   @may_commit() == earlier.may_commit()
     and replans(draft, before, committed, terms)
+    and identical(draft.slowdowns, before.slowdowns)
     and only_shifts(draft, before, committed, earlier.seen)
 }
 
@@ -241,6 +242,7 @@ spec fn Session.has_slowed(self, earlier: Session, slowing: Slowing, committed: 
   draft = @draft() else return false
   @may_commit() == earlier.may_commit()
     and slows(draft, before, committed, slowing)
+    and notes(draft, before, committed, slowing)
     and only_shifts(draft, before, committed, earlier.seen)
 }
 

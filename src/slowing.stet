@@ -36,10 +36,27 @@ spec fn Slowing.turns(self, before: Group?, after: Group?) -> Bool {
   }
 }
 
+// Whether `next` remembers the earlier SLOWs, and then this one with just the groups that it
+// slowed.
+pub spec fn notes(next: Draft, draft: Draft, committed: Plan, slowing: Slowing) -> Bool {
+  next.slowdowns.last() is some(noted)
+    and identical(next.slowdowns, draft.slowdowns + [noted])
+    and noted.path == slowing.path
+    and noted.earliest == slowing.earliest
+    and every name: Name {
+      noted.slowed.has(name) == slowing.applies_to(draft.find_group(committed, name))
+    }
+}
+
+pub spec fn Slowing.applies_to(self, row: Group?) -> Bool {
+  row is some(group) and group.route.uses(@path) and group.departure >= @earliest
+}
+
 // Returns the draft with the slowed groups, and how many there were.
 pub fn slowed(draft: Draft, committed: Plan, seen: Seen, slowing: Slowing) -> (Draft, Int) {
   claim if succeeds { slows(result.0, draft, committed, slowing) }
   claim if succeeds { only_shifts(result.0, draft, committed, seen) }
+  claim if succeeds { notes(result.0, draft, committed, slowing) }
 
   _ = draft.path(committed, slowing.path)
   var next = copy draft, names = Set<Name>(), late = List<Name>()
@@ -52,6 +69,10 @@ pub fn slowed(draft: Draft, committed: Plan, seen: Seen, slowing: Slowing) -> (D
       } else {
         next.groups.get(each) == draft.groups.get(each)
       }
+    }
+
+    invariant every each: Name {
+      names.has(each) == (not _rest.has(each) and slowing.applies_to(groups.get(each)))
     }
 
     // A large plan takes a while, so other stewards go in between its groups.

@@ -35,6 +35,11 @@ pub fn State.commit(edit self, draft: Draft) {
   claim if succeeds { draft.is_up_to_date(old @plan) }
   claim if not draft.is_up_to_date(old @plan) { fails :conflict(_) }
 
+  // No SLOW has missed a group in the plan that it saves.
+  claim if succeeds {
+    every name: Name { not draft.misses(@plan, name) }
+  }
+
   // It keeps the plan safe, and refuses a draft only if it's out of date, too large or unsafe, or
   // a SLOW has missed a group.
   claim if (old @plan).is_safe() { @plan.is_safe() }
@@ -46,8 +51,14 @@ pub fn State.commit(edit self, draft: Draft) {
     @plan.paths.size() <= max_paths and @plan.groups.size() <= max_groups
   }
 
-  // The conflict or the bottleneck that it's refused for is a real one.
+  // The conflict, the missed groups or the bottleneck that it's refused for are real.
   claim if fails :conflict(conflicts) { draft.has_conflicts(@plan, conflicts) }
+  claim if fails :unslowed(names) {
+    every name: Name {
+      names.has(name) == draft.misses(draft.applied_to(old @plan), name)
+    }
+  }
+
   claim if fails :crowded(path, jam, capacity) {
     refused = draft.applied_to(old @plan)
     refused.is_bottleneck(path, jam) and capacity == refused.capacity(path)

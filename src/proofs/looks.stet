@@ -40,10 +40,37 @@ pub fn unseen_group_is_not_replaced(
   if session.transaction is some(transaction) { state.commit(transaction.draft) }
 }
 
+// The same goes for a PATH line.
+pub fn unseen_path_is_not_replaced(
+  edit session: Session,
+  name: Name,
+  line: Turn,
+  later: [Turn],
+  edit state: State,
+) {
+  proved require protocol.parse(line.line) returns :change(:set_path(named, _)) and named == name
+  proved require every turn in later { not turn.asks(:commit) and not turn.asks(:rollback) }
+  spec look = (old session).seen.of_path(name).look
+  spec before = (old state).plan.paths.row(name)
+  claim if before is not none and state.plan.paths.row(name) != before { look == :saw(before) }
+
+  if session.respond(line.line, line.committed, _ => {}) != "OK" { return }
+  for turn in later {
+    invariant session.draft()?.paths.get(name) is some(change)
+      and (change.is_blind
+        or change.basis is :stale
+        or (look is :saw(row) and change.basis == :row(row)))
+
+    session.take_turn(turn)
+  }
+
+  if session.transaction is some(transaction) { state.commit(transaction.draft) }
+}
+
 // **Nothing else passes for a look at a group.** Apart from FETCH, which is only tested, a look has
 // the committed row that SHOW didn't hide, or else what the steward has just committed, by a line
 // or on top of their last look.
-pub fn look_is_real(edit session: Session, name: Name, turn: Turn, edit state: State) {
+pub fn look_at_group_is_real(edit session: Session, name: Name, turn: Turn, edit state: State) {
   spec earlier = (old session).seen.of_group(name).look
   spec own = (old session).draft()?.groups.get(name)
   claim if session.seen.of_group(name).look is :saw(row)
@@ -57,6 +84,27 @@ pub fn look_is_real(edit session: Session, name: Name, turn: Turn, edit state: S
         and own is some(change)
         and row == change.now
         and (change.has_line or earlier == :saw((old state).plan.groups.row(name)))
+    }
+  }
+
+  _ = session.take_turn_on(turn, edit state)
+}
+
+// The same goes for a path.
+pub fn look_at_path_is_real(edit session: Session, name: Name, turn: Turn, edit state: State) {
+  spec earlier = (old session).seen.of_path(name).look
+  spec own = (old session).draft()?.paths.get(name)
+  claim if session.seen.of_path(name).look is :saw(row)
+      and earlier != :saw(row)
+      and not turn.is_fetch() {
+    if turn.asks(:query(:show_path(name))) {
+      row == turn.committed.paths.row(name) and own is none
+    } else {
+      turn.asks(:commit)
+        and row == state.plan.paths.row(name)
+        and own is some(change)
+        and row == change.now
+        and (change.has_line or earlier == :saw((old state).plan.paths.row(name)))
     }
   }
 

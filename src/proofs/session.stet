@@ -76,3 +76,36 @@ pub fn shown_path_is_not_lost(
 
   if session.transaction is some(transaction) { state.commit(transaction.draft) }
 }
+
+// **No confirmed plan forgets a SLOW.** One is accepted, and any lines follow in its transaction,
+// even commits that are refused. Whatever plan the last commit meets, each group that's then on the
+// path from that time on is one that the SLOW found there, and so slowed.
+pub fn slow_misses_no_group(
+  edit session: Session,
+  slowing: Slowing,
+  line: Turn,
+  later: [Turn],
+  edit state: State,
+) -> Bool {
+  proved require protocol.parse(line.line) returns :slow(asked) and asked == slowing
+  claim if succeeds and result {
+    (old session).draft() is some(before) and every name: Name {
+      if slowing.applies_to(state.plan.groups.row(name)) {
+        slowing.applies_to(before.find_group(line.committed, name))
+      }
+    }
+  }
+
+  if not session.respond(line.line, line.committed, _ => {}).starts_with("OK ") { return false }
+  spec noted = session.draft()?.slowdowns.last()
+  for turn in later {
+    invariant noted is some(slowdown) and session.draft()?.slowdowns.has(slowdown) == true
+
+    _ = session.take_turn_on(turn, edit state)
+    if session.transaction is none { return false }
+  }
+
+  transaction = session.transaction else return false
+  state.commit(transaction.draft)
+  true
+}
