@@ -188,12 +188,12 @@ A plan may have 10,000 paths and 50,000 groups. A group may have 32 windows and 
 or a stay may take a week. A line may be 512 bytes before you've signed in, and then 2 MB (2,097,152
 bytes), so `KEEP` can name every group. A session may have 16 cursors.
 
-With 50,000 groups that walk 8 legs each,
-the server needs about 200 MB, and moving one takes under 0.1 s. With every limit reached, that's
-about 1.3 GB and 1.5 s. A session that has listed 50,000 groups with a window each holds about
-12 MB more until it closes, and it remembers the lines that it commits too. A cursor or an open
-transaction keeps the rows that have since been replaced. Stewards are trusted, and have no shares
-of the memory. So one of them can use it all, and it may be another's connection that's then reset.
+With 50,000 groups that walk 8 legs each, the server needs about 200 MB, and moving one takes under
+0.1 s. With every limit reached, that's about 1.3 GB and 1.5 s. A session that has listed 50,000
+groups with a window each holds about 12 MB more until it closes, and it remembers the lines that it
+commits too. A cursor or an open transaction keeps the rows that have since been replaced. Stewards
+are trusted, and have no shares of the memory. So one of them can use it all, and it may be
+another's connection that's then reset.
 
 Bulk work is slower. Committing 50,000 new groups, each with 40 legs scattered over 10,000 paths,
 takes about 20 s, and replacing them all about 50 s. Other commits wait meanwhile, but reads don't.
@@ -201,11 +201,17 @@ Each cursor in such a transaction takes at least 14 s and 350 MB. Each bottlenec
 a pass over its path's groups, so 100,000 of them among 50,000 groups take 10 s.
 
 Replanning one day of 50,000 groups takes about 1 s if they walk 8 legs each, and 5 s with 40. Other
-stewards are served meanwhile. Moves cost more in a longer plan: 10,000 of them take about 40 s if
-those groups are spread over twelve years on the same 40 paths.
+stewards are served meanwhile. A month of them, on 20 routes and with a quarter of the groups stuck,
+takes 2 to 20 s. If no two groups have the same route and windows, that's 20 to 60 s, and up to
+about 2 minutes if every leg also takes just a minute.
+
+A plan that spans years may be slow. 10,000 moves take about 40 s if those groups are spread over
+twelve years on the same 40 paths. 50,000 groups that all want the same minute, and have to queue
+for seven years, take about 2 minutes. A replan runs on, and keeps a core busy, after you hang up.
 
 A `SLOW` among 50,000 groups with 40 legs each takes from 0.1 s, if it slows none, to under 1 s and
-about 200 MB if it slows them all. Other stewards are served meanwhile.
+about 200 MB if it slows them all. Other stewards are served meanwhile. Each one also holds up to
+4 MB until its transaction ends, and adds up to 0.05 s to the commit.
 
 ## What's proved
 The proofs begin once a line has been parsed, and end before a reply is put into words. They take
@@ -299,6 +305,7 @@ name leads to the cursor last declared under it is only tested.
 - That a cursor is kept under its name between requests. The rows of `SHOW`, `PATHS`, `GROUPS` and
   `CHANGES`. The order of bottlenecks, contributors and alternatives, that none comes twice, and
   that an alternative begins with its run's nearest time.
+- The length of a line, and how long a replan takes.
 - The order in which a replan places groups, and so which of them move, and what `SPREAD` does. The
   two numbers in its reply. That it's only refused when it should be, and with the right reason.
   Random replans are compared with the model. That other stewards are served meanwhile.
