@@ -135,6 +135,16 @@ test "the limits on signing in and on a group's windows and legs are still the t
   })
 }
 
+test "a line may have extra spaces and tabs, but can't be empty or in small letters" {
+  with_queue(() => {
+    expect send("amina", "BEGIN\n  SHIFT\td +5  ") == "OK\nOK"
+    expect write_bytes("amina", "\n", 1s).bytes() == "ERR syntax expected a command\n"
+    expect send("amina", "COMMIT").starts_with("ERR incomplete")
+    expect send("amina", "resume") == "ERR syntax expected a command"
+    expect send("amina", "RESUME\nCOMMIT") == "OK\nOK 1"
+  })
+}
+
 // ## Tokens
 
 // Runs the scenario once the server is either listening or has exited.
@@ -166,6 +176,16 @@ test "the message about a malformed list of stewards doesn't give a token away" 
     expect server.exit_code() == 2
     expect not server.stderr().contains("secret")
   })
+}
+
+test "a token with a quote stops the server, unless the stewards are given as JSON" {
+  if each(true, false) {
+    with_stewards(`amina:long"random-token-1`, server => { expect server.exit_code() == 2 })
+  } else {
+    with_stewards(`{"long\"random-token-1":"amina"}`, _ => {
+      expect send("a", `AUTH long"random-token-1`) == "OK amina"
+    })
+  }
 }
 
 test "the longest token can sign in" {

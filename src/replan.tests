@@ -1,4 +1,4 @@
-import ./office { Office, at, queue_line, queue_office }
+import ./office { Office, at, group_line, queue_line, queue_office }
 
 fn Office.replan(edit self, terms: Str) -> Text { @send("REPLAN FROM {at(terms)}") }
 
@@ -38,6 +38,27 @@ test "a replan gets the first refusal that applies, changes no group, and then n
   expect office.replan(terms) == reply
   expect office.rows("CHANGES") == before
   expect office.send("COMMIT").starts_with("ERR incomplete")
+}
+
+test "SPREAD may leave a group stuck where a plain replan succeeds" {
+  var office = queue_office()
+  hurried = queue_line("d", "06:30").replace("05:00", "06:30").replace("12:00", "06:50")
+  office.run(["BEGIN", hurried, queue_line("x", "06:00")])
+  expect office.replan("06:00 SPREAD") == "ERR stuck group d"
+  office.run(["RESUME"])
+  expect office.replan("06:00") == "OK 1 WORST 40"
+}
+
+test "a path can't be narrowed over a crowd that has passed, but a kept group can take its room" {
+  var office = queue_office()
+  office.run(["SHOW PATH q", "BEGIN", "PATH q 100"])
+  expect office.replan("06:20") == "ERR crowded q {at("06:18")}/{at("06:20")} PEAK 200 CAPACITY 100"
+
+  works = group_line("works", 900, "06:30", "OUT q:120-120 STAY 0-0 BACK q:1-1")
+  office.run(["ROLLBACK", "BEGIN", works])
+  expect office.replan("06:20 SPREAD KEEP works") == "OK 1 WORST 2"
+  expect office.rows("CHANGES") == ["MOVED d FROM {at("06:30")} TO {at("06:32")} SHIFT +2", works]
+  expect office.send("COMMIT") == "OK 2"
 }
 
 test "a dropped path has no room, for a held group or any other" {

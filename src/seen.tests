@@ -1,6 +1,7 @@
 import ./minute
 import ./office {
-  Office, at, far_route, group_line, near_route, one_path_office, sample_office, short_trip,
+  Office, at, far_route, group_line, near_route, one_path_office, queue_line, queue_office,
+  sample_office, short_trip,
 }
 
 fn Office.delay_far(edit self) { @run(["BEGIN", "SHIFT far +60", "COMMIT"], "bilal") }
@@ -165,6 +166,18 @@ test "neither one's own commits nor a change to what was only read is a conflict
     if i == 0 { office.delay_far() }
     expect office.send("COMMIT") == "OK 2"
   }
+}
+
+test "a path and a group of one name are separate rows" {
+  var office = queue_office()
+  expect office.attempt(["PATH a 50"], "third") == "OK 1"
+  lines: List<Text> = ["PATH a 60", queue_line("a", "06:00").replace(" 100 ", " 90 ")]
+  office.run(["SHOW PATH a"])
+  expect office.attempt(lines) == "ERR conflict group a"
+  office.run(["SHOW GROUP a"], "bilal")
+  expect office.attempt(lines, "bilal") == "ERR conflict path a"
+  office.run(["SHOW GROUP a"])
+  expect office.attempt(lines) == "OK 2"
 }
 
 test "a session that has seen too many names can read no more, but can still commit" {

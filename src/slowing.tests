@@ -154,6 +154,19 @@ test "a SLOW that was refused or rolled back misses no group" {
   expect office.send("COMMIT") == "OK 1"
 }
 
+test "a refused replan doesn't make a transaction forget its SLOW" {
+  var office = queue_office()
+  office.run(["BEGIN"])
+  expect office.send(slow_line("q 5", "06:30")) == "OK 1"
+  expect office.send("REPLAN FROM {at("06:00")} KEEP nobody") == "ERR missing group nobody"
+  expect office.attempt([queue_line("x", "09:00")], "bilal") == "OK 1"
+  expect office.send("COMMIT").starts_with("ERR incomplete")
+  office.run(["RESUME"])
+  expect office.send("COMMIT") == "ERR unslowed group x"
+  expect office.attempt(["DROP GROUP x"], "bilal") == "OK 1"
+  expect office.send("COMMIT") == "OK 1"
+}
+
 test "missed groups come before a plan that's too large, and up to 100 are named" {
   var office = queue_office()
   names = List.filled_by(101, i => "g{100 + i}")
