@@ -4,8 +4,9 @@ import ./alternatives { Alternative, alternatives_in, fits_in }
 import ./contributors { Visitor, may_be_in }
 import ./crowding { Jam }
 import ./difference { Difference, differences }
-import ./draft { Basis, Draft, Sight }
+import ./draft { Draft }
 import ./group { Group }
+import ./knowledge { Basis, Sight }
 import ./minute { Minute }
 import ./occupancy { Occupancy }
 import ./plan { Plan, others_are_alike, stays_safe }
@@ -164,14 +165,14 @@ fn next_path(edit listing: Listing<Capacity>) -> Row? {
   [(name, capacity)] =
     listing.plan.paths.all().after(listing.last).limit(1).to_list() else return none
   listing.last = name
-  :path(name, capacity, listing.changed.get(name) else :look(capacity))
+  :path(name, capacity, listing.changed.get(name) else :clear(capacity))
 }
 
 fn next_group(edit listing: Listing<Group>) -> Row? {
   [(name, group)] =
     listing.plan.groups.all().after(listing.last).limit(1).to_list() else return none
   listing.last = name
-  :group(name, group, listing.changed.get(name) else :look(group))
+  :group(name, group, listing.changed.get(name) else :clear(group))
 }
 
 // ## Occupancy

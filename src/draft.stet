@@ -1,29 +1,11 @@
 // The changes that a transaction has made, which no other session sees until they're committed.
 import ./group { Group }
+import ./knowledge { Basis, Change, Sight, sight_through }
 import ./minute { Minute }
 import ./plan { Plan, max_groups, max_paths }
 import ./refusal { Conflicts, Refusal }
 import ./slowdown { Slowdown, missed_in }
 import ./units { Capacity, Name }
-
-// The committed row that something was made from. A row that's none doesn't exist. It's stale if
-// that was already out of date, and then no committed row matches it.
-pub type Basis<T> = row(T?) | stale
-
-// What being shown a row tells a steward of the committed one, which their own change may hide.
-pub type Sight<T> = look(T?) | hidden(Basis<T>)
-
-pub data Change<T> {
-  basis: Basis<T>,
-  now: T?,
-  has_line: Bool = false,  // whether a PATH or GROUP line went into it
-  is_blind: Bool = false,  // whether one did before the steward had looked at the row
-}
-
-// A blind change may only add a row, or leave one as it is.
-pub spec fn Change.is_up_to_date<T: Equal + Copy>(self, committed: T?) -> Bool {
-  @basis == :row(committed) and (not @is_blind or committed is none or @now == committed)
-}
 
 pub type Draft {
   pub readonly paths: Map<Name, Change<Capacity>> = Map(),
@@ -89,12 +71,6 @@ pub fn Draft.path_sight(self, committed: Plan, name: Name) -> Sight<Capacity> {
 
 pub fn Draft.group_sight(self, committed: Plan, name: Name) -> Sight<Group> {
   sight_through(@groups.get(name), committed.groups.get(name))
-}
-
-// The steward's own change, of any kind, hides the committed row.
-fn sight_through<T: Equal + Copy>(own: Change<T>?, committed: T?) -> Sight<T> {
-  change = own else return :look(committed)
-  :hidden(if change.basis == :row(committed) { change.basis } else { :stale })
 }
 
 // Whether `after` is `before` with all of these changes, and no others.
@@ -174,7 +150,7 @@ fn out_of_date<T: Equal + Copy>(
   var names = List<Name>()
   for name, change in changes {
     row = committed(name)
-    replaces_unseen = change.is_blind and row is not none and change.now != row
+    replaces_unseen = change.via is :blind_line and row is not none and change.now != row
     if change.basis != :row(row) or replaces_unseen { names.push(name) }
   }
 
@@ -206,8 +182,6 @@ pub spec fn Draft.has_changes_of(self, before: Draft) -> Bool {
   }
 }
 
-spec fn Change.as_stale<T: Copy>(self) -> Change<T> { Change { ..self, basis: :stale } }
-
 // A change that was in conflict stays so, even if the other steward takes theirs back.
 pub fn Draft.note_conflicts(edit self, conflicts: Conflicts) {
   make_stale(edit @paths, conflicts.paths)
@@ -226,28 +200,17 @@ fn make_stale<T: Equal + Copy>(edit changes: Map<Name, Change<T>>, names: [Name]
 }
 
 // ## Making changes
-// In each of these, `seen` is the committed row as the steward knows it.
 
-// What changes a row: its line after a look, its line without one, or else any other request.
-pub type Via = line | blind_line | other
-
-// Whether this is `before` with one path changed to `now`. Its basis is the committed row at the
-// first change, until the steward makes one with any other row in mind. Then it's stale for good.
+// Whether this is `before` with one more change to a path.
 pub spec fn Draft.sets_path(
   self,
   before: Draft,
   committed: Plan,
   name: Name,
-  now: Capacity?,
-  seen: Basis<Capacity>,
-  via: Via,
+  next: Change<Capacity>,
 ) -> Bool {
-  basis = before.paths.get(name)?.basis else :row(committed.paths.row(name))
   @paths.get(name) is some(change)
-    and change.now == now
-    and change.basis == (if seen == basis { basis } else { :stale })
-    and change.has_line == (via is not :other or before.paths.get(name)?.has_line == true)
-    and change.is_blind == (via is :blind_line or before.paths.get(name)?.is_blind == true)
+    and change.combines(before.paths.get(name), next, committed.paths.row(name))
     and (every other: Name {
       other == name or @paths.get(other) == before.paths.get(other)
     })
@@ -260,16 +223,10 @@ pub spec fn Draft.sets_group(
   before: Draft,
   committed: Plan,
   name: Name,
-  now: Group?,
-  seen: Basis<Group>,
-  via: Via,
+  next: Change<Group>,
 ) -> Bool {
-  basis = before.groups.get(name)?.basis else :row(committed.groups.row(name))
   @groups.get(name) is some(change)
-    and change.now == now
-    and change.basis == (if seen == basis { basis } else { :stale })
-    and change.has_line == (via is not :other or before.groups.get(name)?.has_line == true)
-    and change.is_blind == (via is :blind_line or before.groups.get(name)?.is_blind == true)
+    and change.combines(before.groups.get(name), next, committed.groups.row(name))
     and (every other: Name {
       other == name or @groups.get(other) == before.groups.get(other)
     })
@@ -292,7 +249,7 @@ pub spec fn Draft.moves(
     and moved.size == group.size
     and moved.windows == group.windows
     and moved.route == group.route
-    and @sets_group(before, committed, name, moved, seen, :other)
+    and @sets_group(before, committed, name, Change { basis: seen, now: moved })
 }
 
 pub spec fn Draft.shifts(
@@ -320,16 +277,9 @@ pub spec fn Draft.may_move(self, committed: Plan, name: Name, departure: Int) ->
     }
 }
 
-pub fn Draft.set_path(
-  edit self,
-  committed: Plan,
-  name: Name,
-  capacity: Capacity?,
-  seen: Basis<Capacity>,
-  via: Via,
-) {
+pub fn Draft.set_path(edit self, committed: Plan, name: Name, take next: Change<Capacity>) {
   claim succeeds == ((old @paths).has(name) or (old @paths).size < 20_000)
-  claim if succeeds { @sets_path(old self, committed, name, capacity, seen, via) }
+  claim if succeeds { @sets_path(old self, committed, name, old next) }
   claim if fails { identical(self, old self) }
 
   // There's room to drop every path and add as many new ones.
@@ -339,19 +289,12 @@ pub fn Draft.set_path(
 
   edit change =
     @paths.get_or_insert(name, Change { basis: :row(committed.paths.get(name)), now: none })
-  change.update(capacity, seen, via)
+  change.add(next)
 }
 
-pub fn Draft.set_group(
-  edit self,
-  committed: Plan,
-  name: Name,
-  take group: Group?,
-  seen: Basis<Group>,
-  via: Via,
-) {
+pub fn Draft.set_group(edit self, committed: Plan, name: Name, take next: Change<Group>) {
   claim succeeds == (old self).has_room_for_group(name)
-  claim if succeeds { @sets_group(old self, committed, name, old group, seen, via) }
+  claim if succeeds { @sets_group(old self, committed, name, old next) }
   claim if fails { identical(self, old self) }
 
   if not @groups.has(name) and @groups.size >= 2 * max_groups {
@@ -360,14 +303,7 @@ pub fn Draft.set_group(
 
   edit change =
     @groups.get_or_insert(name, Change { basis: :row(committed.groups.get(name)), now: none })
-  change.update(group, seen, via)
-}
-
-fn Change.update<T: Equal + Copy>(edit self, take now: T?, seen: Basis<T>, via: Via) {
-  @now = now
-  if via is :line | :blind_line { @has_line = true }
-  if via is :blind_line { @is_blind = true }
-  if seen != @basis { @basis = :stale }
+  change.add(next)
 }
 
 pub fn Draft.note_slowdown(edit self, take slowdown: Slowdown) { @slowdowns.push(slowdown) }
@@ -378,7 +314,7 @@ pub fn Draft.move(edit self, committed: Plan, name: Name, departure: Minute, see
   claim if fails { identical(self, old self) }
 
   moved = @group(committed, name).departing_at(departure) else fail Refusal.window
-  @set_group(committed, name, moved, seen, :other)
+  @set_group(committed, name, Change { basis: seen, now: moved })
 }
 
 pub fn Draft.shift(edit self, committed: Plan, name: Name, minutes: Int, seen: Basis<Group>) {

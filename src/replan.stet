@@ -3,6 +3,7 @@ import tasks
 import ./alternatives { fits_in }
 import ./draft { Draft }
 import ./group { Group, Window }
+import ./knowledge { Change }
 import ./minute { Minute }
 import ./placement { Placement, plan_is_alike }
 import ./plan { Plan }
@@ -53,13 +54,14 @@ pub spec fn replans(next: Draft, draft: Draft, committed: Plan, terms: Terms) ->
 pub spec fn only_shifts(next: Draft, draft: Draft, committed: Plan, seen: Seen) -> Bool {
   identical(next.paths, draft.paths) and every name: Name {
     before = draft.groups.get(name)
-    basis = before?.basis else :row(committed.groups.row(name))
     next.groups.get(name) == before
       or (next.groups.get(name) is some(change)
         and change.now != draft.find_group(committed, name)
-        and change.basis == (if seen.group(name, committed) == basis { basis } else { :stale })
-        and change.has_line == (before?.has_line == true)
-        and change.is_blind == (before?.is_blind == true))
+        and change.combines(
+          before,
+          Change { basis: seen.group(name, committed), now: change.now },
+          committed.groups.row(name),
+        ))
   }
 }
 

@@ -2,7 +2,7 @@
 import ./alternatives { Alternative }
 import ./crowding { Jam }
 import ./difference { Difference }
-import ./draft { Sight }
+import ./knowledge { Sight }
 import ./group { Group }
 import ./minute { Minute }
 import ./occupancy { Count }

@@ -1,8 +1,8 @@
 // The committed paths and groups, as one steward last saw them. A change that's made from an older
 // row than the committed one could undo someone else's, so it mustn't be committed.
-import ./draft { Basis, Change, Draft, Sight, Via }
+import ./draft { Draft }
 import ./group { Group }
-import ./memory { Memory, after_commit }
+import ./knowledge { Basis, Change, Memory, Sight, after_commit }
 import ./plan { Plan }
 import ./refusal { Conflicts }
 import ./row { Row }
@@ -31,9 +31,13 @@ pub fn Seen.group(self, name: Name, otherwise: Plan) -> Basis<Group> {
   @of_group(name).basis(otherwise.groups.get(name))
 }
 
-pub fn Seen.path_line(self, name: Name) -> Via { @of_path(name).line() }
+pub fn Seen.path_line(self, name: Name, capacity: Capacity, otherwise: Plan) -> Change<Capacity> {
+  @of_path(name).change_by_line(capacity, otherwise.paths.get(name))
+}
 
-pub fn Seen.group_line(self, name: Name) -> Via { @of_group(name).line() }
+pub fn Seen.group_line(self, name: Name, group: Group, otherwise: Plan) -> Change<Group> {
+  @of_group(name).change_by_line(group, otherwise.groups.get(name))
+}
 
 // A row that's forgotten could be overwritten, however it has changed.
 pub spec fn Seen.has_forgotten_nothing(self, earlier: Seen) -> Bool {
@@ -60,7 +64,7 @@ pub fn Seen.note_row(edit self, row: Row, conflict_count: Int) {
 // don't show it, so they excuse no earlier one.
 pub fn Seen.note_alternatives(edit self, name: Name, otherwise: Plan) {
   edit noted = @groups.get_or_insert(name, Memory {})
-  if noted.given is none { noted.given = :row(otherwise.groups.get(name)) }
+  if noted.sight is none { noted.sight = :clear(otherwise.groups.get(name)) }
 }
 
 pub fn Seen.note_commit(edit self, draft: Draft) {

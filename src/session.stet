@@ -3,7 +3,7 @@
 import cores
 import ./cursor { Cursor }
 import ./draft { Draft }
-import ./memory { after_commit }
+import ./knowledge { Change, after_commit }
 import ./plan { Plan }
 import ./protocol { Edit, Query, Request }
 import ./refusal { Refusal }
@@ -157,19 +157,17 @@ spec fn Session.has_staged(self, earlier: Session, change: Edit, committed: Plan
   seen = earlier.seen
   @may_commit() == earlier.may_commit() and match change {
     :set_path(name, now) =>
-      draft.sets_path(before, committed, name, now, seen.path(name, at_begin), seen.path_line(name))
-    :drop_path(name) =>
-      draft.sets_path(before, committed, name, none, seen.path(name, at_begin), :other)
-    :set_group(name, now) => draft.sets_group(
-      before,
-      committed,
-      name,
-      now,
-      seen.group(name, at_begin),
-      seen.group_line(name),
-    )
-    :drop_group(name) =>
-      draft.sets_group(before, committed, name, none, seen.group(name, at_begin), :other)
+      draft.sets_path(before, committed, name, seen.path_line(name, now, at_begin))
+    :drop_path(name) => draft.sets_path(before, committed, name, Change {
+      basis: seen.path(name, at_begin),
+      now: none,
+    })
+    :set_group(name, now) =>
+      draft.sets_group(before, committed, name, seen.group_line(name, now, at_begin))
+    :drop_group(name) => draft.sets_group(before, committed, name, Change {
+      basis: seen.group(name, at_begin),
+      now: none,
+    })
     :move(name, departure) =>
       draft.moves(before, committed, name, departure, seen.group(name, at_begin))
     :shift(name, minutes) =>
@@ -188,18 +186,18 @@ fn Session.stage(edit self, change: Edit, committed: Plan) -> Text {
   at_begin = transaction.at_begin
   match change {
     :set_path(name, capacity) =>
-      draft.set_path(committed, name, capacity, @seen.path(name, at_begin), @seen.path_line(name))
+      draft.set_path(committed, name, @seen.path_line(name, capacity, at_begin))
     :drop_path(name) => {
       _ = draft.path(committed, name)
-      draft.set_path(committed, name, none, @seen.path(name, at_begin), :other)
+      draft.set_path(committed, name, Change { basis: @seen.path(name, at_begin), now: none })
     }
     :set_group(name, group) => {
       for path in group.route.paths() { _ = draft.path(committed, path) }
-      draft.set_group(committed, name, group, @seen.group(name, at_begin), @seen.group_line(name))
+      draft.set_group(committed, name, @seen.group_line(name, group, at_begin))
     }
     :drop_group(name) => {
       _ = draft.group(committed, name)
-      draft.set_group(committed, name, none, @seen.group(name, at_begin), :other)
+      draft.set_group(committed, name, Change { basis: @seen.group(name, at_begin), now: none })
     }
     :move(name, departure) => draft.move(committed, name, departure, @seen.group(name, at_begin))
     // A shift adds to any move that was made since BEGIN, so it needs no look at the group first.

@@ -2,6 +2,7 @@
 import tasks
 import ./draft { Draft }
 import ./group { Group }
+import ./knowledge { Change }
 import ./minute { Minute }
 import ./plan { Plan }
 import ./refusal { Refusal }
@@ -84,7 +85,11 @@ pub fn slowed(draft: Draft, committed: Plan, seen: Seen, slowing: Slowing) -> (D
 
     // A late group still takes room in the transaction, since `full` comes before `window`.
     if now is none { late.push(name) }
-    next.set_group(committed, name, now else was, seen.group(name, committed), :other)
+    next.set_group(committed, name, Change {
+      basis: seen.group(name, committed),
+      now: now else was,
+    })
+
     names.add(name)
   }
 

@@ -30,7 +30,7 @@ pub fn unseen_group_is_not_replaced(
   if session.respond(line.line, line.committed, _ => {}) != "OK" { return }
   for turn in later {
     invariant session.draft()?.groups.get(name) is some(change)
-      and (change.is_blind
+      and (change.via is :blind_line
         or change.basis is :stale
         or (look is :saw(row) and change.basis == :row(row)))
 
@@ -57,7 +57,7 @@ pub fn unseen_path_is_not_replaced(
   if session.respond(line.line, line.committed, _ => {}) != "OK" { return }
   for turn in later {
     invariant session.draft()?.paths.get(name) is some(change)
-      and (change.is_blind
+      and (change.via is :blind_line
         or change.basis is :stale
         or (look is :saw(row) and change.basis == :row(row)))
 
@@ -83,7 +83,7 @@ pub fn look_at_group_is_real(edit session: Session, name: Name, turn: Turn, edit
         and row == state.plan.groups.row(name)
         and own is some(change)
         and row == change.now
-        and (change.has_line or earlier == :saw((old state).plan.groups.row(name)))
+        and (change.via is not :other or earlier == :saw((old state).plan.groups.row(name)))
     }
   }
 
@@ -104,7 +104,7 @@ pub fn look_at_path_is_real(edit session: Session, name: Name, turn: Turn, edit 
         and row == state.plan.paths.row(name)
         and own is some(change)
         and row == change.now
-        and (change.has_line or earlier == :saw((old state).plan.paths.row(name)))
+        and (change.via is not :other or earlier == :saw((old state).plan.paths.row(name)))
     }
   }
 

@@ -35,7 +35,7 @@ pub fn shown_group_is_not_lost(
   session.take_turn(look)
   for turn in later {
     invariant session.seen.groups.get(name) is some(seen)
-      and (seen.look is :due(_) or seen.given == :stale or seen.given == shown)
+      and (seen.look is :due(_) or seen.sight?.basis() == :stale or seen.sight?.basis() == shown)
     invariant if session.draft()?.groups.get(name) is some(change) {
       change.basis is :stale or change.basis == shown
     }
@@ -66,7 +66,7 @@ pub fn shown_path_is_not_lost(
   session.take_turn(look)
   for turn in later {
     invariant session.seen.paths.get(name) is some(seen)
-      and (seen.look is :due(_) or seen.given == :stale or seen.given == shown)
+      and (seen.look is :due(_) or seen.sight?.basis() == :stale or seen.sight?.basis() == shown)
     invariant if session.draft()?.paths.get(name) is some(change) {
       change.basis is :stale or change.basis == shown
     }
