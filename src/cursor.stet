@@ -50,14 +50,20 @@ pub fn Cursor.new(subject: Subject, draft: Draft, committed: Plan) -> Cursor {
   source: Source = match subject {
     :paths => :paths(Listing {
       plan,
-      changed: Map.of(draft.paths.keys(), name => (name, draft.path_sight(committed, name))),
+      changed: Map.of(
+        draft.paths.by_name.keys(),
+        name => (name, draft.paths.sight(committed, name)),
+      ),
     })
     :groups => :groups(Listing {
       plan,
-      changed: Map.of(draft.groups.keys(), name => (name, draft.group_sight(committed, name))),
+      changed: Map.of(
+        draft.groups.by_name.keys(),
+        name => (name, draft.groups.sight(committed, name)),
+      ),
     })
     :occupancy(path, period) => :occupancy(Timeline {
-      capacity: draft.path(committed, path),
+      capacity: draft.paths.existing(committed, path),
       occupancy: Occupancy(plan, path),
       next: period.opens,
       until: period.closes,
@@ -74,8 +80,9 @@ pub fn Cursor.new(subject: Subject, draft: Draft, committed: Plan) -> Cursor {
 
       :bottlenecks(Report { survey: Survey(plan, at_risk) })
     }
-    :alternatives(name) =>
-      :alternatives(Offers { all: alternatives_in(plan, name, draft.group(committed, name)) })
+    :alternatives(name) => :alternatives(Offers {
+      all: alternatives_in(plan, name, draft.groups.existing(committed, name)),
+    })
     :changes => :changes(differences(draft, committed).reversed())
   }
 

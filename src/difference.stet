@@ -14,10 +14,12 @@ pub type Difference =
 
 // Returns those of the paths and then the groups, each in the order of their names.
 pub fn differences(draft: Draft, committed: Plan) -> List<Difference> {
-  paths = draft.paths.keys().sorted()
-  groups = draft.groups.keys().sorted()
-  paths.filter_map(name => of_path(name, committed.paths.get(name), draft.paths[name].now))
-    + groups.filter_map(name => of_group(name, committed.groups.get(name), draft.groups[name].now))
+  paths = draft.paths.by_name.keys().sorted()
+  groups = draft.groups.by_name.keys().sorted()
+  paths.filter_map(name => of_path(name, committed.paths.get(name), draft.paths.by_name[name].now))
+    + groups.filter_map(
+      name => of_group(name, committed.groups.get(name), draft.groups.by_name[name].now)
+    )
 }
 
 fn of_path(name: Name, committed: Capacity?, own: Capacity?) -> Difference? {

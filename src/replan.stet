@@ -26,7 +26,7 @@ spec fn Terms.holds(self, name: Name, group: Group) -> Bool {
 // **What a replan does.** `after` is the plan that it makes of the one with the draft's changes.
 spec fn is_replanned(after: Plan, draft: Draft, committed: Plan, terms: Terms) -> Bool {
   after.is_safe() and every name: Name {
-    match (draft.find_group(committed, name), after.groups.row(name)) {
+    match (draft.groups.find(committed, name), after.groups.row(name)) {
       (some(was), some(now)) => now == was
         or (may_become(was, now, name, terms) and every other: Minute {
           if other >= terms.earliest and is_better(other, now.departure, was.departure) {
@@ -53,10 +53,10 @@ pub spec fn replans(next: Draft, draft: Draft, committed: Plan, terms: Terms) ->
 // Whether each change that's new in `next` is recorded as a SHIFT's would be.
 pub spec fn only_shifts(next: Draft, draft: Draft, committed: Plan, seen: Seen) -> Bool {
   identical(next.paths, draft.paths) and every name: Name {
-    before = draft.groups.get(name)
-    next.groups.get(name) == before
-      or (next.groups.get(name) is some(change)
-        and change.now != draft.find_group(committed, name)
+    before = draft.groups.by_name.get(name)
+    next.groups.by_name.get(name) == before
+      or (next.groups.by_name.get(name) is some(change)
+        and change.now != draft.groups.find(committed, name)
         and change.combines(
           before,
           Change { basis: seen.group(name, committed), now: change.now },
@@ -70,7 +70,7 @@ pub fn replanned(draft: Draft, committed: Plan, seen: Seen, terms: Terms) -> Out
   claim if succeeds { only_shifts(result.draft, draft, committed, seen) }
   claim if succeeds { identical(result.draft.slowdowns, draft.slowdowns) }
 
-  for name in terms.kept { _ = draft.group(committed, name) }
+  for name in terms.kept { _ = draft.groups.existing(committed, name) }
   groups = draft.all_groups(committed)
   placement = place_all(groups, draft.all_paths(committed), terms)
   outcome = shifted_to(placement.groups, draft, committed, seen)
@@ -86,15 +86,15 @@ pub fn replanned(draft: Draft, committed: Plan, seen: Seen, terms: Terms) -> Out
 // Shifts each group to where it has been placed.
 fn shifted_to(placed: Map<Name, Group>, draft: Draft, committed: Plan, seen: Seen) -> Outcome {
   proved require every name, now in placed {
-    draft.find_group(committed, name) is some(was) and now.is_like(was)
+    draft.groups.find(committed, name) is some(was) and now.is_like(was)
   }
 
   claim if succeeds { only_shifts(result.draft, draft, committed, seen) }
   claim if succeeds { identical(result.draft.slowdowns, draft.slowdowns) }
   claim if succeeds {
     every name: Name {
-      result.draft.find_group(committed, name)
-        == (placed.get(name) else draft.find_group(committed, name))
+      result.draft.groups.find(committed, name)
+        == (placed.get(name) else draft.groups.find(committed, name))
     }
   }
 
@@ -103,14 +103,14 @@ fn shifted_to(placed: Map<Name, Group>, draft: Draft, committed: Plan, seen: See
     invariant only_shifts(outcome.draft, draft, committed, seen)
     invariant every each: Name {
       if placed.has(each) and not _rest.has(each) {
-        outcome.draft.find_group(committed, each) == placed.get(each)
+        outcome.draft.groups.find(committed, each) == placed.get(each)
       } else {
-        outcome.draft.groups.get(each) == draft.groups.get(each)
+        outcome.draft.groups.by_name.get(each) == draft.groups.by_name.get(each)
       }
     }
 
     serve_others()
-    minutes = now.departure - draft.group(committed, name).departure
+    minutes = now.departure - draft.groups.existing(committed, name).departure
     if minutes == 0 { continue }
     outcome.draft.shift(committed, name, minutes, seen.group(name, committed))
     outcome.moved += 1

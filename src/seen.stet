@@ -68,8 +68,8 @@ pub fn Seen.note_alternatives(edit self, name: Name, otherwise: Plan) {
 }
 
 pub fn Seen.note_commit(edit self, draft: Draft) {
-  note_changes(edit @paths, draft.paths)
-  note_changes(edit @groups, draft.groups)
+  note_changes(edit @paths, draft.paths.by_name)
+  note_changes(edit @groups, draft.groups.by_name)
 }
 
 fn note_changes<T: Equal + Copy + Owned>(

@@ -156,18 +156,20 @@ spec fn Session.has_staged(self, earlier: Session, change: Edit, committed: Plan
   draft = @draft() else return false
   seen = earlier.seen
   @may_commit() == earlier.may_commit() and match change {
-    :set_path(name, now) =>
-      draft.sets_path(before, committed, name, seen.path_line(name, now, at_begin))
-    :drop_path(name) => draft.sets_path(before, committed, name, Change {
-      basis: seen.path(name, at_begin),
-      now: none,
-    })
-    :set_group(name, now) =>
-      draft.sets_group(before, committed, name, seen.group_line(name, now, at_begin))
-    :drop_group(name) => draft.sets_group(before, committed, name, Change {
-      basis: seen.group(name, at_begin),
-      now: none,
-    })
+    :set_path(name, now) => draft.differs_only_in_paths(before)
+      and draft.paths.adds(before.paths, committed, name, seen.path_line(name, now, at_begin))
+    :drop_path(name) => draft.differs_only_in_paths(before)
+      and draft.paths.adds(before.paths, committed, name, Change {
+        basis: seen.path(name, at_begin),
+        now: none,
+      })
+    :set_group(name, now) => draft.differs_only_in_groups(before)
+      and draft.groups.adds(before.groups, committed, name, seen.group_line(name, now, at_begin))
+    :drop_group(name) => draft.differs_only_in_groups(before)
+      and draft.groups.adds(before.groups, committed, name, Change {
+        basis: seen.group(name, at_begin),
+        now: none,
+      })
     :move(name, departure) =>
       draft.moves(before, committed, name, departure, seen.group(name, at_begin))
     :shift(name, minutes) =>
@@ -186,18 +188,18 @@ fn Session.stage(edit self, change: Edit, committed: Plan) -> Text {
   at_begin = transaction.at_begin
   match change {
     :set_path(name, capacity) =>
-      draft.set_path(committed, name, @seen.path_line(name, capacity, at_begin))
+      draft.paths.add(committed, name, @seen.path_line(name, capacity, at_begin))
     :drop_path(name) => {
-      _ = draft.path(committed, name)
-      draft.set_path(committed, name, Change { basis: @seen.path(name, at_begin), now: none })
+      _ = draft.paths.existing(committed, name)
+      draft.paths.add(committed, name, Change { basis: @seen.path(name, at_begin), now: none })
     }
     :set_group(name, group) => {
-      for path in group.route.paths() { _ = draft.path(committed, path) }
-      draft.set_group(committed, name, @seen.group_line(name, group, at_begin))
+      for path in group.route.paths() { _ = draft.paths.existing(committed, path) }
+      draft.groups.add(committed, name, @seen.group_line(name, group, at_begin))
     }
     :drop_group(name) => {
-      _ = draft.group(committed, name)
-      draft.set_group(committed, name, Change { basis: @seen.group(name, at_begin), now: none })
+      _ = draft.groups.existing(committed, name)
+      draft.groups.add(committed, name, Change { basis: @seen.group(name, at_begin), now: none })
     }
     :move(name, departure) => draft.move(committed, name, departure, @seen.group(name, at_begin))
     // A shift adds to any move that was made since BEGIN, so it needs no look at the group first.
@@ -281,7 +283,7 @@ fn Session.commit<E>(edit self, commit: fn(Draft) fails Refusal | E) -> Text {
   claim every name: Name {
     if @seen.paths.get(name) != (old @seen).paths.get(name) {
       if succeeds {
-        (old self).draft()?.paths.get(name) is some(own)
+        (old self).draft()?.paths.by_name.get(name) is some(own)
           and @seen.paths.get(name) == after_commit((old @seen).paths.get(name), own)
       } else {
         fails Refusal(:conflict(conflicts))
@@ -294,7 +296,7 @@ fn Session.commit<E>(edit self, commit: fn(Draft) fails Refusal | E) -> Text {
   claim every name: Name {
     if @seen.groups.get(name) != (old @seen).groups.get(name) {
       if succeeds {
-        (old self).draft()?.groups.get(name) is some(own)
+        (old self).draft()?.groups.by_name.get(name) is some(own)
           and @seen.groups.get(name) == after_commit((old @seen).groups.get(name), own)
       } else {
         fails Refusal(:conflict(conflicts))
@@ -349,13 +351,13 @@ spec fn Session.has_noted(self, earlier: Session, query: Query, committed: Plan)
   query is :fetch(_, _) or every name: Name {
     (if query == :show_path(name) {
       @seen.paths.get(name) == earlier.seen.of_path(name)
-        .after_sight(draft.path_sight(committed, name), @seen.conflict_count)
+        .after_sight(draft.paths.sight(committed, name), @seen.conflict_count)
     } else {
       @seen.of_path(name).knows_same_as(earlier.seen.of_path(name), unseen.paths.row(name))
     })
       and (if query == :show_group(name) {
         @seen.groups.get(name) == earlier.seen.of_group(name)
-          .after_sight(draft.group_sight(committed, name), @seen.conflict_count)
+          .after_sight(draft.groups.sight(committed, name), @seen.conflict_count)
       } else {
         @seen.of_group(name).knows_same_as(earlier.seen.of_group(name), unseen.groups.row(name))
       })
@@ -392,12 +394,12 @@ fn Session.answer(edit self, query: Query, committed: Plan) -> Text {
   draft = if @transaction is some(transaction) { transaction.draft } else { unchanged }
   match query {
     :show_path(name) => {
-      @seen.note_path(name, draft.path_sight(committed, name), @seen.conflict_count)
-      "OK PATH {name} {draft.path(committed, name)}"
+      @seen.note_path(name, draft.paths.sight(committed, name), @seen.conflict_count)
+      "OK PATH {name} {draft.paths.existing(committed, name)}"
     }
     :show_group(name) => {
-      @seen.note_group(name, draft.group_sight(committed, name), @seen.conflict_count)
-      "OK GROUP {name} {syntax.group_text(draft.group(committed, name))}"
+      @seen.note_group(name, draft.groups.sight(committed, name), @seen.conflict_count)
+      "OK GROUP {name} {syntax.group_text(draft.groups.existing(committed, name))}"
     }
     :declare(name, subject) => {
       if not @cursors.has(name) and @cursors.size >= max_cursors {

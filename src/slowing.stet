@@ -23,7 +23,7 @@ fn Slowing.affects(self, group: Group) -> Bool {
 pub spec fn slows(next: Draft, draft: Draft, committed: Plan, slowing: Slowing) -> Bool {
   opaque
   identical(next.paths, draft.paths) and every name: Name {
-    slowing.turns(draft.find_group(committed, name), next.find_group(committed, name))
+    slowing.turns(draft.groups.find(committed, name), next.groups.find(committed, name))
   }
 }
 
@@ -45,7 +45,7 @@ pub spec fn notes(next: Draft, draft: Draft, committed: Plan, slowing: Slowing) 
     and noted.path == slowing.path
     and noted.earliest == slowing.earliest
     and every name: Name {
-      noted.slowed.has(name) == slowing.applies_to(draft.find_group(committed, name))
+      noted.slowed.has(name) == slowing.applies_to(draft.groups.find(committed, name))
     }
 }
 
@@ -59,16 +59,16 @@ pub fn slowed(draft: Draft, committed: Plan, seen: Seen, slowing: Slowing) -> (D
   claim if succeeds { only_shifts(result.0, draft, committed, seen) }
   claim if succeeds { notes(result.0, draft, committed, slowing) }
 
-  _ = draft.path(committed, slowing.path)
+  _ = draft.paths.existing(committed, slowing.path)
   var next = copy draft, names = Set<Name>(), late = List<Name>()
   groups = draft.all_groups(committed)
   for name, was in groups {
     invariant if late.is_empty() { only_shifts(next, draft, committed, seen) }
     invariant every each: Name {
       if groups.has(each) and not _rest.has(each) {
-        not late.is_empty() or slowing.turns(groups.get(each), next.find_group(committed, each))
+        not late.is_empty() or slowing.turns(groups.get(each), next.groups.find(committed, each))
       } else {
-        next.groups.get(each) == draft.groups.get(each)
+        next.groups.by_name.get(each) == draft.groups.by_name.get(each)
       }
     }
 
@@ -85,7 +85,7 @@ pub fn slowed(draft: Draft, committed: Plan, seen: Seen, slowing: Slowing) -> (D
 
     // A late group still takes room in the transaction, since `full` comes before `window`.
     if now is none { late.push(name) }
-    next.set_group(committed, name, Change {
+    next.groups.add(committed, name, Change {
       basis: seen.group(name, committed),
       now: now else was,
     })

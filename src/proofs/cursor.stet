@@ -13,7 +13,7 @@ pub fn move_to_offer(
   proved require cursor.question.subject == :alternatives(name)
   proved require draft.leads_to(committed, cursor.question.plan)
   proved require is_offered(cursor.given, departure)
-  claim succeeds == (old draft).has_room_for_group(name)
+  claim succeeds == (old draft).groups.has_room_for(name)
   claim if succeeds {
     result.groups.row(name) is some(moved) and moved.departure == departure and every path: Name {
       every jam: Jam {

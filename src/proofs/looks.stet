@@ -29,7 +29,7 @@ pub fn unseen_group_is_not_replaced(
 
   if session.respond(line.line, line.committed, _ => {}) != "OK" { return }
   for turn in later {
-    invariant session.draft()?.groups.get(name) is some(change)
+    invariant session.draft()?.groups.by_name.get(name) is some(change)
       and (change.via is :blind_line
         or change.basis is :stale
         or (look is :saw(row) and change.basis == :row(row)))
@@ -56,7 +56,7 @@ pub fn unseen_path_is_not_replaced(
 
   if session.respond(line.line, line.committed, _ => {}) != "OK" { return }
   for turn in later {
-    invariant session.draft()?.paths.get(name) is some(change)
+    invariant session.draft()?.paths.by_name.get(name) is some(change)
       and (change.via is :blind_line
         or change.basis is :stale
         or (look is :saw(row) and change.basis == :row(row)))
@@ -72,7 +72,7 @@ pub fn unseen_path_is_not_replaced(
 // or on top of their last look.
 pub fn look_at_group_is_real(edit session: Session, name: Name, turn: Turn, edit state: State) {
   spec earlier = (old session).seen.of_group(name).look
-  spec own = (old session).draft()?.groups.get(name)
+  spec own = (old session).draft()?.groups.by_name.get(name)
   claim if session.seen.of_group(name).look is :saw(row)
       and earlier != :saw(row)
       and not turn.is_fetch() {
@@ -93,7 +93,7 @@ pub fn look_at_group_is_real(edit session: Session, name: Name, turn: Turn, edit
 // The same goes for a path.
 pub fn look_at_path_is_real(edit session: Session, name: Name, turn: Turn, edit state: State) {
   spec earlier = (old session).seen.of_path(name).look
-  spec own = (old session).draft()?.paths.get(name)
+  spec own = (old session).draft()?.paths.by_name.get(name)
   claim if session.seen.of_path(name).look is :saw(row)
       and earlier != :saw(row)
       and not turn.is_fetch() {
@@ -113,18 +113,20 @@ pub fn look_at_path_is_real(edit session: Session, name: Name, turn: Turn, edit 
 
 // Whether the group needs a look, and any open change to it can't be committed.
 spec fn Session.owes_look_at_group(self, name: Name) -> Bool {
-  @seen.of_group(name).look is :due(_) and @draft()?.groups.get(name)?.basis is none | some(:stale)
+  @seen.of_group(name).look is :due(_)
+    and @draft()?.groups.by_name.get(name)?.basis is none | some(:stale)
 }
 
 spec fn Session.owes_look_at_path(self, name: Name) -> Bool {
-  @seen.of_path(name).look is :due(_) and @draft()?.paths.get(name)?.basis is none | some(:stale)
+  @seen.of_path(name).look is :due(_)
+    and @draft()?.paths.by_name.get(name)?.basis is none | some(:stale)
 }
 
 // **Trying again never gets past a conflict.** From the conflict on, the steward owes the group a
 // look, whatever they send but a SHOW of it or a FETCH. Until then, no commit that changes it is
 // saved.
 pub fn group_conflict_lasts(edit session: Session, name: Name, turn: Turn, edit state: State) {
-  spec own = (old session).draft()?.groups.get(name)
+  spec own = (old session).draft()?.groups.by_name.get(name)
   claim if turn.asks(:commit) and (old session).may_commit() and own is some(change) {
     change.is_up_to_date((old state).plan.groups.row(name)) or session.owes_look_at_group(name)
   }
@@ -141,7 +143,7 @@ pub fn group_conflict_lasts(edit session: Session, name: Name, turn: Turn, edit 
 
 // The same goes for a path.
 pub fn path_conflict_lasts(edit session: Session, name: Name, turn: Turn, edit state: State) {
-  spec own = (old session).draft()?.paths.get(name)
+  spec own = (old session).draft()?.paths.by_name.get(name)
   claim if turn.asks(:commit) and (old session).may_commit() and own is some(change) {
     change.is_up_to_date((old state).plan.paths.row(name)) or session.owes_look_at_path(name)
   }

@@ -2,8 +2,8 @@ part of seen
 
 // How many of the names that are remembered aren't in the draft.
 pub spec fn Seen.size_outside(self, draft: Draft) -> Int {
-  outside(@paths.keys(), draft.paths.keys()).size
-    + outside(@groups.keys(), draft.groups.keys()).size
+  outside(@paths.keys(), draft.paths.by_name.keys()).size
+    + outside(@groups.keys(), draft.groups.by_name.keys()).size
 }
 
 spec fn outside(names: [Name], others: [Name]) -> [Name] {
@@ -13,30 +13,30 @@ spec fn outside(names: [Name], others: [Name]) -> [Name] {
 // If a session only learns names that are in its draft, it grows by at most the draft's size.
 pub proof fn no_more_outside(seen: Seen, draft: Draft, earlier: Seen, earlier_draft: Draft) {
   require every name: Name {
-    if seen.paths.has(name) and not draft.paths.has(name) {
-      earlier.paths.has(name) and not earlier_draft.paths.has(name)
+    if seen.paths.has(name) and not draft.paths.by_name.has(name) {
+      earlier.paths.has(name) and not earlier_draft.paths.by_name.has(name)
     }
   }
 
   require every name: Name {
-    if seen.groups.has(name) and not draft.groups.has(name) {
-      earlier.groups.has(name) and not earlier_draft.groups.has(name)
+    if seen.groups.has(name) and not draft.groups.by_name.has(name) {
+      earlier.groups.has(name) and not earlier_draft.groups.by_name.has(name)
     }
   }
 
   claim seen.size_outside(draft) <= earlier.size_outside(earlier_draft)
   claim seen.paths.size + seen.groups.size
-    <= seen.size_outside(draft) + draft.paths.size + draft.groups.size
+    <= seen.size_outside(draft) + draft.paths.by_name.size + draft.groups.by_name.size
 
   count_outside(
     seen.paths.keys(),
-    draft.paths.keys(),
-    outside(earlier.paths.keys(), earlier_draft.paths.keys()),
+    draft.paths.by_name.keys(),
+    outside(earlier.paths.keys(), earlier_draft.paths.by_name.keys()),
   )
   count_outside(
     seen.groups.keys(),
-    draft.groups.keys(),
-    outside(earlier.groups.keys(), earlier_draft.groups.keys()),
+    draft.groups.by_name.keys(),
+    outside(earlier.groups.keys(), earlier_draft.groups.by_name.keys()),
   )
 }
 

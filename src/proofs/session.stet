@@ -26,7 +26,7 @@ pub fn shown_group_is_not_lost(
   proved require protocol.parse(look.line) returns request and request == :query(:show_group(name))
   proved require not session.has_seen_too_much()  // Or else nothing is shown.
   proved require every turn in later { not turn.may_inform(:show_group(name)) }
-  spec own = (old session).draft()?.groups.get(name)
+  spec own = (old session).draft()?.groups.by_name.get(name)
   spec shown = own?.basis else :row(look.committed.groups.row(name))
   claim if state.plan.groups.row(name) != (old state).plan.groups.row(name) {
     shown == :row((old state).plan.groups.row(name))
@@ -36,7 +36,7 @@ pub fn shown_group_is_not_lost(
   for turn in later {
     invariant session.seen.groups.get(name) is some(seen)
       and (seen.look is :due(_) or seen.sight?.basis() == :stale or seen.sight?.basis() == shown)
-    invariant if session.draft()?.groups.get(name) is some(change) {
+    invariant if session.draft()?.groups.by_name.get(name) is some(change) {
       change.basis is :stale or change.basis == shown
     }
 
@@ -57,7 +57,7 @@ pub fn shown_path_is_not_lost(
   proved require protocol.parse(look.line) returns request and request == :query(:show_path(name))
   proved require not session.has_seen_too_much()  // Or else nothing is shown.
   proved require every turn in later { not turn.may_inform(:show_path(name)) }
-  spec own = (old session).draft()?.paths.get(name)
+  spec own = (old session).draft()?.paths.by_name.get(name)
   spec shown = own?.basis else :row(look.committed.paths.row(name))
   claim if state.plan.paths.row(name) != (old state).plan.paths.row(name) {
     shown == :row((old state).plan.paths.row(name))
@@ -67,7 +67,7 @@ pub fn shown_path_is_not_lost(
   for turn in later {
     invariant session.seen.paths.get(name) is some(seen)
       and (seen.look is :due(_) or seen.sight?.basis() == :stale or seen.sight?.basis() == shown)
-    invariant if session.draft()?.paths.get(name) is some(change) {
+    invariant if session.draft()?.paths.by_name.get(name) is some(change) {
       change.basis is :stale or change.basis == shown
     }
 
@@ -91,7 +91,7 @@ pub fn slow_misses_no_group(
   claim if succeeds and result {
     (old session).draft() is some(before) and every name: Name {
       if slowing.applies_to(state.plan.groups.row(name)) {
-        slowing.applies_to(before.find_group(line.committed, name))
+        slowing.applies_to(before.groups.find(line.committed, name))
       }
     }
   }

@@ -1,0 +1,27 @@
+// A plan has two kinds of row, paths and groups. Transactions, looks and conflicts treat them
+// alike, so that code is written for any Kind. A path and a group of one name are separate rows.
+import ./group { Group }
+import ./plan { Plan, max_groups, max_paths }
+import ./units { Capacity, Name }
+
+pub trait Kind: Equal + Copy + Owned {
+  const noun: Str
+  const max_rows: Int  // in a plan
+  spec stated_max_changes() -> Int
+  in_plan(plan: Plan, name: Name) -> Self? uses nothing
+}
+
+// A path's row is just its capacity.
+pub Capacity is Kind {
+  noun = "path"
+  max_rows = max_paths
+  spec fn stated_max_changes() -> Int { 20_000 }
+  fn in_plan(plan: Plan, name: Name) -> Capacity? { plan.paths.get(name) }
+}
+
+pub Group is Kind {
+  noun = "group"
+  max_rows = max_groups
+  spec fn stated_max_changes() -> Int { 100_000 }
+  fn in_plan(plan: Plan, name: Name) -> Group? { plan.groups.get(name) }
+}
