@@ -59,7 +59,7 @@ pub spec fn only_shifts(next: Draft, draft: Draft, committed: Plan, seen: Seen) 
         and change.now != draft.groups.find(committed, name)
         and change.combines(
           before,
-          Change { basis: seen.group(name, committed), now: change.now },
+          Change { basis: seen.groups.basis(name, committed), now: change.now },
           committed.groups.row(name),
         ))
   }
@@ -112,7 +112,7 @@ fn shifted_to(placed: Map<Name, Group>, draft: Draft, committed: Plan, seen: See
     serve_others()
     minutes = now.departure - draft.groups.existing(committed, name).departure
     if minutes == 0 { continue }
-    outcome.draft.shift(committed, name, minutes, seen.group(name, committed))
+    outcome.draft.shift(committed, name, minutes, seen.groups.basis(name, committed))
     outcome.moved += 1
     outcome.worst = max(outcome.worst, minutes.abs())
   }

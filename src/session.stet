@@ -3,7 +3,7 @@
 import cores
 import ./cursor { Cursor }
 import ./draft { Draft }
-import ./knowledge { Change, after_commit }
+import ./knowledge { Change }
 import ./plan { Plan }
 import ./protocol { Edit, Query, Request }
 import ./refusal { Refusal }
@@ -157,23 +157,33 @@ spec fn Session.has_staged(self, earlier: Session, change: Edit, committed: Plan
   seen = earlier.seen
   @may_commit() == earlier.may_commit() and match change {
     :set_path(name, now) => draft.differs_only_in_paths(before)
-      and draft.paths.adds(before.paths, committed, name, seen.path_line(name, now, at_begin))
+      and draft.paths.adds(
+        before.paths,
+        committed,
+        name,
+        seen.paths.change_by_line(name, now, at_begin),
+      )
     :drop_path(name) => draft.differs_only_in_paths(before)
       and draft.paths.adds(before.paths, committed, name, Change {
-        basis: seen.path(name, at_begin),
+        basis: seen.paths.basis(name, at_begin),
         now: none,
       })
     :set_group(name, now) => draft.differs_only_in_groups(before)
-      and draft.groups.adds(before.groups, committed, name, seen.group_line(name, now, at_begin))
+      and draft.groups.adds(
+        before.groups,
+        committed,
+        name,
+        seen.groups.change_by_line(name, now, at_begin),
+      )
     :drop_group(name) => draft.differs_only_in_groups(before)
       and draft.groups.adds(before.groups, committed, name, Change {
-        basis: seen.group(name, at_begin),
+        basis: seen.groups.basis(name, at_begin),
         now: none,
       })
     :move(name, departure) =>
-      draft.moves(before, committed, name, departure, seen.group(name, at_begin))
+      draft.moves(before, committed, name, departure, seen.groups.basis(name, at_begin))
     :shift(name, minutes) =>
-      draft.shifts(before, committed, name, minutes, seen.group(name, committed))
+      draft.shifts(before, committed, name, minutes, seen.groups.basis(name, committed))
   }
 }
 
@@ -188,22 +198,24 @@ fn Session.stage(edit self, change: Edit, committed: Plan) -> Text {
   at_begin = transaction.at_begin
   match change {
     :set_path(name, capacity) =>
-      draft.paths.add(committed, name, @seen.path_line(name, capacity, at_begin))
+      draft.paths.add(committed, name, @seen.paths.change_by_line(name, capacity, at_begin))
     :drop_path(name) => {
       _ = draft.paths.existing(committed, name)
-      draft.paths.add(committed, name, Change { basis: @seen.path(name, at_begin), now: none })
+      draft.paths.add(committed, name, @seen.paths.change_by_drop(name, at_begin))
     }
     :set_group(name, group) => {
       for path in group.route.paths() { _ = draft.paths.existing(committed, path) }
-      draft.groups.add(committed, name, @seen.group_line(name, group, at_begin))
+      draft.groups.add(committed, name, @seen.groups.change_by_line(name, group, at_begin))
     }
     :drop_group(name) => {
       _ = draft.groups.existing(committed, name)
-      draft.groups.add(committed, name, Change { basis: @seen.group(name, at_begin), now: none })
+      draft.groups.add(committed, name, @seen.groups.change_by_drop(name, at_begin))
     }
-    :move(name, departure) => draft.move(committed, name, departure, @seen.group(name, at_begin))
+    :move(name, departure) =>
+      draft.move(committed, name, departure, @seen.groups.basis(name, at_begin))
     // A shift adds to any move that was made since BEGIN, so it needs no look at the group first.
-    :shift(name, minutes) => draft.shift(committed, name, minutes, @seen.group(name, committed))
+    :shift(name, minutes) =>
+      draft.shift(committed, name, minutes, @seen.groups.basis(name, committed))
   }
 
   proof no_more_outside(@seen, draft, @seen, before)
@@ -280,30 +292,12 @@ fn Session.commit<E>(edit self, commit: fn(Draft) fails Refusal | E) -> Text {
 
   // It only brings the steward up to date on their own changes, or warns them of the rows in
   // conflict.
-  claim every name: Name {
-    if @seen.paths.get(name) != (old @seen).paths.get(name) {
-      if succeeds {
-        (old self).draft()?.paths.by_name.get(name) is some(own)
-          and @seen.paths.get(name) == after_commit((old @seen).paths.get(name), own)
-      } else {
-        fails Refusal(:conflict(conflicts))
-          and conflicts.paths.has(name)
-          and @seen.of_path(name).look == :due(@seen.conflict_count)
-      }
-    }
-  }
-
-  claim every name: Name {
-    if @seen.groups.get(name) != (old @seen).groups.get(name) {
-      if succeeds {
-        (old self).draft()?.groups.by_name.get(name) is some(own)
-          and @seen.groups.get(name) == after_commit((old @seen).groups.get(name), own)
-      } else {
-        fails Refusal(:conflict(conflicts))
-          and conflicts.groups.has(name)
-          and @seen.of_group(name).look == :due(@seen.conflict_count)
-      }
-    }
+  claim if succeeds {
+    (old self).draft() is some(draft) and @seen.follows_commit(old @seen, draft)
+  } else if fails Refusal(:conflict(conflicts)) {
+    @seen.follows_conflict(old @seen, conflicts)
+  } else {
+    identical(@seen, old @seen)
   }
 
   // Every row in conflict then needs a look, whether or not the reply names it.
@@ -348,20 +342,19 @@ spec fn Session.has_noted(self, earlier: Session, query: Query, committed: Plan)
   if earlier.has_seen_too_much() { return identical(@seen, earlier.seen) }
   draft = earlier.draft() else Draft()
   unseen = earlier.transaction?.at_begin else committed
-  query is :fetch(_, _) or every name: Name {
-    (if query == :show_path(name) {
-      @seen.paths.get(name) == earlier.seen.of_path(name)
-        .after_sight(draft.paths.sight(committed, name), @seen.conflict_count)
-    } else {
-      @seen.of_path(name).knows_same_as(earlier.seen.of_path(name), unseen.paths.row(name))
-    })
-      and (if query == :show_group(name) {
-        @seen.groups.get(name) == earlier.seen.of_group(name)
-          .after_sight(draft.groups.sight(committed, name), @seen.conflict_count)
-      } else {
-        @seen.of_group(name).knows_same_as(earlier.seen.of_group(name), unseen.groups.row(name))
-      })
-  }
+  query is :fetch(_, _)
+    or (@seen.paths.follows_query(
+      earlier.seen.paths,
+      name => if query == :show_path(name) { draft.paths.sight(committed, name) } else { none },
+      @seen.conflict_count,
+      unseen,
+    )
+      and @seen.groups.follows_query(
+        earlier.seen.groups,
+        name => if query == :show_group(name) { draft.groups.sight(committed, name) } else { none },
+        @seen.conflict_count,
+        unseen,
+      ))
 }
 
 fn Session.answer(edit self, query: Query, committed: Plan) -> Text {
@@ -394,11 +387,11 @@ fn Session.answer(edit self, query: Query, committed: Plan) -> Text {
   draft = if @transaction is some(transaction) { transaction.draft } else { unchanged }
   match query {
     :show_path(name) => {
-      @seen.note_path(name, draft.paths.sight(committed, name), @seen.conflict_count)
+      @seen.paths.note_sight(name, draft.paths.sight(committed, name), @seen.conflict_count)
       "OK PATH {name} {draft.paths.existing(committed, name)}"
     }
     :show_group(name) => {
-      @seen.note_group(name, draft.groups.sight(committed, name), @seen.conflict_count)
+      @seen.groups.note_sight(name, draft.groups.sight(committed, name), @seen.conflict_count)
       "OK GROUP {name} {syntax.group_text(draft.groups.existing(committed, name))}"
     }
     :declare(name, subject) => {
@@ -410,7 +403,7 @@ fn Session.answer(edit self, query: Query, committed: Plan) -> Text {
       cursor = cores.compute(() => Cursor(subject, draft, committed)) else fail Refusal.canceled
       @cursors[name] = OpenCursor { cursor, conflict_count: @seen.conflict_count }
       if subject is :alternatives(group) {
-        @seen.note_alternatives(group, @transaction?.at_begin else committed)
+        @seen.groups.note_alternatives(group, @transaction?.at_begin else committed)
       }
 
       "OK"

@@ -86,7 +86,7 @@ pub fn slowed(draft: Draft, committed: Plan, seen: Seen, slowing: Slowing) -> (D
     // A late group still takes room in the transaction, since `full` comes before `window`.
     if now is none { late.push(name) }
     next.groups.add(committed, name, Change {
-      basis: seen.group(name, committed),
+      basis: seen.groups.basis(name, committed),
       now: now else was,
     })
 

@@ -23,7 +23,7 @@ pub fn unseen_group_is_not_replaced(
 ) {
   proved require protocol.parse(line.line) returns :change(:set_group(named, _)) and named == name
   proved require every turn in later { not turn.asks(:commit) and not turn.asks(:rollback) }
-  spec look = (old session).seen.of_group(name).look
+  spec look = (old session).seen.groups.of(name).look
   spec before = (old state).plan.groups.row(name)
   claim if before is not none and state.plan.groups.row(name) != before { look == :saw(before) }
 
@@ -50,7 +50,7 @@ pub fn unseen_path_is_not_replaced(
 ) {
   proved require protocol.parse(line.line) returns :change(:set_path(named, _)) and named == name
   proved require every turn in later { not turn.asks(:commit) and not turn.asks(:rollback) }
-  spec look = (old session).seen.of_path(name).look
+  spec look = (old session).seen.paths.of(name).look
   spec before = (old state).plan.paths.row(name)
   claim if before is not none and state.plan.paths.row(name) != before { look == :saw(before) }
 
@@ -71,9 +71,9 @@ pub fn unseen_path_is_not_replaced(
 // the committed row that SHOW didn't hide, or else what the steward has just committed, by a line
 // or on top of their last look.
 pub fn look_at_group_is_real(edit session: Session, name: Name, turn: Turn, edit state: State) {
-  spec earlier = (old session).seen.of_group(name).look
+  spec earlier = (old session).seen.groups.of(name).look
   spec own = (old session).draft()?.groups.by_name.get(name)
-  claim if session.seen.of_group(name).look is :saw(row)
+  claim if session.seen.groups.of(name).look is :saw(row)
       and earlier != :saw(row)
       and not turn.is_fetch() {
     if turn.asks(:query(:show_group(name))) {
@@ -92,9 +92,9 @@ pub fn look_at_group_is_real(edit session: Session, name: Name, turn: Turn, edit
 
 // The same goes for a path.
 pub fn look_at_path_is_real(edit session: Session, name: Name, turn: Turn, edit state: State) {
-  spec earlier = (old session).seen.of_path(name).look
+  spec earlier = (old session).seen.paths.of(name).look
   spec own = (old session).draft()?.paths.by_name.get(name)
-  claim if session.seen.of_path(name).look is :saw(row)
+  claim if session.seen.paths.of(name).look is :saw(row)
       and earlier != :saw(row)
       and not turn.is_fetch() {
     if turn.asks(:query(:show_path(name))) {
@@ -113,12 +113,12 @@ pub fn look_at_path_is_real(edit session: Session, name: Name, turn: Turn, edit 
 
 // Whether the group needs a look, and any open change to it can't be committed.
 spec fn Session.owes_look_at_group(self, name: Name) -> Bool {
-  @seen.of_group(name).look is :due(_)
+  @seen.groups.of(name).look is :due(_)
     and @draft()?.groups.by_name.get(name)?.basis is none | some(:stale)
 }
 
 spec fn Session.owes_look_at_path(self, name: Name) -> Bool {
-  @seen.of_path(name).look is :due(_)
+  @seen.paths.of(name).look is :due(_)
     and @draft()?.paths.by_name.get(name)?.basis is none | some(:stale)
 }
 

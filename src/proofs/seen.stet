@@ -2,8 +2,11 @@ part of seen
 
 // How many of the names that are remembered aren't in the draft.
 pub spec fn Seen.size_outside(self, draft: Draft) -> Int {
-  outside(@paths.keys(), draft.paths.by_name.keys()).size
-    + outside(@groups.keys(), draft.groups.by_name.keys()).size
+  names_outside(@paths, draft.paths).size + names_outside(@groups, draft.groups).size
+}
+
+spec fn names_outside<T: Kind>(memories: Memories<T>, changes: Changes<T>) -> [Name] {
+  outside(memories.by_name.keys(), changes.by_name.keys())
 }
 
 spec fn outside(names: [Name], others: [Name]) -> [Name] {
@@ -12,32 +15,35 @@ spec fn outside(names: [Name], others: [Name]) -> [Name] {
 
 // If a session only learns names that are in its draft, it grows by at most the draft's size.
 pub proof fn no_more_outside(seen: Seen, draft: Draft, earlier: Seen, earlier_draft: Draft) {
-  require every name: Name {
-    if seen.paths.has(name) and not draft.paths.by_name.has(name) {
-      earlier.paths.has(name) and not earlier_draft.paths.by_name.has(name)
-    }
-  }
-
-  require every name: Name {
-    if seen.groups.has(name) and not draft.groups.by_name.has(name) {
-      earlier.groups.has(name) and not earlier_draft.groups.by_name.has(name)
-    }
-  }
-
+  require is_nothing_new_outside(seen.paths, draft.paths, earlier.paths, earlier_draft.paths)
+  require is_nothing_new_outside(seen.groups, draft.groups, earlier.groups, earlier_draft.groups)
   claim seen.size_outside(draft) <= earlier.size_outside(earlier_draft)
-  claim seen.paths.size + seen.groups.size
+  claim seen.paths.by_name.size + seen.groups.by_name.size
     <= seen.size_outside(draft) + draft.paths.by_name.size + draft.groups.by_name.size
 
   count_outside(
-    seen.paths.keys(),
+    seen.paths.by_name.keys(),
     draft.paths.by_name.keys(),
-    outside(earlier.paths.keys(), earlier_draft.paths.by_name.keys()),
+    names_outside(earlier.paths, earlier_draft.paths),
   )
   count_outside(
-    seen.groups.keys(),
+    seen.groups.by_name.keys(),
     draft.groups.by_name.keys(),
-    outside(earlier.groups.keys(), earlier_draft.groups.by_name.keys()),
+    names_outside(earlier.groups, earlier_draft.groups),
   )
+}
+
+spec fn is_nothing_new_outside<T: Kind>(
+  memories: Memories<T>,
+  changes: Changes<T>,
+  earlier: Memories<T>,
+  earlier_changes: Changes<T>,
+) -> Bool {
+  every name: Name {
+    if memories.by_name.has(name) and not changes.by_name.has(name) {
+      earlier.by_name.has(name) and not earlier_changes.by_name.has(name)
+    }
+  }
 }
 
 proof fn count_outside(names: [Name], others: [Name], allowed: [Name]) {

@@ -34,7 +34,7 @@ pub fn shown_group_is_not_lost(
 
   session.take_turn(look)
   for turn in later {
-    invariant session.seen.groups.get(name) is some(seen)
+    invariant session.seen.groups.by_name.get(name) is some(seen)
       and (seen.look is :due(_) or seen.sight?.basis() == :stale or seen.sight?.basis() == shown)
     invariant if session.draft()?.groups.by_name.get(name) is some(change) {
       change.basis is :stale or change.basis == shown
@@ -65,7 +65,7 @@ pub fn shown_path_is_not_lost(
 
   session.take_turn(look)
   for turn in later {
-    invariant session.seen.paths.get(name) is some(seen)
+    invariant session.seen.paths.by_name.get(name) is some(seen)
       and (seen.look is :due(_) or seen.sight?.basis() == :stale or seen.sight?.basis() == shown)
     invariant if session.draft()?.paths.by_name.get(name) is some(change) {
       change.basis is :stale or change.basis == shown
