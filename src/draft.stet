@@ -5,13 +5,13 @@ import ./knowledge { Basis, Change }
 import ./minute { Minute }
 import ./plan { Plan }
 import ./refusal { Conflicts, Refusal }
-import ./slowdown { Slowdown, missed_in }
+import ./slow_record { SlowRecord, missed_by_any }
 import ./units { Capacity, Name }
 
 pub type Draft {
   pub paths: Changes<Capacity> = Changes(),
   pub groups: Changes<Group> = Changes(),
-  pub readonly slowdowns: List<Slowdown> = [],  // one for each SLOW that was accepted
+  pub readonly slow_records: List<SlowRecord> = [],  // one for each SLOW that was accepted
 }
 
 pub fn Draft.new() -> Draft { Draft {} }
@@ -19,11 +19,11 @@ pub fn Draft.new() -> Draft { Draft {} }
 pub fn Draft.size(self) -> Int { @paths.by_name.size + @groups.by_name.size }
 
 pub spec fn Draft.differs_only_in_paths(self, before: Draft) -> Bool {
-  identical(@groups, before.groups) and identical(@slowdowns, before.slowdowns)
+  identical(@groups, before.groups) and identical(@slow_records, before.slow_records)
 }
 
 pub spec fn Draft.differs_only_in_groups(self, before: Draft) -> Bool {
-  identical(@paths, before.paths) and identical(@slowdowns, before.slowdowns)
+  identical(@paths, before.paths) and identical(@slow_records, before.slow_records)
 }
 
 // ## Reading through the draft
@@ -96,7 +96,7 @@ pub fn Draft.check_no_conflict(self, committed: Plan) {
 
 // Whether the group is one that a SLOW should have slowed, in the plan that's to be committed.
 pub spec fn Draft.misses(self, plan: Plan, name: Name) -> Bool {
-  any slowdown in @slowdowns { slowdown.misses(plan, name) }
+  any record in @slow_records { record.misses(plan, name) }
 }
 
 pub fn Draft.check_none_missed(self, plan: Plan) {
@@ -105,7 +105,7 @@ pub fn Draft.check_none_missed(self, plan: Plan) {
     fails :unslowed(names) and every name: Name { names.has(name) == @misses(plan, name) }
   }
 
-  missed = missed_in(plan, @slowdowns)
+  missed = missed_by_any(plan, @slow_records)
   if not missed.is_empty() { fail Refusal.unslowed(missed) }
 }
 
@@ -113,7 +113,7 @@ pub fn Draft.check_none_missed(self, plan: Plan) {
 pub spec fn Draft.has_changes_of(self, before: Draft) -> Bool {
   @paths.are_those_of(before.paths)
     and @groups.are_those_of(before.groups)
-    and identical(@slowdowns, before.slowdowns)
+    and identical(@slow_records, before.slow_records)
 }
 
 pub fn Draft.note_conflicts(edit self, conflicts: Conflicts) {
@@ -121,7 +121,7 @@ pub fn Draft.note_conflicts(edit self, conflicts: Conflicts) {
   @groups.make_stale(conflicts.groups)
 }
 
-pub fn Draft.note_slowdown(edit self, take slowdown: Slowdown) { @slowdowns.push(slowdown) }
+pub fn Draft.record_slow(edit self, take record: SlowRecord) { @slow_records.push(record) }
 
 // ## Moving a group
 // In each of these, `seen` is the committed group as the steward knows it.

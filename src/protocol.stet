@@ -2,9 +2,9 @@
 import ./group { Group, Window }
 import ./minute { Minute }
 import ./refusal { Refusal }
-import ./replan { Terms }
+import ./replan { ReplanTerms }
 import ./route { ExtraMinutes, max_extra_minutes }
-import ./slowing { Slowing }
+import ./slow { SlowTerms }
 import ./syntax {
   parse_capacity, parse_group, parse_name, parse_number, parse_shift, parse_time, parse_window,
 }
@@ -17,8 +17,8 @@ pub type FetchCount = Int where 1 <= it <= max_fetch_count
 pub type Request =
   | begin
   | change(Edit)
-  | replan(Terms)
-  | slow(Slowing)
+  | replan(ReplanTerms)
+  | slow(SlowTerms)
   | resume
   | commit
   | rollback
@@ -63,8 +63,8 @@ pub fn parse(line: [u8]) -> Request {
     ["DROP", "GROUP", name] => :change(:drop_group(parse_name(name)))
     ["MOVE", name, time] => :change(:move(parse_name(name), parse_time(time)))
     ["SHIFT", name, minutes] => :change(:shift(parse_name(name), parse_shift(minutes)))
-    ["REPLAN", ..] => :replan(parse_terms(words[1..]))
-    ["SLOW", ..] => :slow(parse_slowing(words[1..]))
+    ["REPLAN", ..] => :replan(parse_replan_terms(words[1..]))
+    ["SLOW", ..] => :slow(parse_slow_terms(words[1..]))
     ["SHOW", "GROUP", name] => :query(:show_group(parse_name(name)))
     ["DECLARE", name, ..] => :query(:declare(parse_name(name), parse_subject(words[2..])))
     ["FETCH", name, count] => :query(:fetch(parse_name(name), parse_fetch_count(count)))
@@ -73,25 +73,25 @@ pub fn parse(line: [u8]) -> Request {
   }
 }
 
-fn parse_terms(words: [Str]) -> Terms {
+fn parse_replan_terms(words: [Str]) -> ReplanTerms {
   form = "FROM time [SPREAD] [KEEP group...]"
   ["FROM", time, ..] = words else fail Refusal.syntax(form)
   earliest = parse_time(time)
   spreads = words[2..] is ["SPREAD", ..]
   rest = words[if spreads { 3 } else { 2 }..]
   match rest {
-    [] => Terms { earliest, spreads, kept: [] }
-    ["KEEP", _, ..] => Terms { earliest, spreads, kept: rest[1..].map(parse_name) }
+    [] => ReplanTerms { earliest, spreads, kept: [] }
+    ["KEEP", _, ..] => ReplanTerms { earliest, spreads, kept: rest[1..].map(parse_name) }
     else => fail Refusal.syntax(form)
   }
 }
 
-fn parse_slowing(words: [Str]) -> Slowing {
+fn parse_slow_terms(words: [Str]) -> SlowTerms {
   [name, number, "FROM", time] = words else fail Refusal.syntax("path minutes FROM time")
   path = parse_name(name)
   minutes = ExtraMinutes.of(parse_number(number))
     else fail Refusal.syntax("minutes from 1 to {max_extra_minutes}")
-  Slowing { path, minutes, earliest: parse_time(time) }
+  SlowTerms { path, minutes, earliest: parse_time(time) }
 }
 
 fn parse_subject(words: [Str]) -> Subject {

@@ -14,7 +14,7 @@ pub type Refusal =
   | full(limit: Int, things: Text)
   | canceled
   | window
-  | late(groups: List<Name>)
+  | window_for(groups: List<Name>)  // the same, for the groups that a SLOW would keep out too late
   | no_transaction
   | in_transaction
   | incomplete
@@ -33,7 +33,7 @@ pub fn Refusal.reply(self) -> Text {
     :full(limit, things) => "ERR full the limit is {limit} {things}"
     :canceled => "ERR canceled the connection is being closed"
     :window => "ERR window the journey may not fit in any window"
-    :late(groups) => "ERR window {row_names([], groups)}"
+    :window_for(groups) => "ERR window {row_names([], groups)}"
     :no_transaction => "ERR no-transaction send BEGIN first"
     :in_transaction => "ERR in-transaction send COMMIT or ROLLBACK first"
     :incomplete => "ERR incomplete a line was refused, so send RESUME or ROLLBACK"

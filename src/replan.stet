@@ -1,9 +1,9 @@
 // Moves departures until no bottleneck is left.
-import tasks
 import ./alternatives { fits_in }
+import ./bulk { only_shifts }
 import ./draft { Draft }
+import ./fairness { serve_others }
 import ./group { Group, Window }
-import ./knowledge { Change }
 import ./minute { Minute }
 import ./placement { Placement, plan_is_alike }
 import ./plan { Plan }
@@ -14,17 +14,17 @@ import ./seen { Seen }
 import ./units { Capacity, GroupSize, Name }
 
 // What follows FROM, whether there's a SPREAD, and what follows KEEP.
-pub data Terms { earliest: Minute, spreads: Bool, kept: List<Name> }
+pub data ReplanTerms { earliest: Minute, spreads: Bool, kept: List<Name> }
 
 // The draft with the moves, how many there were, and the longest in minutes.
 pub data Outcome { draft: Draft, moved: Int = 0, worst: Int = 0 }
 
-spec fn Terms.holds(self, name: Name, group: Group) -> Bool {
+spec fn ReplanTerms.holds(self, name: Name, group: Group) -> Bool {
   group.departure < @earliest or @kept.has(name)
 }
 
 // **What a replan does.** `after` is the plan that it makes of the one with the draft's changes.
-spec fn is_replanned(after: Plan, draft: Draft, committed: Plan, terms: Terms) -> Bool {
+spec fn is_replanned(after: Plan, draft: Draft, committed: Plan, terms: ReplanTerms) -> Bool {
   after.is_safe() and every name: Name {
     match (draft.groups.find(committed, name), after.groups.row(name)) {
       (some(was), some(now)) => now == was
@@ -38,37 +38,27 @@ spec fn is_replanned(after: Plan, draft: Draft, committed: Plan, terms: Terms) -
   }
 }
 
-spec fn may_become(was: Group, now: Group, name: Name, terms: Terms) -> Bool {
+spec fn may_become(was: Group, now: Group, name: Name, terms: ReplanTerms) -> Bool {
   now.is_like(was) and not terms.holds(name, was) and now.departure >= terms.earliest
 }
 
 // The same, for the draft that it leaves.
-pub spec fn replans(next: Draft, draft: Draft, committed: Plan, terms: Terms) -> Bool {
+pub spec fn has_replanned_groups(
+  next: Draft,
+  draft: Draft,
+  committed: Plan,
+  terms: ReplanTerms,
+) -> Bool {
   opaque
   every after: Plan {
     if next.leads_to(committed, after) { is_replanned(after, draft, committed, terms) }
   }
 }
 
-// Whether each change that's new in `next` is recorded as a SHIFT's would be.
-pub spec fn only_shifts(next: Draft, draft: Draft, committed: Plan, seen: Seen) -> Bool {
-  identical(next.paths, draft.paths) and every name: Name {
-    before = draft.groups.by_name.get(name)
-    next.groups.by_name.get(name) == before
-      or (next.groups.by_name.get(name) is some(change)
-        and change.now != draft.groups.find(committed, name)
-        and change.combines(
-          before,
-          Change { basis: seen.groups.basis(name, committed), now: change.now },
-          committed.groups.row(name),
-        ))
-  }
-}
-
-pub fn replanned(draft: Draft, committed: Plan, seen: Seen, terms: Terms) -> Outcome {
-  claim if succeeds { replans(result.draft, draft, committed, terms) }
+pub fn replanned(draft: Draft, committed: Plan, seen: Seen, terms: ReplanTerms) -> Outcome {
+  claim if succeeds { has_replanned_groups(result.draft, draft, committed, terms) }
   claim if succeeds { only_shifts(result.draft, draft, committed, seen) }
-  claim if succeeds { identical(result.draft.slowdowns, draft.slowdowns) }
+  claim if succeeds { identical(result.draft.slow_records, draft.slow_records) }
 
   for name in terms.kept { _ = draft.groups.existing(committed, name) }
   groups = draft.all_groups(committed)
@@ -90,7 +80,7 @@ fn shifted_to(placed: Map<Name, Group>, draft: Draft, committed: Plan, seen: See
   }
 
   claim if succeeds { only_shifts(result.draft, draft, committed, seen) }
-  claim if succeeds { identical(result.draft.slowdowns, draft.slowdowns) }
+  claim if succeeds { identical(result.draft.slow_records, draft.slow_records) }
   claim if succeeds {
     every name: Name {
       result.draft.groups.find(committed, name)
@@ -123,7 +113,7 @@ fn shifted_to(placed: Map<Name, Group>, draft: Draft, committed: Plan, seen: See
 // ## Placing the groups
 
 // Whether the groups that have been placed so far keep the rules of `is_replanned`.
-spec fn keeps_terms(placement: Placement, groups: Map<Name, Group>, terms: Terms) -> Bool {
+spec fn keeps_terms(placement: Placement, groups: Map<Name, Group>, terms: ReplanTerms) -> Bool {
   placement.is_safe() and every name: Name {
     if placement.groups.get(name) is some(now) {
       groups.get(name) is some(was)
@@ -144,7 +134,11 @@ spec fn accounts_for(placement: Placement, rest: [Name], groups: Map<Name, Group
   }
 }
 
-fn place_all(groups: Map<Name, Group>, capacities: Map<Name, Capacity>, terms: Terms) -> Placement {
+fn place_all(
+  groups: Map<Name, Group>,
+  capacities: Map<Name, Capacity>,
+  terms: ReplanTerms,
+) -> Placement {
   claim if succeeds {
     keeps_terms(result, groups, terms) and accounts_for(result, [], groups)
   }
@@ -167,7 +161,11 @@ spec fn has_moved_none(placement: Placement, groups: Map<Name, Group>) -> Bool {
 }
 
 // Places the held groups. Returns the others in order of departure, and then of name.
-fn place_held(edit placement: Placement, groups: Map<Name, Group>, terms: Terms) -> List<Name> {
+fn place_held(
+  edit placement: Placement,
+  groups: Map<Name, Group>,
+  terms: ReplanTerms,
+) -> List<Name> {
   proved require has_moved_none(placement, groups)
   claim identical(placement.capacities, (old placement).capacities)
   claim if succeeds {
@@ -227,7 +225,7 @@ fn place_nearest(
   edit placement: Placement,
   groups: Map<Name, Group>,
   names: [Name],
-  terms: Terms,
+  terms: ReplanTerms,
 ) -> List<Name> {
   proved require keeps_terms(placement, groups, terms) and accounts_for(placement, names, groups)
   proved require every name in names {
@@ -261,9 +259,4 @@ fn place_nearest(
   }
 
   stuck
-}
-
-// A large plan takes a while, so other stewards go in between its groups.
-fn serve_others() {
-  if not tasks.yield_now() { fail Refusal.canceled }
 }

@@ -1,16 +1,17 @@
 // One steward's session. It reads the latest committed plan, with its own uncommitted changes on
 // top.
 import cores
+import ./bulk { only_shifts }
 import ./cursor { Cursor }
 import ./draft { Draft }
 import ./knowledge { Change }
 import ./plan { Plan }
 import ./protocol { Edit, Query, Request }
 import ./refusal { Refusal }
-import ./replan { Outcome, Terms, only_shifts, replanned, replans }
+import ./replan { Outcome, ReplanTerms, has_replanned_groups, replanned }
 import ./row { page }
 import ./seen { Seen, no_more_outside }
-import ./slowing { Slowing, notes, slowed, slows }
+import ./slow { SlowTerms, has_recorded_slow, has_slowed_groups, slowed }
 import ./state { State }
 import ./syntax
 import ./units { Name }
@@ -78,8 +79,8 @@ pub fn Session.respond<E>(
       } else {
         @is_held_back(old self)
       }
-      :slow(slowing) => if result.starts_with("OK ") {
-        @has_slowed(old self, slowing, committed)
+      :slow(terms) => if result.starts_with("OK ") {
+        @has_slowed(old self, terms, committed)
       } else {
         @is_held_back(old self)
       }
@@ -114,7 +115,7 @@ pub fn Session.respond<E>(
       :begin => @begin(committed)
       :change(change) => @stage(change, committed) catch refusal { @refuse_line(refusal) }
       :replan(terms) => @replan(terms, committed) catch refusal { @refuse_line(refusal) }
-      :slow(slowing) => @slow(slowing, committed) catch refusal { @refuse_line(refusal) }
+      :slow(terms) => @slow(terms, committed) catch refusal { @refuse_line(refusal) }
       :resume => @resume()
       :commit => @commit(commit)
       :rollback => @rollback()
@@ -222,16 +223,16 @@ fn Session.stage(edit self, change: Edit, committed: Plan) -> Text {
   "OK"
 }
 
-spec fn Session.has_replanned(self, earlier: Session, terms: Terms, committed: Plan) -> Bool {
+spec fn Session.has_replanned(self, earlier: Session, terms: ReplanTerms, committed: Plan) -> Bool {
   before = earlier.draft() else return false
   draft = @draft() else return false
   @may_commit() == earlier.may_commit()
-    and replans(draft, before, committed, terms)
-    and identical(draft.slowdowns, before.slowdowns)
+    and has_replanned_groups(draft, before, committed, terms)
+    and identical(draft.slow_records, before.slow_records)
     and only_shifts(draft, before, committed, earlier.seen)
 }
 
-fn Session.replan(edit self, terms: Terms, committed: Plan) -> Text {
+fn Session.replan(edit self, terms: ReplanTerms, committed: Plan) -> Text {
   claim if succeeds {
     result.starts_with("OK ") and @has_replanned(old self, terms, committed)
   }
@@ -249,18 +250,18 @@ fn Session.replan(edit self, terms: Terms, committed: Plan) -> Text {
   "OK {moved} WORST {worst}"
 }
 
-spec fn Session.has_slowed(self, earlier: Session, slowing: Slowing, committed: Plan) -> Bool {
+spec fn Session.has_slowed(self, earlier: Session, terms: SlowTerms, committed: Plan) -> Bool {
   before = earlier.draft() else return false
   draft = @draft() else return false
   @may_commit() == earlier.may_commit()
-    and slows(draft, before, committed, slowing)
-    and notes(draft, before, committed, slowing)
+    and has_slowed_groups(draft, before, committed, terms)
+    and has_recorded_slow(draft, before, committed, terms)
     and only_shifts(draft, before, committed, earlier.seen)
 }
 
-fn Session.slow(edit self, slowing: Slowing, committed: Plan) -> Text {
+fn Session.slow(edit self, terms: SlowTerms, committed: Plan) -> Text {
   claim if succeeds {
-    result.starts_with("OK ") and @has_slowed(old self, slowing, committed)
+    result.starts_with("OK ") and @has_slowed(old self, terms, committed)
   }
 
   claim if fails { identical(self, old self) }
@@ -270,7 +271,7 @@ fn Session.slow(edit self, slowing: Slowing, committed: Plan) -> Text {
   }
 
   edit transaction = @transaction else fail Refusal.no_transaction
-  (draft, count) = slowed(transaction.draft, committed, @seen, slowing)
+  (draft, count) = slowed(transaction.draft, committed, @seen, terms)
   proof no_more_outside(@seen, draft, @seen, transaction.draft)
   transaction.draft = draft
   "OK {count}"

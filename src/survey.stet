@@ -1,9 +1,8 @@
 // Searches some of a plan's paths for bottlenecks, one at a time, since there may be very many.
-import tasks
 import ./contributors { Visitor, are_contributors, are_exact, are_visitors, contributors, visitors }
 import ./crowding { Jam, is_jammed }
+import ./fairness { serve_others }
 import ./plan { Plan }
-import ./refusal { Refusal }
 import ./units { Capacity, Name }
 
 pub data Bottleneck { path: Name, jam: Jam, capacity: Capacity, contributors: List<Visitor> }
@@ -69,8 +68,7 @@ pub fn Survey.next(edit self) -> Bottleneck? {
   claim if succeeds and result is none { @is_complete() }
 
   loop {
-    // Each turn may read every group, so let other stewards go in between.
-    if not tasks.yield_now() { fail Refusal.canceled }
+    serve_others()  // Each turn may read every group.
     if edit @current is some(current) and current.jams_left.pop() is some(jam) {
       next = Bottleneck {
         path: current.path,

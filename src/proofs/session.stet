@@ -82,24 +82,24 @@ pub fn shown_path_is_not_lost(
 // path from that time on is one that the SLOW found there, and so slowed.
 pub fn slow_misses_no_group(
   edit session: Session,
-  slowing: Slowing,
+  terms: SlowTerms,
   line: Turn,
   later: [Turn],
   edit state: State,
 ) -> Bool {
-  proved require protocol.parse(line.line) returns :slow(asked) and asked == slowing
+  proved require protocol.parse(line.line) returns :slow(asked) and asked == terms
   claim if succeeds and result {
     (old session).draft() is some(before) and every name: Name {
-      if slowing.applies_to(state.plan.groups.row(name)) {
-        slowing.applies_to(before.groups.find(line.committed, name))
+      if terms.applies_to(state.plan.groups.row(name)) {
+        terms.applies_to(before.groups.find(line.committed, name))
       }
     }
   }
 
   if not session.respond(line.line, line.committed, _ => {}).starts_with("OK ") { return false }
-  spec noted = session.draft()?.slowdowns.last()
+  spec noted = session.draft()?.slow_records.last()
   for turn in later {
-    invariant noted is some(slowdown) and session.draft()?.slowdowns.has(slowdown) == true
+    invariant noted is some(record) and session.draft()?.slow_records.has(record) == true
 
     _ = session.take_turn_on(turn, edit state)
     if session.transaction is none { return false }

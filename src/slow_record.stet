@@ -4,9 +4,9 @@ import ./plan { Plan }
 import ./units { Name }
 
 // `earliest` is what followed FROM. A draft is often copied, so the names are shared.
-pub data Slowdown { path: Name, earliest: Minute, slowed: Frozen<Set<Name>> }
+pub data SlowRecord { path: Name, earliest: Minute, slowed: Frozen<Set<Name>> }
 
-pub spec fn Slowdown.misses(self, plan: Plan, name: Name) -> Bool {
+pub spec fn SlowRecord.misses(self, plan: Plan, name: Name) -> Bool {
   plan.groups.row(name) is some(group)
     and group.route.uses(@path)
     and group.departure >= @earliest
@@ -14,24 +14,24 @@ pub spec fn Slowdown.misses(self, plan: Plan, name: Name) -> Bool {
 }
 
 // Returns each group that any of them missed, in the order of their names.
-pub fn missed_in(plan: Plan, slowdowns: [Slowdown]) -> List<Name> {
+pub fn missed_by_any(plan: Plan, records: [SlowRecord]) -> List<Name> {
   claim every name: Name {
-    result.has(name) == any slowdown in slowdowns { slowdown.misses(plan, name) }
+    result.has(name) == any record in records { record.misses(plan, name) }
   }
 
   var missed = Set<Name>()
-  for i, slowdown in slowdowns {
+  for i, record in records {
     invariant every name: Name {
-      missed.has(name) == any earlier in slowdowns[..i] { earlier.misses(plan, name) }
+      missed.has(name) == any earlier in records[..i] { earlier.misses(plan, name) }
     }
 
-    missed.add_all(slowdown.missed_in(plan))
+    missed.add_all(record.missed_groups(plan))
   }
 
   missed.keys().sorted()
 }
 
-fn Slowdown.missed_in(self, plan: Plan) -> Set<Name> {
+fn SlowRecord.missed_groups(self, plan: Plan) -> Set<Name> {
   claim every name: Name { result.has(name) == @misses(plan, name) }
 
   rows = plan.groups_on(@path)

@@ -1,33 +1,39 @@
 // Allows more time on one path, for the groups that depart from some time on.
-import tasks
+import ./bulk { only_shifts }
 import ./draft { Draft }
+import ./fairness { serve_others }
 import ./group { Group }
 import ./knowledge { Change }
 import ./minute { Minute }
 import ./plan { Plan }
 import ./refusal { Refusal }
-import ./replan { only_shifts }
 import ./route { ExtraMinutes, max_stage_minutes }
 import ./seen { Seen }
-import ./slowdown { Slowdown }
+import ./slow_record { SlowRecord }
 import ./units { Name }
 
-// `earliest` is what follows FROM.
-pub data Slowing { path: Name, minutes: ExtraMinutes, earliest: Minute }
+// What a SLOW asks for. `earliest` is what follows FROM.
+pub data SlowTerms { path: Name, minutes: ExtraMinutes, earliest: Minute }
 
-fn Slowing.affects(self, group: Group) -> Bool {
+fn SlowTerms.affects(self, group: Group) -> Bool {
   group.departure >= @earliest and group.route.stages.any(stage => stage.is_on(@path, :either))
 }
 
 // **What a SLOW does.** `next` is the draft that it leaves.
-pub spec fn slows(next: Draft, draft: Draft, committed: Plan, slowing: Slowing) -> Bool {
+pub spec fn has_slowed_groups(
+  next: Draft,
+  draft: Draft,
+  committed: Plan,
+  terms: SlowTerms,
+) -> Bool {
   opaque
   identical(next.paths, draft.paths) and every name: Name {
-    slowing.turns(draft.groups.find(committed, name), next.groups.find(committed, name))
+    terms.changes_group_into(draft.groups.find(committed, name), next.groups.find(committed, name))
   }
 }
 
-spec fn Slowing.turns(self, before: Group?, after: Group?) -> Bool {
+// Whether `after` is what the SLOW makes of one group.
+spec fn SlowTerms.changes_group_into(self, before: Group?, after: Group?) -> Bool {
   match (before, after) {
     (some(was), some(now)) if was.departure >= @earliest => now.size == was.size
       and now.departure == was.departure
@@ -39,47 +45,52 @@ spec fn Slowing.turns(self, before: Group?, after: Group?) -> Bool {
 
 // Whether `next` remembers the earlier SLOWs, and then this one with just the groups that it
 // slowed.
-pub spec fn notes(next: Draft, draft: Draft, committed: Plan, slowing: Slowing) -> Bool {
-  next.slowdowns.last() is some(noted)
-    and identical(next.slowdowns, draft.slowdowns + [noted])
-    and noted.path == slowing.path
-    and noted.earliest == slowing.earliest
+pub spec fn has_recorded_slow(
+  next: Draft,
+  draft: Draft,
+  committed: Plan,
+  terms: SlowTerms,
+) -> Bool {
+  next.slow_records.last() is some(record)
+    and identical(next.slow_records, draft.slow_records + [record])
+    and record.path == terms.path
+    and record.earliest == terms.earliest
     and every name: Name {
-      noted.slowed.has(name) == slowing.applies_to(draft.groups.find(committed, name))
+      record.slowed.has(name) == terms.applies_to(draft.groups.find(committed, name))
     }
 }
 
-pub spec fn Slowing.applies_to(self, row: Group?) -> Bool {
+pub spec fn SlowTerms.applies_to(self, row: Group?) -> Bool {
   row is some(group) and group.route.uses(@path) and group.departure >= @earliest
 }
 
 // Returns the draft with the slowed groups, and how many there were.
-pub fn slowed(draft: Draft, committed: Plan, seen: Seen, slowing: Slowing) -> (Draft, Int) {
-  claim if succeeds { slows(result.0, draft, committed, slowing) }
+pub fn slowed(draft: Draft, committed: Plan, seen: Seen, terms: SlowTerms) -> (Draft, Int) {
+  claim if succeeds { has_slowed_groups(result.0, draft, committed, terms) }
   claim if succeeds { only_shifts(result.0, draft, committed, seen) }
-  claim if succeeds { notes(result.0, draft, committed, slowing) }
+  claim if succeeds { has_recorded_slow(result.0, draft, committed, terms) }
 
-  _ = draft.paths.existing(committed, slowing.path)
+  _ = draft.paths.existing(committed, terms.path)
   var next = copy draft, names = Set<Name>(), late = List<Name>()
   groups = draft.all_groups(committed)
   for name, was in groups {
     invariant if late.is_empty() { only_shifts(next, draft, committed, seen) }
     invariant every each: Name {
       if groups.has(each) and not _rest.has(each) {
-        not late.is_empty() or slowing.turns(groups.get(each), next.groups.find(committed, each))
+        not late.is_empty()
+          or terms.changes_group_into(groups.get(each), next.groups.find(committed, each))
       } else {
         next.groups.by_name.get(each) == draft.groups.by_name.get(each)
       }
     }
 
     invariant every each: Name {
-      names.has(each) == (not _rest.has(each) and slowing.applies_to(groups.get(each)))
+      names.has(each) == (not _rest.has(each) and terms.applies_to(groups.get(each)))
     }
 
-    // A large plan takes a while, so other stewards go in between its groups.
-    if not tasks.yield_now() { fail Refusal.canceled }
-    if not slowing.affects(was) { continue }
-    route = was.route.slowed(slowing.path, slowing.minutes)
+    serve_others()
+    if not terms.affects(was) { continue }
+    route = was.route.slowed(terms.path, terms.minutes)
       else fail Refusal.full(max_stage_minutes, "minutes in a leg")
     now = was.walking(route)
 
@@ -93,11 +104,11 @@ pub fn slowed(draft: Draft, committed: Plan, seen: Seen, slowing: Slowing) -> (D
     names.add(name)
   }
 
-  if not late.is_empty() { fail Refusal.late(late.sorted()) }
+  if not late.is_empty() { fail Refusal.window_for(late.sorted()) }
   count = names.size
-  next.note_slowdown(Slowdown {
-    path: slowing.path,
-    earliest: slowing.earliest,
+  next.record_slow(SlowRecord {
+    path: terms.path,
+    earliest: terms.earliest,
     slowed: Frozen.of(names),
   })
 
