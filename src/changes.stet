@@ -118,13 +118,17 @@ pub spec fn Changes.are_those_of<T: Kind>(self, before: Changes<T>) -> Bool {
 }
 
 // A change that was in conflict stays so, even if the other steward takes theirs back.
-pub fn Changes.make_stale<T: Kind>(edit self, names: [Name]) {
+pub spec fn Changes.follows_conflict<T: Kind>(self, before: Changes<T>, names: [Name]) -> Bool {
+  every name: Name {
+    was = before.by_name.get(name)
+    @by_name.get(name) == if names.has(name) { was?.as_stale() } else { was }
+  }
+}
+
+pub fn Changes.note_conflict<T: Kind>(edit self, names: [Name]) {
   claim every name in names { @by_name.has(name) }
   claim @by_name.size == (old @by_name).size
-  claim every name: Name {
-    before = (old @by_name).get(name)
-    @by_name.get(name) == if names.has(name) { before?.as_stale() } else { before }
-  }
+  claim @follows_conflict(old self, names)
 
   for name in names { @by_name[name].basis = :stale }
 }

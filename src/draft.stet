@@ -18,14 +18,6 @@ pub fn Draft.new() -> Draft { Draft {} }
 
 pub fn Draft.size(self) -> Int { @paths.by_name.size + @groups.by_name.size }
 
-pub spec fn Draft.differs_only_in_paths(self, before: Draft) -> Bool {
-  identical(@groups, before.groups) and identical(@slow_records, before.slow_records)
-}
-
-pub spec fn Draft.differs_only_in_groups(self, before: Draft) -> Bool {
-  identical(@paths, before.paths) and identical(@slow_records, before.slow_records)
-}
-
 // ## Reading through the draft
 
 // These two are much quicker than `applied_to` for a large draft, since they build no index.
@@ -116,9 +108,39 @@ pub spec fn Draft.has_changes_of(self, before: Draft) -> Bool {
     and identical(@slow_records, before.slow_records)
 }
 
+pub spec fn Draft.follows_conflict(self, before: Draft, conflicts: Conflicts) -> Bool {
+  @paths.follows_conflict(before.paths, conflicts.paths)
+    and @groups.follows_conflict(before.groups, conflicts.groups)
+}
+
 pub fn Draft.note_conflicts(edit self, conflicts: Conflicts) {
-  @paths.make_stale(conflicts.paths)
-  @groups.make_stale(conflicts.groups)
+  @paths.note_conflict(conflicts.paths)
+  @groups.note_conflict(conflicts.groups)
+}
+
+// ## Making changes
+
+// Whether this is `before` with one more change to a path, and nothing else.
+pub spec fn Draft.changes_path(
+  self,
+  before: Draft,
+  committed: Plan,
+  name: Name,
+  next: Change<Capacity>,
+) -> Bool {
+  @paths.adds(before.paths, committed, name, next)
+    and identical(self, Draft { ..before, paths: @paths })
+}
+
+pub spec fn Draft.changes_group(
+  self,
+  before: Draft,
+  committed: Plan,
+  name: Name,
+  next: Change<Group>,
+) -> Bool {
+  @groups.adds(before.groups, committed, name, next)
+    and identical(self, Draft { ..before, groups: @groups })
 }
 
 pub fn Draft.record_slow(edit self, take record: SlowRecord) { @slow_records.push(record) }
@@ -141,8 +163,7 @@ pub spec fn Draft.moves(
     and moved.size == group.size
     and moved.windows == group.windows
     and moved.route == group.route
-    and @groups.adds(before.groups, committed, name, Change { basis: seen, now: moved })
-    and @differs_only_in_groups(before)
+    and @changes_group(before, committed, name, Change { basis: seen, now: moved })
 }
 
 pub spec fn Draft.shifts(

@@ -14,15 +14,7 @@ const max_fetch_count = 1_000
 
 pub type FetchCount = Int where 1 <= it <= max_fetch_count
 
-pub type Request =
-  | begin
-  | change(Edit)
-  | replan(ReplanTerms)
-  | slow(SlowTerms)
-  | resume
-  | commit
-  | rollback
-  | query(Query)
+pub type Request = begin | change(Edit) | resume | commit | rollback | query(Query)
 
 pub type Edit =
   | set_path(Name, Capacity)
@@ -31,6 +23,8 @@ pub type Edit =
   | drop_group(Name)
   | move(Name, Minute)
   | shift(Name, minutes: Int)
+  | replan(ReplanTerms)
+  | slow(SlowTerms)
 
 pub type Query =
   | show_path(Name)
@@ -63,8 +57,8 @@ pub fn parse(line: [u8]) -> Request {
     ["DROP", "GROUP", name] => :change(:drop_group(parse_name(name)))
     ["MOVE", name, time] => :change(:move(parse_name(name), parse_time(time)))
     ["SHIFT", name, minutes] => :change(:shift(parse_name(name), parse_shift(minutes)))
-    ["REPLAN", ..] => :replan(parse_replan_terms(words[1..]))
-    ["SLOW", ..] => :slow(parse_slow_terms(words[1..]))
+    ["REPLAN", ..] => :change(:replan(parse_replan_terms(words[1..])))
+    ["SLOW", ..] => :change(:slow(parse_slow_terms(words[1..])))
     ["SHOW", "GROUP", name] => :query(:show_group(parse_name(name)))
     ["DECLARE", name, ..] => :query(:declare(parse_name(name), parse_subject(words[2..])))
     ["FETCH", name, count] => :query(:fetch(parse_name(name), parse_fetch_count(count)))

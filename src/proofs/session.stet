@@ -87,7 +87,7 @@ pub fn slow_misses_no_group(
   later: [Turn],
   edit state: State,
 ) -> Bool {
-  proved require protocol.parse(line.line) returns :slow(asked) and asked == terms
+  proved require protocol.parse(line.line) returns :change(:slow(asked)) and asked == terms
   claim if succeeds and result {
     (old session).draft() is some(before) and every name: Name {
       if terms.applies_to(state.plan.groups.row(name)) {
