@@ -1,9 +1,9 @@
-// What a cursor gives, and how it's written.
+// What a cursor or a SHOW gives, and how it's written.
 import ./alternatives { Alternative }
 import ./crowding { Jam }
 import ./difference { Difference }
-import ./knowledge { Sight }
 import ./group { Group }
+import ./knowledge { Sight }
 import ./minute { Minute }
 import ./occupancy { Count }
 import ./syntax
@@ -25,9 +25,8 @@ pub fn page(rows: [Row]) -> Text {
 
 fn Row.line(self) -> Text {
   match self {
-    :path(name, capacity, _) | :difference(:set_path(name, capacity)) => "PATH {name} {capacity}"
-    :group(name, group, _) | :difference(:set_group(name, group)) =>
-      "GROUP {name} {syntax.group_text(group)}"
+    :path(name, capacity, _) | :difference(:set_path(name, capacity)) => path_line(name, capacity)
+    :group(name, group, _) | :difference(:set_group(name, group)) => group_line(name, group)
     :minute(now, Count { out, back, total }, capacity) =>
       "MINUTE {minute.text(now)} OUT {out} BACK {back} TOTAL {total} CAPACITY {capacity}"
     :bottleneck(path, jam, capacity) => "BOTTLENECK {syntax.jam_text(path, jam, capacity)}"
@@ -41,6 +40,10 @@ fn Row.line(self) -> Text {
       "MOVED {name} FROM {minute.text(was)} TO {minute.text(now)} SHIFT {signed(now - was)}"
   }
 }
+
+pub fn path_line(name: Name, capacity: Capacity) -> Text { "PATH {name} {capacity}" }
+
+pub fn group_line(name: Name, group: Group) -> Text { "GROUP {name} {syntax.group_text(group)}" }
 
 fn signed(minutes: Int) -> Text {
   if minutes > 0 { "+{minutes}" } else { "{minutes}" }

@@ -4,11 +4,14 @@ import ./draft { Draft }
 import ./group { Group }
 import ./kind { Kind }
 import ./memories { Memories }
-import ./refusal { Conflicts }
+import ./refusal { Conflicts, Refusal }
 import ./row { Row }
 import ./units { Capacity, Name }
 
 part proofs/seen
+
+const max_seen = 250_000  // enough for four of the largest plans, with no name in common
+pub const too_many_names = Refusal.full(max_seen, "names seen by a session")
 
 pub data Seen {
   paths: Memories<Capacity> = Memories {},
@@ -17,6 +20,8 @@ pub data Seen {
 }
 
 pub fn Seen.size(self) -> Int { @paths.by_name.size + @groups.by_name.size }
+
+pub fn Seen.is_full(self) -> Bool { @size() >= max_seen }
 
 pub spec fn Seen.has_forgotten_nothing(self, earlier: Seen) -> Bool {
   @paths.has_forgotten_nothing(earlier.paths) and @groups.has_forgotten_nothing(earlier.groups)

@@ -1,36 +1,26 @@
-// One steward's session. It reads the latest committed plan, with its own uncommitted changes on
-// top.
-import cores
-import ./cursor { Cursor }
+// One steward's session, which runs each of their lines in turn.
+import ./cursors { Cursors }
 import ./draft { Draft }
 import ./plan { Plan }
 import ./protocol { Edit, Query, Request }
+import ./queries { answer, is_noted }
 import ./refusal { Refusal }
-import ./row { page }
-import ./seen { Seen }
+import ./seen { Seen, too_many_names }
 import ./slow { SlowTerms }
 import ./state { State }
-import ./syntax
 import ./transaction { Transaction }
 import ./units { Name }
 
 part proofs/session, proofs/looks
 
-const max_cursors = 16
-const max_seen = 250_000  // four of the largest plans, with no name in common
-const too_many_names = Refusal.full(max_seen, "names seen by a session")
-
 pub type Session {
   transaction: Transaction? = none,
-  cursors: Map<Name, OpenCursor> = Map(),
+  cursors: Cursors = Cursors(),
   seen: Seen = Seen {},
 }
   // One FETCH may pass the limit, and so may the transaction that's open by then.
   claim @seen.size() <= 251_000 + 120_000
   claim if @transaction is some(transaction) { @seen.size_outside(transaction.draft) <= 251_000 }
-
-// `conflict_count` is the session's when the cursor was declared.
-type OpenCursor { cursor: Cursor, conflict_count: Int }
 
 pub fn Session.new() -> Session { Session {} }
 
@@ -82,7 +72,7 @@ pub fn Session.respond<E>(
   // Only a query or a commit changes what the steward has seen.
   claim if protocol.parse(line) returns request {
     match request {
-      :query(query) => @has_noted(old self, query, committed)
+      :query(query) => is_noted(query, @seen, old @seen, old @transaction, committed)
       :commit => true
       :begin | :change(_) | :resume | :rollback => identical(@seen, old @seen)
     }
@@ -100,7 +90,7 @@ pub fn Session.respond<E>(
       :resume => @resume()
       :commit => @commit(save)
       :rollback => @rollback()
-      :query(query) => @answer(query, committed)
+      :query(query) => answer(query, committed, @transaction, edit @cursors, edit @seen)
     }
   } catch Refusal(refusal) {
     refusal.reply()
@@ -126,7 +116,7 @@ spec fn Session.has_just_begun(self, committed: Plan) -> Bool {
 }
 
 fn Session.begin(edit self, committed: Plan) -> Text {
-  if @has_seen_too_much() { return @refuse_line(too_many_names) }
+  if @seen.is_full() { return @refuse_line(too_many_names) }
   if @transaction is not none { return @refuse_line(:in_transaction) }
   @transaction = Transaction(copy committed)
   "OK"
@@ -162,93 +152,4 @@ fn Session.rollback(edit self) -> Text {
   if @transaction is none { fail Refusal.no_transaction }
   @transaction = none
   "OK"
-}
-
-// ## Reading
-
-fn Session.has_seen_too_much(self) -> Bool { @seen.size() >= max_seen }
-
-// Whether a SHOW's row is remembered, and the steward is taken to know the others just as before.
-// This says nothing of a FETCH.
-spec fn Session.has_noted(self, earlier: Session, query: Query, committed: Plan) -> Bool {
-  if earlier.has_seen_too_much() { return identical(@seen, earlier.seen) }
-  draft = earlier.draft() else Draft()
-  unseen = earlier.transaction?.at_begin else committed
-  query is :fetch(_, _)
-    or (@seen.paths.follows_query(
-      earlier.seen.paths,
-      name => if query == :show_path(name) { draft.paths.sight(committed, name) } else { none },
-      @seen.conflict_count,
-      unseen,
-    )
-      and @seen.groups.follows_query(
-        earlier.seen.groups,
-        name => if query == :show_group(name) { draft.groups.sight(committed, name) } else { none },
-        @seen.conflict_count,
-        unseen,
-      ))
-}
-
-fn Session.answer(edit self, query: Query, committed: Plan) -> Text {
-  claim identical(@transaction, old @transaction)
-  claim @has_noted(old self, query, committed)
-  claim if (old self).has_seen_too_much() and query is not :close(_) { fails }
-  claim @seen.has_forgotten_nothing(old @seen)
-
-  // A new cursor is about the committed plan, with this session's own changes. A proof can't
-  // follow it out of `cores.compute`, so keeping it under its name is only tested.
-  claim before Cursor.new(subject, draft, plan) {
-    query is :declare(_, asked)
-      and subject == asked
-      and identical(draft, (old self).draft() else Draft())
-      and identical(plan, committed)
-  }
-
-  // A FETCH replies with the rows that the named cursor goes on to give.
-  claim if succeeds and query is :fetch(name, count) {
-    (old @cursors).get(name) is some(before)
-      and @cursors.get(name) is some(after)
-      and any page(rows) returned text {
-        result == text and after.cursor.has_fetched(before.cursor, rows, count)
-      }
-  }
-
-  if @has_seen_too_much() and query is not :close(_) { fail too_many_names }
-
-  unchanged = Draft()
-  draft = if @transaction is some(transaction) { transaction.draft } else { unchanged }
-  match query {
-    :show_path(name) => {
-      @seen.paths.note_sight(name, draft.paths.sight(committed, name), @seen.conflict_count)
-      "OK PATH {name} {draft.paths.existing(committed, name)}"
-    }
-    :show_group(name) => {
-      @seen.groups.note_sight(name, draft.groups.sight(committed, name), @seen.conflict_count)
-      "OK GROUP {name} {syntax.group_text(draft.groups.existing(committed, name))}"
-    }
-    :declare(name, subject) => {
-      if not @cursors.has(name) and @cursors.size >= max_cursors {
-        fail Refusal.full(max_cursors, "cursors")
-      }
-
-      // In a large plan this takes a while, and other stewards are served meanwhile.
-      cursor = cores.compute(() => Cursor(subject, draft, committed)) else fail Refusal.canceled
-      @cursors[name] = OpenCursor { cursor, conflict_count: @seen.conflict_count }
-      if subject is :alternatives(group) {
-        @seen.groups.note_alternatives(group, @transaction?.at_begin else committed)
-      }
-
-      "OK"
-    }
-    :fetch(name, count) => {
-      edit open = @cursors.get(name) else fail Refusal.missing("cursor", name)
-      rows = open.cursor.fetch(count)
-      for row in rows { @seen.note_row(row, open.conflict_count) }
-      page(rows)
-    }
-    :close(name) => {
-      _ = @cursors.swap_remove(name) else fail Refusal.missing("cursor", name)
-      "OK"
-    }
-  }
 }

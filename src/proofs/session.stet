@@ -24,7 +24,7 @@ pub fn shown_group_is_not_lost(
   edit state: State,
 ) {
   proved require protocol.parse(look.line) returns request and request == :query(:show_group(name))
-  proved require not session.has_seen_too_much()  // Or else nothing is shown.
+  proved require not session.seen.is_full()  // Or else nothing is shown.
   proved require every turn in later { not turn.may_inform(:show_group(name)) }
   spec own = (old session).draft()?.groups.by_name.get(name)
   spec shown = own?.basis else :row(look.committed.groups.row(name))
@@ -55,7 +55,7 @@ pub fn shown_path_is_not_lost(
   edit state: State,
 ) {
   proved require protocol.parse(look.line) returns request and request == :query(:show_path(name))
-  proved require not session.has_seen_too_much()  // Or else nothing is shown.
+  proved require not session.seen.is_full()  // Or else nothing is shown.
   proved require every turn in later { not turn.may_inform(:show_path(name)) }
   spec own = (old session).draft()?.paths.by_name.get(name)
   spec shown = own?.basis else :row(look.committed.paths.row(name))
