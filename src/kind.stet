@@ -2,12 +2,13 @@
 // alike, so that code is written for any Kind. A path and a group of one name are separate rows.
 import ./group { Group }
 import ./plan { Plan, max_groups, max_paths }
+import ./stated
 import ./units { Capacity, Name }
 
 pub trait Kind: Equal + Copy + Owned {
   const noun: Str
-  const max_rows: Int  // in a plan
-  spec stated_max_changes() -> Int
+  const max_rows: Int               // in a plan
+  spec stated_max_changes() -> Int  // in a transaction
   in_plan(plan: Plan, name: Name) -> Self? uses nothing
 }
 
@@ -15,13 +16,13 @@ pub trait Kind: Equal + Copy + Owned {
 pub Capacity is Kind {
   noun = "path"
   max_rows = max_paths
-  spec fn stated_max_changes() -> Int { 20_000 }
+  spec fn stated_max_changes() -> Int { stated.paths_in_transaction }
   fn in_plan(plan: Plan, name: Name) -> Capacity? { plan.paths.get(name) }
 }
 
 pub Group is Kind {
   noun = "group"
   max_rows = max_groups
-  spec fn stated_max_changes() -> Int { 100_000 }
+  spec fn stated_max_changes() -> Int { stated.groups_in_transaction }
   fn in_plan(plan: Plan, name: Name) -> Group? { plan.groups.get(name) }
 }

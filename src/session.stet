@@ -8,6 +8,7 @@ import ./refusal { Refusal }
 import ./seen { Seen, too_many_names }
 import ./slow { SlowTerms }
 import ./state { State }
+import ./stated
 import ./transaction { Transaction }
 import ./units { Name }
 
@@ -18,9 +19,10 @@ pub type Session {
   cursors: Cursors = Cursors(),
   seen: Seen = Seen {},
 }
-  // One FETCH may pass the limit, and so may the transaction that's open by then.
-  claim @seen.size() <= 251_000 + 120_000
-  claim if @transaction is some(transaction) { @seen.size_outside(transaction.draft) <= 251_000 }
+  claim @seen.size() <= stated.names_remembered
+  claim if @transaction is some(transaction) {
+    @seen.size_outside(transaction.draft) <= stated.names_after_last_fetch
+  }
 
 pub fn Session.new() -> Session { Session {} }
 
@@ -48,7 +50,7 @@ pub fn Session.respond<E>(
   claim if protocol.parse(line) fails _ { @is_held_back(old self) }
   claim if succeeds and protocol.parse(line) returns request {
     match request {
-      :begin => if (old self).draft() is none and (old @seen).size() < 250_000 {
+      :begin => if (old self).draft() is none and (old @seen).size() < stated.names_seen {
         @has_just_begun(committed)
       } else {
         @is_held_back(old self)
