@@ -50,6 +50,9 @@ pub spec fn Cursors.has_fetched(
 
 // Returns the cursor's next rows, and notes that the steward has seen them.
 pub fn Cursors.fetch(edit self, name: Name, count: FetchCount, edit seen: Seen) -> List<Row> {
+  claim if succeeds { @has_fetched(old self, name, result, count) }
+  claim seen.size() <= (old seen).size() + count and seen.has_forgotten_nothing(old seen)
+
   edit open = @by_name.get(name) else fail Refusal.missing("cursor", name)
   rows = open.cursor.fetch(count)
   for row in rows { seen.note_row(row, open.conflict_count) }

@@ -7,6 +7,7 @@ import ./plan { Plan }
 import ./protocol { Query }
 import ./row { group_line, page, path_line }
 import ./seen { Seen, too_many_names }
+import ./stated
 import ./transaction { Transaction }
 
 // Whether a SHOW's row is remembered, and the steward is taken to know the others just as before.
@@ -46,6 +47,7 @@ pub fn answer(
   claim is_noted(query, seen, old seen, transaction, committed)
   claim if (old seen).is_full() and query is not :close(_) { fails }
   claim seen.has_forgotten_nothing(old seen)
+  claim (old seen).is_full() or seen.size() <= stated.names_after_last_fetch
 
   // A new cursor is about the committed plan, with this session's own changes. A proof can't
   // follow it out of `cores.compute`, so keeping it under its name is only tested.

@@ -1,18 +1,20 @@
 // One steward's session, which runs each of their lines in turn.
 import ./cursors { Cursors }
 import ./draft { Draft }
+import ./group { Group }
+import ./knowledge { Basis, Change, Look, Memory, Sight }
 import ./plan { Plan }
 import ./protocol { Edit, Query, Request }
 import ./queries { answer, is_noted }
-import ./refusal { Refusal }
+import ./refusal { Conflicts, Refusal }
 import ./seen { Seen, too_many_names }
 import ./slow { SlowTerms }
 import ./state { State }
 import ./stated
 import ./transaction { Transaction }
-import ./units { Name }
+import ./units { Capacity, Name }
 
-part proofs/session, proofs/looks
+part proofs/turns, proofs/rows, proofs/looks, proofs/slow
 
 pub type Session {
   transaction: Transaction? = none,
@@ -131,6 +133,13 @@ spec fn Session.has_staged(self, earlier: Session, change: Edit, committed: Plan
 }
 
 fn Session.stage(edit self, change: Edit, committed: Plan) -> Text {
+  claim if succeeds {
+    result.starts_with("OK") and @has_staged(old self, change, committed)
+  }
+
+  claim if fails { identical(self, old self) }
+  claim identical(@seen, old @seen)
+
   edit transaction = @transaction else fail Refusal.no_transaction
   transaction.stage(change, committed, @seen)
 }
@@ -143,6 +152,9 @@ fn Session.resume(edit self) -> Text {
 
 // If the commit is refused, the transaction stays open, so that the steward can mend it.
 fn Session.commit<E>(edit self, save: fn(Draft) fails Refusal | E) -> Text {
+  claim if succeeds { @transaction is none } else { @has_transaction_of(old self) }
+  claim @seen.has_forgotten_nothing(old @seen)
+
   edit transaction = @transaction else fail Refusal.no_transaction
   transaction.commit(edit @seen, save)
   reply = "OK {transaction.draft.size()}"
