@@ -6,44 +6,15 @@ import server/scenarios {
   write_bytes_until,
 }
 import ./office {
-  at, far_route, group_line, near_route, queue_line, queue_plan, short_trip, slow_line,
+  at, far_route, group_line, moved_a, near_route, queue_line, short_trip, slow_line, slowed_line,
 }
 import ./plan { max_groups }
+import ./scene {
+  attempt, attempt_on_new_connection, commit_sample, departures, expect_rows, expect_shown, replan,
+  send, sign_in, slow, start_over, with_queue, with_server,
+}
 
 with scenarios
-
-fn with_server(scenario: fn()) {
-  scenarios.run(
-    main,
-    settings: [
-      "--listen",
-      "127.0.0.1:8090",
-      "STEWARDS=amina:token-of-amina-0123,bilal:token-of-bilal-0123",
-    ],
-    scenario,
-  )
-}
-
-// Sends lines on the named connection, which stays open. Returns the replies, if there were any.
-fn send(connection: Str, lines: Str) -> Text {
-  count = lines.lines().size
-  replies = write_bytes_until(
-    connection,
-    "{lines}\n",
-    10s,
-    so_far => count_replies(so_far.bytes()) == count,
-  )
-  replies.bytes().utf8_lossy().trim_end()
-}
-
-fn count_replies(received: [u8]) -> Int {
-  (whole_lines, some(_)) = received.cut_last('\n') else return 0
-  whole_lines.split('\n').list().count(line => line.starts_with("OK") or line.starts_with("ERR"))
-}
-
-fn sign_in(connection: Str, steward: Str = "amina") {
-  expect send(connection, "AUTH token-of-{steward}-0123") == "OK {steward}"
-}
 
 test "a commit survives a power failure, and an open transaction doesn't" {
   with_server(() => {
@@ -228,28 +199,6 @@ test "whatever the token, its steward can sign in, or else the server says why i
 }
 
 // ## Rescheduling, with races and failures
-
-// Commits the plan of `sample_office`, and leaves the connection open.
-fn commit_sample(connection: Str) {
-  sign_in(connection)
-  lines = [
-    "BEGIN\nPATH road 1000\nPATH tunnel 1000\nPATH bridge 500",
-    group_line("near", 300, "06:00", near_route),
-    group_line("far", 250, "06:30", far_route),
-    "COMMIT",
-  ]
-  expect send(connection, lines.join("\n")).ends_with("OK 5")
-}
-
-// Returns the committed departures of near and far. They come from one cursor, since a commit could
-// be saved between two SHOWs.
-fn departures() -> List<Text> {
-  sign_in("reader")
-  lines = send("reader", "DECLARE all GROUPS\nFETCH all 2").lines()
-  close("reader")
-  ["OK", far, near, "OK 2"] = lines else panic("there aren't two groups")
-  [near, far].map(line => copy line.words().list()[4].trim_prefix(at("")))
-}
 
 test "whatever fails, a rescheduling is whole or absent, and whole if it was confirmed" {
   with_server(() => {
@@ -462,25 +411,6 @@ test "a cursor's view of the plan is neither changed by a later commit nor saved
 
 // ## Looks and conflicts
 
-// Sends the lines as a transaction, which is rolled back if it's refused. Returns COMMIT's reply.
-fn attempt(connection: Str, lines: Str) -> Text {
-  replies = send(connection, "BEGIN\n{lines}\nCOMMIT").lines()
-  reply = replies[replies.size - 1]
-  if reply.starts_with("ERR") { expect send(connection, "ROLLBACK") == "OK" }
-  reply
-}
-
-fn attempt_on_new_connection(lines: Str) -> Text {
-  sign_in("new")
-  reply = attempt("new", lines)
-  close("new")
-  reply
-}
-
-fn expect_group(name: Str, size: Int, departure: Str) {
-  expect send("reader", "SHOW GROUP {name}") == "OK {short_trip(name, size, departure)}"
-}
-
 test "no steward loses a group or a move that they haven't seen" {
   with_server(() => {
     for steward in ["amina", "bilal"] { sign_in(steward, steward) }
@@ -491,7 +421,7 @@ test "no steward loses a group or a move that they haven't seen" {
     for size in [10, 11] { expect attempt("amina", short_trip("a", size)) == "OK 1" }
     expect attempt("bilal", "SHIFT a +60") == "OK 1"
     expect attempt("amina", short_trip("a", 12)) == "ERR conflict group a"
-    expect_group("a", 11, "07:00")
+    expect_shown("reader", [short_trip("a", 11, "07:00")])
 
     // Trying again needs a look.
     expect attempt("amina", short_trip("a", 12)) == "ERR conflict group a"
@@ -499,14 +429,14 @@ test "no steward loses a group or a move that they haven't seen" {
     expect attempt("amina", "SHIFT a +5") == "ERR conflict group a"
     _ = send("amina", "SHOW GROUP a")
     for steward in ["amina", "bilal"] { expect attempt(steward, "SHIFT a +5") == "OK 1" }
-    expect_group("a", 11, "07:10")
+    expect_shown("reader", [short_trip("a", 11, "07:10")])
 
     // A group is added after the listing.
     expect send("amina", "DECLARE c GROUPS\nFETCH c 1000").ends_with("OK 1")
     expect attempt("bilal", short_trip("b", 300)) == "OK 1"
     small = short_trip("b", 20)
     expect attempt("amina", small) == "ERR conflict group b"
-    expect_group("b", 300, "06:00")
+    expect_shown("reader", [short_trip("b", 300, "06:00")])
 
     // Lines come from a file.
     expect attempt_on_new_connection(short_trip("b", 300)) == "OK 1"
@@ -560,39 +490,11 @@ test "when many stewards add a group of one name at once, and try again, just on
     expect replies.count(reply => reply == "ERR conflict group a") == 3
     winner = replies.find("OK 1") else panic("no group was confirmed")
     sign_in("reader")
-    expect_group("a", 10 + winner, "06:00")
+    expect_shown("reader", [short_trip("a", 10 + winner, "06:00")])
   })
 }
 
 // ## Replanning
-
-fn with_queue(scenario: fn()) {
-  with_server(() => {
-    for steward in ["amina", "bilal"] { sign_in(steward, steward) }
-    expect attempt("amina", queue_plan().join("\n")) == "OK 6"
-    scenario()
-  })
-}
-
-// Rolls back any open transaction, and begins another with these lines.
-fn start_over(lines: [Text], connection: Str = "amina") {
-  _ = send(connection, "ROLLBACK")
-  expect send(connection, "BEGIN") == "OK"
-  for line in lines { expect send(connection, line) == "OK" }
-}
-
-fn replan(terms: Str, connection: Str = "amina") -> Text {
-  send(connection, "REPLAN FROM {at(terms)}")
-}
-
-fn expect_rows(subject: Str, rows: [Text]) {
-  expect send("amina", "DECLARE c {subject}") == "OK"
-  expect send("amina", "FETCH c 9") == (rows + ["OK {rows.size}"]).join("\n")
-}
-
-fn moved_a(departure: Str, shift: Str) -> Text {
-  "MOVED a FROM {at("06:00")} TO {at(departure)} SHIFT {shift}"
-}
 
 test "a replan moves the groups that don't fit, and only its steward sees that" {
   with_queue(() => {
@@ -698,21 +600,6 @@ test "of two replans at once that take the same room, one is committed and the o
 }
 
 // ## Slow walking
-
-fn slow(path_and_minutes: Str, earliest: Str, connection: Str = "amina") -> Text {
-  send(connection, slow_line(path_and_minutes, earliest))
-}
-
-// Returns a group of the queue, with these slowest times on its two paths.
-fn slowed_line(name: Str, departure: Str, p: Int = 10, q: Int = 10) -> Text {
-  group_line(name, 100, departure, "OUT p:8-{p} STAY 0-0 BACK q:10-{q}")
-}
-
-fn expect_shown(connection: Str, lines: [Text]) {
-  for line in lines {
-    expect send(connection, "SHOW GROUP {line.words().list()[1]}") == "OK {line}"
-  }
-}
 
 test "each SLOW adds again, and only its steward sees that" {
   with_queue(() => {

@@ -99,6 +99,16 @@ pub fn queue_line(name: Str, departure: Str) -> Text {
   group_line(name, 100, departure, "OUT p:8-10 STAY 0-0 BACK q:10-10")
 }
 
+// Returns a group of the queue, with these slowest times on its two paths.
+pub fn slowed_line(name: Str, departure: Str, p: Int = 10, q: Int = 10) -> Text {
+  group_line(name, 100, departure, "OUT p:8-{p} STAY 0-0 BACK q:10-{q}")
+}
+
+// Returns the row of CHANGES for a move of group a.
+pub fn moved_a(departure: Str, shift: Str) -> Text {
+  "MOVED a FROM {at("06:00")} TO {at(departure)} SHIFT {shift}"
+}
+
 pub fn queue_plan() -> List<Text> {
   groups = [("a", "06:00"), ("b", "06:10"), ("c", "06:20"), ("d", "06:30")]
   ["PATH p 100", "PATH q 1000"] + groups.map(((name, departure)) => queue_line(name, departure))
