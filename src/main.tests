@@ -11,7 +11,7 @@ import ./office {
 import ./plan { max_groups }
 import ./scene {
   attempt, attempt_on_new_connection, commit_sample, departures, expect_rows, expect_shown, replan,
-  send, sign_in, slow, start_over, with_queue, with_server,
+  send, sign_in, slow, start_over, with_one_path, with_queue, with_server,
 }
 
 with scenarios
@@ -411,67 +411,6 @@ test "a cursor's view of the plan is neither changed by a later commit nor saved
 
 // ## Looks and conflicts
 
-test "no steward loses a group or a move that they haven't seen" {
-  with_server(() => {
-    for steward in ["amina", "bilal"] { sign_in(steward, steward) }
-    for connection in ["reader", "mover", "loader"] { sign_in(connection) }
-    expect attempt("amina", "PATH p 1000") == "OK 1"
-
-    // A committed line is a look, which another steward's shift puts out of date.
-    for size in [10, 11] { expect attempt("amina", short_trip("a", size)) == "OK 1" }
-    expect attempt("bilal", "SHIFT a +60") == "OK 1"
-    expect attempt("amina", short_trip("a", 12)) == "ERR conflict group a"
-    expect_shown("reader", [short_trip("a", 11, "07:00")])
-
-    // Trying again needs a look.
-    expect attempt("amina", short_trip("a", 12)) == "ERR conflict group a"
-    expect send("amina", "DECLARE c ALTERNATIVES a") == "OK"
-    expect attempt("amina", "SHIFT a +5") == "ERR conflict group a"
-    _ = send("amina", "SHOW GROUP a")
-    for steward in ["amina", "bilal"] { expect attempt(steward, "SHIFT a +5") == "OK 1" }
-    expect_shown("reader", [short_trip("a", 11, "07:10")])
-
-    // A group is added after the listing.
-    expect send("amina", "DECLARE c GROUPS\nFETCH c 1000").ends_with("OK 1")
-    expect attempt("bilal", short_trip("b", 300)) == "OK 1"
-    small = short_trip("b", 20)
-    expect attempt("amina", small) == "ERR conflict group b"
-    expect_shown("reader", [short_trip("b", 300, "06:00")])
-
-    // Lines come from a file.
-    expect attempt_on_new_connection(short_trip("b", 300)) == "OK 1"
-    for lines in [
-      "{small}\nSHOW GROUP b",
-      "DROP GROUP b\n{small}",
-      "DECLARE c ALTERNATIVES b\n{small}",
-    ] {
-      expect attempt_on_new_connection(lines) == "ERR conflict group b"
-    }
-
-    expect attempt_on_new_connection("SHOW PATH p\nPATH p 900\nMOVE b {at("06:30")}") == "OK 2"
-
-    // Each row in a conflict needs its own look.
-    moves = "PATH p 800\nMOVE b {at("08:00")}\nMOVE a {at("08:00")}"
-    _ = send("mover", "SHOW PATH p\nBEGIN\n{moves}")
-    expect attempt_on_new_connection("SHOW PATH p\nPATH p 950\nSHIFT a +1\nSHIFT b +1") == "OK 3"
-    expect send("mover", "COMMIT") == "ERR conflict path p group a group b"
-    _ = send("mover", "ROLLBACK\nSHOW GROUP a")
-    expect attempt("mover", moves) == "ERR conflict path p group b"
-    _ = send("mover", "SHOW PATH p\nSHOW GROUP b")
-    expect attempt("mover", moves) == "OK 3"
-
-    // There are more than one reply names.
-    names = List.filled_by(150, i => "g{100 + i}")
-    expect attempt("bilal", names.map(name => short_trip(name, 1)).join("\n")) == "OK 150"
-    doubled = names.map(name => short_trip(name, 2)).join("\n")
-    expect attempt("loader", doubled) == "ERR conflict group {names[..100].join(" group ")} MORE 50"
-    _ = send("loader", names[..100].map(name => "SHOW GROUP {name}").join("\n"))
-    expect attempt("loader", doubled) == "ERR conflict group {names[100..].join(" group ")}"
-    _ = send("loader", "DECLARE c GROUPS\nFETCH c 1000")
-    expect attempt("loader", doubled) == "OK 150"
-  })
-}
-
 test "when many stewards add a group of one name at once, and try again, just one is confirmed" {
   with_server(() => {
     expect attempt_on_new_connection("PATH p 1000") == "OK 1"
@@ -571,12 +510,6 @@ test "a replan's moves are in conflict just as shifts would be, and survive a re
     for i, name in ["x", "a", "b", "c", "d"] {
       expect send("reader", "SHOW GROUP {name}") == "OK {queue_line(name, "06:{i}0")}"
     }
-
-    // Being shown one's own change isn't a look.
-    for change in ["MOVE d {at("09:00")}", "SHIFT d +5"] {
-      lines = "{change}\nSHOW GROUP d\nROLLBACK\nBEGIN\n{queue_line("d", "10:00")}"
-      expect attempt_on_new_connection(lines) == "ERR conflict group d"
-    }
   })
 }
 
@@ -675,52 +608,6 @@ test "when many stewards slow one path at once, each group gains just the confir
   })
 }
 
-// ## Plans that forget something
-
-// Amina's replan moves two new groups into the slow hours, until she slows them after it.
-fn replan_into_slow_hours() {
-  additions = [queue_line("x", "06:00"), queue_line("y", "06:00")]
-  start_over([])
-  expect slow("p 5", "06:30") == "OK 1"
-  for line in additions { expect send("amina", line) == "OK" }
-  expect replan("06:00") == "OK 2 WORST 55"
-  expect send("amina", "COMMIT") == "ERR unslowed group x group y"
-  sign_in("reader")
-  expect_shown("reader", [queue_line("d", "06:30")])
-  expect send("amina", "MOVE x {at("05:00")}\nCOMMIT") == "OK\nERR unslowed group y"
-
-  start_over(additions)
-  expect replan("06:00") == "OK 2 WORST 50"
-  expect slow("p 5", "06:30") == "OK 3"
-  expect replan("06:30 SPREAD") == "OK 2 WORST 10"
-  expect send("amina", "COMMIT") == "OK 3"
-  for (name, departure) in [("d", "06:30"), ("x", "06:45"), ("y", "07:00")] {
-    expect_shown("reader", [slowed_line(name, departure, p: 15)])
-  }
-}
-
-fn move_into_slow_hours() {
-  // Another steward's move counts, until the SLOW's transaction ends.
-  sign_in("first")
-  start_over([], "first")
-  expect slow("q 5", "08:00", "first") == "OK 0"
-  expect attempt("bilal", "MOVE a {at("08:00")}") == "OK 1"
-  expect send("first", "COMMIT") == "ERR unslowed group a"
-  start_over([], "first")
-  expect slow("q 5", "08:00", "first") == "OK 1"
-  expect send("first", "COMMIT") == "OK 1"
-  expect attempt("bilal", "MOVE b {at("09:00")}") == "OK 1"
-  expect_shown("reader", [slowed_line("a", "08:00", q: 15), queue_line("b", "09:00")])
-
-  // It comes before `crowded`, and after `conflict`.
-  sign_in("second")
-  start_over([], "second")
-  expect slow("q 1", "09:00", "second") == "OK 1"
-  expect send("second", "MOVE c {at("09:00")}\nCOMMIT") == "OK\nERR unslowed group c"
-  expect attempt("bilal", "SHIFT b +5") == "OK 1"
-  expect send("second", "COMMIT") == "ERR conflict group b"
-}
-
 test "a SLOW is only confirmed if it's committed before a move into its hours" {
   with_queue(() => {
     start_over([])
@@ -742,40 +629,163 @@ test "a SLOW is only confirmed if it's committed before a move into its hours" {
   })
 }
 
-fn reload_old_capacities() {
-  expect send("bilal", "SHOW PATH q") == "OK PATH q 1000"
-  expect attempt("bilal", "PATH q 200") == "OK 1"
-  for (lines, reply) in [
-    ("PATH q 1000", "ERR conflict path q"),
-    ("DROP PATH q\nPATH q 1000", "ERR conflict path q"),
-    ("PATH q 1000\nSHOW PATH q", "ERR conflict path q"),
-    ("PATH q 200\nPATH r 50", "OK 2"),
-    ("PATH r 40", "ERR conflict path r"),
-    ("SHOW PATH q\nPATH q 1000", "OK 1"),
-  ] {
-    expect attempt_on_new_connection(lines) == reply
-  }
-}
-
-fn keep_a_million() {
-  shift = "SHIFT a +5"
-  sign_in("keeper")
-  start_over([shift], "keeper")
-  expect replan("05:00 KEEP{" a".repeat(1_000_000)}", "keeper") == "OK 0 WORST 0"
-  expect send("keeper", "COMMIT") == "OK 1"
-
-  sign_in("hoarder")
-  start_over([shift], "hoarder")
-  reply = write_bytes("hoarder", "REPLAN FROM {at("05:00")} KEEP{" a".repeat(1_100_000)}\n", 1s)
-  expect reply.bytes() == "ERR too-long\n" and reply.is_closed()
-  expect_shown("reader", [slowed_line("a", "08:05", q: 15)])
-}
-
-test "no plan is confirmed that forgets the heat or a narrowed path, and a long KEEP is read" {
+test "a replan that moves groups into the slow hours can't be committed until they're slowed" {
   with_queue(() => {
-    replan_into_slow_hours()
-    move_into_slow_hours()
-    reload_old_capacities()
-    keep_a_million()
+    additions = [queue_line("x", "06:00"), queue_line("y", "06:00")]
+    start_over([])
+    expect slow("p 5", "06:30") == "OK 1"
+    for line in additions { expect send("amina", line) == "OK" }
+    expect replan("06:00") == "OK 2 WORST 55"
+    expect send("amina", "COMMIT") == "ERR unslowed group x group y"
+    sign_in("reader")
+    expect_shown("reader", [queue_line("d", "06:30")])
+    expect send("amina", "MOVE x {at("05:00")}\nCOMMIT") == "OK\nERR unslowed group y"
+
+    start_over(additions)
+    expect replan("06:00") == "OK 2 WORST 50"
+    expect slow("p 5", "06:30") == "OK 3"
+    expect replan("06:30 SPREAD") == "OK 2 WORST 10"
+    expect send("amina", "COMMIT") == "OK 3"
+    for (name, departure) in [("d", "06:30"), ("x", "06:45"), ("y", "07:00")] {
+      expect_shown("reader", [slowed_line(name, departure, p: 15)])
+    }
+  })
+}
+
+test "another steward's move into the slow hours counts, until the SLOW's transaction ends" {
+  with_queue(() => {
+    sign_in("mine")
+    start_over([], "mine")
+    expect slow("q 5", "08:00", "mine") == "OK 0"
+    expect attempt("bilal", "MOVE a {at("08:00")}") == "OK 1"
+    expect send("mine", "COMMIT") == "ERR unslowed group a"
+    start_over([], "mine")
+    expect slow("q 5", "08:00", "mine") == "OK 1"
+    expect send("mine", "COMMIT") == "OK 1"
+    expect attempt("bilal", "MOVE b {at("09:00")}") == "OK 1"
+    sign_in("reader")
+    expect_shown("reader", [slowed_line("a", "08:00", q: 15), queue_line("b", "09:00")])
+  })
+}
+
+test "unslowed comes before crowded, and after conflict" {
+  with_queue(() => {
+    expect attempt("bilal", "MOVE b {at("09:00")}") == "OK 1"
+    sign_in("mine")
+    start_over([], "mine")
+    expect slow("q 1", "09:00", "mine") == "OK 1"
+    expect send("mine", "MOVE c {at("09:00")}\nCOMMIT") == "OK\nERR unslowed group c"
+    expect attempt("bilal", "SHIFT b +5") == "OK 1"
+    expect send("mine", "COMMIT") == "ERR conflict group b"
+  })
+}
+
+test "an old file's PATH line can't undo a narrowed path" {
+  with_queue(() => {
+    expect send("bilal", "SHOW PATH q") == "OK PATH q 1000"
+    expect attempt("bilal", "PATH q 200") == "OK 1"
+    for (lines, reply) in [
+      ("PATH q 1000", "ERR conflict path q"),
+      ("DROP PATH q\nPATH q 1000", "ERR conflict path q"),
+      ("PATH q 1000\nSHOW PATH q", "ERR conflict path q"),
+      ("PATH q 200\nPATH r 50", "OK 2"),
+      ("PATH r 40", "ERR conflict path r"),
+      ("SHOW PATH q\nPATH q 1000", "OK 1"),
+    ] {
+      expect attempt_on_new_connection(lines) == reply
+    }
+  })
+}
+
+test "a KEEP of a million names is read, and one that's too long loses the transaction" {
+  with_queue(() => {
+    shift = "SHIFT a -5"
+    sign_in("keeper")
+    start_over([shift], "keeper")
+    expect replan("05:00 KEEP{" a".repeat(1_000_000)}", "keeper") == "OK 0 WORST 0"
+    expect send("keeper", "COMMIT") == "OK 1"
+
+    sign_in("hoarder")
+    start_over([shift], "hoarder")
+    reply = write_bytes("hoarder", "REPLAN FROM {at("05:00")} KEEP{" a".repeat(1_100_000)}\n", 1s)
+    expect reply.bytes() == "ERR too-long\n" and reply.is_closed()
+    expect_shown("bilal", [queue_line("a", "05:55")])
+  })
+}
+
+test "once a shift has put a committed line out of date, trying again needs a look" {
+  with_one_path(() => {
+    for size in [10, 11] { expect attempt("amina", short_trip("a", size)) == "OK 1" }
+    expect attempt("bilal", "SHIFT a +60") == "OK 1"
+    expect attempt("amina", short_trip("a", 12)) == "ERR conflict group a"
+    expect_shown("reader", [short_trip("a", 11, "07:00")])
+
+    expect attempt("amina", short_trip("a", 12)) == "ERR conflict group a"
+    expect send("amina", "DECLARE c ALTERNATIVES a") == "OK"
+    expect attempt("amina", "SHIFT a +5") == "ERR conflict group a"
+    _ = send("amina", "SHOW GROUP a")
+    for steward in ["amina", "bilal"] { expect attempt(steward, "SHIFT a +5") == "OK 1" }
+    expect_shown("reader", [short_trip("a", 11, "07:10")])
+  })
+}
+
+test "a line can't replace a group that's missing from a listing, or that a file hasn't seen" {
+  with_one_path(() => {
+    expect attempt("amina", short_trip("a", 10)) == "OK 1"
+    expect send("amina", "DECLARE c GROUPS\nFETCH c 1000").ends_with("OK 1")
+    expect attempt("bilal", short_trip("b", 300)) == "OK 1"
+    small = short_trip("b", 20)
+    expect attempt("amina", small) == "ERR conflict group b"
+    expect_shown("reader", [short_trip("b", 300, "06:00")])
+
+    // Lines come from a file.
+    expect attempt_on_new_connection(short_trip("b", 300)) == "OK 1"
+    for lines in [
+      "{small}\nSHOW GROUP b",
+      "DROP GROUP b\n{small}",
+      "DECLARE c ALTERNATIVES b\n{small}",
+    ] {
+      expect attempt_on_new_connection(lines) == "ERR conflict group b"
+    }
+
+    expect attempt_on_new_connection("SHOW PATH p\nPATH p 900\nMOVE b {at("06:30")}") == "OK 2"
+  })
+}
+
+test "each row in a conflict needs its own look" {
+  with_one_path(() => {
+    expect attempt("amina", "{short_trip("a", 10)}\n{short_trip("b", 300)}") == "OK 2"
+    sign_in("mover")
+    moves = "PATH p 800\nMOVE b {at("08:00")}\nMOVE a {at("08:00")}"
+    _ = send("mover", "SHOW PATH p\nBEGIN\n{moves}")
+    expect attempt_on_new_connection("SHOW PATH p\nPATH p 950\nSHIFT a +1\nSHIFT b +1") == "OK 3"
+    expect send("mover", "COMMIT") == "ERR conflict path p group a group b"
+    _ = send("mover", "ROLLBACK\nSHOW GROUP a")
+    expect attempt("mover", moves) == "ERR conflict path p group b"
+    _ = send("mover", "SHOW PATH p\nSHOW GROUP b")
+    expect attempt("mover", moves) == "OK 3"
+  })
+}
+
+test "the rows that one conflict had no room to name are named by the next" {
+  with_one_path(() => {
+    sign_in("loader")
+    names = List.filled_by(150, i => "g{100 + i}")
+    expect attempt("bilal", names.map(name => short_trip(name, 1)).join("\n")) == "OK 150"
+    doubled = names.map(name => short_trip(name, 2)).join("\n")
+    expect attempt("loader", doubled) == "ERR conflict group {names[..100].join(" group ")} MORE 50"
+    _ = send("loader", names[..100].map(name => "SHOW GROUP {name}").join("\n"))
+    expect attempt("loader", doubled) == "ERR conflict group {names[100..].join(" group ")}"
+    _ = send("loader", "DECLARE c GROUPS\nFETCH c 1000")
+    expect attempt("loader", doubled) == "OK 150"
+  })
+}
+
+test "on a new connection, being shown one's own change isn't the look that a line needs" {
+  with_queue(() => {
+    for change in ["MOVE d {at("09:00")}", "SHIFT d +5"] {
+      lines = "{change}\nSHOW GROUP d\nROLLBACK\nBEGIN\n{queue_line("d", "10:00")}"
+      expect attempt_on_new_connection(lines) == "ERR conflict group d"
+    }
   })
 }

@@ -112,3 +112,15 @@ pub fn replan(terms: Str, connection: Str = "amina") -> Text {
 pub fn slow(path_and_minutes: Str, earliest: Str, connection: Str = "amina") -> Text {
   send(connection, slow_line(path_and_minutes, earliest))
 }
+
+// ## A plan with one path
+
+// Commits the plan of `one_path_office` as Amina, with Bilal and a reader signed in too.
+pub fn with_one_path(scenario: fn()) {
+  with_server(() => {
+    for steward in ["amina", "bilal"] { sign_in(steward, steward) }
+    sign_in("reader")
+    expect attempt("amina", "PATH p 1000") == "OK 1"
+    scenario()
+  })
+}
