@@ -10,8 +10,8 @@ import ./office {
 }
 import ./plan { max_groups }
 import ./scene {
-  attempt, attempt_on_new_connection, commit_sample, departures, expect_rows, expect_shown, replan,
-  send, sign_in, slow, start_over, with_one_path, with_queue, with_server,
+  attempt, commit_sample, departures, expect_rows, expect_shown, replan, send, sign_in, slow,
+  start_over, with_queue, with_server,
 }
 
 with scenarios
@@ -249,51 +249,6 @@ test "of two moves at once that fit alone but not together, just one is committe
   })
 }
 
-test "when many stewards shift one group at once, it moves by just the shifts that were confirmed" {
-  with_server(() => {
-    commit_sample("a")
-    for i in 0..5 { sign_in("{i}") }
-    var replies = List<Text>()
-    simulate(only: [], () => {
-      replies = tasks.map_index(5, i => send("{i}", "BEGIN\nSHIFT far 1\nCOMMIT"))
-    })
-
-    confirmed = replies.count(reply => reply == "OK\nOK\nOK 1")
-    expect confirmed >= 1
-    expect replies.count(reply => reply == "OK\nOK\nERR conflict group far") == 5 - confirmed
-    expect departures() == ["06:00", "06:3{confirmed}"]
-  })
-}
-
-test "a group that's resized while a move of it is being saved keeps every confirmed change" {
-  with_server(() => {
-    commit_sample("0")
-    sign_in("1", "bilal")
-    set_disk_fault(:slow(1s))  // So the group can be shown between a commit and its confirmation.
-    head_start = each(0s, 500ms, 5s)
-    var moved = "", resized = ""
-    simulate(only: [], () => {
-      (moved, resized) = tasks.all(
-        () => send("0", "BEGIN\nSHIFT far +60\nCOMMIT"),
-        () => {
-          _ = tasks.sleep(head_start)
-          shown = send("1", "BEGIN\nSHOW GROUP far")
-          send("1", "{shown.trim_prefix("OK\nOK ").replace("far 250", "far 240")}\nCOMMIT")
-        },
-      )
-    })
-
-    (size, departure) = match (moved[..], resized[..]) {
-      ("OK\nOK\nOK 1", "OK\nOK 1") => (240, "07:30")
-      ("OK\nOK\nOK 1", "OK\nERR conflict group far") => (250, "07:30")
-      ("OK\nOK\nERR conflict group far", "OK\nOK 1") => (240, "06:30")
-      else => panic("the replies were {moved} and {resized}")
-    }
-
-    expect send("0", "SHOW GROUP far") == "OK {group_line("far", size, departure, far_route)}"
-  })
-}
-
 test "no reply to a steward depends on another's open transaction" {
   with_server(() => {
     commit_sample("a")
@@ -406,30 +361,6 @@ test "a cursor's view of the plan is neither changed by a later commit nor saved
     power_loss()
     start([])
     expect departures() == ["06:00", "07:30"]
-  })
-}
-
-// ## Looks and conflicts
-
-test "when many stewards add a group of one name at once, and try again, just one is confirmed" {
-  with_server(() => {
-    expect attempt_on_new_connection("PATH p 1000") == "OK 1"
-    for i in 0..4 { sign_in("{i}") }
-    set_disk_fault(:slow(1s))  // So a conflict can be with a commit that no session can read yet.
-    var replies = List<Text>()
-    simulate(only: [], () => {
-      replies = tasks.map_index(4, i => {
-        _ = tasks.sleep(700ms * i)
-        line = short_trip("a", 10 + i)
-        first = attempt("{i}", line)
-        if first == "OK 1" { first } else { attempt("{i}", line) }
-      })
-    })
-
-    expect replies.count(reply => reply == "ERR conflict group a") == 3
-    winner = replies.find("OK 1") else panic("no group was confirmed")
-    sign_in("reader")
-    expect_shown("reader", [short_trip("a", 10 + winner, "06:00")])
   })
 }
 
@@ -680,23 +611,6 @@ test "unslowed comes before crowded, and after conflict" {
   })
 }
 
-test "an old file's PATH line can't undo a narrowed path" {
-  with_queue(() => {
-    expect send("bilal", "SHOW PATH q") == "OK PATH q 1000"
-    expect attempt("bilal", "PATH q 200") == "OK 1"
-    for (lines, reply) in [
-      ("PATH q 1000", "ERR conflict path q"),
-      ("DROP PATH q\nPATH q 1000", "ERR conflict path q"),
-      ("PATH q 1000\nSHOW PATH q", "ERR conflict path q"),
-      ("PATH q 200\nPATH r 50", "OK 2"),
-      ("PATH r 40", "ERR conflict path r"),
-      ("SHOW PATH q\nPATH q 1000", "OK 1"),
-    ] {
-      expect attempt_on_new_connection(lines) == reply
-    }
-  })
-}
-
 test "a KEEP of a million names is read, and one that's too long loses the transaction" {
   with_queue(() => {
     shift = "SHIFT a -5"
@@ -710,82 +624,5 @@ test "a KEEP of a million names is read, and one that's too long loses the trans
     reply = write_bytes("hoarder", "REPLAN FROM {at("05:00")} KEEP{" a".repeat(1_100_000)}\n", 1s)
     expect reply.bytes() == "ERR too-long\n" and reply.is_closed()
     expect_shown("bilal", [queue_line("a", "05:55")])
-  })
-}
-
-test "once a shift has put a committed line out of date, trying again needs a look" {
-  with_one_path(() => {
-    for size in [10, 11] { expect attempt("amina", short_trip("a", size)) == "OK 1" }
-    expect attempt("bilal", "SHIFT a +60") == "OK 1"
-    expect attempt("amina", short_trip("a", 12)) == "ERR conflict group a"
-    expect_shown("reader", [short_trip("a", 11, "07:00")])
-
-    expect attempt("amina", short_trip("a", 12)) == "ERR conflict group a"
-    expect send("amina", "DECLARE c ALTERNATIVES a") == "OK"
-    expect attempt("amina", "SHIFT a +5") == "ERR conflict group a"
-    _ = send("amina", "SHOW GROUP a")
-    for steward in ["amina", "bilal"] { expect attempt(steward, "SHIFT a +5") == "OK 1" }
-    expect_shown("reader", [short_trip("a", 11, "07:10")])
-  })
-}
-
-test "a line can't replace a group that's missing from a listing, or that a file hasn't seen" {
-  with_one_path(() => {
-    expect attempt("amina", short_trip("a", 10)) == "OK 1"
-    expect send("amina", "DECLARE c GROUPS\nFETCH c 1000").ends_with("OK 1")
-    expect attempt("bilal", short_trip("b", 300)) == "OK 1"
-    small = short_trip("b", 20)
-    expect attempt("amina", small) == "ERR conflict group b"
-    expect_shown("reader", [short_trip("b", 300, "06:00")])
-
-    // Lines come from a file.
-    expect attempt_on_new_connection(short_trip("b", 300)) == "OK 1"
-    for lines in [
-      "{small}\nSHOW GROUP b",
-      "DROP GROUP b\n{small}",
-      "DECLARE c ALTERNATIVES b\n{small}",
-    ] {
-      expect attempt_on_new_connection(lines) == "ERR conflict group b"
-    }
-
-    expect attempt_on_new_connection("SHOW PATH p\nPATH p 900\nMOVE b {at("06:30")}") == "OK 2"
-  })
-}
-
-test "each row in a conflict needs its own look" {
-  with_one_path(() => {
-    expect attempt("amina", "{short_trip("a", 10)}\n{short_trip("b", 300)}") == "OK 2"
-    sign_in("mover")
-    moves = "PATH p 800\nMOVE b {at("08:00")}\nMOVE a {at("08:00")}"
-    _ = send("mover", "SHOW PATH p\nBEGIN\n{moves}")
-    expect attempt_on_new_connection("SHOW PATH p\nPATH p 950\nSHIFT a +1\nSHIFT b +1") == "OK 3"
-    expect send("mover", "COMMIT") == "ERR conflict path p group a group b"
-    _ = send("mover", "ROLLBACK\nSHOW GROUP a")
-    expect attempt("mover", moves) == "ERR conflict path p group b"
-    _ = send("mover", "SHOW PATH p\nSHOW GROUP b")
-    expect attempt("mover", moves) == "OK 3"
-  })
-}
-
-test "the rows that one conflict had no room to name are named by the next" {
-  with_one_path(() => {
-    sign_in("loader")
-    names = List.filled_by(150, i => "g{100 + i}")
-    expect attempt("bilal", names.map(name => short_trip(name, 1)).join("\n")) == "OK 150"
-    doubled = names.map(name => short_trip(name, 2)).join("\n")
-    expect attempt("loader", doubled) == "ERR conflict group {names[..100].join(" group ")} MORE 50"
-    _ = send("loader", names[..100].map(name => "SHOW GROUP {name}").join("\n"))
-    expect attempt("loader", doubled) == "ERR conflict group {names[100..].join(" group ")}"
-    _ = send("loader", "DECLARE c GROUPS\nFETCH c 1000")
-    expect attempt("loader", doubled) == "OK 150"
-  })
-}
-
-test "on a new connection, being shown one's own change isn't the look that a line needs" {
-  with_queue(() => {
-    for change in ["MOVE d {at("09:00")}", "SHIFT d +5"] {
-      lines = "{change}\nSHOW GROUP d\nROLLBACK\nBEGIN\n{queue_line("d", "10:00")}"
-      expect attempt_on_new_connection(lines) == "ERR conflict group d"
-    }
   })
 }

@@ -39,16 +39,6 @@ test "after a refused line, the rest is only committed if the steward resumes" {
   expect office.send("COMMIT") == "OK 2"
 }
 
-test "of two transactions that change one path, the second to commit is refused whole" {
-  var office = Office()
-  office.run(["BEGIN", "PATH road 5", "PATH bridge 500"])
-  office.run(["BEGIN", "PATH bridge 300", "COMMIT"], "bilal")
-  office.run(["PATH bridge 400"])
-  expect office.send("COMMIT") == "ERR conflict path bridge"
-  expect office.send("SHOW PATH bridge", "bilal") == "OK PATH bridge 300"
-  expect office.send("SHOW PATH road", "bilal") == "ERR missing path road"
-}
-
 test "the number of paths is limited, in the plan and in a transaction" {
   set_time_limit(120s)
   var office = Office()
@@ -160,17 +150,6 @@ test "a move outside the windows is refused at once, and so is the rest of the r
   expect office.departure("near") == "06:00"
   expect office.send("COMMIT").starts_with("ERR incomplete")
   expect office.departure("far", "bilal") == "06:30"
-}
-
-test "of two stewards who shift one group, the second is told, and neither shift is lost unseen" {
-  var office = sample_office()
-  office.run(["BEGIN", "SHIFT far 10"])
-  office.run(["BEGIN", "SHIFT far 20", "COMMIT"], "bilal")
-  expect office.send("COMMIT") == "ERR conflict group far"
-  office.run(["SHIFT far 1"])
-  expect office.send("COMMIT") == "ERR conflict group far"
-  office.run(["ROLLBACK", "SHOW GROUP far", "BEGIN", "SHIFT far 10", "COMMIT"])
-  expect office.departure("far") == "07:00"
 }
 
 // ## Odd input

@@ -1,4 +1,7 @@
-import ./office { Office, one_path_office, short_trip }
+// A conflict names just the rows that are in conflict, in the order of their listings, up to 100.
+import server/scenarios
+import ../office { one_path_office, short_trip }
+import ../scene { attempt, send, sign_in, with_one_path }
 
 test "one conflict names every group that has moved since the listing, up to 100" {
   var office = one_path_office()
@@ -55,4 +58,18 @@ test "a conflict names just the rows that both stewards changed, as the listings
 fn row_line(row: (Text, Text), number: Int) -> Text {
   (kind, name) = row
   if kind == "PATH" { "PATH {name} {number}" } else { short_trip(name, number) }
+}
+
+test "the rows that one conflict had no room to name are named by the next" with scenarios {
+  with_one_path(() => {
+    sign_in("loader")
+    names = List.filled_by(150, i => "g{100 + i}")
+    expect attempt("bilal", names.map(name => short_trip(name, 1)).join("\n")) == "OK 150"
+    doubled = names.map(name => short_trip(name, 2)).join("\n")
+    expect attempt("loader", doubled) == "ERR conflict group {names[..100].join(" group ")} MORE 50"
+    _ = send("loader", names[..100].map(name => "SHOW GROUP {name}").join("\n"))
+    expect attempt("loader", doubled) == "ERR conflict group {names[100..].join(" group ")}"
+    _ = send("loader", "DECLARE c GROUPS\nFETCH c 1000")
+    expect attempt("loader", doubled) == "OK 150"
+  })
 }
