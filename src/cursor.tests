@@ -1,4 +1,8 @@
-import ./office { Office, at, far_route, group_line, near_route, sample_office }
+import server/scenarios
+import ./office {
+  Office, at, far_route, group_line, moved_a, near_route, queue_line, sample_office,
+}
+import ./scene { expect_rows, start_over, with_queue }
 
 test "a cursor gives its rows a few at a time, in the order of their names" {
   var office = sample_office()
@@ -186,4 +190,12 @@ test "the changes are counted from the plan that was committed at the DECLARE" {
   office.run(["DECLARE c CHANGES", "ROLLBACK"])
   expect office.attempt(["SHIFT far 10"], "bilal") == "OK 1"
   expect office.send("FETCH c 9") == "MOVED far FROM {at("06:40")} TO {at("07:00")} SHIFT +20\nOK 1"
+}
+
+test "CHANGES lists just what differs from the committed plan" with scenarios {
+  with_queue(() => {
+    a = queue_line("a", "05:30")
+    start_over(["PATH q 900", "PATH p 100", "DROP GROUP c", "SHIFT b +5", "SHIFT b -5", a])
+    expect_rows("CHANGES", ["PATH q 900", moved_a("05:30", "-30"), "DROP GROUP c"])
+  })
 }

@@ -1,4 +1,7 @@
-import ./office { Office, at, group_line, queue_line, queue_office }
+import tasks
+import server/scenarios { power_loss, set_disk_fault, start }
+import ./office { Office, at, group_line, moved_a, queue_line, queue_office }
+import ./scene { attempt, expect_rows, replan, send, sign_in, start_over, with_queue }
 
 fn Office.replan(edit self, terms: Str) -> Text { @send("REPLAN FROM {at(terms)}") }
 
@@ -102,4 +105,97 @@ test "a replan works on an empty plan, and at either end of the calendar" {
 
   expect office.send("REPLAN FROM {first}") == "OK 1 WORST 20160"
   expect office.send("SHOW GROUP b") == "OK GROUP b 10000000 DEPART {moved} {rest}"
+}
+
+// ## On the server
+
+test "a replan moves the groups that don't fit, and only its steward sees that" with scenarios {
+  with_queue(() => {
+    start_over([])
+    expect replan("05:00 SPREAD") == "OK 0 WORST 0"
+    expect_rows("CHANGES", [])
+
+    x = queue_line("x", "06:00")
+    start_over([x])
+    expect replan("06:00") == "OK 1 WORST 40"
+    expect_rows("CHANGES", [queue_line("x", "06:40")])
+    expect_rows("BOTTLENECKS", [])
+    expect replan("06:00") == "OK 0 WORST 0"
+
+    start_over([x])
+    expect replan("06:00 KEEP x") == "OK 1 WORST 40"
+    expect_rows("CHANGES", [moved_a("06:40", "+40"), x])
+    expect send("bilal", "SHOW GROUP a") == "OK {queue_line("a", "06:00")}"
+
+    start_over([x])
+    expect replan("05:00 KEEP x") == "OK 1 WORST 10"
+    expect_rows("CHANGES", [moved_a("05:50", "-10"), x])
+
+    start_over([queue_line("y", "08:00"), queue_line("x", "08:00")])
+    expect replan("05:00") == "OK 1 WORST 10"
+    expect_rows("CHANGES", [queue_line("x", "08:00"), queue_line("y", "07:50")])
+  })
+}
+
+test "a refused replan says why, and can be mended" with scenarios {
+  with_queue(() => {
+    expect replan("06:00") == "ERR no-transaction send BEGIN first"
+    start_over([queue_line("x", "06:00")])
+    expect replan("06:01") == "ERR crowded p {at("06:00")}/{at("06:10")} PEAK 200 CAPACITY 100"
+    expect send("amina", "COMMIT").starts_with("ERR incomplete")
+    expect replan("06:01 KEEP nobody") == "ERR missing group nobody"
+    expect send("amina", "REPLAN").starts_with("ERR syntax")
+    expect replan("06:00 KEEP").starts_with("ERR syntax")
+
+    x = queue_line("x", "06:00").replace("05:00", "06:00").replace("12:00", "06:20")
+    start_over([x, queue_line("y", "06:00")])
+    expect replan("06:00") == "ERR stuck group x"
+    expect send("amina", "SHOW GROUP y\nRESUME") == "OK {queue_line("y", "06:00")}\nOK"
+    expect replan("06:00 KEEP x") == "OK 2 WORST 50"
+    expect_rows("CHANGES", [moved_a("06:40", "+40"), x, queue_line("y", "06:50")])
+
+    start_over(["PATH p 99"])
+    expect replan("06:00") == "ERR stuck group a group b group c group d"
+  })
+}
+
+test "a replan's moves are in conflict just as shifts would be, and survive a restart"
+    with scenarios {
+  with_queue(() => {
+    expect attempt("bilal", "SHIFT d +5") == "OK 1"
+    sign_in("fresh")
+    for (connection, reply) in [("amina", "ERR conflict group d"), ("fresh", "OK 5")] {
+      start_over([queue_line("x", "06:00")], connection)
+      expect replan("06:00 SPREAD KEEP x", connection) == "OK 4 WORST 10"
+      expect send(connection, "DECLARE c CHANGES\nFETCH c 9").ends_with("OK 5")
+      expect send(connection, "COMMIT") == reply
+    }
+
+    power_loss()
+    start([])
+    sign_in("reader")
+    for i, name in ["x", "a", "b", "c", "d"] {
+      expect send("reader", "SHOW GROUP {name}") == "OK {queue_line(name, "06:{i}0")}"
+    }
+  })
+}
+
+test "of two replans at once that take the same room, one is committed and the other replans again"
+    with scenarios {
+  with_queue(() => {
+    stewards = ["amina", "bilal"]
+    for steward in stewards { start_over([queue_line(steward, "06:00")], steward) }
+    set_disk_fault(:slow(1s))
+    var replies = List<Text>()
+    simulate(only: [], () => {
+      expect tasks.map(stewards, who => replan("06:00", who)) == ["OK 1 WORST 40", "OK 1 WORST 40"]
+      replies = tasks.map(stewards, who => send(who, "COMMIT"))
+    })
+
+    crowded = "ERR crowded p {at("06:40")}/{at("06:50")} PEAK 200 CAPACITY 100"
+    expect replies.sorted() == [crowded, "OK 1"]
+    (loser, winner) = if replies[0] == crowded { ("amina", "bilal") } else { ("bilal", "amina") }
+    expect replan("06:00 KEEP {winner}", loser) == "OK 1 WORST 10"
+    expect send(loser, "COMMIT") == "OK 1"
+  })
 }

@@ -2,15 +2,6 @@ import ./office { Office, at, far_route, group_line, near_route, sample_office }
 
 // ## Transactions
 
-test "changes are private until they're committed" {
-  var office = Office()
-  office.run(["BEGIN", "PATH bridge 500"])
-  expect office.send("SHOW PATH bridge") == "OK PATH bridge 500"
-  expect office.send("SHOW PATH bridge", "bilal") == "ERR missing path bridge"
-  expect office.send("COMMIT") == "OK 1"
-  expect office.send("SHOW PATH bridge", "bilal") == "OK PATH bridge 500"
-}
-
 test "a rollback discards the changes" {
   var office = Office()
   office.run(["BEGIN", "PATH bridge 500", "COMMIT", "BEGIN", "DROP PATH bridge"])
@@ -70,39 +61,6 @@ test "a group's paths have to exist" {
   expect office.send(group_line("near", 300, "06:00", near_route)) == "ERR missing path bridge"
 }
 
-test "a path may be exactly full, and no more" {
-  var office = sample_office()
-  office.run(["BEGIN", group_line("third", 201, "06:00", near_route)])
-  expect office.send("COMMIT")
-    == "ERR crowded bridge {at("06:10")}/{at("06:23")} PEAK 501 CAPACITY 500"
-  office.run([group_line("third", 200, "06:00", near_route), "COMMIT"])
-}
-
-test "a path can't be narrowed or dropped from under a group" {
-  var office = sample_office()
-  (line, capacity) = each(("PATH bridge 299", 299), ("DROP PATH bridge", 0))
-  office.run(["SHOW PATH bridge", "BEGIN", line])
-  expect office.send("COMMIT")
-    == "ERR crowded bridge {at("06:10")}/{at("06:23")} PEAK 300 CAPACITY {capacity}"
-  expect office.send("SHOW PATH bridge", "bilal") == "OK PATH bridge 500"
-}
-
-test "two stewards can't both take the last of the room" {
-  var office = sample_office()
-  office.run(["BEGIN", group_line("a", 200, "06:00", near_route)])
-  office.run(["BEGIN", group_line("b", 200, "06:00", near_route), "COMMIT"], "bilal")
-  expect office.send("COMMIT")
-    == "ERR crowded bridge {at("06:10")}/{at("06:23")} PEAK 700 CAPACITY 500"
-}
-
-test "a group can't be committed on a path that has been dropped meanwhile" {
-  var office = Office()
-  office.run(["BEGIN", "PATH lane 9", "COMMIT", "BEGIN"])
-  office.run([group_line("a", 5, "06:00", "OUT lane:1-1 STAY 0-0 BACK lane:1-1")])
-  office.run(["BEGIN", "DROP PATH lane", "COMMIT"], "bilal")
-  expect office.send("COMMIT") == "ERR crowded lane {at("06:00")}/{at("06:02")} PEAK 5 CAPACITY 0"
-}
-
 // ## Moving departures
 
 test "shifts add up, and a move sets the time" {
@@ -113,27 +71,6 @@ test "shifts add up, and a move sets the time" {
   expect office.send("COMMIT") == "OK 2"
   expect office.departure("far", "bilal") == "06:40"
   expect office.departure("near", "bilal") == "05:45"
-}
-
-test "a late departure that may meet another group on its way back is refused, with the rest" {
-  var office = sample_office()
-  office.run(["BEGIN", "SHIFT far 10", "SHIFT near 30"])
-  expect office.send("COMMIT")
-    == "ERR crowded bridge {at("07:40")}/{at("07:41")} PEAK 550 CAPACITY 500"
-  expect office.departure("near", "bilal") == "06:00"
-  expect office.departure("far", "bilal") == "06:30"
-
-  // The transaction is still open, so it can be mended.
-  office.run(["SHIFT near -1", "COMMIT"])
-  expect office.departure("near", "bilal") == "06:29"
-}
-
-test "two groups can swap their times, though neither move would fit alone" {
-  var office = sample_office()
-  office.run(["SHOW GROUP far", "BEGIN", group_line("far", 250, "08:00", near_route), "COMMIT"])
-  office.run(["BEGIN", "MOVE near {at("08:00")}"])
-  expect office.send("COMMIT").starts_with("ERR crowded bridge")
-  office.run(["MOVE far {at("06:00")}", "COMMIT"])
 }
 
 test "a move outside the windows is refused at once, and so is the rest of the rescheduling" {

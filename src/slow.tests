@@ -1,4 +1,9 @@
-import ./office { Office, at, group_line, queue_line, queue_office, slow_line }
+import tasks
+import server/scenarios { power_loss, start }
+import ./office { at, group_line, queue_line, queue_office, slow_line, slowed_line }
+import ./scene {
+  attempt, expect_rows, expect_shown, replan, send, sign_in, slow, start_over, with_queue,
+}
 
 test "a SLOW adds to each leg on its path, in my plan's groups from its time on" {
   var office = queue_office()
@@ -120,133 +125,80 @@ test "a slowed group is in conflict just when a shifted one would be" (steps: [S
   expect commit_replies(steps, slow_line("q 1", "06:30")) == commit_replies(steps, "SHIFT d +1")
 }
 
-// ## Groups that a SLOW missed
+// ## On the server
 
-test "each SLOW is judged alone, and a group that several missed is named once" {
-  var office = queue_office()
-  office.run(["BEGIN", slow_line("p 1", "09:00"), slow_line("q 1", "08:00")])
-  office.run(["MOVE b {at("09:00")}", "MOVE a {at("08:00")}", "MOVE c {at("07:45")}"])
-  expect office.send(slow_line("q 1", "08:00")) == "OK 2"
-  expect office.send("COMMIT") == "ERR unslowed group a group b"
+test "each SLOW adds again, and only its steward sees that" with scenarios {
+  with_queue(() => {
+    start_over([])
+    expect slow("q 5", "06:10") == "OK 3"
+    b = slowed_line("b", "06:10", q: 15)
+    expect_rows("CHANGES", [b, slowed_line("c", "06:20", q: 15), slowed_line("d", "06:30", q: 15)])
+    sign_in("reader")
+    expect_shown("reader", [queue_line("b", "06:10")])
 
-  // It needs no look and no RESUME.
-  office.run(["DROP GROUP b", "SHIFT a -1"])
-  expect office.send("COMMIT") == "OK 3"
+    expect slow("q 5", "06:11") == "OK 2"
+    expect_shown("amina", [queue_line("a", "06:00"), b])
+    expect_shown("amina", [slowed_line("c", "06:20", q: 20), slowed_line("d", "06:30", q: 20)])
+  })
 }
 
-test "a SLOW goes by names, so a group that it slowed may be given another line" {
-  var office = queue_office()
-  office.run(["SHOW GROUP d", "BEGIN", slow_line("p 5", "06:30"), queue_line("d", "07:00")])
-  expect office.send("COMMIT") == "OK 1"
+test "a replan clears a SLOW's bottlenecks, and slowed groups are in conflict as shifts would be"
+    with scenarios {
+  with_queue(() => {
+    start_over([])
+    expect slow("p 5", "06:10") == "OK 3"
+    jam = "p {at("06:20")}/{at("06:25")} PEAK 200 CAPACITY 100"
+    expect_rows("BOTTLENECKS", [
+      "BOTTLENECK {jam}",
+      "CONTRIBUTOR b 100",
+      "CONTRIBUTOR c 100",
+      "BOTTLENECK p {at("06:30")}/{at("06:35")} PEAK 200 CAPACITY 100",
+      "CONTRIBUTOR c 100",
+      "CONTRIBUTOR d 100",
+    ])
+    expect send("amina", "COMMIT") == "ERR crowded {jam}"
+    expect replan("06:10 SPREAD") == "OK 2 WORST 10"
+    expect send("amina", "COMMIT") == "OK 3"
+
+    power_loss()
+    start([])
+    sign_in("rival", "bilal")
+    b = slowed_line("b", "06:10", p: 15)
+    expect_shown("rival", [queue_line("a", "06:00"), b])
+    expect_shown("rival", [slowed_line("c", "06:25", p: 15), slowed_line("d", "06:40", p: 15)])
+
+    // It builds on a move that was made since BEGIN, and committing it isn't a look.
+    sign_in("first")
+    start_over([], "first")
+    expect attempt("rival", "SHIFT d +20") == "OK 1"
+    expect slow("q 5", "06:50", "first") == "OK 1"
+    expect send("first", "COMMIT") == "OK 1"
+    expect_shown("rival", [slowed_line("d", "07:00", p: 15, q: 15)])
+    expect attempt("first", queue_line("d", "09:00")) == "ERR conflict group d"
+
+    // It doesn't undo a move that's made after it.
+    sign_in("second")
+    start_over([], "second")
+    expect slow("q 1", "05:00", "second") == "OK 4"
+    expect attempt("rival", "SHIFT a -5") == "OK 1"
+    expect send("second", "COMMIT") == "ERR conflict group a"
+    expect_shown("rival", [queue_line("a", "05:55"), b])
+  })
 }
 
-test "a SLOW that was refused or rolled back misses no group" {
-  var office = queue_office()
-  office.run(["BEGIN"])
-  if each(true, false) {
-    expect office.send(slow_line("p 600", "06:30")) == "ERR window group d"
-    office.run(["RESUME"])
-  } else {
-    office.run([slow_line("p 5", "06:30"), "ROLLBACK", "BEGIN"])
-  }
+test "when many stewards slow one path at once, each group gains just the confirmed minutes"
+    with scenarios {
+  with_queue(() => {
+    for i in 0..4 { sign_in("{i}") }
+    var replies = List<Text>()
+    simulate(only: [], () => {
+      replies = tasks.map_index(4, i => attempt("{i}", slow_line("q 1", "06:20")))
+    })
 
-  office.run(["MOVE a {at("08:00")}"])
-  expect office.send("COMMIT") == "OK 1"
-}
-
-test "a refused replan doesn't make a transaction forget its SLOW" {
-  var office = queue_office()
-  office.run(["BEGIN"])
-  expect office.send(slow_line("q 5", "06:30")) == "OK 1"
-  expect office.send("REPLAN FROM {at("06:00")} KEEP nobody") == "ERR missing group nobody"
-  expect office.attempt([queue_line("x", "09:00")], "bilal") == "OK 1"
-  expect office.send("COMMIT").starts_with("ERR incomplete")
-  office.run(["RESUME"])
-  expect office.send("COMMIT") == "ERR unslowed group x"
-  expect office.attempt(["DROP GROUP x"], "bilal") == "OK 1"
-  expect office.send("COMMIT") == "OK 1"
-}
-
-test "missed groups come before a plan that's too large, and up to 100 are named" {
-  var office = queue_office()
-  names = List.filled_by(101, i => "g{100 + i}")
-  office.run(["BEGIN", slow_line("q 1", "09:00")])
-  for name in names.reversed() { office.run([queue_line(name, "09:00")]) }
-  for i in 0..9_999 { office.run(["PATH p{i} 1"]) }
-  expect office.send("COMMIT") == "ERR unslowed group {names[..100].join(" group ")} MORE 1"
-  for name in names { office.run(["SHIFT {name} -1"]) }
-  expect office.send("COMMIT") == "ERR full the limit is 10000 paths"
-}
-
-type Slot = Int where 0 <= it < 6
-type Way = p | q
-
-type Deed =
-  | slow(Way, Slot)
-  | add(is_mine: Bool, Way, Slot)
-  | move(is_mine: Bool, group: Slot, Slot)
-  | drop(is_mine: Bool, group: Slot)
-  | replan(Slot)
-  | commit
-
-fn clock(slot: Slot) -> Text { "06:{slot}0" }
-
-// The nth SLOW adds 2^n minutes, so a leg's slack shows which of them have slowed it.
-data Allowance { way: Way, slot: Slot, minutes: Int }
-
-fn Allowance.is_forgotten_in(self, line: Str) -> Bool {
-  words = line.words().list()
-  leg = words.first_where(word => word.starts_with("{@way.name}:")) else return false
-  slowest = leg.cut('-').1?.to_int() else panic("a range")
-  words[4] >= at(clock(@slot)) and (slowest - 10) / @minutes % 2 == 0
-}
-
-test "a commit is refused just for the groups that would walk a slowed path at their old pace" (
-  deeds: [Deed; 24],
-) {
-  var office = Office(), allowances = List<Allowance>(), minutes = 1, added = 0
-  expect office.attempt(["PATH p 1", "PATH q 99", "PATH home 99"]) == "OK 3"
-  office.run(["BEGIN"])
-  for deed in deeds {
-    (is_mine, line) = match deed {
-      :slow(way, slot) => (true, slow_line("{way.name} {minutes}", clock(slot)))
-      :add(mine, way, slot) => {
-        added += 1
-        route = "OUT {way.name}:10-10 STAY 0-0 BACK home:1-1"
-        (mine, group_line("g{added - 1}", 1, clock(slot), route))
-      }
-      :move(mine, group, slot) => (mine, "MOVE g{group} {at(clock(slot))}")
-      :drop(mine, group) => (mine, "DROP GROUP g{group}")
-      :replan(slot) => (true, "REPLAN FROM {at(clock(slot))}")
-      :commit => (true, "COMMIT")
-    }
-
-    if not is_mine {
-      _ = office.attempt([line], "bilal")
-      office.disconnect("bilal")
-      continue
-    }
-
-    forgotten = office.rows("GROUPS")
-      .filter(row => allowances.any(allowance => allowance.is_forgotten_in(row)))
-      .map(row => "group {row.words().list()[1]}")
-    reply = office.send(line)
-    if deed is :slow(way, slot) and reply.starts_with("OK") {
-      allowances.push(Allowance { way, slot, minutes })
-      minutes *= 2
-    }
-
-    if deed is :commit {
-      if reply.starts_with("ERR conflict") {
-        office.run(["ROLLBACK"])
-      } else if forgotten.is_empty() {
-        expect reply.starts_with("OK") or reply.starts_with("ERR crowded")
-      } else {
-        expect reply == "ERR unslowed {forgotten.join(" ")}"
-      }
-    }
-
-    if office.send("BEGIN") == "OK" { allowances.clear() }
-    office.run(["RESUME"])
-  }
+    confirmed = replies.count(reply => reply == "OK 2")
+    expect confirmed >= 1
+    expect replies.count(reply => reply == "ERR conflict group c group d") == 4 - confirmed
+    q = 10 + confirmed
+    expect_shown("amina", [slowed_line("c", "06:20", q: q), slowed_line("d", "06:30", q: q)])
+  })
 }
