@@ -9,7 +9,7 @@ import ../scene {
   attempt, attempt_on_new_connection, expect_shown, send, sign_in, with_one_path, with_queue,
   with_server,
 }
-import ./rivalry { Act, delay_far, far_line, play, resized_far }
+import ./rivalry { Act, RowKind, delay_far, far_line, play, resized_far }
 
 test "a new group can't replace one of the same name that was added after the listing" {
   var office = one_path_office()
@@ -121,10 +121,9 @@ fn Office.version(self) -> Version? {
 }
 
 test "a line only changes a path or group that its steward has seen as it is" (
-  is_path: Bool,
+  kind: RowKind,
   rounds: List<[Act; 32]>,
 ) {
-  kind = if is_path { "PATH" } else { "GROUP" }
   var office = one_path_office(), is_hidden = false
   var known: Version? = none, in_cursor: Version? = none, known_at_lines = List<Version?>()
   office.run(["BEGIN"])
@@ -135,7 +134,7 @@ test "a line only changes a path or group that its steward has seen as it is" (
     match act {
       :show if not is_hidden => known = before
       :declare => in_cursor = if is_hidden { none } else { before }
-      :fetch if reply.starts_with("{kind} a") => known = in_cursor else known
+      :fetch if reply.starts_with("{kind.word} a") => known = in_cursor else known
       :small | :large | :move | :shift | :drop if reply == "OK" => {
         is_hidden = true
         if act is :small | :large { known_at_lines.push(known) }

@@ -2,6 +2,7 @@
 import server/scenarios
 import ../office { one_path_office, short_trip }
 import ../scene { attempt, send, sign_in, with_one_path }
+import ./rivalry { RowKind, row_line }
 
 test "one conflict names every group that has moved since the listing, up to 100" {
   var office = one_path_office()
@@ -22,30 +23,28 @@ type OddName = Int where 0 <= it < 8
 type Changer = me | rival | both
 
 test "a conflict names just the rows that both stewards changed, as the listings order them" (
-  changes: List<(Bool, OddName, Changer)>,
+  changes: List<(RowKind, OddName, Changer)>,
   has_many: Bool,
 ) {
-  var changers = Map<(Text, Text), Changer>()
-  for (is_path, i, who) in changes {
-    changers[(if is_path { "PATH" } else { "GROUP" }, odd_names[i])] = who
-  }
-
-  for i in 0..(if has_many { 98 } else { 0 }) { changers[("PATH", "m{i}")] = :both }
+  var changers = Map<(RowKind, Text), Changer>()
+  for (kind, i, who) in changes { changers[(kind, odd_names[i])] = who }
+  for i in 0..(if has_many { 98 } else { 0 }) { changers[(:path, "m{i}")] = :both }
 
   var office = one_path_office()
-  _ = office.attempt(changers.map((row, _) => row_line(row, 1)))
+  _ = office.attempt(changers.map(((kind, name), _) => row_line(kind, name, 1)))
   listing = office.rows("PATHS", "bilal") + office.rows("GROUPS", "bilal")
   for steward in ["amina", "bilal"] { office.run(["BEGIN"], steward) }
-  for row, who in changers {
-    if who is not :rival { office.run([row_line(row, 2)]) }
-    if who is not :me { office.run([row_line(row, 3)], "bilal") }
+  for (kind, name), who in changers {
+    if who is not :rival { office.run([row_line(kind, name, 2)]) }
+    if who is not :me { office.run([row_line(kind, name, 3)], "bilal") }
   }
 
   office.run(["COMMIT"], "bilal")
   var lost = List<Text>()
   for line in listing {
-    [kind, name, ..] = line.words().list() else panic("a row")
-    if changers.get((kind, name)) == :both { lost.push("{kind.lower_ascii()} {name}") }
+    [word, name, ..] = line.words().list() else panic("a row")
+    kind = RowKind.from_name(word.lower_ascii()) else panic("a kind")
+    if changers.get((kind, name)) == :both { lost.push("{kind.name} {name}") }
   }
 
   expect office.send("COMMIT") == match lost.size {
@@ -53,11 +52,6 @@ test "a conflict names just the rows that both stewards changed, as the listings
     1..=100 => "ERR conflict {lost.join(" ")}"
     else => "ERR conflict {lost[..100].join(" ")} MORE {lost.size - 100}"
   }
-}
-
-fn row_line(row: (Text, Text), number: Int) -> Text {
-  (kind, name) = row
-  if kind == "PATH" { "PATH {name} {number}" } else { short_trip(name, number) }
 }
 
 test "the rows that one conflict had no room to name are named by the next" with scenarios {

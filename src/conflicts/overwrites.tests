@@ -6,7 +6,7 @@ import ../office {
   Office, at, far_route, group_line, near_route, queue_line, queue_office, sample_office,
 }
 import ../scene { commit_sample, departures, send, sign_in, with_server }
-import ./rivalry { delay_far, far_line, overwrite_far, resized_far }
+import ./rivalry { RowKind, delay_far, far_line, overwrite_far, resized_far, row_line }
 
 test "of two transactions that change one path, the second to commit is refused whole" {
   var office = Office()
@@ -254,32 +254,36 @@ type Act = rival | show | declare | fetch | browse | write | commit | restart | 
 
 // Every version of the row has a number of its own, as its capacity or its size.
 test "a commit only replaces a version of a row that its steward knew of" (
-  is_path: Bool,
+  kind: RowKind,
   rounds: List<[Act; 32]>,
 ) {
   var office = sample_office(), version = 1, latest = 1, known = Set<Int>()
-  kind = if is_path { "PATH" } else { "GROUP" }
-  office.run(["BEGIN", "PATH wide 10000000", version_line(is_path, 1), "COMMIT"], "rival")
+  office.run(["BEGIN", "PATH p 10000000", row_line(kind, "a", 1), "COMMIT"], "rival")
   office.run(["BEGIN"])
   for act in rounds.flat_map(round => copy round[..]) {
     version += 1
     match act {
       :rival => {
-        office.run(["SHOW {kind} a", "BEGIN", version_line(is_path, version), "COMMIT"], "rival")
+        office.run(["SHOW {kind.word} a", "BEGIN", row_line(kind, "a", version), "COMMIT"], "rival")
         latest = version
       }
       :show | :fetch => {
-        reply = office.send(if act is :show { "SHOW {kind} a" } else { "FETCH c 1" })
+        reply = office.send(if act is :show { "SHOW {kind.word} a" } else { "FETCH c 1" })
         [_, "a", number, ..] = reply.trim_prefix("OK ").words().list() else continue
         known.add(number.to_int() else panic("a version"))
       }
-      :declare => office.run(["DECLARE c {kind}S"])
+      :declare => office.run(["DECLARE c {kind.word}S"])
       :browse => {
-        subject = if is_path { "OCCUPANCY a {at("06:00")}/{at("06:01")}" } else { "ALTERNATIVES a" }
+        subject = if kind is :path {
+          "OCCUPANCY a {at("06:00")}/{at("06:01")}"
+        } else {
+          "ALTERNATIVES a"
+        }
+
         office.run(["DECLARE d {subject}", "DECLARE e BOTTLENECKS", "FETCH d 9", "FETCH e 9"])
       }
       :write => {
-        office.run([version_line(is_path, version)])
+        office.run([row_line(kind, "a", version)])
         known.add(version)
       }
       :commit | :restart | :reconnect => {
@@ -300,11 +304,6 @@ test "a commit only replaces a version of a row that its steward knew of" (
       }
     }
   }
-}
-
-fn version_line(is_path: Bool, version: Int) -> Text {
-  if is_path { return "PATH a {version}" }
-  group_line("a", version, "06:00", "OUT wide:1-1 STAY 0-0 BACK wide:1-1")
 }
 
 // ## On the server

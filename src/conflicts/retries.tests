@@ -2,7 +2,7 @@
 import server/scenarios
 import ../office { Office, at, far_route, group_line, one_path_office, sample_office, short_trip }
 import ../scene { attempt, attempt_on_new_connection, expect_shown, send, sign_in, with_one_path }
-import ./rivalry { Act, delay_far, play, resized_far }
+import ./rivalry { Act, RowKind, delay_far, play, resized_far }
 
 test "sending a refused transaction again doesn't undo the move that it was refused for" {
   var office = sample_office()
@@ -76,10 +76,9 @@ test "a row that a conflict only counted needs a look too" {
 }
 
 test "after a conflict, every change is one until the steward has looked afresh" (
-  is_path: Bool,
+  kind: RowKind,
   rounds: List<[Act; 32]>,
 ) {
-  kind = if is_path { "PATH" } else { "GROUP" }
   var office = one_path_office()
   var needs_look = false, must_conflict = false, is_hidden = false, is_cursor_fresh = false
   office.run(["BEGIN"])
@@ -88,12 +87,12 @@ test "after a conflict, every change is one until the steward has looked afresh"
     match act {
       :show if not is_hidden => needs_look = false
       :declare => is_cursor_fresh = not is_hidden
-      :fetch if is_cursor_fresh and reply.starts_with("{kind} a") => needs_look = false
+      :fetch if is_cursor_fresh and reply.starts_with("{kind.word} a") => needs_look = false
       :small | :large | :move | :shift | :drop if reply == "OK" => {
         if needs_look { must_conflict = true }
         is_hidden = true
       }
-      :commit if reply == "ERR conflict {kind.lower_ascii()} a" =>
+      :commit if reply == "ERR conflict {kind.name} a" =>
         (needs_look, must_conflict, is_hidden, is_cursor_fresh) = (true, true, true, false)
       :commit | :rollback | :reconnect => {
         if act is :commit { expect reply.starts_with("OK") and not must_conflict }
