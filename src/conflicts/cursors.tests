@@ -4,16 +4,16 @@ import ./rivalry { delay_far, overwrite_far, resized_far }
 
 test "a cursor's row is as old as the cursor, whenever it's fetched" {
   var office = sample_office()
-  (before, after) = each(
-    ("DECLARE c GROUPS;FETCH c 9", "BEGIN"),
-    ("DECLARE c GROUPS", "BEGIN;FETCH c 9"),
-    ("DECLARE c GROUPS", "BEGIN;SHIFT far 5;FETCH c 9"),
-    ("BEGIN;SHIFT far 5", "DECLARE c GROUPS;ROLLBACK;BEGIN;FETCH c 9"),
-    ("SHOW GROUP far", "BEGIN;DECLARE unfetched GROUPS"),
+  (before, after): (List<Text>, List<Text>) = each(
+    (["DECLARE c GROUPS", "FETCH c 9"], ["BEGIN"]),
+    (["DECLARE c GROUPS"], ["BEGIN", "FETCH c 9"]),
+    (["DECLARE c GROUPS"], ["BEGIN", "SHIFT far 5", "FETCH c 9"]),
+    (["BEGIN", "SHIFT far 5"], ["DECLARE c GROUPS", "ROLLBACK", "BEGIN", "FETCH c 9"]),
+    (["SHOW GROUP far"], ["BEGIN", "DECLARE unfetched GROUPS"]),
   )
-  office.run(before.split(';').list())
+  office.run(before)
   delay_far(edit office)
-  office.run(after.split(';').list())
+  office.run(after)
   office.run([overwrite_far()])
   expect office.send("COMMIT") == "ERR conflict group far"
 }

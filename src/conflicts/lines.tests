@@ -54,18 +54,17 @@ test "a file can be reloaded, and only the lines that differ need a look" {
 test "a PATH line with no look before it has to leave the path exactly as it is" {
   var office = sample_office()
   expect office.attempt(["PATH lane 5"], "bilal") == "OK 1"
-  (lines, is_accepted) = each(
-    ("PATH lane 4", false),
-    ("PATH lane 5;DROP PATH lane", false),
-    ("DECLARE c PATHS;PATH lane 5;FETCH c 9;PATH lane 6", false),
-    ("DECLARE c OCCUPANCY lane {at("06:00")}/{at("06:01")};FETCH c 9;PATH lane 6", false),
-    ("SLOW lane 5 FROM {at("06:00")};PATH lane 6", false),
-    ("PATH lane 6;PATH lane 5", true),
-    ("DROP PATH lane", true),
-    ("DECLARE c PATHS;FETCH c 9;PATH lane 6", true),
+  (lines, is_accepted): (List<Text>, Bool) = each(
+    (["PATH lane 4"], false),
+    (["PATH lane 5", "DROP PATH lane"], false),
+    (["DECLARE c PATHS", "PATH lane 5", "FETCH c 9", "PATH lane 6"], false),
+    (["DECLARE c OCCUPANCY lane {at("06:00")}/{at("06:01")}", "FETCH c 9", "PATH lane 6"], false),
+    (["SLOW lane 5 FROM {at("06:00")}", "PATH lane 6"], false),
+    (["PATH lane 6", "PATH lane 5"], true),
+    (["DROP PATH lane"], true),
+    (["DECLARE c PATHS", "FETCH c 9", "PATH lane 6"], true),
   )
-  expect office.attempt(lines.split(';').map(line => copy line))
-    == if is_accepted { "OK 1" } else { "ERR conflict path lane" }
+  expect office.attempt(lines) == if is_accepted { "OK 1" } else { "ERR conflict path lane" }
 }
 
 test "an old line needs no look to bring back a row that was dropped" {
@@ -77,21 +76,20 @@ test "an old line needs no look to bring back a row that was dropped" {
 test "a GROUP line with no look before it has to leave the group exactly as it is" {
   var office = sample_office()
   same = far_line()
-  (lines, is_accepted) = each(
-    ("{same};SHIFT far 5", false),
-    ("{same};DROP GROUP far", false),
-    ("{same};SHOW GROUP far;{resized_far()}", false),
-    ("{same};DECLARE c GROUPS;ROLLBACK;BEGIN;FETCH c 9;{resized_far()}", false),
-    ("DROP GROUP far;SHOW GROUP far;ROLLBACK;BEGIN;{resized_far()}", false),
-    ("DECLARE c GROUPS;{same};FETCH c 9;{resized_far()}", false),
-    ("DECLARE c ALTERNATIVES far;SHIFT far 5;COMMIT;BEGIN;{resized_far()}", false),
-    ("SHIFT far 5;SHOW GROUP far;{resized_far()}", false),
-    ("{resized_far()};{same};SHIFT far 5;SHIFT far -5", true),
-    ("{same};COMMIT;BEGIN;{resized_far()}", true),
-    ("SHOW GROUP far;{same};SHOW GROUP far;{resized_far()}", true),
+  (lines, is_accepted): (List<Text>, Bool) = each(
+    ([same, "SHIFT far 5"], false),
+    ([same, "DROP GROUP far"], false),
+    ([same, "SHOW GROUP far", resized_far()], false),
+    ([same, "DECLARE c GROUPS", "ROLLBACK", "BEGIN", "FETCH c 9", resized_far()], false),
+    (["DROP GROUP far", "SHOW GROUP far", "ROLLBACK", "BEGIN", resized_far()], false),
+    (["DECLARE c GROUPS", same, "FETCH c 9", resized_far()], false),
+    (["DECLARE c ALTERNATIVES far", "SHIFT far 5", "COMMIT", "BEGIN", resized_far()], false),
+    (["SHIFT far 5", "SHOW GROUP far", resized_far()], false),
+    ([resized_far(), same, "SHIFT far 5", "SHIFT far -5"], true),
+    ([same, "COMMIT", "BEGIN", resized_far()], true),
+    (["SHOW GROUP far", same, "SHOW GROUP far", resized_far()], true),
   )
-  expect office.attempt(lines.split(';').map(line => copy line))
-    == if is_accepted { "OK 1" } else { "ERR conflict group far" }
+  expect office.attempt(lines) == if is_accepted { "OK 1" } else { "ERR conflict group far" }
 }
 
 test "one's own shift doesn't bring an old cursor's row up to date" {

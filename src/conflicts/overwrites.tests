@@ -31,7 +31,7 @@ test "of two stewards who shift one group, the second is told, and neither shift
 
 test "a line that was shown before another steward's move can't undo that move" {
   var office = sample_office()
-  office.run(each("BEGIN;SHOW GROUP far", "SHOW GROUP far;BEGIN").split(';').list())
+  office.run(each(["BEGIN", "SHOW GROUP far"], ["SHOW GROUP far", "BEGIN"]))
   delay_far(edit office)
   office.run([each(resized_far(), "MOVE far {at("06:35")}", "SHIFT far 5", "DROP GROUP far")])
   expect office.send("COMMIT") == "ERR conflict group far"
@@ -41,13 +41,13 @@ test "a line that was shown before another steward's move can't undo that move" 
 
 test "what a steward was shown is remembered from one transaction to the next" {
   var office = sample_office()
-  earlier = each(
-    "SHOW GROUP far",
-    "BEGIN;SHOW GROUP far;PATH lane 1;COMMIT",
-    "BEGIN;SHIFT far 5;SHOW GROUP far;ROLLBACK",
-    "BEGIN;SHOW GROUP far;SHIFT far 5;COMMIT",
+  earlier: List<Text> = each(
+    ["SHOW GROUP far"],
+    ["BEGIN", "SHOW GROUP far", "PATH lane 1", "COMMIT"],
+    ["BEGIN", "SHIFT far 5", "SHOW GROUP far", "ROLLBACK"],
+    ["BEGIN", "SHOW GROUP far", "SHIFT far 5", "COMMIT"],
   )
-  office.run(earlier.split(';').list())
+  office.run(earlier)
   delay_far(edit office)
   office.run(["BEGIN", overwrite_far()])
   expect office.send("COMMIT") == "ERR conflict group far"
@@ -127,13 +127,16 @@ test "being shown one's own change isn't being shown the move that it hides" {
   expect office.send("COMMIT") == "ERR conflict group far"
 }
 
-fn show_far() -> Text { each("SHOW GROUP far", "DECLARE c GROUPS;FETCH c 9") }
+// Tries both ways to be shown a row.
+fn show(kind: RowKind, name: Str) -> List<Text> {
+  each(["SHOW {kind.word} {name}"], ["DECLARE c {kind.word}S", "FETCH c 9"])
+}
 
 test "being shown one's own MOVE or SHIFT doesn't let a line undo the move that it hid" {
   var office = sample_office()
   delay_far(edit office)
   office.run(["BEGIN", each("MOVE far {at("08:00")}", "SHIFT far 5", "SHIFT far 0")])
-  office.run(show_far().split(';').list())
+  office.run(show(:group, "far"))
   office.run(["ROLLBACK"])
   expect office.attempt([far_line()]) == "ERR conflict group far"
 }
@@ -142,22 +145,23 @@ test "after being shown one's own SHIFT, a move made since BEGIN can still only 
   var office = sample_office()
   office.run(["BEGIN"])
   delay_far(edit office)
-  (next, reply) = each(
-    ("MOVE far {at("06:35")}", "ERR conflict group far"),
-    ("DROP GROUP far", "ERR conflict group far"),
-    ("SHIFT far 5", "OK 1"),
-    ("ROLLBACK;BEGIN;MOVE far {at("06:35")}", "OK 1"),
+  (next, reply): (List<Text>, Text) = each(
+    (["MOVE far {at("06:35")}"], "ERR conflict group far"),
+    (["DROP GROUP far"], "ERR conflict group far"),
+    (["SHIFT far 5"], "OK 1"),
+    (["ROLLBACK", "BEGIN", "MOVE far {at("06:35")}"], "OK 1"),
   )
-  office.run("SHIFT far 5;{show_far()};{next}".split(';').list())
+  office.run(["SHIFT far 5"] + show(:group, "far") + next)
   expect office.send("COMMIT") == reply
 }
 
 test "looking at a change that was stale from the start doesn't let it undo a move" {
   var office = sample_office()
-  office.run(each("SHOW GROUP far;BEGIN", "BEGIN").split(';').list())
+  if each(true, false) { office.run(["SHOW GROUP far"]) }
+  office.run(["BEGIN"])
   delay_far(edit office)
   office.run([overwrite_far()])
-  office.run(each("SHOW GROUP far", "DECLARE c GROUPS;FETCH c 9").split(';').list())
+  office.run(show(:group, "far"))
   office.run(["ROLLBACK", "BEGIN", overwrite_far()])
   expect office.send("COMMIT") == "ERR conflict group far"
   expect office.departure("far", "bilal") == "07:30"
@@ -168,7 +172,7 @@ test "looking at a capacity that was stale from the start doesn't let it widen a
   office.run(["SHOW PATH road"])
   office.run(["SHOW PATH road", "BEGIN", "PATH road 600", "COMMIT"], "bilal")
   office.run(["BEGIN", "PATH road 1100"])
-  office.run(each("SHOW PATH road", "DECLARE c PATHS;FETCH c 9").split(';').list())
+  office.run(show(:path, "road"))
   office.run(["ROLLBACK", "BEGIN", "PATH road 1050"])
   expect office.send("COMMIT") == "ERR conflict path road"
 }

@@ -38,16 +38,16 @@ test "after a conflict, only a new look at the committed row will do" {
   delay_far(edit office)
   office.run(["DECLARE old GROUPS", "BEGIN", "SHIFT far 5"])
   expect office.send("COMMIT") == "ERR conflict group far"
-  (between, is_look) = each(
-    ("SHOW GROUP far;ROLLBACK", false),
-    ("DECLARE c GROUPS;ROLLBACK;FETCH c 9", false),
-    ("ROLLBACK;FETCH old 9", false),
-    ("ROLLBACK;DECLARE c ALTERNATIVES far;FETCH c 9", false),
-    ("ROLLBACK;BEGIN;{resized_far()};SHOW GROUP far;ROLLBACK", false),
-    ("ROLLBACK;DECLARE old GROUPS;FETCH old 9", true),
-    ("ROLLBACK;SHOW GROUP far;FETCH old 9", true),
+  (between, is_look): (List<Text>, Bool) = each(
+    (["SHOW GROUP far", "ROLLBACK"], false),
+    (["DECLARE c GROUPS", "ROLLBACK", "FETCH c 9"], false),
+    (["ROLLBACK", "FETCH old 9"], false),
+    (["ROLLBACK", "DECLARE c ALTERNATIVES far", "FETCH c 9"], false),
+    (["ROLLBACK", "BEGIN", resized_far(), "SHOW GROUP far", "ROLLBACK"], false),
+    (["ROLLBACK", "DECLARE old GROUPS", "FETCH old 9"], true),
+    (["ROLLBACK", "SHOW GROUP far", "FETCH old 9"], true),
   )
-  office.run(between.split(';').list())
+  office.run(between)
   expect office.attempt(["SHIFT far 5"]) == if is_look { "OK 1" } else { "ERR conflict group far" }
 }
 
