@@ -2,8 +2,8 @@
 // can learn from another. The answers are those of the first, plain search.
 import exec
 import random
-import ../test/driver { Client, expect_equal, start_server }
-import ../test/month { expect_stuck, group_count, paths, replan }
+import ../test/helpers/driver { Client, expect_equal, start_server }
+import ../test/helpers/month { expect_stuck, group_count, paths, replan }
 
 fn group_line(i: Int, edit rng: random.Rng) -> Text {
   var legs = List<Text>()
@@ -13,7 +13,7 @@ fn group_line(i: Int, edit rng: random.Rng) -> Text {
   }
 
   rng.shuffle(edit legs)
-  month.group_line(i, 20 + rng.below(231), legs)
+  month.nth_group(i, 20 + rng.below(231), legs)
 }
 
 fn replan_drawn(edit client: Client, seed: u64, capacity: Int, terms: Str) -> Text {

@@ -2,26 +2,27 @@
 // hard to search: two gates are each blocked every other minute, and no two of their gaps line up.
 import exec
 import tasks
-import ./driver { Client, at, expect_equal, start_server }
+import ./helpers/driver { Client, expect_equal, start_server }
+import ./helpers/lines { at, group_line, period }
 
-fn group_line(name: Str, size: Int, departure: Int, route: Str) -> Text {
-  "GROUP {name} {size} DEPART {at(departure)} WINDOWS {at(0)}/{at(1_440)} {route}"
+fn all_day_group(name: Str, size: Int, departure: Int, route: Str) -> Text {
+  group_line(name, size, departure, period(0, 1_440), route)
 }
 
 fn bystander(i: Int) -> Text {
-  group_line("b{i}", 1, i % 1_400, "OUT p0:5-8 STAY 0-9 BACK p0:5-8")
+  all_day_group("b{i}", 1, i % 1_400, "OUT p0:5-8 STAY 0-9 BACK p0:5-8")
 }
 
 fn fill(edit client: Client) {
   client.run(["BEGIN", "PATH inner 20000", "PATH outer 20000"])
   client.run(List.filled_by(38, i => "PATH p{i} 10000000"))
   gates = "OUT inner:1-1 STAY 1-1 BACK outer:1-1"
-  client.run(List.filled_by(400, i => group_line("a{i}", 10_000, 2 * i, gates)))
+  client.run(List.filled_by(400, i => all_day_group("a{i}", 10_000, 2 * i, gates)))
   legs = List.filled_by(38, i => "p{i}:1-1").join(" ")
   long = "OUT inner:1-1 outer:1-1 STAY 0-500 BACK {legs}"
-  client.run(List.filled_by(10_000, i => group_line("m{i}", 1, 0, long)))
+  client.run(List.filled_by(10_000, i => all_day_group("m{i}", 1, 0, long)))
   quick = "OUT {legs} STAY 0-0 BACK p0:1-1"
-  client.run(List.filled_by(39_600, i => group_line("q{i}", 1, i % 1_400, quick)))
+  client.run(List.filled_by(39_600, i => all_day_group("q{i}", 1, i % 1_400, quick)))
   expect_equal(client.ask("COMMIT"), "OK 50040")
 }
 
@@ -46,7 +47,7 @@ fn pass_the_limit(edit client: Client) {
 // 10,400 committed groups use the gates. With 89,601 others in the transaction, the last is one too
 // many, and that's the reason given, though one of the others would also miss its window.
 fn slow_past_the_limit(edit client: Client) {
-  late = group_line("late", 1, 1_000, "OUT inner:1-1 STAY 0-0 BACK p0:1-1")
+  late = all_day_group("late", 1, 1_000, "OUT inner:1-1 STAY 0-0 BACK p0:1-1")
   slow = "SLOW inner 600 FROM {at(0)}"
   client.run(["BEGIN", late] + List.filled_by(89_600, bystander))
   expect_equal(client.ask(slow), "ERR full the limit is 100000 groups in a transaction")

@@ -1,10 +1,10 @@
 // Replans a month that's too crowded for a quarter of its groups, while another steward works.
 import exec
-import ./driver { Client, expect_equal, start_server }
-import ./month { expect_stuck, group_count, paths, replan }
+import ./helpers/driver { Client, expect_equal, start_server }
+import ./helpers/month { expect_stuck, group_count, paths, replan }
 
 fn group_line(i: Int) -> Text {
-  month.group_line(i, 20 + 37 * i % 231, List.filled_by(20, leg => "p{(i + leg) % 20}:5-6"))
+  month.nth_group(i, 20 + 37 * i % 231, List.filled_by(20, leg => "p{(i + leg) % 20}:5-6"))
 }
 
 fn main() {

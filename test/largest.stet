@@ -1,7 +1,8 @@
 // Runs each command on the largest plan: 10,000 paths, and 50,000 groups that each have 32 windows
 // and walk the same 40 paths. A group leaves every 130 minutes, so none meets another.
 import exec
-import ./driver { Client, at, expect_equal, start_server }
+import ./helpers/driver { Client, expect_equal, start_server }
+import ./helpers/lines { at, group_line, period }
 
 const group_count = 50_000
 
@@ -11,16 +12,15 @@ fn legs(from: Int) -> Text {
   List.filled_by(20, i => "{name("p", from + i)}:2-3").join(" ")
 }
 
-fn journey() -> Text {
-  windows = "{at(0)}/{at(9_000_000)} ".repeat(32)
-  "WINDOWS {windows}OUT {legs(0)} STAY 2-2 BACK {legs(20)}"
-}
+fn windows() -> Text { List.filled(32, period(0, 9_000_000)).join(" ") }
+
+fn route() -> Text { "OUT {legs(0)} STAY 2-2 BACK {legs(20)}" }
 
 fn group_lines(letter: Str, delay: Int) -> List<Text> {
-  rest = journey()
+  (all_windows, whole_route) = (windows(), route())
   List.filled_by(
     group_count,
-    i => "GROUP {name(letter, i)} 250 DEPART {at(130 * i + delay)} {rest}",
+    i => group_line(name(letter, i), 250, 130 * i + delay, all_windows, whole_route),
   )
 }
 
@@ -37,7 +37,7 @@ fn fill(edit client: Client) {
   client.run(group_lines("f", delay: 0))
   expect_equal(client.ask("COMMIT"), "OK 60000")
 
-  client.run(["BEGIN", "GROUP one-more 1 DEPART {at(8_000_000)} {journey()}"])
+  client.run(["BEGIN", group_line("one-more", 1, 8_000_000, windows(), route())])
   expect_equal(client.ask("COMMIT"), "ERR full the limit is 50000 groups")
   client.run(["ROLLBACK"])
 }
@@ -46,7 +46,7 @@ fn replace_every_group(edit client: Client) {
   client.run(["BEGIN"] + List.filled_by(group_count, i => "DROP GROUP {name("f", i)}"))
   client.run(group_lines("g", delay: 0))
   expect_equal(
-    client.ask("GROUP one-more 1 DEPART {at(0)} {journey()}"),
+    client.ask(group_line("one-more", 1, 0, windows(), route())),
     "ERR full the limit is 100000 groups in a transaction",
   )
   client.run(["RESUME"])
@@ -81,8 +81,11 @@ fn slow_every_group(edit client: Client) {
     expect_equal(client.ask("SLOW {path} 600 FROM {at(0)}"), "OK 50000")
   }
 
-  rest = journey().replace("{path}:2-3", "{path}:2-1203")
-  expect_equal(first_row(edit client, "CHANGES"), "GROUP {name("g", 0)} 250 DEPART {at(1)} {rest}")
+  slowed = route().replace("{path}:2-3", "{path}:2-1203")
+  expect_equal(
+    first_row(edit client, "CHANGES"),
+    group_line(name("g", 0), 250, 1, windows(), slowed),
+  )
 
   // A SLOW that slows none misses every group that's then moved past its time.
   client.run(["ROLLBACK", "BEGIN"])
@@ -97,7 +100,7 @@ fn look_around(edit client: Client) {
   path = name("p", 0)
   expect_equal(first_row(edit client, "PATHS"), "PATH {path} 250")
   expect_equal(
-    first_row(edit client, "OCCUPANCY {path} {at(1)}/{at(9_000_000)}"),
+    first_row(edit client, "OCCUPANCY {path} {period(1, 9_000_000)}"),
     "MINUTE {at(1)} OUT 250 BACK 0 TOTAL 250 CAPACITY 250",
   )
 
@@ -108,7 +111,7 @@ fn look_around(edit client: Client) {
   )
 
   client.run(["BEGIN", "PATH {path} 249"])
-  jam = "{path} {at(1)}/{at(4)} PEAK 250 CAPACITY 249"
+  jam = "{path} {period(1, 4)} PEAK 250 CAPACITY 249"
   expect_equal(first_row(edit client, "BOTTLENECKS"), "BOTTLENECK {jam}")
   expect_equal(client.ask("COMMIT"), "ERR crowded {jam}")
 }
@@ -119,7 +122,7 @@ fn send_back_stale_row(edit reader: Client) {
   var mover = Client()
   mover.run(["BEGIN", "DROP GROUP {last}"])
   expect_equal(mover.ask("COMMIT"), "OK 1")
-  reader.run(["BEGIN", "GROUP {last} 250 DEPART {at(130 * (group_count - 1) + 1)} {journey()}"])
+  reader.run(["BEGIN", group_line(last, 250, 130 * (group_count - 1) + 1, windows(), route())])
   expect_equal(reader.ask("COMMIT"), "ERR conflict group {last}")
 }
 

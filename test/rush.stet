@@ -2,14 +2,19 @@
 // killed, and has to come back with just those ten.
 import exec
 import tasks
-import ./driver { Client, expect_equal, start_server }
+import ./helpers/driver { Client, expect_equal, start_server }
+import ./helpers/lines { group_line, period }
 
-const journey = "DEPART 2027-05-16T06:00 WINDOWS 2027-05-16T05:00/2027-05-16T12:00 "
-  + "OUT bridge:5-8 STAY 30-40 BACK bridge:5-8"
-
-const refusal = "ERR crowded bridge 2027-05-16T06:00/2027-05-16T06:08 PEAK 2750 CAPACITY 2500"
-
-fn group_line(i: Int) -> Text { "GROUP g{i.zero_pad(2)} 250 {journey}" }
+// Every group wants to leave at 06:00.
+fn rushing_group(i: Int) -> Text {
+  group_line(
+    "g{i.zero_pad(2)}",
+    250,
+    360,
+    period(300, 720),
+    "OUT bridge:5-8 STAY 30-40 BACK bridge:5-8",
+  )
+}
 
 fn main() {
   first_server = start_server()
@@ -19,13 +24,14 @@ fn main() {
 
   replies = tasks.map_index(100, i => {
     var steward = Client()
-    steward.run(["BEGIN", group_line(i)])
+    steward.run(["BEGIN", rushing_group(i)])
     steward.ask("COMMIT")
   })
 
+  refusal = "ERR crowded bridge {period(360, 368)} PEAK 2750 CAPACITY 2500"
   var admitted = List<Text>()
   for i, reply in replies {
-    if reply == "OK 1" { admitted.push(group_line(i)) } else { expect_equal(reply, refusal) }
+    if reply == "OK 1" { admitted.push(rushing_group(i)) } else { expect_equal(reply, refusal) }
   }
 
   _ = exec.stop(first_server, :kill, 10s)

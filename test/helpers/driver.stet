@@ -3,7 +3,6 @@ import exec
 import net
 import settings
 import streams
-import time
 
 const token: Literal = "token-of-amina-0123"
 
@@ -21,10 +20,6 @@ pub fn start_server() -> exec.Child {
   :started(server) = exec.start(command, options) else panic("the server didn't start")
   if Exec.stream(server, :output)?.next() is none { panic("the server didn't start") }
   server
-}
-
-pub fn at(minute: Int) -> Text {
-  time.format(Moment.from_seconds(minute * 60)).first_bytes(16)
 }
 
 pub fn expect_equal(found: Str, expected: Str) {

@@ -1,6 +1,7 @@
 // A month of 50,000 groups on 20 paths, and replans of it that are timed.
 import tasks
-import ./driver { Client, at, expect_equal }
+import ./driver { Client, expect_equal }
+import ./lines { at, group_line, period }
 
 pub const group_count = 50_000
 const first_minute = 30_173_760  // 2027-05-16T00:00
@@ -12,10 +13,10 @@ pub fn name(i: Int) -> Text { "g{i.zero_pad(5)}" }
 pub fn paths(capacity: Int) -> List<Text> { List.filled_by(20, i => "PATH p{i} {capacity}") }
 
 // The group comes back over the legs in reverse.
-pub fn group_line(i: Int, size: Int, legs: [Text]) -> Text {
-  departure = at(first_minute + i * 42_900 / group_count)
-  "GROUP {name(i)} {size} DEPART {departure} WINDOWS {start()}/{at(first_minute + 43_200)} "
-    + "OUT {legs.join(" ")} STAY 30-40 BACK {legs.reversed().join(" ")}"
+pub fn nth_group(i: Int, size: Int, legs: [Text]) -> Text {
+  departure = first_minute + i * 42_900 / group_count
+  route = "OUT {legs.join(" ")} STAY 30-40 BACK {legs.reversed().join(" ")}"
+  group_line(name(i), size, departure, period(first_minute, first_minute + 43_200), route)
 }
 
 // Returns the replan's reply, and rolls it back. Another steward shifts 20,000 groups meanwhile.
