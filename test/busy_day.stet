@@ -1,5 +1,7 @@
-// Replans one day of 50,000 groups, of which 10,000 move, while another steward works. The day is
-// hard to search: two gates are each blocked every other minute, and no two of their gaps line up.
+// Checks three things on one day of 50,000 groups:
+// - A REPLAN may fill a transaction with its moves, and is refused whole if it has one more.
+// - So may a SLOW, with the groups that it slows.
+// - A REPLAN that moves 10,000 groups takes under a minute, and doesn't hold up another steward.
 import exec
 import tasks
 import ./helpers/driver { Client, expect_equal, start_server }
@@ -13,6 +15,8 @@ fn bystander(i: Int) -> Text {
   all_day_group("b{i}", 1, i % 1_400, "OUT p0:5-8 STAY 0-9 BACK p0:5-8")
 }
 
+// The day is hard to search: two gates are each blocked every other minute, and no two of their
+// gaps line up.
 fn fill(edit client: Client) {
   client.run(["BEGIN", "PATH inner 20000", "PATH outer 20000"])
   client.run(List.filled_by(38, i => "PATH p{i} 10000000"))
@@ -33,7 +37,7 @@ fn replan_line() -> Text {
 }
 
 // With 90,001 other groups in the transaction, the last move is one too many.
-fn pass_the_limit(edit client: Client) {
+fn replan_past_the_limit(edit client: Client) {
   client.run(narrow_gates + List.filled_by(90_001, bystander))
   expect_equal(client.ask(replan_line()), "ERR full the limit is 100000 groups in a transaction")
   client.run(List.filled_by(90_001, i => "DROP GROUP b{i}") + ["DECLARE c CHANGES"])
@@ -86,7 +90,7 @@ fn main() {
   server = start_server()
   var client = Client()
   fill(edit client)
-  pass_the_limit(edit client)
+  replan_past_the_limit(edit client)
   slow_past_the_limit(edit client)
   replan_beside_another_steward(edit client)
   _ = exec.stop(server, :term, 15s)

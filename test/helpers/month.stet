@@ -1,4 +1,4 @@
-// A month of 50,000 groups on 20 paths, and replans of it that are timed.
+// A month of 50,000 groups on 20 paths, for crowded_month.stet and slow/drawn_months.stet.
 import tasks
 import ./driver { Client, expect_equal }
 import ./lines { at, group_line, period }
@@ -19,27 +19,27 @@ pub fn nth_group(i: Int, size: Int, legs: [Text]) -> Text {
   group_line(name(i), size, departure, period(first_minute, first_minute + 43_200), route)
 }
 
-// Returns the replan's reply, and rolls it back. Another steward shifts 20,000 groups meanwhile.
-pub fn replan(edit client: Client, terms: Str) -> Text {
-  began = Clock.monotonic()
-  (reply, _) = tasks.all(
-    () => client.ask("REPLAN FROM {start()} {terms}"),
-    () => {
-      _ = tasks.sleep(20ms)
-      var other = Client()
-      other.run(["BEGIN"])
-      for first in 0..20_000 by 100 {
-        asked = Clock.monotonic()
-        other.run(List.filled_by(100, i => "SHIFT {name(first + i)} 0"))
-        if Clock.monotonic() - asked > 2s { panic("the other steward had to wait") }
-      }
-    },
-  )
+pub fn replan_line(terms: Str) -> Text { "REPLAN FROM {start()} {terms}" }
 
+// Returns the reply to the request, while another steward shifts 20,000 groups without being held
+// up. Both have to finish within the limit.
+pub fn ask_beside_another_steward(edit client: Client, request: Str, limit: Duration) -> Text {
+  began = Clock.monotonic()
+  (reply, _) = tasks.all(() => client.ask(request), shift_groups_promptly)
   took = Clock.monotonic() - began
-  if took > 1m { panic("the replan took {took}") }
-  client.run(["ROLLBACK"])
+  if took > limit { panic("the request took {took}") }
   reply
+}
+
+fn shift_groups_promptly() {
+  _ = tasks.sleep(20ms)
+  var other = Client()
+  other.run(["BEGIN"])
+  for first in 0..20_000 by 100 {
+    asked = Clock.monotonic()
+    other.run(List.filled_by(100, i => "SHIFT {name(first + i)} 0"))
+    if Clock.monotonic() - asked > 2s { panic("the other steward had to wait") }
+  }
 }
 
 // The reply has to name 100 groups, from `first` to `last`.
