@@ -187,20 +187,26 @@ pub spec fn Draft.may_move(self, committed: Plan, name: Name, departure: Int) ->
     }
 }
 
-pub fn Draft.move(edit self, committed: Plan, name: Name, departure: Minute, seen: Basis<Group>) {
+pub fn Draft.move(
+  edit self,
+  committed: Plan,
+  name: Name,
+  departure: Minute,
+  take seen: Basis<Group>,
+) {
   claim succeeds == (old self).may_move(committed, name, departure)
-  claim if succeeds { @moves(old self, committed, name, departure, seen) }
+  claim if succeeds { @moves(old self, committed, name, departure, old seen) }
   claim if fails { identical(self, old self) }
 
   moved = @groups.existing(committed, name).departing_at(departure) else fail Refusal.window
   @groups.add(committed, name, Change { basis: seen, now: moved })
 }
 
-pub fn Draft.shift(edit self, committed: Plan, name: Name, minutes: Int, seen: Basis<Group>) {
+pub fn Draft.shift(edit self, committed: Plan, name: Name, minutes: Int, take seen: Basis<Group>) {
   claim succeeds
     == ((old self).groups.find(committed, name) is some(group)
       and (old self).may_move(committed, name, group.departure + minutes))
-  claim if succeeds { @shifts(old self, committed, name, minutes, seen) }
+  claim if succeeds { @shifts(old self, committed, name, minutes, old seen) }
   claim if fails { identical(self, old self) }
 
   // A time beyond the calendar is outside every window.
