@@ -13,6 +13,9 @@ pub fn Changes.new<T: Kind>() -> Changes<T> { Changes {} }
 // ## Reading through the changes
 
 pub fn Changes.find<T: Kind>(self, committed: Plan, name: Name) -> T? {
+  claim result
+    == if @by_name.get(name) is some(change) { change.now } else { T.row_in(committed, name) }
+
   if @by_name.get(name) is some(change) { change.now } else { T.in_plan(committed, name) }
 }
 
@@ -40,7 +43,10 @@ pub fn Changes.laid_over<T: Kind>(self, take rows: Map<Name, T>) -> Map<Name, T>
 // Whether the rows of this kind in `after` are those in `before` with all of these changes, and no
 // others.
 pub spec fn Changes.leads_to<T: Kind>(self, before: Plan, after: Plan) -> Bool {
-  every name: Name { T.in_plan(after, name) == @find(before, name) }
+  every name: Name {
+    T.row_in(after, name)
+      == if @by_name.get(name) is some(change) { change.now } else { T.row_in(before, name) }
+  }
 }
 
 // ## Making a change
@@ -54,7 +60,7 @@ pub spec fn Changes.adds<T: Kind>(
   next: Change<T>,
 ) -> Bool {
   @by_name.get(name) is some(change)
-    and change.combines(before.by_name.get(name), next, T.in_plan(committed, name))
+    and change.combines(before.by_name.get(name), next, T.row_in(committed, name))
     and every other: Name {
       other == name or @by_name.get(other) == before.by_name.get(other)
     }
@@ -83,7 +89,7 @@ pub fn Changes.add<T: Kind>(edit self, committed: Plan, name: Name, take next: C
 // ## Conflicts
 
 pub spec fn Changes.is_up_to_date<T: Kind>(self, committed: Plan) -> Bool {
-  every name, change in @by_name { change.is_up_to_date(T.in_plan(committed, name)) }
+  every name, change in @by_name { change.is_up_to_date(T.row_in(committed, name)) }
 }
 
 // Whether these are all the rows that aren't up to date, and no others.
@@ -91,7 +97,7 @@ pub spec fn Changes.has_conflicts<T: Kind>(self, committed: Plan, names: [Name])
   every name: Name {
     names.has(name)
       == (@by_name.get(name) is some(change)
-        and not change.is_up_to_date(T.in_plan(committed, name)))
+        and not change.is_up_to_date(T.row_in(committed, name)))
   }
 }
 

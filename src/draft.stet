@@ -41,8 +41,24 @@ pub fn Draft.applied_to(self, committed: Plan) -> Plan {
   claim @leads_to(committed, result)
 
   var next = copy committed
-  for name, change in @paths.by_name { next.set_path(name, change.now) }
-  for name, change in @groups.by_name { next.set_group(name, change.now) }
+  for name, change in @paths.by_name {
+    invariant identical(next.groups, committed.groups) and every each: Name {
+      next.paths.row(each)
+        == if _rest.has(each) { committed.paths.row(each) } else { @paths.find(committed, each) }
+    }
+
+    next.set_path(name, change.now)
+  }
+
+  for name, change in @groups.by_name {
+    invariant @paths.leads_to(committed, next) and every each: Name {
+      next.groups.row(each)
+        == if _rest.has(each) { committed.groups.row(each) } else { @groups.find(committed, each) }
+    }
+
+    next.set_group(name, change.now)
+  }
+
   next
 }
 

@@ -27,6 +27,9 @@ pub fn Memories.change_by_line<T: Kind>(
   take now: T,
   otherwise: Plan,
 ) -> Change<T> {
+  claim result.now == old now and result.basis == @basis(name, otherwise)
+  claim result.via == if @of(name).look is :saw(_) { :line } else { :blind_line }
+
   @of(name).change_by_line(now, T.in_plan(otherwise, name))
 }
 
@@ -60,7 +63,7 @@ pub spec fn Memories.follows_query<T: Kind>(
     if shown(name) is some(sight) {
       @by_name.get(name) == earlier.of(name).after_sight(sight, conflict_count)
     } else {
-      @of(name).knows_same_as(earlier.of(name), T.in_plan(otherwise, name))
+      @of(name).knows_same_as(earlier.of(name), T.row_in(otherwise, name))
     }
   }
 }

@@ -53,6 +53,7 @@ pub fn unseen_row_is_not_replaced(
   claim if before is not none and row.value_in(state.plan) != before { look == :saw(before) }
 
   if not session.take_turn(line).starts_with("OK") { return }
+  prove session.change_to(row) is not none
   for turn in later {
     invariant session.change_to(row) is some(change)
       and (change.via is :blind_line
@@ -109,10 +110,9 @@ pub fn conflict_lasts(edit session: Session, row: RowName, turn: Turn, edit stat
 
   _ = session.take_turn_on(turn, edit state)
   spec owed = (old session).owes_look_at(row)
-  prove if owed and turn.asks(:commit) { session.memory_of(row).look is :due(_) }
+  prove if owed and turn.asks(:commit) and session.draft() is none { own is none }
   prove if owed and turn.asks(:commit) { session.owes_look_at(row) }
   prove if owed and protocol.parse(turn.line) returns :change(_) { session.owes_look_at(row) }
-  prove if owed and protocol.parse(turn.line) returns :begin { session.owes_look_at(row) }
   prove if owed and protocol.parse(turn.line) returns :query(_) {
     session.owes_look_at(row) or turn.is_show(row) or turn.is_fetch()
   }

@@ -34,6 +34,8 @@ fn Session.take_turn_on(edit self, turn: Turn, edit state: State) -> Text {
     }
   }
 
+  claim if turn.asks(:commit) and (old self).draft() is none { identical(self, old self) }
+
   @respond(turn.line, turn.committed, draft => state.commit(draft))
 }
 
