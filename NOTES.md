@@ -15,11 +15,11 @@
    connection, trying again with no look in between never gets past it.
 6. A time that I'm offered really fits, and a bottleneck names exactly the groups that may be in it.
 7. A replan that succeeds leaves my plan with no bottleneck, and changes only departures. It never
-   moves a held group, and moves none to before the `FROM` time. No group that it moved had a fitting
-   departure nearer its old one, with the others where they end up.
-8. A `SLOW` that's accepted adds exactly its minutes to the slowest time of every leg on its path, in
-   every group that departs at or after its time, and changes nothing else. When my transaction is
-   committed, it has slowed every group that then uses its path and departs at or after its time.
+   moves a held group, and moves none to before the `FROM` time. No group that it moved had a
+   fitting departure nearer its old one, with the others where they end up.
+8. A `SLOW` that's accepted adds exactly its minutes to the slowest time of every leg on its path,
+   in every group that departs at or after its time, and changes nothing else. When my transaction
+   is committed, it has slowed every group that then uses its path and departs at or after its time.
    That goes by name, so a `GROUP` line after a `SLOW` is committed as it's written.
 
 ## Other rules
@@ -39,16 +39,15 @@
 - Any steward may change any group or path.
 - Windows are checked at each change, and capacities only at the commit, so groups can swap times.
 - A group that has already left may be moved, since the server never looks at the clock.
-- Each request works on the plan that was committed when it began, even in a transaction. So neither
-  an alternative nor a replan reserves any room, and what others commit meanwhile is met at my
-  `COMMIT`.
+- Neither an alternative nor a replan reserves any room, so another steward may commit a group into
+  it first.
 - If several kept groups don't exist, `missing` names the first after `KEEP`. One that I've dropped
   doesn't exist.
 - A cursor outlives its transaction, and declaring its name again replaces it.
 
 ### Looks and conflicts
-- Rows are compared by value, so one that was changed and changed back isn't a conflict, unless I saw
-  it, changed it or had a conflict over it in between.
+- Rows are compared by value, so one that was changed and changed back isn't a conflict, unless I
+  saw it, changed it or had a conflict over it in between.
 - A change to a row that I only read isn't a conflict. A `SLOW` only reads its path.
 - A row's absence from a listing isn't a look at it.
 - Even my own commit doesn't bring the rows of an older cursor up to date.

@@ -1,21 +1,34 @@
 # Pilgrim Group Departure Planner
 
-A TCP server on which stewards plan when walking groups leave their camps. It projects each group
-out along its paths and back, at every pace within its walking time ranges. Departures are moved in
-a transaction, which is committed only if no path can go over its capacity at any minute.
+This is a TCP server on which stewards plan when walking groups leave their camps. They give it the
+paths with their capacities, and each group's size, route and permitted times. It projects each
+group out along its paths and back, at every pace within its walking time ranges. Departures are
+moved in a transaction, which is committed only if no path can go over its capacity at any minute.
+
+## Running it
+Build the server, and start it with the stewards' names and tokens.
 
     stet build
     STEWARDS=amina:a-long-random-token tmp/main --listen 127.0.0.1:7000 --data data
 
-`STEWARDS` is a list of `name:token` pairs, separated by commas. A token has to be 1 to 507 bytes
-of UTF-8, with no spaces, tabs or line breaks. Otherwise the server says whose it is, and exits with
-code 2. The plan is saved in the `--data` folder. There's no TLS, so use a trusted network or a
-tunnel.
+It saves the plan in the `--data` folder. It has no TLS, so use a trusted network or a tunnel.
+
+`STEWARDS` is a list of `name:token` pairs, with commas and no spaces between them. A token has to
+be 1 to 507 bytes of UTF-8, with no spaces, tabs, line breaks or other ASCII control characters, and
+no token may appear twice. Make each one random and at least 16 bytes long, or it can be guessed.
+
+A token with a double quote or a comma can't go in that list. For those, give `STEWARDS` as JSON,
+with each token before its name. There, write a quote as `\"`, a backslash as `\\` and a `}` as
+`\u007d`.
+
+    STEWARDS='{"long\"random-token-1":"amina"}' tmp/main --listen 127.0.0.1:7000 --data data
+
+If the setting is malformed, or has a token that isn't allowed, the server exits with code 2.
 
 ## An example
-Connect with any client that sends lines, such as `nc 127.0.0.1 7000`. Here `>` marks what you
-send. Delaying one group by half an hour could put it on the bridge, on its way back, just as
-another gets there.
+Start the server by the first command above, with a new data folder. Connect with any client that
+sends lines, such as `nc 127.0.0.1 7000`, and sign in within 30 seconds. Here `>` marks what you
+send, so don't type it. First commit three paths, and two groups that share a bridge.
 
     > AUTH a-long-random-token
     OK amina
@@ -33,10 +46,16 @@ another gets there.
     OK
     > COMMIT
     OK 5
+
+Now `near` is delayed by half an hour. That could put it on the bridge, on its way back, just as
+`far` gets there. So the commit is refused, and cursors show why.
+
     > BEGIN
     OK
     > SHIFT near +30
     OK
+    > COMMIT
+    ERR crowded bridge 2027-05-16T07:30/2027-05-16T07:41 PEAK 550 CAPACITY 500
     > DECLARE why BOTTLENECKS
     OK
     > FETCH why 10
@@ -50,18 +69,41 @@ another gets there.
     MINUTE 2027-05-16T07:29 OUT 0 BACK 300 TOTAL 300 CAPACITY 500
     MINUTE 2027-05-16T07:30 OUT 250 BACK 300 TOTAL 550 CAPACITY 500
     OK 2
-    > COMMIT
-    ERR crowded bridge 2027-05-16T07:30/2027-05-16T07:41 PEAK 550 CAPACITY 500
+
+The transaction is still open. You could `MOVE` the group to one of its alternatives, but here it
+has to keep its new time. So a replan moves the other group, and `CHANGES` lists both moves before
+they're committed.
+
     > DECLARE times ALTERNATIVES near
     OK
     > FETCH times 10
     ALTERNATIVE 2027-05-16T06:19 SHIFT -11 EARLIEST 2027-05-16T05:00 LATEST 2027-05-16T06:19
     ALTERNATIVE 2027-05-16T08:36 SHIFT +126 EARLIEST 2027-05-16T08:36 LATEST 2027-05-16T10:34
     OK 2
-    > MOVE near 2027-05-16T06:19
+    > REPLAN FROM 2027-05-16T06:00 KEEP near
+    OK 1 WORST 11
+    > DECLARE moves CHANGES
     OK
+    > FETCH moves 10
+    MOVED far FROM 2027-05-16T06:30 TO 2027-05-16T06:41 SHIFT +11
+    MOVED near FROM 2027-05-16T06:00 TO 2027-05-16T06:30 SHIFT +30
+    OK 2
     > COMMIT
-    OK 1
+    OK 2
+
+## What a steward should know
+**A path has one capacity for all time.** So narrowing it in mid-day can be refused over a crowd
+that has already passed. The way round is a dummy group that takes the lost room, and that you name
+after `KEEP`. These requests leave a path `q` of 1,000 with room for only 100 from 06:30 to 08:31.
+
+    GROUP works 900 DEPART 2027-05-16T06:30 WINDOWS 2027-05-16T05:00/2027-05-16T12:00 OUT q:120-120 STAY 0-0 BACK q:1-1
+    REPLAN FROM 2027-05-16T06:20 SPREAD KEEP works
+
+**`stuck` doesn't mean that no plan exists.** A replan places each group once, and never goes back.
+If you used `SPREAD`, send `RESUME` and try without it.
+
+**A `SLOW` whose commit was never confirmed may have been saved.** Sending it again would then add
+its minutes twice, so look at one of its groups first.
 
 ## The protocol
 A request is one line, and the first has to be `AUTH token`. A reply ends with a line that begins
@@ -202,8 +244,8 @@ a pass over its path's groups, so 100,000 of them among 50,000 groups take 10 s.
 
 Replanning one day of 50,000 groups takes about 1 s if they walk 8 legs each, and 5 s with 40. Other
 stewards are served meanwhile. A month of them, on 20 routes and with a quarter of the groups stuck,
-takes 2 to 20 s. If no two groups have the same route and windows, that's 20 to 60 s, and up to
-about 2 minutes if every leg also takes just a minute.
+takes 2 to 20 s. If no two groups have the same route and windows, that's about 20 to 75 s, and up
+to about 2 minutes if every leg also takes just a minute.
 
 A plan that spans years may be slow. 10,000 moves take about 40 s if those groups are spread over
 twelve years on the same 40 paths. 50,000 groups that all want the same minute, and have to queue
@@ -216,79 +258,65 @@ about 200 MB if it slows them all. Other stewards are served meanwhile. Each one
 ## What's proved
 The proofs begin once a line has been parsed, and end before a reply is put into words. They take
 the store and the library's token check on trust, and say nothing of a request that panics. They
-mostly say what an accepted request does. That a valid one is accepted is only tested.
+mostly say what an accepted request does. `stet prove` checks them, and `stet test --scripts` runs
+the tests.
 
-**The plan**
-- No committed plan has more people on a path than its capacity, at any minute. That counts each
-  group once and in full, wherever it may be.
-- The count misses no real walk. However many seconds a group takes over each leg and its stay,
-  within their ranges, it's counted on the path that it's really on.
-- Such a walk is always within one of the group's windows. This rests on a check that runs
-  whenever a group is made, that its slowest journey fits in one.
-- A connection can't read or change the plan until its token has been accepted.
+### The three promises
+1. **No committed plan exceeds a path's capacity,** at any minute. The count misses no real walk.
+   However many seconds a group takes over each leg and its stay, within their ranges, it's counted
+   on the path that it's really on.
+2. **A group stays together and within its permitted window.** It has one departure, and is counted
+   once and in full wherever it may be. Every such walk is within one of its windows. That rests on
+   a check that runs whenever a group is made, that its slowest journey fits in one.
+3. **A failed rescheduling leaves every group with exactly its previous departure.** Only `COMMIT`
+   saves anything, and it makes exactly your changes or else leaves the plan as it was. `OK` means
+   that the store has accepted it. After a refusal, the transaction is still open, with the same
+   changes. That leaves out `unsaved`, `unsure` and a lost connection.
 
-**Transactions**
-- `BEGIN` starts with no changes, and `ROLLBACK` discards them. A refused change alters nothing.
+Also, a connection can't read or change the plan until its token has been accepted.
+
+### Changes
+From here on, *your plan* is the one that was committed when the request began, with your own
+changes.
+- `BEGIN` starts with no changes, and `ROLLBACK` discards them.
+- A change that's refused alters nothing, and that includes `REPLAN` and `SLOW`. After one, or a
+  refused `BEGIN` or a malformed line, the transaction can't be saved until you send `RESUME`.
 - `PATH`, `GROUP` and `DROP` change just what they name. `MOVE` sets one departure to the time
   given, `SHIFT` adds the minutes given, and neither changes anything else.
-- Only `COMMIT` saves anything. Once a change, a `BEGIN` or a malformed line has been refused in a
-  transaction, it can't be saved until you send `RESUME`.
-- A commit makes exactly your changes, or else leaves the plan as it was. `OK` means that the store
-  has accepted it. After a refusal, the transaction is still open, with the same changes. That
-  leaves out `unsaved`, `unsure` and a lost connection.
+- A replan leaves your plan with no bottleneck, and changes only departures. It never moves a held
+  group, and moves none to before the `FROM` time. No group that it moved had a fitting departure
+  nearer its old one, or as near and earlier, with the others where they end up.
+- A `SLOW` adds exactly its minutes to the slowest time of every leg on its path, in every group of
+  your plan that departs at or after its time. It changes nothing else.
+
+### Commits
 - The planner refuses to save a transaction just when it has a conflict, has a `SLOW` that missed a
-  group, or would make the plan too large or overfill a path. The bottleneck that it names is a real
-  one.
+  group, or would make the plan too large or overfill a path.
+- So each `SLOW` in a committed transaction has slowed every group that then uses its path and
+  departs at or after its time, whoever has added or moved groups since. That goes by name, so it
+  says nothing of the legs in a `GROUP` line that you sent after the `SLOW`.
+- A refusal is over exactly the rows in conflict, exactly the groups that were missed, or a real
+  bottleneck.
 
-**Looks and conflicts**
-
-Here "you" are one connection. A new one knows nothing of your earlier looks or conflicts. Two jobs
-that all of these rules rely on are only tested: that `SHOW` prints the right row, and that `FETCH`
-counts just the right rows as looks.
-- A commit is a conflict if a row that it changes differs from when you first changed it, or from
-  how you remembered it at any of your changes, or if the change needed a look first. The conflict
-  is over exactly those rows.
-- Your `PATH` or `GROUP` line only changes a committed row if that's still as it was at your last
-  look before the line, with your own commits since.
-- Being shown your own change isn't a look at a row. Nor is anything but a `SHOW`, a `FETCH` or
-  committing its line.
-- After a conflict, you can't commit a change to one of its rows until you've looked again,
-  whatever others commit. Which `SHOW`s of that row count is only tested.
+### Looks and conflicts
+Here "you" are one connection, since a new one knows nothing of your earlier looks or conflicts.
+- A row is in conflict if it differs from when you first changed it, or from how you remembered it
+  at any of your changes, or if the change needed a look first. Each group that a `REPLAN` or a
+  `SLOW` changes counts as a `SHIFT` of yours, and no other row counts.
+- Only a `SHOW`, a `FETCH` or committing a row's line is a look, and being shown your own change
+  isn't one. A `DECLARE` doesn't excuse a change that you haven't seen, and a `COMMIT` only brings
+  you up to date on your own changes.
 - Once `SHOW` has given you a row, your next `COMMIT` only changes it if it's still as you last saw
   it. If you were shown your own change, the row has to be as that change found it.
-- A `DECLARE` doesn't excuse a change that you haven't seen, and a `COMMIT` only brings you up to
-  date on your own changes.
+- Your `PATH` or `GROUP` line only changes a committed row if that's still as it was at your last
+  look before the line, with your own commits since.
+- After a conflict, you can't commit a change to one of its rows until you've looked again,
+  whatever others commit.
 - A connection never forgets the name of a row that it has seen, and remembers at most 371,000.
 
-**Replanning**
-
-Here your plan is the one that was committed when the replan began, with your own changes.
-- A replan that succeeds leaves your plan with no bottleneck, and changes only departures. One
-  that's refused changes nothing, and needs `RESUME`.
-- It never moves a held group, and moves none to before the `FROM` time.
-- No group that it moved had a fitting departure nearer its old one, or as near and earlier, with
-  the others where they end up.
-- For conflicts, each move counts as a `SHIFT` of yours, and no other row counts. A replan isn't a
-  look.
-
-**Slow walking**
-
-Here too, your plan is the one that was committed when the request began, with your own changes.
-- A `SLOW` that's accepted adds exactly its minutes to the slowest time of every leg on its path, in
-  every group of your plan that departs at or after its time.
-- It changes nothing else in your plan. One that's refused changes nothing, and needs `RESUME`.
-- For conflicts, each slowed group counts as a `SHIFT` of yours, and no other row counts. A `SLOW`
-  isn't a look.
-- When your transaction is committed, each `SLOW` in it has slowed every group that then uses its
-  path and departs at or after its time, whoever has added or moved groups since. That goes by name,
-  so it says nothing of the legs in a `GROUP` line that you sent after the `SLOW`.
-- A commit that's refused as `unslowed` is refused over exactly the groups that were missed.
-
-**Cursors**
-
-Here your plan is the one that was committed at the `DECLARE`, with your own changes. These rules
-are about a cursor that's fetched to its end, however many rows are asked for at a time. That a
-name leads to the cursor last declared under it is only tested.
+### Cursors
+These rules are about your plan at the `DECLARE`, and a cursor that's fetched to its end, however
+many rows are asked for at a time.
 - `OCCUPANCY` gives each minute of the period in order, with the path's capacity and the sums of
   the groups that may be there.
 - `BOTTLENECKS` covers every minute at which any path is over its capacity. Each row is a longest
@@ -299,27 +327,25 @@ name leads to the cursor last declared under it is only tested.
   it, and is then in no bottleneck of your plan.
 
 ## What's only tested
-- Parsing requests and writing replies, and that valid requests are accepted. Two stewards' random
-  requests are compared with a model that tries every walk, which also shows that no group is
-  counted where it can't be.
-- That a cursor is kept under its name between requests. The rows of `SHOW`, `PATHS`, `GROUPS` and
-  `CHANGES`. The order of bottlenecks, contributors and alternatives, that none comes twice, and
-  that an alternative begins with its run's nearest time.
-- The length of a line, and how long a replan takes.
-- The order in which a replan places groups, and so which of them move, and what `SPREAD` does. The
-  two numbers in its reply. That it's only refused when it should be, and with the right reason.
-  Random replans are compared with the model. That other stewards are served meanwhile.
-- The number in a `SLOW`'s reply. That it's only refused when it should be, and with the right
-  reason and names. Random ones are compared with the model. That `unslowed` comes before `full` and
-  `crowded`, and the order of its names.
-- That a session remembers what cursors showed it, and that a row which it hasn't seen is compared
-  with the plan at `BEGIN`. Three stewards' random reads and edits of one group lose no confirmed
-  change, and no random order of requests replaces a row that its steward didn't know of.
-- Which fetched rows count as a look, which `SHOW`s end a conflict, and that one fresh look is
-  enough. The order of a conflict's names, and its `MORE`.
-- That no reply depends on another steward's open transaction, and that stewards who commit at once
-  take turns.
-- That a confirmed commit survives a crash or a power failure, and that neither those nor a full
-  disk leave half of one. That `unsaved` is true, and that no reply waits for a later request.
-- That only a steward's token is accepted, and that one which can't sign in stops the server from
-  starting.
+Two stewards' random requests are compared with a model that tries every walk. That and the other
+tests cover the rest.
+- Requests are parsed, and replies are written, as described here, and the example runs as shown. A
+  valid request is accepted, and a line's length is limited.
+- No group is counted where it can't be.
+- A replan places groups in the order described, with or without `SPREAD`. A replan or a `SLOW` has
+  the right numbers in its reply, and is only refused when it should be, with the right reason.
+- `unslowed` comes before `full` and `crowded`. A refusal's names are in order, with the right
+  `MORE`.
+- `SHOW`, `PATHS`, `GROUPS` and `CHANGES` give the right rows, and just the right fetched rows count
+  as looks. **The proofs on looks and conflicts rely on this.**
+- A row that you haven't seen is compared with the plan at `BEGIN`. One fresh look ends a conflict,
+  and a `SHOW` of your own change doesn't. Stewards' random reads and edits of one row lose no
+  confirmed change.
+- A name leads to the cursor that was last declared under it. Bottlenecks, contributors and
+  alternatives come in order and only once, and an alternative begins with its run's nearest time.
+- No reply depends on another steward's open transaction, and stewards who commit at once take
+  turns.
+- A confirmed commit survives a crash or a power failure, and neither those nor a full disk leave
+  half of one. `unsaved` is true, and no reply waits for a later request.
+- Only a steward's token is accepted, and one that can't sign in stops the server from starting.
+- A large replan finishes in time, and other stewards are served meanwhile.
